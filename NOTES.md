@@ -1,0 +1,49 @@
+# Notes
+
+## Open questions
+- **What is one source?** Each sheet, interview or walk that the lead names. So two interviews are two
+  sources. If a lead thinks that two things aren't independent, she files them under one source.
+- **May the lead read reports before she closes the case?** The brief only hides them from other
+  trainees. Here she can't either: she sees who has started and who has handed in.
+- **Who sees the answers after closing?** The lead and everyone who took part, and nobody else. That
+  lets her run a copy of the case with next year's class.
+- **What stops a trainee from citing every card for everything?** The brief doesn't say. Here each case
+  limits how many cards a finding may cite. The lead chooses from 2 to 12, and it starts at 4.
+
+## Rules that always hold
+Marking
+- A finding is corroborated only if the cards cited for it that support it come from at least two
+  different sources.
+- It rests on one source if those cards all come from one, however many there are. It's unsupported if
+  there are none.
+- Each corroborated finding earns one credit. Nothing else earns any, and nothing costs any.
+- A trainee has overlooked each finding that the whole file corroborates and their report leaves out.
+
+Secrets
+- Until a case is closed, only its lead sees her notes. Admins and other leads don't.
+- Until a case is closed, only its author sees a report, and nobody sees how it would be marked.
+- Only its lead can see a draft.
+
+Changes
+- Only a lead auditor or an admin can start a case, and only whoever started it can change it.
+- The briefing, the evidence and the notes can't change once a case is open, so everyone is marked
+  against the same file.
+- An open case goes back to being a draft only if nobody has started on it.
+- A case is closed by its lead, by an admin, or by its deadline.
+- A closed case never changes, opens again or is deleted.
+- Only its author can change a report, and only while the case is open and its deadline hasn't passed.
+- Nobody reports on their own case.
+- A report cites only the case's own cards, for findings that it has chosen, within the case's limit.
+
+## Other rules
+- Anyone may join, as a trainee. Lead auditors can invite and disable trainees, and admins give roles.
+- Anyone who is signed in can read an open case's evidence and take part, including other leads.
+- A lead who is made a trainee keeps the cases that she has written, but can't start or copy one.
+- A case can't be opened until at least one of its findings could earn credit.
+- Two sources in a case can't have the same name, and two findings can't have the same words.
+- A source can't be deleted while it has cards. Deleting a card or a finding takes it out of the notes.
+- A case holds up to 20 sources, 100 cards and 30 findings.
+- Findings are listed by topic and then alphabetically, and not in the order that they were written.
+- A report is saved as it's made. Handing it in tells the lead and locks it, and its author can take it
+  back while the case is open. At closing every report is marked, whether or not it was handed in.
+- A deadline is optional, and has to be in the future. The lead can move it until it has passed.
