@@ -1,0 +1,47 @@
+// The form that starts a case.
+import editing { Draft }
+import ../../share/briefing { Briefing }
+import ../../src/cases
+import ./layout { Field, FormButtons, FormDialog, TextArea }
+
+pub view NewCaseDialog(on.close) {
+  var draft = Draft<Briefing>.blank()
+
+  <FormDialog title="Start a case" on.close={on.close()}>
+    <form
+      edits={edit @draft}
+      key={1}
+      on.submit={
+        _ = await Server.cases.create(form)
+        on.close()
+      }
+    >
+      <BriefingFields briefing={edit @draft}/>
+      <FormButtons save="Start the draft" on.cancel={on.close()}/>
+    </form>
+  </FormDialog>
+}
+
+view BriefingFields(edit briefing: Draft<Briefing>) {
+  <Field
+    label="Factory"
+    value={edit @briefing.factory}
+    placeholder="An invented name"
+    required
+    autofocus
+  />
+  <TextArea
+    label="Briefing"
+    value={edit @briefing.story}
+    placeholder="What the factory makes, why it's being audited, and the standard that applies"
+  />
+  <Field
+    label="Most cards that one finding may cite"
+    type="number"
+    value={edit @briefing.citation_limit}
+    required
+  />
+  <small class="muted">
+    "A low limit makes trainees choose, and stops them from citing everything."
+  </small>
+}

@@ -1,0 +1,123 @@
+// The list of accounts, for leads and admins. Anyone else gets the error page.
+import fields
+import icons { Icon }
+import extra/data_table
+import widgets/menus
+import ../../src/account
+import ../../src/people { Person }
+import ../../src/roles { Role }
+import ./layout { Field, FormButtons, FormDialog, Shell }
+
+pub table role_title(role: Role) -> Str {
+  :trainee => "Trainee"
+  :lead    => "Lead auditor"
+  :admin   => "Admin"
+}
+
+table role_with_article(role: Role) -> Str {
+  :trainee => "a trainee"
+  :lead    => "a lead auditor"
+  :admin   => "an admin"
+}
+
+data PersonRow { person: Person, role: Text, status: Text }
+
+PersonRow is fields.Fields
+
+fn PersonRow.new(person: Person) -> PersonRow {
+  status = if person.is_disabled {
+    "Disabled"
+  } else if person.is_invited {
+    "Invited"
+  } else {
+    "Active"
+  }
+
+  PersonRow { person, role: role_title(person.role), status }
+}
+
+view PeopleScreen() at "/people" in Shell {
+  live everyone = await Server.people.list()
+  live me = await Server.account.me()
+  var is_inviting = false
+
+  live columns = [
+    data_table.column("person.name", "Name"),
+    data_table.column("person.email", "Email"),
+    data_table.column("role", "Role", filter: true),
+    data_table.column("status", "Status"),
+    data_table.actions_column("Changes"),
+  ]
+  live rows = @everyone.map(person => PersonRow(person))
+  live table = data_table.table(@rows, row => row.person.id, @columns, default_sort: "person.name")
+
+  <title>"People"</title>
+  <main class="flow">
+    <header>
+      <hgroup>
+        <h1>"People"</h1><p>"Lead auditors write cases, and trainees report on them"</p>
+      </hgroup>
+      <button class="primary" on.click={@is_inviting = true}>
+        <Icon name={icons.user_plus}/>
+        "Invite someone"
+      </button>
+    </header>
+    <data_table.DataTable table={@table} label="People">
+      view cell(row, field) {
+        if field != "actions" {
+          {@table.cell_text(row, field)}
+        } else if row.person.may_change {
+          <PersonMenu person={row.person} is_admin={@me.is_admin}/>
+        }
+      }
+    </data_table.DataTable>
+  </main>
+  if @is_inviting {
+    <InviteDialog is_admin={@me.is_admin} on.close={@is_inviting = false}/>
+  }
+}
+
+view PersonMenu(person: Person, is_admin: Bool) {
+  <menus.Menu class="ghost icon small" aria-label="Change {person.email}">
+    view label() { <Icon name={icons.ellipsis}/> }
+    for role in Role.all.filter(it => is_admin and it != person.role) key role {
+      <menus.MenuItem on.click={await Server.people.set_role(person.id, role)}>
+        "Make {role_with_article(role)}"
+      </menus.MenuItem>
+    }
+    <menus.MenuItem on.click={await Server.people.set_disabled(person.id, not person.is_disabled)}>
+      if person.is_disabled { "Enable" } else { "Disable" }
+    </menus.MenuItem>
+    if person.is_invited {
+      <menus.MenuItem on.click={await Server.people.withdraw(person.id)}>
+        "Withdraw the invitation"
+      </menus.MenuItem>
+    }
+  </menus.Menu>
+}
+
+view InviteDialog(is_admin: Bool, on.close) {
+  <FormDialog title="Send an invitation" on.close={on.close()}>
+    <form
+      on.submit={
+        await Server.people.invite(form)
+        on.close()
+      }
+    >
+      <Field label="Their name" name="name" required autocomplete="off" autofocus/>
+      <Field label="Their email" name="email" type="email" required autocomplete="off"/>
+      <label>
+        "Their role"
+        <select name="role">
+          for role in Role.all.filter(it => is_admin or it is :trainee) key role {
+            <option value={role}>{role_title(role)}</option>
+          }
+        </select>
+      </label>
+      if is_admin {
+        <p class="muted">"An admin can demote or disable any other admin, including you."</p>
+      }
+      <FormButtons save="Invite" on.cancel={on.close()}/>
+    </form>
+  </FormDialog>
+}

@@ -1,0 +1,31 @@
+@import "stet/look";
+
+/* The blue of an auditor's pen, on warm paper. Green, amber and red are kept for verdicts. */
+@palette { color: #2b4a8b; gray: warm }
+
+:root {
+  --font-heading: "Iowan Old Style", Charter, Georgia, "Liberation Serif", serif;
+  --radius: 8px;
+}
+
+h1 { font-size: 2rem }
+h2 { font-size: 1.35rem }
+
+.eyebrow {
+  color: var(--muted-foreground);
+  font: 600 0.72rem/1.4 var(--font-sans);
+  letter-spacing: 0.07em;
+  text-transform: uppercase;
+}
+
+.form-dialog { width: 36rem }
+.form-dialog textarea { min-height: 6rem }
+
+/* Signing in */
+.sign-in { width: 100%; max-width: 24rem; margin-inline: auto }
+.signed-out { visibility: hidden }
+.sign-in-again { width: 26rem; border: 0; background: none; box-shadow: none }
+.sign-in-again[open] { display: grid; gap: 1rem }
+.sign-in-again > .row { order: -1 }
+.sign-in-again::backdrop { background: var(--background) }
+fieldset[name=code] { display: contents }

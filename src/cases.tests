@@ -1,0 +1,34 @@
+import test_tabs { css, open_tab }
+import server/scenarios { anonymous }
+import ./account { join_by_form, joined }
+import ./main { play }
+import ./people { invited }
+
+with scenarios
+
+test "a lead starts a case, which nobody else's list has" with test_tabs {
+  play(() => {
+    tab = invited("lea", :lead).0.open_tab("/")
+    tab.click("New case")
+    tab.type("Factory", " ")
+    tab.click("Start the draft")
+    expect tab.is_visible("Name the factory, in up to 80 characters.")
+    tab.type("Factory", "Heron Knitwear")
+    tab.click("Start the draft")
+    tab.visit("/")
+    expect tab.texts(css(".case-tile h3")) == ["Heron Knitwear"]
+    expect invited("max", :lead).0.send(Server.cases.list()).is_empty()
+  })
+}
+
+test "a trainee isn't offered a new case, and is refused one" with test_tabs {
+  play(() => {
+    tab = open_tab("/")
+    join_by_form(tab, "ann")
+    expect tab.is_visible("Sign out") and not tab.is_visible("New case")
+
+    creating = Server.cases.create(Briefing { factory: "Heron Knitwear" })
+    expect joined("bo").send(creating) fails e and e.kind is :forbidden
+    expect anonymous().send(creating) fails e and e.kind is :signed_out
+  })
+}
