@@ -1,0 +1,101 @@
+// The changes that a lead can make to a draft's file. Each refuses in words that she'd understand.
+import calls
+import unicode
+import ../share/case_file {
+  Card, CardDetails, CardId, CaseFile, Finding, FindingId, Source, SourceDetails, SourceId,
+  Statement, Topic, max_cards, max_findings, max_sources,
+}
+
+fn new_id(edit file: CaseFile) -> Int {
+  file.last_id += 1
+  file.last_id
+}
+
+// A page draws several spaces as one, so texts that differ only in those look the same.
+fn is_same_text(a: Str, b: Str) -> Bool {
+  unicode.name_key(a).words().list() == unicode.name_key(b).words().list()
+}
+
+// ## Sources
+
+pub fn source(file: CaseFile, id: SourceId) -> Source {
+  file.source(id) else fail calls.not_found("That source has been deleted.")
+}
+
+pub fn add_source(edit file: CaseFile, details: SourceDetails) -> SourceId {
+  if file.sources.size >= max_sources { fail calls.invalid("A case holds up to 20 sources.") }
+  id = SourceId(new_id(edit file))
+  put_source(edit file, Source { id, details })
+  id
+}
+
+// A source that was entered twice would count as two, and so corroborate itself.
+pub fn put_source(edit file: CaseFile, new: Source) {
+  if file.sources.any(it => it.id != new.id and is_same_text(it.details.name, new.details.name)) {
+    fail calls.invalid("This case already has a source with that name.", field: "name")
+  }
+
+  match file.sources.find_where(it => it.id == new.id) {
+    some(at) => file.sources[at] = new
+    none => file.sources.push(new)
+  }
+}
+
+pub fn remove_source(edit file: CaseFile, id: SourceId) {
+  if not file.cards_from(id).is_empty() {
+    fail calls.invalid("That source still has cards. Move or delete them first.")
+  }
+
+  file.sources.retain(it => it.id != id)
+}
+
+// ## Cards
+
+pub fn card(file: CaseFile, id: CardId) -> Card {
+  file.card(id) else fail calls.not_found("That card isn't in this case.")
+}
+
+pub fn add_card(edit file: CaseFile, details: CardDetails) -> CardId {
+  if file.cards.size >= max_cards { fail calls.invalid("A case holds up to 100 cards.") }
+  id = CardId(new_id(edit file))
+  put_card(edit file, Card { id, details })
+  id
+}
+
+pub fn put_card(edit file: CaseFile, new: Card) {
+  _ = source(file, new.details.source)
+  match file.cards.find_where(it => it.id == new.id) {
+    some(at) => file.cards[at] = new
+    none => file.cards.push(new)
+  }
+}
+
+pub fn remove_card(edit file: CaseFile, id: CardId) { file.cards.retain(it => it.id != id) }
+
+// ## Findings
+
+pub fn finding(file: CaseFile, id: FindingId) -> Finding {
+  file.finding(id) else fail calls.not_found("That finding isn't in this case.")
+}
+
+pub fn add_finding(edit file: CaseFile, topic: Topic, statement: Statement) -> FindingId {
+  if file.findings.size >= max_findings { fail calls.invalid("A case holds up to 30 findings.") }
+  id = FindingId(new_id(edit file))
+  put_finding(edit file, Finding { id, topic, statement })
+  id
+}
+
+// Leads tend to write the true findings first, so the list is kept in an order that says nothing.
+pub fn put_finding(edit file: CaseFile, new: Finding) {
+  if file.findings.any(it => it.id != new.id and is_same_text(it.statement, new.statement)) {
+    fail calls.invalid("This case already has that finding.", field: "statement")
+  }
+
+  remove_finding(edit file, new.id)
+  file.findings.push(new)
+  file.findings.sort_by(it => (Int(it.topic), unicode.name_key(it.statement)))
+}
+
+pub fn remove_finding(edit file: CaseFile, id: FindingId) {
+  file.findings.retain(it => it.id != id)
+}

@@ -1,0 +1,67 @@
+fn card_from(source: SourceId) -> CardDetails {
+  CardDetails { source, title: "March", evidence: "Nobody was paid." }
+}
+
+test "a source can't be entered twice, however it's typed" {
+  var file = CaseFile {}
+  _ = add_source(edit file, SourceDetails { name: "Payroll sheet" })
+  again = SourceDetails { name: each("Payroll sheet", " payroll  SHEET "), kind: :interview }
+  expect add_source(edit file, again) fails e and e.message.contains("already has a source")
+
+  walk = add_source(edit file, SourceDetails { name: "Floor walk" })
+  expect put_source(edit file, Source { id: walk, details: again }) fails _
+}
+
+test "a source keeps its place when it's renamed" {
+  var file = CaseFile {}
+  first = add_source(edit file, SourceDetails { name: "payroll" })
+  _ = add_source(edit file, SourceDetails { name: "Floor walk" })
+  put_source(edit file, Source { id: first, details: SourceDetails { name: "Payroll" } })
+  expect file.sources.map(it => Text(it.details.name)) == ["Payroll", "Floor walk"]
+}
+
+test "a card always has a source" {
+  var file = CaseFile {}
+  payroll = add_source(edit file, SourceDetails { name: "Payroll" })
+  march = add_card(edit file, card_from(payroll))
+  expect remove_source(edit file, payroll) fails e and e.message.contains("still has cards")
+
+  remove_card(edit file, march)
+  remove_source(edit file, payroll)
+  expect add_card(edit file, card_from(payroll)) fails e
+    and e.message == "That source has been deleted."
+}
+
+test "a deleted card's id isn't given to the next" {
+  var file = CaseFile {}
+  payroll = add_source(edit file, SourceDetails { name: "Payroll" })
+  first = add_card(edit file, card_from(payroll))
+  remove_card(edit file, first)
+  expect add_card(edit file, card_from(payroll)) != first
+}
+
+test "findings are listed by topic and then alphabetically, and none comes twice" {
+  var file = CaseFile {}
+  _ = add_finding(edit file, :safety, "An exit is locked")
+  _ = add_finding(edit file, :pay, "Wages are late")
+  _ = add_finding(edit file, :pay, "overtime is unpaid")
+  expect file.findings.map(it => Text(it.statement))
+    == ["overtime is unpaid", "Wages are late", "An exit is locked"]
+  expect add_finding(edit file, :hours, "wages are late") fails _
+}
+
+test "a file holds 20 sources, 100 cards and 30 findings, and no more" {
+  var file = CaseFile {}
+  for n in 0..20 {
+    _ = add_source(edit file, SourceDetails { name: "Source {n}" })
+  }
+
+  card = card_from(file.sources[0].id)
+  for _ in 0..100 { _ = add_card(edit file, card) }
+  for n in 0..30 { _ = add_finding(edit file, :pay, "Finding {n}") }
+  expect file.is_sound()
+
+  expect add_source(edit file, SourceDetails { name: "One more" }) fails _
+  expect add_card(edit file, card) fails _
+  expect add_finding(edit file, :pay, "One more") fails _
+}
