@@ -1,0 +1,146 @@
+// How a report is marked against the lead's notes. `supports` is always those notes' links.
+import ../share/case_file { Card, CaseFile, FindingId }
+import ../share/report { Link, Mark, Marks, Report, Verdict }
+
+// ## The rule, in the brief's words
+// Only claims use these, so a slip in the code below can't change them too.
+
+// Whether the card was cited for the finding, and really does support it.
+spec fn counts(card: Card, finding: FindingId, supports: Set<Link>, cited: Set<Link>) -> Bool {
+  supports.has(Link { card: card.id, finding }) and cited.has(Link { card: card.id, finding })
+}
+
+spec fn deserved(
+  file: CaseFile,
+  finding: FindingId,
+  supports: Set<Link>,
+  cited: Set<Link>,
+) -> Verdict {
+  has_two_sources = any a in file.cards {
+    any b in file.cards {
+      counts(a, finding, supports, cited)
+        and counts(b, finding, supports, cited)
+        and a.details.source != b.details.source
+    }
+  }
+
+  has_a_card = any card in file.cards { counts(card, finding, supports, cited) }
+  if has_two_sources { :corroborated } else if has_a_card { :one_source } else { :unsupported }
+}
+
+// ## Marking
+
+// The verdict on a finding that these cards support.
+fn verdict_from(cards: [Card]) -> Verdict {
+  claim (result is :unsupported) == cards.is_empty()
+  claim (result is :corroborated) == any a in cards {
+    any b in cards { a.details.source != b.details.source }
+  }
+
+  first = cards.first() else return :unsupported
+  if cards.all(card => card.details.source == first.details.source) {
+    :one_source
+  } else {
+    :corroborated
+  }
+}
+
+fn mark_finding(file: CaseFile, finding: FindingId, supports: Set<Link>, cited: Set<Link>) -> Mark {
+  claim result.finding == finding and result.verdict == deserved(file, finding, supports, cited)
+
+  cards = file.cards.filter(card => cited.has(Link { card: card.id, finding }))
+  held = cards.filter(card => supports.has(Link { card: card.id, finding }))
+  stray = cards.filter(card => not supports.has(Link { card: card.id, finding }))
+  Mark {
+    finding,
+    verdict: verdict_from(held),
+    held: held.map(it => it.id),
+    stray: stray.map(it => it.id),
+  }
+}
+
+// The mark of someone who cites every card that supports the finding.
+pub fn best_mark(file: CaseFile, finding: FindingId, supports: Set<Link>) -> Mark {
+  claim result.finding == finding and result.verdict == deserved(file, finding, supports, supports)
+
+  mark_finding(file, finding, supports, supports)
+}
+
+// The findings that the whole file corroborates, which are those that can earn credit.
+pub fn well_supported(file: CaseFile, supports: Set<Link>) -> List<FindingId> {
+  claim result == file.findings
+    .map(it => it.id)
+    .filter(id => deserved(file, id, supports, supports) is :corroborated)
+
+  file.findings
+    .map(it => it.id)
+    .filter(id => best_mark(file, id, supports).verdict is :corroborated)
+}
+
+pub fn mark_report(file: CaseFile, supports: Set<Link>, report: Report) -> Marks {
+  spec findings = file.findings.map(it => it.id)
+
+  // Each chosen finding is marked once, and gets the verdict that it deserves.
+  claim result.chosen.map(mark => mark.finding) == findings.filter(id => report.findings.has(id))
+  claim every mark in result.chosen {
+    mark.verdict == deserved(file, mark.finding, supports, report.citations)
+  }
+
+  // The overlooked findings are just the well-supported ones that weren't chosen.
+  claim every id: FindingId {
+    result.overlooked.has(id)
+      == (findings.has(id)
+        and not report.findings.has(id)
+        and deserved(file, id, supports, supports) is :corroborated)
+  }
+
+  // Nobody earns credit for something that the file can't back up, or is told that they overlooked
+  // what they reported.
+  claim every mark in result.chosen {
+    if mark.verdict is :corroborated {
+      deserved(file, mark.finding, supports, supports) is :corroborated
+    }
+  }
+
+  claim every mark in result.chosen { not result.overlooked.has(mark.finding) }
+
+  chosen = file.findings.map(it => it.id).filter(id => report.findings.has(id))
+  Marks {
+    chosen: chosen.map(id => mark_finding(file, id, supports, report.citations)),
+    overlooked: well_supported(file, supports).filter(id => not report.findings.has(id)),
+  }
+}
+
+// ## What a trainee can count on
+
+// However many cards are cited from one source, they never earn credit.
+pub proof fn one_source_is_never_enough(
+  file: CaseFile,
+  finding: FindingId,
+  supports: Set<Link>,
+  cited: Set<Link>,
+  source: case_file.SourceId,
+) {
+  require every card in file.cards {
+    if cited.has(Link { card: card.id, finding }) { card.details.source == source }
+  }
+
+  claim mark_finding(file, finding, supports, cited).verdict is not :corroborated
+}
+
+// Citing more cards never loses a credit.
+pub proof fn citing_more_is_safe(
+  file: CaseFile,
+  finding: FindingId,
+  supports: Set<Link>,
+  fewer: Set<Link>,
+  more: Set<Link>,
+) {
+  require every link: Link {
+    if fewer.has(link) { more.has(link) }
+  }
+
+  claim if mark_finding(file, finding, supports, fewer).verdict is :corroborated {
+    mark_finding(file, finding, supports, more).verdict is :corroborated
+  }
+}

@@ -1,0 +1,77 @@
+import ../share/case_file { CardDetails, CardId, Finding, SourceId }
+
+// Cards 11, 12 and 13 come from source 1, cards 21 and 22 from source 2, and card 31 from source 3.
+// The findings are 1 to 4.
+fn small_file() -> CaseFile {
+  cards: List<Int> = [11, 12, 13, 21, 22, 31]
+  findings: List<Int> = [1, 2, 3, 4]
+  CaseFile {
+    cards: cards.map(n => Card {
+      id: CardId(n),
+      details: CardDetails { source: SourceId(n / 10), title: "Card", evidence: "Seen" },
+    }),
+    findings: findings.map(n => Finding { id: FindingId(n), topic: :pay, statement: "Wrong" }),
+  }
+}
+
+fn links(finding: Int, cards: [Int]) -> Set<Link> {
+  Set.of(cards.map(card => Link { card: CardId(card), finding: FindingId(finding) }))
+}
+
+// Findings 1 and 2 are well supported, 3 has one source, and 4 has none.
+fn notes() -> Set<Link> {
+  links(1, [11, 12, 13, 21]).union(links(2, [22, 31])).union(links(3, [11, 12]))
+}
+
+fn verdict_on(finding: Int, cited: [Int]) -> Verdict {
+  mark_finding(small_file(), FindingId(finding), notes(), links(finding, cited)).verdict
+}
+
+test "supporting cards from two sources corroborate a finding" {
+  expect verdict_on(1, [11, 21]) is :corroborated
+  expect verdict_on(1, [11, 12, 21, 31]) is :corroborated
+}
+
+test "extra cards from one source add nothing" {
+  expect verdict_on(1, [11]) is :one_source
+  expect verdict_on(1, [11, 12, 13]) is :one_source
+}
+
+test "a card that doesn't support the finding isn't a source for it" {
+  expect verdict_on(1, [11, 22, 31]) is :one_source
+  expect verdict_on(1, [22, 31]) is :unsupported
+  expect verdict_on(1, []) is :unsupported
+  expect verdict_on(4, [11, 21, 31]) is :unsupported
+}
+
+test "a card that's cited for another finding doesn't count" {
+  cited = links(1, [11]).union(links(2, [21]))
+  expect mark_finding(small_file(), FindingId(1), notes(), cited).verdict is :one_source
+}
+
+test "a mark says which cited cards held and which didn't" {
+  mark = mark_finding(small_file(), FindingId(1), notes(), links(1, [31, 12, 11]))
+  expect mark.held == [CardId(11), CardId(12)] and mark.stray == [CardId(31)]
+}
+
+test "only a well-supported finding that wasn't chosen is overlooked" {
+  report = Report { findings: Set.of([FindingId(1)]) }
+  marks = mark_report(small_file(), notes(), report)
+  expect marks.overlooked == [FindingId(2)] and marks.credits() == 0
+  expect mark_report(small_file(), notes(), Report {}).overlooked == [FindingId(1), FindingId(2)]
+  expect mark_report(CaseFile {}, notes(), report) == Marks { chosen: [], overlooked: [] }
+}
+
+test "a verdict matches a plain count of the sources" (supporting: u8, cited: u8) {
+  ids = [11, 12, 13, 21, 22, 31]
+  var supports = Set<Link>(), citations = Set<Link>(), sources = Set<Int>()
+  for i, id in ids {
+    (does_support, is_cited) = ((supporting >> i) & 1 == 1, (cited >> i) & 1 == 1)
+    if does_support { supports.add_all(links(1, [id])) }
+    if is_cited { citations.add_all(links(1, [id])) }
+    if does_support and is_cited { sources.add(id / 10) }
+  }
+
+  expected = [Verdict.unsupported, :one_source, :corroborated, :corroborated][sources.size]
+  expect mark_finding(small_file(), FindingId(1), supports, citations).verdict == expected
+}
