@@ -1,5 +1,6 @@
 // The part of a case that trainees are given: its sources, its evidence cards and the findings that
 // they may choose from. Nothing secret belongs here, since the whole file is sent to them.
+import json { Json }
 
 pub type SourceId = distinct Int
 pub type CardId = distinct Int
@@ -13,26 +14,27 @@ pub type Heading = Text
   where not it.is_blank() and it.char_count() <= 80, "Enter up to 80 characters."
 
 pub type Evidence = Text
-  where not it.is_blank() and it.char_count() <= 1_000, "Give the evidence in up to 1,000 characters."
+  where not it.is_blank() and it.char_count() <= 1_000,
+    "Give the evidence in up to 1,000 characters."
 
 pub type Statement = Text
   where not it.is_blank() and it.char_count() <= 200, "State the finding in up to 200 characters."
 
 pub table SourceKind | label: Str {
-  document | "Document"
-  interview | "Interview"
-  observation | "Observation"
+  document           | "Document"
+  interview          | "Interview"
+  observation        | "Observation"
 }
 
 pub table Topic | label: Str {
-  hours | "Working hours"
-  pay | "Pay"
-  safety | "Health and safety"
+  hours         | "Working hours"
+  pay           | "Pay"
+  safety        | "Health and safety"
   young_workers | "Young workers"
-  forced_labor | "Forced labor"
-  treatment | "Fair treatment"
-  voice | "Worker voice"
-  management | "Management"
+  forced_labor  | "Forced labor"
+  treatment     | "Fair treatment"
+  voice         | "Worker voice"
+  management    | "Management"
 }
 
 pub data SourceDetails { name: Heading, kind: SourceKind = :document }
@@ -52,6 +54,8 @@ pub data CaseFile {
   last_id: Int = 0,
 }
 
+pub CaseFile is Json
+
 pub fn CaseFile.source(self, id: SourceId) -> read Source? {
   @sources.first_where(source => source.id == id)
 }
@@ -68,7 +72,9 @@ pub fn CaseFile.cards_from(self, source: SourceId) -> List<Card> {
 
 // Whether every card has a source, and no two things share an id.
 pub fn CaseFile.is_sound(self) -> Bool {
-  ids = @sources.map(it => Int(it.id)) + @cards.map(it => Int(it.id)) + @findings.map(it => Int(it.id))
+  ids = @sources.map(it => Int(it.id))
+    + @cards.map(it => Int(it.id))
+    + @findings.map(it => Int(it.id))
   Set.of(ids).size == ids.size
     and ids.all(id => id <= @last_id)
     and @cards.all(card => @source(card.details.source) is not none)

@@ -8,9 +8,9 @@ pub data Link { card: CardId, finding: FindingId }
 pub data Report { findings: Set<FindingId> = Set(), citations: Set<Link> = Set() }
 
 pub table Verdict | label: Str {
-  corroborated | "Corroborated"
-  one_source | "Rests on one source"
-  unsupported | "Unsupported"
+  corroborated    | "Corroborated"
+  one_source      | "Rests on one source"
+  unsupported     | "Unsupported"
 }
 
 // How one chosen finding stood up. `held` are the cited cards that support it, and `stray` are the

@@ -1,9 +1,15 @@
 import server/access_test { Customer }
 import server/scenarios { anonymous }
 import server/two_worlds
+import ../share/briefing { Briefing }
+import ../share/case_file { CardDetails, Source, SourceDetails }
 import ./account { joined, signed_in }
+import ./authoring { FindingDetails }
+import ./heron { Heron }
 import ./main { play }
 import ./people { invited }
+import ./authoring
+import ./cases
 
 // This fails if a user can see or change what's another's, or use what's only for staff. It finds
 // each export by itself. Whatever the app is meant to share is listed here.
@@ -36,18 +42,48 @@ const only_for_admins = """
   /_calls/people/set_disabled
   """
 
-// This is called for each of two users, on one server. If the test can't make an export work, it
-// prints a line to add here, and a release waits for that.
+// This is called for each of two users, on one server.
 fn set_up_users(name: Str) -> Customer {
-  (user, signed_out, admin) = (joined(name), joined("old-{name}"), signed_in("admin"))
+  (signed_out, admin) = (joined("old-{name}"), signed_in("admin"))
   expect signed_out.post("/_calls/sign_out", "").status() == 204
   ((clerk, _), (leaver, leaver_id)) =
     (invited("clerk-{name}", :lead), invited("left-{name}", :lead))
+
+  // The user writes a case and is then made a trainee, so only being its author gives her access.
+  (user, user_id) = invited(name, :lead)
+  revise(heron.drafted_by(user, "{name} Knitwear"))
+  spare = user.send(Server.cases.create(Briefing { factory: "{name} Denim" }))
+  user.send(Server.authoring.delete_draft(spare, calls.Seen.of([])))
+  admin.send(Server.people.set_role(user_id, :trainee))
+
   Customer {
     people: [user],
-    staff: [copy admin, copy clerk],  // They may see every user's data.
+    staff: [copy admin, copy clerk],
     staff_only: ["/_calls/people/*", "/_calls/cases/create"],
     refused: [(signed_out, "/_calls/account/me"), (clerk, only_for_admins)],
     leavers: [(leaver, admin.new_call(Server.people.set_disabled(leaver_id, true)))],
   }
+}
+
+// Makes the calls that the test can't make up by itself, so that it can copy them.
+fn revise(case: Heron) {
+  (lead, id) = (case.lead, case.id)
+  (gate, clinic) = (SourceDetails { name: "Gate log" }, SourceDetails { name: "Clinic log" })
+  source = lead.send(Server.authoring.add_source(id, gate))
+  _ = lead.send(Server.authoring.edit_source(id, source, calls.Edit.of(gate, clinic)))
+  lead.send(Server.authoring.delete_source(id, calls.Seen.of(Source {
+    id: source,
+    details: clinic,
+  })))
+
+  card = copy lead.send(Server.cases.get(id)).file.cards[0]
+  retitled = calls.Edit.of(card.details, CardDetails { ..card.details, title: "May payroll" })
+  _ = lead.send(Server.authoring.edit_card(id, card.id, retitled))
+
+  late = FindingDetails { statement: "Wages are late" }
+  finding = lead.send(Server.authoring.add_finding(id, late))
+  _ = lead.send(Server.authoring.edit_finding(id, finding, calls.Edit.of(late, FindingDetails {
+    ..late,
+    topic: :pay,
+  })))
 }

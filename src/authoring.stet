@@ -1,0 +1,166 @@
+// Writing a draft: its briefing, sources, cards and findings.
+import calls { Edit, Seen }
+import server/backend { User }
+import server/private_rows { Private }
+import ../share/briefing { Briefing }
+import ../share/case_file {
+  Card, CardDetails, CardId, CaseFile, Finding, FindingId, Source, SourceDetails, SourceId,
+  Statement, Topic,
+}
+import ./access { Draft }
+import ./file_edits
+import ./state { State }
+
+pub type Explanation = state.Explanation
+
+// A finding as its lead writes it. Trainees only see the explanation after closing.
+pub data FindingDetails {
+  topic: Topic = :hours,
+  statement: Statement,
+  explanation: Explanation = "",
+}
+
+pub fn save(edit db: State, case_id: Str, draft: Draft) {
+  db.cases.put(case_id, draft.case)
+  db.files.put(case_id, draft.file)
+  db.notes.put(case_id, Private(draft.case.lead_id, draft.notes))
+}
+
+export mutation edit_briefing(
+  user: User,
+  edit db: State,
+  case_id: Text,
+  change: Edit<Briefing>,
+) -> Briefing {
+  var draft = access.own_draft(db, user, case_id)
+  draft.case.briefing = change.over(draft.case.briefing)
+  save(edit db, case_id, draft)
+  draft.case.briefing
+}
+
+// Most of the work is in the cards, so this refuses if there are some that the lead hasn't seen.
+export mutation delete_draft(user: User, edit db: State, case_id: Text, seen: Seen<List<Card>>) {
+  seen.check_unchanged(access.own_draft(db, user, case_id).file.cards)
+  db.cases.remove(case_id)
+  db.files.remove(case_id)
+  db.notes.remove(case_id)
+}
+
+// ## Sources
+
+export mutation add_source(
+  user: User,
+  edit db: State,
+  case_id: Text,
+  details: SourceDetails,
+) -> SourceId {
+  var draft = access.own_draft(db, user, case_id)
+  id = file_edits.add_source(edit draft.file, details)
+  save(edit db, case_id, draft)
+  id
+}
+
+export mutation edit_source(
+  user: User,
+  edit db: State,
+  case_id: Text,
+  id: SourceId,
+  change: Edit<SourceDetails>,
+) -> SourceDetails {
+  var draft = access.own_draft(db, user, case_id)
+  details = change.over(file_edits.source(draft.file, id).details)
+  file_edits.put_source(edit draft.file, Source { id, details })
+  save(edit db, case_id, draft)
+  details
+}
+
+export mutation delete_source(user: User, edit db: State, case_id: Text, seen: Seen<Source>) {
+  var draft = access.own_draft(db, user, case_id)
+  seen.check_unchanged(file_edits.source(draft.file, seen.value.id))
+  file_edits.remove_source(edit draft.file, seen.value.id)
+  save(edit db, case_id, draft)
+}
+
+// ## Cards
+
+export mutation add_card(
+  user: User,
+  edit db: State,
+  case_id: Text,
+  details: CardDetails,
+) -> CardId {
+  var draft = access.own_draft(db, user, case_id)
+  id = file_edits.add_card(edit draft.file, details)
+  save(edit db, case_id, draft)
+  id
+}
+
+export mutation edit_card(
+  user: User,
+  edit db: State,
+  case_id: Text,
+  id: CardId,
+  change: Edit<CardDetails>,
+) -> CardDetails {
+  var draft = access.own_draft(db, user, case_id)
+  details = change.over(file_edits.card(draft.file, id).details)
+  file_edits.put_card(edit draft.file, Card { id, details })
+  save(edit db, case_id, draft)
+  details
+}
+
+export mutation delete_card(user: User, edit db: State, case_id: Text, seen: Seen<Card>) {
+  var draft = access.own_draft(db, user, case_id)
+  id = seen.value.id
+  seen.check_unchanged(file_edits.card(draft.file, id))
+  file_edits.remove_card(edit draft.file, id)
+  draft.notes.supports.retain(link => link.card != id)
+  save(edit db, case_id, draft)
+}
+
+// ## Findings
+
+export mutation add_finding(
+  user: User,
+  edit db: State,
+  case_id: Text,
+  details: FindingDetails,
+) -> FindingId {
+  var draft = access.own_draft(db, user, case_id)
+  id = file_edits.add_finding(edit draft.file, details.topic, details.statement)
+  draft.notes.explanations[id] = details.explanation
+  save(edit db, case_id, draft)
+  id
+}
+
+export mutation edit_finding(
+  user: User,
+  edit db: State,
+  case_id: Text,
+  id: FindingId,
+  change: Edit<FindingDetails>,
+) -> FindingDetails {
+  var draft = access.own_draft(db, user, case_id)
+  Finding { topic, statement, .. } = file_edits.finding(draft.file, id)
+  explanation = draft.notes.explanations.get(id) else ""
+  details = change.over(FindingDetails { topic, statement, explanation })
+  file_edits.put_finding(edit draft.file, Finding {
+    id,
+    topic: details.topic,
+    statement: details.statement,
+  })
+
+  draft.notes.explanations[id] = details.explanation
+  save(edit db, case_id, draft)
+  details
+}
+
+export mutation delete_finding(user: User, edit db: State, case_id: Text, seen: Seen<Finding>) {
+  var draft = access.own_draft(db, user, case_id)
+  id = seen.value.id
+  seen.check_unchanged(file_edits.finding(draft.file, id))
+  file_edits.remove_finding(edit draft.file, id)
+  draft.notes.supports.retain(link => link.finding != id)
+  _ = draft.notes.explanations.swap_remove(id)
+  save(edit db, case_id, draft)
+}

@@ -1,0 +1,86 @@
+// The small case that most scenes use. Its labels and notes are:
+//
+//     A Payroll      A1 March payroll, A2 April payroll
+//     B Amina        B1 Long days, B2 The back door
+//     C Floor walk   C1 Chained exit, C2 First aid
+//
+//     1 Hours are too long     A1 A2 B1   well supported
+//     2 Wages are too low      A1 A2      one source
+//     3 An exit is locked      B2 C1      well supported
+//     4 Children are employed             nothing
+import server/scenarios { TestClient }
+import ../share/briefing { Briefing }
+import ../share/case_file {
+  CardDetails, CardId, FindingId, SourceDetails, SourceId, SourceKind, Topic,
+}
+import ../share/report { Link }
+import ./authoring { FindingDetails }
+import ./notes
+import ./people { invited }
+import ./cases
+
+pub data Heron {
+  lead: TestClient,
+  id: Text,
+  march: CardId,
+  april: CardId,
+  long_days: CardId,
+  back_door: CardId,
+  chained_exit: CardId,
+  first_aid: CardId,
+  hours: FindingId,
+  wages: FindingId,
+  exit: FindingId,
+  children: FindingId,
+}
+
+// Has a new lead, Lea, write the case. It's left as a draft.
+pub fn drafted() -> Heron { drafted_by(invited("lea", :lead).0, "Heron Knitwear") }
+
+pub fn drafted_by(lead: TestClient, factory: Str) -> Heron {
+  id = lead.send(Server.cases.create(Briefing { factory, story: "Sweaters.", citation_limit: 3 }))
+  payroll = add_source(lead, id, "Payroll", :document)
+  amina = add_source(lead, id, "Amina", :interview)
+  walk = add_source(lead, id, "Floor walk", :observation)
+  heron = Heron {
+    lead,
+    id,
+    march: add_card(lead, id, payroll, "March payroll"),
+    long_days: add_card(lead, id, amina, "Long days"),
+    april: add_card(lead, id, payroll, "April payroll"),
+    back_door: add_card(lead, id, amina, "The back door"),
+    chained_exit: add_card(lead, id, walk, "Chained exit"),
+    first_aid: add_card(lead, id, walk, "First aid"),
+    exit: add_finding(lead, id, :safety, "An exit is locked"),
+    hours: add_finding(lead, id, :hours, "Hours are too long"),
+    wages: add_finding(lead, id, :pay, "Wages are too low"),
+    children: add_finding(lead, id, :young_workers, "Children are employed"),
+  }
+
+  heron.note(heron.hours, [heron.march, heron.april, heron.long_days])
+  heron.note(heron.wages, [heron.march, heron.april])
+  heron.note(heron.exit, [heron.back_door, heron.chained_exit])
+  heron
+}
+
+fn add_source(lead: TestClient, id: Str, name: Str, kind: SourceKind) -> SourceId {
+  lead.send(Server.authoring.add_source(id, SourceDetails { name, kind }))
+}
+
+fn add_card(lead: TestClient, id: Str, source: SourceId, title: Str) -> CardId {
+  details = CardDetails { source, title, evidence: "What was seen of {title}." }
+  lead.send(Server.authoring.add_card(id, details))
+}
+
+fn add_finding(lead: TestClient, id: Str, topic: Topic, statement: Str) -> FindingId {
+  details = FindingDetails { topic, statement, explanation: "Lea's view on {topic.name}." }
+  lead.send(Server.authoring.add_finding(id, details))
+}
+
+pub fn Heron.note(self, finding: FindingId, cards: [CardId]) {
+  for card in cards {
+    @lead.send(Server.notes.set_support(@id, Link { card, finding }, true))
+  }
+}
+
+pub fn Heron.address(self) -> Text { "/cases/{@id}" }

@@ -1,0 +1,36 @@
+// The lead's notes on which cards support which findings.
+import server/backend { User }
+import ../share/case_file { CardId, FindingId }
+import ../share/report { Link, Verdict }
+import ./access
+import ./authoring { Explanation }
+import ./file_edits
+import ./marking
+import ./state { State }
+
+// `verdict` is what the finding would get if all of its `cards` were cited.
+pub data Note {
+  key finding: FindingId,
+  cards: List<CardId>,
+  verdict: Verdict,
+  explanation: Explanation,
+}
+
+// There's a note for each finding, or none at all while they're hidden from this user.
+export query list(user: User, db: State, case_id: Text) -> List<Note> {
+  notes = access.notes(db, user, case_id) else return []
+  file = access.file(db, user, case_id)
+  file.findings.map(finding => {
+    best = marking.best_mark(file, finding.id, notes.supports)
+    explanation = notes.explanations.get(finding.id) else ""
+    Note { finding: finding.id, cards: best.held, verdict: best.verdict, explanation }
+  })
+}
+
+export mutation set_support(user: User, edit db: State, case_id: Text, link: Link, supports: Bool) {
+  var draft = access.own_draft(db, user, case_id)
+  _ = file_edits.card(draft.file, link.card)
+  _ = file_edits.finding(draft.file, link.finding)
+  if supports { draft.notes.supports.add(link) } else { draft.notes.supports.swap_remove(link) }
+  authoring.save(edit db, case_id, draft)
+}
