@@ -18,6 +18,14 @@ h2 { font-size: 1.35rem }
   text-transform: uppercase;
 }
 
+/* Each source has one of these colors, which its cards have too. */
+.ink-1 { --ink: var(--ink-1); --tint: var(--tint-1) }
+.ink-2 { --ink: var(--ink-2); --tint: var(--tint-2) }
+.ink-3 { --ink: var(--ink-3); --tint: var(--tint-3) }
+.ink-4 { --ink: var(--ink-4); --tint: var(--tint-4) }
+.ink-5 { --ink: var(--ink-5); --tint: var(--tint-5) }
+.ink-6 { --ink: var(--ink-6); --tint: var(--tint-6) }
+
 .form-dialog { width: 36rem }
 .form-dialog textarea { min-height: 6rem }
 

@@ -1,3 +1,4 @@
+import calls { Edit, Seen }
 import server/access_test { Customer }
 import server/scenarios { anonymous }
 import server/two_worlds
@@ -53,7 +54,7 @@ fn set_up_users(name: Str) -> Customer {
   (user, user_id) = invited(name, :lead)
   revise(heron.drafted_by(user, "{name} Knitwear"))
   spare = user.send(Server.cases.create(Briefing { factory: "{name} Denim" }))
-  user.send(Server.authoring.delete_draft(spare, calls.Seen.of([])))
+  user.send(Server.authoring.delete_draft(spare, Seen.of([])))
   admin.send(Server.people.set_role(user_id, :trainee))
 
   Customer {
@@ -70,19 +71,16 @@ fn revise(case: Heron) {
   (lead, id) = (case.lead, case.id)
   (gate, clinic) = (SourceDetails { name: "Gate log" }, SourceDetails { name: "Clinic log" })
   source = lead.send(Server.authoring.add_source(id, gate))
-  _ = lead.send(Server.authoring.edit_source(id, source, calls.Edit.of(gate, clinic)))
-  lead.send(Server.authoring.delete_source(id, calls.Seen.of(Source {
-    id: source,
-    details: clinic,
-  })))
+  _ = lead.send(Server.authoring.edit_source(id, source, Edit.of(gate, clinic)))
+  lead.send(Server.authoring.delete_source(id, Seen.of(Source { id: source, details: clinic })))
 
   card = copy lead.send(Server.cases.get(id)).file.cards[0]
-  retitled = calls.Edit.of(card.details, CardDetails { ..card.details, title: "May payroll" })
+  retitled = Edit.of(card.details, CardDetails { ..card.details, title: "May payroll" })
   _ = lead.send(Server.authoring.edit_card(id, card.id, retitled))
 
   late = FindingDetails { statement: "Wages are late" }
   finding = lead.send(Server.authoring.add_finding(id, late))
-  _ = lead.send(Server.authoring.edit_finding(id, finding, calls.Edit.of(late, FindingDetails {
+  _ = lead.send(Server.authoring.edit_finding(id, finding, Edit.of(late, FindingDetails {
     ..late,
     topic: :pay,
   })))

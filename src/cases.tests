@@ -1,6 +1,7 @@
 import test_tabs { css, open_tab }
 import server/scenarios { anonymous }
 import ./account { join_by_form, joined }
+import ./heron
 import ./main { play }
 import ./people { invited }
 
@@ -30,5 +31,24 @@ test "a trainee isn't offered a new case, and is refused one" with test_tabs {
     creating = Server.cases.create(Briefing { factory: "Heron Knitwear" })
     expect joined("bo").send(creating) fails e and e.kind is :forbidden
     expect anonymous().send(creating) fails e and e.kind is :signed_out
+  })
+}
+
+test "the evidence is grouped by source, and can be searched" with test_tabs {
+  play(() => {
+    case = heron.drafted()
+    tab = case.lead.open_tab(case.address())
+    expect tab.is_visible("6 cards from 3 sources")
+    expect tab.texts(css(".source h3")) == ["Payroll", "Amina", "Floor walk"]
+    expect tab.texts(css(".evidence-card h4")) == [
+      "A1 March payroll", "A2 April payroll", "B1 Long days", "B2 The back door", "C1 Chained exit",
+      "C2 First aid",
+    ]
+
+    tab.type("Search the evidence", "door amina")
+    expect tab.texts(css(".source h3")) == ["Amina"]
+    expect tab.texts(css(".evidence-card h4")) == ["B2 The back door"]
+    tab.type("Search the evidence", "boiler")
+    expect tab.is_visible("No card mentions “boiler”.")
   })
 }

@@ -1,5 +1,6 @@
 // The form that starts a case.
 import editing { Draft }
+import router
 import ../../share/briefing { Briefing }
 import ../../src/cases
 import ./layout { Field, FormButtons, FormDialog, TextArea }
@@ -12,8 +13,8 @@ pub view NewCaseDialog(on.close) {
       edits={edit @draft}
       key={1}
       on.submit={
-        _ = await Server.cases.create(form)
-        on.close()
+        id = await Server.cases.create(form)
+        router.push("/cases/{id}")
       }
     >
       <BriefingFields briefing={edit @draft}/>

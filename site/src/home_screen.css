@@ -16,3 +16,7 @@
   overflow: hidden;
   color: var(--muted-foreground);
 }
+
+.case-tile:hover { border-color: var(--primary) }
+.case-tile h3 a { color: inherit; text-decoration: none }
+.case-tile h3 a::after { content: ""; position: absolute; inset: 0 }

@@ -29,7 +29,7 @@ view HomeScreen() at "/" in Shell {
 
 view CaseTile(case: ListedCase) {
   <li class="case-tile card">
-    <h3>{case.briefing.factory}</h3>
+    <h3><a href="/cases/{case.id}">{case.briefing.factory}</a></h3>
     <small class="muted">"Led by {case.lead}"</small>
     <p class="story">{case.briefing.story}</p>
   </li>
