@@ -26,6 +26,19 @@ h2 { font-size: 1.35rem }
 .ink-5 { --ink: var(--ink-5); --tint: var(--tint-5) }
 .ink-6 { --ink: var(--ink-6); --tint: var(--tint-6) }
 
+.side-finding {
+  display: grid;
+  grid-template-columns: minmax(0, 1fr);
+  gap: 0.6rem;
+  padding: 0.75rem;
+  border: 1px solid var(--border);
+  border-radius: var(--radius);
+  background: var(--card);
+}
+
+.link-menu { width: min(26rem, 92vw) }
+.link-menu span { white-space: normal }
+
 .form-dialog { width: 36rem }
 .form-dialog textarea { min-height: 6rem }
 

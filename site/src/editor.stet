@@ -1,0 +1,186 @@
+// A draft, as its lead writes it.
+import calls
+import icons { Icon }
+import widgets/dialog
+import widgets/menus
+import ../../share/case_file { Card, CaseFile, Finding, Source }
+import ../../share/report { Link }
+import ../../src/authoring { FindingDetails }
+import ../../src/notes { Note }
+import ./evidence { EvidenceBoard }
+import ./file_forms
+import ./labels
+import ./verdicts { VerdictBadge }
+import ./workbench { CardChips, FindingHeading, FindingNumbers, LinkMenu, Workbench }
+
+pub view Editor(case_id: Text, file: CaseFile, notes: List<Note>) {
+  var is_adding_source = false
+
+  <Workbench side_title="Findings and notes">
+    view evidence() {
+      <EvidenceBoard file={file}>
+        view source_buttons(source) {
+          <SourceButtons case_id={case_id} file={file} source={source}/>
+        }
+        view card_footer(card) {
+          <CardButtons case_id={case_id} file={file} card={card} notes={notes}/>
+        }
+      </EvidenceBoard>
+      if file.sources.is_empty() {
+        <p class="empty">
+          "Begin with a source, such as a payroll sheet, an interview or a walk through the floor. Then write what it shows as cards."
+        </p>
+      }
+      <div>
+        <button on.click={@is_adding_source = true}><Icon name={icons.plus}/>"Add a source"</button>
+      </div>
+    }
+    view side() {
+      <Findings case_id={case_id} file={file} notes={notes}/>
+    }
+  </Workbench>
+  if @is_adding_source {
+    <file_forms.NewSourceDialog case_id={case_id} on.close={@is_adding_source = false}/>
+  }
+}
+
+view SourceButtons(case_id: Text, file: CaseFile, source: Source) {
+  live decision = calls.deciding_on(source)
+  var is_editing = false
+  var is_adding_card = false
+
+  <button
+    class="ghost small"
+    aria-label="Add a card to {source.details.name}"
+    on.click={@is_adding_card = true}
+  >
+    <Icon name={icons.plus}/>
+    "Add a card"
+  </button>
+  <EditMenu
+    name={source.details.name}
+    on.edit={@is_editing = true}
+    on.delete={await Server.authoring.delete_source(case_id, @decision.seen)}
+  />
+  if @is_editing {
+    <file_forms.EditSourceDialog case_id={case_id} source={source} on.close={@is_editing = false}/>
+  }
+  if @is_adding_card {
+    <file_forms.NewCardDialog
+      case_id={case_id}
+      file={file}
+      source={source.id}
+      on.close={@is_adding_card = false}
+    />
+  }
+}
+
+view CardButtons(case_id: Text, file: CaseFile, card: Card, notes: List<Note>) {
+  live supported = notes.filter(note => note.cards.has(card.id)).map(note => note.finding)
+  live decision = calls.deciding_on(card)
+  var is_editing = false
+
+  if not file.findings.is_empty() {
+    <LinkMenu
+      file={file}
+      card={card}
+      verb="Supports"
+      linked={@supported}
+      on.choose={Server.notes.set_support(
+        case_id,
+        Link { card: card.id, finding: value.finding },
+        value.is_linked,
+      )}
+    />
+  }
+  <FindingNumbers file={file} linked={@supported}/>
+  <span class="end">
+    <EditMenu
+      name={card.details.title}
+      on.edit={@is_editing = true}
+      on.delete={await Server.authoring.delete_card(case_id, @decision.seen)}
+    />
+  </span>
+  if @is_editing {
+    <file_forms.EditCardDialog
+      case_id={case_id}
+      file={file}
+      card={card}
+      on.close={@is_editing = false}
+    />
+  }
+}
+
+view Findings(case_id: Text, file: CaseFile, notes: List<Note>) {
+  var is_adding = false
+
+  <hgroup>
+    <h2>"Findings and notes"</h2>
+    <p>
+      "Trainees choose from these findings. What supports each one stays hidden until you close the case."
+    </p>
+  </hgroup>
+  if file.findings.is_empty() {
+    <p class="empty">
+      "Write some that the evidence backs up, some that rest on one source, and some that only sound likely."
+    </p>
+  }
+  for finding in file.findings {
+    note = notes.first_where(it => it.finding == finding.id) else continue
+    <NotedFinding case_id={case_id} file={file} finding={finding} note={note}/>
+  }
+  <button on.click={@is_adding = true}><Icon name={icons.plus}/>"Add a finding"</button>
+  if @is_adding {
+    <file_forms.NewFindingDialog case_id={case_id} on.close={@is_adding = false}/>
+  }
+}
+
+view NotedFinding(case_id: Text, file: CaseFile, finding: Finding, note: Note) {
+  live decision = calls.deciding_on(finding)
+  live details = FindingDetails {
+    topic: finding.topic,
+    statement: finding.statement,
+    explanation: note.explanation,
+  }
+
+  var is_editing = false
+
+  <article class="side-finding">
+    <FindingHeading file={file} finding={finding}>
+      <EditMenu
+        name={finding.statement}
+        on.edit={@is_editing = true}
+        on.delete={await Server.authoring.delete_finding(case_id, @decision.seen)}
+      />
+    </FindingHeading>
+    <CardChips file={file} cards={note.cards}/>
+    <div class="row">
+      <VerdictBadge verdict={note.verdict} label={verdicts.strength(note.verdict)}/>
+      <small class="spread muted">{labels.spread(file, note.cards)}</small>
+    </div>
+  </article>
+  if @is_editing {
+    <file_forms.EditFindingDialog
+      case_id={case_id}
+      id={finding.id}
+      details={@details}
+      on.close={@is_editing = false}
+    />
+  }
+}
+
+view EditMenu(name: Str, on.edit, on.delete) {
+  <menus.Menu class="ghost icon small" aria-label="Change {name}">
+    view label() { <Icon name={icons.ellipsis}/> }
+    <menus.MenuItem on.click={on.edit()}>"Edit"</menus.MenuItem>
+    <menus.MenuItem
+      on.click={
+        if await dialog.confirm("Delete “{name}”?", accept: "Delete it", is_destructive: true) {
+          await on.delete()
+        }
+      }
+    >
+      "Delete"
+    </menus.MenuItem>
+  </menus.Menu>
+}

@@ -1,0 +1,44 @@
+.workbench { display: grid; grid-template-columns: minmax(0, 1fr) 26rem; align-items: start; gap: 2rem }
+.switcher { display: none }
+
+aside {
+  position: sticky;
+  top: 1rem;
+  display: grid;
+  grid-template-columns: minmax(0, 1fr);
+  gap: 0.75rem;
+  max-height: calc(100dvh - 2rem);
+  overflow-y: auto;
+  padding: 1rem;
+  border: 1px solid var(--border);
+  border-radius: calc(var(--radius) * 1.5);
+  background: var(--muted);
+}
+
+.finding-heading { display: flex; align-items: start; gap: 0.6rem }
+.finding-heading > div { flex: 1; min-width: 0 }
+.finding-heading h3 { font: 600 1rem/1.35 var(--font-sans); overflow-wrap: anywhere }
+
+.finding-number {
+  display: inline-grid;
+  flex: none;
+  place-items: center;
+  width: 1.7rem;
+  height: 1.7rem;
+  border-radius: 50%;
+  background: var(--selected);
+  color: var(--primary-text);
+  font-size: 0.85rem;
+  font-weight: 700;
+}
+
+.finding-number.small { width: 1.5rem; height: 1.5rem; cursor: default }
+.card-chips { display: flex; flex-wrap: wrap; gap: 0.3rem; padding: 0; list-style: none }
+
+@media (max-width: 60rem) {
+  .workbench { grid-template-columns: minmax(0, 1fr); gap: 1rem }
+  .switcher { position: sticky; top: 0.5rem; z-index: 1; display: flex; width: 100% }
+  .switcher button { flex: 1 }
+  aside { position: static; max-height: none; padding: 0.75rem }
+  .workbench:not(.shows-side) aside, .shows-side .evidence-side { display: none }
+}
