@@ -9,9 +9,11 @@
 }
 
 h1 { font-size: 2rem }
-h2 { font-size: 1.35rem }
+h2 { font: 700 1.35rem/1.25 var(--font-heading) }
+main.case { max-width: 90rem }
 
 .eyebrow {
+  margin: 0;
   color: var(--muted-foreground);
   font: 600 0.72rem/1.4 var(--font-sans);
   letter-spacing: 0.07em;

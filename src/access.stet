@@ -36,12 +36,15 @@ pub fn notes(db: State, user: User, id: Str) -> Notes? {
 }
 
 // All that a lead writes.
-pub data Draft { case: Case, file: CaseFile, notes: Notes }
+pub data Work { case: Case, file: CaseFile, notes: Notes }
 
-pub fn own_draft(db: State, user: User, id: Str) -> Draft {
-  Draft {
+pub fn own_work(db: State, user: User, id: Str) -> Work {
+  Work {
     case: case(db, user, id),
     file: file(db, user, id),
     notes: notes(db, user, id) else panic("a lead can read her own notes"),
   }
 }
+
+// The same, for changing it.
+pub fn own_draft(db: State, user: User, id: Str) -> Work { own_work(db, user, id) }

@@ -7,7 +7,7 @@ import ../share/case_file {
   Card, CardDetails, CardId, CaseFile, Finding, FindingId, Source, SourceDetails, SourceId,
   Statement, Topic,
 }
-import ./access { Draft }
+import ./access { Work }
 import ./file_edits
 import ./state { State }
 
@@ -20,7 +20,7 @@ pub data FindingDetails {
   explanation: Explanation = "",
 }
 
-pub fn save(edit db: State, case_id: Str, draft: Draft) {
+pub fn save(edit db: State, case_id: Str, draft: Work) {
   db.cases.put(case_id, draft.case)
   db.files.put(case_id, draft.file)
   db.notes.put(case_id, Private(draft.case.lead_id, draft.notes))

@@ -3,8 +3,10 @@ import server/backend { Staff, Tx, User }
 import server/private_rows { Private }
 import ../share/briefing { Briefing }
 import ../share/case_file { CaseFile }
-import ./access
+import ./access { Work }
 import ./account
+import ./roles
+import ./sample_case
 import ./state { Case, Notes, State }
 
 pub data ListedCase { key id: Text, briefing: Briefing, lead: Text }
@@ -29,11 +31,34 @@ export query get(user: User, db: State, case_id: Text) -> ShownCase {
   }
 }
 
-// Returns the new draft's id.
+// Each of these returns the new draft's id.
+
 export mutation create(_: Staff, edit db: State, edit tx: Tx, briefing: Briefing) -> Text {
+  add_draft(edit db, edit tx, briefing, CaseFile {}, Notes {})
+}
+
+export mutation load_sample(_: Staff, edit db: State, edit tx: Tx) -> Text {
+  (file, notes) = sample_case.file_and_notes()
+  add_draft(edit db, edit tx, sample_case.introduction, file, notes)
+}
+
+// For running a case with another class. The reports aren't copied.
+export mutation duplicate(user: User, edit db: State, edit tx: Tx, case_id: Text) -> Text {
+  roles.check_at_least(tx.role, :lead)
+  Work { case, file, notes } = access.own_work(db, user, case_id)
+  add_draft(edit db, edit tx, case.briefing, file, notes)
+}
+
+fn add_draft(
+  edit db: State,
+  edit tx: Tx,
+  briefing: Briefing,
+  file: CaseFile,
+  notes: Notes,
+) -> Text {
   id = tx.new_id()
   db.cases.insert(id, Case { lead_id: tx.user_id, briefing })
-  db.files.insert(id, CaseFile {})
-  db.notes.insert(id, Private(tx.user_id, Notes {}))
+  db.files.insert(id, file)
+  db.notes.insert(id, Private(tx.user_id, notes))
   id
 }

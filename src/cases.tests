@@ -3,6 +3,7 @@ import server/scenarios { anonymous }
 import ./account { join_by_form, joined }
 import ./heron
 import ./main { play }
+import ./notes
 import ./people { invited }
 
 with scenarios
@@ -30,6 +31,7 @@ test "a trainee isn't offered a new case, and is refused one" with test_tabs {
 
     creating = Server.cases.create(Briefing { factory: "Heron Knitwear" })
     expect joined("bo").send(creating) fails e and e.kind is :forbidden
+    expect joined("cy").send(Server.cases.load_sample()) fails e and e.kind is :forbidden
     expect anonymous().send(creating) fails e and e.kind is :signed_out
   })
 }
@@ -50,5 +52,44 @@ test "the evidence is grouped by source, and can be searched" with test_tabs {
     expect tab.texts(css(".evidence-card h4")) == ["B2 The back door"]
     tab.type("Search the evidence", "boiler")
     expect tab.is_visible("No card mentions “boiler”.")
+  })
+}
+
+test "a lead loads the sample, renames it and deletes it" with test_tabs {
+  play(() => {
+    tab = invited("lea", :lead).0.open_tab("/")
+    tab.click("Load a sample case")
+    expect tab.is_visible("18 cards from 6 sources")
+
+    tab.click("More for this case")
+    tab.click("Edit the briefing")
+    tab.type("Factory", "Gray Heron")
+    tab.type("Most cards that one finding may cite", "1")
+    tab.click("Save")
+    expect tab.is_visible("Choose a number from 2 to 12.")
+    tab.type("Most cards that one finding may cite", "2")
+    tab.click("Save")
+    expect tab.texts(css("h1")) == ["Gray Heron"]
+
+    tab.click("More for this case")
+    tab.click("Delete the draft")
+    tab.click("Delete it")
+    expect tab.address() == "/" and tab.count(css(".case-tile")) == 0
+  })
+}
+
+test "a copy has the same file and notes, and only the case's lead can make one" with test_tabs {
+  play(() => {
+    case = heron.drafted()
+    tab = case.lead.open_tab(case.address())
+    tab.click("More for this case")
+    tab.click("Copy to a new draft")
+    id = copy case.lead.send(Server.cases.list())[0].id
+    expect id != case.id and tab.address() == "/cases/{id}"
+    expect case.lead.send(Server.cases.get(id)).file
+      == case.lead.send(Server.cases.get(case.id)).file
+    expect case.lead.send(Server.notes.list(id)) == case.lead.send(Server.notes.list(case.id))
+    expect invited("max", :lead).0.send(Server.cases.duplicate(case.id)) fails e
+      and e.kind is :not_found
   })
 }

@@ -1,7 +1,8 @@
-// The form that starts a case.
+// The dialogs in which a lead starts a case, or edits its briefing.
 import editing { Draft }
 import router
 import ../../share/briefing { Briefing }
+import ../../src/authoring
 import ../../src/cases
 import ./layout { Field, FormButtons, FormDialog, TextArea }
 
@@ -19,6 +20,24 @@ pub view NewCaseDialog(on.close) {
     >
       <BriefingFields briefing={edit @draft}/>
       <FormButtons save="Start the draft" on.cancel={on.close()}/>
+    </form>
+  </FormDialog>
+}
+
+pub view EditBriefingDialog(case_id: Text, briefing: Briefing, on.close) {
+  var draft = Draft.of(briefing)
+
+  <FormDialog title="Edit the briefing" on.close={on.close()}>
+    <form
+      edits={edit @draft}
+      key={case_id}
+      on.submit={
+        await Server.authoring.edit_briefing(case_id, form)
+        on.close()
+      }
+    >
+      <BriefingFields briefing={edit @draft}/>
+      <FormButtons save="Save" on.cancel={on.close()}/>
     </form>
   </FormDialog>
 }

@@ -1,6 +1,7 @@
 // One case.
 import ../../src/cases
 import ../../src/notes
+import ./case_menu { CaseMenu }
 import ./editor { Editor }
 import ./layout { Shell }
 
@@ -12,6 +13,7 @@ view CaseScreen(id: Text) at "/cases/{id}" in Shell {
   <main class="flow case">
     <header>
       <hgroup><h1>{@case.briefing.factory}</h1><p>"Led by {@case.lead}"</p></hgroup>
+      <CaseMenu case={@case}/>
     </header>
     <Editor case_id={id} file={@case.file} notes={@notes}/>
   </main>

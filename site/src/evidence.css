@@ -1,9 +1,9 @@
 .board { display: grid; grid-template-columns: minmax(0, 1fr); gap: 1.5rem }
 .board > header { justify-content: space-between }
-.board > header input { width: 15rem }
+.board > header input { flex: 0 1 16rem; width: auto }
 .source { display: grid; grid-template-columns: minmax(0, 1fr); gap: 0.6rem }
 .source > header { gap: 0.25rem 0.6rem }
-.source h3 { font-size: 1.1rem; overflow-wrap: anywhere }
+.source h3 { margin: 0; font-size: 1.05rem; overflow-wrap: anywhere }
 
 .letter {
   display: grid;
@@ -28,6 +28,7 @@
   display: grid;
   grid-template-columns: repeat(auto-fill, minmax(min(16rem, 100%), 1fr));
   gap: 0.75rem;
+  margin: 0;
   padding: 0;
   list-style: none;
 }
@@ -52,9 +53,9 @@
   padding-top: 0.25rem;
 }
 
-h4 { font: 600 0.95rem/1.35 var(--font-sans); overflow-wrap: anywhere }
+h4 { margin: 0; font: 600 0.95rem/1.35 var(--font-sans); overflow-wrap: anywhere }
 .card-label { margin-inline-end: 0.2rem; color: var(--ink); font-weight: 700 }
-.evidence { line-height: 1.5; white-space: pre-line; overflow-wrap: anywhere }
+.evidence { margin: 0; line-height: 1.5; white-space: pre-line; overflow-wrap: anywhere }
 .preview { display: grid; gap: 0.35rem; color: var(--foreground); font-size: 0.9rem; text-align: start }
 
 .card-chip {

@@ -1,5 +1,6 @@
 // The first screen, which lists the cases.
 import icons { Icon }
+import router
 import ../../src/account
 import ../../src/cases { ListedCase }
 import ./briefing_forms { NewCaseDialog }
@@ -15,6 +16,14 @@ view HomeScreen() at "/" in Shell {
     <header>
       <hgroup><h1>"Cases"</h1><p>"Invented factories to practice on"</p></hgroup>
       if @me.is_lead {
+        <button
+          on.click={
+            id = await Server.cases.load_sample()
+            router.push("/cases/{id}")
+          }
+        >
+          "Load a sample case"
+        </button>
         <button class="primary" on.click={@is_adding = true}>
           <Icon name={icons.plus}/>"New case"
         </button>

@@ -17,7 +17,7 @@ aside {
 
 .finding-heading { display: flex; align-items: start; gap: 0.6rem }
 .finding-heading > div { flex: 1; min-width: 0 }
-.finding-heading h3 { font: 600 1rem/1.35 var(--font-sans); overflow-wrap: anywhere }
+.finding-heading h3 { margin: 0; text-wrap: wrap; font: 600 1rem/1.35 var(--font-sans); overflow-wrap: anywhere }
 
 .finding-number {
   display: inline-grid;
@@ -33,7 +33,7 @@ aside {
 }
 
 .finding-number.small { width: 1.5rem; height: 1.5rem; cursor: default }
-.card-chips { display: flex; flex-wrap: wrap; gap: 0.3rem; padding: 0; list-style: none }
+.card-chips { display: flex; flex-wrap: wrap; gap: 0.3rem; margin: 0; padding: 0; list-style: none }
 
 @media (max-width: 60rem) {
   .workbench { grid-template-columns: minmax(0, 1fr); gap: 1rem }

@@ -1,0 +1,44 @@
+// What a lead can do to her case as a whole.
+import calls
+import icons { Icon }
+import router
+import widgets/dialog
+import widgets/menus
+import widgets/toasts
+import ../../src/authoring
+import ../../src/cases { ShownCase }
+import ./briefing_forms { EditBriefingDialog }
+
+pub view CaseMenu(case: ShownCase) {
+  live decision = calls.deciding_on(case.file.cards)
+  var is_editing = false
+
+  fn make_copy() {
+    id = await Server.cases.duplicate(case.id)
+    toasts.show("This is the copy, which only you can see.")
+    router.push("/cases/{id}")
+  }
+
+  fn delete() {
+    detail = "Its evidence, findings and notes will be gone for good."
+    if await dialog.confirm(
+      "Delete this draft?",
+      detail: detail,
+      accept: "Delete it",
+      is_destructive: true,
+    ) {
+      await Server.authoring.delete_draft(case.id, @decision.seen)
+      router.push("/")
+    }
+  }
+
+  <menus.Menu class="icon" aria-label="More for this case">
+    view label() { <Icon name={icons.ellipsis}/> }
+    <menus.MenuItem on.click={@is_editing = true}>"Edit the briefing"</menus.MenuItem>
+    <menus.MenuItem on.click={await make_copy()}>"Copy to a new draft"</menus.MenuItem>
+    <menus.MenuItem on.click={await delete()}>"Delete the draft"</menus.MenuItem>
+  </menus.Menu>
+  if @is_editing {
+    <EditBriefingDialog case_id={case.id} briefing={case.briefing} on.close={@is_editing = false}/>
+  }
+}
