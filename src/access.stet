@@ -4,21 +4,39 @@ import calls
 import server/backend { User }
 import server/private_rows
 import ../share/case_file { CaseFile }
+import ../share/stage { Stage }
 import ./roles { Role }
 import ./state { Case, Notes, State }
 
 pub fn is_lead(user: User) -> Bool { user.role >= Role.lead.rank() }
 pub fn is_admin(user: User) -> Bool { user.role >= Role.admin.rank() }
 
-// The cases on this user's first screen, by id.
+// ## Cases
+
+pub fn leads(user: User, case: Case) -> Bool { case.lead_id == user.id }
+
+// An admin may too, in case its lead has left.
+pub fn may_close(user: User, case: Case) -> Bool {
+  case.stage is :open and (leads(user, case) or is_admin(user))
+}
+
+// The cases on this user's first screen, by id: their own, and all that are open.
 pub fn listed_cases(db: State, user: User) -> List<(Text, Case)> {
-  db.cases.all_with_key(it => it.lead, user.id).reversed().to_list()
+  own = db.cases.all_with_key(it => it.lead, user.id).to_list()
+  open = db.cases.all_with_key(it => it.stage, Int(Stage.open)).to_list()
+  own + open.filter(((_, found)) => not leads(user, found))
 }
 
 // Someone else's draft gets the same answer as a case that doesn't exist.
 pub fn case(db: State, user: User, id: Str) -> Case {
-  if db.cases.get(id) is some(found) and found.lead_id == user.id { return found }
-  fail calls.not_found("There's no such case. It may have been deleted.")
+  claim if succeeds { db.cases.row(id) == result }
+  claim if succeeds and result.stage is :draft { result.lead_id == user.id }
+
+  if db.cases.get(id) is some(found) and (leads(user, found) or found.stage is not :draft) {
+    return found
+  }
+
+  fail calls.not_found("There's no such case. It may have been deleted, or made a draft again.")
 }
 
 pub fn file(db: State, user: User, id: Str) -> CaseFile {
@@ -26,11 +44,34 @@ pub fn file(db: State, user: User, id: Str) -> CaseFile {
   db.files.get(id) else panic("every case has a file")
 }
 
-// Returns none if the user may not see the notes.
+pub fn own_case(db: State, user: User, id: Str) -> Case {
+  found = case(db, user, id)
+  if not leads(user, found) { fail calls.forbidden("Only this case's lead can do that.") }
+  found
+}
+
+pub fn case_to_close(db: State, user: User, id: Str) -> Case {
+  found = case(db, user, id)
+  check_open(found)
+  if not may_close(user, found) { fail calls.forbidden("Only this case's lead can close it.") }
+  found
+}
+
+pub fn check_open(found: Case) {
+  match found.stage {
+    :draft => fail calls.invalid("This case isn't open yet.")
+    :open => {}
+    :closed => fail calls.invalid("This case has closed, so nothing in it can change.")
+  }
+}
+
+// ## The lead's notes
+
+// Returns none if the user may not see them.
 pub fn notes(db: State, user: User, id: Str) -> Notes? {
   claim if succeeds and result is not none { db.cases.row(id)?.lead_id == user.id }
 
-  _ = case(db, user, id)
+  if not leads(user, case(db, user, id)) { return none }
   stored = db.notes.get(id) else panic("every case has notes")
   stored.read(private_rows.read_as(stored.owner))
 }
@@ -40,11 +81,18 @@ pub data Work { case: Case, file: CaseFile, notes: Notes }
 
 pub fn own_work(db: State, user: User, id: Str) -> Work {
   Work {
-    case: case(db, user, id),
+    case: own_case(db, user, id),
     file: file(db, user, id),
     notes: notes(db, user, id) else panic("a lead can read her own notes"),
   }
 }
 
 // The same, for changing it.
-pub fn own_draft(db: State, user: User, id: Str) -> Work { own_work(db, user, id) }
+pub fn own_draft(db: State, user: User, id: Str) -> Work {
+  work = own_work(db, user, id)
+  if work.case.stage is not :draft {
+    fail calls.invalid("This case has been opened, so its file and notes can't change.")
+  }
+
+  work
+}

@@ -19,6 +19,10 @@ test "each route keeps users apart" with scenarios {
   access_test.run(play, set_up_users, [
     :shared("/_calls/account/join"),
     :shared("/_calls/reset/*"),
+
+    // Opening a case shows it to everyone.
+    :grants_access("/_calls/stages/open"),
+    :shared_reply("/_calls/cases/list"),
   ])
 }
 

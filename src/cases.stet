@@ -3,23 +3,38 @@ import server/backend { Staff, Tx, User }
 import server/private_rows { Private }
 import ../share/briefing { Briefing }
 import ../share/case_file { CaseFile }
+import ../share/stage { Stage }
 import ./access { Work }
 import ./account
 import ./roles
 import ./sample_case
 import ./state { Case, Notes, State }
 
-pub data ListedCase { key id: Text, briefing: Briefing, lead: Text }
+pub data ListedCase { key id: Text, briefing: Briefing, lead: Text, stage: Stage, since: Moment }
 
+// Gives the cases that have changed stage most recently first.
 export query list(user: User, db: State) -> List<ListedCase> {
-  access.listed_cases(db, user).map(((id, case)) => ListedCase {
+  listed = access.listed_cases(db, user).map(((id, case)) => ListedCase {
     id,
     briefing: case.briefing,
     lead: account.name_of(db, case.lead_id),
+    stage: case.stage,
+    since: case.since,
   })
+
+  listed.sorted_by(case => case.since).reversed()
 }
 
-pub data ShownCase { id: Text, briefing: Briefing, lead: Text, file: CaseFile }
+pub data ShownCase {
+  id: Text,
+  briefing: Briefing,
+  lead: Text,
+  stage: Stage,
+  file: CaseFile,
+  is_mine: Bool,
+  may_close: Bool,
+  may_copy: Bool,
+}
 
 export query get(user: User, db: State, case_id: Text) -> ShownCase {
   case = access.case(db, user, case_id)
@@ -27,7 +42,11 @@ export query get(user: User, db: State, case_id: Text) -> ShownCase {
     id: case_id,
     briefing: case.briefing,
     lead: account.name_of(db, case.lead_id),
+    stage: case.stage,
     file: access.file(db, user, case_id),
+    is_mine: access.leads(user, case),
+    may_close: access.may_close(user, case),
+    may_copy: access.leads(user, case) and access.is_lead(user),
   }
 }
 
@@ -57,7 +76,7 @@ fn add_draft(
   notes: Notes,
 ) -> Text {
   id = tx.new_id()
-  db.cases.insert(id, Case { lead_id: tx.user_id, briefing })
+  db.cases.insert(id, Case { lead_id: tx.user_id, briefing, since: tx.now })
   db.files.insert(id, file)
   db.notes.insert(id, Private(tx.user_id, notes))
   id

@@ -17,6 +17,7 @@ import ../share/report { Link }
 import ./authoring { FindingDetails }
 import ./notes
 import ./people { invited }
+import ./stages
 import ./cases
 
 pub data Heron {
@@ -36,6 +37,12 @@ pub data Heron {
 
 // Has a new lead, Lea, write the case. It's left as a draft.
 pub fn drafted() -> Heron { drafted_by(invited("lea", :lead).0, "Heron Knitwear") }
+
+pub fn opened() -> Heron {
+  case = drafted()
+  case.open()
+  case
+}
 
 pub fn drafted_by(lead: TestClient, factory: Str) -> Heron {
   id = lead.send(Server.cases.create(Briefing { factory, story: "Sweaters.", citation_limit: 3 }))
@@ -84,3 +91,5 @@ pub fn Heron.note(self, finding: FindingId, cards: [CardId]) {
 }
 
 pub fn Heron.address(self) -> Text { "/cases/{@id}" }
+pub fn Heron.open(self) { @lead.send(Server.stages.open(@id)) }
+pub fn Heron.close(self) { @lead.send(Server.stages.close(@id)) }

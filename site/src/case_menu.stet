@@ -7,6 +7,7 @@ import widgets/menus
 import widgets/toasts
 import ../../src/authoring
 import ../../src/cases { ShownCase }
+import ../../src/stages
 import ./briefing_forms { EditBriefingDialog }
 
 pub view CaseMenu(case: ShownCase) {
@@ -34,9 +35,17 @@ pub view CaseMenu(case: ShownCase) {
 
   <menus.Menu class="icon" aria-label="More for this case">
     view label() { <Icon name={icons.ellipsis}/> }
-    <menus.MenuItem on.click={@is_editing = true}>"Edit the briefing"</menus.MenuItem>
-    <menus.MenuItem on.click={await make_copy()}>"Copy to a new draft"</menus.MenuItem>
-    <menus.MenuItem on.click={await delete()}>"Delete the draft"</menus.MenuItem>
+    if case.may_copy {
+      <menus.MenuItem on.click={await make_copy()}>"Copy to a new draft"</menus.MenuItem>
+    }
+    if case.stage is :draft {
+      <menus.MenuItem on.click={@is_editing = true}>"Edit the briefing"</menus.MenuItem>
+      <menus.MenuItem on.click={await delete()}>"Delete the draft"</menus.MenuItem>
+    } else if case.stage is :open {
+      <menus.MenuItem on.click={await Server.stages.return_to_draft(case.id)}>
+        "Make it a draft again"
+      </menus.MenuItem>
+    }
   </menus.Menu>
   if @is_editing {
     <EditBriefingDialog case_id={case.id} briefing={case.briefing} on.close={@is_editing = false}/>

@@ -1,9 +1,12 @@
-// One case.
-import ../../src/cases
-import ../../src/notes
+// One case. What it shows depends on its stage and on who is looking, and follows both as they
+// change.
+import ../../src/cases { ShownCase }
+import ../../src/notes { Note }
 import ./case_menu { CaseMenu }
 import ./editor { Editor }
+import ./evidence { EvidenceBoard }
 import ./layout { Shell }
+import ./stage_buttons { CloseButton, OpenButton, StageBadge }
 
 view CaseScreen(id: Text) at "/cases/{id}" in Shell {
   live case = await Server.cases.get(id)
@@ -11,10 +14,23 @@ view CaseScreen(id: Text) at "/cases/{id}" in Shell {
 
   <title>{@case.briefing.factory}</title>
   <main class="flow case">
-    <header>
-      <hgroup><h1>{@case.briefing.factory}</h1><p>"Led by {@case.lead}"</p></hgroup>
-      <CaseMenu case={@case}/>
-    </header>
-    <Editor case_id={id} file={@case.file} notes={@notes}/>
+    <CaseHeader case={@case} notes={@notes}/>
+    if @case.stage is :draft {
+      <Editor case_id={id} file={@case.file} notes={@notes}/>
+    } else {
+      <EvidenceBoard file={@case.file}/>
+    }
   </main>
+}
+
+view CaseHeader(case: ShownCase, notes: List<Note>) {
+  <header>
+    <hgroup>
+      <h1>{case.briefing.factory}</h1>
+      <p class="row"><StageBadge stage={case.stage}/>"Led by {case.lead}"</p>
+    </hgroup>
+    if case.stage is :draft { <OpenButton case={case} notes={notes}/> }
+    if case.may_close { <CloseButton case_id={case.id}/> }
+    if case.is_mine { <CaseMenu case={case}/> }
+  </header>
 }

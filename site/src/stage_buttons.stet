@@ -1,0 +1,63 @@
+// The buttons that open and close a case, and the badge that says where it stands.
+import icons { Icon }
+import widgets/dialog
+import ../../share/stage { Stage }
+import ../../src/cases { ShownCase }
+import ../../src/notes { Note }
+import ../../src/stages
+import ./layout { FormButtons, FormDialog }
+
+pub view StageBadge(stage: Stage) {
+  match stage {
+    :draft => <span class="stage badge">"Draft"</span>
+    :open => <span class="stage badge primary">"Open"</span>
+    :closed => <span class="stage badge">"Closed"</span>
+  }
+}
+
+pub view OpenButton(case: ShownCase, notes: List<Note>) {
+  var is_asking = false
+
+  <button class="primary" on.click={@is_asking = true}>
+    <Icon name={icons.send}/>"Open to trainees"
+  </button>
+  if @is_asking {
+    <FormDialog title="Open this case?" on.close={@is_asking = false}>
+      <form
+        on.submit={
+          await Server.stages.open(case.id)
+          @is_asking = false
+        }
+      >
+        <dl class="stats">
+          <div>
+            <dt>"Can earn credit"</dt><dd>"{notes.count(it => it.verdict is :corroborated)}"</dd>
+          </div>
+          <div>
+            <dt>"Only one source"</dt><dd>"{notes.count(it => it.verdict is :one_source)}"</dd>
+          </div>
+          <div>
+            <dt>"No evidence"</dt><dd>"{notes.count(it => it.verdict is :unsupported)}"</dd>
+          </div>
+        </dl>
+        <p>
+          "Everyone will be able to read the briefing, the cards and the findings, but not your notes. Once someone has started, you can't change any of them."
+        </p>
+        <FormButtons save="Open it" on.cancel={@is_asking = false}/>
+      </form>
+    </FormDialog>
+  }
+}
+
+pub view CloseButton(case_id: Text) {
+  fn close() {
+    detail = "Every report will be marked as it stands, and the notes will be shown. A closed case can't be opened again."
+    if await dialog.confirm("Close this case?", detail: detail, accept: "Close it") {
+      await Server.stages.close(case_id)
+    }
+  }
+
+  <button class="primary" on.click={await close()}>
+    <Icon name={icons.stamp}/>"Close and mark"
+  </button>
+}

@@ -1,0 +1,68 @@
+// The rules that every change has to follow, whichever mutation, job or sign-up made it. If one is
+// broken, nothing is saved. `stet prove` shows that no change breaks one that has `proved require`.
+part of state
+
+pub State is saved_state.Stored {
+  keeps_members = true
+  keeps_jobs = true
+  staff_role = Role.lead.rank()  // The lowest rank for an export that takes `Staff`.
+
+  fn rules(before: State, after: State, edit tx: saved_state.Tx) {
+    // A new table won't compile until it's listed here, which is a reminder to give it a rule.
+    State { names, cases, files, notes } = after
+    (is_lead, is_admin) = (tx.role >= Role.lead.rank(), tx.role >= Role.admin.rank())
+
+    only_own_name = names.all_changes(before.names, (member_id, _, _) => member_id == tx.user_id)
+    tx.guard_rule("only a lead can set someone else's name", only_own_name or is_lead)
+
+    own_cases =
+      cases.all_new_values(before.cases, case => case.lead_id, id => id == tx.user_id and is_lead)
+    kept_own_cases = tx.keeps_rule("only a lead starts a case, in her own name", own_cases)
+    proved require kept_own_cases
+
+    by_its_lead = cases.all_changes(before.cases, (_, old_case, new_case) => {
+      was = old_case else return true
+      was.lead_id == tx.user_id or (is_closing(was, new_case) and is_admin)
+    })
+
+    kept_by_its_lead = tx.keeps_rule("others can only close a case", by_its_lead)
+    proved require kept_by_its_lead
+
+    closed_for_good = cases.all_old_rows(before.cases, case => case.stage is not :closed)
+    kept_closed = tx.keeps_rule("a closed case never changes", closed_for_good)
+    proved require kept_closed
+
+    same_briefing = cases.all_changes(before.cases, (_, old_case, new_case) => {
+      old_case?.stage != :open or new_case?.briefing == old_case?.briefing
+    })
+
+    kept_briefing =
+      tx.keeps_rule("an open case isn't deleted, and keeps its briefing", same_briefing)
+    proved require kept_briefing
+
+    only_drafts = files.all_changes(
+      before.files,
+      (id, _, _) => is_draft_of(tx.user_id, id, before, after),
+    ) and notes.all_changes(before.notes, (id, _, _) => is_draft_of(tx.user_id, id, before, after))
+    kept_drafts =
+      tx.keeps_rule("a file and its notes only change in their lead's draft", only_drafts)
+    proved require kept_drafts
+  }
+
+  fn invariants(before: State, after: State, edit checks: saved_state.Checks) {
+    are_sound = after.files.all_changes(before.files, (_, _, file) => file?.is_sound() != false)
+    checks.guard_rule("every card has a source, and no id is used twice", are_sound)
+  }
+}
+
+// Whether the only change is that an open case has closed.
+fn is_closing(was: Case, new_case: Case?) -> Bool {
+  now = new_case else return false
+  was.stage is :open and now == Case { ..was, stage: :closed, since: now.since }
+}
+
+// A case that's being added goes by its new row.
+fn is_draft_of(user_id: Str, case_id: Str, before: State, after: State) -> Bool {
+  case = before.cases.get(case_id) else after.cases.get(case_id) else return false
+  case.lead_id == user_id and case.stage is :draft
+}

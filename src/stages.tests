@@ -1,0 +1,83 @@
+import calls { Edit, Seen }
+import test_tabs { css }
+import server/scenarios
+import ../share/briefing { Briefing }
+import ../share/case_file { SourceDetails }
+import ./account { joined, signed_in }
+import ./authoring
+import ./cases
+import ./heron
+import ./main { play }
+import ./people { invited }
+
+with scenarios
+
+test "a lead opens a case, takes it back, opens it again and closes it" with test_tabs {
+  play(() => {
+    (case, ann) = (heron.drafted(), joined("ann"))
+    tab = case.lead.open_tab(case.address())
+    tab.click("Open to trainees")
+    expect tab.texts(css("dialog dd")) == ["2", "1", "1"]
+    tab.click("Open it")
+    expect ann.send(Server.cases.list()).size == 1
+
+    tab.click("More for this case")
+    tab.click("Make it a draft again")
+    expect ann.send(Server.cases.list()).is_empty()
+    tab.click("Open to trainees")
+    tab.click("Open it")
+    tab.click("Close and mark")
+    tab.click("Close it")
+    expect tab.texts(css(".stage")) == ["Closed"]
+  })
+}
+
+test "a case isn't opened while nobody could earn credit" {
+  play(() => {
+    case = heron.drafted()
+    for card in case.lead.send(Server.cases.get(case.id)).file.cards {
+      if card.id == case.long_days or card.id == case.back_door {
+        case.lead.send(Server.authoring.delete_card(case.id, Seen.of(card)))
+      }
+    }
+
+    expect case.open() fails e and e.message.starts_with("Nobody could earn credit yet.")
+  })
+}
+
+test "once a case is open or closed, not even its lead can change its file or notes" {
+  play(() => {
+    case = heron.opened()
+    if each(false, true) { case.close() }
+    shown = case.lead.send(Server.cases.get(case.id))
+    renamed = Edit.of(shown.briefing, Briefing { ..shown.briefing, factory: "Egret" })
+    for reply in [
+      case.lead.post_call(Server.authoring.edit_briefing(case.id, renamed)),
+      case.lead.post_call(Server.authoring.add_source(case.id, SourceDetails { name: "Gate" })),
+      case.lead.post_call(Server.authoring.delete_card(case.id, Seen.of(shown.file.cards[0]))),
+      case.lead.post_call(Server.authoring.delete_draft(case.id, Seen.of(shown.file.cards))),
+    ] {
+      expect reply.contains("This case has been opened")
+    }
+
+    expect case.note(case.children, [case.march]) fails e and e.message.contains("has been opened")
+  })
+}
+
+test "only its lead or an admin closes a case, and then it stays closed" with test_tabs {
+  play(() => {
+    case = heron.opened()
+    for other in [joined("ann"), invited("max", :lead).0] {
+      tab = other.open_tab(case.address())
+      expect not tab.is_visible("Close and mark") and not tab.is_visible("More for this case")
+      expect other.send(Server.stages.close(case.id)) fails e and e.kind is :forbidden
+      expect other.send(Server.stages.return_to_draft(case.id)) fails e and e.kind is :forbidden
+    }
+
+    signed_in("admin").send(Server.stages.close(case.id))
+    expect case.close() fails e and e.message.starts_with("This case has closed")
+    expect case.lead.send(Server.stages.return_to_draft(case.id)) fails e
+      and e.message.starts_with("This case has closed")
+    expect case.open() fails e and e.kind is :invalid
+  })
+}
