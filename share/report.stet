@@ -1,11 +1,25 @@
 // A trainee's report, and the marks that it gets when the case closes.
-import ./case_file { CardId, FindingId }
+import json { Json }
+import ./case_file { CardId, CaseFile, FindingId }
 
 // A card paired with a finding. In a report it's a citation, and in the lead's notes it says that
 // the card supports the finding.
 pub data Link { card: CardId, finding: FindingId }
 
 pub data Report { findings: Set<FindingId> = Set(), citations: Set<Link> = Set() }
+
+pub Report is Json
+
+pub fn Report.cards_for(self, finding: FindingId) -> List<CardId> {
+  @citations.filter_map(link => if link.finding == finding { link.card } else { none })
+}
+
+// Whether it cites only the file's cards, for findings that it has chosen, and no more than `limit`
+// for each.
+pub fn Report.fits(self, file: CaseFile, limit: Int) -> Bool {
+  @findings.all(id => file.finding(id) is not none and @cards_for(id).size <= limit)
+    and @citations.all(link => @findings.has(link.finding) and file.card(link.card) is not none)
+}
 
 pub table Verdict | label: Str {
   corroborated    | "Corroborated"

@@ -4,9 +4,10 @@ import calls
 import server/backend { User }
 import server/private_rows
 import ../share/case_file { CaseFile }
+import ../share/report { Report }
 import ../share/stage { Stage }
 import ./roles { Role }
-import ./state { Case, Notes, State }
+import ./state { Attempt, Case, Notes, State }
 
 pub fn is_lead(user: User) -> Bool { user.role >= Role.lead.rank() }
 pub fn is_admin(user: User) -> Bool { user.role >= Role.admin.rank() }
@@ -95,4 +96,49 @@ pub fn own_draft(db: State, user: User, id: Str) -> Work {
   }
 
   work
+}
+
+// ## Reports
+
+pub fn takes_part(db: State, user: User, case_id: Str) -> Bool {
+  db.attempts.has((case_id, user.id))
+}
+
+pub fn own_attempt(db: State, user: User, case_id: Str) -> Attempt {
+  db.attempts.get((case_id, user.id)) else fail calls.invalid("Start your report first.")
+}
+
+// Returns none if there's no such report, or the user may not see it.
+pub fn report_by(db: State, user: User, case_id: Str, author_id: Str) -> Report? {
+  claim if succeeds and result is not none { author_id == user.id }
+
+  _ = case(db, user, case_id)
+  if author_id != user.id { return none }
+  stored = try db.reports.get((case_id, author_id))
+  stored.read(private_rows.read_as(author_id))
+}
+
+pub fn case_to_report_on(db: State, user: User, id: Str) -> Case {
+  found = case(db, user, id)
+  if leads(user, found) {
+    fail calls.forbidden("You wrote this case, so you can't report on it.")
+  }
+
+  check_open(found)
+  found
+}
+
+pub fn report_to_edit(db: State, user: User, case_id: Str) -> Report {
+  _ = case_to_report_on(db, user, case_id)
+  if own_attempt(db, user, case_id).is_handed_in {
+    fail calls.invalid("You've handed this report in. Take it back to change it.")
+  }
+
+  report_by(db, user, case_id, user.id) else panic("starting saves a report")
+}
+
+// Who is taking part, by their ids. It's for deciding when to close, so nobody else gets any.
+pub fn roster(db: State, user: User, case_id: Str) -> List<(Text, Attempt)> {
+  if not may_close(user, case(db, user, case_id)) { return [] }
+  db.attempts.all().under(case_id).map(row => (row.key().1, row.value()))
 }

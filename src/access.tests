@@ -1,13 +1,15 @@
 import calls { Edit, Seen }
 import server/access_test { Customer }
-import server/scenarios { anonymous }
+import server/scenarios { TestClient, anonymous }
 import server/two_worlds
 import ../share/briefing { Briefing }
 import ../share/case_file { CardDetails, Source, SourceDetails }
+import ../share/report { Link }
 import ./account { joined, signed_in }
 import ./authoring { FindingDetails }
 import ./heron { Heron }
 import ./main { play }
+import ./reports
 import ./people { invited }
 import ./authoring
 import ./cases
@@ -16,7 +18,7 @@ import ./cases
 // each export by itself. Whatever the app is meant to share is listed here.
 test "each route keeps users apart" with scenarios {
   set_time_limit(5m)
-  access_test.run(play, set_up_users, [
+  access_test.run(play_with_an_open_case, set_up_users, [
     :shared("/_calls/account/join"),
     :shared("/_calls/reset/*"),
 
@@ -47,6 +49,14 @@ const only_for_admins = """
   /_calls/people/set_disabled
   """
 
+// Both users report on this case.
+fn play_with_an_open_case(scene: fn()) {
+  play(() => {
+    _ = heron.opened()
+    scene()
+  })
+}
+
 // This is called for each of two users, on one server.
 fn set_up_users(name: Str) -> Customer {
   (signed_out, admin) = (joined("old-{name}"), signed_in("admin"))
@@ -60,6 +70,7 @@ fn set_up_users(name: Str) -> Customer {
   spare = user.send(Server.cases.create(Briefing { factory: "{name} Denim" }))
   user.send(Server.authoring.delete_draft(spare, Seen.of([])))
   admin.send(Server.people.set_role(user_id, :trainee))
+  report_on_the_open_case(user)
 
   Customer {
     people: [user],
@@ -91,4 +102,13 @@ fn revise(case: Heron) {
     ..late,
     topic: :pay,
   })))
+}
+
+fn report_on_the_open_case(trainee: TestClient) {
+  open = trainee.send(Server.cases.list()).filter(listed => listed.stage is :open)
+  case = trainee.send(Server.cases.get(open[0].id))
+  link = Link { card: case.file.cards[0].id, finding: case.file.findings[0].id }
+  trainee.send(Server.reports.start(case.id))
+  trainee.send(Server.reports.set_chosen(case.id, link.finding, true))
+  trainee.send(Server.reports.set_cited(case.id, link, true))
 }

@@ -1,10 +1,11 @@
-// The changes that a lead can make to a draft's file. Each refuses in words that she'd understand.
+// Finding the parts of a case file, and changing them. Each refuses in a user's words.
 import calls
 import unicode
 import ../share/case_file {
   Card, CardDetails, CardId, CaseFile, Finding, FindingId, Source, SourceDetails, SourceId,
   Statement, Topic, max_cards, max_findings, max_sources,
 }
+import ../share/report { Link }
 
 fn new_id(edit file: CaseFile) -> Int {
   file.last_id += 1
@@ -14,6 +15,11 @@ fn new_id(edit file: CaseFile) -> Int {
 // A page draws several spaces as one, so texts that differ only in those look the same.
 fn is_same_text(a: Str, b: Str) -> Bool {
   unicode.name_key(a).words().list() == unicode.name_key(b).words().list()
+}
+
+pub fn check_link(file: CaseFile, link: Link) {
+  _ = card(file, link.card)
+  _ = finding(file, link.finding)
 }
 
 // ## Sources

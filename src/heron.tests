@@ -13,10 +13,12 @@ import ../share/briefing { Briefing }
 import ../share/case_file {
   CardDetails, CardId, FindingId, SourceDetails, SourceId, SourceKind, Topic,
 }
-import ../share/report { Link }
+import ../share/report { Link, Report }
+import ./account { joined }
 import ./authoring { FindingDetails }
 import ./notes
 import ./people { invited }
+import ./reports
 import ./stages
 import ./cases
 
@@ -93,3 +95,20 @@ pub fn Heron.note(self, finding: FindingId, cards: [CardId]) {
 pub fn Heron.address(self) -> Text { "/cases/{@id}" }
 pub fn Heron.open(self) { @lead.send(Server.stages.open(@id)) }
 pub fn Heron.close(self) { @lead.send(Server.stages.close(@id)) }
+
+// Has a new trainee start a report.
+pub fn Heron.started_by(self, name: Str) -> TestClient {
+  trainee = joined(name)
+  trainee.send(Server.reports.start(@id))
+  trainee
+}
+
+pub fn Heron.cite(self, trainee: TestClient, finding: FindingId, cards: [CardId]) {
+  for card in cards {
+    trainee.send(Server.reports.set_cited(@id, Link { card, finding }, true))
+  }
+}
+
+pub fn Heron.report_of(self, trainee: TestClient) -> Report {
+  (trainee.send(Server.reports.mine(@id)) else panic("they haven't started")).report
+}

@@ -29,8 +29,7 @@ export query list(user: User, db: State, case_id: Text) -> List<Note> {
 
 export mutation set_support(user: User, edit db: State, case_id: Text, link: Link, supports: Bool) {
   var draft = access.own_draft(db, user, case_id)
-  _ = file_edits.card(draft.file, link.card)
-  _ = file_edits.finding(draft.file, link.finding)
+  file_edits.check_link(draft.file, link)
   if supports { draft.notes.supports.add(link) } else { draft.notes.supports.swap_remove(link) }
   authoring.save(edit db, case_id, draft)
 }

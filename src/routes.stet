@@ -7,6 +7,7 @@ import ./authoring
 import ./cases
 import ./notes
 import ./people
+import ./reports
 import ./reset
 import ./stages
 import ./state { database }
@@ -25,6 +26,7 @@ pub fn add(edit router: backend.Router) {
   cases.add_routes(edit router)
   notes.add_routes(edit router)
   people.add_routes(edit router)
+  reports.add_routes(edit router)
   reset.add_routes(edit router)
   stages.add_routes(edit router)
   backend.add_sign_out(edit router, database)

@@ -9,7 +9,7 @@ pub State is saved_state.Stored {
 
   fn rules(before: State, after: State, edit tx: saved_state.Tx) {
     // A new table won't compile until it's listed here, which is a reminder to give it a rule.
-    State { names, cases, files, notes } = after
+    State { names, cases, files, notes, attempts, reports } = after
     (is_lead, is_admin) = (tx.role >= Role.lead.rank(), tx.role >= Role.admin.rank())
 
     only_own_name = names.all_changes(before.names, (member_id, _, _) => member_id == tx.user_id)
@@ -47,6 +47,42 @@ pub State is saved_state.Stored {
     kept_drafts =
       tx.keeps_rule("a file and its notes only change in their lead's draft", only_drafts)
     proved require kept_drafts
+
+    not_started = cases.all_changes(before.cases, (id, old_case, new_case) => {
+      old_case?.stage != :open or new_case?.stage != :draft or attempts.count_under(id) == 0
+    })
+
+    kept_started = tx.keeps_rule("a case that someone has started isn't made a draft", not_started)
+    proved require kept_started
+
+    own_reports = attempts.all_changes(
+      before.attempts,
+      (key, _, attempt) => attempt is not none and may_report(tx.user_id, key, before),
+    )
+      and reports.all_changes(
+        before.reports,
+        (key, _, report) => report?.owner == key.1 and may_report(tx.user_id, key, before),
+      )
+    kept_reports =
+      tx.keeps_rule("only its author changes a report, while its case is open", own_reports)
+    proved require kept_reports
+
+    locked = reports.all_changes(
+      before.reports,
+      (key, _, _) => before.attempts.get(key)?.is_handed_in != true,
+    )
+    kept_locked = tx.keeps_rule("a report doesn't change while it's handed in", locked)
+    proved require kept_locked
+
+    all_fit = reports.all_changes(before.reports, (key, _, row) => {
+      stored = row else return true
+      stored.read(private_rows.read_as(stored.owner)) is some(report)
+        and cases.get(key.0) is some(case)
+        and files.get(key.0) is some(file)
+        and report.fits(file, case.briefing.citation_limit)
+    })
+
+    tx.guard_rule("a report cites its case's cards, within the limit", all_fit)
   }
 
   fn invariants(before: State, after: State, edit checks: saved_state.Checks) {
@@ -65,4 +101,11 @@ fn is_closing(was: Case, new_case: Case?) -> Bool {
 fn is_draft_of(user_id: Str, case_id: Str, before: State, after: State) -> Bool {
   case = before.cases.get(case_id) else after.cases.get(case_id) else return false
   case.lead_id == user_id and case.stage is :draft
+}
+
+// Whether the report is this user's, and on someone else's open case.
+fn may_report(user_id: Str, key: ReportKey, before: State) -> Bool {
+  (case_id, author_id) = key
+  case = before.cases.get(case_id) else return false
+  author_id == user_id and case.lead_id != user_id and case.stage is :open
 }

@@ -24,6 +24,12 @@ export mutation open(user: User, edit db: State, edit tx: Tx, case_id: Text) {
 export mutation return_to_draft(user: User, edit db: State, edit tx: Tx, case_id: Text) {
   case = access.own_case(db, user, case_id)
   access.check_open(case)
+  if db.attempts.count_under(case_id) > 0 {
+    fail calls.invalid(
+      "Someone has started a report, so this case can't be a draft again. You can copy it."
+    )
+  }
+
   move_to(edit db, case_id, case, :draft, tx.now)
 }
 

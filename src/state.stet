@@ -8,7 +8,7 @@ import server/saved_state
 import server/store
 import ../share/briefing { Briefing }
 import ../share/case_file { CaseFile, FindingId }
-import ../share/report { Link }
+import ../share/report { Link, Report }
 import ../share/stage { Stage }
 import ./roles { Role }
 
@@ -32,12 +32,27 @@ pub type Explanation = Text where it.char_count() <= 1_000, "Keep this to 1,000 
 // What the lead knows and the trainees have to work out.
 pub data Notes { supports: Set<Link> = Set(), explanations: Map<FindingId, Explanation> = Map() }
 
+// The case's id and the trainee's.
+pub type ReportKey = (Text, Text)
+
+// That someone is taking part in a case. Its lead may know this much before closing, so it's kept
+// apart from their report.
+pub data Attempt { is_handed_in: Bool = false }
+
+pub data AttemptIndexes { trainee: store.Index<Text> }
+
+pub AttemptIndexes is store.Indexes<ReportKey, Attempt> {
+  fn add_keys(edit self, key: ReportKey, _attempt: Attempt) { @trainee.add(key.1) }
+}
+
 pub type State {
   // By user id. Show these to others, and not email addresses.
   pub names: store.Table<Text, UserName> = store.Table(),
   pub cases: store.Table<Text, Case, store.InMemory, CaseIndexes> = store.Table(),  // by id
   pub files: store.Table<Text, CaseFile> = store.Table(),                           // by case
   pub notes: store.Table<Text, Private<Notes>> = store.Table(),                     // by case
+  pub attempts: store.Table<ReportKey, Attempt, store.InMemory, AttemptIndexes> = store.Table(),
+  pub reports: store.Table<ReportKey, Private<Report>> = store.Table(),
 }
 
 pub State is store.Tables

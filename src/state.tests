@@ -1,6 +1,6 @@
 // These tests break each rule in `State.rules` on purpose. The mutations never do, so nothing else
 // would notice if a rule were weakened or removed.
-import ../share/case_file { Card, CardDetails, CardId, SourceId }
+import ../share/case_file { Card, CardDetails, CardId, Finding, Source, SourceDetails, SourceId }
 
 // Lea and Max are leads, Ada is an admin, and anyone else is a trainee.
 table role_of(user_id: Str) -> Role {
@@ -10,14 +10,37 @@ table role_of(user_id: Str) -> Role {
 }
 
 fn leas_case(stage: Stage = :draft) -> Case {
-  Case { lead_id: "lea", briefing: Briefing { factory: "Heron" }, stage, since: Moment.epoch() }
+  Case {
+    lead_id: "lea",
+    briefing: Briefing { factory: "Heron", citation_limit: 2 },
+    stage,
+    since: Moment.epoch(),
+  }
+}
+
+// Source 1 has cards 2, 3 and 4, and the findings are 5 and 6.
+fn small_file() -> CaseFile {
+  details = CardDetails { source: SourceId(1), title: "March", evidence: "Unpaid" }
+  CaseFile {
+    sources: [Source { id: SourceId(1), details: SourceDetails { name: "Payroll" } }],
+    cards: [2, 3, 4].map(n => Card { id: CardId(n), details }),
+    findings: [5, 6].map(n => Finding { id: FindingId(n), topic: :pay, statement: "Low pay" }),
+    last_id: 6,
+  }
 }
 
 // Returns whether the rules let `user_id` make this edit, while Lea's case is at that stage.
-fn is_allowed(user_id: Str, stage: Stage = :draft, make_edit: fn(edit State)) -> Bool {
+// `anns` is Ann's attempt at it, if she has started.
+fn is_allowed(
+  user_id: Str,
+  stage: Stage = :draft,
+  anns: Attempt? = none,
+  make_edit: fn(edit State),
+) -> Bool {
   var before = State {}
+  if anns is some(attempt) { before.attempts.insert(("1", "ann"), attempt) }
   before.cases.insert("1", leas_case(stage))
-  before.files.insert("1", CaseFile {})
+  before.files.insert("1", small_file())
   before.notes.insert("1", Private("lea", Notes {}))
   var after = copy before
   var tx = saved_state.fake_tx(user_id, Moment.epoch(), role_of(user_id).rank())
@@ -71,8 +94,46 @@ test "an open case isn't deleted, and keeps its briefing" {
   expect not is_allowed("lea", :open, db => db.cases.remove("1"))
 }
 
-test "every card has a source" {
-  details = CardDetails { source: SourceId(1), title: "March", evidence: "Unpaid" }
-  file = CaseFile { cards: [Card { id: CardId(2), details }], last_id: 2 }
-  expect not is_allowed("lea", db => db.files.put("1", file))
+test "every card has a source, and no id is used twice" {
+  expect not is_allowed("lea", db => db.files.put("1", CaseFile { ..small_file(), sources: [] }))
+  twice = small_file().cards + small_file().cards
+  expect not is_allowed("lea", db => db.files.put("1", CaseFile { ..small_file(), cards: twice }))
+}
+
+test "a case that someone has started isn't made a draft" {
+  expect not is_allowed("lea", :open, Attempt {}, db => db.cases.put("1", leas_case(:draft)))
+}
+
+// Saves a report that has chosen finding 5, and cites these cards for `finding`.
+fn put_report(edit db: State, author_id: Str, cards: [Int] = [], finding: Int = 5) {
+  citations = Set.of(cards.map(n => Link { card: CardId(n), finding: FindingId(finding) }))
+  db.reports.put(("1", author_id), Private(author_id, Report {
+    findings: Set.of([FindingId(5)]),
+    citations,
+  }))
+}
+
+test "only its author changes a report, while its case is open" {
+  (user_id, stage) = (each("ann", "bo", "lea", "ada", ""), each(Stage.all))
+  may = user_id == "ann" and stage is :open
+  expect is_allowed(user_id, stage, db => put_report(edit db, "ann")) == may
+  expect is_allowed(user_id, stage, db => db.attempts.put(("1", "ann"), Attempt {})) == may
+  expect not is_allowed(user_id, stage, Attempt {}, db => db.attempts.remove(("1", "ann")))
+  expect not is_allowed("lea", stage, db => put_report(edit db, "lea"))
+}
+
+test "a report doesn't change while it's handed in" {
+  expect not is_allowed(
+    "ann",
+    :open,
+    Attempt { is_handed_in: true },
+    db => put_report(edit db, "ann"),
+  )
+}
+
+test "a report cites its case's cards, within the limit" {
+  expect is_allowed("ann", :open, db => put_report(edit db, "ann", [2, 3]))
+  expect not is_allowed("ann", :open, db => put_report(edit db, "ann", [2, 3, 4]))
+  expect not is_allowed("ann", :open, db => put_report(edit db, "ann", [9]))
+  expect not is_allowed("ann", :open, db => put_report(edit db, "ann", [2], finding: 6))
 }

@@ -1,0 +1,122 @@
+import tasks
+import server/scenarios { kill }
+import ./account { joined, signed_in }
+import ./heron
+import ./main { play }
+import ./people { invited }
+import ./stages
+
+with scenarios
+
+test "citing a card chooses its finding, and dropping the finding drops its cards" {
+  play(() => {
+    case = heron.opened()
+    ann = case.started_by("ann")
+    case.cite(ann, case.hours, [case.march, case.long_days])
+    case.cite(ann, case.exit, [case.march])
+    ann.send(Server.reports.set_chosen(case.id, case.hours, false))
+    ann.send(Server.reports.set_chosen(case.id, case.wages, true))
+    ann.send(Server.reports.start(case.id))
+
+    report = case.report_of(ann)
+    expect report.findings == Set.of([case.exit, case.wages])
+    expect report.citations == Set.of([Link { card: case.march, finding: case.exit }])
+  })
+}
+
+test "two devices that race to cite six cards get just the three that are allowed" {
+  play(() => {
+    simulate(only: [], () => {
+      case = heron.opened()
+      devices = [case.started_by("ann"), signed_in("ann")]
+      cards = [
+        case.march,
+        case.april,
+        case.long_days,
+        case.back_door,
+        case.chained_exit,
+        case.first_aid,
+      ]
+      replies = tasks.map_index(cards.size, i => {
+        devices[i % 2].post_call(
+          Server.reports.set_cited(case.id, Link { card: cards[i], finding: case.hours }, true)
+        )
+      })
+
+      expect replies.count(reply => reply.contains("at most 3 cards")) == 3
+      expect case.report_of(devices[0]).citations.size == 3
+    })
+  })
+}
+
+test "a report can't name a card or a finding that the case doesn't have" {
+  play(() => {
+    case = heron.opened()
+    ann = case.started_by("ann")
+    expect case.cite(ann, case.hours, [case_file.CardId(99)]) fails e and e.kind is :not_found
+    expect case.cite(ann, FindingId(99), [case.march]) fails e and e.kind is :not_found
+    expect ann.send(Server.reports.set_chosen(case.id, FindingId(99), true)) fails e
+      and e.kind is :not_found
+  })
+}
+
+test "a report is locked while it's handed in, and for good once the case closes" {
+  play(() => {
+    case = heron.opened()
+    ann = case.started_by("ann")
+    ann.send(Server.reports.set_handed_in(case.id, true))
+    expect case.cite(ann, case.hours, [case.march]) fails e and e.message.contains("Take it back")
+    ann.send(Server.reports.set_handed_in(case.id, false))
+    case.cite(ann, case.hours, [case.march])
+
+    case.close()
+    expect case.cite(ann, case.hours, [case.long_days]) fails e and e.message.contains("has closed")
+    expect ann.send(Server.reports.set_chosen(case.id, case.hours, false)) fails e
+      and e.message.contains("has closed")
+    expect ann.send(Server.reports.set_handed_in(case.id, true)) fails e
+      and e.message.contains("has closed")
+    expect case.started_by("bo") fails e and e.message.contains("has closed")
+  })
+}
+
+test "a lead can report on someone else's case, but not on her own" {
+  play(() => {
+    (case, (max, _)) = (heron.opened(), invited("max", :lead))
+    expect case.lead.send(Server.reports.start(case.id)) fails e and e.kind is :forbidden
+    expect case.cite(max, case.hours, [case.march]) fails e
+      and e.message == "Start your report first."
+    max.send(Server.reports.start(case.id))
+    case.cite(max, case.hours, [case.march])
+  })
+}
+
+test "once someone has started, the case can't go back to being a draft" {
+  play(() => {
+    case = heron.opened()
+    _ = case.started_by("ann")
+    expect case.lead.send(Server.stages.return_to_draft(case.id)) fails e
+      and e.message.starts_with("Someone has started")
+  })
+}
+
+test "the lead sees who has started and handed in, and a trainee doesn't" {
+  play(() => {
+    case = heron.opened()
+    (ann, bo) = (case.started_by("ann"), case.started_by("bo"))
+    bo.send(Server.reports.set_handed_in(case.id, true))
+    listed = case.lead.send(Server.reports.roster(case.id))
+    expect listed.map(it => "{it.name} {it.is_handed_in}").sorted() == ["ann false", "bo true"]
+    expect ann.send(Server.reports.roster(case.id)).is_empty()
+  })
+}
+
+test "a report outlasts a restart" {
+  play(() => {
+    case = heron.opened()
+    ann = case.started_by("ann")
+    case.cite(ann, case.hours, [case.march, case.long_days])
+    kill()
+    scenarios.start([])
+    expect case.report_of(ann).cards_for(case.hours) == [case.march, case.long_days]
+  })
+}
