@@ -1,0 +1,141 @@
+// A trainee's report, as they build it. It counts the sources that they've cited, but it can't know
+// which cards really support a finding.
+import icons { Icon }
+import ../../share/case_file { Card, Finding }
+import ../../share/report { Link, Report }
+import ../../src/cases { ShownCase }
+import ../../src/reports { OwnReport }
+import ./evidence { EvidenceBoard }
+import ./labels
+import ./workbench { CardChips, FindingHeading, FindingNumbers, LinkMenu, Workbench }
+
+pub view ReportBuilder(case: ShownCase, own: OwnReport) {
+  <Workbench side_title="My report">
+    view evidence() {
+      <EvidenceBoard file={case.file}>
+        view card_footer(card) { <CiteMenu case={case} own={own} card={card}/> }
+      </EvidenceBoard>
+    }
+    view side() {
+      <ReportHeading case_id={case.id} own={own}/>
+      for finding in case.file.findings if own.report.findings.has(finding.id) {
+        <ChosenFinding case={case} own={own} finding={finding}/>
+      }
+      if not own.is_handed_in { <OtherFindings case={case} report={own.report}/> }
+    }
+  </Workbench>
+}
+
+view CiteMenu(case: ShownCase, own: OwnReport, card: Card) {
+  live cited_for =
+    own.report.citations.filter_map(link => if link.card == card.id { link.finding } else { none })
+
+  if not own.is_handed_in {
+    <LinkMenu
+      file={case.file}
+      card={card}
+      verb="Cite for"
+      linked={@cited_for}
+      on.choose={Server.reports.set_cited(
+        case.id,
+        Link { card: card.id, finding: value.finding },
+        value.is_linked,
+      )}
+    />
+  }
+  <FindingNumbers file={case.file} linked={@cited_for}/>
+}
+
+view ReportHeading(case_id: Text, own: OwnReport) {
+  <header class="row">
+    <hgroup>
+      <h2>"My report"</h2>
+      <p>"{own.report.findings.size.with_noun("finding", "findings")}, saved as you go"</p>
+    </hgroup>
+    if own.is_handed_in {
+      <button class="end" on.click={await Server.reports.set_handed_in(case_id, false)}>
+        "Take it back"
+      </button>
+    } else {
+      <button class="primary end" on.click={await Server.reports.set_handed_in(case_id, true)}>
+        "Hand it in"
+      </button>
+    }
+  </header>
+  if own.is_handed_in {
+    <p class="alert success" role="status">
+      "Handed in. Your marks will appear here when the case closes."
+    </p>
+  } else if own.report.findings.is_empty() {
+    <p class="empty">
+      "When a card backs up one of the findings below, press its “Cite for” button."
+    </p>
+  }
+}
+
+view ChosenFinding(case: ShownCase, own: OwnReport, finding: Finding) {
+  live cards = own.report.cards_for(finding.id)
+  live number = labels.finding_number(case.file, finding.id)
+
+  <article class="side-finding">
+    <FindingHeading file={case.file} finding={finding}>
+      if not own.is_handed_in {
+        <button
+          class="ghost small"
+          aria-label="Drop finding {@number}"
+          on.click={await Server.reports.set_chosen(case.id, finding.id, false)}
+        >
+          "Drop"
+        </button>
+      }
+    </FindingHeading>
+    <CardChips file={case.file} cards={@cards}>
+      view button(card) {
+        if not own.is_handed_in {
+          <button
+            class="plain uncite"
+            aria-label="Take {labels.card_label(case.file, card)} off finding {@number}"
+            on.click={
+              await Server.reports.set_cited(
+                case.id,
+                Link { card: card.id, finding: finding.id },
+                false,
+              )
+            }
+          >
+            <Icon name={icons.x}/>
+          </button>
+        }
+      }
+    </CardChips>
+    <small class="spread muted" class.warning={labels.sources_of(case.file, @cards).size < 2}>
+      {labels.spread(case.file, @cards)}
+      if @cards.size >= case.briefing.citation_limit { ", which is the most cards allowed" }
+    </small>
+  </article>
+}
+
+view OtherFindings(case: ShownCase, report: Report) {
+  live others = case.file.findings.filter(finding => not report.findings.has(finding.id))
+
+  if not @others.is_empty() {
+    <h3 class="eyebrow">"Possible findings"</h3>
+    <ul class="other-findings">
+      for finding in @others {
+        number = labels.finding_number(case.file, finding.id)
+        <li>
+          <FindingHeading file={case.file} finding={finding}>
+            <button
+              class="ghost small"
+              aria-label="Add finding {number}"
+              on.click={await Server.reports.set_chosen(case.id, finding.id, true)}
+            >
+              <Icon name={icons.plus}/>
+              "Add"
+            </button>
+          </FindingHeading>
+        </li>
+      }
+    </ul>
+  }
+}
