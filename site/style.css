@@ -38,6 +38,16 @@ main.case { max-width: 90rem }
   background: var(--card);
 }
 
+.explanation {
+  margin: 0;
+  color: var(--muted-foreground);
+  font-size: 0.9rem;
+  white-space: pre-line;
+  overflow-wrap: anywhere;
+}
+
+.person { display: inline-flex; align-items: center; gap: 0.6rem }
+
 .link-menu { width: min(26rem, 92vw) }
 .link-menu span { white-space: normal }
 

@@ -33,7 +33,15 @@ export mutation return_to_draft(user: User, edit db: State, edit tx: Tx, case_id
   move_to(edit db, case_id, case, :draft, tx.now)
 }
 
-export mutation close(user: User, edit db: State, edit tx: Tx, case_id: Text) {
+// `still_working` is how many reports the user was told that they'd cut short.
+export mutation close(user: User, edit db: State, edit tx: Tx, case_id: Text, still_working: Int) {
   case = access.case_to_close(db, user, case_id)
+  if access.roster(db, user, case_id).count(((_, attempt)) => not attempt.is_handed_in)
+      > still_working {
+    fail calls.invalid(
+      "Someone has just started a report or taken one back, so the case is still open."
+    )
+  }
+
   move_to(edit db, case_id, case, :closed, tx.now)
 }

@@ -1,6 +1,6 @@
 import calls { Edit, Seen }
 import test_tabs { css }
-import server/scenarios
+import server/scenarios { becomes_true }
 import ../share/briefing { Briefing }
 import ../share/case_file { SourceDetails }
 import ./account { joined, signed_in }
@@ -9,6 +9,7 @@ import ./cases
 import ./heron
 import ./main { play }
 import ./people { invited }
+import ./reports
 
 with scenarios
 
@@ -70,14 +71,48 @@ test "only its lead or an admin closes a case, and then it stays closed" with te
     for other in [joined("ann"), invited("max", :lead).0] {
       tab = other.open_tab(case.address())
       expect not tab.is_visible("Close and mark") and not tab.is_visible("More for this case")
-      expect other.send(Server.stages.close(case.id)) fails e and e.kind is :forbidden
+      expect other.send(Server.stages.close(case.id, 0)) fails e and e.kind is :forbidden
       expect other.send(Server.stages.return_to_draft(case.id)) fails e and e.kind is :forbidden
     }
 
-    signed_in("admin").send(Server.stages.close(case.id))
+    signed_in("admin").send(Server.stages.close(case.id, 0))
     expect case.close() fails e and e.message.starts_with("This case has closed")
     expect case.lead.send(Server.stages.return_to_draft(case.id)) fails e
       and e.message.starts_with("This case has closed")
     expect case.open() fails e and e.kind is :invalid
+  })
+}
+
+test "the lead watches her class start and hand in" with test_tabs {
+  play(() => {
+    case = heron.opened()
+    tab = case.lead.open_tab(case.address())
+    expect tab.texts(css(".progress dd")) == ["0", "0", "0"]
+
+    _ = (case.started_by("cy"), case.started_by("ann"))
+    case.started_by("bo").send(Server.reports.set_handed_in(case.id, true))
+    expect becomes_true(5s, () => tab.texts(css(".progress dd")) == ["3", "2", "1"])
+    expect tab.texts(css(".person > :last-child")) == ["ann", "bo", "cy"]
+    expect tab.texts(css("td .status")) == ["Still working", "Handed in", "Still working"]
+
+    tab.click("File and notes")
+    expect tab.texts(css(".verdict"))
+      == ["Well supported", "Only one source", "Well supported", "No evidence"]
+  })
+}
+
+test "a case isn't closed on someone who started after the lead was asked" with test_tabs {
+  play(() => {
+    case = heron.opened()
+    _ = case.started_by("ann")
+    tab = case.lead.open_tab(case.address())
+    tab.click("Close and mark")
+    expect tab.has_text(css("dialog"), "1 trainee is still working.")
+
+    _ = case.started_by("bo")
+    test_tabs.wait(2s)
+    tab.click("Close it")
+    expect tab.has_text(css("body"), "Someone has just started a report")
+    expect tab.texts(css(".stage")) == ["Open"]
   })
 }

@@ -1,29 +1,47 @@
 // One case. What it shows depends on its stage and on who is looking, and follows both as they
 // change.
+import widgets/tabs
 import ../../src/cases { ShownCase }
 import ../../src/notes { Note }
-import ../../src/reports
+import ../../src/reports { Participant }
 import ./briefing_views { FoldedBriefing, StartPanel }
 import ./case_menu { CaseMenu }
 import ./editor { Editor }
-import ./evidence { EvidenceBoard }
 import ./layout { Shell }
+import ./notes_view { NotesView }
+import ./progress { Progress }
 import ./report_builder { ReportBuilder }
 import ./stage_buttons { CloseButton, OpenButton, StageBadge }
 
-view CaseScreen(id: Text) at "/cases/{id}" in Shell {
+pub table Part | label: Str {
+  progress     | "Progress"
+  file         | "File and notes"
+}
+
+view CaseScreen(id: Text, edit part: Part? = none) at "/cases/{id}" in Shell {
   live case = await Server.cases.get(id)
   live notes = await Server.notes.list(id)
   live own = await Server.reports.mine(id)
+  live roster = await Server.reports.roster(id)
 
   <title>{@case.briefing.factory}</title>
   <main class="flow case">
-    <CaseHeader case={@case} notes={@notes}/>
+    <CaseHeader case={@case} notes={@notes} roster={@roster}/>
     if @case.stage is :draft {
       <FoldedBriefing case={@case}/>
       <Editor case_id={id} file={@case.file} notes={@notes}/>
     } else if @case.stage is :closed or @case.is_mine {
-      <EvidenceBoard file={@case.file}/>
+      <Parts parts={[Part.progress, Part.file]} chosen={edit @part}>
+        view panel(shown) {
+          match shown {
+            :progress => <Progress roster={@roster}/>
+            :file => {
+              <FoldedBriefing case={@case}/>
+              <NotesView file={@case.file} notes={@notes}/>
+            }
+          }
+        }
+      </Parts>
     } else if @own is some(own) {
       <FoldedBriefing case={@case}/>
       <ReportBuilder case={@case} own={own}/>
@@ -33,14 +51,32 @@ view CaseScreen(id: Text) at "/cases/{id}" in Shell {
   </main>
 }
 
-view CaseHeader(case: ShownCase, notes: List<Note>) {
+// The address may name a part that isn't on offer, as after closing, and then the first is shown.
+view Parts(parts: [Part], edit chosen: Part?, panel: view(Part)) {
+  live shown = parts.first_where(part => part == @chosen) else parts[0]
+
+  <tabs.Tabs
+    id="parts"
+    aria-label="Parts of the case"
+    items={parts}
+    selected={@shown}
+    on.select={@chosen = value}
+  >
+    view label(part) { {part.label} }
+  </tabs.Tabs>
+  <tabs.Panel id="parts" class="stack">panel(@shown)</tabs.Panel>
+}
+
+view CaseHeader(case: ShownCase, notes: List<Note>, roster: List<Participant>) {
   <header>
     <hgroup>
       <h1>{case.briefing.factory}</h1>
       <p class="row"><StageBadge stage={case.stage}/>"Led by {case.lead}"</p>
     </hgroup>
     if case.stage is :draft { <OpenButton case={case} notes={notes}/> }
-    if case.may_close { <CloseButton case_id={case.id}/> }
+    if case.may_close {
+      <CloseButton case_id={case.id} still_working={progress.still_working(roster)}/>
+    }
     if case.is_mine { <CaseMenu case={case}/> }
   </header>
 }

@@ -9,9 +9,8 @@ import ../../src/authoring { FindingDetails }
 import ../../src/notes { Note }
 import ./evidence { EvidenceBoard }
 import ./file_forms
-import ./labels
-import ./verdicts { VerdictBadge }
-import ./workbench { CardChips, FindingHeading, FindingNumbers, LinkMenu, Workbench }
+import ./notes_view { NotedFinding }
+import ./workbench { FindingNumbers, LinkMenu, Workbench }
 
 pub view Editor(case_id: Text, file: CaseFile, notes: List<Note>) {
   var is_adding_source = false
@@ -76,7 +75,7 @@ view SourceButtons(case_id: Text, file: CaseFile, source: Source) {
 }
 
 view CardButtons(case_id: Text, file: CaseFile, card: Card, notes: List<Note>) {
-  live supported = notes.filter(note => note.cards.has(card.id)).map(note => note.finding)
+  live supported = notes_view.supported_by(notes, card.id)
   live decision = calls.deciding_on(card)
   var is_editing = false
 
@@ -127,7 +126,7 @@ view Findings(case_id: Text, file: CaseFile, notes: List<Note>) {
   }
   for finding in file.findings {
     note = notes.first_where(it => it.finding == finding.id) else continue
-    <NotedFinding case_id={case_id} file={file} finding={finding} note={note}/>
+    <EditableFinding case_id={case_id} file={file} finding={finding} note={note}/>
   }
   <button on.click={@is_adding = true}><Icon name={icons.plus}/>"Add a finding"</button>
   if @is_adding {
@@ -135,7 +134,7 @@ view Findings(case_id: Text, file: CaseFile, notes: List<Note>) {
   }
 }
 
-view NotedFinding(case_id: Text, file: CaseFile, finding: Finding, note: Note) {
+view EditableFinding(case_id: Text, file: CaseFile, finding: Finding, note: Note) {
   live decision = calls.deciding_on(finding)
   live details = FindingDetails {
     topic: finding.topic,
@@ -145,20 +144,13 @@ view NotedFinding(case_id: Text, file: CaseFile, finding: Finding, note: Note) {
 
   var is_editing = false
 
-  <article class="side-finding">
-    <FindingHeading file={file} finding={finding}>
-      <EditMenu
-        name={finding.statement}
-        on.edit={@is_editing = true}
-        on.delete={await Server.authoring.delete_finding(case_id, @decision.seen)}
-      />
-    </FindingHeading>
-    <CardChips file={file} cards={note.cards}/>
-    <div class="row">
-      <VerdictBadge verdict={note.verdict} label={verdicts.strength(note.verdict)}/>
-      <small class="spread muted">{labels.spread(file, note.cards)}</small>
-    </div>
-  </article>
+  <NotedFinding file={file} finding={finding} note={note}>
+    <EditMenu
+      name={finding.statement}
+      on.edit={@is_editing = true}
+      on.delete={await Server.authoring.delete_finding(case_id, @decision.seen)}
+    />
+  </NotedFinding>
   if @is_editing {
     <file_forms.EditFindingDialog
       case_id={case_id}

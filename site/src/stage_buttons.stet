@@ -49,15 +49,21 @@ pub view OpenButton(case: ShownCase, notes: List<Note>) {
   }
 }
 
-pub view CloseButton(case_id: Text) {
-  fn close() {
-    detail = "Every report will be marked as it stands, and the notes will be shown. A closed case can't be opened again."
+pub view CloseButton(case_id: Text, still_working: Int) {
+  fn close(cut_short: Int) {
+    warning = if cut_short == 0 {
+      ""
+    } else {
+      "{cut_short.with_noun("trainee is", "trainees are")} still working. "
+    }
+
+    detail = "{warning}Every report will be marked as it stands, and the notes will be shown to those who took part. You can't undo this."
     if await dialog.confirm("Close this case?", detail: detail, accept: "Close it") {
-      await Server.stages.close(case_id)
+      await Server.stages.close(case_id, cut_short)
     }
   }
 
-  <button class="primary" on.click={await close()}>
+  <button class="primary" on.click={await close(still_working)}>
     <Icon name={icons.stamp}/>"Close and mark"
   </button>
 }
