@@ -66,13 +66,22 @@ pub fn check_open(found: Case) {
   }
 }
 
+// A closed case's notes and reports are for its lead and those who took part. Keeping them from
+// everyone else lets her run a copy of it with another class.
+fn is_in_debrief(db: State, user: User, id: Str, found: Case) -> Bool {
+  found.stage is :closed and (leads(user, found) or takes_part(db, user, id))
+}
+
 // ## The lead's notes
 
 // Returns none if the user may not see them.
 pub fn notes(db: State, user: User, id: Str) -> Notes? {
-  claim if succeeds and result is not none { db.cases.row(id)?.lead_id == user.id }
+  claim if succeeds and result is not none and db.cases.row(id)?.lead_id != user.id {
+    db.cases.row(id)?.stage == :closed and db.attempts.row((id, user.id)) is not none
+  }
 
-  if not leads(user, case(db, user, id)) { return none }
+  found = case(db, user, id)
+  if not leads(user, found) and not is_in_debrief(db, user, id, found) { return none }
   stored = db.notes.get(id) else panic("every case has notes")
   stored.read(private_rows.read_as(stored.owner))
 }
@@ -110,10 +119,14 @@ pub fn own_attempt(db: State, user: User, case_id: Str) -> Attempt {
 
 // Returns none if there's no such report, or the user may not see it.
 pub fn report_by(db: State, user: User, case_id: Str, author_id: Str) -> Report? {
-  claim if succeeds and result is not none { author_id == user.id }
+  claim if succeeds and result is not none and author_id != user.id {
+    db.cases.row(case_id)?.stage == :closed
+      and (db.cases.row(case_id)?.lead_id == user.id
+        or db.attempts.row((case_id, user.id)) is not none)
+  }
 
-  _ = case(db, user, case_id)
-  if author_id != user.id { return none }
+  found = case(db, user, case_id)
+  if author_id != user.id and not is_in_debrief(db, user, case_id, found) { return none }
   stored = try db.reports.get((case_id, author_id))
   stored.read(private_rows.read_as(author_id))
 }
@@ -141,4 +154,10 @@ pub fn report_to_edit(db: State, user: User, case_id: Str) -> Report {
 pub fn roster(db: State, user: User, case_id: Str) -> List<(Text, Attempt)> {
   if not may_close(user, case(db, user, case_id)) { return [] }
   db.attempts.all().under(case_id).map(row => (row.key().1, row.value()))
+}
+
+// The ids of those whose marks the user may see.
+pub fn debriefed_authors(db: State, user: User, case_id: Str) -> List<Text> {
+  if not is_in_debrief(db, user, case_id, case(db, user, case_id)) { return [] }
+  db.attempts.all().under(case_id).map(row => row.key().1)
 }

@@ -8,7 +8,8 @@
 //     2 Wages are too low      A1 A2      one source
 //     3 An exit is locked      B2 C1      well supported
 //     4 Children are employed             nothing
-import server/scenarios { TestClient }
+import calls { Edit, Seen }
+import server/scenarios { Reply, TestClient }
 import ../share/briefing { Briefing }
 import ../share/case_file {
   CardDetails, CardId, FindingId, SourceDetails, SourceId, SourceKind, Topic,
@@ -44,6 +45,25 @@ pub fn opened() -> Heron {
   case = drafted()
   case.open()
   case
+}
+
+// An open case with three reports. The client that's returned is Ann's.
+//
+//          1 Hours     2 Wages     3 Exit      4 Children
+//     Ann  A1 B1 C2    A1 A2 B1                C2
+//     Bo   A2 B1                   B2 C1
+//     Cy   A1 A2
+pub fn reported_on() -> (Heron, TestClient) {
+  case = opened()
+  (ann, bo, cy) = (case.started_by("ann"), case.started_by("bo"), case.started_by("cy"))
+  case.cite(ann, case.hours, [case.march, case.long_days, case.first_aid])
+  case.cite(ann, case.wages, [case.march, case.april, case.long_days])
+  case.cite(ann, case.children, [case.first_aid])
+  case.cite(bo, case.hours, [case.april, case.long_days])
+  case.cite(bo, case.exit, [case.back_door, case.chained_exit])
+  case.cite(cy, case.hours, [case.march, case.april])
+  bo.send(Server.reports.set_handed_in(case.id, true))
+  (case, ann)
 }
 
 pub fn drafted_by(lead: TestClient, factory: Str) -> Heron {
@@ -114,4 +134,39 @@ pub fn Heron.cite(self, trainee: TestClient, finding: FindingId, cards: [CardId]
 
 pub fn Heron.report_of(self, trainee: TestClient) -> Report {
   (trainee.send(Server.reports.mine(@id)) else panic("they haven't started")).report
+}
+
+// Has someone who can read the case send each call that edits it, with arguments that would work
+// in their own draft.
+pub fn Heron.try_every_edit(self, client: TestClient) -> List<Reply> {
+  shown = client.send(Server.cases.get(@id))
+  (source, card, finding) = (shown.file.sources[0], shown.file.cards[0], shown.file.findings[0])
+  (gate, late) =
+    (SourceDetails { name: "Gate log" }, FindingDetails { statement: "Wages are late" })
+  renamed = Edit.of(shown.briefing, Briefing { factory: "Egret" })
+  retitled = Edit.of(card.details, CardDetails { ..card.details, title: "May payroll" })
+  reworded = Edit.of(
+    FindingDetails {
+      topic: finding.topic,
+      statement: finding.statement,
+      explanation: "Lea's view on hours.",
+    },
+    late,
+  )
+  [
+    client.post_call(Server.authoring.edit_briefing(@id, renamed)),
+    client.post_call(Server.authoring.add_source(@id, gate)),
+    client.post_call(Server.authoring.edit_source(@id, source.id, Edit.of(source.details, gate))),
+    client.post_call(Server.authoring.delete_source(@id, Seen.of(source))),
+    client.post_call(Server.authoring.add_card(@id, card.details)),
+    client.post_call(Server.authoring.edit_card(@id, card.id, retitled)),
+    client.post_call(Server.authoring.delete_card(@id, Seen.of(card))),
+    client.post_call(Server.authoring.add_finding(@id, late)),
+    client.post_call(Server.authoring.edit_finding(@id, finding.id, reworded)),
+    client.post_call(Server.authoring.delete_finding(@id, Seen.of(finding))),
+    client.post_call(
+      Server.notes.set_support(@id, Link { card: @first_aid, finding: @exit }, true)
+    ),
+    client.post_call(Server.authoring.delete_draft(@id, Seen.of(shown.file.cards))),
+  ]
 }

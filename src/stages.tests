@@ -1,8 +1,6 @@
 import calls { Edit, Seen }
 import test_tabs { css }
 import server/scenarios { becomes_true }
-import ../share/briefing { Briefing }
-import ../share/case_file { SourceDetails }
 import ./account { joined, signed_in }
 import ./authoring
 import ./cases
@@ -50,18 +48,8 @@ test "once a case is open or closed, not even its lead can change its file or no
   play(() => {
     case = heron.opened()
     if each(false, true) { case.close() }
-    shown = case.lead.send(Server.cases.get(case.id))
-    renamed = Edit.of(shown.briefing, Briefing { ..shown.briefing, factory: "Egret" })
-    for reply in [
-      case.lead.post_call(Server.authoring.edit_briefing(case.id, renamed)),
-      case.lead.post_call(Server.authoring.add_source(case.id, SourceDetails { name: "Gate" })),
-      case.lead.post_call(Server.authoring.delete_card(case.id, Seen.of(shown.file.cards[0]))),
-      case.lead.post_call(Server.authoring.delete_draft(case.id, Seen.of(shown.file.cards))),
-    ] {
-      expect reply.contains("This case has been opened")
-    }
-
-    expect case.note(case.children, [case.march]) fails e and e.message.contains("has been opened")
+    expect case.try_every_edit(case.lead).all(reply => reply.contains("This case has been opened"))
+    expect case.try_every_edit(joined("ann")).all(reply => reply.contains("Only this case's lead"))
   })
 }
 
