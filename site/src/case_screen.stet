@@ -1,21 +1,33 @@
 // One case. What it shows depends on its stage and on who is looking, and follows both as they
 // change.
 import widgets/tabs
+import ../../share/stage { Stage }
 import ../../src/cases { ShownCase }
+import ../../src/debrief
 import ../../src/notes { Note }
 import ../../src/reports { Participant }
 import ./briefing_views { FoldedBriefing, StartPanel }
 import ./case_menu { CaseMenu }
 import ./editor { Editor }
 import ./layout { Shell }
+import ./marked_report { MarkedFindings }
 import ./notes_view { NotesView }
 import ./progress { Progress }
 import ./report_builder { ReportBuilder }
 import ./stage_buttons { CloseButton, OpenButton, StageBadge }
 
 pub table Part | label: Str {
+  marks        | "My marks"
   progress     | "Progress"
   file         | "File and notes"
+}
+
+// The parts that there are to read. Someone who is writing, or is shut out, has none.
+table parts_for(stage: Stage, is_mine: Bool, has_report: Bool) -> List<Part> {
+  :open   | true | _    => [:progress, :file]
+  :closed | true | _    => [:file]
+  :closed | _    | true => [:marks, :file]
+  _       | _    | _    => []
 }
 
 view CaseScreen(id: Text, edit part: Part? = none) at "/cases/{id}" in Shell {
@@ -23,17 +35,19 @@ view CaseScreen(id: Text, edit part: Part? = none) at "/cases/{id}" in Shell {
   live notes = await Server.notes.list(id)
   live own = await Server.reports.mine(id)
   live roster = await Server.reports.roster(id)
+  live marked = await Server.debrief.reports(id)
+  live parts = parts_for(@case.stage, @case.is_mine, @own is not none)
 
   <title>{@case.briefing.factory}</title>
   <main class="flow case">
     <CaseHeader case={@case} notes={@notes} roster={@roster}/>
-    if @case.stage is :draft {
-      <FoldedBriefing case={@case}/>
-      <Editor case_id={id} file={@case.file} notes={@notes}/>
-    } else if @case.stage is :closed or @case.is_mine {
-      <Parts parts={[Part.progress, Part.file]} chosen={edit @part}>
+    if not @parts.is_empty() {
+      <Parts parts={@parts} chosen={edit @part}>
         view panel(shown) {
           match shown {
+            :marks => if @marked.first_where(it => it.is_mine) is some(mine) {
+              <MarkedFindings file={@case.file} notes={@notes} marks={mine.marks}/>
+            }
             :progress => <Progress roster={@roster}/>
             :file => {
               <FoldedBriefing case={@case}/>
@@ -42,6 +56,13 @@ view CaseScreen(id: Text, edit part: Part? = none) at "/cases/{id}" in Shell {
           }
         }
       </Parts>
+    } else if @case.stage is :draft {
+      <FoldedBriefing case={@case}/>
+      <Editor case_id={id} file={@case.file} notes={@notes}/>
+    } else if @case.stage is :closed {
+      <p class="empty">
+        "This case has closed. Its marks and notes are only for those who took part."
+      </p>
     } else if @own is some(own) {
       <FoldedBriefing case={@case}/>
       <ReportBuilder case={@case} own={own}/>
