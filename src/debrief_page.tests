@@ -4,6 +4,7 @@ import server/scenarios { becomes_true }
 import ./account { joined, signed_in }
 import ./heron
 import ./main { play }
+import ./reports
 
 with scenarios, test_tabs
 
@@ -65,5 +66,53 @@ test "someone who had no part in a closed case is told why there's nothing to se
     expect tab.is_visible(
       "This case has closed. Its marks and notes are only for those who took part."
     )
+  })
+}
+
+test "the lead sees how the class did, finding by finding and report by report" {
+  play(() => {
+    (case, _) = heron.reported_on()
+    case.close()
+    tab = case.lead.open_tab(case.address())
+    expect tab.texts(css(".stats dd")) == ["3", "1.0 of 2", "1"]
+    expect tab.texts(css(".legend")) == [
+      "2 corroborated 1 on one source",
+      "1 on one source 2 rightly left it out",
+      "1 corroborated 2 overlooked it",
+      "1 unsupported 2 rightly left it out",
+    ]
+    expect tab.count(css(".bar span")) == 12 and tab.count(css(".bar .outcome-corroborated")) == 3
+
+    expect tab.texts(css("td a")) == ["bo", "ann", "cy"]
+    expect tab.texts(css("td:not(:first-child)")).chunks(5).map(row => row.join(" "))
+      == ["2 0 0 0 0", "1 1 1 1 3", "0 1 0 1 0"]
+  })
+}
+
+test "a trainee reads a classmate's report, but only after closing" {
+  play(() => {
+    (case, ann) = heron.reported_on()
+    cy = case.lead.send(Server.reports.roster(case.id)).filter(it => it.name == "cy")[0].id
+    for reader in [ann, case.lead] {
+      early = reader.open_tab("{case.address()}/reports/{cy}")
+      expect early.is_visible("Reports are only shown after closing, to those who took part.")
+    }
+
+    case.close()
+    tab = ann.open_tab(case.address())
+    tab.click("The whole class")
+    tab.click("cy")
+    expect tab.texts(css("h1")) == ["cy's report"]
+    expect tab.texts(css(".stats dd")) == ["0 of 2", "1", "0", "1"]
+    tab.click("The whole class")
+    expect tab.is_visible("Report by report")
+  })
+}
+
+test "a case that nobody started has no averages" {
+  play(() => {
+    case = heron.opened()
+    case.close()
+    expect case.lead.open_tab(case.address()).is_visible("Nobody took part in this case.")
   })
 }

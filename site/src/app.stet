@@ -7,6 +7,7 @@ import ./account_screen
 import ./case_screen
 import ./home_screen
 import ./people_screen
+import ./report_screen
 import ./reset_screens
 import ./welcome { Welcome }
 

@@ -8,6 +8,7 @@ import ../../src/notes { Note }
 import ../../src/reports { Participant }
 import ./briefing_views { FoldedBriefing, StartPanel }
 import ./case_menu { CaseMenu }
+import ./class_results { ClassResults }
 import ./editor { Editor }
 import ./layout { Shell }
 import ./marked_report { MarkedFindings }
@@ -18,6 +19,7 @@ import ./stage_buttons { CloseButton, OpenButton, StageBadge }
 
 pub table Part | label: Str {
   marks        | "My marks"
+  class        | "The whole class"
   progress     | "Progress"
   file         | "File and notes"
 }
@@ -25,8 +27,8 @@ pub table Part | label: Str {
 // The parts that there are to read. Someone who is writing, or is shut out, has none.
 table parts_for(stage: Stage, is_mine: Bool, has_report: Bool) -> List<Part> {
   :open   | true | _    => [:progress, :file]
-  :closed | true | _    => [:file]
-  :closed | _    | true => [:marks, :file]
+  :closed | true | _    => [:class, :file]
+  :closed | _    | true => [:marks, :class, :file]
   _       | _    | _    => []
 }
 
@@ -48,6 +50,12 @@ view CaseScreen(id: Text, edit part: Part? = none) at "/cases/{id}" in Shell {
             :marks => if @marked.first_where(it => it.is_mine) is some(mine) {
               <MarkedFindings file={@case.file} notes={@notes} marks={mine.marks}/>
             }
+            :class => <ClassResults
+              case_id={id}
+              file={@case.file}
+              notes={@notes}
+              reports={@marked}
+            />
             :progress => <Progress roster={@roster}/>
             :file => {
               <FoldedBriefing case={@case}/>

@@ -1,0 +1,138 @@
+// How the whole class did on a closed case, for talking it through together.
+import avatar { Avatar }
+import fields
+import extra/data_table
+import ../../share/case_file { CaseFile, FindingId }
+import ../../share/report { Marks }
+import ../../src/debrief { MarkedReport }
+import ../../src/notes { Note }
+import ./marked_report { possible_credits }
+import ./verdicts { VerdictBadge }
+import ./workbench { FindingHeading }
+
+pub view ClassResults(
+  case_id: Text,
+  file: CaseFile,
+  notes: List<Note>,
+  reports: List<MarkedReport>,
+) {
+  if reports.is_empty() {
+    <p class="empty">"Nobody took part in this case."</p>
+    return
+  }
+
+  possible = possible_credits(notes)
+  average = F64(reports.sum(it => it.marks.credits())) / F64(reports.size)
+
+  <dl class="stats">
+    <div><dt>"Reports"</dt><dd>"{reports.size}"</dd></div>
+    <div><dt>"Average credits"</dt><dd>"{average.to_fixed(1)} of {possible}"</dd></div>
+    <div>
+      <dt>"Earned every credit"</dt><dd>"{reports.count(it => it.marks.credits() == possible)}"</dd>
+    </div>
+  </dl>
+
+  <h2>"Finding by finding"</h2>
+  <ul class="tallies">
+    for note in notes { <Tally file={file} note={note} reports={reports}/> }
+  </ul>
+
+  <h2>"Report by report"</h2>
+  <ReportTable case_id={case_id} reports={reports}/>
+}
+
+// What one report made of one finding.
+table Outcome  | words: Str {
+  corroborated | "corroborated"
+  one_source   | "on one source"
+  unsupported  | "unsupported"
+  overlooked   | "overlooked it"
+  left_out     | "rightly left it out"
+}
+
+fn outcome_of(marks: Marks, finding: FindingId) -> Outcome {
+  match marks.chosen.first_where(mark => mark.finding == finding)?.verdict {
+    some(:corroborated) => :corroborated
+    some(:one_source) => :one_source
+    some(:unsupported) => :unsupported
+    none => if marks.overlooked.has(finding) { :overlooked } else { :left_out }
+  }
+}
+
+view Tally(file: CaseFile, note: Note, reports: List<MarkedReport>) {
+  live outcomes = reports.map(report => outcome_of(report.marks, note.finding))
+  live counts = Outcome.all
+    .map(outcome => (outcome, @outcomes.count(it => it == outcome)))
+    .filter(it => it.1 > 0)
+
+  finding = file.finding(note.finding) else return
+
+  <li>
+    <FindingHeading file={file} finding={finding}/>
+    <div><VerdictBadge verdict={note.verdict} label={verdicts.strength(note.verdict)}/></div>
+    <div>
+      <div class="bar" aria-hidden="true">
+        for i, outcome in @outcomes.sorted_by(it => Int(it)) key i {
+          <span class="outcome-{outcome.name}"></span>
+        }
+      </div>
+      <p class="legend">
+        for (outcome, count) in @counts key outcome {
+          <span class="outcome-{outcome.name}">"{count} {outcome.words} "</span>
+        }
+      </p>
+    </div>
+  </li>
+}
+
+data ReportRow {
+  id: Text,
+  name: Text,
+  credits: Int,
+  one_source: Int,
+  unsupported: Int,
+  overlooked: Int,
+  stray: Int,
+}
+
+ReportRow is fields.Fields
+
+fn ReportRow.new(report: MarkedReport) -> ReportRow {
+  marks = report.marks
+  ReportRow {
+    id: report.author_id,
+    name: report.author,
+    credits: marks.credits(),
+    one_source: marks.count(:one_source),
+    unsupported: marks.count(:unsupported),
+    overlooked: marks.overlooked.size,
+    stray: marks.chosen.sum(mark => mark.stray.size),
+  }
+}
+
+view ReportTable(case_id: Text, reports: List<MarkedReport>) {
+  live columns = [
+    data_table.column("name", "Trainee"),
+    data_table.column("credits", "Credits"),
+    data_table.column("one_source", "On one source"),
+    data_table.column("unsupported", "Unsupported"),
+    data_table.column("overlooked", "Overlooked"),
+    data_table.column("stray", "Stray citations"),
+  ]
+  live rows = reports.map(report => ReportRow(report))
+  live table = data_table.table(@rows, row => row.id, @columns, default_sort: "-credits,name")
+
+  <data_table.Table table={@table} label="Reports">
+    view cell(row, field) {
+      if field == "name" {
+        <span class="person">
+          <Avatar name={row.name}/>
+          <a class="row-link" href="/cases/{case_id}/reports/{row.id}">{row.name}</a>
+        </span>
+      } else {
+        {@table.cell_text(row, field)}
+      }
+    }
+  </data_table.Table>
+  if @table.page_count > 1 { <data_table.Footer table={@table}/> }
+}
