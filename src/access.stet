@@ -51,18 +51,17 @@ pub fn own_case(db: State, user: User, id: Str) -> Case {
   found
 }
 
-pub fn case_to_close(db: State, user: User, id: Str) -> Case {
+pub fn case_to_close(db: State, user: User, id: Str, now: Moment) -> Case {
   found = case(db, user, id)
-  check_open(found)
+  check_open(found, now)
   if not may_close(user, found) { fail calls.forbidden("Only this case's lead can close it.") }
   found
 }
 
-pub fn check_open(found: Case) {
-  match found.stage {
-    :draft => fail calls.invalid("This case isn't open yet.")
-    :open => {}
-    :closed => fail calls.invalid("This case has closed, so nothing in it can change.")
+pub fn check_open(found: Case, now: Moment) {
+  if found.stage is :draft { fail calls.invalid("This case isn't open yet.") }
+  if found.stage is :closed or found.is_overdue(now) {
+    fail calls.invalid("This case has closed, so nothing in it can change.")
   }
 }
 
@@ -131,18 +130,18 @@ pub fn report_by(db: State, user: User, case_id: Str, author_id: Str) -> Report?
   stored.read(private_rows.read_as(author_id))
 }
 
-pub fn case_to_report_on(db: State, user: User, id: Str) -> Case {
+pub fn case_to_report_on(db: State, user: User, id: Str, now: Moment) -> Case {
   found = case(db, user, id)
   if leads(user, found) {
     fail calls.forbidden("You wrote this case, so you can't report on it.")
   }
 
-  check_open(found)
+  check_open(found, now)
   found
 }
 
-pub fn report_to_edit(db: State, user: User, case_id: Str) -> Report {
-  _ = case_to_report_on(db, user, case_id)
+pub fn report_to_edit(db: State, user: User, case_id: Str, now: Moment) -> Report {
+  _ = case_to_report_on(db, user, case_id, now)
   if own_attempt(db, user, case_id).is_handed_in {
     fail calls.invalid("You've handed this report in. Take it back to change it.")
   }

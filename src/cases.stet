@@ -30,6 +30,7 @@ pub data ShownCase {
   briefing: Briefing,
   lead: Text,
   stage: Stage,
+  deadline: Moment?,
   file: CaseFile,
   is_mine: Bool,
   may_close: Bool,
@@ -43,6 +44,7 @@ export query get(user: User, db: State, case_id: Text) -> ShownCase {
     briefing: case.briefing,
     lead: account.name_of(db, case.lead_id),
     stage: case.stage,
+    deadline: case.deadline,
     file: access.file(db, user, case_id),
     is_mine: access.leads(user, case),
     may_close: access.may_close(user, case),

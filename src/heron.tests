@@ -113,7 +113,7 @@ pub fn Heron.note(self, finding: FindingId, cards: [CardId]) {
 }
 
 pub fn Heron.address(self) -> Text { "/cases/{@id}" }
-pub fn Heron.open(self) { @lead.send(Server.stages.open(@id)) }
+pub fn Heron.open(self) { @lead.send(Server.stages.open(@id, none)) }
 
 pub fn Heron.close(self) {
   @lead.send(Server.stages.close(@id, @lead.send(Server.reports.roster(@id)).size))

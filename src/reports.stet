@@ -1,7 +1,7 @@
 // A trainee's own report, while its case is open. Nothing here reads the lead's notes, so no answer
 // or refusal can hint at them.
 import calls
-import server/backend { User }
+import server/backend { Tx, User }
 import server/private_rows { Private }
 import ../share/case_file { FindingId }
 import ../share/report { Link, Report }
@@ -18,8 +18,8 @@ export query mine(user: User, db: State, case_id: Text) -> OwnReport? {
   OwnReport { report, is_handed_in: access.own_attempt(db, user, case_id).is_handed_in }
 }
 
-export mutation start(user: User, edit db: State, case_id: Text) {
-  _ = access.case_to_report_on(db, user, case_id)
+export mutation start(user: User, edit db: State, edit tx: Tx, case_id: Text) {
+  _ = access.case_to_report_on(db, user, case_id, tx.now)
   if access.takes_part(db, user, case_id) { return }
   db.attempts.insert((case_id, user.id), Attempt {})
   save(edit db, user, case_id, Report {})
@@ -28,12 +28,12 @@ export mutation start(user: User, edit db: State, case_id: Text) {
 // Dropping a finding drops its citations too.
 export mutation set_chosen(
   user: User,
-  edit db: State,
+  edit db: State, edit tx: Tx,
   case_id: Text,
   finding: FindingId,
   is_chosen: Bool,
 ) {
-  var report = access.report_to_edit(db, user, case_id)
+  var report = access.report_to_edit(db, user, case_id, tx.now)
   _ = file_edits.finding(access.file(db, user, case_id), finding)
   if is_chosen {
     report.findings.add(finding)
@@ -46,8 +46,8 @@ export mutation set_chosen(
 }
 
 // Citing a card for a finding chooses that finding.
-export mutation set_cited(user: User, edit db: State, case_id: Text, link: Link, is_cited: Bool) {
-  var report = access.report_to_edit(db, user, case_id)
+export mutation set_cited(user: User, edit db: State, edit tx: Tx, case_id: Text, link: Link, is_cited: Bool) {
+  var report = access.report_to_edit(db, user, case_id, tx.now)
   file_edits.check_link(access.file(db, user, case_id), link)
   if is_cited {
     report.findings.add(link.finding)
@@ -64,8 +64,8 @@ export mutation set_cited(user: User, edit db: State, case_id: Text, link: Link,
   save(edit db, user, case_id, report)
 }
 
-export mutation set_handed_in(user: User, edit db: State, case_id: Text, is_handed_in: Bool) {
-  _ = access.case_to_report_on(db, user, case_id)
+export mutation set_handed_in(user: User, edit db: State, edit tx: Tx, case_id: Text, is_handed_in: Bool) {
+  _ = access.case_to_report_on(db, user, case_id, tx.now)
   _ = access.own_attempt(db, user, case_id)
   db.attempts.put((case_id, user.id), Attempt { is_handed_in })
 }

@@ -32,6 +32,7 @@ pub fn add(edit router: backend.Router) {
   reset.add_routes(edit router)
   stages.add_routes(edit router)
   backend.add_sign_out(edit router, database)
+  router.background(() => stages.close_at_deadlines())
   router.background(() => account_mail.send_codes(database))
   router.background(() => account_mail.send_links(database))
 }

@@ -22,10 +22,10 @@ pub State is saved_state.Stored {
 
     by_its_lead = cases.all_changes(before.cases, (_, old_case, new_case) => {
       was = old_case else return true
-      was.lead_id == tx.user_id or (is_closing(was, new_case) and is_admin)
+      was.lead_id == tx.user_id or (is_closing(was, new_case) and (is_admin or was.is_overdue(tx.now)))
     })
 
-    kept_by_its_lead = tx.keeps_rule("others can only close a case", by_its_lead)
+    kept_by_its_lead = tx.keeps_rule("only its lead changes a case, but an admin or its deadline can close it", by_its_lead)
     proved require kept_by_its_lead
 
     closed_for_good = cases.all_old_rows(before.cases, case => case.stage is not :closed)
@@ -57,11 +57,11 @@ pub State is saved_state.Stored {
 
     own_reports = attempts.all_changes(
       before.attempts,
-      (key, _, attempt) => attempt is not none and may_report(tx.user_id, key, before),
+      (key, _, attempt) => attempt is not none and may_report(tx.user_id, tx.now, key, before),
     )
       and reports.all_changes(
         before.reports,
-        (key, _, report) => report?.owner == key.1 and may_report(tx.user_id, key, before),
+        (key, _, report) => report?.owner == key.1 and may_report(tx.user_id, tx.now, key, before),
       )
     kept_reports =
       tx.keeps_rule("only its author changes a report, while its case is open", own_reports)
@@ -103,9 +103,9 @@ fn is_draft_of(user_id: Str, case_id: Str, before: State, after: State) -> Bool 
   case.lead_id == user_id and case.stage is :draft
 }
 
-// Whether the report is this user's, and on someone else's open case.
-fn may_report(user_id: Str, key: ReportKey, before: State) -> Bool {
+// Whether the report is this user's, and on someone else's case that's open at this moment.
+fn may_report(user_id: Str, now: Moment, key: ReportKey, before: State) -> Bool {
   (case_id, author_id) = key
   case = before.cases.get(case_id) else return false
-  author_id == user_id and case.lead_id != user_id and case.stage is :open
+  author_id == user_id and case.lead_id != user_id and case.stage is :open and not case.is_overdue(now)
 }

@@ -1,47 +1,66 @@
 // Opening a case to trainees, and closing it.
-import calls
+import calls { Edit }
 import server/backend { Tx, User }
-import ../share/stage { Stage }
+import server/jobs
+import server/saved_state
 import ./access
 import ./marking
-import ./state { Case, State }
+import ./state { Case, database, State }
 
-fn move_to(edit db: State, case_id: Str, case: Case, stage: Stage, now: Moment) {
-  db.cases.put(case_id, Case { ..case, stage, since: now })
-}
-
-export mutation open(user: User, edit db: State, edit tx: Tx, case_id: Text) {
+export mutation open(user: User, edit db: State, edit tx: Tx, case_id: Text, deadline: Moment?) {
   draft = access.own_draft(db, user, case_id)
   if marking.well_supported(draft.file, draft.notes.supports).is_empty() {
-    fail calls.invalid(
-      "Nobody could earn credit yet. At least one finding needs supporting cards from two different sources."
-    )
+    fail calls.invalid("Nobody could earn credit yet. At least one finding needs supporting cards from two different sources.")
   }
 
-  move_to(edit db, case_id, draft.case, :open, tx.now)
+  check_deadline(deadline, tx.now)
+  db.cases.put(case_id, Case { ..draft.case, stage: :open, since: tx.now, deadline })
+}
+
+export mutation move_deadline(user: User, edit db: State, edit tx: Tx, case_id: Text, change: Edit<Moment?>) -> Moment? {
+  case = access.own_case(db, user, case_id)
+  access.check_open(case, tx.now)
+  deadline = change.over(case.deadline)
+  check_deadline(deadline, tx.now)
+  db.cases.put(case_id, Case { ..case, deadline })
+  deadline
+}
+
+fn check_deadline(deadline: Moment?, now: Moment) {
+  if deadline is some(at) and at <= now {
+    fail calls.invalid("That time has already passed.", field: "deadline")
+  }
 }
 
 export mutation return_to_draft(user: User, edit db: State, edit tx: Tx, case_id: Text) {
   case = access.own_case(db, user, case_id)
-  access.check_open(case)
+  access.check_open(case, tx.now)
   if db.attempts.count_under(case_id) > 0 {
-    fail calls.invalid(
-      "Someone has started a report, so this case can't be a draft again. You can copy it."
-    )
+    fail calls.invalid("Someone has started a report, so this case can't be a draft again. You can copy it.")
   }
 
-  move_to(edit db, case_id, case, :draft, tx.now)
+  db.cases.put(case_id, Case { ..case, stage: :draft, since: tx.now, deadline: none })
 }
 
 // `still_working` is how many reports the user was told that they'd cut short.
 export mutation close(user: User, edit db: State, edit tx: Tx, case_id: Text, still_working: Int) {
-  case = access.case_to_close(db, user, case_id)
-  if access.roster(db, user, case_id).count(((_, attempt)) => not attempt.is_handed_in)
-      > still_working {
-    fail calls.invalid(
-      "Someone has just started a report or taken one back, so the case is still open."
-    )
+  case = access.case_to_close(db, user, case_id, tx.now)
+  unfinished = access.roster(db, user, case_id).count(((_, attempt)) => not attempt.is_handed_in)
+  if unfinished > still_working {
+    fail calls.invalid("Someone has just started a report or taken one back, so the case is still open.")
   }
 
-  move_to(edit db, case_id, case, :closed, tx.now)
+  db.cases.put(case_id, Case { ..case, stage: :closed, since: tx.now })
+}
+
+// Runs until the server stops. It may be late, as after a restart, so reports are refused by the
+// clock and don't wait for it.
+pub fn close_at_deadlines() {
+  jobs.when_due(database, db => db.cases.times(it => it.deadline), close_overdue)
+}
+
+fn close_overdue(edit db: State, edit tx: saved_state.Tx, case_id: Str) {
+  if db.cases.get(case_id) is some(case) and case.stage is :open and case.is_overdue(tx.now) {
+    db.cases.put(case_id, Case { ..case, stage: :closed, since: case.deadline else tx.now })
+  }
 }

@@ -15,15 +15,28 @@ import ./roles { Role }
 pub type UserName = Text
   where not it.is_blank() and it.char_count() <= 100, "Enter a name of up to 100 characters."
 
-// `since` is when it reached its stage.
-pub data Case { lead_id: Text, briefing: Briefing, stage: Stage = :draft, since: Moment }
+pub data Case {
+  lead_id: Text,
+  briefing: Briefing,
+  stage: Stage = :draft,
+  since: Moment,  // when it reached that stage
+  deadline: Moment? = none,
+}
 
-pub data CaseIndexes { lead: store.Index<Text>, stage: store.Index<Int> }
+pub fn Case.is_overdue(self, now: Moment) -> Bool {
+  // The rules and the mutations both call this, so only this claim would notice a mistake in it.
+  claim if @deadline is some(deadline) { result == not (now < deadline) } else { not result }
+
+  @deadline is some(at) and at <= now
+}
+
+pub data CaseIndexes { lead: store.Index<Text>, stage: store.Index<Int>, deadline: store.Due }
 
 pub CaseIndexes is store.Indexes<Text, Case> {
   fn add_keys(edit self, _id: Text, case: Case) {
     @lead.add(case.lead_id)
     @stage.add(Int(case.stage))
+    if case.stage is :open { @deadline.add(case.deadline) }
   }
 }
 

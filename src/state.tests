@@ -42,8 +42,11 @@ fn is_allowed(
   before.cases.insert("1", leas_case(stage))
   before.files.insert("1", small_file())
   before.notes.insert("1", Private("lea", Notes {}))
-  var after = copy before
-  var tx = saved_state.fake_tx(user_id, Moment.epoch(), role_of(user_id).rank())
+  passes(before, user_id, Moment.epoch(), make_edit)
+}
+
+fn passes(before: State, user_id: Str, now: Moment, make_edit: fn(edit State)) -> Bool {
+  var after = copy before, tx = saved_state.fake_tx(user_id, now, role_of(user_id).rank())
   make_edit(edit after)
   saved_state.run_rules(before, after, edit tx)
   tx.broken_rule is none
@@ -72,7 +75,7 @@ test "a file and its notes only change in their lead's draft" {
   expect not is_allowed(user_id, stage, db => db.notes.put("2", other_notes()))
 }
 
-test "others can only close a case" {
+test "only its lead changes a case, but an admin can close it" {
   user_id = each("lea", "max", "ada", "ann", "")
   expect is_allowed(user_id, :draft, db => db.cases.put("1", leas_case(:open)))
     == (user_id == "lea")
@@ -136,4 +139,15 @@ test "a report cites its case's cards, within the limit" {
   expect not is_allowed("ann", :open, db => put_report(edit db, "ann", [2, 3, 4]))
   expect not is_allowed("ann", :open, db => put_report(edit db, "ann", [9]))
   expect not is_allowed("ann", :open, db => put_report(edit db, "ann", [2], finding: 6))
+}
+
+test "from its deadline on, a case takes no reports, and anyone's change may close it" {
+  (deadline, now) = (Moment.epoch() + 1h, Moment.epoch() + each(3_599_999ms, 1h, 2h))
+  var before = State {}
+  before.cases.insert("1", Case { ..leas_case(:open), deadline })
+  before.files.insert("1", small_file())
+
+  closed = Case { ..leas_case(:closed), deadline }
+  expect passes(before, "", now, db => db.cases.put("1", closed)) == (now >= deadline)
+  expect passes(before, "ann", now, db => put_report(edit db, "ann")) == (now < deadline)
 }

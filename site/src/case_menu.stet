@@ -9,10 +9,12 @@ import ../../src/authoring
 import ../../src/cases { ShownCase }
 import ../../src/stages
 import ./briefing_forms { EditBriefingDialog }
+import ./stage_buttons { DeadlineDialog }
 
 pub view CaseMenu(case: ShownCase) {
   live decision = calls.deciding_on(case.file.cards)
   var is_editing = false
+  var is_moving_deadline = false
 
   fn make_copy() {
     id = await Server.cases.duplicate(case.id)
@@ -42,11 +44,13 @@ pub view CaseMenu(case: ShownCase) {
       <menus.MenuItem on.click={@is_editing = true}>"Edit the briefing"</menus.MenuItem>
       <menus.MenuItem on.click={await delete()}>"Delete the draft"</menus.MenuItem>
     } else if case.stage is :open {
+      <menus.MenuItem on.click={@is_moving_deadline = true}>"Change the deadline"</menus.MenuItem>
       <menus.MenuItem on.click={await Server.stages.return_to_draft(case.id)}>
         "Make it a draft again"
       </menus.MenuItem>
     }
   </menus.Menu>
+  if @is_moving_deadline { <DeadlineDialog case={case} on.close={@is_moving_deadline = false}/> }
   if @is_editing {
     <EditBriefingDialog case_id={case.id} briefing={case.briefing} on.close={@is_editing = false}/>
   }

@@ -15,7 +15,7 @@ import ./marked_report { MarkedFindings }
 import ./notes_view { NotesView }
 import ./progress { Progress }
 import ./report_builder { ReportBuilder }
-import ./stage_buttons { CloseButton, OpenButton, StageBadge }
+import ./stage_buttons { CloseButton, Deadline, OpenButton, StageBadge }
 
 pub table Part | label: Str {
   marks        | "My marks"
@@ -100,7 +100,10 @@ view CaseHeader(case: ShownCase, notes: List<Note>, roster: List<Participant>) {
   <header>
     <hgroup>
       <h1>{case.briefing.factory}</h1>
-      <p class="row"><StageBadge stage={case.stage}/>"Led by {case.lead}"</p>
+      <p class="row">
+        <StageBadge stage={case.stage}/><span>"Led by {case.lead}"</span>
+        if case.stage is :open and case.deadline is some(at) { <Deadline at={at}/> }
+      </p>
     </hgroup>
     if case.stage is :draft { <OpenButton case={case} notes={notes}/> }
     if case.may_close {

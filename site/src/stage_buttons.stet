@@ -1,11 +1,14 @@
 // The buttons that open and close a case, and the badge that says where it stands.
+import editing { Draft }
 import icons { Icon }
+import locale
 import widgets/dialog
+import widgets/relative_time { RelativeTime }
 import ../../share/stage { Stage }
 import ../../src/cases { ShownCase }
 import ../../src/notes { Note }
 import ../../src/stages
-import ./layout { FormButtons, FormDialog }
+import ./layout { Field, FormButtons, FormDialog }
 
 pub view StageBadge(stage: Stage) {
   match stage {
@@ -13,6 +16,10 @@ pub view StageBadge(stage: Stage) {
     :open => <span class="stage badge primary">"Open"</span>
     :closed => <span class="stage badge">"Closed"</span>
   }
+}
+
+pub view Deadline(at: Moment) {
+  <span class="deadline">"Closes " <RelativeTime at={at}/> ", {locale.date_time(at)}"</span>
 }
 
 pub view OpenButton(case: ShownCase, notes: List<Note>) {
@@ -25,7 +32,7 @@ pub view OpenButton(case: ShownCase, notes: List<Note>) {
     <FormDialog title="Open this case?" on.close={@is_asking = false}>
       <form
         on.submit={
-          await Server.stages.open(case.id)
+          await Server.stages.open(case.id, form)
           @is_asking = false
         }
       >
@@ -43,10 +50,27 @@ pub view OpenButton(case: ShownCase, notes: List<Note>) {
         <p>
           "Everyone will be able to read the briefing, the cards and the findings, but not your notes. Once someone has started, you can't change any of them."
         </p>
+        <DeadlineField name="deadline"/>
         <FormButtons save="Open it" on.cancel={@is_asking = false}/>
       </form>
     </FormDialog>
   }
+}
+
+pub view DeadlineDialog(case: ShownCase, on.close) {
+  var draft = Draft.of(case.deadline)
+
+  <FormDialog title="When should it close?" on.close={on.close()}>
+    <form edits={edit @draft} key={case.id} on.submit={await Server.stages.move_deadline(case.id, form); on.close()}>
+      <DeadlineField value={edit @draft}/>
+      <FormButtons save="Save" on.cancel={on.close()}/>
+    </form>
+  </FormDialog>
+}
+
+view DeadlineField(...input) {
+  <Field label="Deadline (optional)" type="datetime-local" .../>
+  <small class="muted">"The case closes by itself then. Without one, it stays open until you close it."</small>
 }
 
 pub view CloseButton(case_id: Text, still_working: Int) {
