@@ -31,7 +31,8 @@ pub table Verdict | label: Str {
 // cited cards that don't.
 pub data Mark { key finding: FindingId, verdict: Verdict, held: List<CardId>, stray: List<CardId> }
 
-pub data Marks { chosen: List<Mark>, overlooked: List<FindingId> }
+// `possible` is how many credits a perfect report would earn.
+pub data Marks { chosen: List<Mark>, overlooked: List<FindingId>, possible: Int }
 
 pub fn Marks.count(self, verdict: Verdict) -> Int { @chosen.count(mark => mark.verdict == verdict) }
 

@@ -21,11 +21,13 @@ pub fn may_close(user: User, case: Case) -> Bool {
   case.stage is :open and (leads(user, case) or is_admin(user))
 }
 
-// The cases on this user's first screen, by id: their own, and all that are open.
+// The cases on this user's first screen, by id: their own, those that they've taken part in, and
+// all that are open.
 pub fn listed_cases(db: State, user: User) -> List<(Text, Case)> {
-  own = db.cases.all_with_key(it => it.lead, user.id).to_list()
-  open = db.cases.all_with_key(it => it.stage, Int(Stage.open)).to_list()
-  own + open.filter(((_, found)) => not leads(user, found))
+  var ids = Set.of(db.cases.all_with_key(it => it.lead, user.id).keys())
+  ids.extend(db.attempts.all_with_key(it => it.trainee, user.id).keys().map(key => copy key.0))
+  ids.extend(db.cases.all_with_key(it => it.stage, Int(Stage.open)).keys())
+  db.cases.get_all(ids.into_list())
 }
 
 // Someone else's draft gets the same answer as a case that doesn't exist.

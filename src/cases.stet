@@ -6,11 +6,29 @@ import ../share/case_file { CaseFile }
 import ../share/stage { Stage }
 import ./access { Work }
 import ./account
+import ./debrief
 import ./roles
 import ./sample_case
 import ./state { Case, Notes, State }
 
-pub data ListedCase { key id: Text, briefing: Briefing, lead: Text, stage: Stage, since: Moment }
+// Where the user stands with a case.
+pub type Standing =
+  | writing(cards: Int)
+  | leading(reports: Int)
+  | not_started
+  | working
+  | handed_in
+  | marked(credits: Int, possible: Int)
+
+pub data ListedCase {
+  key id: Text,
+  briefing: Briefing,
+  lead: Text,
+  stage: Stage,
+  since: Moment,
+  deadline: Moment?,
+  standing: Standing,
+}
 
 // Gives the cases that have changed stage most recently first.
 export query list(user: User, db: State) -> List<ListedCase> {
@@ -20,9 +38,22 @@ export query list(user: User, db: State) -> List<ListedCase> {
     lead: account.name_of(db, case.lead_id),
     stage: case.stage,
     since: case.since,
+    deadline: case.deadline,
+    standing: standing_with(db, user, id, case),
   })
 
   listed.sorted_by(case => case.since).reversed()
+}
+
+fn standing_with(db: State, user: User, id: Str, case: Case) -> Standing {
+  if case.stage is :draft { return :writing(access.file(db, user, id).cards.size) }
+  if access.leads(user, case) { return :leading(db.attempts.count_under(id)) }
+  if not access.takes_part(db, user, id) { return :not_started }
+  if debrief.marks_of(db, user, id, user.id) is some(marks) {
+    return :marked(marks.credits(), marks.possible)
+  }
+
+  if access.own_attempt(db, user, id).is_handed_in { :handed_in } else { :working }
 }
 
 pub data ShownCase {

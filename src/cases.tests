@@ -1,6 +1,6 @@
 import test_tabs { css, open_tab }
 import server/scenarios { anonymous }
-import ./account { join_by_form, joined }
+import ./account { join_by_form, joined, signed_in }
 import ./heron
 import ./main { play }
 import ./notes
@@ -91,5 +91,20 @@ test "a copy has the same file and notes, and only the case's lead can make one"
     expect case.lead.send(Server.notes.list(id)) == case.lead.send(Server.notes.list(case.id))
     expect invited("max", :lead).0.send(Server.cases.duplicate(case.id)) fails e
       and e.kind is :not_found
+  })
+}
+
+test "the first screen says where each person stands with a case" with test_tabs {
+  play(() => {
+    (case, ann) = heron.reported_on()
+    _ = heron.drafted_by(case.lead, "Egret Denim")
+    people = [case.lead, ann, signed_in("bo"), joined("di")]
+    standings = people.map(person => person.open_tab("/").texts(css(".case-tile .badge")))
+    expect standings == [["3 reports", "6 cards"], ["In progress"], ["Handed in"], ["Not started"]]
+
+    case.close()
+    afterward = people.map(person => person.open_tab("/").texts(css(".case-tile .badge")))
+    expect afterward == [["6 cards", "3 reports"], ["1 of 2 credits"], ["2 of 2 credits"], []]
+    expect ann.open_tab("/").texts(css(".when")) == ["Closed Mar 1, 2027"]
   })
 }

@@ -94,6 +94,9 @@ pub fn mark_report(file: CaseFile, supports: Set<Link>, report: Report) -> Marks
         and deserved(file, id, supports, supports) is :corroborated)
   }
 
+  claim result.possible
+    == findings.count(id => deserved(file, id, supports, supports) is :corroborated)
+
   // Nobody earns credit for something that the file can't back up, or is told that they overlooked
   // what they reported.
   claim every mark in result.chosen {
@@ -105,9 +108,11 @@ pub fn mark_report(file: CaseFile, supports: Set<Link>, report: Report) -> Marks
   claim every mark in result.chosen { not result.overlooked.has(mark.finding) }
 
   chosen = file.findings.map(it => it.id).filter(id => report.findings.has(id))
+  creditable = well_supported(file, supports)
   Marks {
     chosen: chosen.map(id => mark_finding(file, id, supports, report.citations)),
-    overlooked: well_supported(file, supports).filter(id => not report.findings.has(id)),
+    overlooked: creditable.filter(id => not report.findings.has(id)),
+    possible: creditable.size,
   }
 }
 

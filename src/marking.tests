@@ -59,7 +59,8 @@ test "only a well-supported finding that wasn't chosen is overlooked" {
   marks = mark_report(small_file(), notes(), report)
   expect marks.overlooked == [FindingId(2)] and marks.credits() == 0
   expect mark_report(small_file(), notes(), Report {}).overlooked == [FindingId(1), FindingId(2)]
-  expect mark_report(CaseFile {}, notes(), report) == Marks { chosen: [], overlooked: [] }
+  expect mark_report(CaseFile {}, notes(), report)
+    == Marks { chosen: [], overlooked: [], possible: 0 }
 }
 
 test "a verdict matches a plain count of the sources" (supporting: u8, cited: u8) {

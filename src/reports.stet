@@ -28,7 +28,8 @@ export mutation start(user: User, edit db: State, edit tx: Tx, case_id: Text) {
 // Dropping a finding drops its citations too.
 export mutation set_chosen(
   user: User,
-  edit db: State, edit tx: Tx,
+  edit db: State,
+  edit tx: Tx,
   case_id: Text,
   finding: FindingId,
   is_chosen: Bool,
@@ -46,7 +47,14 @@ export mutation set_chosen(
 }
 
 // Citing a card for a finding chooses that finding.
-export mutation set_cited(user: User, edit db: State, edit tx: Tx, case_id: Text, link: Link, is_cited: Bool) {
+export mutation set_cited(
+  user: User,
+  edit db: State,
+  edit tx: Tx,
+  case_id: Text,
+  link: Link,
+  is_cited: Bool,
+) {
   var report = access.report_to_edit(db, user, case_id, tx.now)
   file_edits.check_link(access.file(db, user, case_id), link)
   if is_cited {
@@ -64,7 +72,13 @@ export mutation set_cited(user: User, edit db: State, edit tx: Tx, case_id: Text
   save(edit db, user, case_id, report)
 }
 
-export mutation set_handed_in(user: User, edit db: State, edit tx: Tx, case_id: Text, is_handed_in: Bool) {
+export mutation set_handed_in(
+  user: User,
+  edit db: State,
+  edit tx: Tx,
+  case_id: Text,
+  is_handed_in: Bool,
+) {
   _ = access.case_to_report_on(db, user, case_id, tx.now)
   _ = access.own_attempt(db, user, case_id)
   db.attempts.put((case_id, user.id), Attempt { is_handed_in })

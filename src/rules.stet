@@ -22,10 +22,14 @@ pub State is saved_state.Stored {
 
     by_its_lead = cases.all_changes(before.cases, (_, old_case, new_case) => {
       was = old_case else return true
-      was.lead_id == tx.user_id or (is_closing(was, new_case) and (is_admin or was.is_overdue(tx.now)))
+      was.lead_id == tx.user_id
+        or (is_closing(was, new_case) and (is_admin or was.is_overdue(tx.now)))
     })
 
-    kept_by_its_lead = tx.keeps_rule("only its lead changes a case, but an admin or its deadline can close it", by_its_lead)
+    kept_by_its_lead = tx.keeps_rule(
+      "only its lead changes a case, but an admin or its deadline can close it",
+      by_its_lead,
+    )
     proved require kept_by_its_lead
 
     closed_for_good = cases.all_old_rows(before.cases, case => case.stage is not :closed)
@@ -107,5 +111,8 @@ fn is_draft_of(user_id: Str, case_id: Str, before: State, after: State) -> Bool 
 fn may_report(user_id: Str, now: Moment, key: ReportKey, before: State) -> Bool {
   (case_id, author_id) = key
   case = before.cases.get(case_id) else return false
-  author_id == user_id and case.lead_id != user_id and case.stage is :open and not case.is_overdue(now)
+  author_id == user_id
+    and case.lead_id != user_id
+    and case.stage is :open
+    and not case.is_overdue(now)
 }

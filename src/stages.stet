@@ -10,14 +10,22 @@ import ./state { Case, database, State }
 export mutation open(user: User, edit db: State, edit tx: Tx, case_id: Text, deadline: Moment?) {
   draft = access.own_draft(db, user, case_id)
   if marking.well_supported(draft.file, draft.notes.supports).is_empty() {
-    fail calls.invalid("Nobody could earn credit yet. At least one finding needs supporting cards from two different sources.")
+    fail calls.invalid(
+      "Nobody could earn credit yet. At least one finding needs supporting cards from two different sources."
+    )
   }
 
   check_deadline(deadline, tx.now)
   db.cases.put(case_id, Case { ..draft.case, stage: :open, since: tx.now, deadline })
 }
 
-export mutation move_deadline(user: User, edit db: State, edit tx: Tx, case_id: Text, change: Edit<Moment?>) -> Moment? {
+export mutation move_deadline(
+  user: User,
+  edit db: State,
+  edit tx: Tx,
+  case_id: Text,
+  change: Edit<Moment?>,
+) -> Moment? {
   case = access.own_case(db, user, case_id)
   access.check_open(case, tx.now)
   deadline = change.over(case.deadline)
@@ -36,7 +44,9 @@ export mutation return_to_draft(user: User, edit db: State, edit tx: Tx, case_id
   case = access.own_case(db, user, case_id)
   access.check_open(case, tx.now)
   if db.attempts.count_under(case_id) > 0 {
-    fail calls.invalid("Someone has started a report, so this case can't be a draft again. You can copy it.")
+    fail calls.invalid(
+      "Someone has started a report, so this case can't be a draft again. You can copy it."
+    )
   }
 
   db.cases.put(case_id, Case { ..case, stage: :draft, since: tx.now, deadline: none })
@@ -47,7 +57,9 @@ export mutation close(user: User, edit db: State, edit tx: Tx, case_id: Text, st
   case = access.case_to_close(db, user, case_id, tx.now)
   unfinished = access.roster(db, user, case_id).count(((_, attempt)) => not attempt.is_handed_in)
   if unfinished > still_working {
-    fail calls.invalid("Someone has just started a report or taken one back, so the case is still open.")
+    fail calls.invalid(
+      "Someone has just started a report or taken one back, so the case is still open."
+    )
   }
 
   db.cases.put(case_id, Case { ..case, stage: :closed, since: tx.now })

@@ -50,7 +50,9 @@ pub view CaseMenu(case: ShownCase) {
       </menus.MenuItem>
     }
   </menus.Menu>
-  if @is_moving_deadline { <DeadlineDialog case={case} on.close={@is_moving_deadline = false}/> }
+  if @is_moving_deadline {
+    <DeadlineDialog case={case} on.close={@is_moving_deadline = false}/>
+  }
   if @is_editing {
     <EditBriefingDialog case_id={case.id} briefing={case.briefing} on.close={@is_editing = false}/>
   }

@@ -6,7 +6,6 @@ import ../../share/case_file { CaseFile, FindingId }
 import ../../share/report { Marks }
 import ../../src/debrief { MarkedReport }
 import ../../src/notes { Note }
-import ./marked_report { possible_credits }
 import ./verdicts { VerdictBadge }
 import ./workbench { FindingHeading }
 
@@ -21,7 +20,7 @@ pub view ClassResults(
     return
   }
 
-  possible = possible_credits(notes)
+  possible = reports[0].marks.possible
   average = F64(reports.sum(it => it.marks.credits())) / F64(reports.size)
 
   <dl class="stats">

@@ -5,14 +5,12 @@ import ../../src/notes { Note }
 import ./pillars { Pillars }
 import ./workbench { CardChips, FindingHeading }
 
-pub fn possible_credits(notes: [Note]) -> Int { notes.count(note => note.verdict is :corroborated) }
-
 pub view MarkedFindings(file: CaseFile, notes: List<Note>, marks: Marks) {
   <div class="debrief">
     <dl class="stats">
       <div>
         <dt>"Credits"</dt>
-        <dd class="success">"{marks.credits()} of {possible_credits(notes)}"</dd>
+        <dd class="success">"{marks.credits()} of {marks.possible}"</dd>
       </div>
       <div><dt>"On one source"</dt><dd>"{marks.count(:one_source)}"</dd></div>
       <div><dt>"Unsupported"</dt><dd>"{marks.count(:unsupported)}"</dd></div>

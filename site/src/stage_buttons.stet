@@ -61,7 +61,14 @@ pub view DeadlineDialog(case: ShownCase, on.close) {
   var draft = Draft.of(case.deadline)
 
   <FormDialog title="When should it close?" on.close={on.close()}>
-    <form edits={edit @draft} key={case.id} on.submit={await Server.stages.move_deadline(case.id, form); on.close()}>
+    <form
+      edits={edit @draft}
+      key={case.id}
+      on.submit={
+        await Server.stages.move_deadline(case.id, form)
+        on.close()
+      }
+    >
       <DeadlineField value={edit @draft}/>
       <FormButtons save="Save" on.cancel={on.close()}/>
     </form>
@@ -70,7 +77,9 @@ pub view DeadlineDialog(case: ShownCase, on.close) {
 
 view DeadlineField(...input) {
   <Field label="Deadline (optional)" type="datetime-local" .../>
-  <small class="muted">"The case closes by itself then. Without one, it stays open until you close it."</small>
+  <small class="muted">
+    "The case closes by itself then. Without one, it stays open until you close it."
+  </small>
 }
 
 pub view CloseButton(case_id: Text, still_working: Int) {
