@@ -8,9 +8,15 @@
   --radius: 8px;
 }
 
-h1 { font-size: 2rem }
+h1 { font-size: 2rem; overflow-wrap: anywhere }
 h2 { font: 700 1.35rem/1.25 var(--font-heading) }
-main.case { max-width: 90rem }
+
+/* The evidence and the report sit side by side, so the app is wider than the look's usual page. */
+main.flow:not(.narrow) { max-width: 88rem }
+
+@media (min-width: 60rem) {
+  .shell > header { padding-inline: max(2.5rem, (100% - 83rem) / 2) }
+}
 
 .eyebrow {
   margin: 0;
@@ -38,6 +44,8 @@ main.case { max-width: 90rem }
   background: var(--card);
 }
 
+.side-finding > * { margin: 0 }
+
 .explanation {
   margin: 0;
   color: var(--muted-foreground);
@@ -46,12 +54,14 @@ main.case { max-width: 90rem }
   overflow-wrap: anywhere;
 }
 
+.deadline svg { margin-inline: 0.25rem 0.3rem; vertical-align: -0.15em }
 .person { display: inline-flex; align-items: center; gap: 0.6rem }
 
 .link-menu { width: min(26rem, 92vw) }
 .link-menu span { white-space: normal }
 
 .form-dialog { width: 36rem }
+.form-dialog .stats { grid-template-columns: repeat(3, 1fr) }
 .form-dialog textarea { min-height: 6rem }
 
 /* Signing in */

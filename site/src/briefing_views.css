@@ -1,4 +1,4 @@
-.start { display: grid; grid-template-columns: minmax(0, 46rem) minmax(0, 26rem); align-items: start; gap: 2rem 3rem }
+.start { display: grid; grid-template-columns: minmax(0, 1fr) 26rem; align-items: start; gap: 2rem 3rem }
 .start > .card { padding: 1.75rem }
 .start > :last-child { padding-top: 1.75rem }
 .start .story { font-size: 1.05rem }

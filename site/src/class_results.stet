@@ -118,8 +118,8 @@ view ReportTable(case_id: Text, reports: List<MarkedReport>) {
     data_table.column("overlooked", "Overlooked"),
     data_table.column("stray", "Stray citations"),
   ]
-  live rows = reports.map(report => ReportRow(report))
-  live table = data_table.table(@rows, row => row.id, @columns, default_sort: "-credits,name")
+  live rows = reports.map(report => ReportRow(report)).sorted_by(row => Text(row.name))
+  live table = data_table.table(@rows, row => row.id, @columns, default_sort: "-credits")
 
   <data_table.Table table={@table} label="Reports">
     view cell(row, field) {

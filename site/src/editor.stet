@@ -79,26 +79,26 @@ view CardButtons(case_id: Text, file: CaseFile, card: Card, notes: List<Note>) {
   live decision = calls.deciding_on(card)
   var is_editing = false
 
-  if not file.findings.is_empty() {
-    <LinkMenu
-      file={file}
-      card={card}
-      verb="Supports"
-      linked={@supported}
-      on.choose={Server.notes.set_support(
-        case_id,
-        Link { card: card.id, finding: value.finding },
-        value.is_linked,
-      )}
-    />
-  }
   <FindingNumbers file={file} linked={@supported}/>
-  <span class="end">
+  <span class="row end">
     <EditMenu
       name={card.details.title}
       on.edit={@is_editing = true}
       on.delete={await Server.authoring.delete_card(case_id, @decision.seen)}
     />
+    if not file.findings.is_empty() {
+      <LinkMenu
+        file={file}
+        card={card}
+        verb="Supports"
+        linked={@supported}
+        on.choose={Server.notes.set_support(
+          case_id,
+          Link { card: card.id, finding: value.finding },
+          value.is_linked,
+        )}
+      />
+    }
   </span>
   if @is_editing {
     <file_forms.EditCardDialog

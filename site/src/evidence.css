@@ -71,3 +71,7 @@ h4 { margin: 0; font: 600 0.95rem/1.35 var(--font-sans); overflow-wrap: anywhere
 }
 
 .chip-text { cursor: default; overflow-wrap: anywhere }
+
+@media (max-width: 40rem) {
+  .board > header input { flex: 1 1 100% }
+}

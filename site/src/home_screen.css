@@ -1,6 +1,6 @@
 .case-tiles {
   display: grid;
-  grid-template-columns: repeat(auto-fill, minmax(min(19rem, 100%), 1fr));
+  grid-template-columns: repeat(auto-fill, minmax(min(22rem, 100%), 1fr));
   gap: 1rem;
   margin: 0;
   padding: 0;
@@ -23,3 +23,5 @@
 .case-tile:hover { border-color: var(--primary) }
 .case-tile h3 a { color: inherit; text-decoration: none }
 .case-tile h3 a::after { content: ""; position: absolute; inset: 0 }
+.shelf { display: grid; gap: 0.75rem; padding-top: 0.75rem }
+.shelf h2 { margin: 0 }

@@ -53,7 +53,7 @@ view Shelf(title: Str, stage: Stage, listed: List<ListedCase>) {
   live shelved = listed.filter(case => case.stage == stage)
 
   if not @shelved.is_empty() {
-    <div class="stack">
+    <div class="shelf">
       <h2>{title}</h2>
       <ul class="case-tiles">
         for case in @shelved { <CaseTile case={case}/> }

@@ -30,20 +30,22 @@ view CiteMenu(case: ShownCase, own: OwnReport, card: Card) {
   live cited_for =
     own.report.citations.filter_map(link => if link.card == card.id { link.finding } else { none })
 
-  if not own.is_handed_in {
-    <LinkMenu
-      file={case.file}
-      card={card}
-      verb="Cite for"
-      linked={@cited_for}
-      on.choose={Server.reports.set_cited(
-        case.id,
-        Link { card: card.id, finding: value.finding },
-        value.is_linked,
-      )}
-    />
-  }
   <FindingNumbers file={case.file} linked={@cited_for}/>
+  if not own.is_handed_in {
+    <span class="end">
+      <LinkMenu
+        file={case.file}
+        card={card}
+        verb="Cite for"
+        linked={@cited_for}
+        on.choose={Server.reports.set_cited(
+          case.id,
+          Link { card: card.id, finding: value.finding },
+          value.is_linked,
+        )}
+      />
+    </span>
+  }
 }
 
 view ReportHeading(case_id: Text, own: OwnReport) {

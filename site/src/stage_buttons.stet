@@ -19,7 +19,9 @@ pub view StageBadge(stage: Stage) {
 }
 
 pub view Deadline(at: Moment) {
-  <span class="deadline">"Closes " <RelativeTime at={at}/> ", {locale.date_time(at)}"</span>
+  <span class="deadline">
+    <Icon name={icons.clock}/> "Closes " <RelativeTime at={at}/> " ({locale.date_time(at)})"
+  </span>
 }
 
 pub view OpenButton(case: ShownCase, notes: List<Note>) {

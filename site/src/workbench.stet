@@ -1,6 +1,7 @@
 // The evidence beside a list of findings. A lead writes her notes here, and a trainee their report,
 // and both do it by linking cards to findings.
 import icons { Icon }
+import widgets/floating
 import widgets/menus
 import ../../share/case_file { Card, CardId, CaseFile, Finding, FindingId }
 import ./evidence { CardChip }
@@ -22,12 +23,14 @@ pub view Workbench(side_title: Str, evidence: view(), side: view()) {
 
 pub data Choice { finding: FindingId, is_linked: Bool }
 
-// A card's menu of the findings, with a tick at each one that it's linked to.
+// A card's menu of the findings, with a tick at each one that it's linked to. It opens to
+// the side, so that the card can still be read.
 pub view LinkMenu(file: CaseFile, card: Card, verb: Str, linked: [FindingId], on.choose: Choice) {
   <menus.Menu
     class="small"
     aria-label="{labels.card_label(file, card)}: {verb}"
     popup_class="link-menu"
+    placement={floating.Placement { side: :right, align: :center, gap: 18 }}
   >
     view label() { "{verb}" <Icon name={icons.chevron_down}/> }
     for finding in file.findings {
