@@ -95,3 +95,27 @@ test "a citation that arrives after closing is refused, and the trainee is told"
     expect case.report_of(ann).citations.is_empty()
   })
 }
+
+test "a tick shows at once, and goes back if it can't be saved" {
+  play(() => {
+    case = heron.opened()
+    tab = case.started_by("ann").open_tab(case.address())
+    tab.set_network(:offline)
+    tick(tab, "B2: Cite for", "3. An exit is locked")
+    expect tab.texts(css(".evidence-card .finding-number")) == ["Finding 3"]
+    wait(1m)
+    expect tab.count(css(".evidence-card .finding-number")) == 0
+    expect tab.has_text(css("body"), "The server can't be reached")
+  })
+}
+
+test "a dropped finding can be brought back with its citations" {
+  play(() => {
+    (case, ann) = heron.reported_on()
+    (tab, earlier) = (ann.open_tab(case.address()), case.report_of(ann))
+    tab.click("Drop finding 2")
+    expect case.report_of(ann).citations.size == 4
+    tab.click("Undo")
+    expect becomes_true(5s, () => case.report_of(ann) == earlier)
+  })
+}

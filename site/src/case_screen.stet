@@ -109,6 +109,6 @@ view CaseHeader(case: ShownCase, notes: List<Note>, roster: List<Participant>) {
     if case.may_close {
       <CloseButton case_id={case.id} still_working={progress.still_working(roster)}/>
     }
-    if case.is_mine { <CaseMenu case={case}/> }
+    if case.may_copy or (case.is_mine and case.stage is not :closed) { <CaseMenu case={case}/> }
   </header>
 }

@@ -75,7 +75,17 @@ view SourceButtons(case_id: Text, file: CaseFile, source: Source) {
 }
 
 view CardButtons(case_id: Text, file: CaseFile, card: Card, notes: List<Note>) {
-  live supported = notes_view.supported_by(notes, card.id)
+  live saved = notes_view.supported_by(notes, card.id)
+  live supported = file.findings.map(finding => finding.id).filter(finding => {
+    link = Link { card: card.id, finding }
+
+    // A tick shows before it's saved, and goes back by itself if it's refused.
+    unsaved = Server.notes.set_support.pending.last_where(
+      call => call.args.case_id == case_id and call.args.link == link
+    )
+    unsaved?.args.supports else @saved.has(finding)
+  })
+
   live decision = calls.deciding_on(card)
   var is_editing = false
 

@@ -1,7 +1,8 @@
 // A trainee's report, as they build it. It counts the sources that they've cited, but it can't know
 // which cards really support a finding.
 import icons { Icon }
-import ../../share/case_file { Card, Finding }
+import widgets/toasts
+import ../../share/case_file { Card, CardId, Finding, FindingId }
 import ../../share/report { Link, Report }
 import ../../src/cases { ShownCase }
 import ../../src/reports { OwnReport }
@@ -27,8 +28,15 @@ pub view ReportBuilder(case: ShownCase, own: OwnReport) {
 }
 
 view CiteMenu(case: ShownCase, own: OwnReport, card: Card) {
-  live cited_for =
-    own.report.citations.filter_map(link => if link.card == card.id { link.finding } else { none })
+  live cited_for = case.file.findings.map(finding => finding.id).filter(finding => {
+    link = Link { card: card.id, finding }
+
+    // A tick shows before it's saved, and goes back by itself if it's refused.
+    unsaved = Server.reports.set_cited.pending.last_where(
+      call => call.args.case_id == case.id and call.args.link == link
+    )
+    unsaved?.args.is_cited else own.report.citations.has(link)
+  })
 
   <FindingNumbers file={case.file} linked={@cited_for}/>
   if not own.is_handed_in {
@@ -75,6 +83,19 @@ view ReportHeading(case_id: Text, own: OwnReport) {
   }
 }
 
+// This isn't in ChosenFinding, which has gone by the time that Undo is pressed.
+action drop_finding(case_id: Text, finding: FindingId, cards: List<CardId>) {
+  overlap if running
+
+  await Server.reports.set_chosen(case_id, finding, false)
+  if cards.is_empty() { return }
+  if await toasts.show_with_button("Dropped the finding and its citations", "Undo") {
+    for card in cards {
+      await Server.reports.set_cited(case_id, Link { card, finding }, true)
+    }
+  }
+}
+
 view ChosenFinding(case: ShownCase, own: OwnReport, finding: Finding) {
   live cards = own.report.cards_for(finding.id)
   live number = labels.finding_number(case.file, finding.id)
@@ -85,7 +106,7 @@ view ChosenFinding(case: ShownCase, own: OwnReport, finding: Finding) {
         <button
           class="ghost small"
           aria-label="Drop finding {@number}"
-          on.click={await Server.reports.set_chosen(case.id, finding.id, false)}
+          on.click={drop_finding(case.id, finding.id, @cards)}
         >
           "Drop"
         </button>
