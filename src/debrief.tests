@@ -1,9 +1,13 @@
+import tasks
 import server/scenarios { kill, start }
+import ../share/report { Link }
 import ./account { joined, signed_in }
 import ./heron
 import ./main { play }
 import ./notes
 import ./people { invited }
+import ./reports
+import ./stages
 
 with scenarios
 
@@ -48,5 +52,39 @@ test "after closing, someone who had no part in the case still gets neither" {
       expect other.send(Server.debrief.reports(case.id)).is_empty()
       expect other.send(Server.notes.list(case.id)).is_empty()
     }
+  })
+}
+
+test "when the lead closes as trainees cite, just the citations that were accepted earn credit" {
+  play(() => {
+    simulate(only: [], () => {
+      case = heron.opened()
+      names = ["ann", "bo", "cy"]
+      trainees = names.map(name => case.started_by(name))
+      for trainee in trainees { case.cite(trainee, case.hours, [case.march]) }
+
+      second_source = Link { card: case.long_days, finding: case.hours }
+      replies = tasks.map_index(4, i => {
+        if i == 3 { return case.lead.post_call(Server.stages.close(case.id, 3)) }
+        trainees[i].post_call(Server.reports.set_cited(case.id, second_source, true))
+      })
+
+      marked = case.lead.send(Server.debrief.reports(case.id)).sorted_by(it => Text(it.author))
+      expect marked.size == 3
+      for i, report in marked {
+        expect (report.marks.credits() == 1) == (replies[i].status() == 200)
+      }
+    })
+  })
+}
+
+test "a crash or a failing disk during closing loses no report" {
+  play(() => {
+    (case, ann) = heron.reported_on()
+    same_call = case.lead.with_header("idempotency-key", "closing")
+    _ = simulate(() => same_call.post_call(Server.stages.close(case.id, 2)))
+    same_call.send(Server.stages.close(case.id, 2))
+    expect ann.send(Server.debrief.reports(case.id)).map(it => it.marks.credits()).sorted()
+      == [0, 1, 2]
   })
 }

@@ -1,4 +1,5 @@
 import calls { Edit, Seen }
+import tasks
 import test_tabs { css }
 import server/scenarios { becomes_true }
 import ./account { joined, signed_in }
@@ -102,5 +103,19 @@ test "a case isn't closed on someone who started after the lead was asked" with 
     tab.click("Close it")
     expect tab.has_text(css("body"), "Someone has just started a report")
     expect tab.texts(css(".stage")) == ["Open"]
+  })
+}
+
+test "if a trainee starts as the lead takes the case back, exactly one of them succeeds" {
+  play(() => {
+    simulate(only: [], () => {
+      (case, ann) = (heron.opened(), joined("ann"))
+      replies = tasks.map_index(2, i => {
+        if i == 0 { return ann.post_call(Server.reports.start(case.id)) }
+        case.lead.post_call(Server.stages.return_to_draft(case.id))
+      })
+
+      expect replies.count(reply => reply.status() == 200) == 1
+    })
   })
 }
