@@ -47,3 +47,7 @@ Changes
 - A report is saved as it's made. Handing it in tells the lead and locks it, and its author can take it
   back while the case is open. At closing every report is marked, whether or not it was handed in.
 - A deadline is optional, and has to be in the future. The lead can move it until it has passed.
+- A copy of a case has its file and notes, and no reports. Anyone who took part in one run, and any lead
+  who loads the sample, knows the answers for another.
+- Closing is refused once if more trainees are still working than its question said.
+- Someone who is disabled keeps their cases and reports, and their report is still marked.

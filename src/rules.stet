@@ -15,6 +15,8 @@ pub State is saved_state.Stored {
     only_own_name = names.all_changes(before.names, (member_id, _, _) => member_id == tx.user_id)
     tx.guard_rule("only a lead can set someone else's name", only_own_name or is_lead)
 
+    // ## Cases
+
     own_cases =
       cases.all_new_values(before.cases, case => case.lead_id, id => id == tx.user_id and is_lead)
     kept_own_cases = tx.keeps_rule("only a lead starts a case, in her own name", own_cases)
@@ -58,6 +60,8 @@ pub State is saved_state.Stored {
 
     kept_started = tx.keeps_rule("a case that someone has started isn't made a draft", not_started)
     proved require kept_started
+
+    // ## Reports
 
     own_reports = attempts.all_changes(
       before.attempts,
