@@ -101,8 +101,11 @@ test "the first screen says where each person stands with a case" with test_tabs
     people = [case.lead, ann, signed_in("bo"), joined("di")]
     standings = people.map(person => person.open_tab("/").texts(css(".case-tile .badge")))
     expect standings == [["3 reports", "6 cards"], ["In progress"], ["Handed in"], ["Not started"]]
+    expect case.lead.open_tab("/").texts(css(".shelf h2, .shelf h3"))
+      == ["Open now", "Heron Knitwear", "Your drafts", "Egret Denim"]
 
     case.close()
+    expect ann.open_tab("/").texts(css(".shelf h2")) == ["Closed"]
     afterward = people.map(person => person.open_tab("/").texts(css(".case-tile .badge")))
     expect afterward == [["6 cards", "3 reports"], ["1 of 2 credits"], ["2 of 2 credits"], []]
     expect ann.open_tab("/").texts(css(".when")) == ["Closed Mar 1, 2027"]

@@ -26,6 +26,7 @@ test "a case closes by itself at its deadline, in the lead's own time zone" with
     expect tab.is_visible("That time has already passed.")
     tab.type("Deadline (optional)", "2027-03-01T15:05")
     tab.click("Open it")
+    expect tab.has_text(css(".deadline"), "Mar 1, 2027, 3:05")
 
     ann = case.started_by("ann")
     wait(4m)

@@ -72,20 +72,21 @@ test "someone who had no part in a closed case is told why there's nothing to se
 test "the lead sees how the class did, finding by finding and report by report" {
   play(() => {
     (case, _) = heron.reported_on()
+    _ = (case.started_by("di"), case.started_by("ed"))
     case.close()
     tab = case.lead.open_tab(case.address())
-    expect tab.texts(css(".stats dd")) == ["3", "1.0 of 2", "1"]
+    expect tab.texts(css(".stats dd")) == ["5", "0.6 of 2", "1"]
     expect tab.texts(css(".legend")) == [
-      "2 corroborated 1 on one source",
-      "1 on one source 2 rightly left it out",
-      "1 corroborated 2 overlooked it",
-      "1 unsupported 2 rightly left it out",
+      "2 corroborated 1 on one source 2 overlooked it",
+      "1 on one source 4 rightly left it out",
+      "1 corroborated 4 overlooked it",
+      "1 unsupported 4 rightly left it out",
     ]
-    expect tab.count(css(".bar span")) == 12 and tab.count(css(".bar .outcome-corroborated")) == 3
+    expect tab.count(css(".bar span")) == 20 and tab.count(css(".bar .outcome-corroborated")) == 3
 
-    expect tab.texts(css("td a")) == ["bo", "ann", "cy"]
+    expect tab.texts(css("td a")) == ["bo", "ann", "cy", "di", "ed"]
     expect tab.texts(css("td:not(:first-child)")).chunks(5).map(row => row.join(" "))
-      == ["2 0 0 0 0", "1 1 1 1 3", "0 1 0 1 0"]
+      == ["2 0 0 0 0", "1 1 1 1 3", "0 1 0 1 0", "0 0 0 2 0", "0 0 0 2 0"]
   })
 }
 

@@ -101,3 +101,14 @@ test "a lead edits and deletes, and is told why when she can't" {
     expect case.lead.send(Server.notes.list(case.id))[1].explanation == "Add up the rows."
   })
 }
+
+test "a card is added once, whatever the network does" {
+  play(() => {
+    case = heron.drafted()
+    tab = case.lead.open_tab(case.address())
+    tab.set_network(each(:lost_request(1), :lost_reply(1), :repeat(5s)))
+    write_card(tab, "Amina", "Night shift")
+    wait(45s)
+    expect tab.is_visible("7 cards from 3 sources") and tab.is_visible("B3 Night shift")
+  })
+}

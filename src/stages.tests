@@ -3,7 +3,7 @@ import tasks
 import test_tabs { css }
 import server/scenarios { becomes_true }
 import ./account { joined, signed_in }
-import ./authoring
+import ./authoring { FindingDetails }
 import ./cases
 import ./heron
 import ./main { play }
@@ -15,9 +15,13 @@ with scenarios
 test "a lead opens a case, takes it back, opens it again and closes it" with test_tabs {
   play(() => {
     (case, ann) = (heron.drafted(), joined("ann"))
+    for statement in ["Wages are late", "Leave is refused"] {
+      _ = case.lead.send(Server.authoring.add_finding(case.id, FindingDetails { statement }))
+    }
+
     tab = case.lead.open_tab(case.address())
     tab.click("Open to trainees")
-    expect tab.texts(css("dialog dd")) == ["2", "1", "1"]
+    expect tab.texts(css("dialog dd")) == ["2", "1", "3"]
     tab.click("Open it")
     expect ann.send(Server.cases.list()).size == 1
 
