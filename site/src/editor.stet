@@ -30,9 +30,10 @@ pub view Editor(case_id: Text, file: CaseFile, notes: List<Note>) {
           "Begin with a source, such as a payroll sheet, an interview or a walk through the floor. Then write what it shows as cards."
         </p>
       }
-      <div>
-        <button on.click={@is_adding_source = true}><Icon name={icons.plus}/>"Add a source"</button>
-      </div>
+      <button class="add" on.click={@is_adding_source = true}>
+        <Icon name={icons.plus}/>
+        "Add a source"
+      </button>
     }
     view side() {
       <Findings case_id={case_id} file={file} notes={notes}/>
@@ -138,7 +139,7 @@ view Findings(case_id: Text, file: CaseFile, notes: List<Note>) {
     note = notes.first_where(it => it.finding == finding.id) else continue
     <EditableFinding case_id={case_id} file={file} finding={finding} note={note}/>
   }
-  <button on.click={@is_adding = true}><Icon name={icons.plus}/>"Add a finding"</button>
+  <button class="add" on.click={@is_adding = true}><Icon name={icons.plus}/>"Add a finding"</button>
   if @is_adding {
     <file_forms.NewFindingDialog case_id={case_id} on.close={@is_adding = false}/>
   }

@@ -38,7 +38,7 @@ pub view MarkedFindings(file: CaseFile, notes: List<Note>, marks: Marks) {
 table reason(earned: Verdict, possible: Verdict) -> Str {
   :corroborated | _             => "Independent sources agree, so this earns a credit."
   :one_source   | :corroborated => "All of the support cited is from one source. The file has a second."
-  :one_source   | _             => "The whole file has only one source for this, so it's a lead to follow up and not yet a finding."
+  :one_source   | _             => "The whole file has only one source for this, so it's worth following up but can't be reported yet."
   :unsupported  | :corroborated => "The file does back this up, but not with what was cited."
   :unsupported  | :one_source   => "Nothing cited supports this, and the file has only one source that does."
   :unsupported  | :unsupported  => "Nothing in the file supports this."
