@@ -29,7 +29,7 @@ Changes
 - The briefing, the evidence and the notes can't change once a case is open, so everyone is marked
   against the same file.
 - An open case goes back to being a draft only if nobody has started on it.
-- A case is closed by its lead, by an admin, or by its deadline.
+- A case is closed by its lead, by an admin who isn't taking part in it, or by its deadline.
 - A closed case never changes, opens again or is deleted.
 - Only its author can change a report, and only while the case is open and its deadline hasn't passed.
 - Nobody reports on their own case.

@@ -11,7 +11,7 @@ Open http://127.0.0.1:8081, sign in with those, and press **Load a sample case**
 ## What's proved
 `stet prove` shows these for every input.
 - **Marking** (src/marking.stet). Each finding that a trainee chose is corroborated exactly when cited cards that support it come from two different sources, unsupported exactly when no cited card supports it, and otherwise rests on one source. The overlooked findings are exactly the well-supported ones that weren't chosen. Cards from one source never earn credit, and citing more never loses it. Handing the right notes and report to the marking, and drawing its answer, are only tested.
-- **Changes** (src/rules.stet). Only a lead or an admin starts a case. Nobody else changes it, except that an admin or its deadline may close it. Its briefing, file and notes change only while it's a draft, it isn't made a draft again once someone has started, and once closed it never changes. Only its author changes a report, on someone else's open case, before the deadline and while it isn't handed in.
+- **Changes** (src/rules.stet). Only a lead or an admin starts a case. Nobody else changes it, except that its deadline, or an admin who isn't taking part, may close it. Its briefing, file and notes change only while it's a draft, it isn't made a draft again once someone has started, and once closed it never changes. Only its author changes a report, on someone else's open case, before the deadline and while it isn't handed in.
 - **Secrets** (src/access.stet). Apart from the rules above, only two functions can look inside saved notes and reports. Before closing, they give the notes only to the case's lead, and a report only to its author. Afterward they give them only to the lead and those who took part. That doesn't cover a copy that's saved or sent on, so src/secrets.tests also checks that an outsider's replies are the same whatever the notes or a report say.
 
 ## What's only tested

@@ -16,9 +16,10 @@ pub fn is_admin(user: User) -> Bool { user.role >= Role.admin.rank() }
 
 pub fn leads(user: User, case: Case) -> Bool { case.lead_id == user.id }
 
-// An admin may too, in case its lead has left.
-pub fn may_close(user: User, case: Case) -> Bool {
-  case.stage is :open and (leads(user, case) or is_admin(user))
+// An admin may too, in case its lead has left. One who is taking part may not, or they could get at
+// the answers whenever they liked.
+pub fn may_close(db: State, user: User, id: Str, case: Case) -> Bool {
+  case.stage is :open and (leads(user, case) or (is_admin(user) and not takes_part(db, user, id)))
 }
 
 // The cases on this user's first screen, by id: their own, those that they've taken part in, and
@@ -56,7 +57,10 @@ pub fn own_case(db: State, user: User, id: Str) -> Case {
 pub fn case_to_close(db: State, user: User, id: Str, now: Moment) -> Case {
   found = case(db, user, id)
   check_open(found, now)
-  if not may_close(user, found) { fail calls.forbidden("Only this case's lead can close it.") }
+  if not may_close(db, user, id, found) {
+    fail calls.forbidden("Only its lead, or an admin who isn't taking part, can close a case.")
+  }
+
   found
 }
 
@@ -153,7 +157,7 @@ pub fn report_to_edit(db: State, user: User, case_id: Str, now: Moment) -> Repor
 
 // Who is taking part, by their ids. It's for deciding when to close, so nobody else gets any.
 pub fn roster(db: State, user: User, case_id: Str) -> List<(Text, Attempt)> {
-  if not may_close(user, case(db, user, case_id)) { return [] }
+  if not may_close(db, user, case_id, case(db, user, case_id)) { return [] }
   db.attempts.all().under(case_id).map(row => (row.key().1, row.value()))
 }
 

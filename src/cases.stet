@@ -78,7 +78,7 @@ export query get(user: User, db: State, case_id: Text) -> ShownCase {
     deadline: case.deadline,
     file: access.file(db, user, case_id),
     is_mine: access.leads(user, case),
-    may_close: access.may_close(user, case),
+    may_close: access.may_close(db, user, case_id, case),
     may_copy: access.leads(user, case) and access.is_lead(user),
   }
 }

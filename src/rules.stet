@@ -22,10 +22,11 @@ pub State is saved_state.Stored {
     kept_own_cases = tx.keeps_rule("only a lead starts a case, in her own name", own_cases)
     proved require kept_own_cases
 
-    by_its_lead = cases.all_changes(before.cases, (_, old_case, new_case) => {
+    by_its_lead = cases.all_changes(before.cases, (id, old_case, new_case) => {
       was = old_case else return true
+      is_neutral_admin = is_admin and not before.attempts.has((id, tx.user_id))
       was.lead_id == tx.user_id
-        or (is_closing(was, new_case) and (is_admin or was.is_overdue(tx.now)))
+        or (is_closing(was, new_case) and (is_neutral_admin or was.is_overdue(tx.now)))
     })
 
     kept_by_its_lead = tx.keeps_rule(

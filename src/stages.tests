@@ -123,3 +123,14 @@ test "if a trainee starts as the lead takes the case back, exactly one of them s
     })
   })
 }
+
+test "an admin can't get at the answers by taking part and then closing the case" with test_tabs {
+  play(() => {
+    (case, admin) = (heron.opened(), signed_in("admin"))
+    tab = admin.open_tab(case.address())
+    expect tab.is_visible("Close and mark")
+    tab.click("Start my report")
+    expect not tab.is_visible("Close and mark")
+    expect admin.send(Server.stages.close(case.id, 1)) fails e and e.kind is :forbidden
+  })
+}

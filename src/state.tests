@@ -151,3 +151,10 @@ test "from its deadline on, a case takes no reports, and anyone's change may clo
   expect passes(before, "", now, db => db.cases.put("1", closed)) == (now >= deadline)
   expect passes(before, "ann", now, db => put_report(edit db, "ann")) == (now < deadline)
 }
+
+test "an admin who is taking part in a case can't close it" {
+  var before = State {}
+  before.cases.insert("1", leas_case(:open))
+  before.attempts.insert(("1", "ada"), Attempt {})
+  expect not passes(before, "ada", Moment.epoch(), db => db.cases.put("1", leas_case(:closed)))
+}
