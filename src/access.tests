@@ -25,6 +25,10 @@ test "each route keeps users apart" with scenarios {
     // Opening a case shows it to everyone.
     :grants_access("/_calls/stages/open"),
     :shared_reply("/_calls/cases/list"),
+
+    // This only works on a closed case, whose class shares its reports. debrief.tests and
+    // secrets.tests check who is refused.
+    :untested("POST /_calls/debrief/one_report"),
   ])
 }
 

@@ -1,8 +1,9 @@
+import calls { ExportCall }
 import tasks
 import server/scenarios { kill, start }
 import ../share/report { Link }
 import ./account { joined, signed_in }
-import ./heron
+import ./heron { Heron }
 import ./main { play }
 import ./notes
 import ./people { invited }
@@ -33,12 +34,19 @@ test "closing marks every report, and shows them to the lead and the class, even
   })
 }
 
+fn anns_report(case: Heron) -> ExportCall<MarkedReport> {
+  roster = case.lead.send(Server.reports.roster(case.id))
+  Server.debrief.one_report(case.id, roster.filter(it => it.name == "ann")[0].id)
+}
+
 test "before closing nobody gets any marks, and only the lead gets the notes" {
   play(() => {
     (case, ann) = heron.reported_on()
     expect case.lead.send(Server.debrief.reports(case.id)).is_empty()
-    for other in [ann, invited("max", :lead).0, signed_in("admin")] {
+    expect case.lead.send(anns_report(case)) fails e and e.kind is :not_found
+    for other in [ann, signed_in("bo"), invited("max", :lead).0, signed_in("admin")] {
       expect other.send(Server.debrief.reports(case.id)).is_empty()
+      expect other.send(anns_report(case)) fails e and e.kind is :not_found
       expect other.send(Server.notes.list(case.id)).is_empty()
     }
   })
@@ -47,9 +55,12 @@ test "before closing nobody gets any marks, and only the lead gets the notes" {
 test "after closing, someone who had no part in the case still gets neither" {
   play(() => {
     (case, _) = heron.reported_on()
+    reading = anns_report(case)
     case.close()
+    expect signed_in("bo").send(reading).author == "ann"
     for other in [joined("di"), invited("max", :lead).0, signed_in("admin")] {
       expect other.send(Server.debrief.reports(case.id)).is_empty()
+      expect other.send(reading) fails e and e.kind is :not_found
       expect other.send(Server.notes.list(case.id)).is_empty()
     }
   })
