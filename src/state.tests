@@ -1,5 +1,6 @@
 // These tests break each rule in `State.rules` on purpose. The mutations never do, so nothing else
-// would notice if a rule were weakened or removed.
+// would notice if a rule were weakened or removed. Each names the rule that it expects, so that
+// another can't stand in for it.
 import ../share/case_file { Card, CardDetails, CardId, Finding, Source, SourceDetails, SourceId }
 
 // Lea and Max are leads, Ada is an admin, and anyone else is a trainee.
@@ -29,132 +30,173 @@ fn small_file() -> CaseFile {
   }
 }
 
-// Returns whether the rules let `user_id` make this edit, while Lea's case is at that stage.
-// `anns` is Ann's attempt at it, if she has started.
-fn is_allowed(
-  user_id: Str,
-  stage: Stage = :draft,
-  anns: Attempt? = none,
-  make_edit: fn(edit State),
-) -> Bool {
-  var before = State {}
-  if anns is some(attempt) { before.attempts.insert(("1", "ann"), attempt) }
-  before.cases.insert("1", leas_case(stage))
-  before.files.insert("1", small_file())
-  before.notes.insert("1", Private("lea", Notes {}))
-  passes(before, user_id, Moment.epoch(), make_edit)
+// Lea's case, whose id is "1". `anns` is Ann's attempt at it, if she has started.
+fn saved(stage: Stage = :draft, anns: Attempt? = none, deadline: Moment? = none) -> State {
+  var db = State {}
+  add_case(edit db, "1", Case { ..leas_case(stage), deadline })
+  if anns is some(attempt) {
+    put_report(edit db, "ann")
+    db.attempts.put(("1", "ann"), attempt)
+  }
+
+  db
 }
 
-fn passes(before: State, user_id: Str, now: Moment, make_edit: fn(edit State)) -> Bool {
-  var after = copy before, tx = saved_state.fake_tx(user_id, now, role_of(user_id).rank())
-  make_edit(edit after)
-  saved_state.run_rules(before, after, edit tx)
-  tx.broken_rule is none
-}
-
-test "only a lead can set someone else's name" {
-  expect is_allowed(each("ann", "lea"), db => db.names.put("ann", "Ann"))
-  expect not is_allowed("bo", db => db.names.put("ann", "Ann"))
-}
-
-test "only a lead starts a case, in her own name" {
-  expect is_allowed("lea", db => db.cases.put("2", leas_case()))
-  expect not is_allowed("max", db => db.cases.put("2", leas_case()))
-  expect not is_allowed("ann", db => db.cases.put("2", Case { ..leas_case(), lead_id: "ann" }))
-}
-
-fn other_notes() -> Private<Notes> {
-  Private("lea", Notes { supports: Set.of([Link { card: CardId(1), finding: FindingId(2) }]) })
-}
-
-test "a file and its notes only change in their lead's draft" {
-  (user_id, stage) = (each("lea", "max", "ada", "ann", ""), each(Stage.all))
-  may = user_id == "lea" and stage is :draft
-  expect is_allowed(user_id, stage, db => db.files.put("1", CaseFile { last_id: 1 })) == may
-  expect is_allowed(user_id, stage, db => db.notes.put("1", other_notes())) == may
-  expect not is_allowed(user_id, stage, db => db.notes.put("2", other_notes()))
-}
-
-test "only its lead changes a case, but an admin can close it" {
-  user_id = each("lea", "max", "ada", "ann", "")
-  expect is_allowed(user_id, :draft, db => db.cases.put("1", leas_case(:open)))
-    == (user_id == "lea")
-  expect is_allowed(user_id, :open, db => db.cases.put("1", leas_case(:draft)))
-    == (user_id == "lea")
-  expect is_allowed(user_id, :open, db => db.cases.put("1", leas_case(:closed)))
-    == (user_id is "lea" | "ada")
-  expect not is_allowed("ada", :draft, db => db.cases.put("1", leas_case(:closed)))
-}
-
-test "a closed case never changes" {
-  expect not is_allowed(each("lea", "ada"), :closed, db => db.cases.put("1", leas_case(:open)))
-  expect not is_allowed("lea", :closed, db => db.cases.remove("1"))
-}
-
-test "an open case isn't deleted, and keeps its briefing" {
-  renamed = Case { ..leas_case(:open), briefing: Briefing { factory: "Egret" } }
-  expect not is_allowed("lea", :open, db => db.cases.put("1", renamed))
-  expect not is_allowed("lea", :open, db => db.cases.remove("1"))
-}
-
-test "every card has a source, and no id is used twice" {
-  expect not is_allowed("lea", db => db.files.put("1", CaseFile { ..small_file(), sources: [] }))
-  twice = small_file().cards + small_file().cards
-  expect not is_allowed("lea", db => db.files.put("1", CaseFile { ..small_file(), cards: twice }))
-}
-
-test "a case that someone has started isn't made a draft" {
-  expect not is_allowed("lea", :open, Attempt {}, db => db.cases.put("1", leas_case(:draft)))
+fn add_case(edit db: State, id: Str, case: Case) {
+  db.cases.put(id, case)
+  db.files.put(id, small_file())
+  db.notes.put(id, Private(case.lead_id, Notes {}))
 }
 
 // Saves a report that has chosen finding 5, and cites these cards for `finding`.
 fn put_report(edit db: State, author_id: Str, cards: [Int] = [], finding: Int = 5) {
   citations = Set.of(cards.map(n => Link { card: CardId(n), finding: FindingId(finding) }))
+  if not db.attempts.has(("1", author_id)) { db.attempts.put(("1", author_id), Attempt {}) }
   db.reports.put(("1", author_id), Private(author_id, Report {
     findings: Set.of([FindingId(5)]),
     citations,
   }))
 }
 
+// The name of the first rule that this edit breaks, or none if it's allowed.
+fn broken_rule(
+  before: State,
+  user_id: Str,
+  now: Moment = Moment.epoch(),
+  make_edit: fn(edit State),
+) -> Text? {
+  var after = copy before, tx = saved_state.fake_tx(user_id, now, role_of(user_id).rank())
+  make_edit(edit after)
+  saved_state.run_rules(before, after, edit tx)
+  tx.broken_rule.map(it => Text(it.text()))
+}
+
+fn unless(is_allowed: Bool, rule: Str) -> Text? {
+  if is_allowed { none } else { rule }
+}
+
+fn set_stage(edit db: State, stage: Stage) {
+  _ = db.cases.update("1", case => { case.stage = stage })
+}
+
+test "only a lead can set someone else's name" {
+  user_id = each("ann", "lea", "bo")
+  expect broken_rule(saved(), user_id, db => db.names.put("ann", "Ann"))
+    == unless(user_id != "bo", "only a lead can set someone else's name")
+}
+
+// ## Cases
+
+test "only a lead starts a case, in her own name" {
+  rule = "only a lead starts a case, in her own name"
+  expect broken_rule(saved(), "lea", db => add_case(edit db, "2", leas_case())) is none
+  expect broken_rule(saved(), "max", db => add_case(edit db, "2", leas_case())) == rule
+  anns_case = Case { ..leas_case(), lead_id: "ann" }
+  expect broken_rule(saved(), "ann", db => add_case(edit db, "2", anns_case)) == rule
+}
+
+fn notes_on(card: Int, finding: Int) -> Private<Notes> {
+  link = Link { card: CardId(card), finding: FindingId(finding) }
+  Private("lea", Notes { supports: Set.of([link]) })
+}
+
+test "a file and its notes only change in their lead's draft" {
+  rule = "a file and its notes only change in their lead's draft"
+  (user_id, stage) = (each("lea", "max", "ada", "ann", ""), each(Stage.all))
+  (before, expected) = (saved(stage), unless(user_id == "lea" and stage is :draft, rule))
+  other_file = CaseFile { ..small_file(), last_id: 99 }
+  expect broken_rule(before, user_id, db => db.files.put("1", other_file)) == expected
+  expect broken_rule(before, user_id, db => db.notes.put("1", notes_on(2, 6))) == expected
+  expect broken_rule(before, user_id, db => db.notes.put("2", notes_on(2, 6))) == rule
+}
+
+const by_its_lead: Str = "only its lead changes a case, but an admin or its deadline can close it"
+
+test "only its lead changes a case, but an admin can close it" {
+  user_id = each("lea", "max", "ada", "ann", "")
+  expect broken_rule(saved(:draft), user_id, db => set_stage(edit db, :open))
+    == unless(user_id == "lea", by_its_lead)
+  expect broken_rule(saved(:open), user_id, db => set_stage(edit db, :draft))
+    == unless(user_id == "lea", by_its_lead)
+  expect broken_rule(saved(:open), user_id, db => set_stage(edit db, :closed))
+    == unless(user_id is "lea" | "ada", by_its_lead)
+  expect broken_rule(saved(:draft), "ada", db => set_stage(edit db, :closed)) == by_its_lead
+}
+
+test "an admin who is taking part in a case can't close it" {
+  var before = saved(:open)
+  put_report(edit before, "ada")
+  expect broken_rule(before, "ada", db => set_stage(edit db, :closed)) == by_its_lead
+}
+
+test "a closed case never changes" {
+  rule = "a closed case never changes"
+  expect broken_rule(saved(:closed), "lea", db => set_stage(edit db, :open)) == rule
+  expect broken_rule(saved(:closed), "ada", db => set_stage(edit db, :open)) == by_its_lead
+  expect broken_rule(saved(:closed), "lea", db => db.cases.remove("1")) == rule
+}
+
+test "an open case isn't deleted, and keeps its briefing" {
+  rule = "an open case isn't deleted, and keeps its briefing"
+  renamed = Case { ..leas_case(:open), briefing: Briefing { factory: "Egret" } }
+  expect broken_rule(saved(:open), "lea", db => db.cases.put("1", renamed)) == rule
+  expect broken_rule(saved(:open), "lea", db => db.cases.remove("1")) == rule
+}
+
+test "a case that someone has started isn't made a draft" {
+  expect broken_rule(saved(:open, Attempt {}), "lea", db => set_stage(edit db, :draft))
+    == "a case that someone has started isn't made a draft"
+}
+
+// ## Reports
+
+const by_its_author: Str = "only its author changes a report, while its case is open"
+
 test "only its author changes a report, while its case is open" {
   (user_id, stage) = (each("ann", "bo", "lea", "ada", ""), each(Stage.all))
-  may = user_id == "ann" and stage is :open
-  expect is_allowed(user_id, stage, db => put_report(edit db, "ann")) == may
-  expect is_allowed(user_id, stage, db => db.attempts.put(("1", "ann"), Attempt {})) == may
-  expect not is_allowed(user_id, stage, Attempt {}, db => db.attempts.remove(("1", "ann")))
-  expect not is_allowed("lea", stage, db => put_report(edit db, "lea"))
+  (started, expected) =
+    (saved(stage, Attempt {}), unless(user_id == "ann" and stage is :open, by_its_author))
+  handed_in = Attempt { is_handed_in: true }
+  expect broken_rule(saved(stage), user_id, db => put_report(edit db, "ann")) == expected
+  expect broken_rule(started, user_id, db => put_report(edit db, "ann", [2])) == expected
+  expect broken_rule(started, user_id, db => db.attempts.put(("1", "ann"), handed_in)) == expected
+  expect broken_rule(started, user_id, db => db.attempts.remove(("1", "ann"))) == by_its_author
+  expect broken_rule(started, user_id, db => db.reports.remove(("1", "ann"))) == by_its_author
+  expect broken_rule(saved(stage), "lea", db => put_report(edit db, "lea")) == by_its_author
 }
 
 test "a report doesn't change while it's handed in" {
-  expect not is_allowed(
-    "ann",
-    :open,
-    Attempt { is_handed_in: true },
-    db => put_report(edit db, "ann"),
-  )
-}
-
-test "a report cites its case's cards, within the limit" {
-  expect is_allowed("ann", :open, db => put_report(edit db, "ann", [2, 3]))
-  expect not is_allowed("ann", :open, db => put_report(edit db, "ann", [2, 3, 4]))
-  expect not is_allowed("ann", :open, db => put_report(edit db, "ann", [9]))
-  expect not is_allowed("ann", :open, db => put_report(edit db, "ann", [2], finding: 6))
+  before = saved(:open, Attempt { is_handed_in: true })
+  expect broken_rule(before, "ann", db => put_report(edit db, "ann", [2]))
+    == "a report doesn't change while it's handed in"
 }
 
 test "from its deadline on, a case takes no reports, and anyone's change may close it" {
   (deadline, now) = (Moment.epoch() + 1h, Moment.epoch() + each(3_599_999ms, 1h, 2h))
-  var before = State {}
-  before.cases.insert("1", Case { ..leas_case(:open), deadline })
-  before.files.insert("1", small_file())
-
-  closed = Case { ..leas_case(:closed), deadline }
-  expect passes(before, "", now, db => db.cases.put("1", closed)) == (now >= deadline)
-  expect passes(before, "ann", now, db => put_report(edit db, "ann")) == (now < deadline)
+  before = saved(:open, deadline: deadline)
+  expect broken_rule(before, "", now, db => set_stage(edit db, :closed))
+    == unless(now >= deadline, by_its_lead)
+  expect broken_rule(before, "ann", now, db => put_report(edit db, "ann"))
+    == unless(now < deadline, by_its_author)
 }
 
-test "an admin who is taking part in a case can't close it" {
-  var before = State {}
-  before.cases.insert("1", leas_case(:open))
-  before.attempts.insert(("1", "ada"), Attempt {})
-  expect not passes(before, "ada", Moment.epoch(), db => db.cases.put("1", leas_case(:closed)))
+test "a report cites its case's cards, within the limit" {
+  (before, rule) = (saved(:open), "a report cites its case's cards, within the limit")
+  expect broken_rule(before, "ann", db => put_report(edit db, "ann", [2, 3])) is none
+  expect broken_rule(before, "ann", db => put_report(edit db, "ann", [2, 3, 4])) == rule
+  expect broken_rule(before, "ann", db => put_report(edit db, "ann", [9])) == rule
+  expect broken_rule(before, "ann", db => put_report(edit db, "ann", [2], finding: 6)) == rule
+}
+
+// ## Files and notes
+
+fn broken_by_file(file: CaseFile) -> Text? {
+  broken_rule(saved(), "lea", db => db.files.put("1", file))
+}
+
+test "every card has a source, and no id is used twice" {
+  (file, rule) = (small_file(), "every card has a source, and no id is used twice")
+  expect broken_by_file(CaseFile { ..file, sources: [] }) == rule
+  expect broken_by_file(CaseFile { ..file, cards: file.cards + file.cards }) == rule
+  expect broken_by_file(CaseFile { ..file, last_id: 3 }) == rule
 }
