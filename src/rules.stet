@@ -17,6 +17,14 @@ pub State is saved_state.Stored {
 
     // ## Cases
 
+    // The notes are shown to whoever leads the case, so a new lead would be handed them.
+    same_lead = cases.all_changes(before.cases, (_, old_case, new_case) => {
+      old_case is none or new_case is none or new_case?.lead_id == old_case?.lead_id
+    })
+
+    kept_lead = tx.keeps_rule("a case keeps its lead", same_lead)
+    proved require kept_lead
+
     own_cases =
       cases.all_new_values(before.cases, case => case.lead_id, id => id == tx.user_id and is_lead)
     kept_own_cases = tx.keeps_rule("only a lead starts a case, in her own name", own_cases)
@@ -24,7 +32,7 @@ pub State is saved_state.Stored {
 
     by_its_lead = cases.all_changes(before.cases, (id, old_case, new_case) => {
       was = old_case else return true
-      is_neutral_admin = is_admin and not before.attempts.has((id, tx.user_id))
+      is_neutral_admin = is_admin and not attempts.has((id, tx.user_id))
       was.lead_id == tx.user_id
         or (is_closing(was, new_case) and (is_neutral_admin or was.is_overdue(tx.now)))
     })
@@ -38,6 +46,42 @@ pub State is saved_state.Stored {
     closed_for_good = cases.all_old_rows(before.cases, case => case.stage is not :closed)
     kept_closed = tx.keeps_rule("a closed case never changes", closed_for_good)
     proved require kept_closed
+
+    in_order = cases.all_changes(before.cases, (_, old_case, new_case) => {
+      (old_case is not none or new_case?.stage == :draft)
+        and (old_case?.stage != :draft or new_case?.stage != :closed)
+    })
+
+    kept_order = tx.keeps_rule("a case starts as a draft, and is open before it closes", in_order)
+    proved require kept_order
+
+    worth_opening = cases.all_changes(before.cases, (id, old_case, new_case) => {
+      if old_case?.stage != :draft or new_case?.stage != :open { return true }
+      files.get(id) is some(file)
+        and notes.get(id) is some(stored)
+        and stored.read(private_rows.read_as(stored.owner)) is some(written)
+        and not marking.well_supported(file, written.supports).is_empty()
+    })
+
+    kept_worth = tx.keeps_rule("a case only opens if a finding could earn credit", worth_opening)
+    proved require kept_worth
+
+    // The job that closes a case may be late, and the case mustn't get more time meanwhile.
+    only_closes = cases.all_changes(before.cases, (_, old_case, new_case) => {
+      was = old_case else return true
+      was.stage is not :open or not was.is_overdue(tx.now) or is_closing(was, new_case)
+    })
+
+    kept_overdue = tx.keeps_rule("once its deadline has passed, a case can only close", only_closes)
+    proved require kept_overdue
+
+    in_future = cases.all_new_values(
+      before.cases,
+      case => case.deadline,
+      deadline => if deadline is some(at) { tx.now < at } else { true },
+    )
+    kept_future = tx.keeps_rule("a new deadline is in the future", in_future)
+    proved require kept_future
 
     same_briefing = cases.all_changes(before.cases, (_, old_case, new_case) => {
       old_case?.stage != :open or new_case?.briefing == old_case?.briefing

@@ -10,6 +10,7 @@ import ../share/briefing { Briefing }
 import ../share/case_file { CaseFile, FindingId }
 import ../share/report { Link, Report }
 import ../share/stage { Stage }
+import ./marking
 import ./roles { Role }
 
 pub type UserName = Text

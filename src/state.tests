@@ -1,7 +1,9 @@
 // These tests break each rule in `State.rules` on purpose. The mutations never do, so nothing else
 // would notice if a rule were weakened or removed. Each names the rule that it expects, so that
 // another can't stand in for it.
-import ../share/case_file { Card, CardDetails, CardId, Finding, Source, SourceDetails, SourceId }
+import ../share/case_file {
+  Card, CardDetails, CardId, Finding, Heading, Source, SourceDetails, SourceId, Statement,
+}
 
 // Lea and Max are leads, Ada is an admin, and anyone else is a trainee.
 table role_of(user_id: Str) -> Role {
@@ -19,15 +21,35 @@ fn leas_case(stage: Stage = :draft) -> Case {
   }
 }
 
-// Source 1 has cards 2, 3 and 4, and the findings are 5 and 6.
+// Source 1 has cards 2 and 3, source 7 has card 4, and the findings are 5 and 6.
 fn small_file() -> CaseFile {
-  details = CardDetails { source: SourceId(1), title: "March", evidence: "Unpaid" }
   CaseFile {
-    sources: [Source { id: SourceId(1), details: SourceDetails { name: "Payroll" } }],
-    cards: [2, 3, 4].map(n => Card { id: CardId(n), details }),
-    findings: [5, 6].map(n => Finding { id: FindingId(n), topic: :pay, statement: "Low pay" }),
-    last_id: 6,
+    sources: [source(1, "Payroll sheet"), source(7, "Amina")],
+    cards: [card(2, from: 1), card(3, from: 1), card(4, from: 7)],
+    findings: [finding(5, "Low pay"), finding(6, "Late pay")],
+    last_id: 7,
   }
+}
+
+fn source(id: Int, name: Heading) -> Source {
+  Source { id: SourceId(id), details: SourceDetails { name } }
+}
+
+fn card(id: Int, from: Int) -> Card {
+  details = CardDetails { source: SourceId(from), title: "March", evidence: "Unpaid" }
+  Card { id: CardId(id), details }
+}
+
+fn finding(id: Int, statement: Statement) -> Finding {
+  Finding { id: FindingId(id), topic: :pay, statement }
+}
+
+fn links(cards: [Int], to: Int) -> Set<Link> {
+  Set.of(cards.map(n => Link { card: CardId(n), finding: FindingId(to) }))
+}
+
+fn leas_notes(cards: [Int], to: Int = 5) -> Private<Notes> {
+  Private("lea", Notes { supports: links(cards, to) })
 }
 
 // Lea's case, whose id is "1". `anns` is Ann's attempt at it, if she has started.
@@ -45,16 +67,15 @@ fn saved(stage: Stage = :draft, anns: Attempt? = none, deadline: Moment? = none)
 fn add_case(edit db: State, id: Str, case: Case) {
   db.cases.put(id, case)
   db.files.put(id, small_file())
-  db.notes.put(id, Private(case.lead_id, Notes {}))
+  db.notes.put(id, Private(case.lead_id, Notes { supports: links([2, 4], 5) }))
 }
 
-// Saves a report that has chosen finding 5, and cites these cards for `finding`.
-fn put_report(edit db: State, author_id: Str, cards: [Int] = [], finding: Int = 5) {
-  citations = Set.of(cards.map(n => Link { card: CardId(n), finding: FindingId(finding) }))
+// Saves a report that has chosen finding 5, and cites these cards for the finding `to`.
+fn put_report(edit db: State, author_id: Str, cards: [Int] = [], to: Int = 5) {
   if not db.attempts.has(("1", author_id)) { db.attempts.put(("1", author_id), Attempt {}) }
   db.reports.put(("1", author_id), Private(author_id, Report {
     findings: Set.of([FindingId(5)]),
-    citations,
+    citations: links(cards, to),
   }))
 }
 
@@ -95,9 +116,45 @@ test "only a lead starts a case, in her own name" {
   expect broken_rule(saved(), "ann", db => add_case(edit db, "2", anns_case)) == rule
 }
 
-fn notes_on(card: Int, finding: Int) -> Private<Notes> {
-  link = Link { card: CardId(card), finding: FindingId(finding) }
-  Private("lea", Notes { supports: Set.of([link]) })
+test "a case can't be handed to another lead, or taken by one" {
+  (user_id, stage, new_lead) = (each("lea", "max", "ada", ""), each(Stage.all), each("max", "ada"))
+  taken = Case { ..leas_case(stage), lead_id: new_lead }
+  expect broken_rule(saved(stage), user_id, db => db.cases.put("1", taken))
+    == "a case keeps its lead"
+}
+
+test "a case starts as a draft, and is open before it closes" {
+  rule = "a case starts as a draft, and is open before it closes"
+  unwritten = leas_case(each(:open, :closed))
+  expect broken_rule(saved(), "lea", db => add_case(edit db, "2", unwritten)) == rule
+  expect broken_rule(saved(), "lea", db => set_stage(edit db, :closed)) == rule
+}
+
+test "a case only opens if a finding could earn credit" {
+  var before = saved()
+  before.notes.put("1", leas_notes([2, 3]))
+  expect broken_rule(before, "lea", db => set_stage(edit db, :open))
+    == "a case only opens if a finding could earn credit"
+}
+
+fn set_deadline(edit db: State, deadline: Moment?) {
+  _ = db.cases.update("1", case => { case.deadline = deadline })
+}
+
+test "once its deadline has passed, even a case's lead can only close it" {
+  (deadline, now) = (Moment.epoch() + 1h, Moment.epoch() + each(3_599_999ms, 1h, 2h))
+  before = saved(:open, deadline: deadline)
+  expected = unless(now < deadline, "once its deadline has passed, a case can only close")
+  expect broken_rule(before, "lea", now, db => set_deadline(edit db, deadline + 9h)) == expected
+  expect broken_rule(before, "lea", now, db => set_deadline(edit db, none)) == expected
+  expect broken_rule(before, "lea", now, db => set_stage(edit db, :draft)) == expected
+  expect broken_rule(before, "lea", now, db => set_stage(edit db, :closed)) is none
+}
+
+test "a new deadline is in the future" {
+  (now, deadline) = (Moment.epoch() + 1h, Moment.epoch() + each(0s, 1h, 3_600_001ms))
+  expect broken_rule(saved(:open), "lea", now, db => set_deadline(edit db, deadline))
+    == unless(now < deadline, "a new deadline is in the future")
 }
 
 test "a file and its notes only change in their lead's draft" {
@@ -106,8 +163,8 @@ test "a file and its notes only change in their lead's draft" {
   (before, expected) = (saved(stage), unless(user_id == "lea" and stage is :draft, rule))
   other_file = CaseFile { ..small_file(), last_id: 99 }
   expect broken_rule(before, user_id, db => db.files.put("1", other_file)) == expected
-  expect broken_rule(before, user_id, db => db.notes.put("1", notes_on(2, 6))) == expected
-  expect broken_rule(before, user_id, db => db.notes.put("2", notes_on(2, 6))) == rule
+  expect broken_rule(before, user_id, db => db.notes.put("1", leas_notes([2]))) == expected
+  expect broken_rule(before, user_id, db => db.notes.put("2", leas_notes([2]))) == rule
 }
 
 const by_its_lead: Str = "only its lead changes a case, but an admin or its deadline can close it"
@@ -127,6 +184,12 @@ test "an admin who is taking part in a case can't close it" {
   var before = saved(:open)
   put_report(edit before, "ada")
   expect broken_rule(before, "ada", db => set_stage(edit db, :closed)) == by_its_lead
+
+  // Nor can they start and close it in one change.
+  expect broken_rule(saved(:open), "ada", db => {
+    put_report(edit db, "ada")
+    set_stage(edit db, :closed)
+  }) == by_its_lead
 }
 
 test "a closed case never changes" {
@@ -185,7 +248,7 @@ test "a report cites its case's cards, within the limit" {
   expect broken_rule(before, "ann", db => put_report(edit db, "ann", [2, 3])) is none
   expect broken_rule(before, "ann", db => put_report(edit db, "ann", [2, 3, 4])) == rule
   expect broken_rule(before, "ann", db => put_report(edit db, "ann", [9])) == rule
-  expect broken_rule(before, "ann", db => put_report(edit db, "ann", [2], finding: 6)) == rule
+  expect broken_rule(before, "ann", db => put_report(edit db, "ann", [2], to: 6)) == rule
 }
 
 // ## Files and notes
