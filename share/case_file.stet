@@ -50,7 +50,8 @@ pub data CaseFile {
   cards: List<Card> = [],
   findings: List<Finding> = [],
 
-  // An id is never used again, so a screen that's out of date can't hit the wrong thing.
+  // An id is never used again, so a screen that's out of date can't hit the wrong thing. Sources
+  // and cards take theirs from this counter, and a finding's is random.
   last_id: Int = 0,
 }
 

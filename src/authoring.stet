@@ -1,6 +1,6 @@
 // Writing a draft: its briefing, sources, cards and findings.
 import calls { Edit, Seen }
-import server/backend { User }
+import server/backend { Tx, User }
 import server/private_rows { Private }
 import ../share/briefing { Briefing }
 import ../share/case_file {
@@ -123,11 +123,12 @@ export mutation delete_card(user: User, edit db: State, case_id: Text, seen: See
 export mutation add_finding(
   user: User,
   edit db: State,
+  edit tx: Tx,
   case_id: Text,
   details: FindingDetails,
 ) -> FindingId {
   var draft = access.own_draft(db, user, case_id)
-  id = file_edits.add_finding(edit draft.file, details.topic, details.statement)
+  id = file_edits.add_finding(edit draft.file, edit tx, details.topic, details.statement)
   draft.notes.explanations[id] = details.explanation
   save(edit db, case_id, draft)
   id

@@ -90,7 +90,7 @@ export mutation create(_: Staff, edit db: State, edit tx: Tx, briefing: Briefing
 }
 
 export mutation load_sample(_: Staff, edit db: State, edit tx: Tx) -> Text {
-  (file, notes) = sample_case.file_and_notes()
+  (file, notes) = sample_case.file_and_notes(edit tx)
   add_draft(edit db, edit tx, sample_case.introduction, file, notes)
 }
 

@@ -1,5 +1,7 @@
 import test_tabs { css, open_tab }
 import server/scenarios { anonymous }
+import ../share/case_file { CardDetails }
+import ./authoring { FindingDetails }
 import ./account { join_by_form, joined, signed_in }
 import ./heron
 import ./main { play }
@@ -109,5 +111,27 @@ test "the first screen says where each person stands with a case" with test_tabs
     afterward = people.map(person => person.open_tab("/").texts(css(".case-tile .badge")))
     expect afterward == [["6 cards", "3 reports"], ["1 of 2 credits"], ["2 of 2 credits"], []]
     expect ann.open_tab("/").texts(css(".when")) == ["Closed Mar 1, 2027"]
+  })
+}
+
+test "the findings that a trainee is sent don't show when each was written" {
+  play(() => {
+    case = heron.drafted()
+    source = case.lead.send(Server.cases.get(case.id)).file.sources[0].id
+    details = CardDetails { source, title: "May payroll", evidence: "Unpaid" }
+    card_before = case.lead.send(Server.authoring.add_card(case.id, details))
+    written = List.filled_by(16, n => {
+      case.lead.send(Server.authoring.add_finding(case.id, FindingDetails { statement: "No. {n}" }))
+    })
+
+    card_after = case.lead.send(Server.authoring.add_card(case.id, details))
+    case.open()
+
+    sent = joined("ann").send(Server.cases.get(case.id)).file.findings.map(it => it.id)
+    by_id = sent.filter(id => written.has(id)).sorted_by(id => Int(id))
+    expect by_id.size == 16 and by_id != written and by_id != written.reversed()
+
+    // A gap here would show which cards were written straight after a finding.
+    expect Int(card_after) == Int(card_before) + 1
   })
 }

@@ -1,6 +1,7 @@
 // Finding the parts of a case file, and changing them. Each refuses in a user's words.
 import calls
 import unicode
+import server/backend { Tx }
 import ../share/case_file {
   Card, CardDetails, CardId, CaseFile, Finding, FindingId, Source, SourceDetails, SourceId,
   Statement, Topic, max_cards, max_findings, max_sources,
@@ -84,9 +85,26 @@ pub fn finding(file: CaseFile, id: FindingId) -> Finding {
   file.finding(id) else fail calls.not_found("That finding isn't in this case.")
 }
 
-pub fn add_finding(edit file: CaseFile, topic: Topic, statement: Statement) -> FindingId {
+// Trainees are sent the ids, so a counter would show them which findings were written first, and
+// beside which cards. It's negative, so that it can't meet an id that does come from the counter.
+fn random_finding_id(file: CaseFile, edit tx: Tx) -> FindingId {
+  loop {
+    // The start of a new id is its time, and the rest is random. The page can hold 12 digits
+    // exactly.
+    random = tx.new_id()[20..].parse_digits(16) else panic("an id has 32 hex digits")
+    id = FindingId(-1 - random)
+    if file.finding(id) is none { return id }
+  }
+}
+
+pub fn add_finding(
+  edit file: CaseFile,
+  edit tx: Tx,
+  topic: Topic,
+  statement: Statement,
+) -> FindingId {
   if file.findings.size >= max_findings { fail calls.invalid("A case holds up to 30 findings.") }
-  id = FindingId(new_id(edit file))
+  id = random_finding_id(file, edit tx)
   put_finding(edit file, Finding { id, topic, statement })
   id
 }

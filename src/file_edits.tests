@@ -1,3 +1,7 @@
+import server/saved_state
+
+fn new_tx() -> Tx { saved_state.fake_tx("lea", Moment.epoch()) }
+
 fn card_from(source: SourceId) -> CardDetails {
   CardDetails { source, title: "March", evidence: "Nobody was paid." }
 }
@@ -41,27 +45,34 @@ test "a deleted card's id isn't given to the next" {
 }
 
 test "findings are listed by topic and then alphabetically, and none comes twice" {
-  var file = CaseFile {}
-  _ = add_finding(edit file, :safety, "An exit is locked")
-  _ = add_finding(edit file, :pay, "Wages are late")
-  _ = add_finding(edit file, :pay, "overtime is unpaid")
+  var file = CaseFile {}, tx = new_tx()
+  _ = add_finding(edit file, edit tx, :safety, "An exit is locked")
+  _ = add_finding(edit file, edit tx, :pay, "Wages are late")
+  _ = add_finding(edit file, edit tx, :pay, "overtime is unpaid")
   expect file.findings.map(it => Text(it.statement))
     == ["overtime is unpaid", "Wages are late", "An exit is locked"]
-  expect add_finding(edit file, :hours, "wages are late") fails _
+  expect add_finding(edit file, edit tx, :hours, "wages are late") fails _
 }
 
 test "a file holds 20 sources, 100 cards and 30 findings, and no more" {
-  var file = CaseFile {}
+  var file = CaseFile {}, tx = new_tx()
   for n in 0..20 {
     _ = add_source(edit file, SourceDetails { name: "Source {n}" })
   }
 
   card = card_from(file.sources[0].id)
   for _ in 0..100 { _ = add_card(edit file, card) }
-  for n in 0..30 { _ = add_finding(edit file, :pay, "Finding {n}") }
+  for n in 0..30 { _ = add_finding(edit file, edit tx, :pay, "Finding {n}") }
   expect file.is_sound()
 
   expect add_source(edit file, SourceDetails { name: "One more" }) fails _
   expect add_card(edit file, card) fails _
-  expect add_finding(edit file, :pay, "One more") fails _
+  expect add_finding(edit file, edit tx, :pay, "One more") fails _
+}
+
+test "findings that are added in one change, as the sample's are, get ids in no order" {
+  var file = CaseFile {}, tx = new_tx()
+  ids = List.filled_by(30, n => Int(add_finding(edit file, edit tx, :pay, "Finding {n}")))
+  rises = List.filled_by(29, i => ids[i] < ids[i + 1]).count(it => it)
+  expect 5 <= rises <= 24
 }

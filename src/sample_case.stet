@@ -1,5 +1,6 @@
 // A finished case that a lead can load, to run as it is or to learn from. Five of its findings are
 // well supported, three rest on one source, and two only sound likely.
+import server/backend { Tx }
 import ../share/briefing { Briefing }
 import ../share/case_file {
   CardDetails, CaseFile, Evidence, Heading, SourceDetails, SourceKind, Statement, Topic,
@@ -17,9 +18,10 @@ pub const introduction = Briefing {
     """,
 }
 
-pub fn file_and_notes() -> (CaseFile, Notes) {
+pub fn file_and_notes(edit tx: Tx) -> (CaseFile, Notes) {
   var file = CaseFile {}, notes = Notes {}
-  findings = Issue.all.map(issue => file_edits.add_finding(edit file, issue.topic, issue.statement))
+  findings =
+    Issue.all.map(issue => file_edits.add_finding(edit file, edit tx, issue.topic, issue.statement))
   for issue in Issue.all {
     notes.explanations[findings[Int(issue)]] = explanation(issue)
   }

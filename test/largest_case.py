@@ -95,7 +95,7 @@ def check_marks(port, log):
     for n, report in enumerate(sorted(reports, key=lambda report: report["author"])):
         verdicts = sorted(mark["verdict"] for mark in report["marks"]["chosen"])
         assert verdicts == ["corroborated"] * (29 - n) + ["one_source"], verdicts
-        assert sorted(report["marks"]["overlooked"]) == findings[:n]
+        assert sorted(report["marks"]["overlooked"]) == sorted(findings[:n])
 
 
 with tempfile.TemporaryDirectory() as folder:
