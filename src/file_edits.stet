@@ -14,9 +14,15 @@ fn new_id(edit file: CaseFile) -> Int {
 }
 
 // A page draws several spaces as one, so texts that differ only in those look the same.
-fn is_same_text(a: Str, b: Str) -> Bool {
-  unicode.name_key(a).words().list() == unicode.name_key(b).words().list()
+fn looks(text: Str) -> Text { unicode.name_key(text).words().list().join(" ") }
+
+// Whether no two sources have the same name, and no two findings the same words.
+pub fn has_no_repeats(file: CaseFile) -> Bool {
+  are_distinct(file.sources.map(it => looks(it.details.name)))
+    and are_distinct(file.findings.map(it => looks(it.statement)))
 }
+
+fn are_distinct(texts: [Text]) -> Bool { Set.of(texts).size == texts.size }
 
 pub fn check_link(file: CaseFile, link: Link) {
   _ = card(file, link.card)
@@ -38,7 +44,7 @@ pub fn add_source(edit file: CaseFile, details: SourceDetails) -> SourceId {
 
 // A source that was entered twice would count as two, and so corroborate itself.
 pub fn put_source(edit file: CaseFile, new: Source) {
-  if file.sources.any(it => it.id != new.id and is_same_text(it.details.name, new.details.name)) {
+  if file.sources.any(it => it.id != new.id and looks(it.details.name) == looks(new.details.name)) {
     fail calls.invalid("This case already has a source with that name.", field: "name")
   }
 
@@ -111,7 +117,7 @@ pub fn add_finding(
 
 // Leads tend to write the true findings first, so the list is kept in an order that says nothing.
 pub fn put_finding(edit file: CaseFile, new: Finding) {
-  if file.findings.any(it => it.id != new.id and is_same_text(it.statement, new.statement)) {
+  if file.findings.any(it => it.id != new.id and looks(it.statement) == looks(new.statement)) {
     fail calls.invalid("This case already has that finding.", field: "statement")
   }
 

@@ -126,22 +126,67 @@ pub State is saved_state.Stored {
     )
     kept_locked = tx.keeps_rule("a report doesn't change while it's handed in", locked)
     proved require kept_locked
+  }
 
-    all_fit = reports.all_changes(before.reports, (key, _, row) => {
-      stored = row else return true
-      stored.read(private_rows.read_as(stored.owner)) is some(report)
-        and cases.get(key.0) is some(case)
-        and files.get(key.0) is some(file)
-        and report.fits(file, case.briefing.citation_limit)
+  // What's true of the rows themselves. A new release also tests these on all that's been saved.
+  fn invariants(before: State, after: State, edit checks: saved_state.Checks) {
+    State { cases, files, notes, attempts, reports, .. } = after
+
+    // ## Cases
+
+    are_whole = cases.all_changes(before.cases, (id, _, _) => after.is_whole(id))
+      and files.all_changes(before.files, (id, _, _) => after.is_whole(id))
+      and notes.all_changes(before.notes, (id, _, _) => after.is_whole(id))
+    checks.guard_rule("a case has its file and its lead's notes", are_whole)
+
+    are_sound = files.all_changes(before.files, (_, _, file) => file?.is_sound() != false)
+    checks.guard_rule("every card has a source, and no id is used twice", are_sound)
+
+    are_distinct = files.all_changes(before.files, (_, _, row) => {
+      file = row else return true
+      file_edits.has_no_repeats(file)
     })
 
-    tx.guard_rule("a report cites its case's cards, within the limit", all_fit)
-  }
+    checks.guard_rule("no source or finding is entered twice", are_distinct)
 
-  fn invariants(before: State, after: State, edit checks: saved_state.Checks) {
-    are_sound = after.files.all_changes(before.files, (_, _, file) => file?.is_sound() != false)
-    checks.guard_rule("every card has a source, and no id is used twice", are_sound)
+    notes_fit = files.all_changes(before.files, (id, _, _) => after.notes_fit(id))
+      and notes.all_changes(before.notes, (id, _, _) => after.notes_fit(id))
+    checks.guard_rule("the notes name only their file's cards and findings", notes_fit)
+
+    // ## Reports
+
+    are_paired = attempts.all_changes(before.attempts, (key, _, _) => after.is_paired(key))
+      and reports.all_changes(before.reports, (key, _, _) => after.is_paired(key))
+    checks.guard_rule("someone has a report just if they've started", are_paired)
+
+    reports_fit = reports.all_changes(before.reports, (key, _, _) => after.report_fits(key))
+    checks.guard_rule("a report cites its case's cards, within the limit", reports_fit)
   }
+}
+
+// Whether the case's three rows are all there, or all gone.
+fn State.is_whole(self, id: Str) -> Bool {
+  @cases.has(id) == @files.has(id) and @cases.get(id)?.lead_id == @notes.get(id)?.owner
+}
+
+fn State.notes_fit(self, id: Str) -> Bool {
+  stored = @notes.get(id) else return true
+  @files.get(id) is some(file)
+    and stored.read(private_rows.read_as(stored.owner)) is some(notes)
+    and notes.fit(file)
+}
+
+fn State.is_paired(self, key: ReportKey) -> Bool {
+  if @attempts.has(key) { @reports.get(key)?.owner == key.1 } else { not @reports.has(key) }
+}
+
+fn State.report_fits(self, key: ReportKey) -> Bool {
+  stored = @reports.get(key) else return true
+  stored.read(private_rows.read_as(stored.owner)) is some(report)
+    and @cases.get(key.0) is some(case)
+    and case.stage is not :draft
+    and @files.get(key.0) is some(file)
+    and report.fits(file, case.briefing.citation_limit)
 }
 
 // Whether the only change is that an open case has closed.

@@ -10,6 +10,7 @@ import ../share/briefing { Briefing }
 import ../share/case_file { CaseFile, FindingId }
 import ../share/report { Link, Report }
 import ../share/stage { Stage }
+import ./file_edits
 import ./marking
 import ./roles { Role }
 
@@ -45,6 +46,12 @@ pub type Explanation = Text where it.char_count() <= 1_000, "Keep this to 1,000 
 
 // What the lead knows and the trainees have to work out.
 pub data Notes { supports: Set<Link> = Set(), explanations: Map<FindingId, Explanation> = Map() }
+
+// Whether they name only this file's cards and findings.
+pub fn Notes.fit(self, file: CaseFile) -> Bool {
+  @supports.all(link => file.card(link.card) is not none and file.finding(link.finding) is not none)
+    and @explanations.all((id, _) => file.finding(id) is not none)
+}
 
 // The case's id and the trainee's.
 pub type ReportKey = (Text, Text)

@@ -251,6 +251,14 @@ test "a report cites its case's cards, within the limit" {
   expect broken_rule(before, "ann", db => put_report(edit db, "ann", [2], to: 6)) == rule
 }
 
+test "someone has a report just if they've started" {
+  key: ReportKey = ("1", "ann")
+  rule = "someone has a report just if they've started"
+  expect broken_rule(saved(:open), "ann", db => db.attempts.put(key, Attempt {})) == rule
+  expect broken_rule(saved(:open), "ann", db => db.reports.put(key, Private("ann", Report {})))
+    == rule
+}
+
 // ## Files and notes
 
 fn broken_by_file(file: CaseFile) -> Text? {
@@ -262,4 +270,34 @@ test "every card has a source, and no id is used twice" {
   expect broken_by_file(CaseFile { ..file, sources: [] }) == rule
   expect broken_by_file(CaseFile { ..file, cards: file.cards + file.cards }) == rule
   expect broken_by_file(CaseFile { ..file, last_id: 3 }) == rule
+}
+
+test "no source or finding is entered twice" {
+  (file, rule) = (small_file(), "no source or finding is entered twice")
+  sources = [source(1, "Payroll sheet"), source(7, each("Payroll sheet", " payroll  SHEET "))]
+  expect broken_by_file(CaseFile { ..file, sources }) == rule
+  expect broken_by_file(CaseFile {
+    ..file,
+    findings: [finding(5, "Low pay"), finding(6, "low pay")],
+  }) == rule
+}
+
+test "the notes name only their file's cards and findings" {
+  (file, rule) = (small_file(), "the notes name only their file's cards and findings")
+  explained = Notes { explanations: Map.of([9], n => (FindingId(n), "It's gone.")) }
+  for notes in [leas_notes([9]), leas_notes([2], to: 9), Private("lea", explained)] {
+    expect broken_rule(saved(), "lea", db => db.notes.put("1", notes)) == rule
+  }
+
+  expect broken_by_file(CaseFile { ..file, cards: [card(2, from: 1)] }) == rule
+  expect broken_by_file(CaseFile { ..file, findings: [finding(6, "Late pay")] }) == rule
+}
+
+test "a case has its file and its lead's notes" {
+  rule = "a case has its file and its lead's notes"
+  expect broken_rule(saved(), "lea", db => db.cases.put("2", leas_case())) == rule
+  expect broken_rule(saved(), "lea", db => db.cases.remove("1")) == rule
+  expect broken_rule(saved(), "lea", db => db.files.remove("1")) == rule
+  expect broken_rule(saved(), "lea", db => db.notes.remove("1")) == rule
+  expect broken_rule(saved(), "lea", db => db.notes.put("1", Private("max", Notes {}))) == rule
 }
