@@ -58,12 +58,20 @@ pub data CaseFile {
 pub CaseFile is Json
 
 pub fn CaseFile.source(self, id: SourceId) -> read Source? {
+  claim (result is not none) == any source in @sources { source.id == id }
+
   @sources.first_where(source => source.id == id)
 }
 
-pub fn CaseFile.card(self, id: CardId) -> read Card? { @cards.first_where(card => card.id == id) }
+pub fn CaseFile.card(self, id: CardId) -> read Card? {
+  claim (result is not none) == any card in @cards { card.id == id }
+
+  @cards.first_where(card => card.id == id)
+}
 
 pub fn CaseFile.finding(self, id: FindingId) -> read Finding? {
+  claim (result is not none) == any finding in @findings { finding.id == id }
+
   @findings.first_where(finding => finding.id == id)
 }
 
@@ -71,12 +79,37 @@ pub fn CaseFile.cards_from(self, source: SourceId) -> List<Card> {
   @cards.filter(card => card.details.source == source)
 }
 
-// Whether every card has a source, and no two things share an id.
+// Whether every card has a source, and no two things share an id, now or once the counter goes on.
 pub fn CaseFile.is_sound(self) -> Bool {
+  claim result == @has_sound_parts()
+
   ids = @sources.map(it => Int(it.id))
     + @cards.map(it => Int(it.id))
     + @findings.map(it => Int(it.id))
   Set.of(ids).size == ids.size
+    and @sources.all(it => Int(it.id) > 0)
+    and @cards.all(it => Int(it.id) > 0)
     and ids.all(id => id <= @last_id)
+    and @last_id >= 0
     and @cards.all(card => @source(card.details.source) is not none)
+}
+
+// The same rule, for claims.
+pub spec fn CaseFile.has_sound_parts(self) -> Bool {
+  @sources.all_distinct(it => it.id)
+    and @cards.all_distinct(it => it.id)
+    and @findings.all_distinct(it => it.id)
+    and @last_id >= 0
+    and (every source in @sources { 0 < Int(source.id) <= @last_id })
+    and (every card in @cards {
+      0 < Int(card.id) <= @last_id and @source(card.details.source) is not none
+    })
+    and (every finding in @findings { Int(finding.id) <= @last_id })
+    and (every card in @cards {
+      every source in @sources { Int(card.id) != Int(source.id) }
+    })
+    and (every finding in @findings {
+      (every source in @sources { Int(finding.id) != Int(source.id) })
+        and every card in @cards { Int(finding.id) != Int(card.id) }
+    })
 }

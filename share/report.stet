@@ -14,11 +14,29 @@ pub fn Report.cards_for(self, finding: FindingId) -> List<CardId> {
   @citations.filter_map(link => if link.finding == finding { link.card } else { none })
 }
 
+pub fn Report.count_for(self, finding: FindingId) -> Int {
+  @citations.count(link => link.finding == finding)
+}
+
 // Whether it cites only the file's cards, for findings that it has chosen, and no more than `limit`
 // for each.
 pub fn Report.fits(self, file: CaseFile, limit: Int) -> Bool {
-  @findings.all(id => file.finding(id) is not none and @cards_for(id).size <= limit)
+  claim result == @keeps_to(file, limit)
+
+  @findings.all(id => file.finding(id) is not none and @count_for(id) <= limit)
     and @citations.all(link => @findings.has(link.finding) and file.card(link.card) is not none)
+}
+
+// The same rule, for claims.
+pub spec fn Report.keeps_to(self, file: CaseFile, limit: Int) -> Bool {
+  opaque
+
+  (every id in @findings {
+    file.finding(id) is not none and @citations.count(link => link.finding == id) <= limit
+  })
+    and every link in @citations {
+      @findings.has(link.finding) and file.card(link.card) is not none
+    }
 }
 
 pub table Verdict | label: Str {

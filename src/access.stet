@@ -6,6 +6,7 @@ import server/private_rows
 import ../share/case_file { CaseFile }
 import ../share/report { Report }
 import ../share/stage { Stage }
+import ./file_edits
 import ./roles { Role }
 import ./state { Attempt, Case, Notes, State }
 
@@ -94,7 +95,13 @@ pub fn notes(db: State, user: User, id: Str) -> Notes? {
 // All that a lead writes.
 pub data Work { case: Case, file: CaseFile, notes: Notes }
 
+pub spec fn Work.is_valid(self) -> Bool {
+  file_edits.is_well_formed(@file) and @notes.belong_to(@file)
+}
+
 pub fn own_work(db: State, user: User, id: Str) -> Work {
+  claim if succeeds and db.is_valid() { result.is_valid() }
+
   Work {
     case: own_case(db, user, id),
     file: file(db, user, id),

@@ -21,6 +21,10 @@ pub data FindingDetails {
 }
 
 pub fn save(edit db: State, case_id: Str, draft: Work) {
+  proved require db.cases.row(case_id)?.stage == :draft
+  proved require if db.is_valid() { draft.is_valid() }
+  claim if (old db).is_valid() { db.is_valid() }
+
   db.cases.put(case_id, draft.case)
   db.files.put(case_id, draft.file)
   db.notes.put(case_id, Private(draft.case.lead_id, draft.notes))
@@ -102,6 +106,8 @@ export mutation edit_card(
   id: CardId,
   change: Edit<CardDetails>,
 ) -> CardDetails {
+  claim if succeeds and (old db).is_valid() { db.is_valid() }
+
   var draft = access.own_draft(db, user, case_id)
   details = change.over(file_edits.card(draft.file, id).details)
   file_edits.put_card(edit draft.file, Card { id, details })
@@ -141,6 +147,8 @@ export mutation edit_finding(
   id: FindingId,
   change: Edit<FindingDetails>,
 ) -> FindingDetails {
+  claim if succeeds and (old db).is_valid() { db.is_valid() }
+
   var draft = access.own_draft(db, user, case_id)
   Finding { topic, statement, .. } = file_edits.finding(draft.file, id)
   explanation = draft.notes.explanations.get(id) else ""

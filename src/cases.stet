@@ -7,6 +7,7 @@ import ../share/stage { Stage }
 import ./access { Work }
 import ./account
 import ./debrief
+import ./file_edits
 import ./roles
 import ./sample_case
 import ./state { Case, Notes, State }
@@ -108,6 +109,9 @@ fn add_draft(
   file: CaseFile,
   notes: Notes,
 ) -> Text {
+  proved require if db.is_valid() { file_edits.is_well_formed(file) and notes.belong_to(file) }
+  claim if (old db).is_valid() { db.is_valid() }
+
   id = tx.new_id()
   db.cases.insert(id, Case { lead_id: tx.user_id, briefing, since: tx.now })
   db.files.insert(id, file)

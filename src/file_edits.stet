@@ -18,11 +18,42 @@ fn looks(text: Str) -> Text { unicode.name_key(text).words().list().join(" ") }
 
 // Whether no two sources have the same name, and no two findings the same words.
 pub fn has_no_repeats(file: CaseFile) -> Bool {
+  claim if result { names_differ(file) }
+
   are_distinct(file.sources.map(it => looks(it.details.name)))
     and are_distinct(file.findings.map(it => looks(it.statement)))
 }
 
 fn are_distinct(texts: [Text]) -> Bool { Set.of(texts).size == texts.size }
+
+// A proof can't assume that `looks` returns, since it takes memory.
+spec fn look_different(a: Str, b: Str) -> Bool {
+  if looks(a) returns a_looks {
+    if looks(b) returns b_looks { a_looks != b_looks }
+  }
+}
+
+spec fn names_differ(file: CaseFile) -> Bool {
+  sources_differ = every a in file.sources {
+    every b in file.sources {
+      a.id == b.id or look_different(a.details.name, b.details.name)
+    }
+  }
+
+  findings_differ = every a in file.findings {
+    every b in file.findings { a.id == b.id or look_different(a.statement, b.statement) }
+  }
+
+  sources_differ and findings_differ
+}
+
+// Every edit below keeps this true. Each also claims which cards and findings are left, which is
+// what shows that the notes still fit.
+pub spec fn is_well_formed(file: CaseFile) -> Bool {
+  opaque
+
+  file.has_sound_parts() and names_differ(file)
+}
 
 pub fn check_link(file: CaseFile, link: Link) {
   _ = card(file, link.card)
@@ -36,6 +67,9 @@ pub fn source(file: CaseFile, id: SourceId) -> Source {
 }
 
 pub fn add_source(edit file: CaseFile, details: SourceDetails) -> SourceId {
+  claim if succeeds and is_well_formed(old file) { is_well_formed(file) }
+  claim identical(file.cards, old file.cards) and identical(file.findings, old file.findings)
+
   if file.sources.size >= max_sources { fail calls.invalid("A case holds up to 20 sources.") }
   id = SourceId(new_id(edit file))
   put_source(edit file, Source { id, details })
@@ -44,6 +78,12 @@ pub fn add_source(edit file: CaseFile, details: SourceDetails) -> SourceId {
 
 // A source that was entered twice would count as two, and so corroborate itself.
 pub fn put_source(edit file: CaseFile, new: Source) {
+  claim if succeeds and is_well_formed(old file) and (old file).source(new.id) is not none {
+    is_well_formed(file)
+  }
+
+  claim identical(file.cards, old file.cards) and identical(file.findings, old file.findings)
+
   if file.sources.any(it => it.id != new.id and looks(it.details.name) == looks(new.details.name)) {
     fail calls.invalid("This case already has a source with that name.", field: "name")
   }
@@ -55,6 +95,9 @@ pub fn put_source(edit file: CaseFile, new: Source) {
 }
 
 pub fn remove_source(edit file: CaseFile, id: SourceId) {
+  claim if succeeds and is_well_formed(old file) { is_well_formed(file) }
+  claim identical(file.cards, old file.cards) and identical(file.findings, old file.findings)
+
   if not file.cards_from(id).is_empty() {
     fail calls.invalid("That source still has cards. Move or delete them first.")
   }
@@ -69,6 +112,14 @@ pub fn card(file: CaseFile, id: CardId) -> Card {
 }
 
 pub fn add_card(edit file: CaseFile, details: CardDetails) -> CardId {
+  claim if succeeds and is_well_formed(old file) { is_well_formed(file) }
+  claim identical(file.findings, old file.findings)
+  claim if succeeds {
+    every id: CardId {
+      (file.card(id) is not none) == (id == result or (old file).card(id) is not none)
+    }
+  }
+
   if file.cards.size >= max_cards { fail calls.invalid("A case holds up to 100 cards.") }
   id = CardId(new_id(edit file))
   put_card(edit file, Card { id, details })
@@ -76,6 +127,17 @@ pub fn add_card(edit file: CaseFile, details: CardDetails) -> CardId {
 }
 
 pub fn put_card(edit file: CaseFile, new: Card) {
+  claim if succeeds and is_well_formed(old file) and (old file).card(new.id) is not none {
+    is_well_formed(file)
+  }
+
+  claim identical(file.findings, old file.findings)
+  claim if succeeds {
+    every id: CardId {
+      (file.card(id) is not none) == (id == new.id or (old file).card(id) is not none)
+    }
+  }
+
   _ = source(file, new.details.source)
   match file.cards.find_where(it => it.id == new.id) {
     some(at) => file.cards[at] = new
@@ -83,7 +145,15 @@ pub fn put_card(edit file: CaseFile, new: Card) {
   }
 }
 
-pub fn remove_card(edit file: CaseFile, id: CardId) { file.cards.retain(it => it.id != id) }
+pub fn remove_card(edit file: CaseFile, id: CardId) {
+  claim if is_well_formed(old file) { is_well_formed(file) }
+  claim identical(file.findings, old file.findings)
+  claim every other: CardId {
+    (file.card(other) is not none) == (other != id and (old file).card(other) is not none)
+  }
+
+  file.cards.retain(it => it.id != id)
+}
 
 // ## Findings
 
@@ -94,6 +164,8 @@ pub fn finding(file: CaseFile, id: FindingId) -> Finding {
 // Trainees are sent the ids, so a counter would show them which findings were written first, and
 // beside which cards. It's negative, so that it can't meet an id that does come from the counter.
 fn random_finding_id(file: CaseFile, edit tx: Tx) -> FindingId {
+  claim Int(result) < 0
+
   loop {
     // The start of a new id is its time, and the rest is random. The page can hold 12 digits
     // exactly.
@@ -109,6 +181,14 @@ pub fn add_finding(
   topic: Topic,
   statement: Statement,
 ) -> FindingId {
+  claim if succeeds and is_well_formed(old file) { is_well_formed(file) }
+  claim identical(file.cards, old file.cards)
+  claim if succeeds {
+    every id: FindingId {
+      (file.finding(id) is not none) == (id == result or (old file).finding(id) is not none)
+    }
+  }
+
   if file.findings.size >= max_findings { fail calls.invalid("A case holds up to 30 findings.") }
   id = random_finding_id(file, edit tx)
   put_finding(edit file, Finding { id, topic, statement })
@@ -117,6 +197,19 @@ pub fn add_finding(
 
 // Leads tend to write the true findings first, so the list is kept in an order that says nothing.
 pub fn put_finding(edit file: CaseFile, new: Finding) {
+  claim if succeeds
+      and is_well_formed(old file)
+      and (Int(new.id) < 0 or (old file).finding(new.id) is not none) {
+    is_well_formed(file)
+  }
+
+  claim identical(file.cards, old file.cards)
+  claim if succeeds {
+    every id: FindingId {
+      (file.finding(id) is not none) == (id == new.id or (old file).finding(id) is not none)
+    }
+  }
+
   if file.findings.any(it => it.id != new.id and looks(it.statement) == looks(new.statement)) {
     fail calls.invalid("This case already has that finding.", field: "statement")
   }
@@ -127,5 +220,11 @@ pub fn put_finding(edit file: CaseFile, new: Finding) {
 }
 
 pub fn remove_finding(edit file: CaseFile, id: FindingId) {
+  claim if is_well_formed(old file) { is_well_formed(file) }
+  claim identical(file.cards, old file.cards)
+  claim every other: FindingId {
+    (file.finding(other) is not none) == (other != id and (old file).finding(other) is not none)
+  }
+
   file.findings.retain(it => it.id != id)
 }

@@ -18,7 +18,12 @@ import ./routes
 import ./state { database }
 
 // Only these functions can look inside the lead's notes or a trainee's report.
-claim never uses private_rows.read_as except [access.notes, access.report_by, state.State.rules, state.State.invariants]
+claim never uses private_rows.read_as except [
+  access.notes,
+  access.report_by,
+  state.State.rules,
+  state.State.invariants,
+]
 
 fn main() {
   system.private_file_modes()  // so that this machine's other users can't read what it saves

@@ -7,7 +7,7 @@ import ../share/case_file { FindingId }
 import ../share/report { Link, Report }
 import ./access
 import ./account
-import ./file_edits
+import ./report_edits
 import ./state { Attempt, State }
 
 pub data OwnReport { report: Report, is_handed_in: Bool }
@@ -25,7 +25,6 @@ export mutation start(user: User, edit db: State, edit tx: Tx, case_id: Text) {
   save(edit db, user, case_id, Report {})
 }
 
-// Dropping a finding drops its citations too.
 export mutation set_chosen(
   user: User,
   edit db: State,
@@ -35,18 +34,10 @@ export mutation set_chosen(
   is_chosen: Bool,
 ) {
   var report = access.report_to_edit(db, user, case_id, tx.now)
-  _ = file_edits.finding(access.file(db, user, case_id), finding)
-  if is_chosen {
-    report.findings.add(finding)
-  } else {
-    report.findings.swap_remove(finding)
-    report.citations.retain(link => link.finding != finding)
-  }
-
+  report_edits.set_chosen(edit report, access.file(db, user, case_id), finding, is_chosen)
   save(edit db, user, case_id, report)
 }
 
-// Citing a card for a finding chooses that finding.
 export mutation set_cited(
   user: User,
   edit db: State,
@@ -56,19 +47,8 @@ export mutation set_cited(
   is_cited: Bool,
 ) {
   var report = access.report_to_edit(db, user, case_id, tx.now)
-  file_edits.check_link(access.file(db, user, case_id), link)
-  if is_cited {
-    report.findings.add(link.finding)
-    report.citations.add(link)
-  } else {
-    report.citations.swap_remove(link)
-  }
-
   limit = access.case(db, user, case_id).briefing.citation_limit
-  if report.cards_for(link.finding).size > limit {
-    fail calls.invalid("A finding can cite at most {limit} cards in this case. Take one off first.")
-  }
-
+  report_edits.set_cited(edit report, access.file(db, user, case_id), limit, link, is_cited)
   save(edit db, user, case_id, report)
 }
 

@@ -126,6 +126,11 @@ pub State is saved_state.Stored {
     )
     kept_locked = tx.keeps_rule("a report doesn't change while it's handed in", locked)
     proved require kept_locked
+
+    // No change even tries to break one of the invariants below.
+    if not tx.skips_proof {
+      proved require if before.is_valid() { after.is_valid() }
+    }
   }
 
   // What's true of the rows themselves. A new release also tests these on all that's been saved.
@@ -149,6 +154,12 @@ pub State is saved_state.Stored {
 
     checks.guard_rule("no source or finding is entered twice", are_distinct)
 
+    // A proof can't follow those two through all of the rows, so a start tests them again.
+    checks.guard_rule(
+      "the saved files are well formed",
+      before.files.size() > 0 or after.has_well_formed_files(),
+    )
+
     notes_fit = files.all_changes(before.files, (id, _, _) => after.notes_fit(id))
       and notes.all_changes(before.notes, (id, _, _) => after.notes_fit(id))
     checks.guard_rule("the notes name only their file's cards and findings", notes_fit)
@@ -161,12 +172,36 @@ pub State is saved_state.Stored {
 
     reports_fit = reports.all_changes(before.reports, (key, _, _) => after.report_fits(key))
     checks.guard_rule("a report cites its case's cards, within the limit", reports_fit)
+
+    // These tests are enough to show that the rows which a release starts on are valid.
+    prove if before.is_valid() and checks.have_passed() {
+      every id: Text { after.case_is_valid(id) }
+    }
+
+    proved require if before.is_valid() and checks.have_passed() { after.is_valid() }
   }
 }
 
 // Whether the case's three rows are all there, or all gone.
 fn State.is_whole(self, id: Str) -> Bool {
   @cases.has(id) == @files.has(id) and @cases.get(id)?.lead_id == @notes.get(id)?.owner
+}
+
+fn State.has_well_formed_files(self) -> Bool {
+  claim if result {
+    every id: Text {
+      if @files.row(id) is some(file) { file_edits.is_well_formed(file) }
+    }
+  }
+
+  files = @files.all().values()
+  for at, file in files {
+    invariant every i in 0..at { file_edits.is_well_formed(files[i]) }
+
+    if not file.is_sound() or not file_edits.has_no_repeats(file) { return false }
+  }
+
+  true
 }
 
 fn State.notes_fit(self, id: Str) -> Bool {

@@ -3,7 +3,7 @@
 import server/backend { Tx }
 import ../share/briefing { Briefing }
 import ../share/case_file {
-  CardDetails, CaseFile, Evidence, Heading, SourceDetails, SourceKind, Statement, Topic,
+  CardDetails, CaseFile, Evidence, FindingId, Heading, SourceDetails, SourceKind, Statement, Topic,
 }
 import ../share/report { Link }
 import ./file_edits
@@ -19,17 +19,28 @@ pub const introduction = Briefing {
 }
 
 pub fn file_and_notes(edit tx: Tx) -> (CaseFile, Notes) {
+  claim if succeeds {
+    file_edits.is_well_formed(result.0) and result.1.belong_to(result.0)
+  }
+
   var file = CaseFile {}, notes = Notes {}
-  findings =
-    Issue.all.map(issue => file_edits.add_finding(edit file, edit tx, issue.topic, issue.statement))
+  var findings = List<FindingId>()
   for issue in Issue.all {
-    notes.explanations[findings[Int(issue)]] = explanation(issue)
+    invariant is_valid_so_far(file, notes, findings)
+
+    id = file_edits.add_finding(edit file, edit tx, issue.topic, issue.statement)
+    notes.explanations[id] = explanation(issue)
+    findings.push(id)
   }
 
   for origin in Origin.all {
+    invariant is_valid_so_far(file, notes, findings)
+
     source =
       file_edits.add_source(edit file, SourceDetails { name: origin.title, kind: origin.kind })
     for clue in clues(origin) {
+      invariant is_valid_so_far(file, notes, findings)
+
       card = file_edits.add_card(edit file, CardDetails {
         source,
         title: clue.title,
@@ -37,12 +48,20 @@ pub fn file_and_notes(edit tx: Tx) -> (CaseFile, Notes) {
       })
 
       for issue in clue.supports {
+        invariant is_valid_so_far(file, notes, findings)
+
         notes.supports.add(Link { card, finding: findings[Int(issue)] })
       }
     }
   }
 
   (file, notes)
+}
+
+spec fn is_valid_so_far(file: CaseFile, notes: Notes, findings: [FindingId]) -> Bool {
+  file_edits.is_well_formed(file)
+    and notes.belong_to(file)
+    and every id in findings { file.finding(id) is not none }
 }
 
 table Issue     | topic: Topic   | statement: Statement {

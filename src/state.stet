@@ -1,6 +1,7 @@
 // What the server saves. Rows are held in memory, and each change is synced to a log on disk before
 // the reply is sent. rules.stet says how they may change.
 part rules
+part validity
 
 import server/members
 import server/private_rows { Private }
@@ -49,8 +50,18 @@ pub data Notes { supports: Set<Link> = Set(), explanations: Map<FindingId, Expla
 
 // Whether they name only this file's cards and findings.
 pub fn Notes.fit(self, file: CaseFile) -> Bool {
+  claim result == @belong_to(file)
+
   @supports.all(link => file.card(link.card) is not none and file.finding(link.finding) is not none)
     and @explanations.all((id, _) => file.finding(id) is not none)
+}
+
+// The same rule, for claims.
+pub spec fn Notes.belong_to(self, file: CaseFile) -> Bool {
+  opaque
+  (every link in @supports {
+    file.card(link.card) is not none and file.finding(link.finding) is not none
+  }) and every id, _ in @explanations { file.finding(id) is not none }
 }
 
 // The case's id and the trainee's.

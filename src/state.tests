@@ -270,6 +270,9 @@ test "every card has a source, and no id is used twice" {
   expect broken_by_file(CaseFile { ..file, sources: [] }) == rule
   expect broken_by_file(CaseFile { ..file, cards: file.cards + file.cards }) == rule
   expect broken_by_file(CaseFile { ..file, last_id: 3 }) == rule
+
+  // A finding may be given any negative id.
+  expect broken_by_file(CaseFile { ..file, cards: file.cards + [card(-1, from: 1)] }) == rule
 }
 
 test "no source or finding is entered twice" {
