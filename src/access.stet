@@ -170,6 +170,19 @@ pub fn roster(db: State, user: User, case_id: Str) -> List<(Text, Attempt)> {
 
 // The ids of those whose marks the user may see.
 pub fn debriefed_authors(db: State, user: User, case_id: Str) -> List<Text> {
+  claim succeeds
+    == (db.cases.row(case_id) is some(found)
+      and (found.stage is not :draft or found.lead_id == user.id))
+  claim if succeeds {
+    every author_id: Text {
+      result.has(author_id)
+        == (db.cases.row(case_id) is some(found)
+          and found.stage is :closed
+          and (found.lead_id == user.id or db.attempts.row((case_id, user.id)) is not none)
+          and db.attempts.row((case_id, author_id)) is not none)
+    }
+  }
+
   if not is_in_debrief(db, user, case_id, case(db, user, case_id)) { return [] }
-  db.attempts.all().under(case_id).map(row => row.key().1)
+  db.attempts.all().under(case_id).keys().map(key => copy key.1)
 }

@@ -3,6 +3,7 @@ import server/backend { Staff, Tx, User }
 import server/private_rows { Private }
 import ../share/briefing { Briefing }
 import ../share/case_file { CaseFile }
+import ../share/report { Marks }
 import ../share/stage { Stage }
 import ./access { Work }
 import ./account
@@ -33,6 +34,10 @@ pub data ListedCase {
 
 // Gives the cases that have changed stage most recently first.
 export query list(user: User, db: State) -> List<ListedCase> {
+  claim if succeeds {
+    every case in result { has_own_credits(case.standing, db, user, case.id) }
+  }
+
   listed = access.listed_cases(db, user).map(((id, case)) => ListedCase {
     id,
     briefing: case.briefing,
@@ -46,7 +51,21 @@ export query list(user: User, db: State) -> List<ListedCase> {
   listed.sorted_by(case => case.since).reversed()
 }
 
+// Whether any credits that it shows are counted from the user's own marks on this case.
+spec fn has_own_credits(standing: Standing, db: State, user: User, id: Str) -> Bool {
+  opaque
+
+  :marked(credits, possible) = standing else return true
+  any marks: Marks {
+    debrief.are_marks_for(marks, db, id, user.id)
+      and credits == marks.chosen.count(mark => mark.verdict is :corroborated)
+      and possible == marks.possible
+  }
+}
+
 fn standing_with(db: State, user: User, id: Str, case: Case) -> Standing {
+  claim if succeeds { has_own_credits(result, db, user, id) }
+
   if case.stage is :draft { return :writing(access.file(db, user, id).cards.size) }
   if access.leads(user, case) { return :leading(db.attempts.count_under(id)) }
   if not access.takes_part(db, user, id) { return :not_started }
@@ -70,6 +89,8 @@ pub data ShownCase {
 }
 
 export query get(user: User, db: State, case_id: Text) -> ShownCase {
+  claim if succeeds { db.files.row(case_id) == result.file }
+
   case = access.case(db, user, case_id)
   ShownCase {
     id: case_id,

@@ -1,5 +1,5 @@
 // How a report is marked against the lead's notes. `supports` is always those notes' links.
-import ../share/case_file { Card, CaseFile, FindingId }
+import ../share/case_file { Card, CardId, CaseFile, FindingId }
 import ../share/report { Link, Mark, Marks, Report, Verdict }
 
 // ## The rule, in the brief's words
@@ -10,7 +10,7 @@ spec fn counts(card: Card, finding: FindingId, supports: Set<Link>, cited: Set<L
   supports.has(Link { card: card.id, finding }) and cited.has(Link { card: card.id, finding })
 }
 
-spec fn deserved(
+pub spec fn deserved(
   file: CaseFile,
   finding: FindingId,
   supports: Set<Link>,
@@ -26,6 +26,49 @@ spec fn deserved(
 
   has_a_card = any card in file.cards { counts(card, finding, supports, cited) }
   if has_two_sources { :corroborated } else if has_a_card { :one_source } else { :unsupported }
+}
+
+// Whether the mark has the verdict that it deserves, and sorts the cited cards rightly.
+pub spec fn is_right_mark(
+  mark: Mark,
+  file: CaseFile,
+  supports: Set<Link>,
+  cited: Set<Link>,
+) -> Bool {
+  finding = mark.finding
+  are_sorted = every card in file.cards {
+    link = Link { card: card.id, finding }
+    mark.held.has(card.id) == (cited.has(link) and supports.has(link))
+      and mark.stray.has(card.id) == (cited.has(link) and not supports.has(link))
+  }
+
+  mark.verdict == deserved(file, finding, supports, cited)
+    and are_sorted
+    and are_in(mark.held, file)
+    and are_in(mark.stray, file)
+}
+
+spec fn are_in(ids: [CardId], file: CaseFile) -> Bool {
+  every id in ids {
+    any card in file.cards { card.id == id }
+  }
+}
+
+// All that `mark_report` promises, for the claims that say whose marks someone is sent.
+pub spec fn are_right_marks(
+  marks: Marks,
+  file: CaseFile,
+  supports: Set<Link>,
+  report: Report,
+) -> Bool {
+  opaque
+
+  findings = file.findings.map(it => it.id)
+  creditable = findings.filter(id => deserved(file, id, supports, supports) is :corroborated)
+  marks.chosen.map(mark => mark.finding) == findings.filter(id => report.findings.has(id))
+    and (every mark in marks.chosen { is_right_mark(mark, file, supports, report.citations) })
+    and marks.overlooked == creditable.filter(id => not report.findings.has(id))
+    and marks.possible == creditable.size
 }
 
 // ## Marking
@@ -46,22 +89,30 @@ fn verdict_from(cards: [Card]) -> Verdict {
 }
 
 fn mark_finding(file: CaseFile, finding: FindingId, supports: Set<Link>, cited: Set<Link>) -> Mark {
-  claim result.finding == finding and result.verdict == deserved(file, finding, supports, cited)
+  claim result.finding == finding and is_right_mark(result, file, supports, cited)
+
+  // No card is listed twice.
+  claim result.held.size + result.stray.size
+    == file.cards.count(card => cited.has(Link { card: card.id, finding }))
 
   cards = file.cards.filter(card => cited.has(Link { card: card.id, finding }))
   held = cards.filter(card => supports.has(Link { card: card.id, finding }))
   stray = cards.filter(card => not supports.has(Link { card: card.id, finding }))
-  Mark {
-    finding,
-    verdict: verdict_from(held),
-    held: held.map(it => it.id),
-    stray: stray.map(it => it.id),
+  Mark { finding, verdict: verdict_from(held), held: ids_of(held), stray: ids_of(stray) }
+}
+
+fn ids_of(cards: [Card]) -> List<CardId> {
+  claim result.size == cards.size
+  claim every id: CardId {
+    result.has(id) == any card in cards { card.id == id }
   }
+
+  cards.map(it => it.id)
 }
 
 // The mark of someone who cites every card that supports the finding.
 pub fn best_mark(file: CaseFile, finding: FindingId, supports: Set<Link>) -> Mark {
-  claim result.finding == finding and result.verdict == deserved(file, finding, supports, supports)
+  claim result.finding == finding and is_right_mark(result, file, supports, supports)
 
   mark_finding(file, finding, supports, supports)
 }
@@ -79,6 +130,7 @@ pub fn well_supported(file: CaseFile, supports: Set<Link>) -> List<FindingId> {
 
 pub fn mark_report(file: CaseFile, supports: Set<Link>, report: Report) -> Marks {
   spec findings = file.findings.map(it => it.id)
+  claim are_right_marks(result, file, supports, report)
 
   // Each chosen finding is marked once, and gets the verdict that it deserves.
   claim result.chosen.map(mark => mark.finding) == findings.filter(id => report.findings.has(id))

@@ -1,12 +1,12 @@
 // The lead's notes on which cards support which findings.
 import server/backend { User }
-import ../share/case_file { CardId, FindingId }
+import ../share/case_file { CardId, CaseFile, FindingId }
 import ../share/report { Link, Verdict }
 import ./access
 import ./authoring { Explanation }
 import ./file_edits
 import ./marking
-import ./state { State }
+import ./state { Notes, State }
 
 // `verdict` is what the finding would get if all of its `cards` were cited.
 pub data Note {
@@ -16,8 +16,25 @@ pub data Note {
   explanation: Explanation,
 }
 
+spec fn is_right_note(note: Note, file: CaseFile, notes: Notes) -> Bool {
+  note.explanation == (notes.explanations.get(note.finding) else "")
+    and note.verdict == marking.deserved(file, note.finding, notes.supports, notes.supports)
+    and every card: CardId {
+      note.cards.has(card)
+        == (file.card(card) is not none
+          and notes.supports.has(Link { card, finding: note.finding }))
+    }
+}
+
 // There's a note for each finding, or none at all while they're hidden from this user.
 export query list(user: User, db: State, case_id: Text) -> List<Note> {
+  claim if succeeds and not result.is_empty() {
+    db.files.row(case_id) is some(file)
+      and db.notes_on(case_id) is some(notes)
+      and result.map(note => note.finding) == file.findings.map(it => it.id)
+      and every note in result { is_right_note(note, file, notes) }
+  }
+
   notes = access.notes(db, user, case_id) else return []
   file = access.file(db, user, case_id)
   file.findings.map(finding => {

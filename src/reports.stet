@@ -14,6 +14,8 @@ pub data OwnReport { report: Report, is_handed_in: Bool }
 
 // Returns none if the user hasn't started.
 export query mine(user: User, db: State, case_id: Text) -> OwnReport? {
+  claim if succeeds and result is some(own) { db.report_at((case_id, user.id)) == own.report }
+
   report = try access.report_by(db, user, case_id, user.id)
   OwnReport { report, is_handed_in: access.own_attempt(db, user, case_id).is_handed_in }
 }

@@ -215,11 +215,13 @@ fn State.is_paired(self, key: ReportKey) -> Bool {
   if @attempts.has(key) { @reports.get(key)?.owner == key.1 } else { not @reports.has(key) }
 }
 
+// Whether the report is on someone else's case that has been opened, and keeps to it.
 fn State.report_fits(self, key: ReportKey) -> Bool {
   stored = @reports.get(key) else return true
   stored.read(private_rows.read_as(stored.owner)) is some(report)
     and @cases.get(key.0) is some(case)
     and case.stage is not :draft
+    and case.lead_id != key.1
     and @files.get(key.0) is some(file)
     and report.fits(file, case.briefing.citation_limit)
 }

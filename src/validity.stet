@@ -21,6 +21,7 @@ spec fn State.report_is_valid(self, key: ReportKey) -> Bool {
     and @report_at(key) is some(report)
     and @cases.row(key.0) is some(case)
     and case.stage is not :draft
+    and case.lead_id != key.1
     and @files.row(key.0) is some(file)
     and report.keeps_to(file, case.briefing.citation_limit)
 }
