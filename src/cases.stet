@@ -63,7 +63,7 @@ spec fn has_own_credits(standing: Standing, db: State, user: User, id: Str) -> B
   }
 }
 
-fn standing_with(db: State, user: User, id: Str, case: Case) -> Standing {
+pub fn standing_with(db: State, user: User, id: Str, case: Case) -> Standing {
   claim if succeeds { has_own_credits(result, db, user, id) }
 
   if case.stage is :draft { return :writing(access.file(db, user, id).cards.size) }

@@ -1,0 +1,289 @@
+// Proves that a secret makes no difference to someone who may not know it. Each proof makes a call,
+// changes the secret to anything else, and makes the call again. Nothing runs this code. Add a line
+// for each new query or mutation that takes a case's id.
+import calls { Edit, Seen }
+import server/backend { Tx, User }
+import server/private_rows { Private }
+import ../share/briefing { Briefing }
+import ../share/case_file {
+  Card, CardDetails, CardId, CaseFile, Finding, FindingId, Source, SourceDetails, SourceId,
+}
+import ../share/report { Link, Report }
+import ./authoring { FindingDetails }
+import ./cases
+import ./debrief
+import ./notes
+import ./reports
+import ./stages
+import ./state { Case, Notes, ReportKey, State }
+
+// Something else that a case's row might have said.
+pub type Row = notes(Notes) | report(author_id: Text, written: Report) | file(CaseFile)
+pub data Secret { case_id: Text, row: Row }
+
+// This doesn't call access.stet, or a mistake there would change the rule along with the code.
+fn Secret.is_hidden_from(self, db: State, user: User) -> Bool {
+  case = db.cases.get(@case_id) else return false
+  is_its_lead = case.lead_id == user.id
+  is_shared = case.stage is :closed and (is_its_lead or db.attempts.has((@case_id, user.id)))
+  match @row {
+    :notes(_) => not is_its_lead and not is_shared
+    :report(author_id, _) => author_id != user.id and case.stage is not :draft and not is_shared
+    :file(_) => not is_its_lead and case.stage is :draft
+  }
+}
+
+fn Secret.plant(self, edit db: State) {
+  match @row {
+    :notes(other) => db.notes.put(@case_id, Private(db.cases.get(@case_id)?.lead_id else "", other))
+    :report(author_id, other) => db.reports.put((@case_id, author_id), Private(author_id, other))
+    :file(other) => db.files.put(@case_id, other)
+  }
+}
+
+type Outcome<T, E> = answered(T) | refused(E)
+
+// ## Queries
+
+fn ask<T: Owned, E: Owned>(db: State, query: fn(State) -> T fails E) -> Outcome<T, E> {
+  :answered(query(db) catch refusal { return :refused(refusal) })
+}
+
+// Whether the query gives the same answer, or the same refusal, whatever the secret is.
+inline fn query_keeps<T: Owned, E: Owned>(
+  edit db: State,
+  user: User,
+  secret: Secret,
+  query: fn(State) -> T fails E,
+) -> ProofOnly<Bool> {
+  if not secret.is_hidden_from(db, user) { return proof_only(true) }
+  before = ask(db, query)
+  secret.plant(edit db)
+  after = ask(db, query)
+  proof_only(identical(before, after))
+}
+
+pub fn case_keeps_secrets(edit db: State, user: User, secret: Secret, id: Text) -> ProofOnly<Bool>
+    fails nothing {
+  claim result
+
+  query_keeps(edit db, user, secret, it => cases.get(user, it, id))
+}
+
+// This is the one part of cases.list that reads a file, notes or a report.
+pub fn standing_keeps_secrets(
+  edit db: State,
+  user: User,
+  secret: Secret,
+  id: Text,
+  case: Case,
+) -> ProofOnly<Bool> fails nothing {
+  claim result
+
+  query_keeps(edit db, user, secret, it => cases.standing_with(it, user, id, case))
+}
+
+pub fn notes_keep_secrets(edit db: State, user: User, secret: Secret, id: Text) -> ProofOnly<Bool>
+    fails nothing {
+  claim result
+
+  query_keeps(edit db, user, secret, it => notes.list(user, it, id))
+}
+
+pub fn own_report_keeps_secrets(
+  edit db: State,
+  user: User,
+  secret: Secret,
+  id: Text,
+) -> ProofOnly<Bool> fails nothing {
+  claim result
+
+  query_keeps(edit db, user, secret, it => reports.mine(user, it, id))
+}
+
+pub fn roster_keeps_secrets(edit db: State, user: User, secret: Secret, id: Text) -> ProofOnly<Bool>
+    fails nothing {
+  claim result
+
+  query_keeps(edit db, user, secret, it => reports.roster(user, it, id))
+}
+
+pub fn one_report_keeps_secrets(
+  edit db: State,
+  user: User,
+  secret: Secret,
+  id: Text,
+  author_id: Text,
+) -> ProofOnly<Bool> fails nothing {
+  claim result
+
+  query_keeps(edit db, user, secret, it => debrief.one_report(user, it, id, author_id))
+}
+
+// For another case, this query's own claims say that its marks come from that case's rows.
+pub fn debrief_keeps_secrets(edit db: State, user: User, secret: Secret) -> ProofOnly<Bool>
+    fails nothing {
+  claim result
+
+  query_keeps(edit db, user, secret, it => debrief.reports(user, it, secret.case_id))
+}
+
+// ## Mutations
+
+// Gives the refusal, or else the user's own report as it was saved.
+inline fn try_on<E>(
+  take db: State,
+  take tx: Tx,
+  key: ReportKey,
+  mutation: fn(edit State, edit Tx) fails E,
+) -> Outcome<Private<Report>?, E> {
+  // allow(lost-edit): each try is made on copies, which are only compared.
+  mutation(edit db, edit tx) catch refusal { return :refused(refusal) }
+  :answered(db.reports.get(key))
+}
+
+// Whether the mutation has the same outcome, whatever the secret is.
+inline fn mutation_keeps<E>(
+  db: State,
+  tx: Tx,
+  user: User,
+  secret: Secret,
+  mutation: fn(edit State, edit Tx) fails E,
+) -> ProofOnly<Bool> {
+  if not secret.is_hidden_from(db, user) { return proof_only(true) }
+  var changed = copy db
+  secret.plant(edit changed)
+  before = try_on(copy db, copy tx, (secret.case_id, user.id), mutation)
+  after = try_on(changed, copy tx, (secret.case_id, user.id), mutation)
+  proof_only(identical(before, after))
+}
+
+pub type ReportCall =
+  | start
+  | set_chosen(FindingId, Bool)
+  | set_cited(Link, Bool)
+  | set_handed_in(Bool)
+
+fn send_report_call(edit db: State, edit tx: Tx, user: User, id: Text, call: ReportCall) {
+  match call {
+    :start => reports.start(user, edit db, edit tx, id)
+    :set_chosen(finding, is_on) => reports.set_chosen(user, edit db, edit tx, id, finding, is_on)
+    :set_cited(link, is_on) => reports.set_cited(user, edit db, edit tx, id, link, is_on)
+    :set_handed_in(is_on) => reports.set_handed_in(user, edit db, edit tx, id, is_on)
+  }
+}
+
+pub fn report_calls_keep_secrets(
+  db: State,
+  tx: Tx,
+  user: User,
+  secret: Secret,
+  call: ReportCall,
+) -> ProofOnly<Bool> fails nothing {
+  claim result
+
+  mutation_keeps(
+    db,
+    tx,
+    user,
+    secret,
+    (it, its_tx) => send_report_call(edit it, edit its_tx, user, secret.case_id, call),
+  )
+}
+
+pub type CaseCall = move_deadline(Edit<Moment?>) | return_to_draft | duplicate
+
+fn send_case_call(edit db: State, edit tx: Tx, user: User, id: Text, call: CaseCall) {
+  match call {
+    :move_deadline(change) => _ = stages.move_deadline(user, edit db, edit tx, id, change)
+    :return_to_draft => stages.return_to_draft(user, edit db, edit tx, id)
+    :duplicate => _ = cases.duplicate(user, edit db, edit tx, id)
+  }
+}
+
+pub fn case_calls_keep_secrets(
+  db: State,
+  tx: Tx,
+  user: User,
+  secret: Secret,
+  call: CaseCall,
+) -> ProofOnly<Bool> fails nothing {
+  claim result
+
+  mutation_keeps(
+    db,
+    tx,
+    user,
+    secret,
+    (it, its_tx) => send_case_call(edit it, edit its_tx, user, secret.case_id, call),
+  )
+}
+
+pub fn closing_keeps_secrets(
+  db: State,
+  tx: Tx,
+  user: User,
+  secret: Secret,
+  still_working: Int,
+) -> ProofOnly<Bool> fails nothing {
+  claim result
+
+  mutation_keeps(
+    db,
+    tx,
+    user,
+    secret,
+    (it, its_tx) => stages.close(user, edit it, edit its_tx, secret.case_id, still_working),
+  )
+}
+
+pub type DraftCall =
+  | open(Moment?)
+  | set_support(Link, Bool)
+  | edit_briefing(Edit<Briefing>)
+  | delete_draft(Seen<List<Card>>)
+  | add_source(SourceDetails)
+  | edit_source(SourceId, Edit<SourceDetails>)
+  | delete_source(Seen<Source>)
+  | add_card(CardDetails)
+  | edit_card(CardId, Edit<CardDetails>)
+  | delete_card(Seen<Card>)
+  | add_finding(FindingDetails)
+  | edit_finding(FindingId, Edit<FindingDetails>)
+  | delete_finding(Seen<Finding>)
+
+fn send_draft_call(edit db: State, edit tx: Tx, user: User, id: Text, call: DraftCall) {
+  match call {
+    :open(deadline) => stages.open(user, edit db, edit tx, id, deadline)
+    :set_support(link, supports) => notes.set_support(user, edit db, id, link, supports)
+    :edit_briefing(change) => _ = authoring.edit_briefing(user, edit db, id, change)
+    :delete_draft(seen) => authoring.delete_draft(user, edit db, id, seen)
+    :add_source(details) => _ = authoring.add_source(user, edit db, id, details)
+    :edit_source(source, change) => _ = authoring.edit_source(user, edit db, id, source, change)
+    :delete_source(seen) => authoring.delete_source(user, edit db, id, seen)
+    :add_card(details) => _ = authoring.add_card(user, edit db, id, details)
+    :edit_card(card, change) => _ = authoring.edit_card(user, edit db, id, card, change)
+    :delete_card(seen) => authoring.delete_card(user, edit db, id, seen)
+    :add_finding(details) => _ = authoring.add_finding(user, edit db, edit tx, id, details)
+    :edit_finding(finding, change) => _ = authoring.edit_finding(user, edit db, id, finding, change)
+    :delete_finding(seen) => authoring.delete_finding(user, edit db, id, seen)
+  }
+}
+
+pub fn draft_calls_keep_secrets(
+  db: State,
+  tx: Tx,
+  user: User,
+  secret: Secret,
+  call: DraftCall,
+) -> ProofOnly<Bool> fails nothing {
+  claim result
+
+  mutation_keeps(
+    db,
+    tx,
+    user,
+    secret,
+    (it, its_tx) => send_draft_call(edit it, edit its_tx, user, secret.case_id, call),
+  )
+}
