@@ -13,6 +13,7 @@ import ./reports
 import ./people { invited }
 import ./authoring
 import ./cases
+import ./debrief
 
 // This fails if a user can see or change what's another's, or use what's only for staff. It finds
 // each export by itself. Whatever the app is meant to share is listed here.
@@ -26,9 +27,16 @@ test "each route keeps users apart" with scenarios {
     :grants_access("/_calls/stages/open"),
     :shared_reply("/_calls/cases/list"),
 
-    // This only works on a closed case, whose class shares its reports. debrief.tests and
-    // secrets.tests check who is refused.
+    // This only works on a closed case, so the next test has it.
     :untested("POST /_calls/debrief/one_report"),
+  ])
+}
+
+// Anyone may read a closed case's file. Allowing that above would let off drafts too.
+test "a closed case's reports are kept from another case's class" with scenarios {
+  set_time_limit(5m)
+  access_test.run(play, set_up_graduates, [
+    :untested("/_calls/* except /_calls/debrief/* /_calls/notes/list /_calls/reports/mine"),
   ])
 }
 
@@ -96,6 +104,10 @@ fn revise(case: Heron) {
   _ = lead.send(Server.authoring.edit_source(id, source, Edit.of(gate, clinic)))
   lead.send(Server.authoring.delete_source(id, Seen.of(Source { id: source, details: clinic })))
 
+  briefing = lead.send(Server.cases.get(id)).briefing
+  stricter = Edit.of(briefing, Briefing { ..briefing, citation_limit: 2 })
+  _ = lead.send(Server.authoring.edit_briefing(id, stricter))
+
   card = copy lead.send(Server.cases.get(id)).file.cards[0]
   retitled = Edit.of(card.details, CardDetails { ..card.details, title: "May payroll" })
   _ = lead.send(Server.authoring.edit_card(id, card.id, retitled))
@@ -106,6 +118,18 @@ fn revise(case: Heron) {
     ..late,
     topic: :pay,
   })))
+}
+
+// Each user is the whole class of a case that has closed, so the other had no part in it.
+fn set_up_graduates(name: Str) -> Customer {
+  case = heron.drafted_by(invited("lead-{name}", :lead).0, "Heron Knitwear")
+  case.open()
+  user = case.started_by(name)
+  case.cite(user, case.hours, [case.march])
+  case.close()
+  marked = user.send(Server.debrief.reports(case.id))
+  _ = user.send(Server.debrief.one_report(case.id, marked[0].author_id))
+  Customer { people: [user] }
 }
 
 fn report_on_the_open_case(trainee: TestClient) {

@@ -139,7 +139,11 @@ pub fn Heron.report_of(self, trainee: TestClient) -> Report {
 // Has someone who can read the case send each call that edits it, with arguments that would work
 // in their own draft.
 pub fn Heron.try_every_edit(self, client: TestClient) -> List<Reply> {
-  shown = client.send(Server.cases.get(@id))
+  @try_every_edit_of(client.send(Server.cases.get(@id)), client)
+}
+
+// The same for someone who can't read it, but has guessed what it says.
+pub fn Heron.try_every_edit_of(self, shown: cases.ShownCase, client: TestClient) -> List<Reply> {
   (source, card, finding) = (shown.file.sources[0], shown.file.cards[0], shown.file.findings[0])
   (gate, late) =
     (SourceDetails { name: "Gate log" }, FindingDetails { statement: "Wages are late" })

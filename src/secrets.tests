@@ -1,25 +1,50 @@
 // Each test plays a scene twice, changing only a secret. It fails if any query or mutation then
 // sends an outsider something different, even a count or a refusal.
-import server/scenarios
+import calls { Edit }
+import server/scenarios { Reply, TestClient }
 import server/two_worlds
+import ../share/briefing { Briefing }
+import ../share/case_file { CardDetails, SourceDetails }
 import ../share/report { Link }
 import ./account { joined, signed_in }
-import ./heron
+import ./authoring { FindingDetails }
+import ./cases
+import ./debrief
+import ./heron { Heron }
 import ./main { play }
 import ./notes
+import ./people { invited }
 import ./reports
 import ./stages
 
 with scenarios
 
+// Makes one finding well supported and another not, and rewrites an explanation.
+fn change_notes(case: Heron) -> Reply {
+  case.note(case.wages, [case.long_days])
+  was = FindingDetails {
+    topic: :pay,
+    statement: "Wages are too low",
+    explanation: "Lea's view on pay.",
+  }
+
+  rewritten = Edit.of(was, FindingDetails { ..was, explanation: "Amina confirms the payroll." })
+  _ = case.lead.send(Server.authoring.edit_finding(case.id, case.wages, rewritten))
+  link = Link { card: case.back_door, finding: case.exit }
+  case.lead.post_call(Server.notes.set_support(case.id, link, false))
+}
+
+// Chooses a finding with no cards, and cites enough to earn a credit for another.
+fn fill_in_report(case: Heron, trainee: TestClient) -> Reply {
+  case.cite(trainee, case.hours, [case.march, case.long_days])
+  trainee.post_call(Server.reports.set_chosen(case.id, case.children, true))
+}
+
 test "while a case is open, nobody but its lead can tell what her notes say" {
-  set_time_limit(10m)
+  set_time_limit(20m)
   two_worlds.run(play, worlds => {
     (case, ann, admin) = (heron.drafted(), joined("ann"), signed_in("admin"))
-    link = Link { card: case.long_days, finding: case.wages }
-    _ = worlds.secretly(owner: case.lead, outsiders: [ann, admin], () => {
-      case.lead.post_call(Server.notes.set_support(case.id, link, true))
-    })
+    _ = worlds.secretly(owner: case.lead, outsiders: [ann, admin], () => change_notes(case))
 
     case.open()
     ann.send(Server.reports.start(case.id))
@@ -32,16 +57,75 @@ test "while a case is open, nobody but its lead can tell what her notes say" {
 }
 
 test "while a case is open, nobody but its author can tell what a report says" {
-  set_time_limit(10m)
+  set_time_limit(20m)
   two_worlds.run(play, worlds => {
     case = heron.opened()
-    (ann, bo) = (case.started_by("ann"), case.started_by("bo"))
-    link = Link { card: case.march, finding: case.hours }
-    _ = worlds.secretly(owner: ann, outsiders: [bo, case.lead], () => {
-      ann.post_call(Server.reports.set_cited(case.id, link, true))
-    })
+    (ann, bo, admin) = (case.started_by("ann"), case.started_by("bo"), signed_in("admin"))
+    _ = worlds.secretly(
+      owner: ann,
+      outsiders: [bo, case.lead, admin],
+      () => fill_in_report(case, ann),
+    )
 
     case.cite(bo, case.hours, [case.march])
-    for outsider in [bo, case.lead] { _ = case.try_every_edit(outsider) }
+    ann_id = case.lead.send(Server.reports.roster(case.id)).filter(it => it.name == "ann")[0].id
+    for outsider in [bo, case.lead, admin] {
+      _ = outsider.post_call(Server.debrief.one_report(case.id, ann_id))
+      _ = case.try_every_edit(outsider)
+    }
+  })
+}
+
+test "nobody but its lead can tell what a draft says, or that there's another" {
+  set_time_limit(20m)
+  two_worlds.run(play, worlds => {
+    (case, ann, admin) = (heron.drafted(), joined("ann"), signed_in("admin"))
+    (lead, shown) = (case.lead, case.lead.send(Server.cases.get(case.id)))
+    _ = worlds.secretly(owner: lead, outsiders: [ann, admin], () => {
+      renamed = Edit.of(shown.briefing, Briefing { factory: "Egret", citation_limit: 5 })
+      _ = lead.send(Server.authoring.edit_briefing(case.id, renamed))
+      source = lead.send(Server.authoring.add_source(case.id, SourceDetails { name: "Gate log" }))
+      details = CardDetails { source, title: "Late exits", evidence: "Out at nine." }
+      _ = lead.send(Server.authoring.add_card(case.id, details))
+      _ = lead.send(Server.authoring.add_finding(case.id, FindingDetails {
+        statement: "Wages are late",
+      }))
+
+      _ = change_notes(case)
+      lead.post_call(Server.cases.duplicate(case.id))
+    })
+
+    for outsider in [ann, admin] { _ = case.try_every_edit_of(shown, outsider) }
+  })
+}
+
+test "someone who had no part in a closed case can't tell what its notes or reports say" {
+  set_time_limit(20m)
+  two_worlds.run(play, worlds => {
+    (case, di, admin) = (heron.drafted(), joined("di"), signed_in("admin"))
+    (ann, ann_id) = invited("ann")
+    _ = worlds.secretly_either(
+      owner: case.lead,
+      outsiders: [di, admin],
+      () => {
+        _ = change_notes(case)
+        case.open()
+        ann.send(Server.reports.start(case.id))
+        fill_in_report(case, ann)
+      },
+      () => {
+        case.open()
+        ann.post_call(Server.reports.start(case.id))
+      },
+    )
+
+    case.close()
+    for outsider in [di, admin] {
+      _ = outsider.post_call(Server.debrief.one_report(case.id, ann_id))
+      _ = outsider.post_call(Server.reports.set_handed_in(case.id, true))
+      _ = outsider.post_call(Server.stages.move_deadline(case.id, Edit.of(none, none)))
+      _ = outsider.post_call(Server.stages.return_to_draft(case.id))
+      _ = case.try_every_edit(outsider)
+    }
   })
 }
