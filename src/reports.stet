@@ -20,7 +20,28 @@ export query mine(user: User, db: State, case_id: Text) -> OwnReport? {
   OwnReport { report, is_handed_in: access.own_attempt(db, user, case_id).is_handed_in }
 }
 
+// ## Writing one
+// The rules would hold of a server that refused everything, so these claim what's accepted too.
+
+// Whether it's someone else's case, and is open with time left.
+spec fn takes_reports(db: State, user: User, case_id: Str, now: Moment) -> Bool {
+  db.cases.row(case_id) is some(case)
+    and case.lead_id != user.id
+    and case.stage is :open
+    and if case.deadline is some(deadline) { now < deadline }
+}
+
+spec fn may_edit(db: State, user: User, case_id: Str, now: Moment) -> Bool {
+  takes_reports(db, user, case_id, now)
+    and db.attempts.row((case_id, user.id))?.is_handed_in == false
+}
+
 export mutation start(user: User, edit db: State, edit tx: Tx, case_id: Text) {
+  claim succeeds == takes_reports(old db, user, case_id, tx.now)
+
+  // Starting again, as from a second tab, loses no work.
+  claim if (old db).attempts.row((case_id, user.id)) is not none { identical(db, old db) }
+
   _ = access.case_to_report_on(db, user, case_id, tx.now)
   if access.takes_part(db, user, case_id) { return }
   db.attempts.insert((case_id, user.id), Attempt {})
@@ -35,6 +56,19 @@ export mutation set_chosen(
   finding: FindingId,
   is_chosen: Bool,
 ) {
+  claim if (old db).is_valid() {
+    succeeds
+      == (may_edit(old db, user, case_id, tx.now)
+        and (old db).files.row(case_id) is some(file)
+        and file.finding(finding) is not none)
+  }
+
+  claim if succeeds {
+    (old db).report_at((case_id, user.id)) is some(was)
+      and db.report_at((case_id, user.id)) is some(saved)
+      and report_edits.is_after_choosing(saved, was, finding, is_chosen)
+  }
+
   var report = access.report_to_edit(db, user, case_id, tx.now)
   report_edits.set_chosen(edit report, access.file(db, user, case_id), finding, is_chosen)
   save(edit db, user, case_id, report)
@@ -48,6 +82,20 @@ export mutation set_cited(
   link: Link,
   is_cited: Bool,
 ) {
+  claim if (old db).is_valid()
+      and may_edit(old db, user, case_id, tx.now)
+      and (old db).cases.row(case_id) is some(case)
+      and (old db).files.row(case_id) is some(file)
+      and (old db).report_at((case_id, user.id)) is some(was) {
+    if report_edits.has_room(was, file, case.briefing.citation_limit, link, is_cited) { succeeds }
+  }
+
+  claim if succeeds {
+    (old db).report_at((case_id, user.id)) is some(was)
+      and db.report_at((case_id, user.id)) is some(saved)
+      and report_edits.is_after_citing(saved, was, link, is_cited)
+  }
+
   var report = access.report_to_edit(db, user, case_id, tx.now)
   limit = access.case(db, user, case_id).briefing.citation_limit
   report_edits.set_cited(edit report, access.file(db, user, case_id), limit, link, is_cited)
@@ -61,6 +109,15 @@ export mutation set_handed_in(
   case_id: Text,
   is_handed_in: Bool,
 ) {
+  claim succeeds
+    == (takes_reports(old db, user, case_id, tx.now)
+      and (old db).attempts.row((case_id, user.id)) is not none)
+  claim if succeeds {
+    db.attempts.row((case_id, user.id))?.is_handed_in == is_handed_in
+  }
+
+  claim identical(db.reports, old db.reports)
+
   _ = access.case_to_report_on(db, user, case_id, tx.now)
   _ = access.own_attempt(db, user, case_id)
   db.attempts.put((case_id, user.id), Attempt { is_handed_in })
@@ -69,6 +126,8 @@ export mutation set_handed_in(
 fn save(edit db: State, user: User, case_id: Str, report: Report) {
   db.reports.put((case_id, user.id), Private(user.id, report))
 }
+
+// ## The class
 
 pub data Participant { key id: Text, name: Text, is_handed_in: Bool }
 
