@@ -195,9 +195,7 @@ fn State.has_well_formed_files(self) -> Bool {
   }
 
   files = @files.all().values()
-  for at, file in files {
-    invariant every i in 0..at { file_edits.is_well_formed(files[i]) }
-
+  for file in files {
     if not file.is_sound() or not file_edits.has_no_repeats(file) { return false }
   }
 
