@@ -25,25 +25,36 @@ Secrets
 - Only its lead can see a draft.
 
 Changes
-- Only a lead auditor or an admin can start a case, and only whoever started it can change it.
+- Only a lead auditor or an admin can start a case, and only whoever started it can change it. It's
+  never handed to another lead.
 - The briefing, the evidence and the notes can't change once a case is open, so everyone is marked
   against the same file.
 - An open case goes back to being a draft only if nobody has started on it.
 - A case is closed by its lead, by an admin who isn't taking part in it, or by its deadline.
+- Once its deadline has passed, a case can only close.
 - A closed case never changes, opens again or is deleted.
 - Only its author can change a report, and only while the case is open and its deadline hasn't passed.
 - Nobody reports on their own case.
 - A report cites only the case's own cards, for findings that it has chosen, within the case's limit.
+
+Saved rows
+- Every case has its file and notes, and everyone who has started has a report.
+- Two sources in a case can't have the same name, and two findings can't have the same words. Capitals
+  and extra spaces don't make them different.
+- The notes name only the file's own cards and findings.
 
 ## Other rules
 - Anyone may join, as a trainee. Lead auditors can invite and disable trainees, and admins give roles.
 - Anyone who is signed in can read an open case's evidence and take part, including other leads.
 - A lead who is made a trainee keeps the cases that she has written, but can't start or copy one.
 - A case can't be opened until at least one of its findings could earn credit.
-- Two sources in a case can't have the same name, and two findings can't have the same words.
 - A source can't be deleted while it has cards. Deleting a card or a finding takes it out of the notes.
 - A case holds up to 20 sources, 100 cards and 30 findings.
-- Findings are listed by topic and then alphabetically, and not in the order that they were written.
+- Findings are listed by topic and then alphabetically, and not in the order that they were written. Their
+  ids, which trainees' browsers are sent, are random. Findings that an earlier version saved keep
+  ids that count up, even in a copy of their case, until they're deleted and added again.
+- Sources and cards do stay in the order that they were written, so a lead shouldn't write them finding
+  by finding.
 - A report is saved as it's made. Handing it in tells the lead and locks it, and its author can take it
   back while the case is open. At closing every report is marked, whether or not it was handed in.
 - A deadline is optional, and has to be in the future. The lead can move it until it has passed.

@@ -9,15 +9,19 @@ Open http://127.0.0.1:8081, sign in with those, and press **Load a sample case**
 [NOTES.md](NOTES.md) has the rules, and the questions that the brief left open.
 
 ## What's proved
-`stet prove` shows these for every input.
-- **Marking** (src/marking.stet). Each finding that a trainee chose is corroborated exactly when cited cards that support it come from two different sources, unsupported exactly when no cited card supports it, and otherwise rests on one source. The overlooked findings are exactly the well-supported ones that weren't chosen. Cards from one source never earn credit, and citing more never loses it. Handing the right notes and report to the marking, and drawing its answer, are only tested.
-- **Changes** (src/rules.stet). Only a lead or an admin starts a case. Nobody else changes it, except that its deadline, or an admin who isn't taking part, may close it. Its briefing, file and notes change only while it's a draft, it isn't made a draft again once someone has started, and once closed it never changes. Only its author changes a report, on someone else's open case, before the deadline and while it isn't handed in.
-- **Secrets** (src/access.stet). Apart from the rules above, only two functions can look inside saved notes and reports. Before closing, they give the notes only to the case's lead, and a report only to its author. Afterward they give them only to the lead and those who took part. That doesn't cover a copy that's saved or sent on, so src/secrets.tests also checks that an outsider's replies are the same whatever the notes or a report say.
+`stet prove` shows these for every input. They're about calls that return, and they take Stet's store and sign-in on trust.
+- **Marking** (src/marking.stet). Each finding that a trainee chose is corroborated exactly when cited cards that support it come from two different sources, unsupported exactly when no cited card supports it, and otherwise rests on one source. Each cited card is listed as supporting if the notes say so, and otherwise as stray, and no other card is listed. The overlooked findings are exactly the well-supported ones that weren't chosen. Cards from one source never earn credit, and citing more never loses it.
+- **Whose marks** (src/debrief.stet, src/cases.stet). The marks that anyone is sent come from that case's saved file and notes and that author's saved report, and so do the credits on the first screen. Once a case has closed, its lead and those who took part get every report's marks, and nobody else gets any. The proof stops at what the server sends.
+- **Writing a report** (src/reports.stet). While someone else's case is open and has time left, anyone can start, hand in and take back. Until they hand in, they can choose any of its findings and cite any of its cards, up to the limit. Each choice or citation is saved as it was sent, and leaves the rest of the report alone, except that citing chooses the finding and dropping it drops its cards.
+- **Changes** (src/rules.stet), by any route or job. Only a lead or an admin starts a case, and it never gets another lead. Nobody else changes it, except that its deadline, or an admin who isn't taking part, may close it. It starts as a draft, and only opens if a finding could earn credit. Its briefing, file and notes change only while it's a draft, it isn't made a draft again once someone has started, and once closed it never changes. A new deadline is in the future, and once one has passed the case can only close. Only its author changes a report, on someone else's open case, before the deadline and while it isn't handed in.
+- **Saved rows** (src/validity.stet). Every case has its file and notes, and someone has a report just if they've started. Every card has a source, and no two things in a file share an id. No two sources have the same name, nor two findings the same words. The notes name only the file's cards and findings, and a report keeps to those and to the case's limit. Every change keeps all of that true. It's also checked on every save, and a new release won't start on rows that break it. That names count as the same despite capitals and extra spaces is only tested.
+- **Secrets** (src/privacy.stet, src/access.stet). Before closing, the notes are only for the case's lead, and a report only for its author. Afterward they're only for the lead and those who took part. A draft's file is only for its lead. For anyone else, changing one of those makes no difference to what a query about that case answers, to whether or why a change to that case is refused, or to what it saves in their own report. Apart from the saved-data rules, only two functions can look inside notes and reports at all. The proof covers the calls that privacy.stet lists, which today are all that take a case's id. Of the list of cases, it covers where the user stands with each. It says nothing of timing, or of a copy that's saved in another row or sent on.
 
 ## What's only tested
-- That allowed things work. The proofs about changes and secrets would also hold for a server that refused everything.
-- That a report keeps to its case's cards and limit, and that every card has a source. Both are also checked on every save.
-- That a draft is hidden, that a case does close at its deadline, and accounts and roles.
+- That a lead can write, open, copy and close a case, and that her edits are saved as she made them. src/model.tests compares generated edits, reports and marks with a plain model.
+- That a draft's briefing is hidden, and that there's a draft at all. src/secrets.tests plays a draft, an open case and a closed one twice with different secrets, and compares what outsiders are sent, admins included. It can't make up arguments for a few calls, which it names as it runs, and which the proof covers.
+- That neither the findings' order nor their ids show which the lead wrote first. NOTES.md says where that stops.
+- That a case does close at its deadline, a case's limits on size, and accounts and roles. That only a lead sets someone else's name is also checked on every save.
 - The whole page. Its tests read back each figure, list and drawing, and try stale screens and lost replies. Others try races, crashes and restarts, and test/largest_case.sh runs the largest case through the built server.
 
 ## Working on it
@@ -32,7 +36,7 @@ src/ is the server, site/ is the page, and share/ has the types that both use. S
 The page uses Stet's look, data tables, dialogs, menus, tabs, toasts and tooltips. It leaves these parts:
 - **extra/panes,** because the evidence scrolls with the page, and a phone shows one side at a time.
 - **combobox's MultiSelect,** because findings are sentences to read and tick beside a card, and a menu shows them all without typing.
-- **extra/sortable,** because nothing is put in order by hand. The findings' order is fixed so that it gives nothing away.
+- **extra/sortable,** because nothing is put in order by hand. The findings' order is fixed, so that it doesn't show which were written first.
 - **extra/tree_view,** because a source's cards are all meant to be read, and not folded away.
 
 ## Putting it online
