@@ -52,6 +52,8 @@ test "the evidence is grouped by source, and can be searched" with test_tabs {
     tab.type("Search the evidence", "door amina")
     expect tab.texts(css(".source h3")) == ["Amina"]
     expect tab.texts(css(".evidence-card h4")) == ["B2 The back door"]
+    tab.type("Search the evidence", "door\u{3000}amina")  // the space of a Japanese keyboard
+    expect tab.texts(css(".evidence-card h4")) == ["B2 The back door"]
     tab.type("Search the evidence", "boiler")
     expect tab.is_visible("No card mentions “boiler”.")
   })

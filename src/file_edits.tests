@@ -16,6 +16,13 @@ test "a source can't be entered twice, however it's typed" {
   expect put_source(edit file, Source { id: walk, details: again }) fails _
 }
 
+test "a name that's pasted with a no-break space is still the same source" {
+  var file = CaseFile {}
+  _ = add_source(edit file, SourceDetails { name: "Payroll sheet" })
+  expect add_source(edit file, SourceDetails { name: "Payroll\u{a0}sheet" }) fails e
+    and e.message.contains("already has a source")
+}
+
 test "a source keeps its place when it's renamed" {
   var file = CaseFile {}
   first = add_source(edit file, SourceDetails { name: "payroll" })
