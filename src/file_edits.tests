@@ -23,6 +23,63 @@ test "a name that's pasted with a no-break space is still the same source" {
     and e.message.contains("already has a source")
 }
 
+// Every character that has this Unicode property.
+fn chars_with(property: Str) -> List<Char> {
+  ends = unicode.property_ranges(property) else panic("Unicode has that property")
+  var chars = List<Char>()
+  for pair in ends.chunks(2) {
+    for code in pair[0]..=pair[1] { chars.push(Char(u32(code))) }
+  }
+
+  chars
+}
+
+// How many of the four ways to enter a name accept `second`, in a case that has `first`.
+fn ways_to_enter(first: case_file.Heading, second: case_file.Heading) -> Int {
+  var file = CaseFile {}, tx = new_tx()
+  _ = add_source(edit file, SourceDetails { name: first })
+  _ = add_finding(edit file, edit tx, :pay, first)
+  spare_source = add_source(edit file, SourceDetails { name: "Spare" })
+  spare_finding = add_finding(edit file, edit tx, :pay, "Spare")
+
+  details = SourceDetails { name: second }
+  reworded = Finding { id: spare_finding, topic: :hours, statement: second }
+  [
+    is_accepted(file, it => { _ = add_source(edit it, details) }),
+    is_accepted(file, it => put_source(edit it, Source { id: spare_source, details })),
+    is_accepted(file, it => { _ = add_finding(edit it, edit tx, :hours, second) }),
+    is_accepted(file, it => put_finding(edit it, reworded)),
+  ].count(it => it)
+}
+
+fn is_accepted(take file: CaseFile, change: fn(edit CaseFile) fails calls.CallError) -> Bool {
+  change(edit file) catch _ { return false }
+  true
+}
+
+test "no kind of space makes a second source or finding" {
+  for space in chars_with("White_Space") {
+    for name in ["Gate{space}log", "Gate {space}log", "{space}Gate log{space}"] {
+      expect ways_to_enter("Gate log", name) == 0 and ways_to_enter(name, "GATE LOG") == 0
+    }
+  }
+}
+
+test "no invisible character makes a second source or finding" {
+  set_time_limit(2m)
+  for unseen in chars_with("Default_Ignorable_Code_Point") {
+    for name in ["{unseen}Café log", "Cafe{unseen}\u{301} log", "Café {unseen} log {unseen}"] {
+      expect ways_to_enter("Café log", name) == 0
+    }
+  }
+}
+
+test "names that read differently are different sources and findings" {
+  expect ways_to_enter("Line 2 log", each("Line 3 log", "Line 2log", "Líne 2 log", "Line ² log"))
+    == 4
+  expect ways_to_enter("রিনা", "রানা") == 4
+}
+
 test "a source keeps its place when it's renamed" {
   var file = CaseFile {}
   first = add_source(edit file, SourceDetails { name: "payroll" })
