@@ -39,8 +39,9 @@ Changes
 
 Saved rows
 - Every case has its file and notes, and everyone who has started has a report.
-- Two sources in a case can't have the same name, and two findings can't have the same words. Capitals
-  and extra spaces don't make them different.
+- Two sources in a case can't have the same name, and two findings can't have the same words. Capitals,
+  spaces of any kind and invisible characters don't make them different. A pair that's already saved,
+  and differs only by an unusual space or an invisible character, stays until its lead renames one.
 - The notes name only the file's own cards and findings.
 
 ## Other rules

@@ -13,35 +13,45 @@ fn new_id(edit file: CaseFile) -> Int {
   file.last_id
 }
 
-// A page draws several spaces as one, so texts that differ only in those look the same.
-fn looks(text: Str) -> Text { unicode.name_key(text).words().list().join(" ") }
+// No two saved names share this. A server won't start on rows that break that rule, so making this
+// any coarser needs a migration.
+fn name_key(text: Str) -> Text { unicode.name_key(text).words().list().join(" ") }
+
+// What a reader sees of a name, whatever spaces and invisible characters were pasted with it. An
+// edit has to keep these apart, and so keeps the keys apart too.
+fn looks(text: Str) -> Text {
+  var visible = ""
+  for char in name_key(text).chars {
+    if not unicode.is_default_ignorable(char) { visible.push_char(char) }
+  }
+
+  unicode.words(unicode.name_key(visible)).join(" ")
+}
 
 // Whether no two sources have the same name, and no two findings the same words.
 pub fn has_no_repeats(file: CaseFile) -> Bool {
   claim if result { names_differ(file) }
 
-  are_distinct(file.sources.map(it => looks(it.details.name)))
-    and are_distinct(file.findings.map(it => looks(it.statement)))
+  are_distinct(file.sources.map(it => name_key(it.details.name)))
+    and are_distinct(file.findings.map(it => name_key(it.statement)))
 }
 
 fn are_distinct(texts: [Text]) -> Bool { Set.of(texts).size == texts.size }
 
-// A proof can't assume that `looks` returns, since it takes memory.
-spec fn look_different(a: Str, b: Str) -> Bool {
-  if looks(a) returns a_looks {
-    if looks(b) returns b_looks { a_looks != b_looks }
+// A proof can't assume that `name_key` returns, since it takes memory.
+spec fn keys_differ(a: Str, b: Str) -> Bool {
+  if name_key(a) returns a_key {
+    if name_key(b) returns b_key { a_key != b_key }
   }
 }
 
 spec fn names_differ(file: CaseFile) -> Bool {
   sources_differ = every a in file.sources {
-    every b in file.sources {
-      a.id == b.id or look_different(a.details.name, b.details.name)
-    }
+    every b in file.sources { a.id == b.id or keys_differ(a.details.name, b.details.name) }
   }
 
   findings_differ = every a in file.findings {
-    every b in file.findings { a.id == b.id or look_different(a.statement, b.statement) }
+    every b in file.findings { a.id == b.id or keys_differ(a.statement, b.statement) }
   }
 
   sources_differ and findings_differ

@@ -285,6 +285,11 @@ test "no source or finding is entered twice" {
   }) == rule
 }
 
+test "saved names that differ only by a no-break space break no rule, or a server couldn't start" {
+  sources = [source(1, "Payroll sheet"), source(7, "Payroll\u{a0}sheet")]
+  expect broken_by_file(CaseFile { ..small_file(), sources }) is none
+}
+
 test "the notes name only their file's cards and findings" {
   (file, rule) = (small_file(), "the notes name only their file's cards and findings")
   explained = Notes { explanations: Map.of([9], n => (FindingId(n), "It's gone.")) }

@@ -1,6 +1,7 @@
 // A case's cards, grouped by source. Each screen adds its own buttons.
 import icons { Icon }
 import text_search
+import unicode
 import widgets/tooltips
 import ../../share/case_file { Card, CaseFile, Source, SourceKind }
 import ./labels
@@ -50,7 +51,7 @@ pub view EvidenceBoard(file: CaseFile, source_buttons: view(Source), card_footer
 
 fn matches(source: Source, card: Card, search: Str) -> Bool {
   text = "{source.details.name} {card.details.title} {card.details.evidence}"
-  search.words().list().all(word => text_search.contains(text, word))
+  unicode.words(search).all(word => text_search.contains(text, word))
 }
 
 fn has_match(file: CaseFile, search: Str) -> Bool {
