@@ -119,3 +119,19 @@ test "a dropped finding can be brought back with its citations" {
     expect becomes_true(5s, () => case.report_of(ann) == earlier)
   })
 }
+
+test "Undo brings back a citation that was still being saved when its finding was dropped" {
+  play(() => {
+    case = heron.opened()
+    ann = case.started_by("ann")
+    case.cite(ann, case.hours, [case.march])
+    tab = ann.open_tab(case.address())
+    tab.set_network(:late_reply(1s))
+    tick(tab, "B1: Cite for", "1. Hours are too long")
+    tab.click("Drop finding 1")
+    wait(3s)
+    tab.click("Undo")
+    wait(3s)
+    expect case.report_of(ann).cards_for(case.hours) == [case.march, case.long_days]
+  })
+}
