@@ -137,6 +137,6 @@ fn report_on_the_open_case(trainee: TestClient) {
   case = trainee.send(Server.cases.get(open[0].id))
   link = Link { card: case.file.cards[0].id, finding: case.file.findings[0].id }
   trainee.send(Server.reports.start(case.id))
-  trainee.send(Server.reports.set_chosen(case.id, link.finding, true))
+  _ = trainee.send(Server.reports.set_chosen(case.id, link.finding, true))
   trainee.send(Server.reports.set_cited(case.id, link, true))
 }

@@ -167,7 +167,7 @@ pub type ReportCall =
 fn send_report_call(edit db: State, edit tx: Tx, user: User, id: Text, call: ReportCall) {
   match call {
     :start => reports.start(user, edit db, edit tx, id)
-    :set_chosen(finding, is_on) => reports.set_chosen(user, edit db, edit tx, id, finding, is_on)
+    :set_chosen(finding, is_on) => _ = reports.set_chosen(user, edit db, edit tx, id, finding, is_on)
     :set_cited(link, is_on) => reports.set_cited(user, edit db, edit tx, id, link, is_on)
     :set_handed_in(is_on) => reports.set_handed_in(user, edit db, edit tx, id, is_on)
   }

@@ -145,7 +145,7 @@ test "Drop and then Undo leaves a report as it was, however far behind the scree
   play(() => {
     (case, has_march, toggles_march) = (heron.opened(), each(false, true), each(false, true))
     ann = case.started_by("ann")
-    ann.send(Server.reports.set_chosen(case.id, case.hours, true))
+    _ = ann.send(Server.reports.set_chosen(case.id, case.hours, true))
     case.cite(ann, case.exit, [case.march])
     if has_march { case.cite(ann, case.hours, [case.march]) }
 

@@ -3,7 +3,7 @@
 import calls
 import server/backend { Tx, User }
 import server/private_rows { Private }
-import ../share/case_file { FindingId }
+import ../share/case_file { CardId, FindingId }
 import ../share/report { Link, Report }
 import ./access
 import ./account
@@ -48,6 +48,8 @@ export mutation start(user: User, edit db: State, edit tx: Tx, case_id: Text) {
   save(edit db, user, case_id, Report {})
 }
 
+// Returns the cards that this took off the finding, for an Undo. The screen may not have shown them
+// all.
 export mutation set_chosen(
   user: User,
   edit db: State,
@@ -55,7 +57,7 @@ export mutation set_chosen(
   case_id: Text,
   finding: FindingId,
   is_chosen: Bool,
-) {
+) -> List<CardId> {
   claim if (old db).is_valid() {
     succeeds
       == (may_edit(old db, user, case_id, tx.now)
@@ -67,11 +69,16 @@ export mutation set_chosen(
     (old db).report_at((case_id, user.id)) is some(was)
       and db.report_at((case_id, user.id)) is some(saved)
       and report_edits.is_after_choosing(saved, was, finding, is_chosen)
+      and every card: CardId {
+        result.has(card) == (not is_chosen and was.citations.has(Link { card, finding }))
+      }
   }
 
   var report = access.report_to_edit(db, user, case_id, tx.now)
+  dropped: List<CardId> = if is_chosen { [] } else { report.cards_for(finding) }
   report_edits.set_chosen(edit report, access.file(db, user, case_id), finding, is_chosen)
   save(edit db, user, case_id, report)
+  dropped
 }
 
 export mutation set_cited(

@@ -14,8 +14,8 @@ test "citing a card chooses its finding, and dropping the finding drops its card
     ann = case.started_by("ann")
     case.cite(ann, case.hours, [case.march, case.long_days])
     case.cite(ann, case.exit, [case.march])
-    ann.send(Server.reports.set_chosen(case.id, case.hours, false))
-    ann.send(Server.reports.set_chosen(case.id, case.wages, true))
+    _ = ann.send(Server.reports.set_chosen(case.id, case.hours, false))
+    _ = ann.send(Server.reports.set_chosen(case.id, case.wages, true))
     ann.send(Server.reports.start(case.id))
 
     report = case.report_of(ann)

@@ -2,7 +2,7 @@
 // which cards really support a finding.
 import icons { Icon }
 import widgets/toasts
-import ../../share/case_file { Card, CardId, Finding, FindingId }
+import ../../share/case_file { Card, Finding, FindingId }
 import ../../share/report { Link, Report }
 import ../../src/cases { ShownCase }
 import ../../src/reports { OwnReport }
@@ -84,10 +84,10 @@ view ReportHeading(case_id: Text, own: OwnReport) {
 }
 
 // This isn't in ChosenFinding, which has gone by the time that Undo is pressed.
-action drop_finding(case_id: Text, finding: FindingId, cards: List<CardId>) {
+action drop_finding(case_id: Text, finding: FindingId) {
   overlap if running
 
-  await Server.reports.set_chosen(case_id, finding, false)
+  cards = await Server.reports.set_chosen(case_id, finding, false)
   if cards.is_empty() { return }
   if await toasts.show_with_button("Dropped the finding and its citations", "Undo") {
     for card in cards {
@@ -106,7 +106,7 @@ view ChosenFinding(case: ShownCase, own: OwnReport, finding: Finding) {
         <button
           class="ghost small"
           aria-label="Drop finding {@number}"
-          on.click={drop_finding(case.id, finding.id, @cards)}
+          on.click={drop_finding(case.id, finding.id)}
         >
           "Drop"
         </button>
@@ -151,7 +151,7 @@ view OtherFindings(case: ShownCase, report: Report) {
             <button
               class="ghost small"
               aria-label="Add finding {number}"
-              on.click={await Server.reports.set_chosen(case.id, finding.id, true)}
+              on.click={_ = await Server.reports.set_chosen(case.id, finding.id, true)}
             >
               <Icon name={icons.plus}/>
               "Add"
