@@ -2,6 +2,7 @@
 import test_tabs { BrowserTab, css, wait }
 import server/scenarios
 import ../share/briefing { Briefing }
+import ./authoring { FindingDetails }
 import ./cases
 import ./heron
 import ./main { play }
@@ -110,5 +111,19 @@ test "a card is added once, whatever the network does" {
     write_card(tab, "Amina", "Night shift")
     wait(45s)
     expect tab.is_visible("7 cards from 3 sources") and tab.is_visible("B3 Night shift")
+  })
+}
+
+test "a draft isn't deleted along with a finding that was written after the lead was asked" {
+  play(() => {
+    case = heron.drafted()
+    tab = case.lead.open_tab(case.address())
+    tab.click("More for this case")
+    tab.click("Delete the draft")
+    late = FindingDetails { statement: "Wages are late", explanation: "See the payslips' dates." }
+    _ = case.lead.send(Server.authoring.add_finding(case.id, late))
+    wait(2s)
+    tab.click("Delete it")
+    expect case.lead.send(Server.cases.list()).size == 1
   })
 }
