@@ -50,6 +50,8 @@ Saved rows
 - A lead who is made a trainee keeps the cases that she has written, but can't start or copy one.
 - A case can't be opened until at least one of its findings could earn credit.
 - A source can't be deleted while it has cards. Deleting a card or a finding takes it out of the notes.
+- Deleting a draft, a card or a finding is refused once if anything that would go with it has changed on
+  another screen.
 - A case holds up to 20 sources, 100 cards and 30 findings.
 - Findings are listed by topic and then alphabetically, and not in the order that they were written. Their
   ids, which trainees' browsers are sent, are random. Findings that an earlier version saved keep

@@ -3,10 +3,10 @@ import server/access_test { Customer }
 import server/scenarios { TestClient, anonymous }
 import server/two_worlds
 import ../share/briefing { Briefing }
-import ../share/case_file { CardDetails, Source, SourceDetails }
+import ../share/case_file { CardDetails, CaseFile, Source, SourceDetails }
 import ../share/report { Link }
 import ./account { joined, signed_in }
-import ./authoring { FindingDetails }
+import ./authoring { FindingDetails, WholeDraft }
 import ./heron { Heron }
 import ./main { play }
 import ./reports
@@ -79,8 +79,14 @@ fn set_up_users(name: Str) -> Customer {
   // The user writes a case and is then made a trainee, so only being its author gives her access.
   (user, user_id) = invited(name, :lead)
   revise(heron.drafted_by(user, "{name} Knitwear"))
-  spare = user.send(Server.cases.create(Briefing { factory: "{name} Denim" }))
-  user.send(Server.authoring.delete_draft(spare, Seen.of([])))
+  blank = WholeDraft {
+    briefing: Briefing { factory: "{name} Denim" },
+    file: CaseFile {},
+    notes: [],
+  }
+
+  spare = user.send(Server.cases.create(blank.briefing))
+  user.send(Server.authoring.delete_draft(spare, Seen.of(blank)))
   admin.send(Server.people.set_role(user_id, :trainee))
   report_on_the_open_case(user)
 
@@ -118,6 +124,9 @@ fn revise(case: Heron) {
     ..late,
     topic: :pay,
   })))
+
+  lead.send(Server.authoring.delete_finding(id, case.seen_finding(finding)))
+  lead.send(Server.authoring.delete_card(id, case.seen_card(case.first_aid)))
 }
 
 // Each user is the whole class of a case that has closed, so the other had no part in it.

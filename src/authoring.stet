@@ -7,8 +7,10 @@ import ../share/case_file {
   Card, CardDetails, CardId, CaseFile, Finding, FindingId, Source, SourceDetails, SourceId,
   Statement, Topic,
 }
+import ../share/report { Link }
 import ./access { Work }
 import ./file_edits
+import ./notes { Note }
 import ./state { State }
 
 pub type Explanation = state.Explanation
@@ -19,6 +21,12 @@ pub data FindingDetails {
   statement: Statement,
   explanation: Explanation = "",
 }
+
+// All that goes when a draft, a card or a finding is deleted. A delete is refused unless the lead
+// has seen it.
+pub data WholeDraft { briefing: Briefing, file: CaseFile, notes: List<Note> }
+pub data WholeCard { card: Card, supports: List<FindingId> }
+pub data WholeFinding { finding: Finding, note: Note }
 
 pub fn save(edit db: State, case_id: Str, draft: Work) {
   proved require db.cases.row(case_id)?.stage == :draft
@@ -42,9 +50,15 @@ export mutation edit_briefing(
   draft.case.briefing
 }
 
-// Most of the work is in the cards, so this refuses if there are some that the lead hasn't seen.
-export mutation delete_draft(user: User, edit db: State, case_id: Text, seen: Seen<List<Card>>) {
-  seen.check_unchanged(access.own_draft(db, user, case_id).file.cards)
+// allow(mass-assignment): the file that's sent is only compared, and never saved.
+export mutation delete_draft(user: User, edit db: State, case_id: Text, seen: Seen<WholeDraft>) {
+  draft = access.own_draft(db, user, case_id)
+  seen.check_unchanged(WholeDraft {
+    briefing: draft.case.briefing,
+    file: draft.file,
+    notes: notes.list(user, db, case_id),
+  })
+
   db.cases.remove(case_id)
   db.files.remove(case_id)
   db.notes.remove(case_id)
@@ -115,10 +129,13 @@ export mutation edit_card(
   details
 }
 
-export mutation delete_card(user: User, edit db: State, case_id: Text, seen: Seen<Card>) {
+export mutation delete_card(user: User, edit db: State, case_id: Text, seen: Seen<WholeCard>) {
   var draft = access.own_draft(db, user, case_id)
-  id = seen.value.id
-  seen.check_unchanged(file_edits.card(draft.file, id))
+  id = seen.value.card.id
+  supports = draft.file.findings
+    .map(it => it.id)
+    .filter(finding => draft.notes.supports.has(Link { card: id, finding }))
+  seen.check_unchanged(WholeCard { card: file_edits.card(draft.file, id), supports })
   file_edits.remove_card(edit draft.file, id)
   draft.notes.supports.retain(link => link.card != id)
   save(edit db, case_id, draft)
@@ -164,10 +181,16 @@ export mutation edit_finding(
   details
 }
 
-export mutation delete_finding(user: User, edit db: State, case_id: Text, seen: Seen<Finding>) {
+export mutation delete_finding(
+  user: User,
+  edit db: State,
+  case_id: Text,
+  seen: Seen<WholeFinding>,
+) {
   var draft = access.own_draft(db, user, case_id)
-  id = seen.value.id
-  seen.check_unchanged(file_edits.finding(draft.file, id))
+  id = seen.value.finding.id
+  note = notes.note_on(draft.file, draft.notes, id)
+  seen.check_unchanged(WholeFinding { finding: file_edits.finding(draft.file, id), note })
   file_edits.remove_finding(edit draft.file, id)
   draft.notes.supports.retain(link => link.finding != id)
   _ = draft.notes.explanations.swap_remove(id)

@@ -31,9 +31,7 @@ test "moving a card to another source, or deleting it, changes what's well suppo
     april = file_edits.card(file, case.april)
     moved = CardDetails { ..april.details, source: file.sources[2].id }
     _ = case.lead.send(Server.authoring.edit_card(case.id, april.id, Edit.of(april.details, moved)))
-    case.lead.send(
-      Server.authoring.delete_card(case.id, Seen.of(file_edits.card(file, case.back_door)))
-    )
+    case.lead.send(Server.authoring.delete_card(case.id, case.seen_card(case.back_door)))
     expect verdicts(case) == [:corroborated, :corroborated, :one_source, :unsupported]
   })
 }
@@ -41,21 +39,18 @@ test "moving a card to another source, or deleting it, changes what's well suppo
 test "a screen that's out of date can't overwrite, delete or note a card that has changed" {
   play(() => {
     case = heron.drafted()
-    card = file_edits.card(case.lead.send(Server.cases.get(case.id)).file, case.march)
+    seen = case.seen_card(case.march)
+    card = seen.value.card
     changed = CardDetails { ..card.details, title: "May payroll" }
     _ = case.lead.send(Server.authoring.edit_card(case.id, card.id, Edit.of(card.details, changed)))
 
     late = Edit.of(card.details, CardDetails { ..card.details, title: "June payroll" })
     expect case.lead.send(Server.authoring.edit_card(case.id, card.id, late)) fails e
       and e.code == "changed_elsewhere"
-    expect case.lead.send(Server.authoring.delete_card(case.id, Seen.of(card))) fails e
+    expect case.lead.send(Server.authoring.delete_card(case.id, seen)) fails e
       and e.code == "changed_elsewhere"
 
-    case.lead.send(Server.authoring.delete_card(case.id, Seen.of(Card {
-      ..card,
-      details: changed,
-    })))
-
+    case.lead.send(Server.authoring.delete_card(case.id, case.seen_card(card.id)))
     expect case.note(case.exit, [card.id]) fails e and e.message == "That card isn't in this case."
   })
 }
@@ -63,11 +58,10 @@ test "a screen that's out of date can't overwrite, delete or note a card that ha
 test "nobody else can read or change a draft" {
   play(() => {
     case = heron.drafted()
-    file = case.lead.send(Server.cases.get(case.id)).file
     for other in [joined("ann"), invited("max", :lead).0, signed_in("admin")] {
       expect other.send(Server.cases.get(case.id)) fails e and e.kind is :not_found
       expect other.send(Server.notes.list(case.id)) fails e and e.kind is :not_found
-      expect other.send(Server.authoring.delete_draft(case.id, Seen.of(file.cards))) fails e
+      expect other.send(Server.authoring.delete_draft(case.id, case.seen_draft())) fails e
         and e.kind is :not_found
     }
   })

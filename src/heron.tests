@@ -14,10 +14,11 @@ import ../share/briefing { Briefing }
 import ../share/case_file {
   CardDetails, CardId, FindingId, SourceDetails, SourceId, SourceKind, Topic,
 }
-import ../share/report { Link, Report }
+import ../share/report { Link, Report, Verdict }
 import ./account { joined }
-import ./authoring { FindingDetails }
-import ./notes
+import ./authoring { FindingDetails, WholeCard, WholeDraft, WholeFinding }
+import ./file_edits
+import ./notes { Note }
 import ./people { invited }
 import ./reports
 import ./stages
@@ -136,6 +137,39 @@ pub fn Heron.report_of(self, trainee: TestClient) -> Report {
   (trainee.send(Server.reports.mine(@id)) else panic("they haven't started")).report
 }
 
+// What the lead's screen shows now, for deleting each of these.
+
+pub fn Heron.seen_draft(self) -> Seen<WholeDraft> {
+  (shown, written) = (@lead.send(Server.cases.get(@id)), @lead.send(Server.notes.list(@id)))
+  Seen.of(WholeDraft { briefing: shown.briefing, file: shown.file, notes: written })
+}
+
+pub fn Heron.seen_card(self, id: CardId) -> Seen<WholeCard> {
+  draft = @seen_draft().value
+  supports = draft.notes.filter(note => note.cards.has(id)).map(note => note.finding)
+  Seen.of(WholeCard { card: file_edits.card(draft.file, id), supports })
+}
+
+pub fn Heron.seen_finding(self, id: FindingId) -> Seen<WholeFinding> {
+  draft = @seen_draft().value
+  note = draft.notes.filter(it => it.finding == id)[0]
+  Seen.of(WholeFinding { finding: file_edits.finding(draft.file, id), note })
+}
+
+// The notes as they were first written, which is an outsider's best guess at them.
+fn Heron.first_notes(self) -> List<Note> {
+  [
+    first_note(@hours, [@march, @long_days, @april], :corroborated, :hours),
+    first_note(@wages, [@march, @april], :one_source, :pay),
+    first_note(@exit, [@back_door, @chained_exit], :corroborated, :safety),
+    first_note(@children, [], :unsupported, :young_workers),
+  ]
+}
+
+fn first_note(finding: FindingId, cards: [CardId], verdict: Verdict, topic: Topic) -> Note {
+  Note { finding, cards, verdict, explanation: "Lea's view on {topic.name}." }
+}
+
 // Has someone who can read the case send each call that edits it, with arguments that would work
 // in their own draft.
 pub fn Heron.try_every_edit(self, client: TestClient) -> List<Reply> {
@@ -157,6 +191,9 @@ pub fn Heron.try_every_edit_of(self, shown: cases.ShownCase, client: TestClient)
     },
     late,
   )
+  whole_card = WholeCard { card, supports: [@hours, @wages] }
+  whole_finding = WholeFinding { finding, note: @first_notes()[0] }
+  whole_draft = WholeDraft { briefing: shown.briefing, file: shown.file, notes: @first_notes() }
   [
     client.post_call(Server.authoring.edit_briefing(@id, renamed)),
     client.post_call(Server.authoring.add_source(@id, gate)),
@@ -164,13 +201,13 @@ pub fn Heron.try_every_edit_of(self, shown: cases.ShownCase, client: TestClient)
     client.post_call(Server.authoring.delete_source(@id, Seen.of(source))),
     client.post_call(Server.authoring.add_card(@id, card.details)),
     client.post_call(Server.authoring.edit_card(@id, card.id, retitled)),
-    client.post_call(Server.authoring.delete_card(@id, Seen.of(card))),
+    client.post_call(Server.authoring.delete_card(@id, Seen.of(whole_card))),
     client.post_call(Server.authoring.add_finding(@id, late)),
     client.post_call(Server.authoring.edit_finding(@id, finding.id, reworded)),
-    client.post_call(Server.authoring.delete_finding(@id, Seen.of(finding))),
+    client.post_call(Server.authoring.delete_finding(@id, Seen.of(whole_finding))),
     client.post_call(
       Server.notes.set_support(@id, Link { card: @first_aid, finding: @exit }, true)
     ),
-    client.post_call(Server.authoring.delete_draft(@id, Seen.of(shown.file.cards))),
+    client.post_call(Server.authoring.delete_draft(@id, Seen.of(whole_draft))),
   ]
 }

@@ -1,6 +1,6 @@
 // Runs generated edits and reports through the server and through a plain model, which is written
 // from NOTES.md and shares no code with it. The case is the one in heron.tests.
-import calls { Edit, Seen }
+import calls { Edit }
 import server/scenarios { TestClient, kill, start, wait }
 import ../share/case_file { CardDetails, CardId, FindingId }
 import ../share/report { Link, Verdict }
@@ -108,11 +108,11 @@ fn Model.edit_draft(edit self, case: Heron, step: DraftStep) {
       @sources[Int(card)] = source
     }
     :delete_card(card) => if file.card(card_id(case, card)) is some(was) {
-      lead.send(Server.authoring.delete_card(case.id, Seen.of(was)))
+      lead.send(Server.authoring.delete_card(case.id, case.seen_card(was.id)))
       @sources[Int(card)] = none
     }
     :delete_finding(finding) => if file.finding(finding_id(case, finding)) is some(was) {
-      lead.send(Server.authoring.delete_finding(case.id, Seen.of(was)))
+      lead.send(Server.authoring.delete_finding(case.id, case.seen_finding(was.id)))
       @findings.retain(it => it != finding)
     }
   }

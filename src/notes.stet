@@ -37,11 +37,15 @@ export query list(user: User, db: State, case_id: Text) -> List<Note> {
 
   notes = access.notes(db, user, case_id) else return []
   file = access.file(db, user, case_id)
-  file.findings.map(finding => {
-    best = marking.best_mark(file, finding.id, notes.supports)
-    explanation = notes.explanations.get(finding.id) else ""
-    Note { finding: finding.id, cards: best.held, verdict: best.verdict, explanation }
-  })
+  file.findings.map(finding => note_on(file, notes, finding.id))
+}
+
+pub fn note_on(file: CaseFile, notes: Notes, finding: FindingId) -> Note {
+  claim result.finding == finding and is_right_note(result, file, notes)
+
+  best = marking.best_mark(file, finding, notes.supports)
+  explanation = notes.explanations.get(finding) else ""
+  Note { finding, cards: best.held, verdict: best.verdict, explanation }
 }
 
 export mutation set_support(user: User, edit db: State, case_id: Text, link: Link, supports: Bool) {

@@ -6,10 +6,10 @@ import server/backend { Tx, User }
 import server/private_rows { Private }
 import ../share/briefing { Briefing }
 import ../share/case_file {
-  Card, CardDetails, CardId, CaseFile, Finding, FindingId, Source, SourceDetails, SourceId,
+  CardDetails, CardId, CaseFile, FindingId, Source, SourceDetails, SourceId,
 }
 import ../share/report { Link, Report }
-import ./authoring { FindingDetails }
+import ./authoring { FindingDetails, WholeCard, WholeDraft, WholeFinding }
 import ./cases
 import ./debrief
 import ./notes
@@ -167,7 +167,8 @@ pub type ReportCall =
 fn send_report_call(edit db: State, edit tx: Tx, user: User, id: Text, call: ReportCall) {
   match call {
     :start => reports.start(user, edit db, edit tx, id)
-    :set_chosen(finding, is_on) => _ = reports.set_chosen(user, edit db, edit tx, id, finding, is_on)
+    :set_chosen(finding, is_on) =>
+      _ = reports.set_chosen(user, edit db, edit tx, id, finding, is_on)
     :set_cited(link, is_on) => reports.set_cited(user, edit db, edit tx, id, link, is_on)
     :set_handed_in(is_on) => reports.set_handed_in(user, edit db, edit tx, id, is_on)
   }
@@ -241,16 +242,16 @@ pub type DraftCall =
   | open(Moment?)
   | set_support(Link, Bool)
   | edit_briefing(Edit<Briefing>)
-  | delete_draft(Seen<List<Card>>)
+  | delete_draft(Seen<WholeDraft>)
   | add_source(SourceDetails)
   | edit_source(SourceId, Edit<SourceDetails>)
   | delete_source(Seen<Source>)
   | add_card(CardDetails)
   | edit_card(CardId, Edit<CardDetails>)
-  | delete_card(Seen<Card>)
+  | delete_card(Seen<WholeCard>)
   | add_finding(FindingDetails)
   | edit_finding(FindingId, Edit<FindingDetails>)
-  | delete_finding(Seen<Finding>)
+  | delete_finding(Seen<WholeFinding>)
 
 fn send_draft_call(edit db: State, edit tx: Tx, user: User, id: Text, call: DraftCall) {
   match call {

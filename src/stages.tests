@@ -1,4 +1,4 @@
-import calls { Edit, Seen }
+import calls { Edit }
 import tasks
 import test_tabs { css }
 import server/scenarios { becomes_true }
@@ -39,10 +39,8 @@ test "a lead opens a case, takes it back, opens it again and closes it" with tes
 test "a case isn't opened while nobody could earn credit" {
   play(() => {
     case = heron.drafted()
-    for card in case.lead.send(Server.cases.get(case.id)).file.cards {
-      if card.id == case.long_days or card.id == case.back_door {
-        case.lead.send(Server.authoring.delete_card(case.id, Seen.of(card)))
-      }
+    for card in [case.long_days, case.back_door] {
+      case.lead.send(Server.authoring.delete_card(case.id, case.seen_card(card)))
     }
 
     expect case.open() fails e and e.message.starts_with("Nobody could earn credit yet.")

@@ -3,6 +3,7 @@ import http.client, json, os, re, socket, subprocess, sys, tempfile, time, uuid
 
 TRAINEES = 4
 PASSWORD = "a-long-test-password"
+WIDE = "\U0001f9f5"  # as many bytes as one character can take
 
 
 class Client:
@@ -60,10 +61,10 @@ def write_case(lead):
 
     sources = [add("source", name=f"Source {n}", kind="document") for n in range(20)]
     cards = [
-        add("card", source=sources[n // 5], title="t" * 80, evidence="e" * 1000) for n in range(100)
+        add("card", source=sources[n // 5], title="t" * 80, evidence=WIDE * 1000) for n in range(100)
     ]
     findings = [
-        add("finding", topic="pay", statement=f"{n:200}", explanation="x" * 1000) for n in range(30)
+        add("finding", topic="pay", statement=f"{n:200}", explanation=WIDE * 1000) for n in range(30)
     ]
     for finding in findings:
         for card in cards:
@@ -72,10 +73,20 @@ def write_case(lead):
     return case_id, cards, findings
 
 
+def check_deleting(lead, case_id):
+    """Deleting sends the whole draft back, which has to fit in a request."""
+    copy = lead.call("cases/duplicate", case_id=case_id)
+    shown, notes = lead.call("cases/get", case_id=copy), lead.call("notes/list", case_id=copy)
+    seen = dict(briefing=shown["briefing"], file=shown["file"], notes=notes)
+    lead.call("authoring/delete_draft", case_id=copy, seen=seen)
+    assert [case["id"] for case in lead.call("cases/list")] == [case_id]
+
+
 def check_marks(port, log):
     lead = Client(port)
     lead.call("account/sign_in", email="lead@example.com", password=PASSWORD)
     case_id, cards, findings = write_case(lead)
+    check_deleting(lead, case_id)
     lead.call("stages/open", case_id=case_id, deadline=None)
 
     # Trainee n leaves out n findings, and cites only the first source's cards for one more.

@@ -5,14 +5,15 @@ import router
 import widgets/dialog
 import widgets/menus
 import widgets/toasts
-import ../../src/authoring
+import ../../src/authoring { WholeDraft }
 import ../../src/cases { ShownCase }
+import ../../src/notes { Note }
 import ../../src/stages
 import ./briefing_forms { EditBriefingDialog }
 import ./stage_buttons { DeadlineDialog }
 
-pub view CaseMenu(case: ShownCase) {
-  live decision = calls.deciding_on(case.file.cards)
+pub view CaseMenu(case: ShownCase, notes: List<Note>) {
+  live decision = calls.deciding_on(WholeDraft { briefing: case.briefing, file: case.file, notes })
   var is_editing = false
   var is_moving_deadline = false
 

@@ -109,6 +109,8 @@ view CaseHeader(case: ShownCase, notes: List<Note>, roster: List<Participant>) {
     if case.may_close {
       <CloseButton case_id={case.id} still_working={progress.still_working(roster)}/>
     }
-    if case.may_copy or (case.is_mine and case.stage is not :closed) { <CaseMenu case={case}/> }
+    if case.may_copy or (case.is_mine and case.stage is not :closed) {
+      <CaseMenu case={case} notes={notes}/>
+    }
   </header>
 }

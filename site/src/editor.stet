@@ -5,7 +5,7 @@ import widgets/dialog
 import widgets/menus
 import ../../share/case_file { Card, CaseFile, Finding, Source }
 import ../../share/report { Link }
-import ../../src/authoring { FindingDetails }
+import ../../src/authoring { FindingDetails, WholeCard, WholeFinding }
 import ../../src/notes { Note }
 import ./evidence { EvidenceBoard }
 import ./file_forms
@@ -87,7 +87,7 @@ view CardButtons(case_id: Text, file: CaseFile, card: Card, notes: List<Note>) {
     unsaved?.args.supports else @saved.has(finding)
   })
 
-  live decision = calls.deciding_on(card)
+  live decision = calls.deciding_on(WholeCard { card, supports: @saved })
   var is_editing = false
 
   <FindingNumbers file={file} linked={@supported}/>
@@ -146,7 +146,7 @@ view Findings(case_id: Text, file: CaseFile, notes: List<Note>) {
 }
 
 view EditableFinding(case_id: Text, file: CaseFile, finding: Finding, note: Note) {
-  live decision = calls.deciding_on(finding)
+  live decision = calls.deciding_on(WholeFinding { finding, note })
   live details = FindingDetails {
     topic: finding.topic,
     statement: finding.statement,
