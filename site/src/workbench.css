@@ -40,5 +40,8 @@ aside {
   .switcher { position: sticky; top: 0.5rem; z-index: 1; display: flex; width: 100% }
   .switcher button { flex: 1 }
   aside { position: static; max-height: none; padding: 0.75rem }
-  .workbench:not(.shows-side) aside, .shows-side .evidence-side { display: none }
+
+  /* A dialog would be hidden along with its side, and would still block the page. */
+  .workbench:not(.shows-side) aside:not(:has(:global(dialog))),
+  .shows-side .evidence-side:not(:has(:global(dialog))) { display: none }
 }
