@@ -3,11 +3,11 @@
 
 aside {
   position: sticky;
-  top: 1rem;
+  top: calc(var(--look-bars) + 1rem);
   display: grid;
   grid-template-columns: minmax(0, 1fr);
   gap: 0.75rem;
-  max-height: calc(100dvh - 2rem);
+  max-height: calc(100dvh - var(--look-bars) - 2rem);
   overflow-y: auto;
   padding: 1rem;
   border: 1px solid var(--border);
@@ -37,7 +37,9 @@ aside {
 
 @media (max-width: 60rem) {
   .workbench { grid-template-columns: minmax(0, 1fr); gap: 1rem }
-  .switcher { position: sticky; top: 0.5rem; z-index: 1; display: flex; width: 100% }
+
+  /* This clears the top bar. On a phone, --look-bars counts the bottom one too. */
+  .switcher { position: sticky; top: 3.75rem; z-index: 1; display: flex; width: 100% }
   .switcher button { flex: 1 }
   aside { position: static; max-height: none; padding: 0.75rem }
 
