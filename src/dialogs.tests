@@ -19,6 +19,19 @@ test "a finding that's being written is still there when a tablet is turned upri
   })
 }
 
+test "Escape doesn't throw away a card that's being written" {
+  play(() => {
+    case = heron.drafted()
+    tab = case.lead.open_tab(case.address())
+    tab.click("Add a card to Amina")
+    tab.type("What the auditor sees or hears", "Seventy hours, most weeks since August.")
+    tab.press("escape")
+    expect tab.is_visible("Discard what you've typed?")
+    tab.click("Keep writing")
+    expect tab.value("What the auditor sees or hears") == "Seventy hours, most weeks since August."
+  })
+}
+
 // Each dialog that has a form: what's pressed to get to it, and a field with something to type.
 table Dialog   | menu: Str?                 | opener: Str           | field: Str                       | typed: Str {
   new_source   | none                       | "Add a source"        | "Name"                           | "Gate log"
