@@ -1,5 +1,5 @@
 // What's typed in a dialog isn't lost by accident.
-import test_tabs { BrowserTab, css, wait }
+import test_tabs { BrowserTab, css }
 import server/scenarios
 import ./heron
 import ./main { play }
@@ -62,5 +62,30 @@ test "every dialog keeps what's typed, whichever side a narrow screen was showin
     tab.type(dialog.field, dialog.typed)
     tab.resize(820, 1180)
     expect tab.is_visible("Cancel") and tab.value(dialog.field) == dialog.typed
+  })
+}
+
+test "Escape closes any dialog at once, unless something has been typed, and then it asks" {
+  set_time_limit(3m)
+  dialog = each(Dialog.all)
+  play(() => {
+    case = heron.drafted()
+    (tab, before) = (case.lead.open_tab(case.address()), case.seen_draft().value)
+    dialog.open(tab)
+    tab.press("escape")
+    expect tab.count(css("dialog")) == 0
+
+    dialog.open(tab)
+    tab.type(dialog.field, dialog.typed)
+    tab.press("escape")
+    expect tab.is_visible("Discard what you've typed?")
+
+    // Pressing it again only puts the question away.
+    tab.press("escape")
+    expect tab.value(dialog.field) == dialog.typed
+
+    tab.press("escape")
+    tab.click("Discard it")
+    expect tab.count(css("dialog")) == 0 and case.seen_draft().value == before
   })
 }
