@@ -52,6 +52,7 @@ Saved rows
 - A source can't be deleted while it has cards. Deleting a card or a finding takes it out of the notes.
 - Deleting a draft, a card or a finding is refused once if anything that would go with it has changed on
   another screen.
+- Escape asks before it closes a dialog that has been typed in. Cancel doesn't.
 - A case holds up to 20 sources, 100 cards and 30 findings.
 - Findings are listed by topic and then alphabetically, and not in the order that they were written. Their
   ids, which trainees' browsers are sent, are random. Findings that an earlier version saved keep

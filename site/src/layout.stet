@@ -75,7 +75,26 @@ pub view TextArea(label: Str, ...textarea) {
 
 // A dialog that holds one form.
 pub view FormDialog(title: Str, on.close, children: view()) {
-  <dialog.AlertDialog class="form-dialog" aria-label={title} on.close={on.close()}>
+  var has_typing = false
+
+  // Escape is easy to press by mistake, which Cancel isn't.
+  fn escape() {
+    if not @has_typing or await dialog.confirm(
+      "Discard what you've typed?",
+      accept: "Discard it",
+      decline: "Keep writing",
+      is_destructive: true,
+    ) {
+      await on.close()
+    }
+  }
+
+  <dialog.AlertDialog
+    class="form-dialog"
+    aria-label={title}
+    on.input={@has_typing = true}
+    on.close={await escape()}
+  >
     <h2>{title}</h2>
     children()
   </dialog.AlertDialog>
