@@ -66,6 +66,15 @@ pub State is saved_state.Stored {
     kept_worth = tx.keeps_rule("a case only opens if a finding could earn credit", worth_opening)
     proved require kept_worth
 
+    // Trainees are sent the ids. Those from the counter are positive, and show what came first.
+    unordered = cases.all_changes(before.cases, (id, old_case, new_case) => {
+      if old_case?.stage != :draft or new_case?.stage != :open { return true }
+      files.get(id) is some(file) and file.findings.all(it => Int(it.id) < 0)
+    })
+
+    kept_unordered = tx.keeps_rule("a case only opens if its findings' ids are random", unordered)
+    proved require kept_unordered
+
     // The job that closes a case may be late, and the case mustn't get more time meanwhile.
     only_closes = cases.all_changes(before.cases, (_, old_case, new_case) => {
       was = old_case else return true

@@ -21,12 +21,12 @@ fn leas_case(stage: Stage = :draft) -> Case {
   }
 }
 
-// Source 1 has cards 2 and 3, source 7 has card 4, and the findings are 5 and 6.
+// Source 1 has cards 2 and 3, source 7 has card 4, and the findings are -5 and -6.
 fn small_file() -> CaseFile {
   CaseFile {
     sources: [source(1, "Payroll sheet"), source(7, "Amina")],
     cards: [card(2, from: 1), card(3, from: 1), card(4, from: 7)],
-    findings: [finding(5, "Low pay"), finding(6, "Late pay")],
+    findings: [finding(-5, "Low pay"), finding(-6, "Late pay")],
     last_id: 7,
   }
 }
@@ -48,7 +48,7 @@ fn links(cards: [Int], to: Int) -> Set<Link> {
   Set.of(cards.map(n => Link { card: CardId(n), finding: FindingId(to) }))
 }
 
-fn leas_notes(cards: [Int], to: Int = 5) -> Private<Notes> {
+fn leas_notes(cards: [Int], to: Int = -5) -> Private<Notes> {
   Private("lea", Notes { supports: links(cards, to) })
 }
 
@@ -67,14 +67,14 @@ fn saved(stage: Stage = :draft, anns: Attempt? = none, deadline: Moment? = none)
 fn add_case(edit db: State, id: Str, case: Case) {
   db.cases.put(id, case)
   db.files.put(id, small_file())
-  db.notes.put(id, Private(case.lead_id, Notes { supports: links([2, 4], 5) }))
+  db.notes.put(id, Private(case.lead_id, Notes { supports: links([2, 4], -5) }))
 }
 
-// Saves a report that has chosen finding 5, and cites these cards for the finding `to`.
-fn put_report(edit db: State, author_id: Str, cards: [Int] = [], to: Int = 5) {
+// Saves a report that has chosen finding -5, and cites these cards for the finding `to`.
+fn put_report(edit db: State, author_id: Str, cards: [Int] = [], to: Int = -5) {
   if not db.attempts.has(("1", author_id)) { db.attempts.put(("1", author_id), Attempt {}) }
   db.reports.put(("1", author_id), Private(author_id, Report {
-    findings: Set.of([FindingId(5)]),
+    findings: Set.of([FindingId(-5)]),
     citations: links(cards, to),
   }))
 }
@@ -135,6 +135,14 @@ test "a case only opens if a finding could earn credit" {
   before.notes.put("1", leas_notes([2, 3]))
   expect broken_rule(before, "lea", db => set_stage(edit db, :open))
     == "a case only opens if a finding could earn credit"
+}
+
+test "a case only opens if its findings' ids are random" {
+  var before = saved()
+  findings = [finding(-5, "Low pay"), finding(6, "Late pay")]
+  before.files.put("1", CaseFile { ..small_file(), findings })
+  expect broken_rule(before, "lea", db => set_stage(edit db, :open))
+    == "a case only opens if its findings' ids are random"
 }
 
 fn set_deadline(edit db: State, deadline: Moment?) {
@@ -248,7 +256,7 @@ test "a report cites its case's cards, within the limit" {
   expect broken_rule(before, "ann", db => put_report(edit db, "ann", [2, 3])) is none
   expect broken_rule(before, "ann", db => put_report(edit db, "ann", [2, 3, 4])) == rule
   expect broken_rule(before, "ann", db => put_report(edit db, "ann", [9])) == rule
-  expect broken_rule(before, "ann", db => put_report(edit db, "ann", [2], to: 6)) == rule
+  expect broken_rule(before, "ann", db => put_report(edit db, "ann", [2], to: -6)) == rule
 }
 
 test "someone has a report just if they've started" {
@@ -281,7 +289,7 @@ test "no source or finding is entered twice" {
   expect broken_by_file(CaseFile { ..file, sources }) == rule
   expect broken_by_file(CaseFile {
     ..file,
-    findings: [finding(5, "Low pay"), finding(6, "low pay")],
+    findings: [finding(-5, "Low pay"), finding(-6, "low pay")],
   }) == rule
 }
 
@@ -298,7 +306,7 @@ test "the notes name only their file's cards and findings" {
   }
 
   expect broken_by_file(CaseFile { ..file, cards: [card(2, from: 1)] }) == rule
-  expect broken_by_file(CaseFile { ..file, findings: [finding(6, "Late pay")] }) == rule
+  expect broken_by_file(CaseFile { ..file, findings: [finding(-6, "Late pay")] }) == rule
 }
 
 test "a case has its file and its lead's notes" {
