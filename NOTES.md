@@ -55,8 +55,8 @@ Saved rows
 - Escape asks before it closes a dialog that has been typed in. Cancel doesn't.
 - A case holds up to 20 sources, 100 cards and 30 findings.
 - Findings are listed by topic and then alphabetically, and not in the order that they were written. Their
-  ids, which trainees' browsers are sent, are random. Findings that an earlier version saved keep
-  ids that count up, even in a copy of their case, until they're deleted and added again.
+  ids, which trainees' browsers are sent, are random. An earlier version's counted up. Those are
+  replaced when a draft is opened, and stay in a case that's already open or closed.
 - Sources and cards do stay in the order that they were written, so a lead shouldn't write them finding
   by finding.
 - A report is saved as it's made. Handing it in tells the lead and locks it, and its author can take it

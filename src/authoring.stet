@@ -181,6 +181,23 @@ export mutation edit_finding(
   details
 }
 
+// Findings that an earlier version saved have ids from the counter, which would show trainees the
+// order that they were written in.
+pub fn renumber_old_findings(edit draft: Work, edit tx: Tx) {
+  claim if (old draft).is_valid() { draft.is_valid() }
+  claim identical(draft.case, old draft.case)
+  claim every finding in draft.file.findings { Int(finding.id) < 0 }
+
+  while draft.file.findings.find_where(it => Int(it.id) >= 0) is some(at) {
+    invariant if (old draft).is_valid() { draft.is_valid() }
+    invariant identical(draft.case, old draft.case)
+
+    was = draft.file.findings[at].id
+    id = file_edits.renumber_finding(edit draft.file, edit tx, at)
+    draft.notes.move(was, id)
+  }
+}
+
 export mutation delete_finding(
   user: User,
   edit db: State,

@@ -229,6 +229,22 @@ pub fn put_finding(edit file: CaseFile, new: Finding) {
   file.findings.sort_by(it => (Int(it.topic), unicode.name_key(it.statement)))
 }
 
+pub fn renumber_finding(edit file: CaseFile, edit tx: Tx, at: Size) -> FindingId {
+  require at < file.findings.size
+  claim if is_well_formed(old file) { is_well_formed(file) }
+  claim identical(file.cards, old file.cards)
+  claim file.finding(result) is not none
+  claim every id: FindingId {
+    if id != (old file).findings[at].id and (old file).finding(id) is not none {
+      file.finding(id) is not none
+    }
+  }
+
+  id = random_finding_id(file, edit tx)
+  file.findings[at].id = id
+  id
+}
+
 pub fn remove_finding(edit file: CaseFile, id: FindingId) {
   claim if is_well_formed(old file) { is_well_formed(file) }
   claim identical(file.cards, old file.cards)

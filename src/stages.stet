@@ -4,11 +4,13 @@ import server/backend { Tx, User }
 import server/jobs
 import server/saved_state
 import ./access
+import ./authoring
 import ./marking
 import ./state { Case, database, State }
 
 export mutation open(user: User, edit db: State, edit tx: Tx, case_id: Text, deadline: Moment?) {
-  draft = access.own_draft(db, user, case_id)
+  var draft = access.own_draft(db, user, case_id)
+  authoring.renumber_old_findings(edit draft, edit tx)
   if marking.well_supported(draft.file, draft.notes.supports).is_empty() {
     fail calls.invalid(
       "Nobody could earn credit yet. At least one finding needs supporting cards from two different sources."
@@ -16,6 +18,7 @@ export mutation open(user: User, edit db: State, edit tx: Tx, case_id: Text, dea
   }
 
   check_deadline(deadline, tx.now)
+  authoring.save(edit db, case_id, draft)
   db.cases.put(case_id, Case { ..draft.case, stage: :open, since: tx.now, deadline })
 }
 

@@ -64,6 +64,25 @@ pub spec fn Notes.belong_to(self, file: CaseFile) -> Bool {
   }) and every id, _ in @explanations { file.finding(id) is not none }
 }
 
+// Moves what they say of a finding to its new id.
+pub fn Notes.move(edit self, from_id: FindingId, to_id: FindingId) {
+  claim every link: Link {
+    @supports.has(link)
+      == ((link.finding != from_id and (old @supports).has(link))
+        or (link.finding == to_id and (old @supports).has(Link { ..link, finding: from_id })))
+  }
+
+  claim every id: FindingId {
+    if @explanations.has(id) { id == to_id or (id != from_id and (old @explanations).has(id)) }
+  }
+
+  @supports = Set.of(@supports.map(link => {
+    if link.finding == from_id { Link { ..link, finding: to_id } } else { link }
+  }))
+
+  if @explanations.swap_remove(from_id) is some(explanation) { @explanations[to_id] = explanation }
+}
+
 // The case's id and the trainee's.
 pub type ReportKey = (Text, Text)
 
