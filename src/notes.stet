@@ -35,6 +35,15 @@ export query list(user: User, db: State, case_id: Text) -> List<Note> {
       and every note in result { is_right_note(note, file, notes) }
   }
 
+  // Her notes reach the lead at any stage, and those who took part once it has closed.
+  claim if db.is_valid()
+      and db.cases.row(case_id) is some(case)
+      and db.files.row(case_id) is some(file)
+      and (case.lead_id == user.id
+        or (case.stage is :closed and db.attempts.row((case_id, user.id)) is not none)) {
+    succeeds and result.size == file.findings.size
+  }
+
   notes = access.notes(db, user, case_id) else return []
   file = access.file(db, user, case_id)
   file.findings.map(finding => note_on(file, notes, finding.id))
@@ -49,6 +58,15 @@ pub fn note_on(file: CaseFile, notes: Notes, finding: FindingId) -> Note {
 }
 
 export mutation set_support(user: User, edit db: State, case_id: Text, link: Link, supports: Bool) {
+  claim if succeeds {
+    (old db).notes_on(case_id) is some(was)
+      and db.notes_on(case_id) is some(saved)
+      and identical(saved.explanations, was.explanations)
+      and every other: Link {
+        saved.supports.has(other) == if other == link { supports } else { was.supports.has(other) }
+      }
+  }
+
   var draft = access.own_draft(db, user, case_id)
   file_edits.check_link(draft.file, link)
   if supports { draft.notes.supports.add(link) } else { draft.notes.supports.swap_remove(link) }

@@ -14,7 +14,14 @@ pub data OwnReport { report: Report, is_handed_in: Bool }
 
 // Returns none if the user hasn't started.
 export query mine(user: User, db: State, case_id: Text) -> OwnReport? {
-  claim if succeeds and result is some(own) { db.report_at((case_id, user.id)) == own.report }
+  claim if succeeds and result is some(own) {
+    db.report_at((case_id, user.id)) == own.report
+      and db.attempts.row((case_id, user.id))?.is_handed_in == own.is_handed_in
+  }
+
+  claim if db.is_valid() and db.attempts.row((case_id, user.id)) is not none {
+    succeeds and result is not none
+  }
 
   report = try access.report_by(db, user, case_id, user.id)
   OwnReport { report, is_handed_in: access.own_attempt(db, user, case_id).is_handed_in }
@@ -38,6 +45,12 @@ spec fn may_edit(db: State, user: User, case_id: Str, now: Moment) -> Bool {
 
 export mutation start(user: User, edit db: State, edit tx: Tx, case_id: Text) {
   claim succeeds == takes_reports(old db, user, case_id, tx.now)
+  claim if succeeds and (old db).attempts.row((case_id, user.id)) is none {
+    may_edit(db, user, case_id, tx.now)
+      and db.report_at((case_id, user.id)) is some(blank)
+      and blank.findings.is_empty()
+      and blank.citations.is_empty()
+  }
 
   // Starting again, as from a second tab, loses no work.
   claim if (old db).attempts.row((case_id, user.id)) is not none { identical(db, old db) }

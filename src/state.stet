@@ -73,7 +73,9 @@ pub fn Notes.move(edit self, from_id: FindingId, to_id: FindingId) {
   }
 
   claim every id: FindingId {
-    if @explanations.has(id) { id == to_id or (id != from_id and (old @explanations).has(id)) }
+    if @explanations.has(id) {
+      id == to_id or (id != from_id and (old @explanations).has(id))
+    }
   }
 
   @supports = Set.of(@supports.map(link => {

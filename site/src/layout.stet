@@ -79,12 +79,13 @@ pub view FormDialog(title: Str, on.close, children: view()) {
 
   // Escape is easy to press by mistake, which Cancel isn't.
   fn escape() {
-    if not @has_typing or await dialog.confirm(
-      "Discard what you've typed?",
-      accept: "Discard it",
-      decline: "Keep writing",
-      is_destructive: true,
-    ) {
+    if not @has_typing
+        or await dialog.confirm(
+          "Discard what you've typed?",
+          accept: "Discard it",
+          decline: "Keep writing",
+          is_destructive: true,
+        ) {
       await on.close()
     }
   }
