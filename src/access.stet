@@ -26,6 +26,8 @@ pub fn may_close(db: State, user: User, id: Str, case: Case) -> Bool {
 // The cases on this user's first screen, by id: their own, those that they've taken part in, and
 // all that are open.
 pub fn listed_cases(db: State, user: User) -> List<(Text, Case)> {
+  claim every listed in result { db.cases.row(listed.0) == listed.1 }
+
   var ids = Set.of(db.cases.all_with_key(it => it.lead, user.id).keys())
   ids.extend(db.attempts.all_with_key(it => it.trainee, user.id).keys().map(key => copy key.0))
   ids.extend(db.cases.all_with_key(it => it.stage, Int(Stage.open)).keys())

@@ -38,6 +38,15 @@ export query list(user: User, db: State) -> List<ListedCase> {
     every case in result { has_own_credits(case.standing, db, user, case.id) }
   }
 
+  // Nobody is sent someone else's draft.
+  claim if succeeds {
+    every case in result {
+      db.cases.row(case.id) is some(saved)
+        and saved.briefing == case.briefing
+        and (saved.stage is not :draft or saved.lead_id == user.id)
+    }
+  }
+
   listed = access.listed_cases(db, user).map(((id, case)) => ListedCase {
     id,
     briefing: case.briefing,
@@ -65,6 +74,9 @@ spec fn has_own_credits(standing: Standing, db: State, user: User, id: Str) -> B
 
 pub fn standing_with(db: State, user: User, id: Str, case: Case) -> Standing {
   claim if succeeds { has_own_credits(result, db, user, id) }
+  claim if succeeds and case.stage is :draft and db.cases.row(id) == case {
+    case.lead_id == user.id
+  }
 
   if case.stage is :draft { return :writing(access.file(db, user, id).cards.size) }
   if access.leads(user, case) { return :leading(db.attempts.count_under(id)) }

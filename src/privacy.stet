@@ -17,8 +17,9 @@ import ./reports
 import ./stages
 import ./state { Case, Notes, ReportKey, State }
 
-// Something else that a case's row might have said.
-pub type Row = notes(Notes) | report(author_id: Text, written: Report) | file(CaseFile)
+// Something else that a case's row might have said. `no_draft` is that it had never been started.
+pub type Row = notes(Notes) | report(author_id: Text, written: Report) | file(CaseFile) | no_draft
+
 pub data Secret { case_id: Text, row: Row }
 
 // This doesn't call access.stet, or a mistake there would change the rule along with the code.
@@ -29,7 +30,7 @@ fn Secret.is_hidden_from(self, db: State, user: User) -> Bool {
   match @row {
     :notes(_) => not is_its_lead and not is_shared
     :report(author_id, _) => author_id != user.id and case.stage is not :draft and not is_shared
-    :file(_) => not is_its_lead and case.stage is :draft
+    :file(_) | :no_draft => not is_its_lead and case.stage is :draft
   }
 }
 
@@ -38,6 +39,11 @@ fn Secret.plant(self, edit db: State) {
     :notes(other) => db.notes.put(@case_id, Private(db.cases.get(@case_id)?.lead_id else "", other))
     :report(author_id, other) => db.reports.put((@case_id, author_id), Private(author_id, other))
     :file(other) => db.files.put(@case_id, other)
+    :no_draft => {
+      db.cases.remove(@case_id)
+      db.files.remove(@case_id)
+      db.notes.remove(@case_id)
+    }
   }
 }
 

@@ -8,6 +8,7 @@ import ../share/report { Link, Report }
 import ./access
 import ./account
 import ./report_edits
+import ./roles { Role }
 import ./state { Attempt, State }
 
 pub data OwnReport { report: Report, is_handed_in: Bool }
@@ -153,6 +154,12 @@ pub data Participant { key id: Text, name: Text, is_handed_in: Bool }
 
 // Who has started. It's empty for anyone who couldn't close the case.
 export query roster(user: User, db: State, case_id: Text) -> List<Participant> {
+  claim if succeeds and not result.is_empty() {
+    db.cases.row(case_id) is some(case)
+      and (case.lead_id == user.id
+        or (user.role >= Role.admin.rank() and db.attempts.row((case_id, user.id)) is none))
+  }
+
   access.roster(db, user, case_id).map(((id, attempt)) => Participant {
     id,
     name: account.name_of(db, id),
