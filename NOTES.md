@@ -1,6 +1,25 @@
 # Notes
 
 ## Open questions
+The first three let a trainee learn about the notes early, so settle them before marks count for anything.
+- **May two cases with the same notes run at once?** Today they may, and anyone can take part in any open
+  case. So someone who starts both a case and its copy reads the notes of the second when the first
+  closes. Anyone who took part in an earlier run knows them too, and so does any lead who loads the
+  sample. The alternative is a class list for each case, and no credit on the sample.
+- **Is pressing Start enough to be shown the answers?** Today anyone can join and start an empty report,
+  and after closing they get the notes and every report, with its author's name. An admin with a second
+  account can do that and close the case at once. The alternatives are a class list, or setting
+  `anyone_may_join` to false in share/joining.stet.
+- **Should cards keep the order that they were written in?** Today they do, on the screen and in the ids
+  that browsers are sent. If a lead writes them finding by finding, that shows which belong together,
+  and the page doesn't warn her. The alternative is to shuffle them at opening, which loses any order
+  that she meant.
+- **Should a lead who is made a trainee keep her cases?** Today she does. She can't start or copy one, but
+  can still rewrite and open her drafts, close her cases and read their reports. Only disabling her
+  stops that, and any lead can enable a trainee again. The alternative is to freeze her cases.
+- **How many cases may a lead keep?** Today there's no limit, and only she can delete her drafts. A copy
+  of the largest case takes about 300 KB of memory, so a script with her account could fill the server.
+  The alternative is a limit on drafts.
 - **What is one source?** Each sheet, interview or walk that the lead names. So two interviews are two
   sources. If a lead thinks that two things aren't independent, she files them under one source.
 - **May the lead read reports before she closes the case?** The brief only hides them from other
@@ -29,6 +48,7 @@ Changes
   never handed to another lead.
 - The briefing, the evidence and the notes can't change once a case is open, so everyone is marked
   against the same file.
+- A case only opens with random ids for its findings.
 - An open case goes back to being a draft only if nobody has started on it.
 - A case is closed by its lead, by an admin who isn't taking part in it, or by its deadline.
 - Once its deadline has passed, a case can only close.
@@ -45,24 +65,21 @@ Saved rows
 - The notes name only the file's own cards and findings.
 
 ## Other rules
-- Anyone may join, as a trainee. Lead auditors can invite and disable trainees, and admins give roles.
+- Anyone may join, as a trainee. Lead auditors can invite, disable and enable trainees, and admins give roles.
 - Anyone who is signed in can read an open case's evidence and take part, including other leads.
-- A lead who is made a trainee keeps the cases that she has written, but can't start or copy one.
 - A case can't be opened until at least one of its findings could earn credit.
 - A source can't be deleted while it has cards. Deleting a card or a finding takes it out of the notes.
 - Deleting a draft, a card or a finding is refused once if anything that would go with it has changed on
   another screen.
 - Escape asks before it closes a dialog that has been typed in. Cancel doesn't.
+- An explanation that's being typed isn't stored on the device, since it's secret, so a reload loses it.
 - A case holds up to 20 sources, 100 cards and 30 findings.
 - Findings are listed by topic and then alphabetically, and not in the order that they were written. Their
   ids, which trainees' browsers are sent, are random. An earlier version's counted up. Those are
   replaced when a draft is opened, and stay in a case that's already open or closed.
-- Sources and cards do stay in the order that they were written, so a lead shouldn't write them finding
-  by finding.
 - A report is saved as it's made. Handing it in tells the lead and locks it, and its author can take it
   back while the case is open. At closing every report is marked, whether or not it was handed in.
 - A deadline is optional, and has to be in the future. The lead can move it until it has passed.
-- A copy of a case has its file and notes, and no reports. Anyone who took part in one run, and any lead
-  who loads the sample, knows the answers for another.
+- A copy of a case has its file and notes, and no reports.
 - Closing is refused once if more trainees are still working than its question said.
 - Someone who is disabled keeps their cases and reports, and their report is still marked.

@@ -11,18 +11,18 @@ Open http://127.0.0.1:8081, sign in with those, and press **Load a sample case**
 ## What's proved
 `stet prove` shows these for every input. They're about calls that return, and they take Stet's store and sign-in on trust.
 - **Marking** (src/marking.stet). Each finding that a trainee chose is corroborated exactly when cited cards that support it come from two different sources, unsupported exactly when no cited card supports it, and otherwise rests on one source. Each cited card is listed as supporting if the notes say so, and otherwise as stray, and no other card is listed. The overlooked findings are exactly the well-supported ones that weren't chosen. Cards from one source never earn credit, and citing more never loses it.
-- **Whose marks** (src/debrief.stet, src/cases.stet). The marks that anyone is sent come from that case's saved file and notes and that author's saved report, and so do the credits on the first screen. Once a case has closed, its lead and those who took part get every report's marks, and nobody else gets any. The proof stops at what the server sends.
-- **Writing a report** (src/reports.stet). While someone else's case is open and has time left, anyone can start, hand in and take back. Until they hand in, they can choose any of its findings and cite any of its cards, up to the limit. Each choice or citation is saved as it was sent, and leaves the rest of the report alone, except that citing chooses the finding and dropping it drops its cards.
-- **Changes** (src/rules.stet), by any route or job. Only a lead or an admin starts a case, and it never gets another lead. Nobody else changes it, except that its deadline, or an admin who isn't taking part, may close it. It starts as a draft, and only opens if a finding could earn credit. Its briefing, file and notes change only while it's a draft, it isn't made a draft again once someone has started, and once closed it never changes. A new deadline is in the future, and once one has passed the case can only close. Only its author changes a report, on someone else's open case, before the deadline and while it isn't handed in.
-- **Saved rows** (src/validity.stet). Every case has its file and notes, and someone has a report just if they've started. Every card has a source, and no two things in a file share an id. No two sources have the same name, nor two findings the same words. The notes name only the file's cards and findings, and a report keeps to those and to the case's limit. Every change keeps all of that true. It's also checked on every save, and a new release won't start on rows that break it. That names count as the same despite capitals and extra spaces is only tested.
-- **Secrets** (src/privacy.stet, src/access.stet). Before closing, the notes are only for the case's lead, and a report only for its author. Afterward they're only for the lead and those who took part. A draft's file is only for its lead. For anyone else, changing one of those makes no difference to what a query about that case answers, to whether or why a change to that case is refused, or to what it saves in their own report. Apart from the saved-data rules, only two functions can look inside notes and reports at all. The proof covers the calls that privacy.stet lists, which today are all that take a case's id. Of the list of cases, it covers where the user stands with each. It says nothing of timing, or of a copy that's saved in another row or sent on.
+- **Whose marks** (src/debrief.stet, src/cases.stet). The marks that anyone is sent come from that case's saved file and notes and that author's saved report, and so do the credits on the first screen. Once a case has closed, its lead and those who took part get every report's marks, and nobody else gets any. They get a note for each finding too. The proof stops at what the server sends.
+- **Writing a report** (src/reports.stet). While someone else's case is open and has time left, anyone can start, which saves an empty report, and can hand in and take back. They can always read it as it's saved. Until they hand in, they can choose any of its findings and cite any of its cards, up to the limit. Each choice or citation is saved as it was sent, and leaves the rest of the report alone, except that citing chooses the finding and dropping it drops its cards, which the page is told for its Undo.
+- **Changes** (src/rules.stet), by any route or job. Only a lead or an admin starts a case, and it never gets another lead. Nobody else changes it, except that its deadline, or an admin who isn't taking part, may close it. It starts as a draft, and only opens if a finding could earn credit and no finding's id came from the counter. Its briefing, file and notes change only while it's a draft, it isn't made a draft again once someone has started, and once closed it never changes. A new deadline is in the future, and once one has passed the case can only close. Only its author changes a report, on someone else's open case, before the deadline and while it isn't handed in.
+- **Saved rows** (src/validity.stet). Every case has its file and notes, and someone has a report just if they've started. Every card has a source, and no two things in a file share an id. No two sources have the same name, nor two findings the same words. The notes name only the file's cards and findings, and a report keeps to those and to the case's limit. Every change keeps all of that true. It's also checked on every save, and a new release won't start on rows that break it. That names count as the same despite capitals, spaces and invisible characters is only tested, and letters from two alphabets that look alike still count as different.
+- **Secrets** (src/privacy.stet, src/access.stet). Before closing, the notes are only for the case's lead, and a report only for its author. Afterward they're only for the lead and those who took part. A draft is only for its lead. For anyone else, changing one of those, or deleting the draft, makes no difference to what a query about that case answers, to whether or why a change to that case is refused, or to what it saves in their own report. Apart from the saved-data rules, only two functions can look inside notes and reports at all. The proof covers the calls that privacy.stet lists, which today are all that take a case's id. Of the list of cases, it covers where the user stands with each, and that nobody else's draft is in it. Only a case's lead, or an admin who isn't taking part, is sent the list of who has started. The proof says nothing of timing, or of a copy that's saved in another row or sent on. **So a copy of a case gives away the original's notes when it closes,** which is NOTES.md's first question.
 
 ## What's only tested
-- That a lead can write, open, copy and close a case, and that her edits are saved as she made them. src/model.tests compares generated edits, reports and marks with a plain model.
-- That a draft's briefing is hidden, and that there's a draft at all. src/secrets.tests plays a draft, an open case and a closed one twice with different secrets, and compares what outsiders are sent, admins included. It can't make up arguments for a few calls, which it names as it runs, and which the proof covers.
-- That neither the findings' order nor their ids show which the lead wrote first. NOTES.md says where that stops.
+- That a lead can write, open, copy and close a case, and that her edits are saved as she made them, apart from her ticks of what a card supports, which are proved. src/model.tests compares generated edits, reports and marks with a plain model, and src/deleting.tests tries each delete from a stale screen.
+- That nothing else in a reply gives a secret away. src/secrets.tests plays a draft, an open case and a closed one twice with different secrets, and compares what outsiders are sent, admins included. It can't make up arguments for a few calls, which it names as it runs. The scenes send those by hand, and the proof covers them.
+- That neither the findings' order nor their ids show which the lead wrote first, and that an old draft keeps its notes when its findings get new ids. NOTES.md says where that stops.
 - That a case does close at its deadline, a case's limits on size, and accounts and roles. That only a lead sets someone else's name is also checked on every save.
-- The whole page. Its tests read back each figure, list and drawing, and try stale screens and lost replies. Others try races, crashes and restarts, and test/largest_case.sh runs the largest case through the built server.
+- The whole page. Its tests read back each figure, list and drawing, and try stale screens, lost replies and a window that narrows. They have no layout, so only a picture shows if one thing covers another. Others try races, crashes and restarts, and test/largest_case.sh runs the largest case through the built server.
 
 ## Working on it
 
