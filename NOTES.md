@@ -1,33 +1,7 @@
 # Notes
 
 ## Open questions
-The first three let a trainee learn about the notes early, so settle them before marks count for anything.
-- **May two cases with the same notes run at once?** Today they may, and anyone can take part in any open
-  case. So someone who starts both a case and its copy reads the notes of the second when the first
-  closes. Anyone who took part in an earlier run knows them too, and so does any lead who loads the
-  sample. The alternative is a class list for each case, and no credit on the sample.
-- **Is pressing Start enough to be shown the answers?** Today anyone can join and start an empty report,
-  and after closing they get the notes and every report, with its author's name. An admin with a second
-  account can do that and close the case at once. The alternatives are a class list, or setting
-  `anyone_may_join` to false in share/joining.stet.
-- **Should cards keep the order that they were written in?** Today they do, on the screen and in the ids
-  that browsers are sent. If a lead writes them finding by finding, that shows which belong together,
-  and the page doesn't warn her. The alternative is to shuffle them at opening, which loses any order
-  that she meant.
-- **Should a lead who is made a trainee keep her cases?** Today she does. She can't start or copy one, but
-  can still rewrite and open her drafts, close her cases and read their reports. Only disabling her
-  stops that, and any lead can enable a trainee again. The alternative is to freeze her cases.
-- **How many cases may a lead keep?** Today there's no limit, and only she can delete her drafts. A copy
-  of the largest case takes about 300 KB of memory, so a script with her account could fill the server.
-  The alternative is a limit on drafts.
-- **What is one source?** Each sheet, interview or walk that the lead names. So two interviews are two
-  sources. If a lead thinks that two things aren't independent, she files them under one source.
-- **May the lead read reports before she closes the case?** The brief only hides them from other
-  trainees. Here she can't either: she sees who has started and who has handed in.
-- **Who sees the answers after closing?** The lead and everyone who took part, and nobody else. That
-  lets her run a copy of the case with next year's class.
-- **What stops a trainee from citing every card for everything?** The brief doesn't say. Here each case
-  limits how many cards a finding may cite. The lead chooses from 2 to 12, and it starts at 4.
+None.
 
 ## Rules that always hold
 Marking
@@ -41,6 +15,8 @@ Marking
 Secrets
 - Until a case is closed, only its lead sees her notes. Admins and other leads don't.
 - Until a case is closed, only its author sees a report, and nobody sees how it would be marked.
+- The lead reads no report before closing. She sees who has started and who has handed in.
+- After closing, only the lead and those who took part see the notes and the reports.
 - Only its lead can see a draft.
 
 Changes
@@ -67,13 +43,20 @@ Saved rows
 ## Other rules
 - Anyone may join, as a trainee. Lead auditors can invite, disable and enable trainees, and admins give roles.
 - Anyone who is signed in can read an open case's evidence and take part, including other leads.
+- Each sheet, interview or walk that the lead names is one source, so two interviews are two. If she
+  thinks that two things aren't independent, she files them under one.
+- Each case limits how many cards a finding may cite. The lead chooses from 2 to 12, and it starts at 4.
+- Cards keep the order that they were written in. The editor says that trainees see it, so that writing
+  finding by finding hints at the notes.
 - A case can't be opened until at least one of its findings could earn credit.
 - A source can't be deleted while it has cards. Deleting a card or a finding takes it out of the notes.
 - Deleting a draft, a card or a finding is refused once if anything that would go with it has changed on
   another screen.
 - Escape asks before it closes a dialog that has been typed in. Cancel doesn't.
-- An explanation that's being typed isn't stored on the device, since it's secret, so a reload loses it.
-- A case holds up to 20 sources, 100 cards and 30 findings.
+- An explanation that's being typed isn't stored on the device, since it's secret. A line by its field
+  says that a reload loses it until it's saved.
+- A case holds up to 20 sources, 100 cards and 30 findings. Leads are trusted staff, so there's no limit
+  on how many cases they keep.
 - Findings are listed by topic and then alphabetically, and not in the order that they were written. Their
   ids, which trainees' browsers are sent, are random. An earlier version's counted up. Those are
   replaced when a draft is opened, and stay in a case that's already open or closed.

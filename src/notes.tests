@@ -71,6 +71,21 @@ test "the editor shows each finding's support, and each card's findings" {
   })
 }
 
+test "the editor warns that the cards' order shows, and that a reload loses an explanation" {
+  play(() => {
+    case = heron.drafted()
+    tab = case.lead.open_tab(case.address())
+    expect tab.has_text(css("main"), "writing finding by finding hints at your notes")
+    if each(false, true) {
+      choose(tab, "Wages are too low", "Edit")
+    } else {
+      tab.click("Add a finding")
+    }
+
+    expect tab.has_text(css("dialog"), "a reload loses it until it's saved")
+  })
+}
+
 test "a lead edits and deletes, and is told why when she can't" {
   play(() => {
     case = heron.drafted()

@@ -15,6 +15,9 @@ import ./workbench { FindingNumbers, LinkMenu, Workbench }
 pub view Editor(case_id: Text, file: CaseFile, notes: List<Note>) {
   var is_adding_source = false
 
+  <p class="muted">
+    "Trainees see the cards in the order that you write them, so writing finding by finding hints at your notes."
+  </p>
   <Workbench side_title="Findings and notes">
     view evidence() {
       <EvidenceBoard file={file}>
