@@ -33,6 +33,13 @@ Changes
 - Nobody reports on their own case.
 - A report cites only the case's own cards, for findings that it has chosen, within the case's limit.
 
+Classes
+- Everyone who has a report on a case is in its class, and only its lead puts anyone there. In a case
+  that was saved before there were classes, the class is those who have started.
+- She changes it only while she's a lead or an admin, on a draft or on an open case until its deadline.
+- Someone who has started can't be removed, and a lead isn't in her own class.
+- A new case, the sample and a copy begin with an empty class.
+
 Saved rows
 - Every case has its file and notes, and everyone who has started has a report.
 - Two sources in a case can't have the same name, and two findings can't have the same words. Capitals,
@@ -43,6 +50,10 @@ Saved rows
 ## Other rules
 - Anyone may join, as a trainee. Lead auditors can invite, disable and enable trainees, and admins give roles.
 - Anyone who is signed in can read an open case's evidence and take part, including other leads.
+- A class is chosen from everyone else who has an account or an invitation, even if they're disabled.
+  If one of several people can't be added or removed, none is. Going back to a draft keeps the class.
+- A withdrawn invitation is no longer listed or counted. Inviting that address again doesn't put it back.
+- Progress lists the whole class, and counts those who haven't started, are working and have handed in.
 - Each sheet, interview or walk that the lead names is one source, so two interviews are two. If she
   thinks that two things aren't independent, she files them under one.
 - Each case limits how many cards a finding may cite. The lead chooses from 2 to 12, and it starts at 4.

@@ -1,14 +1,14 @@
 // Who may see and do what. Queries and mutations get their rows from these functions, and don't
 // test the user themselves.
 import calls
-import server/backend { User }
+import server/backend { Tx, User }
 import server/private_rows
 import ../share/case_file { CaseFile }
 import ../share/report { Report }
 import ../share/stage { Stage }
 import ./file_edits
 import ./roles { Role }
-import ./state { Attempt, Case, Notes, State }
+import ./state { Attempt, Case, Class, Notes, State }
 
 pub fn is_lead(user: User) -> Bool { user.role >= Role.lead.rank() }
 pub fn is_admin(user: User) -> Bool { user.role >= Role.admin.rank() }
@@ -78,6 +78,34 @@ pub fn check_open(found: Case, now: Moment) {
 // everyone else lets her run a copy of it with another class.
 fn is_in_debrief(db: State, user: User, id: Str, found: Case) -> Bool {
   found.stage is :closed and (leads(user, found) or takes_part(db, user, id))
+}
+
+// ## Classes
+
+pub fn class_to_change(db: State, user: User, id: Str, tx: Tx) -> Class {
+  found = own_case(db, user, id)
+  if tx.role < Role.lead.rank() {
+    fail calls.forbidden("You're no longer a lead auditor, so you can't change a class.")
+  }
+
+  if found.stage is :closed or found.is_overdue(tx.now) {
+    fail calls.invalid("This case has closed, so its class can't change.")
+  }
+
+  db.classes.get(id) else Class {}
+}
+
+// The ids of those in the class. It's for choosing them and for deciding when to close, so nobody
+// else gets any.
+pub fn roster(db: State, user: User, id: Str) -> List<Text> {
+  found = case(db, user, id)
+  if not leads(user, found) and not may_close(db, user, id, found) { return [] }
+  var ids = (db.classes.get(id) else Class {}).chosen
+
+  // A withdrawn invitation loses its name, and its id is never used again.
+  ids.retain(person_id => db.names.has(person_id))
+  ids.extend(db.attempts.all().under(id).keys().map(key => copy key.1))
+  ids.into_list()
 }
 
 // ## The lead's notes
@@ -162,12 +190,6 @@ pub fn report_to_edit(db: State, user: User, case_id: Str, now: Moment) -> Repor
   }
 
   report_by(db, user, case_id, user.id) else panic("starting saves a report")
-}
-
-// Who is taking part, by their ids. It's for deciding when to close, so nobody else gets any.
-pub fn roster(db: State, user: User, case_id: Str) -> List<(Text, Attempt)> {
-  if not may_close(db, user, case_id, case(db, user, case_id)) { return [] }
-  db.attempts.all().under(case_id).map(row => (row.key().1, row.value()))
 }
 
 // The ids of those whose marks the user may see.

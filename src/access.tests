@@ -105,6 +105,7 @@ fn set_up_users(name: Str) -> Customer {
 // Makes the calls that the test can't make up by itself, so that it can copy them.
 fn revise(case: Heron) {
   (lead, id) = (case.lead, case.id)
+  case.add_to_class("admin")
   (gate, clinic) = (SourceDetails { name: "Gate log" }, SourceDetails { name: "Clinic log" })
   source = lead.send(Server.authoring.add_source(id, gate))
   _ = lead.send(Server.authoring.edit_source(id, source, Edit.of(gate, clinic)))

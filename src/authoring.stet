@@ -30,6 +30,7 @@ pub data WholeFinding { finding: Finding, note: Note }
 
 pub fn save(edit db: State, case_id: Str, draft: Work) {
   proved require db.cases.row(case_id)?.stage == :draft
+  proved require db.cases.row(case_id)?.lead_id == draft.case.lead_id
   proved require if db.is_valid() { draft.is_valid() }
   claim if (old db).is_valid() { db.is_valid() }
 
@@ -62,6 +63,7 @@ export mutation delete_draft(user: User, edit db: State, case_id: Text, seen: Se
   db.cases.remove(case_id)
   db.files.remove(case_id)
   db.notes.remove(case_id)
+  db.classes.remove(case_id)
 }
 
 // ## Sources

@@ -128,7 +128,7 @@ export mutation load_sample(_: Staff, edit db: State, edit tx: Tx) -> Text {
   add_draft(edit db, edit tx, sample_case.introduction, file, notes)
 }
 
-// For running a case with another class. The reports aren't copied.
+// For running a case with another class. The class and the reports aren't copied.
 export mutation duplicate(user: User, edit db: State, edit tx: Tx, case_id: Text) -> Text {
   roles.check_at_least(tx.role, :lead)
   Work { case, file, notes } = access.own_work(db, user, case_id)
@@ -144,6 +144,9 @@ fn add_draft(
 ) -> Text {
   proved require if db.is_valid() { file_edits.is_well_formed(file) and notes.belong_to(file) }
   claim if (old db).is_valid() { db.is_valid() }
+  claim if (old db).is_valid() {
+    every person_id: Text { not db.is_in_class(result, person_id) }
+  }
 
   id = tx.new_id()
   db.cases.insert(id, Case { lead_id: tx.user_id, briefing, since: tx.now })

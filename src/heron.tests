@@ -15,14 +15,15 @@ import ../share/case_file {
   CardDetails, CardId, FindingId, SourceDetails, SourceId, SourceKind, Topic,
 }
 import ../share/report { Link, Report, Verdict }
-import ./account { joined }
+import ./account { joined, signed_in }
 import ./authoring { FindingDetails, WholeCard, WholeDraft, WholeFinding }
 import ./file_edits
 import ./notes { Note }
-import ./people { invited }
+import ./people { id_of, invited }
 import ./reports
 import ./stages
 import ./cases
+import ./classes
 
 pub data Heron {
   lead: TestClient,
@@ -120,9 +121,20 @@ pub fn Heron.close(self) {
   @lead.send(Server.stages.close(@id, @lead.send(Server.reports.roster(@id)).size))
 }
 
-// Has a new trainee start a report.
-pub fn Heron.started_by(self, name: Str) -> TestClient {
+pub fn Heron.add_to_class(self, name: Str) {
+  @lead.send(Server.classes.set_members(@id, [id_of(signed_in("admin"), name)], true))
+}
+
+// Puts a new trainee in the class.
+pub fn Heron.classmate(self, name: Str) -> TestClient {
   trainee = joined(name)
+  @add_to_class(name)
+  trainee
+}
+
+// The same, and has them start a report.
+pub fn Heron.started_by(self, name: Str) -> TestClient {
+  trainee = @classmate(name)
   trainee.send(Server.reports.start(@id))
   trainee
 }

@@ -11,6 +11,7 @@ import ../share/case_file {
 import ../share/report { Link, Report }
 import ./authoring { FindingDetails, WholeCard, WholeDraft, WholeFinding }
 import ./cases
+import ./classes
 import ./debrief
 import ./notes
 import ./reports
@@ -198,13 +199,18 @@ pub fn report_calls_keep_secrets(
   )
 }
 
-pub type CaseCall = move_deadline(Edit<Moment?>) | return_to_draft | duplicate
+pub type CaseCall =
+  | move_deadline(Edit<Moment?>)
+  | return_to_draft
+  | duplicate
+  | set_members(List<Text>, Bool)
 
 fn send_case_call(edit db: State, edit tx: Tx, user: User, id: Text, call: CaseCall) {
   match call {
     :move_deadline(change) => _ = stages.move_deadline(user, edit db, edit tx, id, change)
     :return_to_draft => stages.return_to_draft(user, edit db, edit tx, id)
     :duplicate => _ = cases.duplicate(user, edit db, edit tx, id)
+    :set_members(people, are_in) => classes.set_members(user, edit db, edit tx, id, people, are_in)
   }
 }
 

@@ -150,9 +150,10 @@ fn save(edit db: State, user: User, case_id: Str, report: Report) {
 
 // ## The class
 
-pub data Participant { key id: Text, name: Text, is_handed_in: Bool }
+pub type Status = not_started | working | handed_in
+pub data Participant { key id: Text, name: Text, status: Status }
 
-// Who has started. It's empty for anyone who couldn't close the case.
+// The class. It's empty for anyone but the lead and an admin who could close the case.
 export query roster(user: User, db: State, case_id: Text) -> List<Participant> {
   claim if succeeds and not result.is_empty() {
     db.cases.row(case_id) is some(case)
@@ -160,9 +161,14 @@ export query roster(user: User, db: State, case_id: Text) -> List<Participant> {
         or (user.role >= Role.admin.rank() and db.attempts.row((case_id, user.id)) is none))
   }
 
-  access.roster(db, user, case_id).map(((id, attempt)) => Participant {
+  access.roster(db, user, case_id).map(id => Participant {
     id,
     name: account.name_of(db, id),
-    is_handed_in: attempt.is_handed_in,
+    status: status_of(db.attempts.get((case_id, id))),
   })
+}
+
+fn status_of(attempt: Attempt?) -> Status {
+  started = attempt else return :not_started
+  if started.is_handed_in { :handed_in } else { :working }
 }

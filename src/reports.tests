@@ -63,7 +63,7 @@ test "a report can't name a card or a finding that the case doesn't have" {
 test "a report is locked while it's handed in, and for good once the case closes" {
   play(() => {
     case = heron.opened()
-    ann = case.started_by("ann")
+    (ann, bo) = (case.started_by("ann"), case.classmate("bo"))
     ann.send(Server.reports.set_handed_in(case.id, true))
     expect case.cite(ann, case.hours, [case.march]) fails e and e.message.contains("Take it back")
     ann.send(Server.reports.set_handed_in(case.id, false))
@@ -75,7 +75,7 @@ test "a report is locked while it's handed in, and for good once the case closes
       and e.message.contains("has closed")
     expect ann.send(Server.reports.set_handed_in(case.id, true)) fails e
       and e.message.contains("has closed")
-    expect case.started_by("bo") fails e and e.message.contains("has closed")
+    expect bo.send(Server.reports.start(case.id)) fails e and e.message.contains("has closed")
   })
 }
 
@@ -105,7 +105,8 @@ test "the lead sees who has started and handed in, and a trainee doesn't" {
     (ann, bo) = (case.started_by("ann"), case.started_by("bo"))
     bo.send(Server.reports.set_handed_in(case.id, true))
     listed = case.lead.send(Server.reports.roster(case.id))
-    expect listed.map(it => "{it.name} {it.is_handed_in}").sorted() == ["ann false", "bo true"]
+    expect listed.map(it => "{it.name} {it.status.name}").sorted()
+      == ["ann working", "bo handed_in"]
     expect ann.send(Server.reports.roster(case.id)).is_empty()
   })
 }

@@ -5,6 +5,7 @@ import ./account
 import ./account_mail
 import ./authoring
 import ./cases
+import ./classes
 import ./debrief
 import ./notes
 import ./people
@@ -25,6 +26,7 @@ pub fn add(edit router: backend.Router) {
   account.add_routes(edit router)
   authoring.add_routes(edit router)
   cases.add_routes(edit router)
+  classes.add_routes(edit router)
   debrief.add_routes(edit router)
   notes.add_routes(edit router)
   people.add_routes(edit router)

@@ -9,7 +9,7 @@ pub State is saved_state.Stored {
 
   fn rules(before: State, after: State, edit tx: saved_state.Tx) {
     // A new table won't compile until it's listed here, which is a reminder to give it a rule.
-    State { names, cases, files, notes, attempts, reports } = after
+    State { names, cases, files, notes, attempts, reports, classes } = after
     (is_lead, is_admin) = (tx.role >= Role.lead.rank(), tx.role >= Role.admin.rank())
 
     only_own_name = names.all_changes(before.names, (member_id, _, _) => member_id == tx.user_id)
@@ -115,6 +115,24 @@ pub State is saved_state.Stored {
     kept_started = tx.keeps_rule("a case that someone has started isn't made a draft", not_started)
     proved require kept_started
 
+    // ## Classes
+
+    // A class also goes when its draft is deleted, which the rules above cover.
+    chosen_by_its_lead = classes.all_changes(before.classes, (id, _, _) => {
+      case = before.cases.get(id) else return false
+      not cases.has(id)
+        or (case.lead_id == tx.user_id
+          and is_lead
+          and case.stage is not :closed
+          and not case.is_overdue(tx.now))
+    })
+
+    kept_classes = tx.keeps_rule(
+      "only its lead changes a class, while she's a lead and the case has time left",
+      chosen_by_its_lead,
+    )
+    proved require kept_classes
+
     // ## Reports
 
     own_reports = attempts.all_changes(
@@ -144,7 +162,7 @@ pub State is saved_state.Stored {
 
   // What's true of the rows themselves. A new release also tests these on all that's been saved.
   fn invariants(before: State, after: State, edit checks: saved_state.Checks) {
-    State { cases, files, notes, attempts, reports, .. } = after
+    State { cases, files, notes, attempts, reports, classes, .. } = after
 
     // ## Cases
 
@@ -172,6 +190,10 @@ pub State is saved_state.Stored {
     notes_fit = files.all_changes(before.files, (id, _, _) => after.notes_fit(id))
       and notes.all_changes(before.notes, (id, _, _) => after.notes_fit(id))
     checks.guard_rule("the notes name only their file's cards and findings", notes_fit)
+
+    classes_fit = cases.all_changes(before.cases, (id, _, _) => after.class_fits(id))
+      and classes.all_changes(before.classes, (id, _, _) => after.class_fits(id))
+    checks.guard_rule("a class has its case, whose lead isn't in it", classes_fit)
 
     // ## Reports
 
@@ -216,6 +238,11 @@ fn State.notes_fit(self, id: Str) -> Bool {
   @files.get(id) is some(file)
     and stored.read(private_rows.read_as(stored.owner)) is some(notes)
     and notes.fit(file)
+}
+
+fn State.class_fits(self, id: Str) -> Bool {
+  class = @classes.get(id) else return true
+  @cases.get(id) is some(case) and not class.chosen.has(case.lead_id)
 }
 
 fn State.is_paired(self, key: ReportKey) -> Bool {

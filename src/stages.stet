@@ -6,6 +6,7 @@ import server/saved_state
 import ./access
 import ./authoring
 import ./marking
+import ./reports
 import ./state { Case, database, State }
 
 export mutation open(user: User, edit db: State, edit tx: Tx, case_id: Text, deadline: Moment?) {
@@ -58,7 +59,7 @@ export mutation return_to_draft(user: User, edit db: State, edit tx: Tx, case_id
 // `still_working` is how many reports the user was told that they'd cut short.
 export mutation close(user: User, edit db: State, edit tx: Tx, case_id: Text, still_working: Int) {
   case = access.case_to_close(db, user, case_id, tx.now)
-  unfinished = access.roster(db, user, case_id).count(((_, attempt)) => not attempt.is_handed_in)
+  unfinished = reports.roster(user, db, case_id).count(it => it.status is :working)
   if unfinished > still_working {
     fail calls.invalid(
       "Someone has just started a report or taken one back, so the case is still open."

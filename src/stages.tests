@@ -81,10 +81,13 @@ test "the lead watches her class start and hand in" with test_tabs {
     expect tab.texts(css(".progress dd")) == ["0", "0", "0"]
 
     _ = (case.started_by("cy"), case.started_by("ann"))
+    for name in ["di", "ed", "flo"] { _ = case.classmate(name) }
     case.started_by("bo").send(Server.reports.set_handed_in(case.id, true))
     expect becomes_true(5s, () => tab.texts(css(".progress dd")) == ["3", "2", "1"])
-    expect tab.texts(css(".person > :last-child")) == ["ann", "bo", "cy"]
-    expect tab.texts(css("td .status")) == ["Still working", "Handed in", "Still working"]
+    expect tab.texts(css(".person > :last-child")) == ["ann", "bo", "cy", "di", "ed", "flo"]
+    expect tab.texts(css("td .status")) == [
+      "Still working", "Handed in", "Still working", "Not started", "Not started", "Not started",
+    ]
 
     tab.click("File and notes")
     expect tab.texts(css(".verdict"))

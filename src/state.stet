@@ -85,6 +85,9 @@ pub fn Notes.move(edit self, from_id: FindingId, to_id: FindingId) {
   if @explanations.swap_remove(from_id) is some(explanation) { @explanations[to_id] = explanation }
 }
 
+// The ids of those whom a case's lead has chosen. A case has no such row until she first chooses.
+pub data Class { chosen: Set<Text> = Set() }
+
 // The case's id and the trainee's.
 pub type ReportKey = (Text, Text)
 
@@ -106,9 +109,21 @@ pub type State {
   pub notes: store.Table<Text, Private<Notes>> = store.Table(),                     // by case
   pub attempts: store.Table<ReportKey, Attempt, store.InMemory, AttemptIndexes> = store.Table(),
   pub reports: store.Table<ReportKey, Private<Report>> = store.Table(),
+  pub classes: store.Table<Text, Class> = store.Table(),  // by case
 }
 
 pub State is store.Tables
+
+// Those who started before cases had classes were never chosen, and are in the class all the same.
+pub fn State.is_in_class(self, case_id: Str, person_id: Str) -> Bool {
+  // The rules and the exports both call this, so only this claim would notice a mistake in it.
+  claim result
+    == (@attempts.row((case_id, person_id)) is not none
+      or (@classes.row(case_id) is some(class) and class.chosen.has(person_id)))
+
+  @attempts.has((case_id, person_id))
+    or (@classes.read(case_id, class => class.chosen.has(person_id)) else false)
+}
 
 pub const database = saved_state.Database<State>.new()
 

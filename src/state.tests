@@ -219,6 +219,56 @@ test "a case that someone has started isn't made a draft" {
     == "a case that someone has started isn't made a draft"
 }
 
+// ## Classes
+
+fn put_class(edit db: State, people: [Text], case_id: Str = "1") {
+  db.classes.put(case_id, Class { chosen: Set.of(people) })
+}
+
+const by_a_lead: Str =
+  "only its lead changes a class, while she's a lead and the case has time left"
+
+test "only its lead adds to a class or takes from it, and not once the case has closed" {
+  (user_id, stage) = (each("lea", "max", "ada", "ann", ""), each(Stage.all))
+  var before = saved(stage)
+  put_class(edit before, ["ann"])
+  expected = unless(user_id == "lea" and stage is not :closed, by_a_lead)
+  expect broken_rule(before, user_id, db => put_class(edit db, ["ann", "zed"])) == expected
+  expect broken_rule(before, user_id, db => put_class(edit db, [])) == expected
+  expect broken_rule(before, user_id, db => db.classes.remove("1")) == expected
+}
+
+test "a class doesn't change from its deadline on, or while its lead is a trainee" {
+  (deadline, now) = (Moment.epoch() + 1h, Moment.epoch() + each(3_599_999ms, 1h, 2h))
+  expect broken_rule(saved(:open, deadline: deadline), "lea", now, db => put_class(edit db, [
+    "zed",
+  ])) == unless(now < deadline, by_a_lead)
+
+  var demoted = State {}
+  add_case(edit demoted, "1", Case { ..leas_case(), lead_id: "bo" })
+  expect broken_rule(demoted, "bo", db => put_class(edit db, ["zed"])) == by_a_lead
+}
+
+test "a case begins with an empty class" {
+  expect broken_rule(saved(), "lea", db => {
+    add_case(edit db, "2", leas_case())
+    put_class(edit db, ["ann"], "2")
+  }) == by_a_lead
+}
+
+test "a class has its case, whose lead isn't in it" {
+  rule = "a class has its case, whose lead isn't in it"
+  expect broken_rule(saved(), "lea", db => put_class(edit db, ["lea"])) == rule
+
+  var before = saved()
+  put_class(edit before, ["ann"])
+  expect broken_rule(before, "lea", db => {
+    db.cases.remove("1")
+    db.files.remove("1")
+    db.notes.remove("1")
+  }) == rule
+}
+
 // ## Reports
 
 const by_its_author: Str = "only its author changes a report, while its case is open"

@@ -7,12 +7,14 @@ pub spec fn State.is_valid(self) -> Bool {
 }
 
 spec fn State.case_is_valid(self, id: Str) -> Bool {
-  case = @cases.row(id) else return @files.row(id) is none and @notes.row(id) is none
+  case = @cases.row(id)
+    else return @files.row(id) is none and @notes.row(id) is none and @classes.row(id) is none
   @files.row(id) is some(file)
     and file_edits.is_well_formed(file)
     and @notes.row(id)?.owner == case.lead_id
     and @notes_on(id) is some(notes)
     and notes.belong_to(file)
+    and if @classes.row(id) is some(class) { not class.chosen.has(case.lead_id) }
 }
 
 spec fn State.report_is_valid(self, key: ReportKey) -> Bool {

@@ -175,5 +175,7 @@ view FindingFields(edit finding: Draft<FindingDetails>) {
     placeholder="Why it does or doesn't stand. Trainees read this after closing."
     data-never-store=""
   />
-  <small class="muted">"This isn't kept on your device, so a reload loses it until it's saved."</small>
+  <small class="muted">
+    "This isn't kept on your device, so a reload loses it until it's saved."
+  </small>
 }

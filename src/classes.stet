@@ -1,0 +1,64 @@
+// Choosing who may take part in a case.
+import calls
+import server/backend { Tx, User }
+import ./access
+import ./account
+import ./roles { Role }
+import ./state { Class, State }
+
+spec fn may_choose(db: State, tx: Tx, user: User, case_id: Str) -> Bool {
+  db.cases.row(case_id) is some(case)
+    and case.lead_id == user.id
+    and tx.role >= Role.lead.rank()
+    and case.stage is not :closed
+    and if case.deadline is some(deadline) { tx.now < deadline }
+}
+
+// Adds these people to the class, or removes them. If one is refused, they all are.
+export mutation set_members(
+  user: User,
+  edit db: State,
+  edit tx: Tx,
+  case_id: Text,
+  people: List<Text>,
+  are_in: Bool,
+) {
+  claim succeeds
+    == (may_choose(old db, tx, user, case_id) and every id in people {
+      if are_in {
+        id != user.id and (old db).names.row(id) is not none
+      } else {
+        (old db).attempts.row((case_id, id)) is none
+      }
+    })
+
+  claim if succeeds {
+    every id: Text {
+      db.is_in_class(case_id, id)
+        == if people.has(id) { are_in } else { (old db).is_in_class(case_id, id) }
+    }
+  }
+
+  var class = access.class_to_change(db, user, case_id, tx)
+  if are_in {
+    if people.has(user.id) {
+      fail calls.invalid("You lead this case, so you can't be in its class.")
+    }
+
+    if not people.all(id => db.names.has(id)) {
+      fail calls.invalid(
+        "Someone you chose has no account or invitation. It may have been withdrawn."
+      )
+    }
+
+    class.chosen.extend(people)
+  } else {
+    if people.first_where(id => db.attempts.has((case_id, id))) is some(id) {
+      fail calls.invalid("{account.name_of(db, id)} has started a report, and so can't be removed.")
+    }
+
+    class.chosen.retain(id => not people.has(id))
+  }
+
+  db.classes.put(case_id, class)
+}

@@ -1,0 +1,109 @@
+// Each scene starts from Lea's sample.
+import calls { ExportCall }
+import server/scenarios { TestClient, anonymous, checkpoint, wait }
+import ./account { joined, mailed_code, signed_in }
+import ./cases
+import ./main { play }
+import ./people { id_of, invited }
+import ./reports
+import ./reset
+import ./stages
+
+with scenarios
+
+pub data Sample { lea: TestClient, id: Text }
+
+pub fn sample() -> Sample {
+  lea = invited("lea", :lead).0
+  Sample { lea, id: lea.send(Server.cases.load_sample()) }
+}
+
+pub fn Sample.address(self) -> Text { "/cases/{@id}" }
+pub fn Sample.open(self) { @lea.send(Server.stages.open(@id, none)) }
+pub fn Sample.close(self) { @lea.send(Server.stages.close(@id, @class().size)) }
+
+pub fn Sample.duplicate(self) -> Sample {
+  Sample { lea: @lea, id: @lea.send(Server.cases.duplicate(@id)) }
+}
+
+pub fn Sample.setting(self, names: [Str], are_in: Bool) -> ExportCall<()> {
+  admin = signed_in("admin")
+  Server.classes.set_members(@id, names.map(name => id_of(admin, name)), are_in)
+}
+
+pub fn Sample.add(self, names: [Str]) { @lea.send(@setting(names, true)) }
+pub fn Sample.remove(self, names: [Str]) { @lea.send(@setting(names, false)) }
+
+pub fn Sample.class(self) -> List<Text> {
+  @lea.send(Server.reports.roster(@id)).map(it => "{it.name} {it.status.name}").sorted()
+}
+
+fn Sample.invite(self, name: Str) {
+  @lea.send(Server.people.invite(name, "{name}@example.com", :trainee))
+}
+
+test "a lead adds and removes people, and going back to a draft keeps them" {
+  play(() => {
+    (case, _, _, _) = (sample(), joined("ann"), joined("bo"), joined("cy"))
+    expect case.class().is_empty()
+    case.add(["ann", "bo", "ann"])
+    case.open()
+    case.add(["bo", "cy"])
+    case.remove(["bo", "admin"])
+    case.lea.send(Server.stages.return_to_draft(case.id))
+    expect case.class() == ["ann not_started", "cy not_started"]
+    expect case.duplicate().class().is_empty()
+  })
+}
+
+test "someone who has started can't be removed, and then nobody else is" {
+  play(() => {
+    (case, ann, _) = (sample(), joined("ann"), joined("bo"))
+    case.add(["ann", "bo"])
+    case.open()
+    ann.send(Server.reports.start(case.id))
+    finding = ann.send(Server.cases.get(case.id)).file.findings[0].id
+    _ = ann.send(Server.reports.set_chosen(case.id, finding, true))
+    written = ann.send(Server.reports.mine(case.id))
+
+    expect case.remove(["bo", "ann"]) fails e
+      and e.message == "ann has started a report, and so can't be removed."
+    expect case.class() == ["ann working", "bo not_started"]
+    expect ann.send(Server.reports.mine(case.id)) == written
+  })
+}
+
+test "an invitation can be added before it's accepted, and a withdrawn one leaves the class" {
+  play(() => {
+    (case, ann, since) = (sample(), joined("ann"), checkpoint())
+    case.add(["ann"])
+    expect ann.send(Server.cases.list()).is_empty()
+    expect ann.send(Server.cases.get(case.id)) fails e and e.kind is :not_found
+
+    case.invite("di")
+    case.invite("ed")
+    case.add(["di", "ed"])
+    stale = case.setting(["ed"], true)
+    case.lea.send(Server.people.withdraw(id_of(case.lea, "ed")))
+    expect case.lea.send(stale) fails e and e.message.contains("no account or invitation")
+    case.open()
+    expect case.class() == ["ann not_started", "di not_started"]
+
+    case.invite("ed")
+    anonymous().send(Server.reset.set_password(mailed_code("di", since), "a-password"))
+    signed_in("di").send(Server.reports.start(case.id))
+    expect case.class() == ["ann not_started", "di working"]
+  })
+}
+
+test "a class doesn't change once its deadline has passed" {
+  play(() => {
+    (case, _, _) = (sample(), joined("ann"), joined("bo"))
+    case.lea.send(Server.stages.open(case.id, Clock.now() + 1h))
+    wait(59m)
+    case.add(["ann"])
+    wait(1m)
+    expect case.add(["bo"]) fails e and e.message.starts_with("This case has closed")
+    expect case.remove(["ann"]) fails e and e.message.starts_with("This case has closed")
+  })
+}
