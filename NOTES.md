@@ -52,6 +52,9 @@ Saved rows
 - Anyone who is signed in can read an open case's evidence and take part, including other leads.
 - A class is chosen from everyone else who has an account or an invitation, even if they're disabled.
   If one of several people can't be added or removed, none is. Going back to a draft keeps the class.
+- Each tick in the class's list is saved at once. Those whom a search or a filter finds can be added or
+  removed together. The list warns that one run's answers are also those of its copies.
+- A case can open with an empty class, and then tells its lead that nobody can start yet.
 - A withdrawn invitation is no longer listed or counted. Inviting that address again doesn't put it back.
 - Progress lists the whole class, and counts those who haven't started, are working and have handed in.
 - Each sheet, interview or walk that the lead names is one source, so two interviews are two. If she
@@ -63,7 +66,7 @@ Saved rows
 - A source can't be deleted while it has cards. Deleting a card or a finding takes it out of the notes.
 - Deleting a draft, a card or a finding is refused once if anything that would go with it has changed on
   another screen.
-- Escape asks before it closes a dialog that has been typed in. Cancel doesn't.
+- Escape asks before it closes a form that has been typed in. Cancel doesn't.
 - An explanation that's being typed isn't stored on the device, since it's secret. A line by its field
   says that a reload loses it until it's saved.
 - A case holds up to 20 sources, 100 cards and 30 findings. Leads are trusted staff, so there's no limit

@@ -35,7 +35,7 @@ src/ is the server, site/ is the page, and share/ has the types that both use. S
 
 The page uses Stet's look, data tables, dialogs, menus, tabs, toasts and tooltips. It leaves these parts:
 - **extra/panes,** because the evidence scrolls with the page, and a phone shows one side at a time.
-- **combobox's MultiSelect,** because findings are sentences to read and tick beside a card, and a menu shows them all without typing.
+- **combobox's MultiSelect,** because findings are sentences to read and tick beside a card, and a menu shows them all without typing. A class is chosen from a table, since 40 chips are hard to check, and a table can add all that a search finds.
 - **extra/sortable,** because nothing is put in order by hand. The findings' order is fixed, so that it doesn't show which were written first.
 - **extra/tree_view,** because a source's cards are all meant to be read, and not folded away.
 

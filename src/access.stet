@@ -82,6 +82,10 @@ fn is_in_debrief(db: State, user: User, id: Str, found: Case) -> Bool {
 
 // ## Classes
 
+pub fn may_change_class(user: User, case: Case) -> Bool {
+  leads(user, case) and is_lead(user) and case.stage is not :closed
+}
+
 pub fn class_to_change(db: State, user: User, id: Str, tx: Tx) -> Class {
   found = own_case(db, user, id)
   if tx.role < Role.lead.rank() {

@@ -96,6 +96,7 @@ pub data ShownCase {
   deadline: Moment?,
   file: CaseFile,
   is_mine: Bool,
+  may_change_class: Bool,
   may_close: Bool,
   may_copy: Bool,
 }
@@ -112,6 +113,7 @@ export query get(user: User, db: State, case_id: Text) -> ShownCase {
     deadline: case.deadline,
     file: access.file(db, user, case_id),
     is_mine: access.leads(user, case),
+    may_change_class: access.may_change_class(user, case),
     may_close: access.may_close(db, user, case_id, case),
     may_copy: access.leads(user, case) and access.is_lead(user),
   }

@@ -8,6 +8,7 @@ import ../../src/notes { Note }
 import ../../src/reports { Participant }
 import ./briefing_views { FoldedBriefing, StartPanel }
 import ./case_menu { CaseMenu }
+import ./class_picker { ClassButton, nobody_can_start }
 import ./class_results { ClassResults }
 import ./editor { Editor }
 import ./layout { Shell }
@@ -43,6 +44,9 @@ view CaseScreen(id: Text, edit part: Part? = none) at "/cases/{id}" in Shell {
   <title>{@case.briefing.factory}</title>
   <main class="flow case">
     <CaseHeader case={@case} notes={@notes} roster={@roster}/>
+    if @case.is_mine and @case.stage is :open and @roster.is_empty() {
+      <p class="alert warning">{nobody_can_start}</p>
+    }
     if not @parts.is_empty() {
       <Parts parts={@parts} chosen={edit @part}>
         view panel(shown) {
@@ -105,7 +109,10 @@ view CaseHeader(case: ShownCase, notes: List<Note>, roster: List<Participant>) {
         if case.stage is :open and case.deadline is some(at) { <Deadline at={at}/> }
       </p>
     </hgroup>
-    if case.stage is :draft { <OpenButton case={case} notes={notes}/> }
+    if case.may_change_class { <ClassButton case_id={case.id} roster={roster}/> }
+    if case.stage is :draft {
+      <OpenButton case={case} notes={notes} class_size={roster.size}/>
+    }
     if case.may_close {
       <CloseButton case_id={case.id} still_working={progress.still_working(roster)}/>
     }

@@ -16,7 +16,7 @@ pub view Editor(case_id: Text, file: CaseFile, notes: List<Note>) {
   var is_adding_source = false
 
   <p class="muted">
-    "Trainees see the cards in the order that you write them, so writing finding by finding hints at your notes."
+    "Trainees see the order you write cards in, so writing finding by finding hints at your notes."
   </p>
   <Workbench side_title="Findings and notes">
     view evidence() {

@@ -25,15 +25,11 @@ data PersonRow { person: Person, role: Text, status: Text }
 PersonRow is fields.Fields
 
 fn PersonRow.new(person: Person) -> PersonRow {
-  status = if person.is_disabled {
-    "Disabled"
-  } else if person.is_invited {
-    "Invited"
-  } else {
-    "Active"
-  }
+  PersonRow { person, role: role_title(person.role), status: account_status(person) }
+}
 
-  PersonRow { person, role: role_title(person.role), status }
+pub fn account_status(person: Person) -> Text {
+  if person.is_disabled { "Disabled" } else if person.is_invited { "Invited" } else { "Active" }
 }
 
 view PeopleScreen() at "/people" in Shell {

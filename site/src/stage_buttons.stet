@@ -8,6 +8,7 @@ import ../../share/stage { Stage }
 import ../../src/cases { ShownCase }
 import ../../src/notes { Note }
 import ../../src/stages
+import ./class_picker { nobody_can_start }
 import ./layout { Field, FormButtons, FormDialog }
 
 pub view StageBadge(stage: Stage) {
@@ -24,7 +25,7 @@ pub view Deadline(at: Moment) {
   </span>
 }
 
-pub view OpenButton(case: ShownCase, notes: List<Note>) {
+pub view OpenButton(case: ShownCase, notes: List<Note>, class_size: Int) {
   var is_asking = false
 
   <button class="primary" on.click={@is_asking = true}>
@@ -52,6 +53,11 @@ pub view OpenButton(case: ShownCase, notes: List<Note>) {
         <p>
           "Everyone will be able to read the briefing, the cards and the findings, but not your notes. Once someone has started, you can't change any of them."
         </p>
+        if class_size == 0 {
+          <p class="alert warning">"{nobody_can_start} You can add people once it's open."</p>
+        } else {
+          <p>"The class has {class_size.with_noun("person", "people")}."</p>
+        }
         <DeadlineField name="deadline"/>
         <FormButtons save="Open it" on.cancel={@is_asking = false}/>
       </form>
