@@ -107,3 +107,40 @@ test "a class doesn't change once its deadline has passed" {
     expect case.remove(["ann"]) fails e and e.message.starts_with("This case has closed")
   })
 }
+
+// Whether reading the case and starting it are both refused, just as for an id that was never used.
+fn Sample.is_hidden_from(self, person: TestClient) -> Bool {
+  replies = [@id, "never-used"].map(id => {
+    [person.post_call(Server.cases.get(id)), person.post_call(Server.reports.start(id))].map(
+      reply => (reply.status(), copy reply.body)
+    )
+  })
+
+  replies[0] == replies[1] and replies[0].all(it => it.0 == 404)
+}
+
+fn first_screen(person: TestClient) -> List<Text> {
+  person.send(Server.cases.list()).map(it => copy it.id)
+}
+
+test "a case and its copy are each kept to their own class, even after closing" {
+  play(() => {
+    (original, (max, _)) = (sample(), invited("max", :lead))
+    (ann, _, cy, zed) = (joined("ann"), joined("bo"), joined("cy"), joined("zed"))
+    second = original.duplicate()
+    original.add(["ann", "bo"])
+    second.add(["cy"])
+    original.open()
+    second.open()
+    ann.send(Server.reports.start(original.id))
+    if each(false, true) { original.close() }
+
+    for stranger in [zed, max] {
+      expect original.is_hidden_from(stranger) and second.is_hidden_from(stranger)
+      expect first_screen(stranger).is_empty()
+    }
+
+    expect original.is_hidden_from(cy) and second.is_hidden_from(ann)
+    expect first_screen(ann) == [original.id] and first_screen(cy) == [second.id]
+  })
+}
