@@ -10,6 +10,7 @@ import ./account
 import ./debrief
 import ./file_edits
 import ./roles
+import ./roles { Role }
 import ./sample_case
 import ./state { Case, Notes, State }
 
@@ -38,12 +39,15 @@ export query list(user: User, db: State) -> List<ListedCase> {
     every case in result { has_own_credits(case.standing, db, user, case.id) }
   }
 
-  // Nobody is sent someone else's draft.
+  // Nobody is sent someone else's draft, and only an admin is sent another class's case.
   claim if succeeds {
     every case in result {
       db.cases.row(case.id) is some(saved)
         and saved.briefing == case.briefing
         and (saved.stage is not :draft or saved.lead_id == user.id)
+        and (saved.lead_id == user.id
+          or user.role >= Role.admin.rank()
+          or db.is_in_class(case.id, user.id))
     }
   }
 

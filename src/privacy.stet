@@ -15,15 +15,30 @@ import ./classes
 import ./debrief
 import ./notes
 import ./reports
+import ./roles { Role }
 import ./stages
-import ./state { Case, Notes, ReportKey, State }
+import ./state { Case, Class, Notes, ReportKey, State }
 
-// Something else that a case's row might have said. `no_draft` is that it had never been started.
-pub type Row = notes(Notes) | report(author_id: Text, written: Report) | file(CaseFile) | no_draft
+// Something else that a case's row might have said. `no_case` is that it had never been written.
+pub type Row =
+  | notes(Notes)
+  | report(author_id: Text, written: Report)
+  | file(CaseFile)
+  | class(Class)
+  | no_case
 
 pub data Secret { case_id: Text, row: Row }
 
-// This doesn't call access.stet, or a mistake there would change the rule along with the code.
+// These two don't call access.stet, or a mistake there would change the rule along with the code.
+
+// Whether the user isn't to know that the case exists.
+fn is_stranger(db: State, user: User, case_id: Str) -> Bool {
+  case = db.cases.get(case_id) else return false
+  case.lead_id != user.id
+    and (case.stage is :draft
+      or (user.role < Role.admin.rank() and not db.is_in_class(case_id, user.id)))
+}
+
 fn Secret.is_hidden_from(self, db: State, user: User) -> Bool {
   case = db.cases.get(@case_id) else return false
   is_its_lead = case.lead_id == user.id
@@ -31,7 +46,16 @@ fn Secret.is_hidden_from(self, db: State, user: User) -> Bool {
   match @row {
     :notes(_) => not is_its_lead and not is_shared
     :report(author_id, _) => author_id != user.id and case.stage is not :draft and not is_shared
-    :file(_) | :no_draft => not is_its_lead and case.stage is :draft
+    :file(_) | :no_case => is_stranger(db, user, @case_id)
+    :class(other) => {
+      has_started = db.attempts.has((@case_id, user.id))
+      could_close = user.role >= Role.admin.rank() and case.stage is :open and not has_started
+
+      // Once a case is open, people can tell whether they themselves are in its class.
+      is_same_place =
+        (has_started or other.chosen.has(user.id)) == db.is_in_class(@case_id, user.id)
+      not is_its_lead and not could_close and (case.stage is :draft or is_same_place)
+    }
   }
 }
 
@@ -40,10 +64,12 @@ fn Secret.plant(self, edit db: State) {
     :notes(other) => db.notes.put(@case_id, Private(db.cases.get(@case_id)?.lead_id else "", other))
     :report(author_id, other) => db.reports.put((@case_id, author_id), Private(author_id, other))
     :file(other) => db.files.put(@case_id, other)
-    :no_draft => {
+    :class(other) => db.classes.put(@case_id, other)
+    :no_case => {
       db.cases.remove(@case_id)
       db.files.remove(@case_id)
       db.notes.remove(@case_id)
+      db.classes.remove(@case_id)
     }
   }
 }
@@ -299,4 +325,61 @@ pub fn draft_calls_keep_secrets(
     secret,
     (it, its_tx) => send_draft_call(edit it, edit its_tx, user, secret.case_id, call),
   )
+}
+
+// ## Strangers
+// The proofs above change one row at a time. This takes away everything at once, including who has
+// started.
+
+pub type AnyCall =
+  | get
+  | notes
+  | own_report
+  | roster
+  | debrief
+  | one_report(author_id: Text)
+  | close(still_working: Int)
+  | on_report(ReportCall)
+  | on_case(CaseCall)
+  | on_draft(DraftCall)
+
+fn send_any_call(edit db: State, edit tx: Tx, user: User, id: Text, call: AnyCall) {
+  match call {
+    :get => _ = cases.get(user, db, id)
+    :notes => _ = notes.list(user, db, id)
+    :own_report => _ = reports.mine(user, db, id)
+    :roster => _ = reports.roster(user, db, id)
+    :debrief => _ = debrief.reports(user, db, id)
+    :one_report(author_id) => _ = debrief.one_report(user, db, id, author_id)
+    :close(still_working) => stages.close(user, edit db, edit tx, id, still_working)
+    :on_report(inner) => send_report_call(edit db, edit tx, user, id, inner)
+    :on_case(inner) => send_case_call(edit db, edit tx, user, id, inner)
+    :on_draft(inner) => send_draft_call(edit db, edit tx, user, id, inner)
+  }
+}
+
+// A stranger is refused in the same words as by a server that has no cases at all.
+pub fn strangers_find_no_case(
+  db: State,
+  tx: Tx,
+  user: User,
+  id: Text,
+  call: AnyCall,
+) -> ProofOnly<Bool> fails nothing {
+  claim result
+
+  if not is_stranger(db, user, id) { return proof_only(true) }
+  here = try_on(
+    copy db,
+    copy tx,
+    (id, user.id),
+    (it, its_tx) => send_any_call(edit it, edit its_tx, user, id, call),
+  )
+  on_new_server = try_on(
+    State {},
+    copy tx,
+    (id, user.id),
+    (it, its_tx) => send_any_call(edit it, edit its_tx, user, id, call),
+  )
+  proof_only(here is :refused(_) and identical(here, on_new_server))
 }

@@ -147,6 +147,11 @@ pub State is saved_state.Stored {
       tx.keeps_rule("only its author changes a report, while its case is open", own_reports)
     proved require kept_reports
 
+    only_class =
+      attempts.all_changes(before.attempts, (key, _, _) => before.is_in_class(key.0, key.1))
+    kept_class = tx.keeps_rule("only someone in its class starts a case", only_class)
+    proved require kept_class
+
     locked = reports.all_changes(
       before.reports,
       (key, _, _) => before.attempts.get(key)?.is_handed_in != true,

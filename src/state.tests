@@ -52,10 +52,12 @@ fn leas_notes(cards: [Int], to: Int = -5) -> Private<Notes> {
   Private("lea", Notes { supports: links(cards, to) })
 }
 
-// Lea's case, whose id is "1". `anns` is Ann's attempt at it, if she has started.
+// Lea's case, whose id is "1" and whose class is Ann and Ada. `anns` is Ann's attempt at it, if she
+// has started.
 fn saved(stage: Stage = :draft, anns: Attempt? = none, deadline: Moment? = none) -> State {
   var db = State {}
   add_case(edit db, "1", Case { ..leas_case(stage), deadline })
+  put_class(edit db, ["ann", "ada"])
   if anns is some(attempt) {
     put_report(edit db, "ann")
     db.attempts.put(("1", "ann"), attempt)
@@ -230,8 +232,7 @@ const by_a_lead: Str =
 
 test "only its lead adds to a class or takes from it, and not once the case has closed" {
   (user_id, stage) = (each("lea", "max", "ada", "ann", ""), each(Stage.all))
-  var before = saved(stage)
-  put_class(edit before, ["ann"])
+  before = saved(stage)
   expected = unless(user_id == "lea" and stage is not :closed, by_a_lead)
   expect broken_rule(before, user_id, db => put_class(edit db, ["ann", "zed"])) == expected
   expect broken_rule(before, user_id, db => put_class(edit db, [])) == expected
@@ -260,9 +261,7 @@ test "a class has its case, whose lead isn't in it" {
   rule = "a class has its case, whose lead isn't in it"
   expect broken_rule(saved(), "lea", db => put_class(edit db, ["lea"])) == rule
 
-  var before = saved()
-  put_class(edit before, ["ann"])
-  expect broken_rule(before, "lea", db => {
+  expect broken_rule(saved(), "lea", db => {
     db.cases.remove("1")
     db.files.remove("1")
     db.notes.remove("1")
@@ -284,6 +283,12 @@ test "only its author changes a report, while its case is open" {
   expect broken_rule(started, user_id, db => db.attempts.remove(("1", "ann"))) == by_its_author
   expect broken_rule(started, user_id, db => db.reports.remove(("1", "ann"))) == by_its_author
   expect broken_rule(saved(stage), "lea", db => put_report(edit db, "lea")) == by_its_author
+}
+
+test "only someone in its class starts a case" {
+  user_id = each("ann", "ada", "zed", "max")
+  expect broken_rule(saved(:open), user_id, db => put_report(edit db, user_id))
+    == unless(user_id is "ann" | "ada", "only someone in its class starts a case")
 }
 
 test "a report doesn't change while it's handed in" {
