@@ -17,7 +17,11 @@ Secrets
 - Until a case is closed, only its author sees a report, and nobody sees how it would be marked.
 - The lead reads no report before closing. She sees who has started and who has handed in.
 - After closing, only the lead and those who took part see the notes and the reports.
-- Only its lead can see a draft.
+- Only its lead can see a draft. Being in its class shows nobody a draft, nor the answers unless they
+  started.
+- Nobody outside a case's class, apart from its lead and admins, learns anything of it. To them it's the
+  same as a case that doesn't exist.
+- Only its lead sees who is in a class, and an admin who could close the case.
 
 Changes
 - Only a lead auditor or an admin can start a case, and only whoever started it can change it. It's
@@ -36,7 +40,8 @@ Changes
 Classes
 - Everyone who has a report on a case is in its class, and only its lead puts anyone there. In a case
   that was saved before there were classes, the class is those who have started.
-- She changes it only while she's a lead or an admin, on a draft or on an open case until its deadline.
+- Only someone in the class can start.
+- Its lead changes it only while she's a lead or an admin, on a draft or on an open case until its deadline.
 - Someone who has started can't be removed, and a lead isn't in her own class.
 - A new case, the sample and a copy begin with an empty class.
 
@@ -49,7 +54,9 @@ Saved rows
 
 ## Other rules
 - Anyone may join, as a trainee. Lead auditors can invite, disable and enable trainees, and admins give roles.
-- Anyone who is signed in can read an open case's evidence and take part, including other leads.
+- Other leads and admins can be in a class. An admin outside it can read the case and close it, but can't
+  start. The Progress tab is the lead's alone, and an admin gets its counts in the closing question.
+- A closed case leaves the first screen of those who didn't start.
 - A class is chosen from everyone else who has an account or an invitation, even if they're disabled.
   If one of several people can't be added or removed, none is. Going back to a draft keeps the class.
 - Each tick in the class's list is saved at once. Those whom a search or a filter finds can be added or

@@ -4,7 +4,9 @@ A web app for training factory auditors. A lead auditor writes an invented cloth
 
     ADMIN_EMAIL=you@example.com ADMIN_PASSWORD=a-long-password stet run --watch
 
-Open http://127.0.0.1:8081, sign in with those, and press **Load a sample case** and then **Open to trainees**. To be a trainee, create an account in a private window, with the code that the server prints. An admin makes people lead auditors on the People screen, and can demote or disable any other admin. It needs Node 22.15 or later.
+Open http://127.0.0.1:8081, sign in with those, and press **Load a sample case** and then **Open to trainees**. To be a trainee, create an account in a private window, with the code that the server prints. Back in the first window, press **Choose the class** and tick that account, and the case appears on its first screen. An admin makes people lead auditors on the People screen, and can demote or disable any other admin. It needs Node 22.15 or later.
+
+Each case is kept to its own class, but **someone who has seen one run's answers knows those of its copies, and any lead can read the sample's.** The app doesn't try to detect either, so choose each class with that in mind.
 
 [NOTES.md](NOTES.md) has the rules.
 
@@ -15,7 +17,7 @@ Open http://127.0.0.1:8081, sign in with those, and press **Load a sample case**
 - **Writing a report** (src/reports.stet). While someone else's case is open and has time left, anyone can start, which saves an empty report, and can hand in and take back. They can always read it as it's saved. Until they hand in, they can choose any of its findings and cite any of its cards, up to the limit. Each choice or citation is saved as it was sent, and leaves the rest of the report alone, except that citing chooses the finding and dropping it drops its cards, which the page is told for its Undo.
 - **Changes** (src/rules.stet), by any route or job. Only a lead or an admin starts a case, and it never gets another lead. Nobody else changes it, except that its deadline, or an admin who isn't taking part, may close it. It starts as a draft, and only opens if a finding could earn credit and no finding's id came from the counter. Its briefing, file and notes change only while it's a draft, it isn't made a draft again once someone has started, and once closed it never changes. A new deadline is in the future, and once one has passed the case can only close. Only its author changes a report, on someone else's open case, before the deadline and while it isn't handed in.
 - **Saved rows** (src/validity.stet). Every case has its file and notes, and someone has a report just if they've started. Every card has a source, and no two things in a file share an id. No two sources have the same name, nor two findings the same words. The notes name only the file's cards and findings, and a report keeps to those and to the case's limit. Every change keeps all of that true. It's also checked on every save, and a new release won't start on rows that break it. That names count as the same despite capitals, spaces and invisible characters is only tested, and letters from two alphabets that look alike still count as different.
-- **Secrets** (src/privacy.stet, src/access.stet). Before closing, the notes are only for the case's lead, and a report only for its author. Afterward they're only for the lead and those who took part. A draft is only for its lead. For anyone else, changing one of those, or deleting the draft, makes no difference to what a query about that case answers, to whether or why a change to that case is refused, or to what it saves in their own report. Apart from the saved-data rules, only two functions can look inside notes and reports at all. The proof covers the calls that privacy.stet lists, which today are all that take a case's id. Of the list of cases, it covers where the user stands with each, and that nobody else's draft is in it. Only a case's lead, or an admin who isn't taking part, is sent the list of who has started. The proof says nothing of timing, or of a copy that's saved in another row or sent on. **So a copy of a case gives away the original's notes when it closes.**
+- **Secrets** (src/privacy.stet, src/access.stet). Before closing, the notes are only for the case's lead, and a report only for its author. Afterward they're only for the lead and those who took part. A draft is only for its lead. For anyone else, changing one of those, or deleting the draft, makes no difference to what a query about that case answers, to whether or why a change to that case is refused, or to what it saves in their own report. Apart from the saved-data rules, only two functions can look inside notes and reports at all. The proof covers the calls that privacy.stet lists, which today are all that take a case's id. Of the list of cases, it covers where the user stands with each, and that nobody else's draft is in it. Only a case's lead, or an admin who isn't taking part, is sent the list of who has started. The proof says nothing of timing, or of a copy that's saved in another row or sent on.
 
 ## What's only tested
 - That a lead can write, open, copy and close a case, and that her edits are saved as she made them, apart from her ticks of what a card supports, which are proved. src/model.tests compares generated edits, reports and marks with a plain model, and src/deleting.tests tries each delete from a stale screen.

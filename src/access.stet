@@ -17,6 +17,10 @@ pub fn is_admin(user: User) -> Bool { user.role >= Role.admin.rank() }
 
 pub fn leads(user: User, case: Case) -> Bool { case.lead_id == user.id }
 
+fn may_see(db: State, user: User, id: Str, case: Case) -> Bool {
+  leads(user, case) or (case.stage is not :draft and (is_admin(user) or is_in_class(db, user, id)))
+}
+
 // An admin may too, in case its lead has left. One who is taking part may not, or they could get at
 // the answers whenever they liked.
 pub fn may_close(db: State, user: User, id: Str, case: Case) -> Bool {
@@ -24,26 +28,33 @@ pub fn may_close(db: State, user: User, id: Str, case: Case) -> Bool {
 }
 
 // The cases on this user's first screen, by id: their own, those that they've taken part in, and
-// all that are open.
+// the open ones that they may see.
 pub fn listed_cases(db: State, user: User) -> List<(Text, Case)> {
   claim every listed in result { db.cases.row(listed.0) == listed.1 }
 
   var ids = Set.of(db.cases.all_with_key(it => it.lead, user.id).keys())
   ids.extend(db.attempts.all_with_key(it => it.trainee, user.id).keys().map(key => copy key.0))
   ids.extend(db.cases.all_with_key(it => it.stage, Int(Stage.open)).keys())
-  db.cases.get_all(ids.into_list())
+  db.cases.get_all(ids.into_list()).filter(((id, found)) => may_see(db, user, id, found))
 }
 
-// Someone else's draft gets the same answer as a case that doesn't exist.
+// A case that the user may not see gets the same answer as a case that doesn't exist.
 pub fn case(db: State, user: User, id: Str) -> Case {
   claim if succeeds { db.cases.row(id) == result }
   claim if succeeds and result.stage is :draft { result.lead_id == user.id }
+  claim succeeds == is_shown(db, user, id)
 
-  if db.cases.get(id) is some(found) and (leads(user, found) or found.stage is not :draft) {
-    return found
-  }
+  if db.cases.get(id) is some(found) and may_see(db, user, id, found) { return found }
+  fail calls.not_found(
+    "There's no such case. It may have been deleted or made a draft again, or you may not be in its class."
+  )
+}
 
-  fail calls.not_found("There's no such case. It may have been deleted, or made a draft again.")
+spec fn is_shown(db: State, user: User, id: Str) -> Bool {
+  db.cases.row(id) is some(found)
+    and (found.lead_id == user.id
+      or (found.stage is not :draft
+        and (user.role >= Role.admin.rank() or db.is_in_class(id, user.id))))
 }
 
 pub fn file(db: State, user: User, id: Str) -> CaseFile {
@@ -81,6 +92,8 @@ fn is_in_debrief(db: State, user: User, id: Str, found: Case) -> Bool {
 }
 
 // ## Classes
+
+pub fn is_in_class(db: State, user: User, id: Str) -> Bool { db.is_in_class(id, user.id) }
 
 pub fn may_change_class(user: User, case: Case) -> Bool {
   leads(user, case) and is_lead(user) and case.stage is not :closed
@@ -183,6 +196,10 @@ pub fn case_to_report_on(db: State, user: User, id: Str, now: Moment) -> Case {
     fail calls.forbidden("You wrote this case, so you can't report on it.")
   }
 
+  if not is_in_class(db, user, id) {
+    fail calls.forbidden("Only those in this case's class can report on it.")
+  }
+
   check_open(found, now)
   found
 }
@@ -198,9 +215,7 @@ pub fn report_to_edit(db: State, user: User, case_id: Str, now: Moment) -> Repor
 
 // The ids of those whose marks the user may see.
 pub fn debriefed_authors(db: State, user: User, case_id: Str) -> List<Text> {
-  claim succeeds
-    == (db.cases.row(case_id) is some(found)
-      and (found.stage is not :draft or found.lead_id == user.id))
+  claim succeeds == is_shown(db, user, case_id)
   claim if succeeds {
     every author_id: Text {
       result.has(author_id)

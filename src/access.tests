@@ -13,6 +13,7 @@ import ./reports
 import ./people { invited }
 import ./authoring
 import ./cases
+import ./classes
 import ./debrief
 
 // This fails if a user can see or change what's another's, or use what's only for staff. It finds
@@ -23,16 +24,11 @@ test "each route keeps users apart" with scenarios {
     :shared("/_calls/account/join"),
     :shared("/_calls/reset/*"),
 
-    // Opening a case shows it to everyone.
-    :grants_access("/_calls/stages/open"),
-    :shared_reply("/_calls/cases/list"),
-
     // This only works on a closed case, so the next test has it.
     :untested("POST /_calls/debrief/one_report"),
   ])
 }
 
-// Anyone may read a closed case's file. Allowing that above would let off drafts too.
 test "a closed case's reports are kept from another case's class" with scenarios {
   set_time_limit(5m)
   access_test.run(play, set_up_graduates, [
@@ -88,7 +84,7 @@ fn set_up_users(name: Str) -> Customer {
   spare = user.send(Server.cases.create(blank.briefing))
   user.send(Server.authoring.delete_draft(spare, Seen.of(blank)))
   admin.send(Server.people.set_role(user_id, :trainee))
-  report_on_the_open_case(user)
+  report_on_the_open_case(user, user_id)
 
   Customer {
     people: [user],
@@ -142,8 +138,10 @@ fn set_up_graduates(name: Str) -> Customer {
   Customer { people: [user] }
 }
 
-fn report_on_the_open_case(trainee: TestClient) {
-  open = trainee.send(Server.cases.list()).filter(listed => listed.stage is :open)
+fn report_on_the_open_case(trainee: TestClient, trainee_id: Text) {
+  lea = signed_in("lea")
+  open = lea.send(Server.cases.list())
+  lea.send(Server.classes.set_members(open[0].id, [trainee_id], true))
   case = trainee.send(Server.cases.get(open[0].id))
   link = Link { card: case.file.cards[0].id, finding: case.file.findings[0].id }
   trainee.send(Server.reports.start(case.id))

@@ -18,6 +18,7 @@ import ./state { Case, Notes, State }
 pub type Standing =
   | writing(cards: Int)
   | leading(reports: Int)
+  | not_in_class
   | not_started
   | working
   | handed_in
@@ -84,6 +85,7 @@ pub fn standing_with(db: State, user: User, id: Str, case: Case) -> Standing {
 
   if case.stage is :draft { return :writing(access.file(db, user, id).cards.size) }
   if access.leads(user, case) { return :leading(db.attempts.count_under(id)) }
+  if not access.is_in_class(db, user, id) { return :not_in_class }
   if not access.takes_part(db, user, id) { return :not_started }
   if debrief.marks_of(db, user, id, user.id) is some(marks) {
     return :marked(marks.credits(), marks.possible)
@@ -100,6 +102,7 @@ pub data ShownCase {
   deadline: Moment?,
   file: CaseFile,
   is_mine: Bool,
+  is_in_class: Bool,
   may_change_class: Bool,
   may_close: Bool,
   may_copy: Bool,
@@ -117,6 +120,7 @@ export query get(user: User, db: State, case_id: Text) -> ShownCase {
     deadline: case.deadline,
     file: access.file(db, user, case_id),
     is_mine: access.leads(user, case),
+    is_in_class: access.is_in_class(db, user, case_id),
     may_change_class: access.may_change_class(user, case),
     may_close: access.may_close(db, user, case_id, case),
     may_copy: access.leads(user, case) and access.is_lead(user),

@@ -102,7 +102,7 @@ test "the first screen says where each person stands with a case" with test_tabs
   play(() => {
     (case, ann) = heron.reported_on()
     _ = heron.drafted_by(case.lead, "Egret Denim")
-    people = [case.lead, ann, signed_in("bo"), joined("di")]
+    people = [case.lead, ann, signed_in("bo"), case.classmate("di")]
     standings = people.map(person => person.open_tab("/").texts(css(".case-tile .badge")))
     expect standings == [["3 reports", "6 cards"], ["In progress"], ["Handed in"], ["Not started"]]
     expect case.lead.open_tab("/").texts(css(".shelf h2, .shelf h3"))
@@ -129,7 +129,7 @@ test "the findings that a trainee is sent don't show when each was written" {
     card_after = case.lead.send(Server.authoring.add_card(case.id, details))
     case.open()
 
-    sent = joined("ann").send(Server.cases.get(case.id)).file.findings.map(it => it.id)
+    sent = case.classmate("ann").send(Server.cases.get(case.id)).file.findings.map(it => it.id)
     by_id = sent.filter(id => written.has(id)).sorted_by(id => Int(id))
     expect by_id.size == 16 and by_id != written and by_id != written.reversed()
 

@@ -2,7 +2,7 @@ import calls { Edit }
 import test_tabs { css, open_blank_tab }
 import time
 import server/scenarios { becomes_true, kill, start, wait }
-import ./account { joined, sign_in_by_form }
+import ./account { sign_in_by_form }
 import ./cases
 import ./debrief
 import ./heron
@@ -60,7 +60,7 @@ test "only the lead moves or removes a deadline, and the old one then does nothi
     deadline = time.parse("2027-03-01T10:00:00Z") else never
     case.lead.send(Server.stages.open(case.id, deadline))
     removing = Server.stages.move_deadline(case.id, Edit.of(some(deadline), none))
-    expect joined("ann").send(removing) fails e and e.kind is :forbidden
+    expect case.classmate("ann").send(removing) fails e and e.kind is :forbidden
 
     tab = case.lead.open_tab(case.address())
     tab.click("More for this case")

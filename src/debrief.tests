@@ -2,7 +2,7 @@ import calls { ExportCall }
 import tasks
 import server/scenarios { kill, start }
 import ../share/report { Link }
-import ./account { joined, signed_in }
+import ./account { signed_in }
 import ./heron { Heron }
 import ./main { play }
 import ./notes
@@ -44,7 +44,9 @@ test "before closing nobody gets any marks, and only the lead gets the notes" {
     (case, ann) = heron.reported_on()
     expect case.lead.send(Server.debrief.reports(case.id)).is_empty()
     expect case.lead.send(anns_report(case)) fails e and e.kind is :not_found
-    for other in [ann, signed_in("bo"), invited("max", :lead).0, signed_in("admin")] {
+    (max, _) = invited("max", :lead)
+    case.add_to_class("max")
+    for other in [ann, signed_in("bo"), max, signed_in("admin")] {
       expect other.send(Server.debrief.reports(case.id)).is_empty()
       expect other.send(anns_report(case)) fails e and e.kind is :not_found
       expect other.send(Server.notes.list(case.id)).is_empty()
@@ -55,10 +57,11 @@ test "before closing nobody gets any marks, and only the lead gets the notes" {
 test "after closing, someone who had no part in the case still gets neither" {
   play(() => {
     (case, _) = heron.reported_on()
-    reading = anns_report(case)
+    (reading, di, (max, _)) = (anns_report(case), case.classmate("di"), invited("max", :lead))
+    case.add_to_class("max")
     case.close()
     expect signed_in("bo").send(reading).author == "ann"
-    for other in [joined("di"), invited("max", :lead).0, signed_in("admin")] {
+    for other in [di, max, signed_in("admin")] {
       expect other.send(Server.debrief.reports(case.id)).is_empty()
       expect other.send(reading) fails e and e.kind is :not_found
       expect other.send(Server.notes.list(case.id)).is_empty()

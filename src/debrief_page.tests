@@ -1,7 +1,7 @@
 // The pages of a closed case. heron.tests has the notes and the reports behind these figures.
 import test_tabs { css }
 import server/scenarios { becomes_true }
-import ./account { joined, signed_in }
+import ./account { signed_in }
 import ./heron
 import ./main { play }
 import ./reports
@@ -61,8 +61,9 @@ test "an empty report overlooks everything, and a full one nothing" {
 test "someone who had no part in a closed case is told why there's nothing to see" {
   play(() => {
     (case, _) = heron.reported_on()
+    di = case.classmate("di")
     case.close()
-    tab = joined("di").open_tab(case.address())
+    tab = di.open_tab(case.address())
     expect tab.is_visible(
       "This case has closed. Its marks and notes are only for those who took part."
     )

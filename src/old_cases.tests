@@ -10,7 +10,7 @@ import ../share/report { Link }
 import ./cases
 import ./notes
 import ./stages
-import ./state { Case, Notes, State }
+import ./state { Case, Class, Notes, State }
 import ./file_edits
 
 // Lea's draft "1". She wrote her true findings first: 10 to 17 have both cards, and 18 to 25 one.
@@ -52,6 +52,7 @@ test "an old draft, or a copy of one, opens with the same notes and with ids tha
   lea = backend.fake_user("lea")
   var db = old_draft(), tx = saved_state.fake_tx("lea", Moment.epoch(), role: 1)
   id: Text = if each(false, true) { cases.duplicate(lea, edit db, edit tx, "1") } else { "1" }
+  db.classes.put(id, Class { chosen: Set.of(["ann"]) })
   stages.open(lea, edit db, edit tx, id, none)
   expect read_notes(db, id) == read_notes(old_draft(), "1")
 

@@ -17,15 +17,17 @@ import ./notes
 import ./reports
 import ./roles { Role }
 import ./stages
-import ./state { Case, Class, Notes, ReportKey, State }
+import ./state { Class, Notes, ReportKey, State }
 
 // Something else that a case's row might have said. `no_case` is that it had never been written.
+// `new_server` takes away everything at once, including who has started.
 pub type Row =
   | notes(Notes)
   | report(author_id: Text, written: Report)
   | file(CaseFile)
   | class(Class)
   | no_case
+  | new_server
 
 pub data Secret { case_id: Text, row: Row }
 
@@ -46,15 +48,15 @@ fn Secret.is_hidden_from(self, db: State, user: User) -> Bool {
   match @row {
     :notes(_) => not is_its_lead and not is_shared
     :report(author_id, _) => author_id != user.id and case.stage is not :draft and not is_shared
-    :file(_) | :no_case => is_stranger(db, user, @case_id)
+    :file(_) | :no_case | :new_server => is_stranger(db, user, @case_id)
     :class(other) => {
       has_started = db.attempts.has((@case_id, user.id))
       could_close = user.role >= Role.admin.rank() and case.stage is :open and not has_started
 
-      // Once a case is open, people can tell whether they themselves are in its class.
+      // People may be able to tell whether they themselves are in its class.
       is_same_place =
         (has_started or other.chosen.has(user.id)) == db.is_in_class(@case_id, user.id)
-      not is_its_lead and not could_close and (case.stage is :draft or is_same_place)
+      not is_its_lead and not could_close and is_same_place
     }
   }
 }
@@ -71,6 +73,7 @@ fn Secret.plant(self, edit db: State) {
       db.notes.remove(@case_id)
       db.classes.remove(@case_id)
     }
+    :new_server => db = State {}
   }
 }
 
@@ -82,13 +85,16 @@ fn ask<T: Owned, E: Owned>(db: State, query: fn(State) -> T fails E) -> Outcome<
   :answered(query(db) catch refusal { return :refused(refusal) })
 }
 
-// Whether the query gives the same answer, or the same refusal, whatever the secret is.
+// Whether the query about case `id` gives the same answer, or the same refusal, whatever the secret
+// is.
 inline fn query_keeps<T: Owned, E: Owned>(
   edit db: State,
   user: User,
   secret: Secret,
+  id: Str,
   query: fn(State) -> T fails E,
 ) -> ProofOnly<Bool> {
+  if secret.row is :new_server and id != secret.case_id { return proof_only(true) }
   if not secret.is_hidden_from(db, user) { return proof_only(true) }
   before = ask(db, query)
   secret.plant(edit db)
@@ -100,27 +106,28 @@ pub fn case_keeps_secrets(edit db: State, user: User, secret: Secret, id: Text) 
     fails nothing {
   claim result
 
-  query_keeps(edit db, user, secret, it => cases.get(user, it, id))
+  query_keeps(edit db, user, secret, id, it => cases.get(user, it, id))
 }
 
-// This is the one part of cases.list that reads a file, notes or a report.
+// This is the one part of cases.list that reads a file, notes or a report. It's given the saved
+// case.
 pub fn standing_keeps_secrets(
   edit db: State,
   user: User,
   secret: Secret,
   id: Text,
-  case: Case,
 ) -> ProofOnly<Bool> fails nothing {
   claim result
 
-  query_keeps(edit db, user, secret, it => cases.standing_with(it, user, id, case))
+  case = db.cases.get(id) else return proof_only(true)
+  query_keeps(edit db, user, secret, id, it => cases.standing_with(it, user, id, case))
 }
 
 pub fn notes_keep_secrets(edit db: State, user: User, secret: Secret, id: Text) -> ProofOnly<Bool>
     fails nothing {
   claim result
 
-  query_keeps(edit db, user, secret, it => notes.list(user, it, id))
+  query_keeps(edit db, user, secret, id, it => notes.list(user, it, id))
 }
 
 pub fn own_report_keeps_secrets(
@@ -131,14 +138,14 @@ pub fn own_report_keeps_secrets(
 ) -> ProofOnly<Bool> fails nothing {
   claim result
 
-  query_keeps(edit db, user, secret, it => reports.mine(user, it, id))
+  query_keeps(edit db, user, secret, id, it => reports.mine(user, it, id))
 }
 
 pub fn roster_keeps_secrets(edit db: State, user: User, secret: Secret, id: Text) -> ProofOnly<Bool>
     fails nothing {
   claim result
 
-  query_keeps(edit db, user, secret, it => reports.roster(user, it, id))
+  query_keeps(edit db, user, secret, id, it => reports.roster(user, it, id))
 }
 
 pub fn one_report_keeps_secrets(
@@ -150,15 +157,28 @@ pub fn one_report_keeps_secrets(
 ) -> ProofOnly<Bool> fails nothing {
   claim result
 
-  query_keeps(edit db, user, secret, it => debrief.one_report(user, it, id, author_id))
+  is_kept =
+    query_keeps(edit db, user, secret, id, it => debrief.one_report(user, it, id, author_id))
+  prove is_kept by { cases secret.row }
+  is_kept
 }
 
-// For another case, this query's own claims say that its marks come from that case's rows.
+// For another case, this query's own claims say that its marks come from that case's rows. For
+// someone who is due the marks, they say that it sends just those of the people who started.
 pub fn debrief_keeps_secrets(edit db: State, user: User, secret: Secret) -> ProofOnly<Bool>
     fails nothing {
   claim result
 
-  query_keeps(edit db, user, secret, it => debrief.reports(user, it, secret.case_id))
+  id = secret.case_id
+  if secret.row is :class(_)
+      and db.attempts.has((id, user.id))
+      and db.cases.get(id)?.stage == :closed {
+    return proof_only(true)
+  }
+
+  is_kept = query_keeps(edit db, user, secret, id, it => debrief.reports(user, it, id))
+  prove is_kept by { cases secret.row }
+  is_kept
 }
 
 // ## Mutations
@@ -325,61 +345,4 @@ pub fn draft_calls_keep_secrets(
     secret,
     (it, its_tx) => send_draft_call(edit it, edit its_tx, user, secret.case_id, call),
   )
-}
-
-// ## Strangers
-// The proofs above change one row at a time. This takes away everything at once, including who has
-// started.
-
-pub type AnyCall =
-  | get
-  | notes
-  | own_report
-  | roster
-  | debrief
-  | one_report(author_id: Text)
-  | close(still_working: Int)
-  | on_report(ReportCall)
-  | on_case(CaseCall)
-  | on_draft(DraftCall)
-
-fn send_any_call(edit db: State, edit tx: Tx, user: User, id: Text, call: AnyCall) {
-  match call {
-    :get => _ = cases.get(user, db, id)
-    :notes => _ = notes.list(user, db, id)
-    :own_report => _ = reports.mine(user, db, id)
-    :roster => _ = reports.roster(user, db, id)
-    :debrief => _ = debrief.reports(user, db, id)
-    :one_report(author_id) => _ = debrief.one_report(user, db, id, author_id)
-    :close(still_working) => stages.close(user, edit db, edit tx, id, still_working)
-    :on_report(inner) => send_report_call(edit db, edit tx, user, id, inner)
-    :on_case(inner) => send_case_call(edit db, edit tx, user, id, inner)
-    :on_draft(inner) => send_draft_call(edit db, edit tx, user, id, inner)
-  }
-}
-
-// A stranger is refused in the same words as by a server that has no cases at all.
-pub fn strangers_find_no_case(
-  db: State,
-  tx: Tx,
-  user: User,
-  id: Text,
-  call: AnyCall,
-) -> ProofOnly<Bool> fails nothing {
-  claim result
-
-  if not is_stranger(db, user, id) { return proof_only(true) }
-  here = try_on(
-    copy db,
-    copy tx,
-    (id, user.id),
-    (it, its_tx) => send_any_call(edit it, edit its_tx, user, id, call),
-  )
-  on_new_server = try_on(
-    State {},
-    copy tx,
-    (id, user.id),
-    (it, its_tx) => send_any_call(edit it, edit its_tx, user, id, call),
-  )
-  proof_only(here is :refused(_) and identical(here, on_new_server))
 }

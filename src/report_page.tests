@@ -2,7 +2,7 @@
 import test_tabs { css, wait }
 import server/scenarios { becomes_true }
 import ../share/report { Link }
-import ./account { joined, signed_in }
+import ./account { signed_in }
 import ./heron
 import ./main { play }
 import ./notes { tick }
@@ -13,7 +13,7 @@ with scenarios, test_tabs
 test "a trainee starts a report, and sees how many sources they've cited" {
   play(() => {
     case = heron.opened()
-    tab = joined("ann").open_tab("/")
+    tab = case.classmate("ann").open_tab("/")
     tab.click("Heron Knitwear")
     expect tab.is_visible("The file has 6 cards from 3 sources, and 4 possible findings.")
     tab.click("Start my report")

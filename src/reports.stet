@@ -31,10 +31,11 @@ export query mine(user: User, db: State, case_id: Text) -> OwnReport? {
 // ## Writing one
 // The rules would hold of a server that refused everything, so these claim what's accepted too.
 
-// Whether it's someone else's case, and is open with time left.
+// Whether the user is in the class of someone else's case, which is open with time left.
 spec fn takes_reports(db: State, user: User, case_id: Str, now: Moment) -> Bool {
   db.cases.row(case_id) is some(case)
     and case.lead_id != user.id
+    and db.is_in_class(case_id, user.id)
     and case.stage is :open
     and if case.deadline is some(deadline) { now < deadline }
 }

@@ -1,6 +1,6 @@
 import tasks
 import server/scenarios { kill }
-import ./account { joined, signed_in }
+import ./account { signed_in }
 import ./heron
 import ./main { play }
 import ./people { invited }
@@ -82,6 +82,7 @@ test "a report is locked while it's handed in, and for good once the case closes
 test "a lead can report on someone else's case, but not on her own" {
   play(() => {
     (case, (max, _)) = (heron.opened(), invited("max", :lead))
+    case.add_to_class("max")
     expect case.lead.send(Server.reports.start(case.id)) fails e and e.kind is :forbidden
     expect case.cite(max, case.hours, [case.march]) fails e
       and e.message == "Start your report first."

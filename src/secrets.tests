@@ -6,7 +6,7 @@ import server/two_worlds
 import ../share/briefing { Briefing }
 import ../share/case_file { CardDetails, SourceDetails }
 import ../share/report { Link }
-import ./account { joined, signed_in }
+import ./account { signed_in }
 import ./authoring { FindingDetails }
 import ./cases
 import ./debrief
@@ -43,7 +43,8 @@ fn fill_in_report(case: Heron, trainee: TestClient) -> Reply {
 test "while a case is open, nobody but its lead can tell what her notes say" {
   set_time_limit(20m)
   two_worlds.run(play, worlds => {
-    (case, ann, admin) = (heron.drafted(), joined("ann"), signed_in("admin"))
+    case = heron.drafted()
+    (ann, admin) = (case.classmate("ann"), signed_in("admin"))
     _ = worlds.secretly(owner: case.lead, outsiders: [ann, admin], () => change_notes(case))
 
     case.open()
@@ -79,7 +80,8 @@ test "while a case is open, nobody but its author can tell what a report says" {
 test "nobody but its lead can tell what a draft says, or that there's another" {
   set_time_limit(20m)
   two_worlds.run(play, worlds => {
-    (case, ann, admin) = (heron.drafted(), joined("ann"), signed_in("admin"))
+    case = heron.drafted()
+    (ann, admin) = (case.classmate("ann"), signed_in("admin"))
     (lead, shown) = (case.lead, case.lead.send(Server.cases.get(case.id)))
     _ = worlds.secretly(owner: lead, outsiders: [ann, admin], () => {
       renamed = Edit.of(shown.briefing, Briefing { factory: "Egret", citation_limit: 5 })
@@ -102,8 +104,9 @@ test "nobody but its lead can tell what a draft says, or that there's another" {
 test "someone who had no part in a closed case can't tell what its notes or reports say" {
   set_time_limit(20m)
   two_worlds.run(play, worlds => {
-    (case, di, admin) = (heron.drafted(), joined("di"), signed_in("admin"))
-    (ann, ann_id) = invited("ann")
+    case = heron.drafted()
+    (di, admin, (ann, ann_id)) = (case.classmate("di"), signed_in("admin"), invited("ann"))
+    case.add_to_class("ann")
     _ = worlds.secretly_either(
       owner: case.lead,
       outsiders: [di, admin],

@@ -2,7 +2,7 @@ import calls { Edit }
 import tasks
 import test_tabs { css }
 import server/scenarios { becomes_true }
-import ./account { joined, signed_in }
+import ./account { signed_in }
 import ./authoring { FindingDetails }
 import ./cases
 import ./heron
@@ -14,7 +14,8 @@ with scenarios
 
 test "a lead opens a case, takes it back, opens it again and closes it" with test_tabs {
   play(() => {
-    (case, ann) = (heron.drafted(), joined("ann"))
+    case = heron.drafted()
+    ann = case.classmate("ann")
     for statement in ["Wages are late", "Leave is refused"] {
       _ = case.lead.send(Server.authoring.add_finding(case.id, FindingDetails { statement }))
     }
@@ -50,16 +51,19 @@ test "a case isn't opened while nobody could earn credit" {
 test "once a case is open or closed, not even its lead can change its file or notes" {
   play(() => {
     case = heron.opened()
+    ann = case.classmate("ann")
     if each(false, true) { case.close() }
     expect case.try_every_edit(case.lead).all(reply => reply.contains("This case has been opened"))
-    expect case.try_every_edit(joined("ann")).all(reply => reply.contains("Only this case's lead"))
+    expect case.try_every_edit(ann).all(reply => reply.contains("Only this case's lead"))
   })
 }
 
 test "only its lead or an admin closes a case, and then it stays closed" with test_tabs {
   play(() => {
     case = heron.opened()
-    for other in [joined("ann"), invited("max", :lead).0] {
+    (max, _) = invited("max", :lead)
+    case.add_to_class("max")
+    for other in [case.classmate("ann"), max] {
       tab = other.open_tab(case.address())
       expect not tab.is_visible("Close and mark") and not tab.is_visible("More for this case")
       expect other.send(Server.stages.close(case.id, 0)) fails e and e.kind is :forbidden
@@ -114,7 +118,8 @@ test "a case isn't closed on someone who started after the lead was asked" with 
 test "if a trainee starts as the lead takes the case back, exactly one of them succeeds" {
   play(() => {
     simulate(only: [], () => {
-      (case, ann) = (heron.opened(), joined("ann"))
+      case = heron.opened()
+      ann = case.classmate("ann")
       replies = tasks.map_index(2, i => {
         if i == 0 { return ann.post_call(Server.reports.start(case.id)) }
         case.lead.post_call(Server.stages.return_to_draft(case.id))
@@ -128,6 +133,7 @@ test "if a trainee starts as the lead takes the case back, exactly one of them s
 test "an admin can't get at the answers by taking part and then closing the case" with test_tabs {
   play(() => {
     (case, admin) = (heron.opened(), signed_in("admin"))
+    case.add_to_class("admin")
     tab = admin.open_tab(case.address())
     expect tab.is_visible("Close and mark")
     tab.click("Start my report")

@@ -92,6 +92,8 @@ def check_marks(port, log):
     # Trainee n leaves out n findings, and cites only the first source's cards for one more.
     for n in range(TRAINEES):
         trainee = join(port, log, f"trainee{n}")
+        newest = lead.call("people/list")[-1]["id"]
+        lead.call("classes/set_members", case_id=case_id, people=[newest], are_in=True)
         trainee.call("reports/start", case_id=case_id)
         for finding in findings[n:]:
             for card in cards[:5] if finding == findings[n] else cards[:12]:

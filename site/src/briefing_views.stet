@@ -15,11 +15,15 @@ pub view StartPanel(case: ShownCase) {
       <p class="contents muted">
         "The file has {labels.spread(@file, @file.cards.map(card => card.id))}, and {@file.findings.size.with_noun("possible finding", "possible findings")}."
       </p>
-      <div>
-        <button class="primary" on.click={await Server.reports.start(case.id)}>
-          "Start my report"<Icon name={icons.arrow_right}/>
-        </button>
-      </div>
+      if case.is_in_class {
+        <div>
+          <button class="primary" on.click={await Server.reports.start(case.id)}>
+            "Start my report"<Icon name={icons.arrow_right}/>
+          </button>
+        </div>
+      } else {
+        <p>"You aren't in this case's class, so you can't start a report."</p>
+      }
     </div>
     <div class="stack">
       <h2>"How you'll be marked"</h2>

@@ -25,7 +25,7 @@ view HomeScreen() at "/" in Shell {
       </p>
     } else if not @me.is_lead and not @listed.any(case => case.stage is :open) {
       <p class="empty">
-        "No case is open just now. When a lead auditor opens one, it will appear here."
+        "No case is open to you just now. When a lead auditor opens one with you in its class, it will appear here."
       </p>
     }
     <Shelf title="Open now" stage={:open} listed={@listed}/>
@@ -85,6 +85,7 @@ view StandingBadge(standing: Standing) {
   match standing {
     :writing(cards) => <span class="badge">{cards.with_noun("card", "cards")}</span>
     :leading(reports) => <span class="badge primary">{reports.with_noun("report", "reports")}</span>
+    :not_in_class => <span class="badge">"Not in the class"</span>
     :not_started => <span class="badge primary">"Not started"</span>
     :working => <span class="badge warning">"In progress"</span>
     :handed_in => <span class="badge success">"Handed in"</span>

@@ -51,7 +51,7 @@ pub view OpenButton(case: ShownCase, notes: List<Note>, class_size: Int) {
           </div>
         </dl>
         <p>
-          "Everyone will be able to read the briefing, the cards and the findings, but not your notes. Once someone has started, you can't change any of them."
+          "The class and the admins will be able to read the briefing, the cards and the findings, but not your notes. Once someone has started, you can't change any of them."
         </p>
         if class_size == 0 {
           <p class="alert warning">"{nobody_can_start} You can add people once it's open."</p>
