@@ -1,9 +1,13 @@
 // Each scene starts from Lea's sample.
 import calls { ExportCall }
-import server/scenarios { TestClient, anonymous, checkpoint, wait }
+import tasks
+import test_tabs { css }
+import server/scenarios { TestClient, anonymous, becomes_true, checkpoint, wait }
 import ./account { joined, mailed_code, signed_in }
 import ./cases
+import ./debrief
 import ./main { play }
+import ./notes
 import ./people { id_of, invited }
 import ./reports
 import ./reset
@@ -143,4 +147,83 @@ test "a case and its copy are each kept to their own class, even after closing" 
     expect original.is_hidden_from(cy) and second.is_hidden_from(ann)
     expect first_screen(ann) == [original.id] and first_screen(cy) == [second.id]
   })
+}
+
+test "someone who is removed as they press Start finds no such case, until they're added again"
+    with test_tabs {
+  play(() => {
+    (case, bo) = (sample(), joined("bo"))
+    case.add(["bo"])
+    case.open()
+    tab = bo.open_tab(case.address())
+    tab.set_network(:late_request(2s))
+    tab.click("Start my report")
+    case.remove(["bo"])
+    expect becomes_true(10s, () => tab.has_text(css("body"), "There's no such case."))
+    expect case.is_hidden_from(bo) and case.class().is_empty()
+
+    tab.set_network(:ok)
+    case.add(["bo"])
+    tab.visit(case.address())
+    tab.click("Start my report")
+    expect case.class() == ["bo working"]
+  })
+}
+
+test "if a start races a removal, they end up in the class with a report, or outside it with none" {
+  play(() => {
+    (case, bo) = (sample(), joined("bo"))
+    case.add(["bo"])
+    case.open()
+    removal = case.setting(["bo"], false)
+    simulate(only: [], () => {
+      statuses = tasks.map_index(2, i => {
+        if i == 0 { return bo.post_call(Server.reports.start(case.id)).status() }
+        case.lea.post_call(removal).status()
+      })
+
+      if statuses[0] == 200 {
+        expect statuses[1] == 400 and case.class() == ["bo working"]
+        expect bo.send(Server.reports.mine(case.id)) is not none
+      } else {
+        expect statuses == [404, 200] and case.class().is_empty() and case.is_hidden_from(bo)
+      }
+    })
+  })
+}
+
+test "nobody else changes a class, and an admin outside it can only read and close the case"
+    with test_tabs {
+  play(() => {
+    (case, ann, _) = (sample(), joined("ann"), joined("zed"))
+    (admin, (max, _)) = (signed_in("admin"), invited("max", :lead))
+    case.add(["ann"])
+    case.open()
+    ann.send(Server.reports.start(case.id))
+
+    expect admin.send(Server.reports.start(case.id)) fails e and e.kind is :forbidden
+    for name in ["admin", "zed"] {
+      expect admin.send(case.setting([name], true)) fails e and e.kind is :forbidden
+    }
+
+    expect ann.send(case.setting(["zed"], true)) fails e and e.kind is :forbidden
+    expect max.send(case.setting(["zed"], true)) fails e and e.kind is :not_found
+    expect case.add(["zed", "lea"]) fails e and e.message.starts_with("You lead this case")
+    expect case.class() == ["ann working"]
+    expect not ann.open_tab(case.address()).is_visible("Choose the class")
+
+    tab = admin.open_tab("/")
+    expect tab.texts(css(".case-tile .badge")) == ["Not in the class"]
+    tab.click("Silver Heron Garments")
+    expect not tab.is_visible("Start my report") and not tab.is_visible("Choose the class")
+    tab.click("Close and mark")
+    tab.click("Close it")
+    expect tab.texts(css(".stage")) == ["Closed"]
+    case.expect_no_answers_for(admin)
+  })
+}
+
+pub fn Sample.expect_no_answers_for(self, person: TestClient) {
+  expect person.send(Server.notes.list(@id)).is_empty()
+  expect person.send(Server.debrief.reports(@id)).is_empty()
 }

@@ -1,4 +1,5 @@
-// Cases that an earlier version saved, whose findings' ids count up in the order they were written.
+// Cases that an earlier version saved. They have no chosen class, and their findings' ids count up
+// in the order they were written.
 import server/backend
 import server/private_rows { Private }
 import server/saved_state
@@ -6,11 +7,15 @@ import ../share/briefing { Briefing }
 import ../share/case_file {
   Card, CardDetails, CardId, CaseFile, Finding, FindingId, Source, SourceDetails, SourceId,
 }
-import ../share/report { Link }
+import ../share/report { Link, Report }
+import ../share/stage { Stage }
 import ./cases
+import ./classes
+import ./debrief
 import ./notes
+import ./reports
 import ./stages
-import ./state { Case, Class, Notes, State }
+import ./state { Attempt, Case, Class, Notes, State }
 import ./file_edits
 
 // Lea's draft "1". She wrote her true findings first: 10 to 17 have both cards, and 18 to 25 one.
@@ -59,4 +64,40 @@ test "an old draft, or a copy of one, opens with the same notes and with ids tha
   sent = cases.get(backend.fake_user("ann"), db, id).file.findings
   by_id = sent.sorted_by(it => Int(it.id))
   expect by_id != sent and by_id != sent.reversed()
+}
+
+// Beside that draft, Ann has started the case "open", and Bo took part in the case "closed".
+fn old_cases() -> State {
+  var db = old_draft()
+  for name in ["ann", "bo", "cy"] { db.names.put(name, name) }
+  for (id, stage, author) in [("open", Stage.open, "ann"), ("closed", :closed, "bo")] {
+    db.cases.put(id, Case { ..db.cases.get("1") else never, stage })
+    db.files.put(id, db.files.get("1") else never)
+    db.notes.put(id, db.notes.get("1") else never)
+    db.attempts.put((id, author), Attempt {})
+    db.reports.put((id, author), Private(author, old_report()))
+  }
+
+  db
+}
+
+fn old_report() -> Report {
+  citations = Set.of([3, 4].map(n => Link { card: CardId(n), finding: FindingId(10) }))
+  Report { findings: Set.of([FindingId(10)]), citations }
+}
+
+test "an old case's class is those who have started, and its lead can add to it" {
+  (lea, ann) = (backend.fake_user("lea"), backend.fake_user("ann"))
+  (bo, cy) = (backend.fake_user("bo"), backend.fake_user("cy"))
+  var db = old_cases(), tx = saved_state.fake_tx("lea", Moment.epoch(), role: 1)
+  expect ["open", "closed", "1"].map(id => reports.roster(lea, db, id).map(it => it.name).join(" "))
+    == ["ann", "bo", ""]
+  expect reports.mine(ann, db, "open")?.report == old_report()
+  expect debrief.reports(bo, db, "closed").map(it => it.marks.credits()) == [1]
+  expect cases.get(cy, db, "open") fails _ and cases.list(cy, db).is_empty()
+
+  expect classes.set_members(lea, edit db, edit tx, "open", ["ann"], false) fails _
+  classes.set_members(lea, edit db, edit tx, "open", ["cy"], true)
+  expect cases.list(cy, db).map(it => copy it.id) == ["open"]
+  expect reports.roster(lea, db, "open").map(it => copy it.name).sorted() == ["ann", "cy"]
 }

@@ -6,9 +6,10 @@ import server/two_worlds
 import ../share/briefing { Briefing }
 import ../share/case_file { CardDetails, SourceDetails }
 import ../share/report { Link }
-import ./account { signed_in }
+import ./account { joined, signed_in }
 import ./authoring { FindingDetails }
 import ./cases
+import ./classes
 import ./debrief
 import ./heron { Heron }
 import ./main { play }
@@ -130,5 +131,35 @@ test "someone who had no part in a closed case can't tell what its notes or repo
       _ = outsider.post_call(Server.stages.return_to_draft(case.id))
       _ = case.try_every_edit(outsider)
     }
+  })
+}
+
+test "nobody outside its class can tell that a case has opened, been reported on or closed" {
+  set_time_limit(20m)
+  closes = each(false, true)
+  two_worlds.run(play, worlds => {
+    case = heron.drafted()
+    (ann, zed, shown) =
+      (case.classmate("ann"), joined("zed"), case.lead.send(Server.cases.get(case.id)))
+    _ = worlds.secretly(owner: case.lead, outsiders: [zed], () => {
+      case.open()
+      ann.send(Server.reports.start(case.id))
+      _ = fill_in_report(case, ann)
+      if closes { case.close() }
+      case.lead.post_call(Server.cases.duplicate(case.id))
+    })
+
+    _ = case.try_every_edit_of(shown, zed)
+  })
+}
+
+test "a trainee can't tell who else is in their class" {
+  set_time_limit(20m)
+  two_worlds.run(play, worlds => {
+    case = heron.opened()
+    (ann, (_, bo_id)) = (case.started_by("ann"), invited("bo"))
+    adding = Server.classes.set_members(case.id, [bo_id], true)
+    _ = worlds.secretly(owner: case.lead, outsiders: [ann], () => case.lead.post_call(adding))
+    _ = case.try_every_edit(ann)
   })
 }
