@@ -2,12 +2,14 @@ import calls { Edit }
 import tasks
 import test_tabs { css }
 import server/scenarios { becomes_true }
-import ./account { signed_in }
+import ./account { joined, signed_in }
 import ./authoring { FindingDetails }
 import ./cases
+import ./classes { sample }
+import ./debrief
 import ./heron
 import ./main { play }
-import ./people { invited }
+import ./people { id_of, invited }
 import ./reports
 
 with scenarios
@@ -139,5 +141,33 @@ test "an admin can't get at the answers by taking part and then closing the case
     tab.click("Start my report")
     expect not tab.is_visible("Close and mark")
     expect admin.send(Server.stages.close(case.id, 1)) fails e and e.kind is :forbidden
+  })
+}
+
+test "a lead who is made a trainee can finish a case, but can't open one or change a class"
+    with test_tabs {
+  play(() => {
+    (running, ann, _, admin) = (sample(), joined("ann"), joined("bo"), signed_in("admin"))
+    draft = running.duplicate()
+    running.add(["ann"])
+    running.open()
+    ann.send(Server.reports.start(running.id))
+    admin.send(Server.people.set_role(id_of(admin, "lea"), :trainee))
+
+    expect draft.open() fails e
+      and e.message == "You're no longer a lead auditor, so you can't open a case."
+    for case in [draft, running] {
+      expect case.add(["bo"]) fails e
+        and e.message == "You're no longer a lead auditor, so you can't change a class."
+      tab = case.lea.open_tab(case.address())
+      expect not tab.is_visible("Open to trainees") and not tab.is_visible("Choose the class")
+      expect tab.has_text(css("main"), "You're no longer a lead auditor")
+    }
+
+    running.close()
+    expect running.lea.send(Server.debrief.reports(running.id)).map(it => copy it.author) == ["ann"]
+
+    admin.send(Server.people.set_role(id_of(admin, "lea"), :lead))
+    draft.open()
   })
 }
