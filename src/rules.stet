@@ -55,6 +55,13 @@ pub State is saved_state.Stored {
     kept_order = tx.keeps_rule("a case starts as a draft, and is open before it closes", in_order)
     proved require kept_order
 
+    opened_by_lead = cases.all_changes(before.cases, (_, old_case, new_case) => {
+      old_case?.stage == :open or new_case?.stage != :open or is_lead
+    })
+
+    kept_opener = tx.keeps_rule("only someone who is still a lead opens a case", opened_by_lead)
+    proved require kept_opener
+
     worth_opening = cases.all_changes(before.cases, (id, old_case, new_case) => {
       if old_case?.stage != :draft or new_case?.stage != :open { return true }
       files.get(id) is some(file)

@@ -132,6 +132,15 @@ test "a case starts as a draft, and is open before it closes" {
   expect broken_rule(saved(), "lea", db => set_stage(edit db, :closed)) == rule
 }
 
+test "a lead who has been made a trainee can't open her case, but can close it or take it back" {
+  (from, to) =
+    each((Stage.draft, Stage.open), (Stage.open, Stage.draft), (Stage.open, Stage.closed))
+  var before = State {}
+  add_case(edit before, "1", Case { ..leas_case(from), lead_id: "bo" })
+  expect broken_rule(before, "bo", db => set_stage(edit db, to))
+    == unless(to is not :open, "only someone who is still a lead opens a case")
+}
+
 test "a case only opens if a finding could earn credit" {
   var before = saved()
   before.notes.put("1", leas_notes([2, 3]))
