@@ -26,6 +26,8 @@ Secrets
 Changes
 - Only a lead auditor or an admin can start a case, and only whoever started it can change it. It's
   never handed to another lead.
+- While its lead is a trainee, she can't open a case or change its class. She keeps the rest, so that she
+  can finish one that's running.
 - The briefing, the evidence and the notes can't change once a case is open, so everyone is marked
   against the same file.
 - A case only opens with random ids for its findings.

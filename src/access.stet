@@ -68,6 +68,23 @@ pub fn own_case(db: State, user: User, id: Str) -> Case {
   found
 }
 
+pub fn may_open(user: User, case: Case) -> Bool {
+  leads(user, case) and is_lead(user) and case.stage is :draft
+}
+
+pub fn draft_to_open(db: State, user: User, id: Str, tx: Tx) -> Work {
+  draft = own_draft(db, user, id)
+  check_still_lead(tx, "open a case")
+  draft
+}
+
+// A lead who is made a trainee keeps her cases, so that she can finish one, but lets nobody new in.
+fn check_still_lead(tx: Tx, deed: Str) {
+  if tx.role < Role.lead.rank() {
+    fail calls.forbidden("You're no longer a lead auditor, so you can't {deed}.")
+  }
+}
+
 pub fn case_to_close(db: State, user: User, id: Str, now: Moment) -> Case {
   found = case(db, user, id)
   check_open(found, now)
@@ -101,10 +118,7 @@ pub fn may_change_class(user: User, case: Case) -> Bool {
 
 pub fn class_to_change(db: State, user: User, id: Str, tx: Tx) -> Class {
   found = own_case(db, user, id)
-  if tx.role < Role.lead.rank() {
-    fail calls.forbidden("You're no longer a lead auditor, so you can't change a class.")
-  }
-
+  check_still_lead(tx, "change a class")
   if found.stage is :closed or found.is_overdue(tx.now) {
     fail calls.invalid("This case has closed, so its class can't change.")
   }

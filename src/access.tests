@@ -15,6 +15,7 @@ import ./authoring
 import ./cases
 import ./classes
 import ./debrief
+import ./stages
 
 // This fails if a user can see or change what's another's, or use what's only for staff. It finds
 // each export by itself. Whatever the app is meant to share is listed here.
@@ -83,6 +84,9 @@ fn set_up_users(name: Str) -> Customer {
 
   spare = user.send(Server.cases.create(blank.briefing))
   user.send(Server.authoring.delete_draft(spare, Seen.of(blank)))
+
+  // She can't open one once she's a trainee, so this is left open for the calls that need that.
+  user.send(Server.stages.open(heron.drafted_by(user, "{name} Shirts").id, none))
   admin.send(Server.people.set_role(user_id, :trainee))
   report_on_the_open_case(user, user_id)
 

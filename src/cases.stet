@@ -104,6 +104,7 @@ pub data ShownCase {
   is_mine: Bool,
   is_in_class: Bool,
   may_change_class: Bool,
+  may_open: Bool,
   may_close: Bool,
   may_copy: Bool,
 }
@@ -122,6 +123,7 @@ export query get(user: User, db: State, case_id: Text) -> ShownCase {
     is_mine: access.leads(user, case),
     is_in_class: access.is_in_class(db, user, case_id),
     may_change_class: access.may_change_class(user, case),
+    may_open: access.may_open(user, case),
     may_close: access.may_close(db, user, case_id, case),
     may_copy: access.leads(user, case) and access.is_lead(user),
   }

@@ -10,7 +10,7 @@ import ./reports
 import ./state { Case, database, State }
 
 export mutation open(user: User, edit db: State, edit tx: Tx, case_id: Text, deadline: Moment?) {
-  var draft = access.own_draft(db, user, case_id)
+  var draft = access.draft_to_open(db, user, case_id, tx)
   authoring.renumber_old_findings(edit draft, edit tx)
   if marking.well_supported(draft.file, draft.notes.supports).is_empty() {
     fail calls.invalid(

@@ -44,6 +44,11 @@ view CaseScreen(id: Text, edit part: Part? = none) at "/cases/{id}" in Shell {
   <title>{@case.briefing.factory}</title>
   <main class="flow case">
     <CaseHeader case={@case} notes={@notes} roster={@roster}/>
+    if @case.is_mine and @case.stage is not :closed and not @case.may_change_class {
+      <p class="alert">
+        "You're no longer a lead auditor, so you can't open a case or change a class."
+      </p>
+    }
     if @case.is_mine and @case.stage is :open and @roster.is_empty() {
       <p class="alert warning">{nobody_can_start}</p>
     }
@@ -110,7 +115,7 @@ view CaseHeader(case: ShownCase, notes: List<Note>, roster: List<Participant>) {
       </p>
     </hgroup>
     if case.may_change_class { <ClassButton case_id={case.id} roster={roster}/> }
-    if case.stage is :draft {
+    if case.may_open {
       <OpenButton case={case} notes={notes} class_size={roster.size}/>
     }
     if case.may_close {
