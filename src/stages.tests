@@ -171,3 +171,27 @@ test "a lead who is made a trainee can finish a case, but can't open one or chan
     draft.open()
   })
 }
+
+test "a case isn't closed on someone who starts as another hands in" with test_tabs {
+  play(() => {
+    (case, ann, bo, bo_starts) = (sample(), joined("ann"), joined("bo"), each(true, false))
+    case.add(["ann", "bo"])
+    case.open()
+    ann.send(Server.reports.start(case.id))
+    tab = case.lea.open_tab(case.address())
+    tab.click("Close and mark")
+
+    ann.send(Server.reports.set_handed_in(case.id, true))
+    if bo_starts { bo.send(Server.reports.start(case.id)) }
+    test_tabs.wait(2s)
+    tab.click("Close it")
+    if bo_starts {
+      expect tab.texts(css(".stage")) == ["Open"]
+      test_tabs.wait(1s)
+      tab.click("Close and mark")
+      tab.click("Close it")
+    }
+
+    expect tab.texts(css(".stage")) == ["Closed"]
+  })
+}
