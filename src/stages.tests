@@ -1,7 +1,7 @@
 import calls { Edit }
 import tasks
 import test_tabs { css }
-import server/scenarios { becomes_true }
+import server/scenarios { TestClient, becomes_true }
 import ./account { joined, signed_in }
 import ./authoring { FindingDetails }
 import ./cases
@@ -10,7 +10,7 @@ import ./debrief
 import ./heron
 import ./main { play }
 import ./people { id_of, invited }
-import ./reports
+import ./reports { Status }
 
 with scenarios
 
@@ -186,6 +186,44 @@ test "a case isn't closed on someone who starts as another hands in" with test_t
     test_tabs.wait(2s)
     tab.click("Close it")
     if bo_starts {
+      expect tab.texts(css(".stage")) == ["Open"]
+      test_tabs.wait(1s)
+      tab.click("Close and mark")
+      tab.click("Close it")
+    }
+
+    expect tab.texts(css(".stage")) == ["Closed"]
+  })
+}
+
+// Each way that a trainee can stand when the lead is asked, and then when she answers.
+const moves: List<(Status, Status)> = [
+  (:not_started, :not_started), (:not_started, :working), (:not_started, :handed_in),
+  (:working, :working), (:working, :handed_in), (:handed_in, :working), (:handed_in, :handed_in),
+]
+
+fn reach(trainee: TestClient, case_id: Str, status: Status) {
+  if status is :not_started { return }
+  trainee.send(Server.reports.start(case_id))
+  trainee.send(Server.reports.set_handed_in(case_id, status is :handed_in))
+}
+
+test "closing is refused once just if someone is working whom its question didn't count"
+    with test_tabs {
+  set_time_limit(5m)
+  first = each(0..moves.size)
+  class_moves = [moves[first], moves[each(first..moves.size)]]
+  play(() => {
+    case = heron.opened()
+    class = [case.classmate("ann"), case.classmate("bo")]
+    for i, trainee in class { reach(trainee, case.id, class_moves[i].0) }
+    tab = case.lead.open_tab(case.address())
+    tab.click("Close and mark")
+    for i, trainee in class { reach(trainee, case.id, class_moves[i].1) }
+    test_tabs.wait(2s)
+    tab.click("Close it")
+
+    if class_moves.any(((was, now)) => now is :working and was is not :working) {
       expect tab.texts(css(".stage")) == ["Open"]
       test_tabs.wait(1s)
       tab.click("Close and mark")
