@@ -87,5 +87,6 @@ Saved rows
   back while the case is open. At closing every report is marked, whether or not it was handed in.
 - A deadline is optional, and has to be in the future. The lead can move it until it has passed.
 - A copy of a case has its file and notes, and no reports.
-- Closing is refused once if more trainees are still working than its question said.
+- The closing question says how many are still working, and how many haven't started. Closing is refused
+  once if anyone is still working whom it didn't count.
 - Someone who is disabled keeps their cases and reports, and their report is still marked.

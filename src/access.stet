@@ -129,14 +129,26 @@ pub fn class_to_change(db: State, user: User, id: Str, tx: Tx) -> Class {
 // The ids of those in the class. It's for choosing them and for deciding when to close, so nobody
 // else gets any.
 pub fn roster(db: State, user: User, id: Str) -> List<Text> {
+  claim if succeeds
+      and db.cases.row(id) is some(saved)
+      and (leads(user, saved) or may_close(db, user, id, saved)) {
+    every person_id: Text {
+      result.has(person_id)
+        == (db.attempts.row((id, person_id)) is not none
+          or (db.is_in_class(id, person_id) and db.names.row(person_id) is not none))
+    }
+  }
+
   found = case(db, user, id)
   if not leads(user, found) and not may_close(db, user, id, found) { return [] }
-  var ids = (db.classes.get(id) else Class {}).chosen
+  started = db.attempts.all().under(id).keys().map(key => copy key.1)
+  chosen = (db.classes.get(id) else Class {}).chosen.into_list()
 
-  // A withdrawn invitation loses its name, and its id is never used again.
-  ids.retain(person_id => db.names.has(person_id))
-  ids.extend(db.attempts.all().under(id).keys().map(key => copy key.1))
-  ids.into_list()
+  // A withdrawn invitation loses its name, and its id is never used again. The secrecy proof needs
+  // the filter to be given just these tables.
+  names = db.names
+  attempts = db.attempts
+  started + chosen.filter(person_id => names.has(person_id) and not attempts.has((id, person_id)))
 }
 
 // ## The lead's notes

@@ -3,9 +3,11 @@ import calls { ExportCall }
 import tasks
 import test_tabs { css }
 import server/scenarios { TestClient, anonymous, becomes_true, checkpoint, wait }
+import ../share/report { Link }
 import ./account { joined, mailed_code, signed_in }
 import ./cases
 import ./debrief
+import ./heron
 import ./main { play }
 import ./notes
 import ./people { id_of, invited }
@@ -24,7 +26,7 @@ pub fn sample() -> Sample {
 
 pub fn Sample.address(self) -> Text { "/cases/{@id}" }
 pub fn Sample.open(self) { @lea.send(Server.stages.open(@id, none)) }
-pub fn Sample.close(self) { @lea.send(Server.stages.close(@id, @class().size)) }
+pub fn Sample.close(self) { @lea.send(heron.closing(@lea, @id)) }
 
 pub fn Sample.duplicate(self) -> Sample {
   Sample { lea: @lea, id: @lea.send(Server.cases.duplicate(@id)) }
@@ -223,7 +225,42 @@ test "nobody else changes a class, and an admin outside it can only read and clo
   })
 }
 
-pub fn Sample.expect_no_answers_for(self, person: TestClient) {
+test "someone who never started is counted before closing, and gets no answers after it"
+    with test_tabs {
+  play(() => {
+    (case, ann, bo, cy, _) = (sample(), joined("ann"), joined("bo"), joined("cy"), joined("zed"))
+    case.add(["ann", "bo", "cy"])
+    case.open()
+    for trainee in [ann, bo] { trainee.send(Server.reports.start(case.id)) }
+    file = ann.send(Server.cases.get(case.id)).file
+    hours =
+      file.findings.filter(it => it.statement == "Operators work more than 60 hours a week")[0].id
+
+    // These are B1 and C1.
+    for source in file.sources[1..3] {
+      link = Link { card: file.cards_from(source.id)[0].id, finding: hours }
+      ann.send(Server.reports.set_cited(case.id, link, true))
+    }
+
+    ann.send(Server.reports.set_handed_in(case.id, true))
+    tab = case.lea.open_tab(case.address())
+    expect tab.texts(css(".progress dt")) == ["Not started", "Still working", "Handed in"]
+    expect tab.texts(css(".progress dd")) == ["1", "1", "1"]
+    tab.click("Close and mark")
+    expect tab.has_text(css("dialog"), "1 trainee is still working. 1 trainee hasn't started.")
+    tab.click("Close it")
+
+    marked = case.lea.send(Server.debrief.reports(case.id))
+    expect marked.map(it => "{it.author}: {it.marks.credits()} of {it.marks.possible}").sorted()
+      == ["ann: 1 of 5", "bo: 0 of 5"]
+    case.expect_no_answers_for(cy)
+    expect case.add(["zed"]) fails e and e.message.starts_with("This case has closed")
+    expect case.remove(["cy"]) fails e and e.message.starts_with("This case has closed")
+    expect not tab.is_visible("Choose the class")
+  })
+}
+
+fn Sample.expect_no_answers_for(self, person: TestClient) {
   expect person.send(Server.notes.list(@id)).is_empty()
   expect person.send(Server.debrief.reports(@id)).is_empty()
 }

@@ -8,7 +8,6 @@ import ./main { play }
 import ./notes
 import ./people { invited }
 import ./reports
-import ./stages
 
 with scenarios
 
@@ -78,8 +77,9 @@ test "when the lead closes as trainees cite, just the citations that were accept
       for trainee in trainees { case.cite(trainee, case.hours, [case.march]) }
 
       second_source = Link { card: case.long_days, finding: case.hours }
+      closing = heron.closing(case.lead, case.id)
       replies = tasks.map_index(4, i => {
-        if i == 3 { return case.lead.post_call(Server.stages.close(case.id, 3)) }
+        if i == 3 { return case.lead.post_call(closing) }
         trainees[i].post_call(Server.reports.set_cited(case.id, second_source, true))
       })
 
@@ -95,9 +95,10 @@ test "when the lead closes as trainees cite, just the citations that were accept
 test "a crash or a failing disk during closing loses no report" {
   play(() => {
     (case, ann) = heron.reported_on()
+    closing = heron.closing(case.lead, case.id)
     same_call = case.lead.with_header("idempotency-key", "closing")
-    _ = simulate(() => same_call.post_call(Server.stages.close(case.id, 2)))
-    same_call.send(Server.stages.close(case.id, 2))
+    _ = simulate(() => same_call.post_call(closing))
+    same_call.send(closing)
     expect ann.send(Server.debrief.reports(case.id)).map(it => it.marks.credits()).sorted()
       == [0, 1, 2]
   })

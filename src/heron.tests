@@ -8,7 +8,7 @@
 //     2 Wages are too low      A1 A2      one source
 //     3 An exit is locked      B2 C1      well supported
 //     4 Children are employed             nothing
-import calls { Edit, Seen }
+import calls { Edit, ExportCall, Seen }
 import server/scenarios { Reply, TestClient }
 import ../share/briefing { Briefing }
 import ../share/case_file {
@@ -117,8 +117,11 @@ pub fn Heron.note(self, finding: FindingId, cards: [CardId]) {
 pub fn Heron.address(self) -> Text { "/cases/{@id}" }
 pub fn Heron.open(self) { @lead.send(Server.stages.open(@id, none)) }
 
-pub fn Heron.close(self) {
-  @lead.send(Server.stages.close(@id, @lead.send(Server.reports.roster(@id)).size))
+pub fn Heron.close(self) { @lead.send(closing(@lead, @id)) }
+
+// The call that closes a case on everyone who is in its class now.
+pub fn closing(lead: TestClient, id: Str) -> ExportCall<()> {
+  Server.stages.close(id, lead.send(Server.reports.roster(id)).map(it => copy it.id))
 }
 
 pub fn Heron.add_to_class(self, name: Str) {

@@ -145,7 +145,9 @@ pub fn roster_keeps_secrets(edit db: State, user: User, secret: Secret, id: Text
     fails nothing {
   claim result
 
-  query_keeps(edit db, user, secret, id, it => reports.roster(user, it, id))
+  is_kept = query_keeps(edit db, user, secret, id, it => reports.roster(user, it, id))
+  prove is_kept by { cases secret.row }
+  is_kept
 }
 
 pub fn one_report_keeps_secrets(
@@ -283,7 +285,7 @@ pub fn closing_keeps_secrets(
   tx: Tx,
   user: User,
   secret: Secret,
-  still_working: Int,
+  counted: List<Text>,
 ) -> ProofOnly<Bool> fails nothing {
   claim result
 
@@ -292,7 +294,7 @@ pub fn closing_keeps_secrets(
     tx,
     user,
     secret,
-    (it, its_tx) => stages.close(user, edit it, edit its_tx, secret.case_id, still_working),
+    (it, its_tx) => stages.close(user, edit it, edit its_tx, secret.case_id, counted),
   )
 }
 

@@ -162,11 +162,24 @@ export query roster(user: User, db: State, case_id: Text) -> List<Participant> {
         or (user.role >= Role.admin.rank() and db.attempts.row((case_id, user.id)) is none))
   }
 
+  claim if succeeds {
+    every person in result { has_status(db, case_id, person) }
+  }
+
   access.roster(db, user, case_id).map(id => Participant {
     id,
     name: account.name_of(db, id),
     status: status_of(db.attempts.get((case_id, id))),
   })
+}
+
+spec fn has_status(db: State, case_id: Str, person: Participant) -> Bool {
+  is_handed_in = db.attempts.row((case_id, person.id))?.is_handed_in
+  match person.status {
+    :not_started => is_handed_in is none
+    :working => is_handed_in == false
+    :handed_in => is_handed_in == true
+  }
 }
 
 fn status_of(attempt: Attempt?) -> Status {

@@ -56,11 +56,23 @@ export mutation return_to_draft(user: User, edit db: State, edit tx: Tx, case_id
   db.cases.put(case_id, Case { ..case, stage: :draft, since: tx.now, deadline: none })
 }
 
-// `still_working` is how many reports the user was told that they'd cut short.
-export mutation close(user: User, edit db: State, edit tx: Tx, case_id: Text, still_working: Int) {
+// `counted` has the ids of those whom the user was told were still working.
+export mutation close(user: User, edit db: State, edit tx: Tx, case_id: Text, counted: List<Text>) {
+  spec counts_everyone = every id: Text {
+    if (old db).attempts.row((case_id, id))?.is_handed_in == false { counted.has(id) }
+  }
+
+  claim if succeeds { counts_everyone and db.cases.row(case_id)?.stage == :closed }
+  claim if counts_everyone
+      and (old db).cases.row(case_id) is some(was)
+      and was.lead_id == user.id
+      and was.stage is :open
+      and not was.is_overdue(tx.now) {
+    succeeds
+  }
+
   case = access.case_to_close(db, user, case_id, tx.now)
-  unfinished = reports.roster(user, db, case_id).count(it => it.status is :working)
-  if unfinished > still_working {
+  if reports.roster(user, db, case_id).any(it => it.status is :working and not counted.has(it.id)) {
     fail calls.invalid(
       "Someone has just started a report or taken one back, so the case is still open."
     )

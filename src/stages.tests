@@ -68,11 +68,11 @@ test "only its lead or an admin closes a case, and then it stays closed" with te
     for other in [case.classmate("ann"), max] {
       tab = other.open_tab(case.address())
       expect not tab.is_visible("Close and mark") and not tab.is_visible("More for this case")
-      expect other.send(Server.stages.close(case.id, 0)) fails e and e.kind is :forbidden
+      expect other.send(Server.stages.close(case.id, [])) fails e and e.kind is :forbidden
       expect other.send(Server.stages.return_to_draft(case.id)) fails e and e.kind is :forbidden
     }
 
-    signed_in("admin").send(Server.stages.close(case.id, 0))
+    signed_in("admin").send(Server.stages.close(case.id, []))
     expect case.close() fails e and e.message.starts_with("This case has closed")
     expect case.lead.send(Server.stages.return_to_draft(case.id)) fails e
       and e.message.starts_with("This case has closed")
@@ -104,10 +104,10 @@ test "the lead watches her class start and hand in" with test_tabs {
 test "a case isn't closed on someone who started after the lead was asked" with test_tabs {
   play(() => {
     case = heron.opened()
-    _ = case.started_by("ann")
+    _ = (case.started_by("ann"), case.classmate("cy"), case.classmate("di"))
     tab = case.lead.open_tab(case.address())
     tab.click("Close and mark")
-    expect tab.has_text(css("dialog"), "1 trainee is still working.")
+    expect tab.has_text(css("dialog"), "1 trainee is still working. 2 trainees haven't started.")
 
     _ = case.started_by("bo")
     test_tabs.wait(2s)
@@ -140,7 +140,7 @@ test "an admin can't get at the answers by taking part and then closing the case
     expect tab.is_visible("Close and mark")
     tab.click("Start my report")
     expect not tab.is_visible("Close and mark")
-    expect admin.send(Server.stages.close(case.id, 1)) fails e and e.kind is :forbidden
+    expect admin.send(heron.closing(case.lead, case.id)) fails e and e.kind is :forbidden
   })
 }
 

@@ -100,7 +100,8 @@ def check_marks(port, log):
                 link = dict(card=card, finding=finding)
                 trainee.call("reports/set_cited", case_id=case_id, link=link, is_cited=True)
 
-    lead.call("stages/close", case_id=case_id, still_working=TRAINEES)
+    counted = [person["id"] for person in lead.call("reports/roster", case_id=case_id)]
+    lead.call("stages/close", case_id=case_id, counted=counted)
     began = time.monotonic()
     reports = lead.call("debrief/reports", case_id=case_id)
     print(f"marked {len(reports)} reports in {time.monotonic() - began:.3f} s")

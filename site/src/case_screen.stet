@@ -119,7 +119,7 @@ view CaseHeader(case: ShownCase, notes: List<Note>, roster: List<Participant>) {
       <OpenButton case={case} notes={notes} class_size={roster.size}/>
     }
     if case.may_close {
-      <CloseButton case_id={case.id} still_working={progress.still_working(roster)}/>
+      <CloseButton case_id={case.id} roster={roster}/>
     }
     if case.may_copy or (case.is_mine and case.stage is not :closed) {
       <CaseMenu case={case} notes={notes}/>

@@ -8,13 +8,11 @@ data ProgressRow { id: Text, name: Text, status: Text }
 
 ProgressRow is fields.Fields
 
-pub table status_label(status: Status) -> Str {
+table status_label(status: Status) -> Str {
   :not_started => "Not started"
   :working     => "Still working"
   :handed_in   => "Handed in"
 }
-
-pub fn still_working(roster: [Participant]) -> Int { roster.count(it => it.status is :working) }
 
 pub view Progress(roster: List<Participant>) {
   live rows =

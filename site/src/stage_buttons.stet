@@ -7,6 +7,7 @@ import widgets/relative_time { RelativeTime }
 import ../../share/stage { Stage }
 import ../../src/cases { ShownCase }
 import ../../src/notes { Note }
+import ../../src/reports { Participant }
 import ../../src/stages
 import ./class_picker { nobody_can_start }
 import ./layout { Field, FormButtons, FormDialog }
@@ -90,21 +91,26 @@ view DeadlineField(...input) {
   </small>
 }
 
-pub view CloseButton(case_id: Text, still_working: Int) {
-  fn close(cut_short: Int) {
-    warning = if cut_short == 0 {
-      ""
-    } else {
-      "{cut_short.with_noun("trainee is", "trainees are")} still working. "
+pub view CloseButton(case_id: Text, roster: List<Participant>) {
+  fn close() {
+    working = roster.filter(it => it.status is :working).map(it => copy it.id)
+    absent = roster.count(it => it.status is :not_started)
+    var warning = ""
+    if not working.is_empty() {
+      warning += "{working.size.with_noun("trainee is", "trainees are")} still working. "
+    }
+
+    if absent > 0 {
+      warning += "{absent.with_noun("trainee hasn't", "trainees haven't")} started. "
     }
 
     detail = "{warning}Every report will be marked as it stands, and the notes will be shown to those who took part. You can't undo this."
     if await dialog.confirm("Close this case?", detail: detail, accept: "Close it") {
-      await Server.stages.close(case_id, cut_short)
+      await Server.stages.close(case_id, working)
     }
   }
 
-  <button class="primary" on.click={await close(still_working)}>
+  <button class="primary" on.click={await close()}>
     <Icon name={icons.stamp}/>"Close and mark"
   </button>
 }
