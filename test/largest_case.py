@@ -2,6 +2,7 @@
 import http.client, json, os, re, socket, subprocess, sys, tempfile, time, uuid
 
 TRAINEES = 4
+INVITED = 300  # who are in the class too, and never start
 PASSWORD = "a-long-test-password"
 WIDE = "\U0001f9f5"  # as many bytes as one character can take
 
@@ -82,6 +83,19 @@ def check_deleting(lead, case_id):
     assert [case["id"] for case in lead.call("cases/list")] == [case_id]
 
 
+def invite_class(lead, case_id):
+    for n in range(INVITED):
+        lead.call("people/invite", name=WIDE * 100, email=f"invited{n}@example.com", role="trainee")
+    people = [person["id"] for person in lead.call("people/list") if person["is_invited"]]
+    began = time.monotonic()
+    lead.call("classes/set_members", case_id=case_id, people=people, are_in=True)
+    roster = lead.call("reports/roster", case_id=case_id)
+    print(f"added and listed {INVITED} people in {time.monotonic() - began:.3f} s")
+    statuses = sorted(person["status"] for person in roster)
+    assert statuses == ["not_started"] * INVITED + ["working"] * TRAINEES
+    return roster
+
+
 def check_marks(port, log):
     lead = Client(port)
     lead.call("account/sign_in", email="lead@example.com", password=PASSWORD)
@@ -100,7 +114,8 @@ def check_marks(port, log):
                 link = dict(card=card, finding=finding)
                 trainee.call("reports/set_cited", case_id=case_id, link=link, is_cited=True)
 
-    counted = [person["id"] for person in lead.call("reports/roster", case_id=case_id)]
+    roster = invite_class(lead, case_id)
+    counted = [person["id"] for person in roster if person["status"] == "working"]
     lead.call("stages/close", case_id=case_id, counted=counted)
     began = time.monotonic()
     reports = lead.call("debrief/reports", case_id=case_id)
