@@ -80,6 +80,7 @@ fn set_up_users(name: Str) -> Customer {
     briefing: Briefing { factory: "{name} Denim" },
     file: CaseFile {},
     notes: [],
+    class: [],
   }
 
   spare = user.send(Server.cases.create(blank.briefing))

@@ -24,7 +24,7 @@ pub data FindingDetails {
 
 // All that goes when a draft, a card or a finding is deleted. A delete is refused unless the lead
 // has seen it.
-pub data WholeDraft { briefing: Briefing, file: CaseFile, notes: List<Note> }
+pub data WholeDraft { briefing: Briefing, file: CaseFile, notes: List<Note>, class: List<Text> }
 pub data WholeCard { card: Card, supports: List<FindingId> }
 pub data WholeFinding { finding: Finding, note: Note }
 
@@ -58,6 +58,7 @@ export mutation delete_draft(user: User, edit db: State, case_id: Text, seen: Se
     briefing: draft.case.briefing,
     file: draft.file,
     notes: notes.list(user, db, case_id),
+    class: access.roster(db, user, case_id),
   })
 
   db.cases.remove(case_id)

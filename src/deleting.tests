@@ -18,6 +18,7 @@ type Target = draft | card | finding
 
 type Writing =
   | briefing
+  | class
   | new_source
   | card_text
   | finding_text
@@ -39,6 +40,7 @@ fn write(case: Heron, writing: Writing) {
       retold = Edit.of(shown.briefing, Briefing { ..shown.briefing, story: "Socks." })
       _ = lead.send(Server.authoring.edit_briefing(case.id, retold))
     }
+    :class => case.add_to_class("admin")
     :new_source =>
       _ = lead.send(Server.authoring.add_source(case.id, SourceDetails { name: "Log" }))
     :card_text => {

@@ -156,7 +156,8 @@ pub fn Heron.report_of(self, trainee: TestClient) -> Report {
 
 pub fn Heron.seen_draft(self) -> Seen<WholeDraft> {
   (shown, written) = (@lead.send(Server.cases.get(@id)), @lead.send(Server.notes.list(@id)))
-  Seen.of(WholeDraft { briefing: shown.briefing, file: shown.file, notes: written })
+  class = @lead.send(Server.reports.roster(@id)).map(it => copy it.id)
+  Seen.of(WholeDraft { briefing: shown.briefing, file: shown.file, notes: written, class })
 }
 
 pub fn Heron.seen_card(self, id: CardId) -> Seen<WholeCard> {
@@ -208,7 +209,13 @@ pub fn Heron.try_every_edit_of(self, shown: cases.ShownCase, client: TestClient)
   )
   whole_card = WholeCard { card, supports: [@hours, @wages] }
   whole_finding = WholeFinding { finding, note: @first_notes()[0] }
-  whole_draft = WholeDraft { briefing: shown.briefing, file: shown.file, notes: @first_notes() }
+  whole_draft = WholeDraft {
+    briefing: shown.briefing,
+    file: shown.file,
+    notes: @first_notes(),
+    class: [],
+  }
+
   [
     client.post_call(Server.authoring.edit_briefing(@id, renamed)),
     client.post_call(Server.authoring.add_source(@id, gate)),

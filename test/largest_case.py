@@ -78,7 +78,7 @@ def check_deleting(lead, case_id):
     """Deleting sends the whole draft back, which has to fit in a request."""
     copy = lead.call("cases/duplicate", case_id=case_id)
     shown, notes = lead.call("cases/get", case_id=copy), lead.call("notes/list", case_id=copy)
-    seen = dict(briefing=shown["briefing"], file=shown["file"], notes=notes)
+    seen = dict(briefing=shown["briefing"], file=shown["file"], notes=notes) | {"class": []}
     lead.call("authoring/delete_draft", case_id=copy, seen=seen)
     assert [case["id"] for case in lead.call("cases/list")] == [case_id]
 

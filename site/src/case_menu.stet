@@ -8,12 +8,19 @@ import widgets/toasts
 import ../../src/authoring { WholeDraft }
 import ../../src/cases { ShownCase }
 import ../../src/notes { Note }
+import ../../src/reports { Participant }
 import ../../src/stages
 import ./briefing_forms { EditBriefingDialog }
 import ./stage_buttons { DeadlineDialog }
 
-pub view CaseMenu(case: ShownCase, notes: List<Note>) {
-  live decision = calls.deciding_on(WholeDraft { briefing: case.briefing, file: case.file, notes })
+pub view CaseMenu(case: ShownCase, notes: List<Note>, roster: List<Participant>) {
+  live decision = calls.deciding_on(WholeDraft {
+    briefing: case.briefing,
+    file: case.file,
+    notes,
+    class: roster.map(it => copy it.id),
+  })
+
   var is_editing = false
   var is_moving_deadline = false
 
@@ -24,7 +31,7 @@ pub view CaseMenu(case: ShownCase, notes: List<Note>) {
   }
 
   fn delete() {
-    detail = "Its evidence, findings and notes will be gone for good."
+    detail = "Its evidence, findings, notes and class will be gone for good."
     if await dialog.confirm(
       "Delete this draft?",
       detail: detail,

@@ -122,7 +122,7 @@ view CaseHeader(case: ShownCase, notes: List<Note>, roster: List<Participant>) {
       <CloseButton case_id={case.id} roster={roster}/>
     }
     if case.may_copy or (case.is_mine and case.stage is not :closed) {
-      <CaseMenu case={case} notes={notes}/>
+      <CaseMenu case={case} notes={notes} roster={roster}/>
     }
   </header>
 }
