@@ -21,7 +21,8 @@ Secrets
   started.
 - Nobody outside a case's class, apart from its lead and admins, learns anything of it. To them it's the
   same as a case that doesn't exist.
-- Only its lead sees who is in a class, and an admin who could close the case.
+- Only its lead sees who is in a class, and an admin who could close the case. After closing, those who
+  took part see each other's names on the reports.
 
 Changes
 - Only a lead auditor or an admin can start a case, and only whoever started it can change it. It's
@@ -57,7 +58,8 @@ Saved rows
 ## Other rules
 - Anyone may join, as a trainee. Lead auditors can invite, disable and enable trainees, and admins give roles.
 - Other leads and admins can be in a class. An admin outside it can read the case and close it, but can't
-  start. The Progress tab is the lead's alone, and an admin gets its counts in the closing question.
+  start. The Progress tab is the lead's alone, and an admin is told in the closing question how many
+  are left.
 - A closed case leaves the first screen of those who didn't start.
 - A class is chosen from everyone else who has an account or an invitation, even if they're disabled.
   If one of several people can't be added or removed, none is. Going back to a draft keeps the class.

@@ -14,17 +14,19 @@ Each case is kept to its own class, but **someone who has seen one run's answers
 `stet prove` shows these for every input. They're about calls that return, and they take Stet's store and sign-in on trust.
 - **Marking** (src/marking.stet). Each finding that a trainee chose is corroborated exactly when cited cards that support it come from two different sources, unsupported exactly when no cited card supports it, and otherwise rests on one source. Each cited card is listed as supporting if the notes say so, and otherwise as stray, and no other card is listed. The overlooked findings are exactly the well-supported ones that weren't chosen. Cards from one source never earn credit, and citing more never loses it.
 - **Whose marks** (src/debrief.stet, src/cases.stet). The marks that anyone is sent come from that case's saved file and notes and that author's saved report, and so do the credits on the first screen. Once a case has closed, its lead and those who took part get every report's marks, and nobody else gets any. They get a note for each finding too. The proof stops at what the server sends.
-- **Writing a report** (src/reports.stet). While someone else's case is open and has time left, anyone can start, which saves an empty report, and can hand in and take back. They can always read it as it's saved. Until they hand in, they can choose any of its findings and cite any of its cards, up to the limit. Each choice or citation is saved as it was sent, and leaves the rest of the report alone, except that citing chooses the finding and dropping it drops its cards, which the page is told for its Undo.
-- **Changes** (src/rules.stet), by any route or job. Only a lead or an admin starts a case, and it never gets another lead. Nobody else changes it, except that its deadline, or an admin who isn't taking part, may close it. It starts as a draft, and only opens if a finding could earn credit and no finding's id came from the counter. Its briefing, file and notes change only while it's a draft, it isn't made a draft again once someone has started, and once closed it never changes. A new deadline is in the future, and once one has passed the case can only close. Only its author changes a report, on someone else's open case, before the deadline and while it isn't handed in.
-- **Saved rows** (src/validity.stet). Every case has its file and notes, and someone has a report just if they've started. Every card has a source, and no two things in a file share an id. No two sources have the same name, nor two findings the same words. The notes name only the file's cards and findings, and a report keeps to those and to the case's limit. Every change keeps all of that true. It's also checked on every save, and a new release won't start on rows that break it. That names count as the same despite capitals, spaces and invisible characters is only tested, and letters from two alphabets that look alike still count as different.
-- **Secrets** (src/privacy.stet, src/access.stet). Before closing, the notes are only for the case's lead, and a report only for its author. Afterward they're only for the lead and those who took part. A draft is only for its lead. For anyone else, changing one of those, or deleting the draft, makes no difference to what a query about that case answers, to whether or why a change to that case is refused, or to what it saves in their own report. Apart from the saved-data rules, only two functions can look inside notes and reports at all. The proof covers the calls that privacy.stet lists, which today are all that take a case's id. Of the list of cases, it covers where the user stands with each, and that nobody else's draft is in it. Only a case's lead, or an admin who isn't taking part, is sent the list of who has started. The proof says nothing of timing, or of a copy that's saved in another row or sent on.
+- **Writing a report** (src/reports.stet). While a case is open and has time left, anyone in its class can start, which saves an empty report, and can hand in and take back. They can always read it as it's saved. Until they hand in, they can choose any of its findings and cite any of its cards, up to the limit. Each choice or citation is saved as it was sent, and leaves the rest of the report alone, except that citing chooses the finding and dropping it drops its cards, which the page is told for its Undo.
+- **Classes** (src/classes.stet, src/reports.stet). While she's still a lead, a case's lead can add anyone else who has a name saved, and remove anyone who hasn't started, on a draft or on an open case with time left. That changes just the people she named, and anything else is refused. Her list of the class has those she chose who still have a name, and those who have started, each as they stand. That just those with an account or an invitation have a name is only tested. Whoever has started counts as in the class by definition, which is how older cases get theirs.
+- **Closing** (src/stages.stet). Closing by hand never cuts short someone whom the call didn't count, and while there's time left a lead who has counted everyone can close. That the page sends those whom its question counted is only tested.
+- **Changes** (src/rules.stet), by any route or job. Only a lead or an admin starts a case, and it never gets another lead. Nobody else changes it, except that its deadline, or an admin who isn't taking part, may close it. It starts as a draft with an empty class, and only opens if its lead is still a lead, a finding could earn credit and no finding's id came from the counter. Its briefing, file and notes change only while it's a draft, it isn't made a draft again once someone has started, and once closed it never changes. A new deadline is in the future, and once one has passed the case can only close. Only its lead changes its class, while she's a lead, and before it closes or its deadline passes. Only someone in the class starts. Only its author changes a report, on someone else's open case, before the deadline and while it isn't handed in.
+- **Saved rows** (src/validity.stet). Every case has its file and notes, and someone has a report just if they've started. Every class has its case, whose lead isn't in it. Every card has a source, and no two things in a file share an id. No two sources have the same name, nor two findings the same words. The notes name only the file's cards and findings, and a report keeps to those and to the case's limit. Every change keeps all of that true. It's also checked on every save, and a new release won't start on rows that break it. That names count as the same despite capitals, spaces and invisible characters is only tested, and letters from two alphabets that look alike still count as different.
+- **Secrets** (src/privacy.stet, src/access.stet). Before closing, the notes are only for the case's lead, and a report only for its author. Afterward they're only for the lead and those who took part. A draft is only for its lead, and any other case for its lead, its class and the admins. Who else is in a class is only for its lead, and for an admin who could close it. For anyone else, changing one of those, or deleting the case, makes no difference to what a query about that case answers, to whether or why a change to that case is refused, or to what it saves in their own report. Someone who may not see a case is answered just as by a server that has none. The list of marks that goes to those who took part is left out for a change of class, and "Whose marks" says just what it holds. Apart from the saved-data rules, only two functions can look inside notes and reports at all. The proof covers the calls that privacy.stet lists, which today are all that take a case's id. Of the list of cases, it covers where the user stands with each, and that it has no case that they may not see. That it has the open ones that they may is only tested. The proof says nothing of timing, or of a copy that's saved in another row or sent on.
 
 ## What's only tested
-- That a lead can write, open, copy and close a case, and that her edits are saved as she made them, apart from her ticks of what a card supports, which are proved. src/model.tests compares generated edits, reports and marks with a plain model, and src/deleting.tests tries each delete from a stale screen.
-- That nothing else in a reply gives a secret away. src/secrets.tests plays a draft, an open case and a closed one twice with different secrets, and compares what outsiders are sent, admins included. It can't make up arguments for a few calls, which it names as it runs. The scenes send those by hand, and the proof covers them.
+- That a lead can write, open, copy and close a case, and that her edits are saved as she made them, apart from her ticks of what a card supports, which are proved. src/model.tests compares generated edits, reports and marks with a plain model, src/class_model.tests does the same for classes, and src/deleting.tests tries each delete from a stale screen.
+- That nothing else in a reply gives a secret away. src/secrets.tests plays a draft, an open case and a closed one twice with different secrets or classes, and compares what outsiders are sent, admins included. It can't make up arguments for a few calls, which it names as it runs. The scenes send those by hand, and the proof covers them.
 - That neither the findings' order nor their ids show which the lead wrote first, and that an old draft keeps its notes when its findings get new ids. NOTES.md says where that stops.
 - That a case does close at its deadline, a case's limits on size, and accounts and roles. That only a lead sets someone else's name is also checked on every save.
-- The whole page. Its tests read back each figure, list and drawing, and try stale screens, lost replies and a window that narrows. They have no layout, so only a picture shows if one thing covers another. Others try races, crashes and restarts, and test/largest_case.sh runs the largest case through the built server.
+- The whole page. Its tests read back each figure, list and drawing, and try stale screens, lost replies and a window that narrows. Those that choose a class run in Chromium. The rest have no layout, so only a picture shows if one thing covers another. Others try races, crashes and restarts, and test/largest_case.sh runs the largest case, with a class of 300, through the built server.
 
 ## Working on it
 
@@ -47,6 +49,6 @@ Stet's pages are experimental, and `stet doc KNOWN.pages` lists their known bugs
 For a hosting service, run `stet release --verify --target x86_64-linux-gnu` and then `stet deploy docker`, which adds a Dockerfile and out/backup. Ship everything in out/, and give it these settings. `stet doc DEPLOY BACKUPS` has the rest.
 - HOST=0.0.0.0 serves other machines, and PORT is 8080 by default. HOSTS lists the names that people call it by, separated by commas, such as notes.example.com or a router's nas.lan or nas.fritz.box. The server refuses any other, apart from an address or a local name such as localhost.
 - STET_BEHIND_PROXY=https says that a proxy in front of it handles TLS. With no proxy, as on a local network, set it to `none`. Passwords and cookies then travel unencrypted.
-- DATA is the folder that it saves in, which has to be on a disk that lasts. After the first start, set DATA_THERE=1, so that it won't start empty if that disk is missing. Back it up with `out/backup --from FOLDER --to NEW_FOLDER`, and never with cp.
+- DATA is the folder that it saves in, which has to be on a disk that lasts. After the first start, set DATA_THERE=1, so that it won't start empty if that disk is missing. Back it up with `out/backup --from FOLDER --to NEW_FOLDER`, and never with cp. A release from before there were classes won't start on data that this one has saved, so back up before you upgrade.
 - ADMIN_EMAIL and ADMIN_PASSWORD add an admin. Use an address that's yours, since its mail can reset the password. If no admin can sign in, a new address adds another.
 - SMTP is the mail relay's HOST:PORT, and SMTP_LOGIN is user:password@HOST if it needs a login. MAIL_FROM is the sender's address, and SITE_URL is where a mail's links lead.

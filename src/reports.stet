@@ -166,6 +166,14 @@ export query roster(user: User, db: State, case_id: Text) -> List<Participant> {
     every person in result { has_status(db, case_id, person) }
   }
 
+  claim if db.cases.row(case_id)?.lead_id == user.id {
+    succeeds and every id: Text {
+      result.any(person => person.id == id)
+        == (db.attempts.row((case_id, id)) is not none
+          or (db.is_in_class(case_id, id) and db.names.row(id) is not none))
+    }
+  }
+
   access.roster(db, user, case_id).map(id => Participant {
     id,
     name: account.name_of(db, id),
