@@ -9,12 +9,26 @@ Marking
   different sources.
 - It rests on one source if those cards all come from one, however many there are. It's unsupported if
   there are none.
-- Each corroborated finding earns one credit. Nothing else earns any, and nothing costs any.
+- Each finding that's reported and corroborated earns one credit. Nothing else earns any, not even a
+  corroborated follow-up, and nothing costs any.
 - A trainee has overlooked each finding that the whole file corroborates and their report leaves out.
+
+Scoring judgment
+- Only a case whose "Score judgment" setting is on has follow-ups, next steps, scores or missed follow-ups.
+- Reporting a finding gets +2 points if it's corroborated, −1 if it rests on one source and −2 if it's
+  unsupported. Following it up gets +1, +1 and −1. Leaving it out gets 0. The score is the sum.
+- So reporting a finding without corroborating it always scores less than following it up, and less
+  than leaving it out.
+- The best possible score is 2 for each finding that the whole file corroborates, and 1 for each where it
+  has just one source. No report scores more, and some report scores that.
+- A missed follow-up is a finding that's left out, where the whole file has just one source.
+- A next step is never marked.
 
 Secrets
 - Until a case is closed, only its lead sees her notes. Admins and other leads don't.
-- Until a case is closed, only its author sees a report, and nobody sees how it would be marked.
+- Until a case is closed, only its author sees a report, with its follow-ups and next steps, and nobody
+  sees how it would be marked or scored.
+- After closing, others are sent a next step only if it's on a follow-up.
 - The lead reads no report before closing. She sees who has started and who has handed in.
 - After closing, only the lead and those who took part see the notes and the reports.
 - Only its lead can see a draft. Being in its class shows nobody a draft, nor the answers unless they
@@ -29,8 +43,8 @@ Changes
   never handed to another lead.
 - While its lead is a trainee, she can't open a case or change its class. She keeps the rest, so that she
   can finish one that's running.
-- The briefing, the evidence and the notes can't change once a case is open, so everyone is marked
-  against the same file.
+- The briefing, the "Score judgment" setting, the evidence and the notes can't change once a case is open,
+  so everyone is marked against the same file.
 - A case only opens with random ids for its findings.
 - An open case goes back to being a draft only if nobody has started on it.
 - A case is closed by its lead, by an admin who isn't taking part in it, or by its deadline.
@@ -39,6 +53,7 @@ Changes
 - Only its author can change a report, and only while the case is open and its deadline hasn't passed.
 - Nobody reports on their own case.
 - A report cites only the case's own cards, for findings that it has chosen, within the case's limit.
+- Only a chosen finding can be a follow-up or have a next step, which is up to 300 characters.
 
 Classes
 - Everyone who has a report on a case is in its class, and only its lead puts anyone there. In a case
@@ -87,8 +102,21 @@ Saved rows
   replaced when a draft is opened, and stay in a case that's already open or closed.
 - A report is saved as it's made. Handing it in tells the lead and locks it, and its author can take it
   back while the case is open. At closing every report is marked, whether or not it was handed in.
+- "Score judgment" is under "Edit the briefing". It's on for a new case and the sample, and off for a case
+  that was saved before there was such a setting.
+- A chosen finding begins as Report. Switching it keeps its cards, and citing never switches it. The limit
+  on cards is the same for a follow-up.
+- Switching to Report hides a next step, and switching back restores it.
+- A next step is saved as it's typed, and isn't stored on the device, since it's secret. Handing in waits
+  for it, and stops if it can't be saved. If two screens change the same one, the later is asked which to keep.
+- Dropping a finding drops its cards, its follow-up and its next step. Undo restores them all or none.
+- Trainees see the table of points before they start and while they work. The best possible score would
+  hint at the notes, so it's only shown after closing.
+- The counts "On one source" and "Unsupported" are of reported findings alone.
+- Where there are scores, reports are ranked by score, then credits, then name. A finding's tally counts
+  those who followed it up with no support apart from those who had some.
 - A deadline is optional, and has to be in the future. The lead can move it until it has passed.
-- A copy of a case has its file and notes, and no reports.
+- A copy of a case has its file, notes and "Score judgment" setting, and no reports.
 - The closing question says how many are still working, and how many haven't started. Closing is refused
   once if anyone is still working whom it didn't count.
 - Someone who is disabled keeps their cases and reports, and their report is still marked.
