@@ -77,7 +77,7 @@ fn set_up_users(name: Str) -> Customer {
   (user, user_id) = invited(name, :lead)
   revise(heron.drafted_by(user, "{name} Knitwear"))
   blank = WholeDraft {
-    briefing: Briefing { factory: "{name} Denim" },
+    briefing: Briefing { factory: "{name} Denim", scores_judgment: true },
     file: CaseFile {},
     notes: [],
     class: [],

@@ -132,7 +132,10 @@ export query get(user: User, db: State, case_id: Text) -> ShownCase {
 // Each of these returns the new draft's id.
 
 export mutation create(_: Staff, edit db: State, edit tx: Tx, briefing: Briefing) -> Text {
-  add_draft(edit db, edit tx, briefing, CaseFile {}, Notes {})
+  claim if succeeds { db.cases.row(result)?.briefing.scores_judgment == true }
+
+  scored = Briefing { ..briefing, scores_judgment: true }
+  add_draft(edit db, edit tx, scored, CaseFile {}, Notes {})
 }
 
 export mutation load_sample(_: Staff, edit db: State, edit tx: Tx) -> Text {
@@ -155,6 +158,7 @@ fn add_draft(
   notes: Notes,
 ) -> Text {
   proved require if db.is_valid() { file_edits.is_well_formed(file) and notes.belong_to(file) }
+  claim db.cases.row(result)?.briefing == briefing
   claim if (old db).is_valid() { db.is_valid() }
   claim if (old db).is_valid() {
     every person_id: Text { not db.is_in_class(result, person_id) }

@@ -49,14 +49,16 @@ pub fn opened() -> Heron {
   case
 }
 
-// An open case with three reports. The client that's returned is Ann's.
+// An open case with three reports, which doesn't score judgment. The client that's returned is Ann's.
 //
 //          1 Hours     2 Wages     3 Exit      4 Children
 //     Ann  A1 B1 C2    A1 A2 B1                C2
 //     Bo   A2 B1                   B2 C1
 //     Cy   A1 A2
 pub fn reported_on() -> (Heron, TestClient) {
-  case = opened()
+  case = drafted()
+  set_scoring(case.lead, case.id, false)
+  case.open()
   (ann, bo, cy) = (case.started_by("ann"), case.started_by("bo"), case.started_by("cy"))
   case.cite(ann, case.hours, [case.march, case.long_days, case.first_aid])
   case.cite(ann, case.wages, [case.march, case.april, case.long_days])
@@ -122,6 +124,12 @@ pub fn Heron.close(self) { @lead.send(closing(@lead, @id)) }
 // The call that closes a case on everyone who is in its class now.
 pub fn closing(lead: TestClient, id: Str) -> ExportCall<()> {
   Server.stages.close(id, lead.send(Server.reports.roster(id)).map(it => copy it.id))
+}
+
+pub fn set_scoring(lead: TestClient, id: Str, scores_judgment: Bool) {
+  was = lead.send(Server.cases.get(id)).briefing
+  change = Edit.of(was, Briefing { ..was, scores_judgment })
+  _ = lead.send(Server.authoring.edit_briefing(id, change))
 }
 
 pub fn Heron.add_to_class(self, name: Str) {

@@ -16,6 +16,7 @@ pub const introduction = Briefing {
 
     The code of conduct allows at most 60 hours a week, with overtime paid at 150%. The minimum wage is 9,600 crowns a month, or 50 an hour, and the minimum age is 16. It forbids fines, abuse, locked exits, unprotected work with chemicals, and holding anyone's documents.
     """,
+  scores_judgment: true,
 }
 
 pub fn file_and_notes(edit tx: Tx) -> (CaseFile, Notes) {

@@ -102,6 +102,10 @@ fn set_stage(edit db: State, stage: Stage) {
   _ = db.cases.update("1", case => { case.stage = stage })
 }
 
+fn set_scoring(edit db: State, is_on: Bool) {
+  _ = db.cases.update("1", case => { case.briefing.scores_judgment = is_on })
+}
+
 test "only a lead can set someone else's name" {
   user_id = each("ann", "lea", "bo")
   expect broken_rule(saved(), user_id, db => db.names.put("ann", "Ann"))
@@ -222,6 +226,7 @@ test "an open case isn't deleted, and keeps its briefing" {
   rule = "an open case isn't deleted, and keeps its briefing"
   renamed = Case { ..leas_case(:open), briefing: Briefing { factory: "Egret" } }
   expect broken_rule(saved(:open), "lea", db => db.cases.put("1", renamed)) == rule
+  expect broken_rule(saved(:open), "lea", db => set_scoring(edit db, true)) == rule
   expect broken_rule(saved(:open), "lea", db => db.cases.remove("1")) == rule
 }
 

@@ -37,6 +37,13 @@ pub view EditBriefingDialog(case_id: Text, briefing: Briefing, on.close) {
       }
     >
       <BriefingFields briefing={edit @draft}/>
+      <label>
+        <input type="checkbox" checked={edit @draft.scores_judgment}/>
+        "Score judgment"
+      </label>
+      <small class="muted">
+        "Trainees can follow a finding up in place of reporting it, and lose points for reporting what they haven't corroborated."
+      </small>
       <FormButtons save="Save" on.cancel={on.close()}/>
     </form>
   </FormDialog>
