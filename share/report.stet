@@ -1,4 +1,5 @@
 // A trainee's report, and the marks that it gets when the case closes.
+import calls { SavedText }
 import json { Json }
 import ./case_file { CardId, CaseFile, FindingId }
 
@@ -6,9 +7,30 @@ import ./case_file { CardId, CaseFile, FindingId }
 // the card supports the finding.
 pub data Link { card: CardId, finding: FindingId }
 
-pub data Report { findings: Set<FindingId> = Set(), citations: Set<Link> = Set() }
+// What a trainee does with a finding that they've chosen.
+pub table Stance | label: Str {
+  report | "Report"
+  follow_up | "Follow up"
+}
+
+pub data Report {
+  findings: Set<FindingId> = Set(),
+  citations: Set<Link> = Set(),
+  follow_ups: Set<FindingId> = Set(),  // The other chosen findings are reported.
+
+  // One stays here when its finding is switched to Report, in case it's switched back.
+  next_steps: Map<FindingId, SavedText> = Map(),
+}
 
 pub Report is Json
+
+pub fn Report.stance_on(self, finding: FindingId) -> Stance {
+  if @follow_ups.has(finding) { :follow_up } else { :report }
+}
+
+pub fn Report.next_step_for(self, finding: FindingId) -> SavedText {
+  @next_steps.get(finding) else SavedText {}
+}
 
 pub fn Report.cards_for(self, finding: FindingId) -> List<CardId> {
   @citations.filter_map(link => if link.finding == finding { link.card } else { none })
@@ -45,17 +67,45 @@ pub table Verdict | label: Str {
   unsupported     | "Unsupported"
 }
 
+pub table points(verdict: Verdict, stance: Stance) -> Int {
+  :corroborated | :report => 2
+  :corroborated | :follow_up => 1
+  :one_source | :report => -1
+  :one_source | :follow_up => 1
+  :unsupported | :report => -2
+  :unsupported | :follow_up => -1
+}
+
 // How one chosen finding stood up. `held` are the cited cards that support it, and `stray` are the
 // cited cards that don't.
-pub data Mark { key finding: FindingId, verdict: Verdict, held: List<CardId>, stray: List<CardId> }
+pub data Mark {
+  key finding: FindingId,
+  verdict: Verdict,
+  held: List<CardId>,
+  stray: List<CardId>,
+  stance: Stance = :report,
+  next_step: Text = "",  // Only a follow-up's is here.
+}
 
-// `possible` is how many credits a perfect report would earn.
-pub data Marks { chosen: List<Mark>, overlooked: List<FindingId>, possible: Int }
+pub data Score { earned: Int, best: Int }
 
-pub fn Marks.count(self, verdict: Verdict) -> Int { @chosen.count(mark => mark.verdict == verdict) }
+// `possible` is how many credits a perfect report would earn. There's only a score, and there are
+// only `missed` follow-ups, if the case scores judgment.
+pub data Marks {
+  chosen: List<Mark>,
+  overlooked: List<FindingId>,
+  possible: Int,
+  score: Score? = none,
+  missed: List<FindingId> = [],
+}
+
+// This counts the findings that were reported, and not the follow-ups.
+pub fn Marks.count(self, verdict: Verdict) -> Int {
+  @chosen.count(mark => mark.stance is :report and mark.verdict == verdict)
+}
 
 pub fn Marks.credits(self) -> Int {
-  claim result == @chosen.count(mark => mark.verdict is :corroborated)
+  claim result == @chosen.count(mark => mark.stance is :report and mark.verdict is :corroborated)
 
   @count(:corroborated)
 }

@@ -11,10 +11,11 @@ pub data MarkedReport { key author_id: Text, author: Text, is_mine: Bool, marks:
 
 // Whether these are the marks for that author's saved report, by that case's file and notes.
 pub spec fn are_marks_for(marks: Marks, db: State, case_id: Str, author_id: Str) -> Bool {
-  db.files.row(case_id) is some(file)
+  db.cases.row(case_id) is some(case)
+    and db.files.row(case_id) is some(file)
     and db.notes_on(case_id) is some(notes)
     and db.report_at((case_id, author_id)) is some(written)
-    and marking.are_right_marks(marks, file, notes.supports, written)
+    and marking.are_right_marks(marks, file, notes.supports, written, case.briefing.scores_judgment)
 }
 
 spec fn is_right(sent: MarkedReport, db: State, user: User, case_id: Str) -> Bool {
@@ -91,5 +92,6 @@ pub fn marks_of(db: State, user: User, case_id: Str, author_id: Str) -> Marks? {
 
   notes = try access.notes(db, user, case_id)
   written = try access.report_by(db, user, case_id, author_id)
-  marking.mark_report(access.file(db, user, case_id), notes.supports, written)
+  is_scored = access.case(db, user, case_id).briefing.scores_judgment
+  marking.mark_report(access.file(db, user, case_id), notes.supports, written, is_scored)
 }

@@ -1,6 +1,6 @@
 // How a report is marked against the lead's notes. `supports` is always those notes' links.
 import ../share/case_file { Card, CardId, CaseFile, FindingId }
-import ../share/report { Link, Mark, Marks, Report, Verdict }
+import ../share/report { Link, Mark, Marks, points, Report, Score, Verdict }
 
 // ## The rule, in the brief's words
 // Only claims use these, so a slip in the code below can't change them too.
@@ -54,21 +54,65 @@ spec fn are_in(ids: [CardId], file: CaseFile) -> Bool {
   }
 }
 
+// Whether the mark shows a follow-up as one, and has a next step only if it is.
+spec fn has_right_stance(mark: Mark, report: Report) -> Bool {
+  if report.follow_ups.has(mark.finding) {
+    mark.stance is :follow_up
+      and mark.next_step == (report.next_steps.get(mark.finding)?.text else "")
+  } else {
+    mark.stance is :report and mark.next_step == ""
+  }
+}
+
+// What one of the file's findings adds to the report's score.
+spec fn worth(file: CaseFile, finding: FindingId, supports: Set<Link>, report: Report) -> Int {
+  if not report.findings.has(finding) { return 0 }
+  is_followed_up = report.follow_ups.has(finding)
+  match deserved(file, finding, supports, report.citations) {
+    :corroborated => if is_followed_up { 1 } else { 2 }
+    :one_source => if is_followed_up { 1 } else { -1 }
+    :unsupported => if is_followed_up { -1 } else { -2 }
+  }
+}
+
+spec fn deserved_score(file: CaseFile, supports: Set<Link>, report: Report) -> Int {
+  file.findings.map(it => it.id).sum(id => worth(file, id, supports, report))
+}
+
+spec fn best_score(file: CaseFile, supports: Set<Link>) -> Int {
+  findings = file.findings.map(it => it.id)
+  2 * findings.count(id => deserved(file, id, supports, supports) is :corroborated)
+    + findings.count(id => deserved(file, id, supports, supports) is :one_source)
+}
+
 // All that `mark_report` promises, for the claims that say whose marks someone is sent.
 pub spec fn are_right_marks(
   marks: Marks,
   file: CaseFile,
   supports: Set<Link>,
   report: Report,
+  scores_judgment: Bool,
 ) -> Bool {
   opaque
 
   findings = file.findings.map(it => it.id)
   creditable = findings.filter(id => deserved(file, id, supports, supports) is :corroborated)
+  single_sourced = findings.filter(id => deserved(file, id, supports, supports) is :one_source)
+  is_scored_rightly = if scores_judgment {
+    marks.score is some(score)
+      and score.earned == deserved_score(file, supports, report)
+      and score.best == best_score(file, supports)
+      and marks.missed == single_sourced.filter(id => not report.findings.has(id))
+  } else {
+    marks.score is none and marks.missed.is_empty()
+  }
+
   marks.chosen.map(mark => mark.finding) == findings.filter(id => report.findings.has(id))
     and (every mark in marks.chosen { is_right_mark(mark, file, supports, report.citations) })
+    and (every mark in marks.chosen { has_right_stance(mark, report) })
     and marks.overlooked == creditable.filter(id => not report.findings.has(id))
     and marks.possible == creditable.size
+    and is_scored_rightly
 }
 
 // ## Marking
@@ -128,9 +172,32 @@ pub fn well_supported(file: CaseFile, supports: Set<Link>) -> List<FindingId> {
     .filter(id => best_mark(file, id, supports).verdict is :corroborated)
 }
 
-pub fn mark_report(file: CaseFile, supports: Set<Link>, report: Report) -> Marks {
+// The findings that the whole file has just one source for, which are those to follow up.
+fn single_sourced(file: CaseFile, supports: Set<Link>) -> List<FindingId> {
+  claim result == file.findings
+    .map(it => it.id)
+    .filter(id => deserved(file, id, supports, supports) is :one_source)
+
+  file.findings.map(it => it.id).filter(id => best_mark(file, id, supports).verdict is :one_source)
+}
+
+fn mark_chosen(file: CaseFile, finding: FindingId, supports: Set<Link>, report: Report) -> Mark {
+  claim result.finding == finding and is_right_mark(result, file, supports, report.citations)
+  claim has_right_stance(result, report)
+
+  stance = report.stance_on(finding)
+  next_step: Text = if stance is :follow_up { report.next_step_for(finding).text } else { "" }
+  Mark { ..mark_finding(file, finding, supports, report.citations), stance, next_step }
+}
+
+pub fn mark_report(
+  file: CaseFile,
+  supports: Set<Link>,
+  report: Report,
+  scores_judgment: Bool,
+) -> Marks {
   spec findings = file.findings.map(it => it.id)
-  claim are_right_marks(result, file, supports, report)
+  claim are_right_marks(result, file, supports, report, scores_judgment)
 
   // Each chosen finding is marked once, and gets the verdict that it deserves.
   claim result.chosen.map(mark => mark.finding) == findings.filter(id => report.findings.has(id))
@@ -161,11 +228,20 @@ pub fn mark_report(file: CaseFile, supports: Set<Link>, report: Report) -> Marks
 
   chosen = file.findings.map(it => it.id).filter(id => report.findings.has(id))
   creditable = well_supported(file, supports)
-  Marks {
-    chosen: chosen.map(id => mark_finding(file, id, supports, report.citations)),
+  marks = Marks {
+    chosen: chosen.map(id => mark_chosen(file, id, supports, report)),
     overlooked: creditable.filter(id => not report.findings.has(id)),
     possible: creditable.size,
   }
+
+  if not scores_judgment { return marks }
+  to_follow_up = single_sourced(file, supports)
+  score = Score {
+    earned: marks.chosen.sum(mark => points(mark.verdict, mark.stance)),
+    best: 2 * creditable.size + to_follow_up.size,
+  }
+
+  Marks { ..marks, score, missed: to_follow_up.filter(id => not report.findings.has(id)) }
 }
 
 // ## What a trainee can count on
