@@ -9,9 +9,11 @@ pub data Link { card: CardId, finding: FindingId }
 
 // What a trainee does with a finding that they've chosen.
 pub table Stance | label: Str {
-  report | "Report"
-  follow_up | "Follow up"
+  report         | "Report"
+  follow_up      | "Follow up"
 }
+
+pub const max_next_step = 300  // characters
 
 pub data Report {
   findings: Set<FindingId> = Set(),
@@ -61,6 +63,26 @@ pub spec fn Report.keeps_to(self, file: CaseFile, limit: Int) -> Bool {
     }
 }
 
+// Whether only findings that it has chosen are followed up or have a next step, and none is unless
+// the case scores judgment.
+pub fn Report.follow_ups_fit(self, scores_judgment: Bool) -> Bool {
+  claim result == @has_sound_follow_ups(scores_judgment)
+
+  @follow_ups.all(id => scores_judgment and @findings.has(id)) and @next_steps.all((id, step) => {
+    scores_judgment and @findings.has(id) and step.text.char_count() <= max_next_step
+  })
+}
+
+// The same rule, for claims.
+pub spec fn Report.has_sound_follow_ups(self, scores_judgment: Bool) -> Bool {
+  opaque
+
+  (every id in @follow_ups { scores_judgment and @findings.has(id) })
+    and every id, step in @next_steps {
+      scores_judgment and @findings.has(id) and step.text.char_count() <= 300
+    }
+}
+
 pub table Verdict | label: Str {
   corroborated    | "Corroborated"
   one_source      | "Rests on one source"
@@ -68,12 +90,12 @@ pub table Verdict | label: Str {
 }
 
 pub table points(verdict: Verdict, stance: Stance) -> Int {
-  :corroborated | :report => 2
+  :corroborated | :report    => 2
   :corroborated | :follow_up => 1
-  :one_source | :report => -1
-  :one_source | :follow_up => 1
-  :unsupported | :report => -2
-  :unsupported | :follow_up => -1
+  :one_source   | :report    => -1
+  :one_source   | :follow_up => 1
+  :unsupported  | :report    => -2
+  :unsupported  | :follow_up => -1
 }
 
 // How one chosen finding stood up. `held` are the cited cards that support it, and `stray` are the

@@ -152,4 +152,5 @@ fn report_on_the_open_case(trainee: TestClient, trainee_id: Text) {
   trainee.send(Server.reports.start(case.id))
   _ = trainee.send(Server.reports.set_chosen(case.id, link.finding, true))
   trainee.send(Server.reports.set_cited(case.id, link, true))
+  trainee.send(Server.reports.set_stance(case.id, link.finding, :follow_up))
 }

@@ -72,7 +72,8 @@ spec fn has_own_credits(standing: Standing, db: State, user: User, id: Str) -> B
   :marked(credits, possible) = standing else return true
   any marks: Marks {
     debrief.are_marks_for(marks, db, id, user.id)
-      and credits == marks.chosen.count(mark => mark.stance is :report and mark.verdict is :corroborated)
+      and credits
+        == marks.chosen.count(mark => mark.stance is :report and mark.verdict is :corroborated)
       and possible == marks.possible
   }
 }

@@ -14,7 +14,7 @@ import ../share/briefing { Briefing }
 import ../share/case_file {
   CardDetails, CardId, FindingId, SourceDetails, SourceId, SourceKind, Topic,
 }
-import ../share/report { Link, Report, Verdict }
+import ../share/report { Link, Report, Stance, Verdict }
 import ./account { joined, signed_in }
 import ./authoring { FindingDetails, WholeCard, WholeDraft, WholeFinding }
 import ./file_edits
@@ -49,7 +49,8 @@ pub fn opened() -> Heron {
   case
 }
 
-// An open case with three reports, which doesn't score judgment. The client that's returned is Ann's.
+// An open case with three reports, which doesn't score judgment. The client that's returned is
+// Ann's.
 //
 //          1 Hours     2 Wages     3 Exit      4 Children
 //     Ann  A1 B1 C2    A1 A2 B1                C2
@@ -154,6 +155,10 @@ pub fn Heron.cite(self, trainee: TestClient, finding: FindingId, cards: [CardId]
   for card in cards {
     trainee.send(Server.reports.set_cited(@id, Link { card, finding }, true))
   }
+}
+
+pub fn Heron.switch(self, trainee: TestClient, finding: FindingId, stance: Stance) {
+  trainee.send(Server.reports.set_stance(@id, finding, stance))
 }
 
 pub fn Heron.report_of(self, trainee: TestClient) -> Report {

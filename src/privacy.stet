@@ -8,7 +8,7 @@ import ../share/briefing { Briefing }
 import ../share/case_file {
   CardDetails, CardId, CaseFile, FindingId, Source, SourceDetails, SourceId,
 }
-import ../share/report { Link, Report }
+import ../share/report { Link, Report, Stance }
 import ./authoring { FindingDetails, WholeCard, WholeDraft, WholeFinding }
 import ./cases
 import ./classes
@@ -217,6 +217,7 @@ pub type ReportCall =
   | start
   | set_chosen(FindingId, Bool)
   | set_cited(Link, Bool)
+  | set_stance(FindingId, Stance)
   | set_handed_in(Bool)
 
 fn send_report_call(edit db: State, edit tx: Tx, user: User, id: Text, call: ReportCall) {
@@ -225,6 +226,7 @@ fn send_report_call(edit db: State, edit tx: Tx, user: User, id: Text, call: Rep
     :set_chosen(finding, is_on) =>
       _ = reports.set_chosen(user, edit db, edit tx, id, finding, is_on)
     :set_cited(link, is_on) => reports.set_cited(user, edit db, edit tx, id, link, is_on)
+    :set_stance(finding, stance) => reports.set_stance(user, edit db, edit tx, id, finding, stance)
     :set_handed_in(is_on) => reports.set_handed_in(user, edit db, edit tx, id, is_on)
   }
 }

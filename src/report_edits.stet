@@ -2,10 +2,16 @@
 import calls
 import ../share/briefing { CitationLimit }
 import ../share/case_file { CaseFile, FindingId }
-import ../share/report { Link, Report }
+import ../share/report { Link, Report, Stance }
 import ./file_edits
 
-// Dropping a finding drops its citations too.
+spec fn keeps_follow_ups_sound(new: Report, was: Report) -> Bool {
+  every is_on: Bool {
+    if was.has_sound_follow_ups(is_on) { new.has_sound_follow_ups(is_on) }
+  }
+}
+
+// Dropping a finding drops its citations, its follow-up and its next step too.
 pub spec fn is_after_choosing(
   new: Report,
   was: Report,
@@ -16,7 +22,13 @@ pub spec fn is_after_choosing(
     new.findings.has(id) == if id == finding { is_chosen } else { was.findings.has(id) }
   }
 
-  findings_agree and every link: Link {
+  follow_ups_agree = every id: FindingId {
+    is_kept = is_chosen or id != finding
+    new.follow_ups.has(id) == (is_kept and was.follow_ups.has(id))
+      and new.next_steps.get(id) == if is_kept { was.next_steps.get(id) } else { none }
+  }
+
+  findings_agree and follow_ups_agree and every link: Link {
     new.citations.has(link) == (was.citations.has(link) and (is_chosen or link.finding != finding))
   }
 }
@@ -28,24 +40,31 @@ pub fn set_chosen(edit report: Report, file: CaseFile, finding: FindingId, is_ch
     if succeeds and (old report).keeps_to(file, limit) { report.keeps_to(file, limit) }
   }
 
+  claim if succeeds { keeps_follow_ups_sound(report, old report) }
+
   _ = file_edits.finding(file, finding)
   if is_chosen {
     report.findings.add(finding)
   } else {
     report.findings.swap_remove(finding)
     report.citations.retain(link => link.finding != finding)
+    report.follow_ups.swap_remove(finding)
+    _ = report.next_steps.swap_remove(finding)
   }
 }
 
-// Citing a card for a finding chooses that finding.
+// Citing a card for a finding chooses that finding, and never switches it.
 pub spec fn is_after_citing(new: Report, was: Report, link: Link, is_cited: Bool) -> Bool {
   findings_agree = every id: FindingId {
     new.findings.has(id) == (was.findings.has(id) or (is_cited and id == link.finding))
   }
 
-  findings_agree and every other: Link {
-    new.citations.has(other) == if other == link { is_cited } else { was.citations.has(other) }
-  }
+  findings_agree
+    and identical(new.follow_ups, was.follow_ups)
+    and identical(new.next_steps, was.next_steps)
+    and every other: Link {
+      new.citations.has(other) == if other == link { is_cited } else { was.citations.has(other) }
+    }
 }
 
 // Whether the link is in the file, and doesn't add a card to a finding that's at its limit.
@@ -72,6 +91,7 @@ pub fn set_cited(
   claim if has_room(old report, file, limit, link, is_cited) { succeeds }
   claim if succeeds { is_after_citing(report, old report, link, is_cited) }
   claim if succeeds and (old report).keeps_to(file, limit) { report.keeps_to(file, limit) }
+  claim if succeeds { keeps_follow_ups_sound(report, old report) }
 
   file_edits.check_link(file, link)
   if is_cited {
@@ -83,5 +103,45 @@ pub fn set_cited(
 
   if report.count_for(link.finding) > limit {
     fail calls.invalid("A finding can cite at most {limit} cards in this case. Take one off first.")
+  }
+}
+
+// ## Following up
+
+fn check_may_follow_up(report: Report, scores_judgment: Bool, finding: FindingId) {
+  if not scores_judgment {
+    fail calls.invalid("This case doesn't score judgment, so its findings can't be followed up.")
+  }
+
+  if not report.findings.has(finding) {
+    fail calls.invalid("That finding isn't in your report. It may have been dropped.")
+  }
+}
+
+// Switching a finding keeps its cards and its next step.
+pub spec fn is_after_switching(
+  new: Report,
+  was: Report,
+  finding: FindingId,
+  stance: Stance,
+) -> Bool {
+  identical(new, Report { ..was, follow_ups: new.follow_ups }) and every id: FindingId {
+    new.follow_ups.has(id)
+      == if id == finding { stance is :follow_up } else { was.follow_ups.has(id) }
+  }
+}
+
+pub fn set_stance(edit report: Report, scores_judgment: Bool, finding: FindingId, stance: Stance) {
+  claim succeeds == (scores_judgment and (old report).findings.has(finding))
+  claim if succeeds { is_after_switching(report, old report, finding, stance) }
+  claim if (old report).has_sound_follow_ups(scores_judgment) {
+    report.has_sound_follow_ups(scores_judgment)
+  }
+
+  check_may_follow_up(report, scores_judgment, finding)
+  if stance is :follow_up {
+    report.follow_ups.add(finding)
+  } else {
+    report.follow_ups.swap_remove(finding)
   }
 }

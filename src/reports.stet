@@ -4,7 +4,7 @@ import calls
 import server/backend { Tx, User }
 import server/private_rows { Private }
 import ../share/case_file { CardId, FindingId }
-import ../share/report { Link, Report }
+import ../share/report { Link, Report, Stance }
 import ./access
 import ./account
 import ./report_edits
@@ -52,6 +52,8 @@ export mutation start(user: User, edit db: State, edit tx: Tx, case_id: Text) {
       and db.report_at((case_id, user.id)) is some(blank)
       and blank.findings.is_empty()
       and blank.citations.is_empty()
+      and blank.follow_ups.is_empty()
+      and blank.next_steps.is_empty()
   }
 
   // Starting again, as from a second tab, loses no work.
@@ -121,6 +123,43 @@ export mutation set_cited(
   var report = access.report_to_edit(db, user, case_id, tx.now)
   limit = access.case(db, user, case_id).briefing.citation_limit
   report_edits.set_cited(edit report, access.file(db, user, case_id), limit, link, is_cited)
+  save(edit db, user, case_id, report)
+}
+
+spec fn may_follow_up(
+  db: State,
+  user: User,
+  case_id: Str,
+  now: Moment,
+  finding: FindingId,
+) -> Bool {
+  may_edit(db, user, case_id, now)
+    and db.cases.row(case_id)?.briefing.scores_judgment == true
+    and db.report_at((case_id, user.id)) is some(report)
+    and report.findings.has(finding)
+}
+
+export mutation set_stance(
+  user: User,
+  edit db: State,
+  edit tx: Tx,
+  case_id: Text,
+  finding: FindingId,
+  stance: Stance,
+) {
+  claim if (old db).is_valid() {
+    succeeds == may_follow_up(old db, user, case_id, tx.now, finding)
+  }
+
+  claim if succeeds {
+    (old db).report_at((case_id, user.id)) is some(was)
+      and db.report_at((case_id, user.id)) is some(saved)
+      and report_edits.is_after_switching(saved, was, finding, stance)
+  }
+
+  var report = access.report_to_edit(db, user, case_id, tx.now)
+  is_scored = access.case(db, user, case_id).briefing.scores_judgment
+  report_edits.set_stance(edit report, is_scored, finding, stance)
   save(edit db, user, case_id, report)
 }
 

@@ -216,6 +216,12 @@ pub State is saved_state.Stored {
     reports_fit = reports.all_changes(before.reports, (key, _, _) => after.report_fits(key))
     checks.guard_rule("a report cites its case's cards, within the limit", reports_fit)
 
+    follow_ups_fit = reports.all_changes(before.reports, (key, _, _) => after.follow_ups_fit(key))
+    checks.guard_rule(
+      "follow-ups are of chosen findings, in a case that scores judgment",
+      follow_ups_fit,
+    )
+
     // These tests are enough to show that the rows which a release starts on are valid.
     prove if before.is_valid() and checks.have_passed() {
       every id: Text { after.case_is_valid(id) }
@@ -270,6 +276,13 @@ fn State.report_fits(self, key: ReportKey) -> Bool {
     and case.lead_id != key.1
     and @files.get(key.0) is some(file)
     and report.fits(file, case.briefing.citation_limit)
+}
+
+fn State.follow_ups_fit(self, key: ReportKey) -> Bool {
+  stored = @reports.get(key) else return true
+  stored.read(private_rows.read_as(stored.owner)) is some(report)
+    and @cases.get(key.0) is some(case)
+    and report.follow_ups_fit(case.briefing.scores_judgment)
 }
 
 // Whether the only change is that an open case has closed.

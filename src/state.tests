@@ -1,6 +1,7 @@
 // These tests break each rule in `State.rules` on purpose. The mutations never do, so nothing else
 // would notice if a rule were weakened or removed. Each names the rule that it expects, so that
 // another can't stand in for it.
+import calls { SavedText }
 import ../share/case_file {
   Card, CardDetails, CardId, Finding, Heading, Source, SourceDetails, SourceId, Statement,
 }
@@ -326,6 +327,23 @@ test "a report cites its case's cards, within the limit" {
   expect broken_rule(before, "ann", db => put_report(edit db, "ann", [2, 3, 4])) == rule
   expect broken_rule(before, "ann", db => put_report(edit db, "ann", [9])) == rule
   expect broken_rule(before, "ann", db => put_report(edit db, "ann", [2], to: -6)) == rule
+}
+
+test "follow-ups are of chosen findings, in a case that scores judgment" {
+  (is_on, finding, length) = (each(true, false), FindingId(each(-5, -6)), each(300, 301))
+  var before = saved(:open, Attempt {})
+  set_scoring(edit before, is_on)
+  chosen = Report { findings: Set.of([FindingId(-5)]) }
+  followed_up = Private("ann", Report { ..chosen, follow_ups: Set.of([finding]) })
+  next_steps = Map.of([finding], id => (id, SavedText { text: "é".repeat(length) }))
+  with_step = Private("ann", Report { ..chosen, next_steps })
+
+  rule = "follow-ups are of chosen findings, in a case that scores judgment"
+  is_allowed = is_on and chosen.findings.has(finding)
+  expect broken_rule(before, "ann", db => db.reports.put(("1", "ann"), followed_up))
+    == unless(is_allowed, rule)
+  expect broken_rule(before, "ann", db => db.reports.put(("1", "ann"), with_step))
+    == unless(is_allowed and length == 300, rule)
 }
 
 test "someone has a report just if they've started" {

@@ -26,6 +26,7 @@ spec fn State.report_is_valid(self, key: ReportKey) -> Bool {
     and case.lead_id != key.1
     and @files.row(key.0) is some(file)
     and report.keeps_to(file, case.briefing.citation_limit)
+    and report.has_sound_follow_ups(case.briefing.scores_judgment)
 }
 
 pub proof fn new_state_is_valid() { claim State {}.is_valid() }

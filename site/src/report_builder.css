@@ -5,3 +5,4 @@ h3.eyebrow { margin-top: 0.5rem }
 .uncite { display: grid; place-items: center; width: 1.5rem; height: 1.5rem; margin: -0.15rem -0.4rem -0.15rem 0; opacity: 0.7 }
 .uncite:hover { opacity: 1 }
 .spread.warning { color: var(--warning) }
+.stance-switch { justify-self: start }

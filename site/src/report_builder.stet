@@ -3,7 +3,7 @@
 import icons { Icon }
 import widgets/toasts
 import ../../share/case_file { Card, Finding, FindingId }
-import ../../share/report { Link, Report }
+import ../../share/report { Link, Report, Stance }
 import ../../src/cases { ShownCase }
 import ../../src/reports { OwnReport }
 import ./evidence { EvidenceBoard }
@@ -100,6 +100,12 @@ view ChosenFinding(case: ShownCase, own: OwnReport, finding: Finding) {
   live cards = own.report.cards_for(finding.id)
   live number = labels.finding_number(case.file, finding.id)
 
+  // A switch shows before it's saved, and goes back by itself if it's refused.
+  live stance = Server.reports.set_stance.pending.last_where(
+    call => call.args.case_id == case.id and call.args.finding == finding.id
+  )?.args.stance else own.report.stance_on(finding.id)
+  live sources_needed = if @stance is :report { 2 } else { 1 }
+
   <article class="side-finding">
     <FindingHeading file={case.file} finding={finding}>
       if not own.is_handed_in {
@@ -131,11 +137,40 @@ view ChosenFinding(case: ShownCase, own: OwnReport, finding: Finding) {
         }
       }
     </CardChips>
-    <small class="spread muted" class.warning={labels.sources_of(case.file, @cards).size < 2}>
+    <small
+      class="spread muted"
+      class.warning={labels.sources_of(case.file, @cards).size < @sources_needed}
+    >
       {labels.spread(case.file, @cards)}
       if @cards.size >= case.briefing.citation_limit { ", which is the most cards allowed" }
     </small>
+    if case.briefing.scores_judgment {
+      if own.is_handed_in {
+        <div><span class="stance badge">{@stance.label}</span></div>
+      } else {
+        <StanceSwitch
+          number={@number}
+          stance={@stance}
+          on.switch={Server.reports.set_stance(case.id, finding.id, value)}
+        />
+      }
+    }
   </article>
+}
+
+view StanceSwitch(number: Int, stance: Stance, on.switch: Stance) {
+  <div class="stance-switch segmented">
+    for choice in Stance.all {
+      <button
+        class="small"
+        aria-label="{choice.label} finding {number}"
+        aria-pressed={choice == stance}
+        on.click={on.switch(choice)}
+      >
+        {choice.label}
+      </button>
+    }
+  </div>
 }
 
 view OtherFindings(case: ShownCase, report: Report) {
