@@ -153,4 +153,5 @@ fn report_on_the_open_case(trainee: TestClient, trainee_id: Text) {
   _ = trainee.send(Server.reports.set_chosen(case.id, link.finding, true))
   trainee.send(Server.reports.set_cited(case.id, link, true))
   trainee.send(Server.reports.set_stance(case.id, link.finding, :follow_up))
+  trainee.send(heron.writing(trainee, case.id, link.finding, "Ask {trainee_id}."))
 }

@@ -1,5 +1,5 @@
 // Following a finding up, in place of reporting it.
-import test_tabs { BrowserTab, css, wait }
+import test_tabs { BrowserTab, css, TabStorageArea, wait }
 import server/scenarios { TestClient }
 import ./heron { Heron }
 import ./main { play }
@@ -61,8 +61,11 @@ test "a follow-up has the same limit on cards, and is locked with its report" {
       and e.message.contains("at most 3 cards")
     expect case.switch(ann, case.hours, each(:report, :follow_up)) fails e
       and e.message.contains("isn't in your report")
+    expect case.write(ann, case.hours, "Ask.") fails e
+      and e.message.contains("isn't in your report")
 
     ann.send(Server.reports.set_handed_in(case.id, true))
+    expect case.write(ann, case.wages, "Ask.") fails e and e.message.contains("Take it back")
     expect case.switch(ann, case.wages, :report) fails e and e.message.contains("Take it back")
     tab = ann.open_tab(case.address())
     expect stances(tab).is_empty() and tab.texts(css(".stance")) == ["Follow up"]
@@ -74,6 +77,115 @@ test "following up is refused and isn't offered unless the case scores judgment"
     (case, ann) = heron.reported_on()
     expect case.switch(ann, case.wages, :follow_up) fails e
       and e.message.contains("doesn't score judgment")
+    expect case.write(ann, case.wages, "Ask.") fails e
+      and e.message.contains("doesn't score judgment")
     expect not ann.open_tab(case.address()).screen().contains("Follow up")
+  })
+}
+
+// ## Next steps
+
+const field: Str = "Next step for finding 2"
+
+fn saved_step(case: Heron, ann: TestClient) -> Text {
+  case.report_of(ann).next_step_for(case.wages).text
+}
+
+test "a next step is saved as it's typed, and switching to Report only hides it" {
+  play(() => {
+    (case, ann) = following_up()
+    tab = ann.open_tab(case.address())
+    tab.type(field, "Ask Amina.")
+    wait(each(0s, 500ms, 3s))
+    for area in TabStorageArea.all {
+      expect not tab.stored_keys(area).any(key => tab.stored(area, key)?.contains("Ask") == true)
+    }
+
+    tab.click("Report finding 2")
+    wait(3s)
+    expect not tab.is_visible(field) and saved_step(case, ann) == "Ask Amina."
+
+    tab.reload()
+    tab.click("Follow up finding 2")
+    expect tab.value(field) == "Ask Amina." and tab.is_visible("10 of 300 characters")
+    tab.type(field, "")
+    wait(3s)
+    expect saved_step(case, ann) == ""
+  })
+}
+
+test "handing in saves what has just been typed, whatever the network does" {
+  play(() => {
+    (case, ann) = following_up()
+    tab = ann.open_tab(case.address())
+    tab.set_network(
+      each(
+        :ok,
+        :lost_request(1),
+        :lost_reply(1),
+        :late_request(5s),
+        :late_reply(5s),
+        :repeat(5s),
+        :offline,
+      )
+    )
+    tab.type(field, "Ask Amina.")
+    tab.click("Hand it in")
+    wait(50s)
+    tab.set_network(:ok)
+    wait(50s)
+    expect tab.is_visible("Take it back") and saved_step(case, ann) == "Ask Amina."
+    expect tab.texts(css(".next-step")) == ["Next step: Ask Amina."]
+  })
+}
+
+test "a next step that's too long stays in its field, and holds up handing in" {
+  play(() => {
+    (case, ann) = following_up()
+    tab = ann.open_tab(case.address())
+    (longest, is_hidden) = ("🧵".repeat(300), each(false, true))
+    tab.type(field, longest)
+    wait(3s)
+    tab.type(field, "{longest}?")
+    if is_hidden { tab.click("Report finding 2") }
+    tab.click("Hand it in")
+    expect tab.is_visible("A next step hasn't been saved, so your report wasn't handed in.")
+    expect tab.has_text(css("body"), "Keep a next step to 300 characters.")
+    expect saved_step(case, ann) == longest and not tab.is_visible("Take it back")
+
+    if is_hidden { tab.click("Follow up finding 2") }
+    expect tab.value(field) == "{longest}?"
+    tab.type(field, "Ask Amina.")
+    wait(1s)
+    tab.double_click("Hand it in")
+    expect tab.is_visible("Take it back") and saved_step(case, ann) == "Ask Amina."
+  })
+}
+
+test "of two devices that write the same next step at once, the later asks which to keep" {
+  play(() => {
+    (case, ann) = following_up()
+    (laptop, phone) = (ann.open_tab(case.address()), ann.open_tab(case.address(), browser: "phone"))
+    laptop.type(field, "Ask Amina.")
+    wait(200ms)
+    phone.type(field, "Ask the clerk.")
+    wait(5s)
+    expect saved_step(case, ann) == "Ask Amina."
+    phone.click("Keep mine")
+    wait(5s)
+    expect laptop.value(field) == "Ask the clerk."
+  })
+}
+
+test "typing that the case's closing cuts off is quoted, and not lost in silence" {
+  play(() => {
+    (case, ann) = following_up()
+    tab = ann.open_tab(case.address())
+    tab.type(field, "Ask Amina.")
+    case.close()
+    wait(5s)
+    expect saved_step(case, ann) == ""
+    expect tab.has_text(css("body"), "This case has closed")
+      and tab.has_text(css("body"), "Ask Amina.")
   })
 }

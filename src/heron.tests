@@ -8,7 +8,7 @@
 //     2 Wages are too low      A1 A2      one source
 //     3 An exit is locked      B2 C1      well supported
 //     4 Children are employed             nothing
-import calls { Edit, ExportCall, Seen }
+import calls { Edit, ExportCall, Seen, TextEdit, TextEditId }
 import server/scenarios { Reply, TestClient }
 import ../share/briefing { Briefing }
 import ../share/case_file {
@@ -159,6 +159,22 @@ pub fn Heron.cite(self, trainee: TestClient, finding: FindingId, cards: [CardId]
 
 pub fn Heron.switch(self, trainee: TestClient, finding: FindingId, stance: Stance) {
   trainee.send(Server.reports.set_stance(@id, finding, stance))
+}
+
+// The call that a tab which is up to date would make.
+pub fn writing(trainee: TestClient, id: Str, finding: FindingId, text: Str) -> ExportCall<()> {
+  report = trainee.send(Server.reports.mine(id))?.report else Report {}
+  saved = report.next_step_for(finding)
+  Server.reports.write_next_step(id, finding, TextEdit {
+    text,
+    id: TextEditId { run_id: "run {saved.revision}", number: 1 },
+    revision: saved.revision,
+    typed_over: if saved.last_edit is some(last) { [last] } else { [] },
+  })
+}
+
+pub fn Heron.write(self, trainee: TestClient, finding: FindingId, next_step: Str) {
+  trainee.send(writing(trainee, @id, finding, next_step))
 }
 
 pub fn Heron.report_of(self, trainee: TestClient) -> Report {

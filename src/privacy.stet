@@ -1,7 +1,7 @@
 // Proves that a secret makes no difference to someone who may not know it. Each proof makes a call,
 // changes the secret to anything else, and makes the call again. Nothing runs this code. Add a line
 // for each new query or mutation that takes a case's id.
-import calls { Edit, Seen }
+import calls { Edit, Seen, TextEdit }
 import server/backend { Tx, User }
 import server/private_rows { Private }
 import ../share/briefing { Briefing }
@@ -218,6 +218,7 @@ pub type ReportCall =
   | set_chosen(FindingId, Bool)
   | set_cited(Link, Bool)
   | set_stance(FindingId, Stance)
+  | write_next_step(FindingId, TextEdit)
   | set_handed_in(Bool)
 
 fn send_report_call(edit db: State, edit tx: Tx, user: User, id: Text, call: ReportCall) {
@@ -227,6 +228,8 @@ fn send_report_call(edit db: State, edit tx: Tx, user: User, id: Text, call: Rep
       _ = reports.set_chosen(user, edit db, edit tx, id, finding, is_on)
     :set_cited(link, is_on) => reports.set_cited(user, edit db, edit tx, id, link, is_on)
     :set_stance(finding, stance) => reports.set_stance(user, edit db, edit tx, id, finding, stance)
+    :write_next_step(finding, typed) =>
+      reports.write_next_step(user, edit db, edit tx, id, finding, typed)
     :set_handed_in(is_on) => reports.set_handed_in(user, edit db, edit tx, id, is_on)
   }
 }

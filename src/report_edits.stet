@@ -1,8 +1,8 @@
 // Changing a report. Each refuses in a user's words, and changes just what it was asked to.
-import calls
+import calls { TextEdit }
 import ../share/briefing { CitationLimit }
 import ../share/case_file { CaseFile, FindingId }
-import ../share/report { Link, Report, Stance }
+import ../share/report { Link, max_next_step, Report, Stance }
 import ./file_edits
 
 spec fn keeps_follow_ups_sound(new: Report, was: Report) -> Bool {
@@ -144,4 +144,45 @@ pub fn set_stance(edit report: Report, scores_judgment: Bool, finding: FindingId
   } else {
     report.follow_ups.swap_remove(finding)
   }
+}
+
+// An edit that's repeated or overtaken leaves the text as it was.
+pub spec fn is_after_writing(
+  new: Report,
+  was: Report,
+  finding: FindingId,
+  typed: TextEdit,
+) -> Bool {
+  identical(new, Report { ..was, next_steps: new.next_steps })
+    and (new.next_step_for(finding).text == typed.text
+      or new.next_step_for(finding) == was.next_step_for(finding))
+    and every id: FindingId {
+      if id != finding { new.next_steps.get(id) == was.next_steps.get(id) }
+    }
+}
+
+// The finding needn't be a follow-up, since typing may arrive just after a switch to Report.
+pub fn write_next_step(
+  edit report: Report,
+  scores_judgment: Bool,
+  finding: FindingId,
+  typed: TextEdit,
+) {
+  claim if succeeds {
+    scores_judgment and (old report).findings.has(finding) and typed.text.char_count() <= 300
+  }
+
+  claim if succeeds { is_after_writing(report, old report, finding, typed) }
+  claim if (old report).has_sound_follow_ups(scores_judgment) {
+    report.has_sound_follow_ups(scores_judgment)
+  }
+
+  check_may_follow_up(report, scores_judgment, finding)
+  if typed.text.char_count() > max_next_step {
+    fail calls.invalid("Keep a next step to {max_next_step} characters.")
+  }
+
+  var step = report.next_step_for(finding)
+  step.apply(typed)
+  report.next_steps[finding] = step
 }

@@ -1,6 +1,6 @@
 // A trainee's own report, while its case is open. Nothing here reads the lead's notes, so no answer
 // or refusal can hint at them.
-import calls
+import calls { TextEdit }
 import server/backend { Tx, User }
 import server/private_rows { Private }
 import ../share/case_file { CardId, FindingId }
@@ -160,6 +160,27 @@ export mutation set_stance(
   var report = access.report_to_edit(db, user, case_id, tx.now)
   is_scored = access.case(db, user, case_id).briefing.scores_judgment
   report_edits.set_stance(edit report, is_scored, finding, stance)
+  save(edit db, user, case_id, report)
+}
+
+export mutation write_next_step(
+  user: User,
+  edit db: State,
+  edit tx: Tx,
+  case_id: Text,
+  finding: FindingId,
+  typed: TextEdit,
+) {
+  claim if succeeds {
+    may_follow_up(old db, user, case_id, tx.now, finding)
+      and (old db).report_at((case_id, user.id)) is some(was)
+      and db.report_at((case_id, user.id)) is some(saved)
+      and report_edits.is_after_writing(saved, was, finding, typed)
+  }
+
+  var report = access.report_to_edit(db, user, case_id, tx.now)
+  is_scored = access.case(db, user, case_id).briefing.scores_judgment
+  report_edits.write_next_step(edit report, is_scored, finding, typed)
   save(edit db, user, case_id, report)
 }
 

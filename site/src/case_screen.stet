@@ -13,6 +13,7 @@ import ./class_results { ClassResults }
 import ./editor { Editor }
 import ./layout { Shell }
 import ./marked_report { MarkedFindings }
+import ./next_steps { UnsavedSteps }
 import ./notes_view { NotesView }
 import ./progress { Progress }
 import ./report_builder { ReportBuilder }
@@ -52,6 +53,7 @@ view CaseScreen(id: Text, edit part: Part? = none) at "/cases/{id}" in Shell {
     if @case.is_mine and @case.stage is :open and @roster.is_empty() {
       <p class="alert warning">{nobody_can_start}</p>
     }
+    if @case.stage is :closed { <UnsavedSteps/> }
     if not @parts.is_empty() {
       <Parts parts={@parts} chosen={edit @part}>
         view panel(shown) {

@@ -8,6 +8,7 @@ import ../../src/cases { ShownCase }
 import ../../src/reports { OwnReport }
 import ./evidence { EvidenceBoard }
 import ./labels
+import ./next_steps { NextStep, NextStepField, SavingStatus }
 import ./workbench { CardChips, FindingHeading, FindingNumbers, LinkMenu, Workbench }
 
 pub view ReportBuilder(case: ShownCase, own: OwnReport) {
@@ -19,6 +20,7 @@ pub view ReportBuilder(case: ShownCase, own: OwnReport) {
     }
     view side() {
       <ReportHeading case_id={case.id} own={own}/>
+      if case.briefing.scores_judgment { <SavingStatus/> }
       for finding in case.file.findings if own.report.findings.has(finding.id) {
         <ChosenFinding case={case} own={own} finding={finding}/>
       }
@@ -56,6 +58,16 @@ view CiteMenu(case: ShownCase, own: OwnReport, card: Card) {
   }
 }
 
+action hand_in(case_id: Text) {
+  skip if running
+
+  if await next_steps.finish_saving(case_id) {
+    await Server.reports.set_handed_in(case_id, true)
+  } else {
+    toasts.show("A next step hasn't been saved, so your report wasn't handed in.", kind: :error)
+  }
+}
+
 view ReportHeading(case_id: Text, own: OwnReport) {
   <header class="row">
     <hgroup>
@@ -67,7 +79,7 @@ view ReportHeading(case_id: Text, own: OwnReport) {
         "Take it back"
       </button>
     } else {
-      <button class="primary end" on.click={await Server.reports.set_handed_in(case_id, true)}>
+      <button class="primary end" disabled={hand_in.running} on.click={hand_in(case_id)}>
         "Hand it in"
       </button>
     }
@@ -152,6 +164,20 @@ view ChosenFinding(case: ShownCase, own: OwnReport, finding: Finding) {
           number={@number}
           stance={@stance}
           on.switch={Server.reports.set_stance(case.id, finding.id, value)}
+        />
+      }
+    }
+    if @stance is :follow_up {
+      saved = own.report.next_step_for(finding.id)
+      if own.is_handed_in {
+        <NextStep text={saved.text}/>
+      } else {
+        <NextStepField
+          case_id={case.id}
+          finding={finding.id}
+          number={@number}
+          saved={saved}
+          is_locked={hand_in.running}
         />
       }
     }

@@ -1,0 +1,61 @@
+// What a trainee would check about a finding that they follow up. It's saved as it's typed.
+import calls { SavedText }
+import typing
+import ../../share/case_file { FindingId }
+import ../../share/report { max_next_step }
+import ../../src/reports
+
+// A report is secret, and a classroom's devices are often shared.
+live texts = typing.saver("next steps", keep_on_device: false)
+
+fn field_for(case_id: Str, finding: FindingId) -> Text { "{case_id}/{Int(finding)}/" }
+
+task save_next_steps {
+  await @texts.keep_saving((field, typed) => {
+    [case_id, number, _] = field.split('/').list() else panic("`field_for` names each field")
+    finding = FindingId(number.to_int() else panic("`field_for` names each field"))
+    await Server.reports.write_next_step(case_id, finding, typed)
+  })
+}
+
+// Sends all that has been typed for the case, and says whether it was saved.
+pub fn finish_saving(case_id: Text) -> Bool { await @texts.finish_saving(prefix: "{case_id}/") }
+
+pub view NextStepField(
+  case_id: Text,
+  finding: FindingId,
+  number: Int,
+  saved: SavedText,
+  is_locked: Bool,
+) {
+  live field = field_for(case_id, finding)
+  live text = @texts.get(@field, saved)
+
+  <label>
+    <span>"Next step"<span class="sr-only">" for finding {number}"</span></span>
+    <textarea
+      rows="2"
+      placeholder="What would you check? This is optional, and isn't marked."
+      data-never-store=""
+      readonly={is_locked}
+      value={@text}
+      on.input={@texts.set(@field, saved, value)}
+    ></textarea>
+  </label>
+  if not @text.is_empty() {
+    <small class="length muted">"{@text.char_count()} of {max_next_step} characters"</small>
+  }
+  <typing.Problem texts={@texts} field={@field} saved={saved}/>
+}
+
+// This also quotes a next step that was refused, once its field has gone.
+pub view SavingStatus() { <div class="saving"><typing.Status texts={@texts}/></div> }
+
+// The same for a case that has closed, where there's usually nothing to say.
+pub view UnsavedSteps() {
+  if @texts.has_loaded and not @texts.is_saved { <SavingStatus/> }
+}
+
+pub view NextStep(text: Str) {
+  if not text.is_blank() { <p class="next-step"><b>"Next step: "</b>{text}</p> }
+}
