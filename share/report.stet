@@ -42,6 +42,9 @@ pub fn Report.count_for(self, finding: FindingId) -> Int {
   @citations.count(link => link.finding == finding)
 }
 
+// All that goes when a finding is dropped, for an Undo.
+pub data Dropped { cards: List<CardId> = [], stance: Stance = :report, next_step: Text = "" }
+
 // Whether it cites only the file's cards, for findings that it has chosen, and no more than `limit`
 // for each.
 pub fn Report.fits(self, file: CaseFile, limit: Int) -> Bool {

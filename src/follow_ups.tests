@@ -1,6 +1,7 @@
 // Following a finding up, in place of reporting it.
 import test_tabs { BrowserTab, css, TabStorageArea, wait }
 import server/scenarios { TestClient }
+import ../share/report { Dropped, Report }
 import ./heron { Heron }
 import ./main { play }
 import ./notes { tick }
@@ -187,5 +188,81 @@ test "typing that the case's closing cuts off is quoted, and not lost in silence
     expect saved_step(case, ann) == ""
     expect tab.has_text(css("body"), "This case has closed")
       and tab.has_text(css("body"), "Ask Amina.")
+  })
+}
+
+// ## Dropping
+
+test "Undo restores a follow-up, with or without cards, and a next step that was typed just before" {
+  play(() => {
+    (case, ann) = following_up()
+    (has_card, text, is_hidden) = (each(true, false), each("Ask Amina.", ""), each(false, true))
+    tab = ann.open_tab(case.address())
+    if not has_card { tab.click("Take A1 off finding 2") }
+    tab.type(field, text)
+    if is_hidden { tab.click("Report finding 2") }
+    tab.click("Drop finding 2")
+    expect case.report_of(ann) == Report {}
+
+    // Adding it again would restore all of a bare finding.
+    if is_hidden and not has_card and text == "" {
+      expect not tab.is_visible("Undo")
+      return
+    }
+
+    tab.click("Undo")
+    wait(3s)
+    expect stances(tab) == [if is_hidden { "Report" } else { "Follow up" }]
+    expect tab.count(css(".card-chip")) == Int(has_card) and saved_step(case, ann) == text
+
+    tab.click("Follow up finding 2")
+    expect tab.value(field) == text
+    tab.type(field, "Ask the clerk.")
+    wait(3s)
+    expect saved_step(case, ann) == "Ask the clerk."
+  })
+}
+
+test "a finding that's dropped and added afresh has no next step, and can be given another" {
+  play(() => {
+    (case, ann) = following_up()
+    (laptop, phone) = (ann.open_tab(case.address()), ann.open_tab(case.address(), browser: "phone"))
+    for text in ["Ask", "Ask Amina."] {
+      laptop.type(field, text)
+      wait(3s)
+    }
+
+    is_on_phone = each(false, true)
+    for button in ["Drop finding 2", "Add finding 2", "Follow up finding 2"] {
+      if is_on_phone { phone.click(button) } else { laptop.click(button) }
+      wait(2s)
+    }
+
+    expect laptop.value(field) == "" and phone.value(field) == ""
+    laptop.type(field, "Ask the clerk.")
+    wait(3s)
+    expect saved_step(case, ann) == "Ask the clerk." and phone.value(field) == "Ask the clerk."
+  })
+}
+
+test "an Undo that breaks a rule restores nothing" {
+  play(() => {
+    (case, is_on) = (heron.drafted(), each(true, false))
+    heron.set_scoring(case.lead, case.id, is_on)
+    case.open()
+    ann = case.started_by("ann")
+    too_many = Dropped { cards: [case.march, case.april, case.long_days, case.first_aid] }
+    refused: List<Dropped> = if is_on {
+      [too_many, Dropped { next_step: "?".repeat(301) }]
+    } else {
+      [too_many, Dropped { stance: :follow_up }, Dropped { next_step: "Ask." }]
+    }
+
+    for dropped in refused {
+      expect ann.send(Server.reports.undo_drop(case.id, case.wages, dropped)) fails e
+        and e.kind is :invalid
+    }
+
+    expect case.report_of(ann) == Report {}
   })
 }

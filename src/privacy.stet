@@ -8,7 +8,7 @@ import ../share/briefing { Briefing }
 import ../share/case_file {
   CardDetails, CardId, CaseFile, FindingId, Source, SourceDetails, SourceId,
 }
-import ../share/report { Link, Report, Stance }
+import ../share/report { Dropped, Link, Report, Stance }
 import ./authoring { FindingDetails, WholeCard, WholeDraft, WholeFinding }
 import ./cases
 import ./classes
@@ -216,6 +216,7 @@ inline fn mutation_keeps<E>(
 pub type ReportCall =
   | start
   | set_chosen(FindingId, Bool)
+  | undo_drop(FindingId, Dropped)
   | set_cited(Link, Bool)
   | set_stance(FindingId, Stance)
   | write_next_step(FindingId, TextEdit)
@@ -226,6 +227,7 @@ fn send_report_call(edit db: State, edit tx: Tx, user: User, id: Text, call: Rep
     :start => reports.start(user, edit db, edit tx, id)
     :set_chosen(finding, is_on) =>
       _ = reports.set_chosen(user, edit db, edit tx, id, finding, is_on)
+    :undo_drop(finding, dropped) => reports.undo_drop(user, edit db, edit tx, id, finding, dropped)
     :set_cited(link, is_on) => reports.set_cited(user, edit db, edit tx, id, link, is_on)
     :set_stance(finding, stance) => reports.set_stance(user, edit db, edit tx, id, finding, stance)
     :write_next_step(finding, typed) =>

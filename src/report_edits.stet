@@ -1,8 +1,8 @@
 // Changing a report. Each refuses in a user's words, and changes just what it was asked to.
-import calls { TextEdit }
-import ../share/briefing { CitationLimit }
+import calls { SavedText, TextEdit }
+import ../share/briefing { Briefing, CitationLimit }
 import ../share/case_file { CaseFile, FindingId }
-import ../share/report { Link, max_next_step, Report, Stance }
+import ../share/report { Dropped, Link, max_next_step, Report, Stance }
 import ./file_edits
 
 spec fn keeps_follow_ups_sound(new: Report, was: Report) -> Bool {
@@ -118,6 +118,12 @@ fn check_may_follow_up(report: Report, scores_judgment: Bool, finding: FindingId
   }
 }
 
+fn check_length(next_step: Str) {
+  if next_step.char_count() > max_next_step {
+    fail calls.invalid("Keep a next step to {max_next_step} characters.")
+  }
+}
+
 // Switching a finding keeps its cards and its next step.
 pub spec fn is_after_switching(
   new: Report,
@@ -178,11 +184,69 @@ pub fn write_next_step(
   }
 
   check_may_follow_up(report, scores_judgment, finding)
-  if typed.text.char_count() > max_next_step {
-    fail calls.invalid("Keep a next step to {max_next_step} characters.")
-  }
-
+  check_length(typed.text)
   var step = report.next_step_for(finding)
   step.apply(typed)
   report.next_steps[finding] = step
+}
+
+// ## Undoing a drop
+
+// The finding may have been added again meanwhile, and then keeps the cards that it has been given.
+pub spec fn is_after_restoring(
+  new: Report,
+  was: Report,
+  finding: FindingId,
+  dropped: Dropped,
+) -> Bool {
+  findings_agree = every id: FindingId {
+    is_it = id == finding
+    new.findings.has(id) == (is_it or was.findings.has(id))
+      and new.follow_ups.has(id)
+        == ((is_it and dropped.stance is :follow_up) or was.follow_ups.has(id))
+      and new.next_step_for(id).text
+        == if is_it and dropped.next_step != "" {
+          dropped.next_step
+        } else {
+          was.next_step_for(id).text
+        }
+  }
+
+  findings_agree and every link: Link {
+    new.citations.has(link)
+      == (was.citations.has(link) or (link.finding == finding and dropped.cards.has(link.card)))
+  }
+}
+
+// `change_id` is one that's never used again.
+pub fn restore(
+  edit report: Report,
+  file: CaseFile,
+  briefing: Briefing,
+  finding: FindingId,
+  dropped: Dropped,
+  change_id: Str,
+) {
+  claim if succeeds { is_after_restoring(report, old report, finding, dropped) }
+  claim if succeeds and (old report).keeps_to(file, briefing.citation_limit) {
+    report.keeps_to(file, briefing.citation_limit)
+  }
+
+  claim if succeeds and (old report).has_sound_follow_ups(briefing.scores_judgment) {
+    report.has_sound_follow_ups(briefing.scores_judgment)
+  }
+
+  set_chosen(edit report, file, finding, true)
+  for card in dropped.cards {
+    set_cited(edit report, file, briefing.citation_limit, Link { card, finding }, true)
+  }
+
+  if dropped.stance is :follow_up {
+    set_stance(edit report, briefing.scores_judgment, finding, :follow_up)
+  }
+
+  if dropped.next_step.is_empty() { return }
+  check_may_follow_up(report, briefing.scores_judgment, finding)
+  check_length(dropped.next_step)
+  report.next_steps.get_or_insert(finding, SavedText {}).replace(dropped.next_step, change_id)
 }

@@ -4,7 +4,7 @@ import calls { TextEdit }
 import server/backend { Tx, User }
 import server/private_rows { Private }
 import ../share/case_file { CardId, FindingId }
-import ../share/report { Link, Report, Stance }
+import ../share/report { Dropped, Link, Report, Stance }
 import ./access
 import ./account
 import ./report_edits
@@ -65,8 +65,7 @@ export mutation start(user: User, edit db: State, edit tx: Tx, case_id: Text) {
   save(edit db, user, case_id, Report {})
 }
 
-// Returns the cards that this took off the finding, for an Undo. The screen may not have shown them
-// all.
+// Returns what this took out of the report, for an Undo. The screen may not have shown it all.
 export mutation set_chosen(
   user: User,
   edit db: State,
@@ -74,7 +73,7 @@ export mutation set_chosen(
   case_id: Text,
   finding: FindingId,
   is_chosen: Bool,
-) -> List<CardId> {
+) -> Dropped {
   claim if (old db).is_valid() {
     succeeds
       == (may_edit(old db, user, case_id, tx.now)
@@ -86,16 +85,45 @@ export mutation set_chosen(
     (old db).report_at((case_id, user.id)) is some(was)
       and db.report_at((case_id, user.id)) is some(saved)
       and report_edits.is_after_choosing(saved, was, finding, is_chosen)
+      and (result.stance is :follow_up) == (not is_chosen and was.follow_ups.has(finding))
+      and (is_chosen or result.next_step == (was.next_steps.get(finding)?.text else ""))
       and every card: CardId {
-        result.has(card) == (not is_chosen and was.citations.has(Link { card, finding }))
+        result.cards.has(card) == (not is_chosen and was.citations.has(Link { card, finding }))
       }
   }
 
   var report = access.report_to_edit(db, user, case_id, tx.now)
-  dropped: List<CardId> = if is_chosen { [] } else { report.cards_for(finding) }
+  held = Dropped {
+    cards: report.cards_for(finding),
+    stance: report.stance_on(finding),
+    next_step: report.next_step_for(finding).text,
+  }
+
   report_edits.set_chosen(edit report, access.file(db, user, case_id), finding, is_chosen)
   save(edit db, user, case_id, report)
-  dropped
+  if is_chosen { Dropped {} } else { held }
+}
+
+// It's one change, so that handing in or closing can't catch a follow-up half restored, as a
+// Report.
+export mutation undo_drop(
+  user: User,
+  edit db: State,
+  edit tx: Tx,
+  case_id: Text,
+  finding: FindingId,
+  dropped: Dropped,
+) {
+  claim if succeeds {
+    (old db).report_at((case_id, user.id)) is some(was)
+      and db.report_at((case_id, user.id)) is some(saved)
+      and report_edits.is_after_restoring(saved, was, finding, dropped)
+  }
+
+  var report = access.report_to_edit(db, user, case_id, tx.now)
+  (case, file) = (access.case(db, user, case_id), access.file(db, user, case_id))
+  report_edits.restore(edit report, file, case.briefing, finding, dropped, tx.new_id())
+  save(edit db, user, case_id, report)
 }
 
 export mutation set_cited(

@@ -21,6 +21,11 @@ task save_next_steps {
 // Sends all that has been typed for the case, and says whether it was saved.
 pub fn finish_saving(case_id: Text) -> Bool { await @texts.finish_saving(prefix: "{case_id}/") }
 
+// Otherwise text that was refused would come back if its finding were added afresh.
+pub fn discard_unsaved(case_id: Str, finding: FindingId) {
+  @texts.discard(field_for(case_id, finding))
+}
+
 pub view NextStepField(
   case_id: Text,
   finding: FindingId,

@@ -3,7 +3,7 @@
 import icons { Icon }
 import widgets/toasts
 import ../../share/case_file { Card, Finding, FindingId }
-import ../../share/report { Link, Report, Stance }
+import ../../share/report { Dropped, Link, Report, Stance }
 import ../../src/cases { ShownCase }
 import ../../src/reports { OwnReport }
 import ./evidence { EvidenceBoard }
@@ -99,12 +99,16 @@ view ReportHeading(case_id: Text, own: OwnReport) {
 action drop_finding(case_id: Text, finding: FindingId) {
   overlap if running
 
-  cards = await Server.reports.set_chosen(case_id, finding, false)
-  if cards.is_empty() { return }
-  if await toasts.show_with_button("Dropped the finding and its citations", "Undo") {
-    for card in cards {
-      await Server.reports.set_cited(case_id, Link { card, finding }, true)
-    }
+  // What has just been typed has to be saved first, or Undo wouldn't have it.
+  _ = await next_steps.finish_saving(case_id)
+  dropped = await Server.reports.set_chosen(case_id, finding, false)
+  next_steps.discard_unsaved(case_id, finding)
+  if dropped == Dropped {} { return }
+
+  what: Str = if dropped.stance is :follow_up { "follow-up" } else { "finding" }
+  with_cards: Str = if dropped.cards.is_empty() { "" } else { " and its citations" }
+  if await toasts.show_with_button("Dropped the {what}{with_cards}", "Undo") {
+    await Server.reports.undo_drop(case_id, finding, dropped)
   }
 }
 
