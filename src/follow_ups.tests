@@ -43,6 +43,30 @@ test "a finding begins as Report, one press switches it, and citing doesn't" {
   })
 }
 
+test "trainees see the table of points before they start and while they work" {
+  play(() => {
+    (case, is_on) = (heron.drafted(), each(true, false))
+    heron.set_scoring(case.lead, case.id, is_on)
+    case.open()
+    tab = case.classmate("ann").open_tab(case.address())
+    expected: List<Text> = if is_on {
+      [
+        "Label Report Follow up",
+        "Corroborated +2 +1",
+        "Rests on one source −1 +1",
+        "Unsupported −2 −1",
+      ]
+    } else {
+      []
+    }
+
+    expect tab.texts(css("th, td")).chunks(3).map(row => row.join(" ")) == expected
+    tab.click("Start my report")
+    expect tab.is_visible("Hand it in")
+    expect tab.texts(css("th, td")).chunks(3).map(row => row.join(" ")) == expected
+  })
+}
+
 test "a switch shows at once, and goes back if it can't be saved" {
   play(() => {
     (case, ann) = following_up()

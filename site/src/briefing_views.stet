@@ -4,6 +4,7 @@ import ../../src/cases { ShownCase }
 import ../../src/reports
 import ./labels
 import ./rule_guide { RuleGuide }
+import ./scores { PointsTable }
 
 pub view StartPanel(case: ShownCase) {
   live file = case.file
@@ -28,6 +29,12 @@ pub view StartPanel(case: ShownCase) {
     <div class="stack">
       <h2>"How you'll be marked"</h2>
       <RuleGuide/>
+      if case.briefing.scores_judgment {
+        <p>
+          "Report each finding that you choose, or say that you'd follow it up. Your score is the sum of their points."
+        </p>
+        <PointsTable/>
+      }
       <p class="muted">
         "Each finding can cite up to {case.briefing.citation_limit} cards. Nobody else sees your report until the case closes. Then its lead and the others who took part do."
       </p>

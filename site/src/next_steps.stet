@@ -53,12 +53,12 @@ pub view NextStepField(
   <typing.Problem texts={@texts} field={@field} saved={saved}/>
 }
 
-// This also quotes a next step that was refused, once its field has gone.
-pub view SavingStatus() { <div class="saving"><typing.Status texts={@texts}/></div> }
-
-// The same for a case that has closed, where there's usually nothing to say.
+// This also quotes a next step that was refused, once its field has gone. It never says "Saved",
+// since it knows nothing of the rest of the report.
 pub view UnsavedSteps() {
-  if @texts.has_loaded and not @texts.is_saved { <SavingStatus/> }
+  if @texts.has_loaded and not @texts.is_saved {
+    <div class="saving"><typing.Status texts={@texts}/></div>
+  }
 }
 
 pub view NextStep(text: Str) {

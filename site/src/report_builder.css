@@ -6,3 +6,6 @@ h3.eyebrow { margin-top: 0.5rem }
 .uncite:hover { opacity: 1 }
 .spread.warning { color: var(--warning) }
 .stance-switch { justify-self: start }
+
+/* It keeps its line, so that a field doesn't move as it's typed in. */
+.unsaved { min-height: 1.3rem; margin-block: -0.5rem }

@@ -8,7 +8,8 @@ import ../../src/cases { ShownCase }
 import ../../src/reports { OwnReport }
 import ./evidence { EvidenceBoard }
 import ./labels
-import ./next_steps { NextStep, NextStepField, SavingStatus }
+import ./next_steps { NextStep, NextStepField, UnsavedSteps }
+import ./scores { PointsTable }
 import ./workbench { CardChips, FindingHeading, FindingNumbers, LinkMenu, Workbench }
 
 pub view ReportBuilder(case: ShownCase, own: OwnReport) {
@@ -20,7 +21,10 @@ pub view ReportBuilder(case: ShownCase, own: OwnReport) {
     }
     view side() {
       <ReportHeading case_id={case.id} own={own}/>
-      if case.briefing.scores_judgment { <SavingStatus/> }
+      if case.briefing.scores_judgment {
+        <details open><summary>"Points"</summary><PointsTable/></details>
+        <div class="unsaved"><UnsavedSteps/></div>
+      }
       for finding in case.file.findings if own.report.findings.has(finding.id) {
         <ChosenFinding case={case} own={own} finding={finding}/>
       }
