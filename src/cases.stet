@@ -3,7 +3,7 @@ import server/backend { Staff, Tx, User }
 import server/private_rows { Private }
 import ../share/briefing { Briefing }
 import ../share/case_file { CaseFile }
-import ../share/report { Marks }
+import ../share/report { Marks, Score }
 import ../share/stage { Stage }
 import ./access { Work }
 import ./account
@@ -22,7 +22,7 @@ pub type Standing =
   | not_started
   | working
   | handed_in
-  | marked(credits: Int, possible: Int)
+  | marked(credits: Int, possible: Int, score: Score?)
 
 pub data ListedCase {
   key id: Text,
@@ -65,16 +65,17 @@ export query list(user: User, db: State) -> List<ListedCase> {
   listed.sorted_by(case => case.since).reversed()
 }
 
-// Whether any credits that it shows are counted from the user's own marks on this case.
+// Whether any credits and score that it shows come from the user's own marks on this case.
 spec fn has_own_credits(standing: Standing, db: State, user: User, id: Str) -> Bool {
   opaque
 
-  :marked(credits, possible) = standing else return true
+  :marked(credits, possible, score) = standing else return true
   any marks: Marks {
     debrief.are_marks_for(marks, db, id, user.id)
       and credits
         == marks.chosen.count(mark => mark.stance is :report and mark.verdict is :corroborated)
       and possible == marks.possible
+      and score == marks.score
   }
 }
 
@@ -89,7 +90,7 @@ pub fn standing_with(db: State, user: User, id: Str, case: Case) -> Standing {
   if not access.is_in_class(db, user, id) { return :not_in_class }
   if not access.takes_part(db, user, id) { return :not_started }
   if debrief.marks_of(db, user, id, user.id) is some(marks) {
-    return :marked(marks.credits(), marks.possible)
+    return :marked(marks.credits(), marks.possible, marks.score)
   }
 
   if access.own_attempt(db, user, id).is_handed_in { :handed_in } else { :working }

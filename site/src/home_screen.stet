@@ -8,6 +8,7 @@ import ../../src/account
 import ../../src/cases { ListedCase, Standing }
 import ./briefing_forms { NewCaseDialog }
 import ./layout { Shell }
+import ./scores
 
 view HomeScreen() at "/" in Shell {
   live me = await Server.account.me()
@@ -89,8 +90,11 @@ view StandingBadge(standing: Standing) {
     :not_started => <span class="badge primary">"Not started"</span>
     :working => <span class="badge warning">"In progress"</span>
     :handed_in => <span class="badge success">"Handed in"</span>
-    :marked(credits, possible) => <span class="badge success">
-      "{credits} of {possible.with_noun("credit", "credits")}"
+    :marked(credits, possible, score) => <span class="row">
+      if score is some(scored) {
+        <span class="badge primary">"Score {scores.out_of_best(scored)}"</span>
+      }
+      <span class="badge success">"{credits} of {possible.with_noun("credit", "credits")}"</span>
     </span>
   }
 }

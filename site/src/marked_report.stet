@@ -1,13 +1,20 @@
-// One report after closing: how each finding stood up and why, and what was overlooked.
+// One report after closing: how each finding stood up and why, and what was left out.
 import ../../share/case_file { CardId, CaseFile }
-import ../../share/report { Mark, Marks, Verdict }
+import ../../share/report { Mark, Marks, points, Stance, Verdict }
 import ../../src/notes { Note }
+import ./next_steps { NextStep }
 import ./pillars { Pillars }
+import ./scores
 import ./workbench { CardChips, FindingHeading }
 
 pub view MarkedFindings(file: CaseFile, notes: List<Note>, marks: Marks) {
+  live is_scored = marks.score is not none
+
   <div class="debrief">
     <dl class="stats">
+      if marks.score is some(score) {
+        <div><dt>"Score"</dt><dd>{scores.out_of_best(score)}</dd></div>
+      }
       <div>
         <dt>"Credits"</dt>
         <dd class="success">"{marks.credits()} of {marks.possible}"</dd>
@@ -15,13 +22,25 @@ pub view MarkedFindings(file: CaseFile, notes: List<Note>, marks: Marks) {
       <div><dt>"On one source"</dt><dd>"{marks.count(:one_source)}"</dd></div>
       <div><dt>"Unsupported"</dt><dd>"{marks.count(:unsupported)}"</dd></div>
       <div><dt>"Overlooked"</dt><dd>"{marks.overlooked.size}"</dd></div>
+      if @is_scored {
+        <div><dt>"Missed follow-ups"</dt><dd>"{marks.missed.size}"</dd></div>
+      }
     </dl>
 
     <h2>"Findings reported"</h2>
-    if marks.chosen.is_empty() { <p class="empty">"This report has no findings."</p> }
-    for mark in marks.chosen.sorted_by(it => Int(it.verdict)) {
-      note = notes.first_where(it => it.finding == mark.finding) else continue
-      <Reported file={file} mark={mark} note={note}/>
+    if marks.chosen.is_empty() {
+      <p class="empty">"This report has no findings."</p>
+    } else if marks.chosen.all(it => it.stance is :follow_up) {
+      <p class="empty">"None. Each finding in this report is a follow-up."</p>
+    }
+    <ChosenFindings file={file} notes={notes} marks={marks} stance={:report}/>
+
+    if @is_scored {
+      <h2>"Follow-ups"</h2>
+      if marks.chosen.all(it => it.stance is :report) {
+        <p class="empty">"Nothing was followed up."</p>
+      }
+      <ChosenFindings file={file} notes={notes} marks={marks} stance={:follow_up}/>
     }
 
     <h2>"Well-supported findings that were overlooked"</h2>
@@ -29,9 +48,26 @@ pub view MarkedFindings(file: CaseFile, notes: List<Note>, marks: Marks) {
       <p class="empty">"None. Every one of them is in this report."</p>
     }
     for note in notes if marks.overlooked.has(note.finding) {
-      <Overlooked file={file} note={note}/>
+      <LeftOut class="overlooked" label="Overlooked" file={file} note={note}/>
+    }
+
+    if @is_scored {
+      <h2>"Missed follow-ups"</h2>
+      if marks.missed.is_empty() {
+        <p class="empty">"None. No finding that has just one source was left out."</p>
+      }
+      for note in notes if marks.missed.has(note.finding) {
+        <LeftOut class="missed" label="Missed follow-up" file={file} note={note}/>
+      }
     }
   </div>
+}
+
+view ChosenFindings(file: CaseFile, notes: List<Note>, marks: Marks, stance: Stance) {
+  for mark in marks.chosen.sorted_by(it => Int(it.verdict)) if mark.stance == stance {
+    note = notes.first_where(it => it.finding == mark.finding) else continue
+    <Chosen file={file} mark={mark} note={note} is_scored={marks.score is not none}/>
+  }
 }
 
 // `earned` is the report's verdict, and `possible` is the best that the file allows.
@@ -44,11 +80,47 @@ table reason(earned: Verdict, possible: Verdict) -> Str {
   :unsupported  | :unsupported  => "Nothing in the file supports this."
 }
 
-view Reported(file: CaseFile, mark: Mark, note: Note) {
-  <article class="marked reported card">
+// The same for a finding that was followed up.
+table follow_up_reason(earned: Verdict, possible: Verdict) -> Str {
+  :corroborated | _             => "The file had enough to report this, and these cards would have earned a credit."
+  :one_source   | :corroborated => "The file had enough to report this. It has a second source, which wasn't cited."
+  :one_source   | _             => "The whole file has only one source for this, so following it up is the right call."
+  :unsupported  | :corroborated => "The file had enough to report this, but nothing cited supports it."
+  :unsupported  | :one_source   => "This is worth following up, but nothing cited supports it."
+  :unsupported  | :unsupported  => "Nothing in the file supports this."
+}
+
+table points_reason(verdict: Verdict, stance: Stance) -> Str {
+  :corroborated | :report    => "Reported, and corroborated"
+  :one_source   | :report    => "Reported on one source"
+  :unsupported  | :report    => "Reported with no support"
+  :unsupported  | :follow_up => "Followed up with no support"
+  _             | :follow_up => "Followed up with support"
+}
+
+view Chosen(file: CaseFile, mark: Mark, note: Note, is_scored: Bool) {
+  live earned = points(mark.verdict, mark.stance)
+  live is_reported = mark.stance is :report
+
+  <article class="marked card" class.reported={@is_reported} class.followed-up={not @is_reported}>
     <Pillars file={file} cards={mark.held} verdict={mark.verdict} label={mark.verdict.label}/>
     <Discussion file={file} note={note}>
-      <p class="reason">{reason(mark.verdict, note.verdict)}</p>
+      if is_scored {
+        <p class="points">
+          <span class="badge" class.success={@earned > 0} class.danger={@earned < 0}>
+            {scores.signed(@earned)}
+          </span>
+          " {points_reason(mark.verdict, mark.stance)}"
+        </p>
+      }
+      <p class="reason">
+        if @is_reported {
+          {reason(mark.verdict, note.verdict)}
+        } else {
+          {follow_up_reason(mark.verdict, note.verdict)}
+        }
+      </p>
+      <NextStep text={mark.next_step}/>
       <dl>
         <CardGroup class="held" title="Cited, and supports it" file={file} cards={mark.held}/>
         <CardGroup class="stray" title="Cited, but doesn't" file={file} cards={mark.stray}/>
@@ -63,9 +135,9 @@ view Reported(file: CaseFile, mark: Mark, note: Note) {
   </article>
 }
 
-view Overlooked(file: CaseFile, note: Note) {
-  <article class="marked overlooked card">
-    <Pillars file={file} cards={note.cards} verdict={note.verdict} label="Overlooked"/>
+view LeftOut(label: Str, file: CaseFile, note: Note, ...article) {
+  <article class="marked card" ...>
+    <Pillars file={file} cards={note.cards} verdict={note.verdict} label={label}/>
     <Discussion file={file} note={note}>
       <dl><CardGroup title="Supported by" file={file} cards={note.cards}/></dl>
     </Discussion>

@@ -1,0 +1,74 @@
+// The sample case, open to Ann, Bo, Cy and Di. Findings and cards go by their labels on the screen.
+import test_tabs { BrowserTab }
+import server/scenarios { TestClient }
+import ../share/case_file { CardId, CaseFile, FindingId }
+import ../share/report { Link }
+import ./account { joined, signed_in }
+import ./cases
+import ./classes
+import ./heron
+import ./people { id_of, invited }
+import ./reports
+import ./stages
+
+pub data Sample { lead: TestClient, id: Text, file: CaseFile }
+
+pub fn opened(scores_judgment: Bool = true) -> Sample {
+  lead = invited("lea", :lead).0
+  id = lead.send(Server.cases.load_sample())
+  if not scores_judgment { heron.set_scoring(lead, id, false) }
+  for name in ["di", "cy", "bo", "ann"] {
+    _ = joined(name)
+    lead.send(Server.classes.set_members(id, [id_of(lead, name)], true))
+  }
+
+  lead.send(Server.stages.open(id, none))
+  Sample { lead, id, file: lead.send(Server.cases.get(id)).file }
+}
+
+pub fn Sample.finding(self, number: Int) -> FindingId { @file.findings[number - 1].id }
+
+pub fn Sample.card(self, label: Str) -> CardId {
+  source = @file.sources[Int(label[0] - 'A')].id
+  @file.cards_from(source)[Int(label[1] - '1')].id
+}
+
+pub fn Sample.started_by(self, name: Str) -> TestClient {
+  trainee = signed_in(name)
+  trainee.send(Server.reports.start(@id))
+  trainee
+}
+
+pub fn Sample.report(self, trainee: TestClient, number: Int, labels: [Str]) {
+  finding = @finding(number)
+  _ = trainee.send(Server.reports.set_chosen(@id, finding, true))
+  for label in labels {
+    trainee.send(Server.reports.set_cited(@id, Link { card: @card(label), finding }, true))
+  }
+}
+
+pub fn Sample.follow_up(self, trainee: TestClient, number: Int, labels: [Str]) {
+  @report(trainee, number, labels)
+  trainee.send(Server.reports.set_stance(@id, @finding(number), :follow_up))
+}
+
+pub fn Sample.report_the_five(self, trainee: TestClient) {
+  @report(trainee, 1, ["B1", "C1"])
+  @report(trainee, 3, ["A2", "D1"])
+  @report(trainee, 5, ["D3", "F1"])
+  @report(trainee, 8, ["D2", "E2"])
+  @report(trainee, 10, ["A3", "B1"])
+}
+
+// The five that are sound, and the other five too.
+pub fn Sample.report_everything(self, trainee: TestClient) {
+  @report_the_five(trainee)
+  @report(trainee, 2, ["C3"])
+  @report(trainee, 4, ["A1", "A2"])
+  @report(trainee, 6, ["F2"])
+  @report(trainee, 7, ["F3"])
+  @report(trainee, 9, ["C2"])
+}
+
+pub fn Sample.close(self) { @lead.send(heron.closing(@lead, @id)) }
+pub fn Sample.tab_for(self, reader: TestClient) -> BrowserTab { reader.open_tab("/cases/{@id}") }
