@@ -1,6 +1,7 @@
 // The cases of the ticket "Report it, or follow it up", on the sample.
 import test_tabs { BrowserTab, css }
 import server/scenarios
+import ./heron
 import ./main { play }
 import ./silver_heron
 
@@ -13,6 +14,12 @@ fn figures(tab: BrowserTab) -> List<Text> {
 // The numbers of the findings in one of a marked report's lists.
 fn listed(tab: BrowserTab, list: Str) -> Text {
   tab.texts(css(".{list} .finding-number")).join(" ")
+}
+
+// Each row of the class's table: name, score, credits, on one source, unsupported, overlooked,
+// missed follow-ups and stray citations.
+fn ranking(tab: BrowserTab) -> List<Text> {
+  tab.texts(css("td a, td:not(:first-child)")).chunks(8).map(row => row.join(" "))
 }
 
 test "following up what has one source scores best, and reporting it costs points but no credit" {
@@ -44,6 +51,20 @@ test "following up what has one source scores best, and reporting it costs point
       == List.filled(5, Text("+2 Reported, and corroborated"))
         + List.filled(3, Text("−1 Reported on one source"))
         + List.filled(2, Text("−2 Reported with no support"))
+
+    results = case.tab_for(case.lead)
+    expect figures(results) == [
+      "Reports: 3",
+      "Average score: 8.7 of 13",
+      "Average credits: 5.0 of 5",
+      "Earned every credit: 3",
+    ]
+    expect results.texts(css(".legend"))[..4] == [
+      "3 reported it, corroborated",
+      "1 reported it with no support 2 rightly left it out",
+      "3 reported it, corroborated",
+      "1 followed it up 1 reported it on one source 1 missed the follow-up",
+    ]
   })
 }
 
@@ -75,5 +96,71 @@ test "follow-ups are listed apart, and say when the file had enough to report" {
       == ["Corroborated", "Rests on one source", "Unsupported", "Unsupported"]
     expect tab.texts(css(".followed-up .reason")).map(it => it.contains("had enough to report"))
       == [true, true, false, false]
+
+    tab.click("The whole class")
+    expect ranking(tab) == ["ann −1 0 1 0 2 2 2"]
+    tallies = tab.texts(css(".legend"))
+    expect tallies[0] == "1 followed it up" and tallies[8] == "1 followed it up with no support"
+  })
+}
+
+test "reports are ranked by score and then credits, and the average can be negative" {
+  play(() => {
+    case = silver_heron.opened()
+    (ann, bo, di) = (case.started_by("ann"), case.started_by("bo"), case.started_by("di"))
+    _ = case.started_by("cy")
+    case.follow_up(ann, 4, ["A1"])
+    case.follow_up(ann, 6, ["F2"])
+    for number in 1..=10 { case.report(bo, number, []) }
+    case.report(di, 1, ["B1", "C1"])
+    case.close()
+
+    tab = case.tab_for(case.lead)
+    expect figures(tab)[1] == "Average score: −4.0 of 13"
+    expect ranking(tab)
+      == ["di 2 1 0 0 4 3 0", "ann 2 0 0 0 5 1 0", "cy 0 0 0 0 5 3 0", "bo −20 0 0 10 0 0 0"]
+  })
+}
+
+test "a score outranks credits, and a tie in both goes by name" {
+  play(() => {
+    case = silver_heron.opened()
+    (di, cy) = (case.started_by("di"), case.started_by("cy"))
+    (bo, ann) = (case.started_by("bo"), case.started_by("ann"))
+    case.report_everything(ann)
+    for trainee in [di, bo, cy] {
+      case.report(trainee, 1, ["B1", "C1"])
+      case.report(trainee, 3, ["A2", "D1"])
+    }
+
+    case.close()
+    expect case.tab_for(case.lead).texts(css("td a")) == ["bo", "cy", "di", "ann"]
+  })
+}
+
+test "with the setting off, there's no following up, no score and no missed follow-up" {
+  play(() => {
+    case = silver_heron.opened(scores_judgment: false)
+    cy = case.started_by("cy")
+    case.report_everything(cy)
+    expect case.follow_up(cy, 4, []) fails e and e.message.contains("doesn't score judgment")
+    expect heron.set_scoring(case.lead, case.id, true) fails e and e.kind is :invalid
+    _ = case.started_by("di")
+    case.close()
+
+    tab = case.tab_for(cy)
+    expect cy.open_tab("/").texts(css(".case-tile .badge")) == ["5 of 5 credits"]
+    expect figures(tab)
+      == ["Credits: 5 of 5", "On one source: 3", "Unsupported: 2", "Overlooked: 0"]
+    expect tab.texts(css(".debrief h2"))
+      == ["Findings reported", "Well-supported findings that were overlooked"]
+    expect tab.count(css(".points")) == 0
+
+    tab.click("The whole class")
+    expect figures(tab) == ["Reports: 2", "Average credits: 2.5 of 5", "Earned every credit: 1"]
+    expect tab.texts(css(".legend"))[3] == "1 on one source 1 rightly left it out"
+    expect tab.texts(css("th"))
+      == ["Trainee", "Credits", "On one source", "Unsupported", "Overlooked", "Stray citations"]
+    expect tab.count(css("option", text: "Score")) == 0 and not tab.screen().contains("Score")
   })
 }

@@ -14,6 +14,9 @@ h2 { margin: 1rem 0 0 }
 .outcome-one_source { --mark: var(--warning-mark) }
 .outcome-unsupported { --mark: var(--destructive) }
 .outcome-overlooked { --mark: var(--primary-text) }
+.outcome-followed_up { --mark: color-mix(in srgb, var(--success-mark) 45%, var(--background)) }
+.outcome-groundless { --mark: color-mix(in srgb, var(--destructive) 45%, var(--background)) }
+.outcome-missed { --mark: color-mix(in srgb, var(--primary-text) 45%, var(--background)) }
 .outcome-left_out { --mark: var(--accent) }
 
 .bar { display: flex; gap: 2px; height: 0.8rem; print-color-adjust: exact }

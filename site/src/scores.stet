@@ -14,6 +14,15 @@ pub fn signed(n: Int) -> Text {
 
 pub fn out_of_best(score: Score) -> Text { "{number(score.earned)} of {score.best}" }
 
+// To one decimal place. One that rounds to nothing has no sign.
+pub fn average(total: Int, count: Int) -> Text {
+  digits = (F64(total.abs()) / F64(count)).to_fixed(1)
+  if total < 0 and digits != "0.0" { "−{digits}" } else { digits }
+}
+
+expect [average(26, 3), average(-16, 4), average(-1, 30), average(0, 1)]
+  == ["8.7", "−4.0", "0.0", "0.0"]
+
 data PointsRow { label: Text, report: Text, follow_up: Text }
 
 PointsRow is fields.Fields
