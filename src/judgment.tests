@@ -1,8 +1,14 @@
 // The cases of the ticket "Report it, or follow it up", on the sample.
-import test_tabs { BrowserTab, css }
-import server/scenarios
+import test_tabs { BrowserTab, css, wait }
+import server/scenarios { TestClient }
+import ./account { signed_in }
+import ./debrief
+import ./follow_ups { stances }
 import ./heron
 import ./main { play }
+import ./notes { tick }
+import ./people { id_of }
+import ./reports
 import ./silver_heron
 
 with scenarios, test_tabs
@@ -136,6 +142,109 @@ test "a score outranks credits, and a tie in both goes by name" {
     case.close()
     expect case.tab_for(case.lead).texts(css("td a")) == ["bo", "cy", "di", "ann"]
   })
+}
+
+// What the one finding in a report that's being written is: its stance, its cards and its next
+// step.
+fn written(tab: BrowserTab) -> Text {
+  next_step: Text = if tab.is_visible(step_for_4) { tab.value(step_for_4) } else { "no field" }
+  "{stances(tab).join(" ")}, {tab.texts(css(".card-chip b")).join(" ")}, {next_step}"
+}
+
+const step_for_4: Str = "Next step for finding 4"
+
+test "a follow-up keeps its cards and words through a switch and an Undo, but not once it's dropped" {
+  set_time_limit(3m)
+  play(() => {
+    case = silver_heron.opened()
+    ann = case.started_by("ann")
+    tab = case.tab_for(ann)
+    tick(tab, "A1: Cite for", "4. Workers are fined for mistakes")
+    expect written(tab) == "Report, A1, no field"
+
+    tab.click("Follow up finding 4")
+    tab.type(step_for_4, "Ask line 4 about fines.")
+    tick(tab, "A2: Cite for", "4. Workers are fined for mistakes")
+    expect written(tab) == "Follow up, A1 A2, Ask line 4 about fines."
+    for buttons in [["Report finding 4", "Follow up finding 4"], ["Drop finding 4", "Undo"]] {
+      for button in buttons { tab.click(button) }
+      wait(2s)
+      expect written(tab) == "Follow up, A1 A2, Ask line 4 about fines."
+    }
+
+    for length in [300, 301] {
+      tab.type(step_for_4, "?".repeat(length))
+      wait(2s)
+      expect tab.has_text(css("body"), "Keep a next step to 300 characters.") == (length == 301)
+      expect ann.send(Server.reports.mine(case.id))?.report.next_step_for(case.finding(4)).text
+        == "?".repeat(300)
+    }
+
+    other = ann.open_tab("/cases/{case.id}", browser: "phone")
+    other.set_network(:offline)
+    tab.click("Drop finding 4")
+    other.click("Report finding 4")
+    other.set_network(:ok)
+    wait(5s)
+    expect other.has_text(css("body"), "That finding isn't in your report.")
+
+    tab.click("Add finding 4")
+    expect written(tab) == "Report, , no field"
+    tab.click("Follow up finding 4")
+    expect written(tab) == "Follow up, , " and not tab.has_text(css("body"), "Keep a next step")
+  })
+}
+
+test "follow-ups and next steps are secret until closing, and a hidden next step stays so" {
+  set_time_limit(3m)
+  play(() => {
+    case = silver_heron.opened()
+    ann = case.started_by("ann")
+    for number in [1, 4, 7] { case.follow_up(ann, number, ["A1"]) }
+    tab = case.tab_for(ann)
+    expect tab.texts(css(".spread")) == List.filled(3, Text("1 card from 1 source"))
+    expect tab.count(css(".spread.warning")) == 0
+    expect ann.send(Server.notes.list(case.id)).is_empty()
+      and ann.send(Server.debrief.reports(case.id)).is_empty()
+
+    tab.type("Next step for finding 1", "Count the buses.")
+    tab.click("Report finding 1")
+    tab.type(step_for_4, "Ask line 4 about fines.")
+    tab.click("Hand it in")
+    expect tab.texts(css(".next-step")) == ["Next step: Ask line 4 about fines."]
+
+    switching = Server.reports.set_stance(case.id, case.finding(7), :follow_up)
+    writing = heron.writing(ann, case.id, case.finding(7), "")
+    for call in [switching, writing] {
+      expect ann.send(call) fails e and e.message.contains("Take it back")
+    }
+
+    ann.send(Server.reports.set_handed_in(case.id, false))
+    for call in [switching, writing] { ann.send(call) }
+
+    readers = [case.lead, case.started_by("bo"), signed_in("cy"), signed_in("admin")]
+    addresses = ["/", "/cases/{case.id}", "/cases/{case.id}/reports/{id_of(case.lead, "ann")}"]
+    expect are_sent(readers, addresses, "Ask line 4") == [false, false, false, false]
+    expect are_sent(readers, addresses, "Count the buses") == [false, false, false, false]
+    expect are_sent(readers, addresses, `"stance"`) == [false, false, false, false]
+
+    case.close()
+    expect are_sent(readers, addresses, "Ask line 4") == [true, true, false, false]
+    expect are_sent(readers, addresses, "Count the buses") == [false, false, false, false]
+    expect readers[1].open_tab(addresses[2]).texts(css(".followed-up .next-step"))
+      == ["Next step: Ask line 4 about fines."]
+    expect ann.send(switching) fails e and e.message.contains("has closed")
+  })
+}
+
+// Whether each reader is sent these words, at any of the addresses.
+fn are_sent(readers: [TestClient], addresses: [Text], words: Str) -> List<Bool> {
+  readers.map(reader => addresses.any(address => {
+    tab = reader.open_tab(address)
+    is_sent = tab.received_text().contains(words)
+    tab.close()
+    is_sent
+  }))
 }
 
 test "with the setting off, there's no following up, no score and no missed follow-up" {

@@ -1,5 +1,6 @@
 // Cases that an earlier version saved. They have no chosen class, and their findings' ids count up
 // in the order they were written.
+import calls { Edit }
 import server/backend
 import server/private_rows { Private }
 import server/saved_state
@@ -9,6 +10,7 @@ import ../share/case_file {
 }
 import ../share/report { Link, Report }
 import ../share/stage { Stage }
+import ./authoring
 import ./cases
 import ./classes
 import ./debrief
@@ -100,4 +102,24 @@ test "an old case's class is those who have started, and its lead can add to it"
   classes.set_members(lea, edit db, edit tx, "open", ["cy"], true)
   expect cases.list(cy, db).map(it => copy it.id) == ["open"]
   expect reports.roster(lea, db, "open").map(it => copy it.name).sorted() == ["ann", "cy"]
+}
+
+test "an old case doesn't score judgment, until its lead turns that on in a draft" {
+  (lea, ann, bo) = (backend.fake_user("lea"), backend.fake_user("ann"), backend.fake_user("bo"))
+  var db = old_cases(), tx = saved_state.fake_tx("ann", Moment.epoch())
+  expect ["1", "open", "closed"].all(id => not cases.get(lea, db, id).briefing.scores_judgment)
+  expect reports.set_stance(ann, edit db, edit tx, "open", FindingId(10), :follow_up) fails _
+  expect reports.mine(ann, db, "open")?.report == old_report()
+
+  marks = debrief.one_report(bo, db, "closed", "bo").marks
+  expect marks.credits() == 1 and marks.overlooked.size == 7
+  expect marks.score is none and marks.missed.is_empty()
+
+  was = cases.get(lea, db, "1").briefing
+  _ = authoring.edit_briefing(lea, edit db, "1", Edit.of(was, Briefing {
+    ..was,
+    scores_judgment: true,
+  }))
+
+  expect cases.get(lea, db, "1").briefing.scores_judgment
 }

@@ -5,7 +5,7 @@ import server/scenarios { Reply, TestClient }
 import server/two_worlds
 import ../share/briefing { Briefing }
 import ../share/case_file { CardDetails, SourceDetails }
-import ../share/report { Link }
+import ../share/report { Dropped, Link }
 import ./account { joined, signed_in }
 import ./authoring { FindingDetails }
 import ./cases
@@ -35,10 +35,22 @@ fn change_notes(case: Heron) -> Reply {
   case.lead.post_call(Server.notes.set_support(case.id, link, false))
 }
 
-// Chooses a finding with no cards, and cites enough to earn a credit for another.
+// Chooses a finding with no cards, cites enough to earn a credit for another, and follows up a
+// third.
 fn fill_in_report(case: Heron, trainee: TestClient) -> Reply {
   case.cite(trainee, case.hours, [case.march, case.long_days])
+  case.cite(trainee, case.wages, [case.april])
+  case.switch(trainee, case.wages, :follow_up)
+  case.write(trainee, case.wages, "Ask Amina.")
   trainee.post_call(Server.reports.set_chosen(case.id, case.children, true))
+}
+
+// Sends the calls that change a report, for which the tests can't always make up arguments.
+fn try_following_up(case: Heron, outsider: TestClient) {
+  dropped = Dropped { cards: [case.march], stance: :follow_up, next_step: "Ask Amina." }
+  _ = outsider.post_call(Server.reports.undo_drop(case.id, case.wages, dropped))
+  _ = outsider.post_call(Server.reports.set_stance(case.id, case.wages, :report))
+  _ = outsider.post_call(Server.reports.set_chosen(case.id, case.wages, false))
 }
 
 test "while a case is open, nobody but its lead can tell what her notes say" {
@@ -51,6 +63,8 @@ test "while a case is open, nobody but its lead can tell what her notes say" {
     case.open()
     ann.send(Server.reports.start(case.id))
     case.cite(ann, case.wages, [case.march, case.long_days])
+    case.switch(ann, case.wages, :follow_up)
+    case.write(ann, case.wages, "Ask Amina.")
     for outsider in [ann, admin] {
       _ = case.try_every_edit(outsider)
       _ = outsider.post_call(Server.stages.return_to_draft(case.id))
@@ -73,6 +87,8 @@ test "while a case is open, nobody but its author can tell what a report says" {
     ann_id = case.lead.send(Server.reports.roster(case.id)).filter(it => it.name == "ann")[0].id
     for outsider in [bo, case.lead, admin] {
       _ = outsider.post_call(Server.debrief.one_report(case.id, ann_id))
+      _ = outsider.post_call(Server.stages.return_to_draft(case.id))
+      _ = outsider.post_call(Server.stages.close(case.id, []))
       _ = case.try_every_edit(outsider)
     }
   })
@@ -98,7 +114,10 @@ test "nobody but its lead can tell what a draft says, or that there's another" {
       lead.post_call(Server.cases.duplicate(case.id))
     })
 
-    for outsider in [ann, admin] { _ = case.try_every_edit_of(shown, outsider) }
+    for outsider in [ann, admin] {
+      _ = case.try_every_edit_of(shown, outsider)
+      try_following_up(case, outsider)
+    }
   })
 }
 
@@ -127,6 +146,7 @@ test "someone who had no part in a closed case can't tell what its notes or repo
     for outsider in [di, admin] {
       _ = outsider.post_call(Server.debrief.one_report(case.id, ann_id))
       _ = outsider.post_call(Server.reports.set_handed_in(case.id, true))
+      try_following_up(case, outsider)
       _ = outsider.post_call(Server.stages.move_deadline(case.id, Edit.of(none, none)))
       _ = outsider.post_call(Server.stages.return_to_draft(case.id))
       _ = case.try_every_edit(outsider)
@@ -161,5 +181,20 @@ test "a trainee can't tell who else is in their class" {
     adding = Server.classes.set_members(case.id, [bo_id], true)
     _ = worlds.secretly(owner: case.lead, outsiders: [ann], () => case.lead.post_call(adding))
     _ = case.try_every_edit(ann)
+  })
+}
+
+test "even after closing, nobody else can tell what a next step says if it isn't on a follow-up" {
+  set_time_limit(20m)
+  two_worlds.run(play, worlds => {
+    case = heron.opened()
+    (ann, bo) = (case.started_by("ann"), case.started_by("bo"))
+    case.cite(ann, case.wages, [case.march])
+    writing = heron.writing(ann, case.id, case.wages, "Ask Amina.")
+    _ = worlds.secretly(owner: ann, outsiders: [bo, case.lead], () => ann.post_call(writing))
+    try_following_up(case, bo)
+    bo.send(Server.reports.set_handed_in(case.id, true))
+    _ = case.try_every_edit(bo)
+    case.close()
   })
 }
