@@ -3,7 +3,7 @@
 import calls { Edit }
 import server/scenarios { TestClient, kill, start, wait }
 import ../share/case_file { CardDetails, CardId, FindingId }
-import ../share/report { Link, Verdict }
+import ../share/report { Link, Score, Stance, Verdict }
 import ./authoring
 import ./cases
 import ./debrief
@@ -18,17 +18,30 @@ type Finding = hours | wages | exit | children  // in the order that they're lis
 type Source = payroll | amina | walk
 type Trainee = ann | bo
 
+table Words | length: Int {
+  few       | 9
+  blank     | 0
+  longest   | 300
+  too_many  | 301
+}
+
 type DraftStep =
   | support(Card, Finding)
   | withdraw(Card, Finding)
   | move(Card, Source)
   | delete_card(Card)
   | delete_finding(Finding)
+  | turn_scoring_off
 
 type ReportStep =
   | cite(Trainee, Finding, Cards)
   | uncite(Trainee, Finding, Card)
   | choose(Trainee, Finding, Bool)
+  | switch(Trainee, Finding, Stance)
+  | write(Trainee, Finding, Words)
+  // the three steps together, which chance seldom gives
+  | follow_up(Trainee, Finding, Cards, Words)
+  | drop_and_undo(Trainee, Finding)
   | hand_in(Trainee, Bool)
   | wait_20_minutes
   | crash
@@ -46,7 +59,10 @@ data Model {
   ],
   chosen: List<(Trainee, Finding)> = [],
   cited: List<(Trainee, Finding, Card)> = [],
+  followed_up: List<(Trainee, Finding)> = [],
+  next_steps: Map<(Trainee, Finding), Text> = Map(),
   handed_in: List<Trainee> = [],
+  is_scored: Bool = true,
   is_late: Bool = false,
 }
 
@@ -55,6 +71,10 @@ fn Model.has(self, card: Card, finding: Finding) -> Bool {
 }
 
 fn Model.may_edit(self, who: Trainee) -> Bool { not @is_late and not @handed_in.has(who) }
+
+fn Model.may_follow_up(self, who: Trainee, finding: Finding) -> Bool {
+  @is_scored and @may_edit(who) and @chosen.has((who, finding))
+}
 
 fn Model.cards_for(self, who: Trainee, finding: Finding) -> List<Card> {
   Card.all.filter(card => @cited.has((who, finding, card)))
@@ -115,6 +135,10 @@ fn Model.edit_draft(edit self, case: Heron, step: DraftStep) {
       lead.send(Server.authoring.delete_finding(case.id, case.seen_finding(was.id)))
       @findings.retain(it => it != finding)
     }
+    :turn_scoring_off => {
+      heron.set_scoring(lead, case.id, false)
+      @is_scored = false
+    }
   }
 }
 
@@ -143,6 +167,35 @@ fn Model.report(edit self, case: Heron, class: [TestClient], deadline: Moment, s
       if is_chosen { return @chosen.push((who, finding)) }
       @chosen.retain(it => it != (who, finding))
       @cited.retain(it => it.0 != who or it.1 != finding)
+      @followed_up.retain(it => it != (who, finding))
+      @next_steps.retain((key, _) => key != (who, finding))
+    }
+    :switch(who, finding, stance) => {
+      switching = Server.reports.set_stance(case.id, finding_id(case, finding), stance)
+      if not is_sent(class[Int(who)], switching, @may_follow_up(who, finding)) { return }
+      @followed_up.retain(it => it != (who, finding))
+      if stance is :follow_up { @followed_up.push((who, finding)) }
+    }
+    :write(who, finding, words) => {
+      text = "é".repeat(words.length)
+      writing = heron.writing(class[Int(who)], case.id, finding_id(case, finding), text)
+      if is_sent(
+        class[Int(who)],
+        writing,
+        @may_follow_up(who, finding) and words is not :too_many,
+      ) {
+        @next_steps[(who, finding)] = text
+      }
+    }
+    :follow_up(who, finding, cards, words) => {
+      @report(case, class, deadline, :cite(who, finding, cards))
+      @report(case, class, deadline, :switch(who, finding, :follow_up))
+      @report(case, class, deadline, :write(who, finding, words))
+    }
+    :drop_and_undo(who, finding) => if @may_edit(who) and @chosen.has((who, finding)) {
+      (client, id) = (class[Int(who)], finding_id(case, finding))
+      dropped = client.send(Server.reports.set_chosen(case.id, id, false))
+      client.send(Server.reports.undo_drop(case.id, id, dropped))
     }
     :hand_in(who, is_in) => {
       if not is_sent(class[Int(who)], Server.reports.set_handed_in(case.id, is_in), not @is_late) {
@@ -167,6 +220,7 @@ fn Model.expect_marks(self, case: Heron, who: Trainee, client: TestClient) {
   marks = client.send(Server.debrief.reports(case.id)).filter(it => it.is_mine)[0].marks
   chosen = @findings.filter(finding => @chosen.has((who, finding)))
   expect marks.chosen.map(it => it.finding) == chosen.map(it => finding_id(case, it))
+  var score = 0, credits = 0
   for i, finding in chosen {
     (mark, cards) = (marks.chosen[i], @cards_for(who, finding))
     held = cards.filter(card => @supports.has((card, finding)))
@@ -174,11 +228,32 @@ fn Model.expect_marks(self, case: Heron, who: Trainee, client: TestClient) {
     expect Set.of(mark.held) == Set.of(held.map(it => card_id(case, it)))
     expect Set.of(mark.stray)
       == Set.of(cards.filter(it => not held.has(it)).map(it => card_id(case, it)))
+
+    next_step = @next_steps.get((who, finding)) else ""
+    expect case.report_of(client).next_step_for(mark.finding).text == next_step
+    if @followed_up.has((who, finding)) {
+      expect mark.stance is :follow_up and mark.next_step == next_step
+      score += if held.is_empty() { -1 } else { 1 }
+    } else {
+      expect mark.stance is :report and mark.next_step == ""
+      score += [2, -1, -2][Int(@verdict(finding, cards))]
+      credits += Int(@verdict(finding, cards) is :corroborated)
+    }
   }
 
   overlooked = @creditable().filter(it => not chosen.has(it))
   expect marks.overlooked == overlooked.map(it => finding_id(case, it))
-  expect marks.possible == @creditable().size
+  expect marks.possible == @creditable().size and marks.credits() == credits
+
+  thin = @findings.filter(finding => @verdict(finding, Card.all) is :one_source)
+  missed = thin.filter(it => @is_scored and not chosen.has(it))
+  expect marks.missed == missed.map(it => finding_id(case, it))
+  expect marks.score
+    == if @is_scored {
+      Score { earned: score, best: 2 * @creditable().size + thin.size }
+    } else {
+      none
+    }
 }
 
 test "the server accepts and marks just what a plain model does" (

@@ -49,6 +49,28 @@ test "two devices that race to cite six cards get just the three that are allowe
   })
 }
 
+test "when a drop races a switch and a next step, nothing of the finding is left" {
+  play(() => {
+    simulate(only: [], () => {
+      case = heron.opened()
+      devices = [case.started_by("ann"), signed_in("ann"), signed_in("ann")]
+      case.cite(devices[0], case.wages, [case.march])
+      writing = heron.writing(devices[0], case.id, case.wages, "Ask Amina.")
+      replies = tasks.map_index(3, i => match i {
+        0 => devices[i].post_call(Server.reports.set_stance(case.id, case.wages, :follow_up))
+        1 => devices[i].post_call(writing)
+        else => devices[i].post_call(Server.reports.set_chosen(case.id, case.wages, false))
+      })
+
+      // The drop hands its Undo just what was accepted before it.
+      expect case.report_of(devices[0]) == Report {}
+      for i, undone in ["follow_up", "Ask Amina."] {
+        expect replies[i].status() == if replies[2].contains(undone) { 200 } else { 400 }
+      }
+    })
+  })
+}
+
 test "a report can't name a card or a finding that the case doesn't have" {
   play(() => {
     case = heron.opened()

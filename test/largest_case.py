@@ -96,6 +96,15 @@ def invite_class(lead, case_id):
     return roster
 
 
+def write_and_undo(trainee, case_id, finding, stance):
+    where = dict(case_id=case_id, finding=finding)
+    typed = dict(text=WIDE * 300, id=dict(run_id="run", number=1), revision=0)
+    trainee.call("reports/set_stance", **where, stance=stance)
+    trainee.call("reports/write_next_step", **where, typed=typed)
+    dropped = trainee.call("reports/set_chosen", **where, is_chosen=False)
+    trainee.call("reports/undo_drop", **where, dropped=dropped)
+
+
 def check_marks(port, log):
     lead = Client(port)
     lead.call("account/sign_in", email="lead@example.com", password=PASSWORD)
@@ -103,7 +112,8 @@ def check_marks(port, log):
     check_deleting(lead, case_id)
     lead.call("stages/open", case_id=case_id, deadline=None)
 
-    # Trainee n leaves out n findings, and cites only the first source's cards for one more.
+    # Trainee n leaves out n findings, and cites only the first source's cards for one more. Every
+    # finding gets the longest next step, and the first trainee follows them all up.
     for n in range(TRAINEES):
         trainee = join(port, log, f"trainee{n}")
         newest = lead.call("people/list")[-1]["id"]
@@ -113,6 +123,7 @@ def check_marks(port, log):
             for card in cards[:5] if finding == findings[n] else cards[:12]:
                 link = dict(card=card, finding=finding)
                 trainee.call("reports/set_cited", case_id=case_id, link=link, is_cited=True)
+            write_and_undo(trainee, case_id, finding, "follow_up" if n == 0 else "report")
 
     roster = invite_class(lead, case_id)
     counted = [person["id"] for person in roster if person["status"] == "working"]
@@ -125,6 +136,9 @@ def check_marks(port, log):
         verdicts = sorted(mark["verdict"] for mark in report["marks"]["chosen"])
         assert verdicts == ["corroborated"] * (29 - n) + ["one_source"], verdicts
         assert sorted(report["marks"]["overlooked"]) == sorted(findings[:n])
+        assert report["marks"]["score"] == dict(earned=30 if n == 0 else 2 * (29 - n) - 1, best=60)
+        next_steps = {mark["next_step"] for mark in report["marks"]["chosen"]}
+        assert next_steps == {WIDE * 300 if n == 0 else ""}
 
 
 with tempfile.TemporaryDirectory() as folder:
