@@ -79,10 +79,17 @@ spec fn deserved_score(file: CaseFile, supports: Set<Link>, report: Report) -> I
   file.findings.map(it => it.id).sum(id => worth(file, id, supports, report))
 }
 
+// What it adds to the best possible score.
+spec fn most_for(file: CaseFile, finding: FindingId, supports: Set<Link>) -> Int {
+  match deserved(file, finding, supports, supports) {
+    :corroborated => 2
+    :one_source => 1
+    :unsupported => 0
+  }
+}
+
 spec fn best_score(file: CaseFile, supports: Set<Link>) -> Int {
-  findings = file.findings.map(it => it.id)
-  2 * findings.count(id => deserved(file, id, supports, supports) is :corroborated)
-    + findings.count(id => deserved(file, id, supports, supports) is :one_source)
+  file.findings.map(it => it.id).sum(id => most_for(file, id, supports))
 }
 
 // All that `mark_report` promises, for the claims that say whose marks someone is sent.
@@ -190,6 +197,32 @@ fn mark_chosen(file: CaseFile, finding: FindingId, supports: Set<Link>, report: 
   Mark { ..mark_finding(file, finding, supports, report.citations), stance, next_step }
 }
 
+fn points_for(file: CaseFile, finding: FindingId, supports: Set<Link>, report: Report) -> Int {
+  claim result == worth(file, finding, supports, report)
+
+  if not report.findings.has(finding) { return 0 }
+  points(mark_finding(file, finding, supports, report.citations).verdict, report.stance_on(finding))
+}
+
+// The best of reporting it, following it up and leaving it out, with all of its cards cited.
+fn best_points(file: CaseFile, finding: FindingId, supports: Set<Link>) -> Int {
+  claim result == most_for(file, finding, supports)
+
+  verdict = best_mark(file, finding, supports).verdict
+  max(0, max(points(verdict, :report), points(verdict, :follow_up)))
+}
+
+fn score_report(file: CaseFile, supports: Set<Link>, report: Report) -> Score {
+  claim result.earned == deserved_score(file, supports, report)
+  claim result.best == best_score(file, supports)
+
+  findings = file.findings.map(it => it.id)
+  Score {
+    earned: findings.sum(id => points_for(file, id, supports, report)),
+    best: findings.sum(id => best_points(file, id, supports)),
+  }
+}
+
 pub fn mark_report(
   file: CaseFile,
   supports: Set<Link>,
@@ -199,11 +232,19 @@ pub fn mark_report(
   spec findings = file.findings.map(it => it.id)
   claim are_right_marks(result, file, supports, report, scores_judgment)
 
+  claim if scores_judgment {
+    result.score is some(score)
+      and score.earned == deserved_score(file, supports, report)
+      and score.best == best_score(file, supports)
+  }
+
   // Each chosen finding is marked once, and gets the verdict that it deserves.
   claim result.chosen.map(mark => mark.finding) == findings.filter(id => report.findings.has(id))
   claim every mark in result.chosen {
     mark.verdict == deserved(file, mark.finding, supports, report.citations)
   }
+
+  claim every mark in result.chosen { has_right_stance(mark, report) }
 
   // The overlooked findings are just the well-supported ones that weren't chosen.
   claim every id: FindingId {
@@ -228,20 +269,14 @@ pub fn mark_report(
 
   chosen = file.findings.map(it => it.id).filter(id => report.findings.has(id))
   creditable = well_supported(file, supports)
-  marks = Marks {
+  to_follow_up: List<FindingId> = if scores_judgment { single_sourced(file, supports) } else { [] }
+  Marks {
     chosen: chosen.map(id => mark_chosen(file, id, supports, report)),
     overlooked: creditable.filter(id => not report.findings.has(id)),
     possible: creditable.size,
+    score: if scores_judgment { score_report(file, supports, report) } else { none },
+    missed: to_follow_up.filter(id => not report.findings.has(id)),
   }
-
-  if not scores_judgment { return marks }
-  to_follow_up = single_sourced(file, supports)
-  score = Score {
-    earned: marks.chosen.sum(mark => points(mark.verdict, mark.stance)),
-    best: 2 * creditable.size + to_follow_up.size,
-  }
-
-  Marks { ..marks, score, missed: to_follow_up.filter(id => not report.findings.has(id)) }
 }
 
 // ## What a trainee can count on
@@ -275,5 +310,157 @@ pub proof fn citing_more_is_safe(
 
   claim if mark_finding(file, finding, supports, fewer).verdict is :corroborated {
     mark_finding(file, finding, supports, more).verdict is :corroborated
+  }
+}
+
+// ## What a score can be counted on for
+// These don't look at the table of points, so they'd notice a change to it that did harm.
+
+spec fn score_of(file: CaseFile, supports: Set<Link>, report: Report) -> Int {
+  mark_report(file, supports, report, true).score?.earned else 0
+}
+
+// Whether the two reports do the same with every finding but this one.
+spec fn differ_only_in(finding: FindingId, a: Report, b: Report) -> Bool {
+  (every id: FindingId {
+    id == finding
+      or (a.findings.has(id) == b.findings.has(id) and a.follow_ups.has(id) == b.follow_ups.has(id))
+  })
+    and every link: Link {
+      link.finding == finding or a.citations.has(link) == b.citations.has(link)
+    }
+}
+
+// Reporting a finding without corroborating it scores less than following it up with the same
+// cards, and less than leaving it out.
+pub proof fn accusing_never_pays(
+  file: CaseFile,
+  finding: FindingId,
+  supports: Set<Link>,
+  accusing: Report,
+  careful: Report,
+) {
+  require file.finding(finding) is not none
+  require accusing.findings.has(finding) and not accusing.follow_ups.has(finding)
+  require deserved(file, finding, supports, accusing.citations) is not :corroborated
+  require differ_only_in(finding, accusing, careful)
+  require not careful.findings.has(finding)
+    or (careful.follow_ups.has(finding) and identical(careful.citations, accusing.citations))
+
+  claim score_of(file, supports, accusing) < score_of(file, supports, careful)
+
+  findings = file.findings.map(it => it.id)
+  prove every id in findings {
+    if id != finding {
+      deserved(file, id, supports, accusing.citations)
+        == deserved(file, id, supports, careful.citations)
+    }
+  }
+
+  sum_lt(
+    findings,
+    finding,
+    id => worth(file, id, supports, accusing),
+    id => worth(file, id, supports, careful),
+  )
+}
+
+proof fn sum_lt(
+  ids: [FindingId],
+  lower: FindingId,
+  f: fn(FindingId) -> Int,
+  g: fn(FindingId) -> Int,
+) {
+  require ids.has(lower) and f(lower) < g(lower)
+  require every id in ids { f(id) <= g(id) }
+  claim ids.sum(f) < ids.sum(g)
+
+  at = ids.find(lower) else never
+  sum_without(ids, at, f)
+  sum_without(ids, at, g)
+  sum_le(ids.without(at), f, g)
+}
+
+// There's a credit for each finding that's reported and corroborated, and so none for a follow-up.
+pub proof fn follow_ups_earn_no_credit(
+  file: CaseFile,
+  supports: Set<Link>,
+  report: Report,
+  scores_judgment: Bool,
+) {
+  claim mark_report(file, supports, report, scores_judgment).credits()
+    == file.findings.map(it => it.id).count(id => {
+      report.findings.has(id)
+        and not report.follow_ups.has(id)
+        and deserved(file, id, supports, report.citations) is :corroborated
+    })
+
+  marks = mark_report(file, supports, report, scores_judgment)
+  prove marks.credits() == marks.chosen.count(mark => {
+    not report.follow_ups.has(mark.finding)
+      and deserved(file, mark.finding, supports, report.citations) is :corroborated
+  })
+
+  prove marks.credits() == marks.chosen.map(mark => mark.finding).count(id => {
+    not report.follow_ups.has(id)
+      and deserved(file, id, supports, report.citations) is :corroborated
+  })
+}
+
+pub proof fn nothing_beats_the_best(file: CaseFile, supports: Set<Link>, report: Report) {
+  claim mark_report(file, supports, report, true).score is some(score)
+    and score.earned <= score.best
+
+  findings = file.findings.map(it => it.id)
+  sum_le(findings, id => worth(file, id, supports, report), id => most_for(file, id, supports))
+}
+
+// Nothing runs this. It shows that the best score can be reached, with just the two cards for each
+// finding that the lowest limit allows.
+pub fn perfect_report(file: CaseFile, supports: Set<Link>) -> Report {
+  claim result.keeps_to(file, 2) and result.has_sound_follow_ups(true)
+  claim score_of(file, supports, result) == best_score(file, supports)
+
+  var report = Report {}
+  for at, finding in file.findings {
+    invariant report.keeps_to(file, 2) and report.has_sound_follow_ups(true)
+    invariant every id: FindingId {
+      if report.findings.has(id) {
+        worth(file, id, supports, report) == most_for(file, id, supports)
+      }
+    }
+
+    invariant every done in file.findings[..at] {
+      report.findings.has(done.id) or most_for(file, done.id, supports) == 0
+    }
+
+    if not report.findings.has(finding.id) {
+      add_at_its_best(edit report, file, finding.id, supports)
+    }
+  }
+
+  proof sum_same(
+    file.findings.map(it => it.id),
+    id => worth(file, id, supports, report),
+    id => most_for(file, id, supports),
+  )
+  report
+}
+
+fn add_at_its_best(edit report: Report, file: CaseFile, finding: FindingId, supports: Set<Link>) {
+  proved require file.finding(finding) is not none and not report.findings.has(finding)
+  proved require report.keeps_to(file, 2) and report.has_sound_follow_ups(true)
+  claim report.keeps_to(file, 2) and report.has_sound_follow_ups(true)
+  claim differ_only_in(finding, report, old report)
+  claim worth(file, finding, supports, report) == most_for(file, finding, supports)
+
+  cards = file.cards.filter(card => supports.has(Link { card: card.id, finding }))
+  first = cards.first() else return
+  report.findings.add(finding)
+  report.citations.add(Link { card: first.id, finding })
+  if cards.first_where(card => card.details.source != first.details.source) is some(second) {
+    report.citations.add(Link { card: second.id, finding })
+  } else {
+    report.follow_ups.add(finding)
   }
 }

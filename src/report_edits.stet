@@ -152,19 +152,23 @@ pub fn set_stance(edit report: Report, scores_judgment: Bool, finding: FindingId
   }
 }
 
-// An edit that's repeated or overtaken leaves the text as it was.
+// The next step with this typing in it, or none if that would overwrite another screen's.
+pub spec fn with_typing(report: Report, finding: FindingId, typed: TextEdit) -> SavedText? {
+  var step = report.next_steps.get(finding) else SavedText {}
+  step.apply(typed) catch _ { return none }
+  step
+}
+
 pub spec fn is_after_writing(
   new: Report,
   was: Report,
   finding: FindingId,
   typed: TextEdit,
 ) -> Bool {
-  identical(new, Report { ..was, next_steps: new.next_steps })
-    and (new.next_step_for(finding).text == typed.text
-      or new.next_step_for(finding) == was.next_step_for(finding))
-    and every id: FindingId {
-      if id != finding { new.next_steps.get(id) == was.next_steps.get(id) }
-    }
+  identical(new, Report { ..was, next_steps: new.next_steps }) and every id: FindingId {
+    new.next_steps.get(id)
+      == if id == finding { with_typing(was, finding, typed) } else { was.next_steps.get(id) }
+  }
 }
 
 // The finding needn't be a follow-up, since typing may arrive just after a switch to Report.
@@ -174,10 +178,11 @@ pub fn write_next_step(
   finding: FindingId,
   typed: TextEdit,
 ) {
-  claim if succeeds {
-    scores_judgment and (old report).findings.has(finding) and typed.text.char_count() <= 300
-  }
-
+  claim succeeds
+    == (scores_judgment
+      and (old report).findings.has(finding)
+      and typed.text.char_count() <= 300
+      and with_typing(old report, finding, typed) is not none)
   claim if succeeds { is_after_writing(report, old report, finding, typed) }
   claim if (old report).has_sound_follow_ups(scores_judgment) {
     report.has_sound_follow_ups(scores_judgment)

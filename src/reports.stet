@@ -92,6 +92,8 @@ export mutation set_chosen(
       }
   }
 
+  claim if succeeds and (old db).is_valid() { db.is_valid() }
+
   var report = access.report_to_edit(db, user, case_id, tx.now)
   held = Dropped {
     cards: report.cards_for(finding),
@@ -148,6 +150,8 @@ export mutation set_cited(
       and report_edits.is_after_citing(saved, was, link, is_cited)
   }
 
+  claim if succeeds and (old db).is_valid() { db.is_valid() }
+
   var report = access.report_to_edit(db, user, case_id, tx.now)
   limit = access.case(db, user, case_id).briefing.citation_limit
   report_edits.set_cited(edit report, access.file(db, user, case_id), limit, link, is_cited)
@@ -199,9 +203,16 @@ export mutation write_next_step(
   finding: FindingId,
   typed: TextEdit,
 ) {
+  claim if (old db).is_valid() {
+    succeeds
+      == (may_follow_up(old db, user, case_id, tx.now, finding)
+        and typed.text.char_count() <= 300
+        and (old db).report_at((case_id, user.id)) is some(was)
+        and report_edits.with_typing(was, finding, typed) is not none)
+  }
+
   claim if succeeds {
-    may_follow_up(old db, user, case_id, tx.now, finding)
-      and (old db).report_at((case_id, user.id)) is some(was)
+    (old db).report_at((case_id, user.id)) is some(was)
       and db.report_at((case_id, user.id)) is some(saved)
       and report_edits.is_after_writing(saved, was, finding, typed)
   }
