@@ -245,13 +245,15 @@ pub fn report_calls_keep_secrets(
 ) -> ProofOnly<Bool> fails nothing {
   claim result
 
-  mutation_keeps(
+  is_kept = mutation_keeps(
     db,
     tx,
     user,
     secret,
     (it, its_tx) => send_report_call(edit it, edit its_tx, user, secret.case_id, call),
   )
+  prove is_kept by { cases call }
+  is_kept
 }
 
 pub type CaseCall =
