@@ -1,7 +1,11 @@
 # Notes
 
 ## Open questions
-None.
+- Should the People screen's totals count cases that the reader had no part in? The ticket asks for every
+  closed case that a person took part in. But every lead and admin can open that screen, and "Secrets",
+  below, keeps a case's marks, and who took part, from those who had no part in it. Totals would give both
+  away, so those rules win, and each reader's totals count only the cases that they led or took part in.
+  So two leads can see different totals for one trainee, and an admin who had no part in any sees none.
 
 ## Rules that always hold
 Marking
@@ -23,6 +27,13 @@ Scoring judgment
   has just one source. No report scores more, and some report scores that.
 - A missed follow-up is a finding that's left out, where the whole file has just one source.
 - A next step is never marked.
+
+Totals
+- A person's totals are exactly the sums of their marks on the cases counted, and each case counts once.
+- The cases counted are the closed ones that the person started, and that the reader led or took part in.
+  Handing in isn't needed, and being in the class isn't enough.
+- A draft or an open case adds nothing to anyone's totals.
+- A case that doesn't score judgment adds nothing to their score, nor to the best that it's out of.
 
 Secrets
 - Until a case is closed, only its lead sees her notes. Admins and other leads don't.
@@ -119,4 +130,10 @@ Saved rows
 - A copy of a case has its file, notes and "Score judgment" setting, and no reports.
 - The closing question says how many are still working, and how many haven't started. Closing is refused
   once if anyone is still working whom it didn't count.
-- Someone who is disabled keeps their cases and reports, and their report is still marked.
+- Someone who is disabled keeps their cases, reports and totals, and their report is still marked.
+- The People screen shows each person's Cases, Credits and Score, and says which cases it counts. With
+  nothing to add up, Cases is 0 and the others are a dash. The list for choosing a class has no totals.
+- Credits and Score sort by the share earned, and dashes go last in both directions. The search doesn't
+  look in the totals.
+- Before a trainee starts a case that scores judgment, the guide says that a corroborated finding earns a
+  credit "if you report it". The sign-in screen's guide is about no case, and leaves that out.
