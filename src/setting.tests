@@ -1,5 +1,5 @@
 // A case's "Score judgment" setting.
-import test_tabs
+import test_tabs { css }
 import server/scenarios { TestClient }
 import ./cases
 import ./heron
@@ -48,5 +48,16 @@ test "the setting only changes on a draft, and a copy keeps it" {
     expect is_on(case.lead, copied) == was_on
     heron.set_scoring(case.lead, copied, not was_on)
     expect is_on(case.lead, copied) != was_on and is_on(case.lead, case.id) == was_on
+  })
+}
+
+test "where a case scores judgment, the guide says that a credit takes reporting" {
+  play(() => {
+    (case, is_scored) = (heron.drafted(), each(true, false))
+    heron.set_scoring(case.lead, case.id, is_scored)
+    case.open()
+    promise = if is_scored { "It earns a credit if you report it." } else { "It earns a credit." }
+    expect case.classmate("ann").open_tab(case.address()).texts(css(".rule-guide small"))[0]
+      == "Supporting cards from two or more sources. {promise}"
   })
 }

@@ -28,7 +28,7 @@ pub view StartPanel(case: ShownCase) {
     </div>
     <div class="stack">
       <h2>"How you'll be marked"</h2>
-      <RuleGuide/>
+      <RuleGuide scores_judgment={case.briefing.scores_judgment}/>
       if case.briefing.scores_judgment {
         <p>
           "Report each finding that you choose, or say that you'd follow it up. Your score is the sum of their points."
