@@ -108,6 +108,13 @@ fn is_in_debrief(db: State, user: User, id: Str, found: Case) -> Bool {
   found.stage is :closed and (leads(user, found) or takes_part(db, user, id))
 }
 
+// The ids of the cases whose marks the user may see.
+pub fn debriefed_cases(db: State, user: User) -> List<Text> {
+  db.cases.all()
+    .keys()
+    .filter(id => db.cases.get(id) is some(found) and is_in_debrief(db, user, id, found))
+}
+
 // ## Classes
 
 pub fn is_in_class(db: State, user: User, id: Str) -> Bool { db.is_in_class(id, user.id) }

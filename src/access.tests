@@ -96,7 +96,7 @@ fn set_up_users(name: Str) -> Customer {
     staff: [copy admin, copy clerk],
     staff_only: [
       "/_calls/people/*", "/_calls/cases/create", "/_calls/cases/load_sample",
-      "/_calls/cases/duplicate",
+      "/_calls/cases/duplicate", "/_calls/totals/*",
     ],
     refused: [(signed_out, "/_calls/account/me"), (clerk, only_for_admins)],
     leavers: [(leaver, admin.new_call(Server.people.set_disabled(leaver_id, true)))],

@@ -13,6 +13,7 @@ import ./reports
 import ./reset
 import ./stages
 import ./state { database }
+import ./totals
 
 // To keep one user from filling the server, add `calls_per_tenant` (`stet doc OVERLOAD`).
 pub fn config() -> http.Config {
@@ -33,6 +34,7 @@ pub fn add(edit router: backend.Router) {
   reports.add_routes(edit router)
   reset.add_routes(edit router)
   stages.add_routes(edit router)
+  totals.add_routes(edit router)
   backend.add_sign_out(edit router, database)
   router.background(() => stages.close_at_deadlines())
   router.background(() => account_mail.send_codes(database))

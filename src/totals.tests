@@ -1,0 +1,55 @@
+import server/scenarios { TestClient }
+import ../share/report { Score }
+import ./account { signed_in }
+import ./classes
+import ./heron
+import ./main { play }
+import ./people { id_of, invited }
+import ./reports
+import ./totals
+
+with scenarios
+
+fn totals_of(name: Str, reader: TestClient) -> Totals? {
+  reader.send(Server.totals.list()).get(id_of(reader, name))
+}
+
+test "totals add up the closed cases, and only those that score judgment give a score" {
+  play(() => {
+    (first, ann) = heron.reported_on()
+    second = heron.drafted_by(first.lead, "Egret Denim")
+    second.add_to_class("ann")
+    second.add_to_class("bo")
+    second.open()
+    ann.send(Server.reports.start(second.id))
+    second.cite(ann, second.exit, [second.back_door, second.chained_exit])
+    second.cite(ann, second.wages, [second.march])
+    expect first.lead.send(Server.totals.list()).is_empty()
+
+    first.close()
+    expect totals_of("ann", first.lead) == Totals { cases: 1, credits: 1, possible: 2 }
+    second.close()
+    expect totals_of("ann", first.lead)
+      == Totals { cases: 2, credits: 2, possible: 4, score: Score { earned: 1, best: 5 } }
+    expect totals_of("bo", first.lead) == Totals { cases: 1, credits: 2, possible: 2 }
+    expect ann.send(Server.totals.list()) fails e and e.kind is :forbidden
+  })
+}
+
+test "a case counts for its lead and for staff who took part, and not for other staff" {
+  play(() => {
+    (case, _) = heron.reported_on()
+    (starter, idler, stranger) =
+      (invited("max", :lead).0, invited("ned", :lead).0, invited("oz", :lead).0)
+    case.add_to_class("max")
+    case.add_to_class("ned")
+    starter.send(Server.reports.start(case.id))
+    case.close()
+
+    expect totals_of("max", case.lead) == Totals { cases: 1, credits: 0, possible: 2 }
+    expect starter.send(Server.totals.list()) == case.lead.send(Server.totals.list())
+    for outsider in [idler, stranger, signed_in("admin")] {
+      expect outsider.send(Server.totals.list()).is_empty()
+    }
+  })
+}
