@@ -26,6 +26,20 @@ pub fn opened(scores_judgment: Bool = true) -> Sample {
   Sample { lead, id, file: lead.send(Server.cases.get(id)).file }
 }
 
+// Opens a copy of it to these people.
+pub fn Sample.run_again(
+  self,
+  class: [Str],
+  scores_judgment: Bool = true,
+  deadline: Moment? = none,
+) -> Sample {
+  id = @lead.send(Server.cases.duplicate(@id))
+  heron.set_scoring(@lead, id, scores_judgment)
+  @lead.send(Server.classes.set_members(id, class.map(name => id_of(@lead, name)), true))
+  @lead.send(Server.stages.open(id, deadline))
+  Sample { lead: @lead, id, file: @lead.send(Server.cases.get(id)).file }
+}
+
 pub fn Sample.finding(self, number: Int) -> FindingId { @file.findings[number - 1].id }
 
 pub fn Sample.card(self, label: Str) -> CardId {

@@ -1,7 +1,6 @@
 import server/scenarios { TestClient }
 import ../share/report { Score }
 import ./account { signed_in }
-import ./classes
 import ./heron
 import ./main { play }
 import ./people { id_of, invited }

@@ -6,7 +6,9 @@ import widgets/menus
 import ../../src/account
 import ../../src/people { Person }
 import ../../src/roles { Role }
+import ../../src/totals { Totals }
 import ./layout { Field, FormButtons, FormDialog, Shell }
+import ./scores
 
 pub table role_title(role: Role) -> Str {
   :trainee => "Trainee"
@@ -20,12 +22,40 @@ table role_with_article(role: Role) -> Str {
   :admin   => "an admin"
 }
 
-data PersonRow { person: Person, role: Text, status: Text }
+data PersonRow {
+  person: Person,
+  role: Text,
+  status: Text,
+  totals: Totals,
+
+  // These are only for sorting.
+  credit_share: F64?,
+  score_share: F64?,
+}
 
 PersonRow is fields.Fields
 
-fn PersonRow.new(person: Person) -> PersonRow {
-  PersonRow { person, role: role_title(person.role), status: account_status(person) }
+fn PersonRow.new(person: Person, totals: Totals) -> PersonRow {
+  PersonRow {
+    person,
+    role: role_title(person.role),
+    status: account_status(person),
+    totals,
+    credit_share: share(totals.credits, totals.possible),
+    score_share: if totals.score is some(score) { share(score.earned, score.best) } else { none },
+  }
+}
+
+fn share(earned: Int, most: Int) -> F64? {
+  if most == 0 { none } else { F64(earned) / F64(most) }
+}
+
+fn credits_text(totals: Totals) -> Text {
+  if totals.cases == 0 { "—" } else { "{totals.credits} of {totals.possible}" }
+}
+
+fn score_text(totals: Totals) -> Text {
+  if totals.score is some(score) { scores.out_of_best(score) } else { "—" }
 }
 
 pub fn account_status(person: Person) -> Text {
@@ -34,6 +64,7 @@ pub fn account_status(person: Person) -> Text {
 
 view PeopleScreen() at "/people" in Shell {
   live everyone = await Server.people.list()
+  live totals_by_id = await Server.totals.list()
   live me = await Server.account.me()
   var is_inviting = false
 
@@ -42,9 +73,13 @@ view PeopleScreen() at "/people" in Shell {
     data_table.column("person.email", "Email"),
     data_table.column("role", "Role", filter: true),
     data_table.column("status", "Status"),
+    data_table.column("totals.cases", "Cases", searchable: false),
+    data_table.column("credit_share", "Credits", searchable: false),
+    data_table.column("score_share", "Score", searchable: false),
     data_table.actions_column("Changes"),
   ]
-  live rows = @everyone.map(person => PersonRow(person))
+  live rows =
+    @everyone.map(person => PersonRow(person, @totals_by_id.get(person.id) else Totals {}))
   live table = data_table.table(@rows, row => row.person.id, @columns, default_sort: "person.name")
 
   <title>"People"</title>
@@ -58,12 +93,18 @@ view PeopleScreen() at "/people" in Shell {
         "Invite someone"
       </button>
     </header>
+    <p class="muted">
+      "Cases, Credits and Score count the closed cases that you led or took part in."
+    </p>
     <data_table.DataTable table={@table} label="People">
       view cell(row, field) {
-        if field != "actions" {
-          {@table.cell_text(row, field)}
-        } else if row.person.may_change {
-          <PersonMenu person={row.person} is_admin={@me.is_admin}/>
+        match field {
+          "credit_share" => "{credits_text(row.totals)}"
+          "score_share" => "{score_text(row.totals)}"
+          "actions" => if row.person.may_change {
+            <PersonMenu person={row.person} is_admin={@me.is_admin}/>
+          }
+          else => "{@table.cell_text(row, field)}"
         }
       }
     </data_table.DataTable>

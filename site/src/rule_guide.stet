@@ -14,7 +14,9 @@ pub view RuleGuide(scores_judgment: Bool = false) {
     for verdict in Verdict.all {
       <li>
         <span class="picture {verdicts.tone(verdict)}"><VerdictIcon verdict={verdict}/></span>
-        <div><b>{verdict.label}</b><small class="muted">{meaning(verdict, scores_judgment)}</small></div>
+        <div>
+          <b>{verdict.label}</b><small class="muted">{meaning(verdict, scores_judgment)}</small>
+        </div>
       </li>
     }
   </ul>
