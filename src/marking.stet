@@ -152,6 +152,28 @@ fn mark_finding(file: CaseFile, finding: FindingId, supports: Set<Link>, cited: 
   Mark { finding, verdict: verdict_from(held), held: ids_of(held), stray: ids_of(stray) }
 }
 
+// The same verdict alone, which is much quicker, since it lists no cards.
+fn quick_verdict(
+  file: CaseFile,
+  finding: FindingId,
+  supports: Set<Link>,
+  cited: Set<Link>,
+) -> Verdict {
+  claim result == deserved(file, finding, supports, cited)
+
+  first = file.cards.first_where(card => holds_up(card, finding, supports, cited))
+    else return :unsupported
+  has_second = file.cards.any(
+    card => card.details.source != first.details.source and holds_up(card, finding, supports, cited)
+  )
+  if has_second { :corroborated } else { :one_source }
+}
+
+fn holds_up(card: Card, finding: FindingId, supports: Set<Link>, cited: Set<Link>) -> Bool {
+  link = Link { card: card.id, finding }
+  cited.has(link) and supports.has(link)
+}
+
 fn ids_of(cards: [Card]) -> List<CardId> {
   claim result.size == cards.size
   claim every id: CardId {
@@ -176,7 +198,7 @@ pub fn well_supported(file: CaseFile, supports: Set<Link>) -> List<FindingId> {
 
   file.findings
     .map(it => it.id)
-    .filter(id => best_mark(file, id, supports).verdict is :corroborated)
+    .filter(id => quick_verdict(file, id, supports, supports) is :corroborated)
 }
 
 // The findings that the whole file has just one source for, which are those to follow up.
@@ -201,14 +223,14 @@ fn points_for(file: CaseFile, finding: FindingId, supports: Set<Link>, report: R
   claim result == worth(file, finding, supports, report)
 
   if not report.findings.has(finding) { return 0 }
-  points(mark_finding(file, finding, supports, report.citations).verdict, report.stance_on(finding))
+  points(quick_verdict(file, finding, supports, report.citations), report.stance_on(finding))
 }
 
 // The best of reporting it, following it up and leaving it out, with all of its cards cited.
 fn best_points(file: CaseFile, finding: FindingId, supports: Set<Link>) -> Int {
   claim result == most_for(file, finding, supports)
 
-  verdict = best_mark(file, finding, supports).verdict
+  verdict = quick_verdict(file, finding, supports, supports)
   max(0, max(points(verdict, :report), points(verdict, :follow_up)))
 }
 
@@ -276,6 +298,28 @@ pub fn mark_report(
     possible: creditable.size,
     score: if scores_judgment { score_report(file, supports, report) } else { none },
     missed: to_follow_up.filter(id => not report.findings.has(id)),
+  }
+}
+
+// The part of a report's marks that goes into its author's totals.
+pub data Figures { credits: Int, possible: Int, score: Score? }
+
+pub fn figures_for(
+  file: CaseFile,
+  supports: Set<Link>,
+  report: Report,
+  scores_judgment: Bool,
+) -> Figures {
+  credits = file.findings.map(it => it.id).count(id => {
+    report.findings.has(id)
+      and report.stance_on(id) is :report
+      and quick_verdict(file, id, supports, report.citations) is :corroborated
+  })
+
+  Figures {
+    credits,
+    possible: well_supported(file, supports).size,
+    score: if scores_judgment { score_report(file, supports, report) } else { none },
   }
 }
 

@@ -139,6 +139,17 @@ def check_marks(port, log):
         assert report["marks"]["score"] == dict(earned=30 if n == 0 else 2 * (29 - n) - 1, best=60)
         next_steps = {mark["next_step"] for mark in report["marks"]["chosen"]}
         assert next_steps == {WIDE * 300 if n == 0 else ""}
+    check_totals(lead, reports)
+
+
+def check_totals(lead, reports):
+    began = time.monotonic()
+    totals = lead.call("totals/list")
+    print(f"added up {len(totals)} people's marks in {time.monotonic() - began:.3f} s")
+    assert len(totals) == TRAINEES
+    for n, report in enumerate(sorted(reports, key=lambda report: report["author"])):
+        credits, score = 0 if n == 0 else 29 - n, report["marks"]["score"]
+        assert totals[report["author_id"]] == dict(cases=1, credits=credits, possible=30, score=score)
 
 
 with tempfile.TemporaryDirectory() as folder:
