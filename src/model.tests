@@ -12,6 +12,7 @@ import ./main { play }
 import ./notes
 import ./reports
 import ./stages
+import ./totals { Totals }
 
 type Card = march | april | long_days | back_door | chained_exit | first_aid
 type Finding = hours | wages | exit | children  // in the order that they're listed
@@ -217,7 +218,8 @@ fn Model.report(edit self, case: Heron, class: [TestClient], deadline: Moment, s
 }
 
 fn Model.expect_marks(self, case: Heron, who: Trainee, client: TestClient) {
-  marks = client.send(Server.debrief.reports(case.id)).filter(it => it.is_mine)[0].marks
+  own = client.send(Server.debrief.reports(case.id)).filter(it => it.is_mine)[0]
+  marks = own.marks
   chosen = @findings.filter(finding => @chosen.has((who, finding)))
   expect marks.chosen.map(it => it.finding) == chosen.map(it => finding_id(case, it))
   var score = 0, credits = 0
@@ -248,12 +250,15 @@ fn Model.expect_marks(self, case: Heron, who: Trainee, client: TestClient) {
   thin = @findings.filter(finding => @verdict(finding, Card.all) is :one_source)
   missed = thin.filter(it => @is_scored and not chosen.has(it))
   expect marks.missed == missed.map(it => finding_id(case, it))
-  expect marks.score
-    == if @is_scored {
-      Score { earned: score, best: 2 * @creditable().size + thin.size }
-    } else {
-      none
-    }
+  scored: Score? = if @is_scored {
+    Score { earned: score, best: 2 * @creditable().size + thin.size }
+  } else {
+    none
+  }
+
+  expect marks.score == scored
+  expect case.lead.send(Server.totals.list()).get(own.author_id)
+    == Totals { cases: 1, credits, possible: @creditable().size, score: scored }
 }
 
 test "the server accepts and marks just what a plain model does" (
@@ -274,7 +279,11 @@ test "the server accepts and marks just what a plain model does" (
     class = [case.started_by("ann"), case.started_by("bo")]
     for step in steps { model.report(case, class, deadline, step) }
 
-    if not model.is_late { case.close() }
+    if not model.is_late {
+      expect case.lead.send(Server.totals.list()).is_empty()
+      case.close()
+    }
+
     for who in Trainee.all { model.expect_marks(case, who, class[Int(who)]) }
   })
 }

@@ -173,6 +173,24 @@ test "nobody outside its class can tell that a case has opened, been reported on
   })
 }
 
+test "neither another lead nor an admin can tell who took part in a closed case, or how they did" {
+  set_time_limit(20m)
+  two_worlds.run(play, worlds => {
+    case = heron.opened()
+    (ann, max, admin) = (case.classmate("ann"), invited("max", :lead).0, signed_in("admin"))
+    _ = worlds.secretly_either(
+      owner: case.lead,
+      outsiders: [max, admin],
+      () => {
+        ann.send(Server.reports.start(case.id))
+        _ = fill_in_report(case, ann)
+        case.lead.post_call(heron.closing(case.lead, case.id))
+      },
+      () => case.lead.post_call(heron.closing(case.lead, case.id)),
+    )
+  })
+}
+
 test "a trainee can't tell who else is in their class" {
   set_time_limit(20m)
   two_worlds.run(play, worlds => {

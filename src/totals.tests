@@ -1,5 +1,6 @@
+import tasks
 import server/scenarios { TestClient }
-import ../share/report { Score }
+import ../share/report { Link, Score }
 import ./account { signed_in }
 import ./heron
 import ./main { play }
@@ -50,5 +51,29 @@ test "a case counts for its lead and for staff who took part, and not for other 
     for outsider in [idler, stranger, signed_in("admin")] {
       expect outsider.send(Server.totals.list()).is_empty()
     }
+  })
+}
+
+test "totals that are read as a case closes on a last citation have all of it or none" {
+  play(() => {
+    simulate(only: [], () => {
+      case = heron.opened()
+      ann = case.started_by("ann")
+      case.cite(ann, case.exit, [case.back_door])
+      link = Link { card: case.chained_exit, finding: case.exit }
+      read = tasks.map_index(3, i => {
+        if i == 0 {
+          _ = ann.post_call(Server.reports.set_cited(case.id, link, true))
+        }
+
+        if i == 1 { case.close() }
+        totals_of("ann", case.lead)
+      })
+
+      is_cited = case.report_of(ann).citations.has(link)
+      score = Score { earned: if is_cited { 2 } else { -1 }, best: 5 }
+      expect read[1] == Totals { cases: 1, credits: Int(is_cited), possible: 2, score }
+      expect read.all(totals => totals is none or totals == read[1])
+    })
   })
 }
