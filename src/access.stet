@@ -111,8 +111,9 @@ fn is_in_debrief(db: State, user: User, id: Str, found: Case) -> Bool {
 // The ids of the cases whose marks the user may see.
 pub fn debriefed_cases(db: State, user: User) -> List<Text> {
   db.cases.all()
-    .keys()
-    .filter(id => db.cases.get(id) is some(found) and is_in_debrief(db, user, id, found))
+    .to_list()
+    .filter(((id, found)) => is_in_debrief(db, user, id, found))
+    .map(entry => copy entry.0)
 }
 
 // ## Classes
@@ -249,6 +250,7 @@ pub fn report_to_edit(db: State, user: User, case_id: Str, now: Moment) -> Repor
 // The ids of those whose marks the user may see.
 pub fn debriefed_authors(db: State, user: User, case_id: Str) -> List<Text> {
   claim succeeds == is_shown(db, user, case_id)
+  claim if succeeds { result.all_distinct(it => it) }
   claim if succeeds {
     every author_id: Text {
       result.has(author_id)

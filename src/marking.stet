@@ -310,6 +310,14 @@ pub fn figures_for(
   report: Report,
   scores_judgment: Bool,
 ) -> Figures {
+  spec marks = mark_report(file, supports, report, scores_judgment)
+  claim result.credits == marks.credits() and result.possible == marks.possible
+  claim result.score == marks.score
+  claim 0 <= result.credits <= result.possible
+  claim if result.score is some(score) { score.earned <= score.best }
+
+  proof nothing_beats_the_best(file, supports, report)
+  proof follow_ups_earn_no_credit(file, supports, report, scores_judgment)
   credits = file.findings.map(it => it.id).count(id => {
     report.findings.has(id)
       and report.stance_on(id) is :report
