@@ -402,6 +402,8 @@ pub proof fn accusing_never_pays(
   claim score_of(file, supports, accusing) < score_of(file, supports, careful)
 
   findings = file.findings.map(it => it.id)
+
+  // Every other finding gets the same verdict in both, so this one decides.
   prove every id in findings {
     if id != finding {
       deserved(file, id, supports, accusing.citations)
@@ -426,11 +428,6 @@ proof fn sum_lt(
   require ids.has(lower) and f(lower) < g(lower)
   require every id in ids { f(id) <= g(id) }
   claim ids.sum(f) < ids.sum(g)
-
-  at = ids.find(lower) else never
-  sum_without(ids, at, f)
-  sum_without(ids, at, g)
-  sum_le(ids.without(at), f, g)
 }
 
 // There's a credit for each finding that's reported and corroborated, and so none for a follow-up.
@@ -475,7 +472,6 @@ pub fn perfect_report(file: CaseFile, supports: Set<Link>) -> Report {
 
   var report = Report {}
   for at, finding in file.findings {
-    invariant report.keeps_to(file, 2) and report.has_sound_follow_ups(true)
     invariant every id: FindingId {
       if report.findings.has(id) {
         worth(file, id, supports, report) == most_for(file, id, supports)

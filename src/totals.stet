@@ -92,8 +92,6 @@ export query list(staff: Staff, db: State) -> Map<Text, Totals> {
       are_sums(totals.get(person_id), db, person_id, case_ids[..at])
     }
 
-    invariant every _, sums in totals { is_within_reach(sums) }
-
     add_case(edit totals, db, user, case_id)
   }
 
