@@ -4,6 +4,8 @@ A web app for training factory auditors. A lead auditor writes an invented cloth
 
 A case can also score judgment, as new ones do. Trainees then either report a finding or say that they'd follow it up, and reporting what they haven't corroborated costs points. A draft's **Edit the briefing** has the setting.
 
+The People screen adds up each person's cases, credits and score. It counts the closed cases that its reader led or took part in, since any other case's marks are kept from them.
+
     ADMIN_EMAIL=you@example.com ADMIN_PASSWORD=a-long-password stet run --watch
 
 Open http://127.0.0.1:8081, sign in with those, and press **Load a sample case** and then **Open to trainees**. To be a trainee, create an account in a private window, with the code that the server prints. Back in the first window, press **Choose the class** and tick that account, and the case appears on its first screen. An admin makes people lead auditors on the People screen, and can demote or disable any other admin. It needs Node 22.15 or later.
@@ -17,6 +19,7 @@ Each case is kept to its own class, but **someone who has seen one run's answers
 - **Marking** (src/marking.stet). Each finding that a trainee chose is corroborated exactly when cited cards that support it come from two different sources, unsupported exactly when no cited card supports it, and otherwise rests on one source. Each cited card is listed as supporting if the notes say so, and otherwise as stray, and no other card is listed. The overlooked findings are exactly the well-supported ones that weren't chosen. Cards from one source never earn credit, and citing more never loses it.
 - **Scores** (src/marking.stet). Where a case scores judgment, the score and the best possible are just what the points in NOTES.md add up to, and the missed follow-ups are exactly the findings with one source that weren't chosen. Otherwise there are none of those. Reporting a finding without corroborating it scores less than following it up with the same cards, and less than leaving it out. There's a credit for each finding that's reported and corroborated, and none for a follow-up. No report scores above the best, and one that cites at most two cards for each finding reaches it. A mark has its author's next step if it's on a follow-up, and otherwise none. The page works out each finding's points, the average and the ranking, which are only tested.
 - **Whose marks** (src/debrief.stet, src/cases.stet). The marks that anyone is sent come from that case's saved setting, file and notes and that author's saved report, and so do the credits and the score on the first screen. Once a case has closed, its lead and those who took part get every report's marks, and nobody else gets any. They get a note for each finding too. The proof stops at what the server sends.
+- **Totals** (src/totals.stet). The totals that a lead or an admin is sent are exactly the sums of each person's marks on the closed cases that the person started, and that the reader led or took part in. Each of those counts once, and nothing else counts, so neither a draft nor an open case does. Only the cases that score judgment add to a score or its best, and with none of those there's no score. Nobody has more credits than were possible, or a score above the best. The proof stops at what the server sends.
 - **Writing a report** (src/reports.stet). While a case is open and has time left, anyone in its class can start, which saves an empty report, and can hand in and take back. They can always read it as it's saved. Until they hand in, they can choose any of its findings and cite any of its cards, up to the limit. Each choice or citation is saved as it was sent, and leaves the rest of the report alone, except that citing chooses the finding and dropping it drops its cards, its follow-up and its next step, which the page is told for its Undo. An Undo that's accepted puts back all that it's given. That it's accepted is only tested.
 - **Following up** (src/reports.stet). Someone can switch a finding just if they could edit their report, it's chosen and the case scores judgment. The same goes for a next step of up to 300 characters, unless Stet's `SavedText` refuses it for overwriting another screen's. Neither changes anything else in the report.
 - **Classes** (src/classes.stet, src/reports.stet). While she's still a lead, a case's lead can add anyone else who has a name saved, and remove anyone who hasn't started, on a draft or on an open case with time left. That changes just the people she named, and anything else is refused. Her list of the class has those she chose who still have a name, and those who have started, each as they stand. That just those with an account or an invitation have a name is only tested. Whoever has started counts as in the class by definition, which is how older cases get theirs.
@@ -28,6 +31,7 @@ Each case is kept to its own class, but **someone who has seen one run's answers
 ## What's only tested
 - That a lead can write, open, copy and close a case, and that her edits are saved as she made them, apart from her ticks of what a card supports, which are proved. src/model.tests compares generated edits, reports and marks with a plain model, src/class_model.tests does the same for classes, and src/deleting.tests tries each delete from a stale screen.
 - That the sample scores judgment, that a copy keeps the setting, and that handing in waits for a next step that has just been typed.
+- That only leads and admins can ask for totals, and that the People screen puts them in the right rows, sorts them by the share earned and follows a case's closing.
 - That nothing else in a reply gives a secret away. src/secrets.tests plays a draft, an open case and a closed one twice with different secrets, classes or hidden next steps, and compares what outsiders are sent, admins included. It can't make up arguments for a few calls, which it names as it runs. The scenes send those by hand, and the proof covers them.
 - That neither the findings' order nor their ids show which the lead wrote first, and that an old draft keeps its notes when its findings get new ids. NOTES.md says where that stops.
 - That a case does close at its deadline, a case's limits on size, and accounts and roles. That only a lead sets someone else's name is also checked on every save.
