@@ -15,27 +15,79 @@ Each case is kept to its own class, but **someone who has seen one run's answers
 [NOTES.md](NOTES.md) has the rules.
 
 ## What's proved
-`stet prove` shows these for every input. They're about calls that return, and they take Stet's store and sign-in on trust.
-- **Marking** (src/marking.stet). Each finding that a trainee chose is corroborated exactly when cited cards that support it come from two different sources, unsupported exactly when no cited card supports it, and otherwise rests on one source. Each cited card is listed as supporting if the notes say so, and otherwise as stray, and no other card is listed. The overlooked findings are exactly the well-supported ones that weren't chosen. Cards from one source never earn credit, and citing more never loses it.
-- **Scores** (src/marking.stet). Where a case scores judgment, the score and the best possible are just what the points in NOTES.md add up to, and the missed follow-ups are exactly the findings with one source that weren't chosen. Otherwise there are none of those. Reporting a finding without corroborating it scores less than following it up with the same cards, and less than leaving it out. There's a credit for each finding that's reported and corroborated, and none for a follow-up. No report scores above the best, and one that cites at most two cards for each finding reaches it. A mark has its author's next step if it's on a follow-up, and otherwise none. The page works out each finding's points, the average and the ranking, which are only tested.
-- **Whose marks** (src/debrief.stet, src/cases.stet). The marks that anyone is sent come from that case's saved setting, file and notes and that author's saved report, and so do the credits and the score on the first screen. Once a case has closed, its lead and those who took part get every report's marks, and nobody else gets any. They get a note for each finding too. The proof stops at what the server sends.
-- **Totals** (src/totals.stet). The totals that a lead or an admin is sent are exactly the sums of each person's marks on the closed cases that the person started, and that the reader led or took part in. Each of those counts once, and nothing else counts, so neither a draft nor an open case does. Only the cases that score judgment add to a score or its best, and with none of those there's no score. Nobody has more credits than were possible, or a score above the best. The proof stops at what the server sends.
-- **Writing a report** (src/reports.stet). While a case is open and has time left, anyone in its class can start, which saves an empty report, and can hand in and take back. They can always read it as it's saved. Until they hand in, they can choose any of its findings and cite any of its cards, up to the limit. Each choice or citation is saved as it was sent, and leaves the rest of the report alone, except that citing chooses the finding and dropping it drops its cards, its follow-up and its next step, which the page is told for its Undo. An Undo that's accepted puts back all that it's given. That it's accepted is only tested.
-- **Following up** (src/reports.stet). Someone can switch a finding just if they could edit their report, it's chosen and the case scores judgment. The same goes for a next step of up to 300 characters, unless Stet's `SavedText` refuses it for overwriting another screen's. Neither changes anything else in the report.
-- **Classes** (src/classes.stet, src/reports.stet). While she's still a lead, a case's lead can add anyone else who has a name saved, and remove anyone who hasn't started, on a draft or on an open case with time left. That changes just the people she named, and anything else is refused. Her list of the class has those she chose who still have a name, and those who have started, each as they stand. That just those with an account or an invitation have a name is only tested. Whoever has started counts as in the class by definition, which is how older cases get theirs.
-- **Closing** (src/stages.stet). Closing by hand never cuts short someone whom the call didn't count, and while there's time left a lead who has counted everyone can close. That the page sends those whom its question counted is only tested.
-- **Changes** (src/rules.stet), by any route or job. Only a lead or an admin starts a case, and it never gets another lead. Nobody else changes it, except that its deadline, or an admin who isn't taking part, may close it. It starts as a draft with an empty class, and only opens if its lead is still a lead, a finding could earn credit and no finding's id came from the counter. Its briefing, "Score judgment" setting, file and notes change only while it's a draft, it isn't made a draft again once someone has started, and once closed it never changes. A new deadline is in the future, and once one has passed the case can only close. Only its lead changes its class, while she's a lead, and before it closes or its deadline passes. Only someone in the class starts. Only its author changes a report, on someone else's open case, before the deadline and while it isn't handed in.
-- **Saved rows** (src/validity.stet). Every case has its file and notes, and someone has a report just if they've started. Every class has its case, whose lead isn't in it. Every card has a source, and no two things in a file share an id. No two sources have the same name, nor two findings the same words. The notes name only the file's cards and findings, and a report keeps to those and to the case's limit. Only a chosen finding is followed up or has a next step, of up to 300 characters, and only in a case that scores judgment. Every change keeps all of that true. It's also checked on every save, and a new release won't start on rows that break it. That names count as the same despite capitals, spaces and invisible characters is only tested, and letters from two alphabets that look alike still count as different.
-- **Secrets** (src/privacy.stet, src/access.stet). Before closing, the notes are only for the case's lead, and a report, with its follow-ups and next steps, only for its author. Afterward they're only for the lead and those who took part. A draft is only for its lead, and any other case for its lead, its class and the admins. Who else is in a class is only for its lead, and for an admin who could close it. For anyone else, changing one of those, or deleting the case, makes no difference to what a query about that case answers, to whether or why a change to that case is refused, or to what it saves in their own report. Someone who may not see a case is answered just as by a server that has none. The list of marks that goes to those who took part is left out for a change of class, and "Whose marks" says just what it holds. Apart from the saved-data rules, only two functions can look inside notes and reports at all. The proof covers the calls that privacy.stet lists, which today are all that take a case's id. Of the list of cases, it covers where the user stands with each, and that it has no case that they may not see. That it has the open ones that they may is only tested. The proof says nothing of timing, or of a copy that's saved in another row or sent on.
+`stet prove` shows these for every input. They're about what the server saves and sends, and **nothing that the page does is proved.** They cover calls that return, and take Stet's store, its sign-in and its saving of typed text on trust.
+
+**Marking** (src/marking.stet)
+- A chosen finding is corroborated exactly when cited cards from two different sources support it. It's unsupported if no cited card does, and otherwise rests on one source.
+- There's a credit for each finding that's reported and corroborated, and none for a follow-up. So cards from one source never earn a credit, and citing more never loses one.
+- A finding's marks list just the cards that were cited for it, and say rightly which of them support it. They show its next step only if it's a follow-up.
+- The overlooked findings are exactly the well-supported ones that weren't chosen.
+
+**Scores** (src/marking.stet)
+- Only a case that scores judgment has scores or missed follow-ups.
+- The score and the best possible are what the points in NOTES.md add up to.
+- The missed follow-ups are exactly the findings with one source that weren't chosen.
+- Reporting a finding without corroborating it scores less than following it up with the same cards, and less than leaving it out.
+- No report scores above the best, and two cards for each finding are enough to reach it.
+
+**Whose marks** (src/debrief.stet, src/cases.stet)
+- Marks come from that author's saved report, and that case's file, notes and setting. So do the credits and the score on the first screen.
+- Once a case has closed, its lead and those who took part get the notes and every report's marks. Nobody else gets any.
+
+**Totals** (src/totals.stet)
+- A person's totals are exactly the sums of their marks on the closed cases that they started, and that the reader led or took part in. Each counts once, and a draft or an open case adds nothing.
+- Only the cases that score judgment add to a score or its best. With none of those, there's no score.
+- Nobody has more credits than were possible, or a score above the best.
+
+**Writing a report** (src/reports.stet)
+- While a case is open and has time left, anyone in its class can start an empty report, hand it in and take it back. They can always read it as it's saved.
+- Until they hand in, they can choose any finding and cite any card, up to the limit. If the case scores judgment, they can also switch a chosen finding between Report and Follow up, and give it a next step of up to 300 characters, unless that would overwrite another screen's.
+- Each of those changes that's accepted is saved as it was sent, and leaves the rest of the report alone. But citing a card also chooses its finding, and dropping a finding drops its cards, its follow-up and its next step.
+- Dropping a finding tells the page what was saved of it, and an Undo that's accepted puts back all that it's given. That replaces any next step that has been written since.
+
+**Classes** (src/classes.stet, src/reports.stet)
+- A case's lead can add any other person whom the app knows, and remove anyone who hasn't started. That changes just the people she named.
+- She can do so only while she's still a lead, on a draft or on an open case with time left. Nobody else can.
+- Only someone in the class can start. Whoever has started counts as in it, which is how older cases get their classes.
+- Her list has those she chose whom the app still knows, and all who have started. It says rightly who has started and who has handed in.
+
+**Closing** (src/stages.stet)
+- Closing by hand is refused if anyone is still working whom the request didn't count. While there's time left, a lead who has counted everyone can close.
+
+**Changes,** by any route or job (src/rules.stet)
+- Only a lead or an admin starts a case. It begins as a draft with an empty class, and never gets another lead.
+- Only its own lead changes it, except that its deadline, or an admin who isn't taking part, may close it.
+- It only opens if she's still a lead, a finding could earn credit, and no finding has one of the old ids that counted up.
+- Its briefing, "Score judgment" setting, file and notes change only while it's a draft. It isn't made a draft again once someone has started.
+- A new deadline is in the future. Once one has passed, the case can only close, and a closed case never changes.
+- Only its author changes a report, on someone else's open case, before the deadline and while it isn't handed in.
+
+**Saved data** (src/validity.stet). Every change keeps these true. They're also checked on every save, and a new release won't start on data that breaks them.
+- Every case has its file and notes, and someone has a report just if they've started. Every class has its case, whose lead isn't in it.
+- Every card has a source, and no two things in a file share an id. No two sources have exactly the same name, nor two findings exactly the same words.
+- The notes and the reports name only the file's cards and findings, and a report keeps to the case's limit on cards.
+- Only a chosen finding is followed up or has a next step, of up to 300 characters, and only in a case that scores judgment.
+
+**Secrets** (src/privacy.stet, src/access.stet)
+- Before closing, the notes are only for the case's lead, and a report, with its follow-ups and next steps, only for its author. Afterward they're only for the lead and those who took part.
+- A draft is only for its lead, and any other case only for its lead, its class and the admins. Anyone else is answered just as by a server with no cases, and doesn't have it on their first screen.
+- Who else she has chosen for a class is only for its lead, and for an admin who could close the case. The list of who has started and handed in goes only to her, and to admins who aren't taking part. After closing, those who took part see each other's names.
+
+For anyone else, a secret makes no difference to what they can read about that case, to whether or why their changes to it are refused, or to what's saved in their own report. The proof covers every call that takes a case's id today, and a new one has to be added to src/privacy.stet by hand. It leaves out:
+- whether any other reply tells a classmate, or an admin, who has started or handed in
+- what's in the reply to an accepted change
+- the first screen, apart from which cases it lists and where the reader stands with each
+- timing, and any copy of a secret that's saved elsewhere or sent on
 
 ## What's only tested
-- That a lead can write, open, copy and close a case, and that her edits are saved as she made them, apart from her ticks of what a card supports, which are proved. src/model.tests compares generated edits, reports and marks with a plain model, src/class_model.tests does the same for classes, and src/deleting.tests tries each delete from a stale screen.
-- That the sample scores judgment, that a copy keeps the setting, and that handing in waits for a next step that has just been typed.
-- That only leads and admins can ask for totals, and that the People screen puts them in the right rows, sorts them by the share earned and follows a case's closing.
-- That nothing else in a reply gives a secret away. src/secrets.tests plays a draft, an open case and a closed one twice with different secrets, classes or hidden next steps, and compares what outsiders are sent, admins included. It can't make up arguments for a few calls, which it names as it runs. The scenes send those by hand, and the proof covers them.
+- That a lead can write, open and copy a case, and that her edits are saved as she made them. It's proved that an accepted tick of what a card supports is saved, but not that later edits, opening or copying keep it. src/model.tests compares generated edits, reports and marks with a plain model, src/class_model.tests does the same for classes, and src/deleting.tests tries each delete from a stale screen.
+- That names count as the same despite capitals, spaces and invisible characters. Some still count as different, such as Turkish capitals of i and letters from two alphabets that look alike, so check that no source is listed twice.
+- That the sample scores judgment, that a copy keeps the setting, that an Undo is accepted, and that handing in waits for a next step that has just been typed. It doesn't stop for a citation or a switch that couldn't be saved. [REVIEWS.md](REVIEWS.md) has that and the other known bugs.
+- That only leads and admins can ask for totals, and that the first screen lists each open case that its reader may see.
+- That nothing else in a reply gives a secret away. src/secrets.tests plays a draft, an open case and a closed one twice with different secrets, classes or hidden next steps, and compares what outsiders are sent, admins included. It can't make up arguments for a few calls, which it names as it runs, so the scenes send those by hand.
 - That neither the findings' order nor their ids show which the lead wrote first, and that an old draft keeps its notes when its findings get new ids. NOTES.md says where that stops.
-- That a case does close at its deadline, a case's limits on size, and accounts and roles. That only a lead sets someone else's name is also checked on every save.
-- The whole page. Its tests read back each figure, list and drawing, and try stale screens, lost replies and a window that narrows. Those that choose a class run in Chromium. The rest have no layout, so only a picture shows if one thing covers another. Others try races, crashes and restarts, and test/largest_case.sh runs the largest case, with a class of 300, through the built server.
+- That a case does close at its deadline, a case's limits on size, and accounts and roles, including that the app knows just those with an account or an invitation. That only a lead sets someone else's name is also checked on every save.
+- The whole page. It works out each finding's points, the averages and the ranking, tells the server whom the closing question counted, and shows, sorts and updates the totals. Its tests read back each figure, list and drawing, and try stale screens, lost replies and a window that narrows. Those that choose a class run in Chromium. The rest have no layout, so only a picture shows if one thing covers another. Others try races, crashes and restarts, and test/largest_case.sh runs the largest case, with a class of 300, through the built server.
 
 ## Working on it
 
