@@ -65,3 +65,73 @@ of them, and I didn't run the tests on them.
 - `cases.get` tells a classmate whether someone else has handed in.
 - The reply to choosing a finding has the size of the class.
 - Editing a card wipes the lead's ticks on it.
+
+## 2027-01-08, a second look, at dfbfa01
+
+The code is the same as above, so that review's bugs still stand. These are new.
+
+### What I tried
+- **Upgrades:** data saved by three earlier builds (3a659c4, 1118153 and 0c7dda8), with a draft, open and closed
+  cases, and a deadline that passed in between. Marks, notes and citations were all kept.
+- **A long history:** 40 closed cases with 100 cards, 30 findings and 60 full reports each, whose totals took
+  0.13 s, and the sample with 296 reports.
+- **Accounts:** links that were used, replaced or withdrawn, joining while invited, a new password, and a changed
+  ADMIN_EMAIL.
+- **The built page in Chromium:** double clicks, Escape, Back after signing out, a half-typed deadline, markup and
+  control characters in text, and phones.
+- **The order of changes, in scenes:** Drop, Undo, handing in and opening on a slow or broken network, two screens
+  editing one finding, and a session that ends while someone types.
+- I saw no wrong mark for what was saved, no leak and no panic.
+
+### Bugs, worst first
+The first three start from the sample. In 1 and 3 it's open to Ann, who has started.
+
+1. **A Drop is saved after citations that were made later, and wipes them.** An outage of 4 s is enough.
+   - *Input.* Ann has cited A1 for finding 1, and follows up 4 with A1. Her network goes down
+     (`tab.set_network(:offline)`). She types "Ask Rina." as 4's next step, and presses "Drop" on finding 1 to
+     start it again. She ticks finding 1 under B1's and C1's "Cite for", and presses "Hand it in". The network
+     comes back, and Lea closes the case.
+   - *Right answer.* Finding 1 is handed in with B1 and C1, for 1 credit and a score of 3, since she cited them
+     after the Drop. That's what she gets if she doesn't type the next step.
+   - *What it did.* It handed the report in without finding 1, for 0 credits and a score of 1. It said "Handed in"
+     and "Dropped the finding and its citations", with no error, and refused the Undo. I saw the same marks from
+     the built server in Chromium.
+   - It doesn't take an outage, or handing in. With just the next step's reply late (`:late_reply(6s)`), and a
+     second or two between her steps, B1 was wiped and C1 stayed.
+
+2. **After an outage, a case opens without a tick that its lead made first, and everyone is marked without it.**
+   This is like the first review's bug 1, but in the lead's notes.
+   - *Input.* In a draft, Lea's network goes down. She ticks finding 4 under C3's "Supports". After 20 s, with the
+     tick still showing, she presses "Open to trainees" and "Open it". The network is back 15 s later. Ann
+     starts, and reports 4 with A1 and C3. Lea closes the case.
+   - *Right answer.* It opens with the tick, and Ann gets a credit and +2. Or else it stays a draft, and Lea is
+     told why, since the notes can't be mended once someone has started.
+   - *What it did.* It opened without the tick, and Ann got no credit and −1. Lea was shown Progress, which has no
+     ticks, and "The server can't be reached. Please try again." Her only hint was that the question had counted
+     5 under "Can earn credit", and not 6.
+
+3. **An Undo that fails can't be tried again, though its message says to, so a saved next step is lost for good.**
+   - *Input.* Ann follows up finding 4 with A1, A2, B1 and C1, and her next step "Ask Rina." is saved. She presses
+     "Drop", cites D1 for finding 4, and presses "Undo". She's told "A finding can cite at most 4 cards in this
+     case. Take one off first.", and takes D1 off.
+   - *Right answer.* She can now press Undo, or her text is at least quoted. Restoring none is allowed by NOTES.md,
+     but she has done what the message asked.
+   - *What it did.* Undo had gone, and so had the four citations and her text.
+   - If she presses Undo in an outage of 35 s, she's told "Please try again.", and it has gone too.
+
+4. **A finding that begins with an accent or a quotation mark is out of order.** This one is small.
+   - *Input.* Under Pay, Lea adds "Zero pay in March", "Émigré workers are paid less", "Fines are taken" and
+     "“Bonus” is withheld".
+   - *Right answer.* Bonus, Émigré, Fines, Zero. NOTES.md says "by topic and then alphabetically".
+   - *What it did.* Fines, Zero, Émigré, Bonus.
+
+### For the owner to decide
+I saw each of these, and none breaks a rule.
+- **An old draft can still open with one source entered twice.** NOTES.md lets a saved pair stay. A draft from
+  3a659c4 had "Pay sheet" with an ordinary space and with a no-break one, and the server opened it with both.
+- **Disabling someone who is invited ends their link.** Once enabled they're "Invited" again, but the link says
+  that it has been used or has expired, so they need a new invitation.
+- **The evidence's search leaves out labels and kinds.** "A1" and "interview" each get "No card mentions …". While a
+  search is typed, a source that the lead adds doesn't appear either.
+- **The bars under "Finding by finding" vanish in a very large class.** They're drawn for 60 reports, and blank
+  for 296. The counts under them remain.
