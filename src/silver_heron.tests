@@ -7,6 +7,7 @@ import ./account { joined, signed_in }
 import ./cases
 import ./classes
 import ./heron
+import ./notes
 import ./people { id_of, invited }
 import ./reports
 import ./stages
@@ -86,3 +87,38 @@ pub fn Sample.report_everything(self, trainee: TestClient) {
 
 pub fn Sample.close(self) { @lead.send(heron.closing(@lead, @id)) }
 pub fn Sample.tab_for(self, reader: TestClient) -> BrowserTab { reader.open_tab("/cases/{@id}") }
+
+// Ticks or unticks a finding in a card's menu, such as "A1: Cite for".
+pub fn Sample.tick(self, tab: BrowserTab, menu: Str, number: Int) {
+  notes.tick(tab, menu, "{number}. {@file.findings[number - 1].statement}")
+}
+
+fn Sample.labels(self, cards: [CardId]) -> Text {
+  "ABCDEF".chars
+    .list()
+    .flat_map(letter => ["{letter}1", "{letter}2", "{letter}3"])
+    .filter(label => cards.has(@card(label)))
+    .join(" ")
+}
+
+// A line for each finding in their saved report, as in "4 Follow up: A1 A2 “Ask Rina.”".
+pub fn Sample.saved_by(self, trainee: TestClient) -> List<Text> {
+  report = (trainee.send(Server.reports.mine(@id)) else panic("they haven't started")).report
+  var lines = List<Text>()
+  for index, finding in @file.findings {
+    if not report.findings.has(finding.id) { continue }
+    (stance, step) = (report.stance_on(finding.id), report.next_step_for(finding.id).text)
+    line = "{index + 1} {stance.label}: {@labels(report.cards_for(finding.id))}"
+    lines.push(if step.is_empty() { line } else { "{line} “{step}”" })
+  }
+
+  lines
+}
+
+// Closes the case, and gives their credits and score, as in "1 of 5, 3 of 13".
+pub fn Sample.marks_at_closing(self, trainee: TestClient) -> Text {
+  @close()
+  standing = trainee.send(Server.cases.list())[0].standing
+  :marked(credits, possible, some(score)) = standing else panic("the sample scores judgment")
+  "{credits} of {possible}, {score.earned} of {score.best}"
+}

@@ -1,0 +1,63 @@
+// Changes on a bad connection. These start from the sample, which Lea leads.
+import test_tabs { BrowserTab, css, wait }
+import server/scenarios { TestClient }
+import ./main { play }
+import ./silver_heron { Sample }
+
+with scenarios, test_tabs
+
+const step_for_4: Str = "Next step for finding 4"
+
+// ## The order of changes
+
+// Ann has cited A1 for finding 1, and follows up 4 with A1.
+fn with_two_findings() -> (Sample, TestClient, BrowserTab) {
+  case = silver_heron.opened()
+  ann = case.started_by("ann")
+  case.report(ann, 1, ["A1"])
+  case.follow_up(ann, 4, ["A1"])
+  (case, ann, case.tab_for(ann))
+}
+
+test "what's cited after a Drop in an outage is handed in" {
+  play(() => {
+    (case, ann, tab) = with_two_findings()
+    tab.set_network(:offline)
+    tab.type(step_for_4, "Ask Rina.")
+    tab.click("Drop finding 1")
+    case.tick(tab, "B1: Cite for", 1)
+    case.tick(tab, "C1: Cite for", 1)
+    tab.click("Hand it in")
+    wait(4s)
+    tab.set_network(:ok)
+    wait(20s)
+    expect tab.is_visible("Take it back")
+    expect case.saved_by(ann) == ["1 Report: B1 C1", "4 Follow up: A1 “Ask Rina.”"]
+    expect case.marks_at_closing(ann) == "1 of 5, 3 of 13"
+  })
+}
+
+test "when replies are late, a Drop takes what was cited before it, and nothing since" {
+  play(() => {
+    (case, ann, tab) = with_two_findings()
+    drops_first = each(true, false)
+    tab.set_network(:late_reply(6s))
+    tab.type(step_for_4, "Ask Rina.")
+    for is_drop in [drops_first, not drops_first] {
+      if is_drop { tab.click("Drop finding 1") } else { case.tick(tab, "B1: Cite for", 1) }
+      tab.set_network(:late_reply(6s), optional: true)
+      wait(1s)
+    }
+
+    wait(6s)
+    follow_up: Str = "4 Follow up: A1 “Ask Rina.”"
+    if drops_first {
+      expect case.saved_by(ann) == ["1 Report: B1", follow_up]
+    } else {
+      expect case.saved_by(ann) == [follow_up]
+      tab.click("Undo")
+      wait(10s)
+      expect case.saved_by(ann) == ["1 Report: A1 B1", follow_up]
+    }
+  })
+}
