@@ -66,6 +66,9 @@ Changes
 - A report cites only the case's own cards, for findings that it has chosen, within the case's limit.
 - Only a chosen finding can be a follow-up or have a next step, which is up to 300 characters.
 
+A bad connection
+- Changes made on one screen take effect in the order that they were made, whatever the network does.
+
 Classes
 - Everyone who has a report on a case is in its class, and only its lead puts anyone there. In a case
   that was saved before there were classes, the class is those who have started.
@@ -120,6 +123,8 @@ Saved rows
 - Switching to Report hides a next step, and switching back restores it.
 - A next step is saved as it's typed, and isn't stored on the device, since it's secret. Handing in waits
   for it, and stops if it can't be saved. If two screens change the same one, the later is asked which to keep.
+- A change that's made after typing a next step waits for it, however long an outage lasts. A next step
+  can't be typed in while its finding is being dropped or brought back, or its report handed in.
 - Dropping a finding drops its cards, its follow-up and its next step. Undo restores them all or none.
 - Trainees see the table of points before they start and while they work. The best possible score would
   hint at the notes, so it's only shown after closing.

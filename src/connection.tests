@@ -1,6 +1,8 @@
 // Changes on a bad connection. These start from the sample, which Lea leads.
 import test_tabs { BrowserTab, css, wait }
 import server/scenarios { TestClient }
+import ./account { signed_in }
+import ./follow_ups { stances }
 import ./main { play }
 import ./silver_heron { Sample }
 
@@ -59,5 +61,43 @@ test "when replies are late, a Drop takes what was cited before it, and nothing 
       wait(10s)
       expect case.saved_by(ann) == ["1 Report: A1 B1", follow_up]
     }
+  })
+}
+
+test "every quick press of a tick or a switch counts, though the last is still being saved" {
+  play(() => {
+    (case, ann, tab) = with_two_findings()
+    tab.set_network(each(:ok, :late_request(3s)))
+    tab.click("B1: Cite for")
+    item = "4. Workers are fined for mistakes"
+    for is_ticked in [true, false, true] {
+      tab.press_in(item, "enter")
+      expect tab.is_checked(item) == is_ticked
+    }
+
+    tab.press("escape")
+    for label in ["Follow up", "Report", "Follow up"] {
+      tab.press_in("{label} finding 1", "enter")
+      expect stances(tab)[0] == label
+    }
+
+    wait(10s)
+    expect case.saved_by(ann) == ["1 Follow up: A1", "4 Follow up: A1 B1"]
+  })
+}
+
+test "leaving the page or signing out doesn't lose a change that's waiting for its turn" {
+  play(() => {
+    (case, _, tab) = with_two_findings()
+    tab.set_network(:offline)
+    tab.type(step_for_4, "Ask.")
+    case.tick(tab, "B1: Cite for", 1)
+    tab.type(step_for_4, "Ask Rina.")
+    case.tick(tab, "C1: Cite for", 1)
+    tab.click(each("Cases", "Sign out"))
+    wait(4s)
+    tab.set_network(:ok)
+    wait(30s)
+    expect case.saved_by(signed_in("ann")) == ["1 Report: A1 B1 C1", "4 Follow up: A1 “Ask Rina.”"]
   })
 }

@@ -72,7 +72,8 @@ fn Scene.is_handed_in(self) -> Bool {
 
 // Returns false if the screen doesn't offer that now. It's pressed by the keyboard, since the page
 // drops a click on a button that has just moved.
-fn Scene.press(self, button: Str) -> Bool {
+fn Scene.press(self, label: Str) -> Bool {
+  button = role(:button, label)
   if not @tab.is_visible(button) or @tab.attribute(button, "aria-busy") == "true" { return false }
   @tab.press_in(button, "enter")
   true
@@ -120,7 +121,10 @@ fn Model.make(edit self, scene: Scene, press: Press) {
     }
     :write(finding) => {
       field = "Next step for finding {finding.number}"
-      if not tab.is_visible(field) or tab.attribute(field, "readonly") is not none { return }
+      if not tab.is_visible(role(:field, field)) or tab.attribute(field, "readonly") is not none {
+        return
+      }
+
       text = "{tab.value(field)}Ask."
       tab.type(field, text)
       expect tab.value(field) == text

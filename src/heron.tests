@@ -8,7 +8,7 @@
 //     2 Wages are too low      A1 A2      one source
 //     3 An exit is locked      B2 C1      well supported
 //     4 Children are employed             nothing
-import calls { Edit, ExportCall, Seen, TextEdit, TextEditId }
+import calls { Edit, ExportCall, SavedText, Seen, TextEdit, TextEditId }
 import server/scenarios { Reply, TestClient }
 import ../share/briefing { Briefing }
 import ../share/case_file {
@@ -162,7 +162,12 @@ pub fn Heron.switch(self, trainee: TestClient, finding: FindingId, stance: Stanc
 }
 
 // The call that a tab which is up to date would make.
-pub fn writing(trainee: TestClient, id: Str, finding: FindingId, text: Str) -> ExportCall<()> {
+pub fn writing(
+  trainee: TestClient,
+  id: Str,
+  finding: FindingId,
+  text: Str,
+) -> ExportCall<SavedText> {
   report = trainee.send(Server.reports.mine(id))?.report else Report {}
   saved = report.next_step_for(finding)
   Server.reports.write_next_step(id, finding, TextEdit {
@@ -174,7 +179,7 @@ pub fn writing(trainee: TestClient, id: Str, finding: FindingId, text: Str) -> E
 }
 
 pub fn Heron.write(self, trainee: TestClient, finding: FindingId, next_step: Str) {
-  trainee.send(writing(trainee, @id, finding, next_step))
+  _ = trainee.send(writing(trainee, @id, finding, next_step))
 }
 
 pub fn Heron.report_of(self, trainee: TestClient) -> Report {

@@ -215,12 +215,12 @@ test "follow-ups and next steps are secret until closing, and a hidden next step
 
     switching = Server.reports.set_stance(case.id, case.finding(7), :follow_up)
     writing = heron.writing(ann, case.id, case.finding(7), "")
-    for call in [switching, writing] {
-      expect ann.send(call) fails e and e.message.contains("Take it back")
-    }
+    expect ann.send(switching) fails e and e.message.contains("Take it back")
+    expect ann.send(writing) fails e and e.message.contains("Take it back")
 
     ann.send(Server.reports.set_handed_in(case.id, false))
-    for call in [switching, writing] { ann.send(call) }
+    ann.send(switching)
+    _ = ann.send(writing)
 
     readers = [case.lead, case.started_by("bo"), signed_in("cy"), signed_in("admin")]
     addresses = ["/", "/cases/{case.id}", "/cases/{case.id}/reports/{id_of(case.lead, "ann")}"]

@@ -231,7 +231,7 @@ fn send_report_call(edit db: State, edit tx: Tx, user: User, id: Text, call: Rep
     :set_cited(link, is_on) => reports.set_cited(user, edit db, edit tx, id, link, is_on)
     :set_stance(finding, stance) => reports.set_stance(user, edit db, edit tx, id, finding, stance)
     :write_next_step(finding, typed) =>
-      reports.write_next_step(user, edit db, edit tx, id, finding, typed)
+      _ = reports.write_next_step(user, edit db, edit tx, id, finding, typed)
     :set_handed_in(is_on) => reports.set_handed_in(user, edit db, edit tx, id, is_on)
   }
 }

@@ -1,6 +1,6 @@
 // A trainee's own report, while its case is open. Nothing here reads the lead's notes, so no answer
 // or refusal can hint at them.
-import calls { TextEdit }
+import calls { SavedText, TextEdit }
 import server/backend { Tx, User }
 import server/private_rows { Private }
 import ../share/case_file { CardId, FindingId }
@@ -195,6 +195,7 @@ export mutation set_stance(
   save(edit db, user, case_id, report)
 }
 
+// Returns the next step as it's now saved.
 export mutation write_next_step(
   user: User,
   edit db: State,
@@ -202,7 +203,7 @@ export mutation write_next_step(
   case_id: Text,
   finding: FindingId,
   typed: TextEdit,
-) {
+) -> SavedText {
   claim if (old db).is_valid() {
     succeeds
       == (may_follow_up(old db, user, case_id, tx.now, finding)
@@ -221,6 +222,7 @@ export mutation write_next_step(
   is_scored = access.case(db, user, case_id).briefing.scores_judgment
   report_edits.write_next_step(edit report, is_scored, finding, typed)
   save(edit db, user, case_id, report)
+  report.next_step_for(finding)
 }
 
 export mutation set_handed_in(

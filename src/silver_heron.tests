@@ -94,8 +94,7 @@ pub fn Sample.tick(self, tab: BrowserTab, menu: Str, number: Int) {
 }
 
 fn Sample.labels(self, cards: [CardId]) -> Text {
-  "ABCDEF".chars
-    .list()
+  "ABCDEF".chars.list()
     .flat_map(letter => ["{letter}1", "{letter}2", "{letter}3"])
     .filter(label => cards.has(@card(label)))
     .join(" ")

@@ -4,9 +4,13 @@ import typing
 import ../../share/case_file { FindingId }
 import ../../share/report { max_next_step }
 import ../../src/reports
+import ./changes
 
 // A report is secret, and a classroom's devices are often shared.
 live texts = typing.saver("next steps", keep_on_device: false)
+
+// Each field as this tab last saved it.
+var written = Map<Text, SavedText>()
 
 fn field_for(case_id: Str, finding: FindingId) -> Text { "{case_id}/{Int(finding)}/" }
 
@@ -14,8 +18,20 @@ task save_next_steps {
   await @texts.keep_saving((field, typed) => {
     [case_id, number, _] = field.split('/').list() else panic("`field_for` names each field")
     finding = FindingId(number.to_int() else panic("`field_for` names each field"))
-    await Server.reports.write_next_step(case_id, finding, typed)
+    @written[field] = await Server.reports.write_next_step(case_id, finding, typed)
   })
+}
+
+action write(case_id: Text, finding: FindingId, saved: SavedText, text: Text) {
+  overlap if running
+
+  field = field_for(case_id, finding)
+  before = @written.get(field)
+  await changes.wait_to_write(case_id, finding, text)
+
+  // If earlier typing was saved meanwhile, this follows on from it, and doesn't clash with it.
+  base = if @written.get(field) is some(since) and since != before { since } else { saved }
+  @texts.set(field, base, text)
 }
 
 // Sends all that has been typed for the case, and says whether it was saved.
@@ -34,7 +50,7 @@ pub view NextStepField(
   is_locked: Bool,
 ) {
   live field = field_for(case_id, finding)
-  live text = @texts.get(@field, saved)
+  live text = changes.latest_text(case_id, finding) else @texts.get(@field, saved)
 
   <label>
     <span>"Next step"<span class="sr-only">" for finding {number}"</span></span>
@@ -44,7 +60,7 @@ pub view NextStepField(
       data-never-store=""
       readonly={is_locked}
       value={@text}
-      on.input={@texts.set(@field, saved, value)}
+      on.input={write(case_id, finding, saved, value)}
     ></textarea>
   </label>
   if not @text.is_empty() {

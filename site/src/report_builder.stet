@@ -6,6 +6,7 @@ import ../../share/case_file { Card, Finding, FindingId }
 import ../../share/report { Dropped, Link, Report, Stance }
 import ../../src/cases { ShownCase }
 import ../../src/reports { OwnReport }
+import ./changes
 import ./evidence { EvidenceBoard }
 import ./labels
 import ./next_steps { NextStep, NextStepField, UnsavedSteps }
@@ -36,12 +37,7 @@ pub view ReportBuilder(case: ShownCase, own: OwnReport) {
 view CiteMenu(case: ShownCase, own: OwnReport, card: Card) {
   live cited_for = case.file.findings.map(finding => finding.id).filter(finding => {
     link = Link { card: card.id, finding }
-
-    // A tick shows before it's saved, and goes back by itself if it's refused.
-    unsaved = Server.reports.set_cited.pending.last_where(
-      call => call.args.case_id == case.id and call.args.link == link
-    )
-    unsaved?.args.is_cited else own.report.citations.has(link)
+    changes.latest_link(case.id, link) else own.report.citations.has(link)
   })
 
   <FindingNumbers file={case.file} linked={@cited_for}/>
@@ -52,10 +48,9 @@ view CiteMenu(case: ShownCase, own: OwnReport, card: Card) {
         card={card}
         verb="Cite for"
         linked={@cited_for}
-        on.choose={Server.reports.set_cited(
+        on.choose={changes.tick(
           case.id,
-          Link { card: card.id, finding: value.finding },
-          value.is_linked,
+          :cite(Link { card: card.id, finding: value.finding }, value.is_linked),
         )}
       />
     </span>
@@ -65,11 +60,11 @@ view CiteMenu(case: ShownCase, own: OwnReport, card: Card) {
 action hand_in(case_id: Text) {
   skip if running
 
-  if await next_steps.finish_saving(case_id) {
-    await Server.reports.set_handed_in(case_id, true)
-  } else {
-    toasts.show("A next step hasn't been saved, so your report wasn't handed in.", kind: :error)
-  }
+  await changes.save_last(case_id, () => await Server.reports.set_handed_in(case_id, true))
+}
+
+fn take_back(case_id: Text) {
+  await changes.save(case_id, :other, () => await Server.reports.set_handed_in(case_id, false))
 }
 
 view ReportHeading(case_id: Text, own: OwnReport) {
@@ -79,9 +74,7 @@ view ReportHeading(case_id: Text, own: OwnReport) {
       <p>"{own.report.findings.size.with_noun("finding", "findings")}, saved as you go"</p>
     </hgroup>
     if own.is_handed_in {
-      <button class="end" on.click={await Server.reports.set_handed_in(case_id, false)}>
-        "Take it back"
-      </button>
+      <button class="end" on.click={await take_back(case_id)}>"Take it back"</button>
     } else {
       <button class="primary end" disabled={hand_in.running} on.click={hand_in(case_id)}>
         "Hand it in"
@@ -103,28 +96,35 @@ view ReportHeading(case_id: Text, own: OwnReport) {
 action drop_finding(case_id: Text, finding: FindingId) {
   overlap if running
 
-  // What has just been typed has to be saved first, or Undo wouldn't have it.
-  _ = await next_steps.finish_saving(case_id)
-  dropped = await Server.reports.set_chosen(case_id, finding, false)
-  next_steps.discard_unsaved(case_id, finding)
+  var dropped = Dropped {}
+  await changes.save(case_id, :drop_or_undo(finding), () => {
+    dropped = await Server.reports.set_chosen(case_id, finding, false)
+    next_steps.discard_unsaved(case_id, finding)
+  })
+
   if dropped == Dropped {} { return }
 
   what: Str = if dropped.stance is :follow_up { "follow-up" } else { "finding" }
   with_cards: Str = if dropped.cards.is_empty() { "" } else { " and its citations" }
   if await toasts.show_with_button("Dropped the {what}{with_cards}", "Undo") {
-    await Server.reports.undo_drop(case_id, finding, dropped)
+    await changes.save(case_id, :drop_or_undo(finding), () => {
+      await Server.reports.undo_drop(case_id, finding, dropped)
+    })
   }
 }
 
 view ChosenFinding(case: ShownCase, own: OwnReport, finding: Finding) {
   live cards = own.report.cards_for(finding.id)
   live number = labels.finding_number(case.file, finding.id)
-
-  // A switch shows before it's saved, and goes back by itself if it's refused.
-  live stance = Server.reports.set_stance.pending.last_where(
-    call => call.args.case_id == case.id and call.args.finding == finding.id
-  )?.args.stance else own.report.stance_on(finding.id)
+  live stance = changes.latest_stance(case.id, finding.id) else own.report.stance_on(finding.id)
   live sources_needed = if @stance is :report { 2 } else { 1 }
+
+  fn take_off(card: Card) {
+    link = Link { card: card.id, finding: finding.id }
+    await changes.save(case.id, :tick(:cite(link, false)), () => {
+      await Server.reports.set_cited(case.id, link, false)
+    })
+  }
 
   <article class="side-finding">
     <FindingHeading file={case.file} finding={finding}>
@@ -144,13 +144,7 @@ view ChosenFinding(case: ShownCase, own: OwnReport, finding: Finding) {
           <button
             class="plain uncite"
             aria-label="Take {labels.card_label(case.file, card)} off finding {@number}"
-            on.click={
-              await Server.reports.set_cited(
-                case.id,
-                Link { card: card.id, finding: finding.id },
-                false,
-              )
-            }
+            on.click={await take_off(card)}
           >
             <Icon name={icons.x}/>
           </button>
@@ -171,7 +165,7 @@ view ChosenFinding(case: ShownCase, own: OwnReport, finding: Finding) {
         <StanceSwitch
           number={@number}
           stance={@stance}
-          on.switch={Server.reports.set_stance(case.id, finding.id, value)}
+          on.switch={changes.tick(case.id, :switch(finding.id, value))}
         />
       }
     }
@@ -185,7 +179,7 @@ view ChosenFinding(case: ShownCase, own: OwnReport, finding: Finding) {
           finding={finding.id}
           number={@number}
           saved={saved}
-          is_locked={hand_in.running}
+          is_locked={hand_in.running or changes.has_unsaved(case.id, :drop_or_undo(finding.id))}
         />
       }
     }
@@ -210,6 +204,12 @@ view StanceSwitch(number: Int, stance: Stance, on.switch: Stance) {
 view OtherFindings(case: ShownCase, report: Report) {
   live others = case.file.findings.filter(finding => not report.findings.has(finding.id))
 
+  fn add(finding: FindingId) {
+    await changes.save(case.id, :other, () => {
+      _ = await Server.reports.set_chosen(case.id, finding, true)
+    })
+  }
+
   if not @others.is_empty() {
     <h3 class="eyebrow">"Possible findings"</h3>
     <ul class="other-findings">
@@ -220,7 +220,7 @@ view OtherFindings(case: ShownCase, report: Report) {
             <button
               class="ghost small"
               aria-label="Add finding {number}"
-              on.click={_ = await Server.reports.set_chosen(case.id, finding.id, true)}
+              on.click={await add(finding.id)}
             >
               <Icon name={icons.plus}/>
               "Add"
