@@ -1,7 +1,9 @@
 // Changes on a bad connection. These start from the sample, which Lea leads.
 import test_tabs { BrowserTab, css, wait }
 import server/scenarios { TestClient }
+import ../share/stage { Stage }
 import ./account { signed_in }
+import ./cases
 import ./follow_ups { stances }
 import ./main { play }
 import ./silver_heron { Sample }
@@ -99,5 +101,90 @@ test "leaving the page or signing out doesn't lose a change that's waiting for i
     tab.set_network(:ok)
     wait(30s)
     expect case.saved_by(signed_in("ann")) == ["1 Report: A1 B1 C1", "4 Follow up: A1 “Ask Rina.”"]
+  })
+}
+
+// ## Opening and handing in
+
+fn stage_of(case: Sample) -> Stage { case.lead.send(Server.cases.get(case.id)).stage }
+
+// The press comes 20 seconds into an outage of 35.
+fn press_in_outage(tab: BrowserTab, buttons: [Str]) {
+  wait(20s)
+  for button in buttons { tab.click(button) }
+  wait(15s)
+  tab.set_network(:ok)
+  wait(1m)
+}
+
+test "a case isn't opened without a tick that was made or taken off in an outage" {
+  play(() => {
+    case = silver_heron.drafted()
+    tab = case.tab_for(case.lead)
+    (card, change, marks) =
+      each(("C3", "Ticking", "1 of 6, 2 of 14"), ("A1", "Unticking", "0 of 5, -2 of 13"))
+    tab.set_network(:offline)
+    case.tick(tab, "{card}: Supports", 4)
+    press_in_outage(tab, ["Open to trainees", "Open it"])
+    expect stage_of(case) is :draft
+    told = "The case wasn't opened. {change} finding 4 under {card} wasn't saved."
+    expect tab.has_text(css("body"), told)
+
+    tab.click("Cancel")
+    case.tick(tab, "{card}: Supports", 4)
+    expect tab.has_text(css("body"), told)
+    tab.click("Open to trainees")
+    tab.click("Open it")
+    expect stage_of(case) is :open and not tab.has_text(css("body"), told)
+    ann = case.started_by("ann")
+    case.report(ann, 4, ["A1", "C3"])
+    expect case.marks_at_closing(ann) == marks
+  })
+}
+
+test "a report isn't handed in without a citation or a switch that was made in an outage" {
+  play(() => {
+    (case, is_switch) = (silver_heron.opened(), each(false, true))
+    ann = case.started_by("ann")
+    if is_switch { case.report(ann, 4, ["A1"]) } else { case.report(ann, 1, ["B1"]) }
+    tab = case.tab_for(ann)
+    change: Str = if is_switch {
+      "Switching finding 4 to Follow up"
+    } else {
+      "Citing C1 for finding 1"
+    }
+
+    told = "Your report wasn't handed in. {change} wasn't saved."
+
+    tab.set_network(:offline)
+    if is_switch { tab.click("Follow up finding 4") } else { case.tick(tab, "C1: Cite for", 1) }
+    press_in_outage(tab, ["Hand it in"])
+    expect not tab.is_visible("Take it back") and tab.has_text(css("body"), told)
+
+    if is_switch { tab.click("Follow up finding 4") } else { case.tick(tab, "C1: Cite for", 1) }
+    tab.click("Hand it in")
+    expect tab.is_visible("Take it back") and not tab.has_text(css("body"), told)
+    expect case.marks_at_closing(ann)
+      == if is_switch { "0 of 5, 1 of 13" } else { "1 of 5, 2 of 13" }
+  })
+}
+
+test "a citation that's refused holds up handing in, unless that came before the press" {
+  play(() => {
+    (case, waits_for_refusal) = (silver_heron.opened(), each(false, true))
+    ann = case.started_by("ann")
+    case.report(ann, 1, ["A1", "A2", "B1", "C1"])
+    tab = case.tab_for(ann)
+    tab.set_network(:late_request(3s))
+    case.tick(tab, "B2: Cite for", 1)
+    if not waits_for_refusal { tab.click("Hand it in") }
+    wait(10s)
+    expect tab.has_text(css("body"), "A finding can cite at most 4 cards in this case.")
+    told: Str = "Your report wasn't handed in. Citing B2 for finding 1 wasn't saved."
+    expect tab.has_text(css("body"), told) == not waits_for_refusal
+
+    tab.click("Hand it in")
+    expect tab.is_visible("Take it back") and case.saved_by(ann) == ["1 Report: A1 A2 B1 C1"]
+    expect case.marks_at_closing(ann) == "1 of 5, 2 of 13"
   })
 }

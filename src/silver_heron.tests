@@ -27,6 +27,15 @@ pub fn opened(scores_judgment: Bool = true) -> Sample {
   Sample { lead, id, file: lead.send(Server.cases.get(id)).file }
 }
 
+// Leaves it a draft, whose class is Ann.
+pub fn drafted() -> Sample {
+  lead = invited("lea", :lead).0
+  id = lead.send(Server.cases.load_sample())
+  _ = joined("ann")
+  lead.send(Server.classes.set_members(id, [id_of(lead, "ann")], true))
+  Sample { lead, id, file: lead.send(Server.cases.get(id)).file }
+}
+
 // Opens a copy of it to these people.
 pub fn Sample.run_again(
   self,
