@@ -3,6 +3,7 @@
 import test_tabs { BrowserTab, css, role, wait }
 import server/scenarios { TestClient }
 import ../share/report { Stance }
+import ./follow_ups { stances }
 import ./heron { Heron }
 import ./main { play }
 import ./reports
@@ -12,6 +13,7 @@ with scenarios, test_tabs
 table Finding | number: Int | statement: Str {
   hours       | 1           | "Hours are too long"
   wages       | 2           | "Wages are too low"
+  exit        | 3           | "An exit is locked"
 }
 
 table Card  | label: Str {
@@ -36,7 +38,7 @@ data Model { entries: Map<Finding, Entry>, has_refusal: Bool = false }
 
 data Scene { case: Heron, ann: TestClient, tab: BrowserTab }
 
-// Ann follows up both findings, with A1 and A2.
+// Ann follows up the first two findings, with A1 and A2.
 fn following_up() -> (Scene, Model) {
   case = heron.opened()
   ann = case.started_by("ann")
@@ -46,7 +48,10 @@ fn following_up() -> (Scene, Model) {
   }
 
   entry = Entry { cards: Set.of([Card.march, Card.april]), stance: :follow_up }
-  model = Model { entries: Map.of(Finding.all, finding => (finding, copy entry)) }
+  model = Model {
+    entries: Map.of([Finding.hours, Finding.wages], finding => (finding, copy entry)),
+  }
+
   (Scene { case, ann, tab: ann.open_tab(case.address()) }, model)
 }
 
@@ -54,7 +59,7 @@ fn Scene.saved(self) -> Map<Finding, Entry> {
   report = @case.report_of(@ann)
   cards = [@case.march, @case.april, @case.long_days, @case.back_door]
   var entries = Map<Finding, Entry>()
-  for index, id in [@case.hours, @case.wages] {
+  for index, id in [@case.hours, @case.wages, @case.exit] {
     if not report.findings.has(id) { continue }
     entries[Finding.all[index]] = Entry {
       cards: Set.of(Card.all.filter(card => report.cards_for(id).has(cards[Int(card)]))),
@@ -196,4 +201,47 @@ test "any two changes to a finding that are made in an outage keep their order" 
 
   steps: List<(Press, Fault)> = [(each(presses), :none_new), (each(presses), :none_new)]
   expect_order_is_kept(:offline, steps, hands_in_before: each(1, 2))
+}
+
+// ## Handing in
+
+// A change fails 30 seconds after it's made, so all are still being saved at the press.
+fn expect_all_is_handed_in(presses: [Press], is_outage_long: Bool) {
+  play(() => {
+    (scene, first) = following_up()
+    tab = scene.tab
+    var model = first
+    tab.set_network(:offline)
+    for press in presses {
+      model.make(scene, press)
+      wait(600ms)
+    }
+
+    wait(15s)
+    tab.click("Hand it in")
+    wait(if is_outage_long { 20s } else { 2s })
+    tab.set_network(:ok)
+    wait(1m)
+    if scene.is_handed_in() {
+      expect scene.saved() == model.entries and not model.has_refusal
+      return
+    }
+
+    expect is_outage_long or model.has_refusal
+    expect tab.has_text(css("body"), "Your report wasn't handed in.")
+    shown = (tab.texts(css(".card-chip b")), stances(tab))
+    tab.click("Hand it in")
+    expect scene.is_handed_in()
+    expect (tab.texts(css(".card-chip b")), tab.texts(css(".stance"))) == shown
+  })
+}
+
+type Presses = List<Press> where it.size <= 8
+
+test "a report is handed in with all that was being saved, or its author is told" (
+  presses: Presses,
+  is_outage_long: Bool,
+) {
+  set_time_limit(5m)
+  expect_all_is_handed_in(presses, is_outage_long)
 }
