@@ -68,6 +68,8 @@ Changes
 
 A bad connection
 - Changes made on one screen take effect in the order that they were made, whatever the network does.
+- A report is never handed in, nor a case opened, without a change that was made on that screen and was
+  still being saved when the button was pressed.
 
 Classes
 - Everyone who has a report on a case is in its class, and only its lead puts anyone there. In a case
@@ -116,6 +118,10 @@ Saved rows
   replaced when a draft is opened, and stay in a case that's already open or closed.
 - A report is saved as it's made. Handing it in tells the lead and locks it, and its author can take it
   back while the case is open. At closing every report is marked, whether or not it was handed in.
+- Handing in and opening wait for every change that's being saved, including a draft's class. If any
+  fails, they stop and say which, until that's dismissed or the button is pressed again. That press goes
+  ahead with what the screen then shows. A change that had already failed holds nothing up.
+- Canceling the opening question while it waits leaves the case a draft.
 - "Score judgment" is under "Edit the briefing". It's on for a new case and the sample, and off for a case
   that was saved before there was such a setting.
 - A chosen finding begins as Report. Switching it keeps its cards, and citing never switches it. The limit

@@ -8,6 +8,7 @@ import ./authoring
 import ./cases
 import ./heron { Heron }
 import ./main { play }
+import ./notes { tick }
 
 with scenarios, test_tabs
 
@@ -76,5 +77,28 @@ test "a change of any kind that fails holds up opening once, and the lead is tol
 
     tab.click("Open it")
     expect is_open(case)
+  })
+}
+
+test "opening waits for a slow change, and goes ahead with it unless the lead cancels" {
+  play(() => {
+    (case, cancels) = (heron.drafted(), each(false, true))
+    tab = case.lead.open_tab(case.address())
+    tab.set_network(:offline)
+    tick(tab, "C2: Supports", "3. An exit is locked")
+    tab.click("Open to trainees")
+    tab.type("Deadline (optional)", "2027-03-02T10:00")
+    tab.click("Open it")
+    wait(4s)
+    if cancels {
+      tab.press("escape")
+      tab.click("Discard it")
+    }
+
+    tab.set_network(:ok)
+    wait(20s)
+    expect case.seen_draft().value.notes[2].cards.has(case.first_aid)
+    expect is_open(case) == not cancels and tab.count(css("dialog")) == 0
+    expect (case.lead.send(Server.cases.get(case.id)).deadline is none) == cancels
   })
 }

@@ -1,9 +1,11 @@
 // The dialogs in which a lead starts a case, or edits its briefing.
+import calls { Edit }
 import editing { Draft }
 import router
 import ../../share/briefing { Briefing }
 import ../../src/authoring
 import ../../src/cases
+import ./changes
 import ./layout { Field, FormButtons, FormDialog, TextArea }
 
 pub view NewCaseDialog(on.close) {
@@ -27,15 +29,16 @@ pub view NewCaseDialog(on.close) {
 pub view EditBriefingDialog(case_id: Text, briefing: Briefing, on.close) {
   var draft = Draft.of(briefing)
 
+  fn save(change: Edit<Briefing>) {
+    await changes.save(case_id, "Editing the briefing", () => {
+      await Server.authoring.edit_briefing(case_id, change)
+    })
+
+    on.close()
+  }
+
   <FormDialog title="Edit the briefing" on.close={on.close()}>
-    <form
-      edits={edit @draft}
-      key={case_id}
-      on.submit={
-        await Server.authoring.edit_briefing(case_id, form)
-        on.close()
-      }
-    >
+    <form edits={edit @draft} key={case_id} on.submit={await save(form)}>
       <BriefingFields briefing={edit @draft}/>
       <label>
         <input type="checkbox" checked={edit @draft.scores_judgment}/>

@@ -11,6 +11,7 @@ import ../../src/notes { Note }
 import ../../src/reports { Participant }
 import ../../src/stages
 import ./briefing_forms { EditBriefingDialog }
+import ./changes
 import ./stage_buttons { DeadlineDialog }
 
 pub view CaseMenu(case: ShownCase, notes: List<Note>, roster: List<Participant>) {
@@ -38,7 +39,10 @@ pub view CaseMenu(case: ShownCase, notes: List<Note>, roster: List<Participant>)
       accept: "Delete it",
       is_destructive: true,
     ) {
-      await Server.authoring.delete_draft(case.id, @decision.seen)
+      await changes.save(case.id, "Deleting the draft", () => {
+        await Server.authoring.delete_draft(case.id, @decision.seen)
+      })
+
       router.push("/")
     }
   }

@@ -1,20 +1,35 @@
-// The changes that this tab has made to a case and hasn't yet saved. Stet sends mutations in the
-// order that they're called, but a next step is sent some time after it's typed. So each change
-// waits here for its turn, and for what was typed before it.
+// The changes that this tab has made to a draft or a report, and hasn't yet saved. Stet sends
+// mutations in the order that they're called, but a next step is sent some time after it's typed,
+// and a mutation goes ahead though the one before it has failed. So each change waits here for its
+// turn, and opening or handing in waits to hear that all were saved.
 import calls { CallError }
 import widgets/toasts
 import ../../share/case_file { FindingId }
 import ../../share/report { Link, Stance }
+import ../../src/classes
+import ../../src/notes
 import ../../src/reports
 import ./next_steps
 
 // A change that shows before it's saved, and goes back by itself if it fails.
-pub type Tick = cite(Link, Bool) | switch(FindingId, Stance)
+pub type Tick =
+  | cite(Link, Bool)
+  | support(Link, Bool)
+  | switch(FindingId, Stance)
+  | place(people: List<Text>, Bool)
 
 // What a screen has to know of a change while it's being saved.
 pub type Change = tick(Tick) | write(FindingId, Text) | drop_or_undo(FindingId) | other
 
-data Unsaved { number: Int, case_id: Text, change: Change, is_sent: Bool = false }
+data Unsaved {
+  number: Int,
+  case_id: Text,
+  change: Change,
+  is_sent: Bool = false,
+
+  // A sentence for each earlier change to the case that has failed since this one was made.
+  losses: List<Text> = [],
+}
 
 var unsaved: List<Unsaved> = []
 var last_number = 0
@@ -27,7 +42,9 @@ live ticks = @unsaved.filter(it => it.change is :tick(_))
 
 pub fn latest_link(case_id: Str, link: Link) -> Bool? {
   for it in reverse @ticks {
-    if it.case_id == case_id and it.change is :tick(:cite(ticked, is_on)) and ticked == link {
+    if it.case_id == case_id
+        and it.change is :tick(:cite(ticked, is_on) | :support(ticked, is_on))
+        and ticked == link {
       return is_on
     }
   }
@@ -39,6 +56,18 @@ pub fn latest_stance(case_id: Str, finding: FindingId) -> Stance? {
   for it in reverse @ticks {
     if it.case_id == case_id and it.change is :tick(:switch(id, stance)) and id == finding {
       return stance
+    }
+  }
+
+  none
+}
+
+pub fn latest_place(case_id: Str, person_id: Text) -> Bool? {
+  for it in reverse @ticks {
+    if it.case_id == case_id
+        and it.change is :tick(:place(people, are_in))
+        and people.has(person_id) {
+      return are_in
     }
   }
 
@@ -74,27 +103,50 @@ fn pass_turn(number: Int) {
   }
 }
 
-// The next change goes as soon as `send` waits, so it has to begin by calling its mutation.
-pub fn save(case_id: Text, change: Change, send: fn() fails CallError) {
+// `doing` names the change if it's lost, as in "Dropping finding 2". The next change goes as soon
+// as `send` waits, so that has to begin by calling its mutation.
+pub fn save(case_id: Text, doing: Text, change: Change = :other, send: fn() fails CallError) {
   number = join(case_id, change)
   on_exit(() => leave(number))
   await until has_turn(number)
   _ = await next_steps.finish_saving(case_id)
   pass_turn(number)
-  await send()
+  await send() catch e {
+    outcome: Str = if e.kind is :uncertain { "may not have been" } else { "wasn't" }
+    for edit later in @unsaved {
+      if later.number > number and later.case_id == case_id {
+        later.losses.push("{doing} {outcome} saved.")
+      }
+    }
+
+    fail e
+  }
 }
 
-pub fn tick(case_id: Text, made: Tick) { save_tick(@last_number, case_id, made) }
+pub fn save_tick(case_id: Text, doing: Text, made: Tick) {
+  await save(case_id, doing, change: :tick(made), () => await send_tick(case_id, made))
+}
+
+// The same, without waiting.
+pub fn tick(case_id: Text, doing: Text, made: Tick) {
+  start_tick(@last_number, case_id, doing, made)
+}
 
 // The page only counts both halves of a double press if they go to an action that queues. No two
 // have the same `id`, so none waits there.
-action save_tick(id: Int, case_id: Text, made: Tick) {
+action start_tick(id: Int, case_id: Text, doing: Text, made: Tick) {
   queue if running for id
 
-  await save(case_id, :tick(made), () => match made {
-    :cite(link, is_cited) => await Server.reports.set_cited(case_id, link, is_cited)
+  await save_tick(case_id, doing, made)
+}
+
+fn send_tick(case_id: Text, made: Tick) {
+  match made {
+    :cite(link, is_on) => await Server.reports.set_cited(case_id, link, is_on)
+    :support(link, is_on) => await Server.notes.set_support(case_id, link, is_on)
     :switch(finding, stance) => await Server.reports.set_stance(case_id, finding, stance)
-  })
+    :place(people, are_in) => await Server.classes.set_members(case_id, people, are_in)
+  }
 }
 
 // Holds a keystroke until the changes before it have been sent. The caller then saves it at once.
@@ -104,16 +156,31 @@ pub fn wait_to_write(case_id: Text, finding: FindingId, text: Text) {
   await until has_turn(number)
 }
 
-// The same as `save`, for handing in, which is refused unless all that was typed has been saved.
-pub fn save_last(case_id: Text, send: fn() fails CallError) {
+// ## Opening and handing in
+
+// Only calls `send` once every change that's being saved now has been. If one fails, it says
+// `refusal` and what was lost. That change has then left the screen, so it holds up no later press.
+pub fn save_last(case_id: Text, refusal: Text, send: fn() fails CallError) {
+  tell.stop()
   number = join(case_id, :other)
   on_exit(() => leave(number))
-  await until has_turn(number)
-  if not await next_steps.finish_saving(case_id) {
+  await until @unsaved[0].number == number
+  is_typing_saved = await next_steps.finish_saving(case_id)
+  losses = @unsaved[0].losses
+  if not losses.is_empty() { tell("{refusal} {losses.join(" ")}") }
+  if not is_typing_saved {
     toasts.show("A next step hasn't been saved, so your report wasn't handed in.", kind: :error)
-    return
   }
 
-  pass_turn(number)
-  await send()
+  if losses.is_empty() and is_typing_saved {
+    pass_turn(number)
+    await send()
+  }
+}
+
+// It stays while the changes are made again, and goes at the next try.
+action tell(text: Text) {
+  restart if running
+
+  _ = await toasts.show_with_button(text, "OK", kind: :error, duration: 0s)
 }

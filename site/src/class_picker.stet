@@ -3,9 +3,9 @@ import fields
 import icons { Icon }
 import extra/data_table
 import widgets/dialog
-import ../../src/classes
 import ../../src/people { Person }
 import ../../src/reports { Participant }
+import ./changes
 import ./people_screen { account_status, role_title }
 
 pub const nobody_can_start: Str = "The class is empty, so nobody can start yet."
@@ -22,6 +22,10 @@ pub view ClassButton(case_id: Text, roster: List<Participant>) {
 data Candidate { person: Person, role: Text, account: Text, place: Text }
 
 Candidate is fields.Fields
+
+fn placing(who: Str, are_in: Bool) -> Text {
+  if are_in { "Adding {who} to the class" } else { "Removing {who} from the class" }
+}
 
 view ClassDialog(case_id: Text, roster: List<Participant>, on.close) {
   live everyone = Server.people.list()
@@ -59,6 +63,11 @@ view ClassDialog(case_id: Text, roster: List<Participant>, on.close) {
   live addable = @found.filter(id => not @statuses.has(id))
   live removable = @found.filter(id => @statuses.get(id) == :not_started)
 
+  fn place_all(people: List<Text>, are_in: Bool) {
+    doing = placing(people.size.with_noun("person", "people"), are_in)
+    await changes.save_tick(case_id, doing, :place(people, are_in))
+  }
+
   <dialog.Dialog class="class-dialog" aria-label="Choose the class" on.close={on.close()}>
     <hgroup>
       <h2>"Choose the class"</h2>
@@ -92,14 +101,12 @@ view ClassDialog(case_id: Text, roster: List<Participant>, on.close) {
     </data_table.Table>
     <footer>
       if not @removable.is_empty() {
-        <button on.click={await Server.classes.set_members(case_id, @removable, false)}>
+        <button on.click={await place_all(@removable, false)}>
           "Remove the {@removable.size} found"
         </button>
       }
       if not @addable.is_empty() {
-        <button on.click={await Server.classes.set_members(case_id, @addable, true)}>
-          "Add the {@addable.size} found"
-        </button>
+        <button on.click={await place_all(@addable, true)}>"Add the {@addable.size} found"</button>
       }
       <button class="primary" on.click={on.close()}>"Done"</button>
     </footer>
@@ -108,10 +115,7 @@ view ClassDialog(case_id: Text, roster: List<Participant>, on.close) {
 
 // `status` is none for someone who isn't in the class.
 view Tick(case_id: Text, person: Person, status: reports.Status?) {
-  // A tick shows before it's saved, and goes back by itself if it's refused.
-  live unsaved = Server.classes.set_members.pending.last_where(
-    call => call.args.case_id == case_id and call.args.people.has(person.id)
-  )?.args.are_in
+  live unsaved = changes.latest_place(case_id, person.id)
   live has_started = status is some(:working | :handed_in)
 
   <label class="tick">
@@ -120,7 +124,7 @@ view Tick(case_id: Text, person: Person, status: reports.Status?) {
       aria-label="{person.name}, {person.email}"
       checked={@unsaved else (status is not none)}
       disabled={@has_started}
-      on.change={Server.classes.set_members(case_id, [person.id], checked)}
+      on.change={changes.tick(case_id, placing(person.name, checked), :place([person.id], checked))}
     />
     <span>{person.name}<small class="muted">{person.email}</small></span>
     if @has_started { <span class="badge">"Started"</span> }

@@ -7,10 +7,12 @@ import ../../share/case_file { Card, CaseFile, Finding, Source }
 import ../../share/report { Link }
 import ../../src/authoring { FindingDetails, WholeCard, WholeFinding }
 import ../../src/notes { Note }
+import ./changes
 import ./evidence { EvidenceBoard }
 import ./file_forms
+import ./labels
 import ./notes_view { NotedFinding }
-import ./workbench { FindingNumbers, LinkMenu, Workbench }
+import ./workbench { Choice, FindingNumbers, LinkMenu, Workbench }
 
 pub view Editor(case_id: Text, file: CaseFile, notes: List<Note>) {
   var is_adding_source = false
@@ -61,6 +63,7 @@ view SourceButtons(case_id: Text, file: CaseFile, source: Source) {
     "Add a card"
   </button>
   <EditMenu
+    case_id={case_id}
     name={source.details.name}
     on.edit={@is_editing = true}
     on.delete={await Server.authoring.delete_source(case_id, @decision.seen)}
@@ -82,20 +85,23 @@ view CardButtons(case_id: Text, file: CaseFile, card: Card, notes: List<Note>) {
   live saved = notes_view.supported_by(notes, card.id)
   live supported = file.findings.map(finding => finding.id).filter(finding => {
     link = Link { card: card.id, finding }
-
-    // A tick shows before it's saved, and goes back by itself if it's refused.
-    unsaved = Server.notes.set_support.pending.last_where(
-      call => call.args.case_id == case_id and call.args.link == link
-    )
-    unsaved?.args.supports else @saved.has(finding)
+    changes.latest_link(case_id, link) else @saved.has(finding)
   })
 
   live decision = calls.deciding_on(WholeCard { card, supports: @saved })
   var is_editing = false
 
+  fn tick(choice: Choice) {
+    (label, number) = (labels.card_label(file, card), labels.finding_number(file, choice.finding))
+    verb: Str = if choice.is_linked { "Ticking" } else { "Unticking" }
+    link = Link { card: card.id, finding: choice.finding }
+    changes.tick(case_id, "{verb} finding {number} under {label}", :support(link, choice.is_linked))
+  }
+
   <FindingNumbers file={file} linked={@supported}/>
   <span class="row end">
     <EditMenu
+      case_id={case_id}
       name={card.details.title}
       on.edit={@is_editing = true}
       on.delete={await Server.authoring.delete_card(case_id, @decision.seen)}
@@ -106,11 +112,7 @@ view CardButtons(case_id: Text, file: CaseFile, card: Card, notes: List<Note>) {
         card={card}
         verb="Supports"
         linked={@supported}
-        on.choose={Server.notes.set_support(
-          case_id,
-          Link { card: card.id, finding: value.finding },
-          value.is_linked,
-        )}
+        on.choose={tick(value)}
       />
     }
   </span>
@@ -160,6 +162,7 @@ view EditableFinding(case_id: Text, file: CaseFile, finding: Finding, note: Note
 
   <NotedFinding file={file} finding={finding} note={note}>
     <EditMenu
+      case_id={case_id}
       name={finding.statement}
       on.edit={@is_editing = true}
       on.delete={await Server.authoring.delete_finding(case_id, @decision.seen)}
@@ -175,14 +178,14 @@ view EditableFinding(case_id: Text, file: CaseFile, finding: Finding, note: Note
   }
 }
 
-view EditMenu(name: Str, on.edit, on.delete) {
+view EditMenu(case_id: Text, name: Str, on.edit, on.delete) {
   <menus.Menu class="ghost icon small" aria-label="Change {name}">
     view label() { <Icon name={icons.ellipsis}/> }
     <menus.MenuItem on.click={on.edit()}>"Edit"</menus.MenuItem>
     <menus.MenuItem
       on.click={
         if await dialog.confirm("Delete “{name}”?", accept: "Delete it", is_destructive: true) {
-          await on.delete()
+          await changes.save(case_id, "Deleting “{name}”", () => await on.delete())
         }
       }
     >

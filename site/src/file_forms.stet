@@ -1,9 +1,11 @@
 // The dialogs in which a lead adds or edits a source, a card or a finding.
+import calls { Edit }
 import editing { Draft }
 import ../../share/case_file {
   Card, CardDetails, CaseFile, FindingId, Source, SourceDetails, SourceId, SourceKind, Topic,
 }
 import ../../src/authoring { FindingDetails }
+import ./changes
 import ./labels
 import ./layout { Field, FormButtons, FormDialog, TextArea }
 
@@ -12,15 +14,16 @@ import ./layout { Field, FormButtons, FormDialog, TextArea }
 pub view NewSourceDialog(case_id: Text, on.close) {
   var draft = Draft<SourceDetails>.blank()
 
+  fn save(details: SourceDetails) {
+    await changes.save(case_id, "Adding the source “{details.name}”", () => {
+      _ = await Server.authoring.add_source(case_id, details)
+    })
+
+    on.close()
+  }
+
   <FormDialog title="Add a source" on.close={on.close()}>
-    <form
-      edits={edit @draft}
-      key={case_id}
-      on.submit={
-        _ = await Server.authoring.add_source(case_id, form)
-        on.close()
-      }
-    >
+    <form edits={edit @draft} key={case_id} on.submit={await save(form)}>
       <SourceFields source={edit @draft}/>
       <FormButtons save="Save" on.cancel={on.close()}/>
     </form>
@@ -30,15 +33,16 @@ pub view NewSourceDialog(case_id: Text, on.close) {
 pub view EditSourceDialog(case_id: Text, source: Source, on.close) {
   var draft = Draft.of(source.details)
 
+  fn save(change: Edit<SourceDetails>) {
+    await changes.save(case_id, "Editing the source “{source.details.name}”", () => {
+      await Server.authoring.edit_source(case_id, source.id, change)
+    })
+
+    on.close()
+  }
+
   <FormDialog title="Edit the source" on.close={on.close()}>
-    <form
-      edits={edit @draft}
-      key={source.id}
-      on.submit={
-        await Server.authoring.edit_source(case_id, source.id, form)
-        on.close()
-      }
-    >
+    <form edits={edit @draft} key={source.id} on.submit={await save(form)}>
       <SourceFields source={edit @draft}/>
       <FormButtons save="Save" on.cancel={on.close()}/>
     </form>
@@ -69,15 +73,16 @@ view SourceFields(edit source: Draft<SourceDetails>) {
 pub view NewCardDialog(case_id: Text, file: CaseFile, source: SourceId, on.close) {
   var draft = Draft<CardDetails>.blank().preset((edit new) => new.source.set(source))
 
+  fn save(details: CardDetails) {
+    await changes.save(case_id, "Adding the card “{details.title}”", () => {
+      _ = await Server.authoring.add_card(case_id, details)
+    })
+
+    on.close()
+  }
+
   <FormDialog title="Add a card" on.close={on.close()}>
-    <form
-      edits={edit @draft}
-      key={source}
-      on.submit={
-        _ = await Server.authoring.add_card(case_id, form)
-        on.close()
-      }
-    >
+    <form edits={edit @draft} key={source} on.submit={await save(form)}>
       <CardFields file={file} card={edit @draft}/>
       <FormButtons save="Save" on.cancel={on.close()}/>
     </form>
@@ -87,15 +92,16 @@ pub view NewCardDialog(case_id: Text, file: CaseFile, source: SourceId, on.close
 pub view EditCardDialog(case_id: Text, file: CaseFile, card: Card, on.close) {
   var draft = Draft.of(card.details)
 
+  fn save(change: Edit<CardDetails>) {
+    await changes.save(case_id, "Editing the card “{card.details.title}”", () => {
+      await Server.authoring.edit_card(case_id, card.id, change)
+    })
+
+    on.close()
+  }
+
   <FormDialog title="Edit the card" on.close={on.close()}>
-    <form
-      edits={edit @draft}
-      key={card.id}
-      on.submit={
-        await Server.authoring.edit_card(case_id, card.id, form)
-        on.close()
-      }
-    >
+    <form edits={edit @draft} key={card.id} on.submit={await save(form)}>
       <CardFields file={file} card={edit @draft}/>
       <FormButtons save="Save" on.cancel={on.close()}/>
     </form>
@@ -122,15 +128,16 @@ view CardFields(file: CaseFile, edit card: Draft<CardDetails>) {
 pub view NewFindingDialog(case_id: Text, on.close) {
   var draft = Draft<FindingDetails>.blank()
 
+  fn save(details: FindingDetails) {
+    await changes.save(case_id, "Adding the finding “{details.statement}”", () => {
+      _ = await Server.authoring.add_finding(case_id, details)
+    })
+
+    on.close()
+  }
+
   <FormDialog title="Add a possible finding" on.close={on.close()}>
-    <form
-      edits={edit @draft}
-      key={case_id}
-      on.submit={
-        _ = await Server.authoring.add_finding(case_id, form)
-        on.close()
-      }
-    >
+    <form edits={edit @draft} key={case_id} on.submit={await save(form)}>
       <FindingFields finding={edit @draft}/>
       <FormButtons save="Save" on.cancel={on.close()}/>
     </form>
@@ -140,15 +147,16 @@ pub view NewFindingDialog(case_id: Text, on.close) {
 pub view EditFindingDialog(case_id: Text, id: FindingId, details: FindingDetails, on.close) {
   var draft = Draft.of(details)
 
+  fn save(change: Edit<FindingDetails>) {
+    await changes.save(case_id, "Editing the finding “{details.statement}”", () => {
+      await Server.authoring.edit_finding(case_id, id, change)
+    })
+
+    on.close()
+  }
+
   <FormDialog title="Edit the finding" on.close={on.close()}>
-    <form
-      edits={edit @draft}
-      key={id}
-      on.submit={
-        await Server.authoring.edit_finding(case_id, id, form)
-        on.close()
-      }
-    >
+    <form edits={edit @draft} key={id} on.submit={await save(form)}>
       <FindingFields finding={edit @draft}/>
       <FormButtons save="Save" on.cancel={on.close()}/>
     </form>

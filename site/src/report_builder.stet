@@ -2,7 +2,7 @@
 // which cards really support a finding.
 import icons { Icon }
 import widgets/toasts
-import ../../share/case_file { Card, Finding, FindingId }
+import ../../share/case_file { Card, CaseFile, Finding, FindingId }
 import ../../share/report { Dropped, Link, Report, Stance }
 import ../../src/cases { ShownCase }
 import ../../src/reports { OwnReport }
@@ -34,6 +34,15 @@ pub view ReportBuilder(case: ShownCase, own: OwnReport) {
   </Workbench>
 }
 
+fn citing(file: CaseFile, card: Card, finding: FindingId, is_cited: Bool) -> Text {
+  (label, number) = (labels.card_label(file, card), labels.finding_number(file, finding))
+  if is_cited {
+    "Citing {label} for finding {number}"
+  } else {
+    "Taking {label} off finding {number}"
+  }
+}
+
 view CiteMenu(case: ShownCase, own: OwnReport, card: Card) {
   live cited_for = case.file.findings.map(finding => finding.id).filter(finding => {
     link = Link { card: card.id, finding }
@@ -50,6 +59,7 @@ view CiteMenu(case: ShownCase, own: OwnReport, card: Card) {
         linked={@cited_for}
         on.choose={changes.tick(
           case.id,
+          citing(case.file, card, value.finding, value.is_linked),
           :cite(Link { card: card.id, finding: value.finding }, value.is_linked),
         )}
       />
@@ -60,11 +70,15 @@ view CiteMenu(case: ShownCase, own: OwnReport, card: Card) {
 action hand_in(case_id: Text) {
   skip if running
 
-  await changes.save_last(case_id, () => await Server.reports.set_handed_in(case_id, true))
+  await changes.save_last(case_id, "Your report wasn't handed in.", () => {
+    await Server.reports.set_handed_in(case_id, true)
+  })
 }
 
 fn take_back(case_id: Text) {
-  await changes.save(case_id, :other, () => await Server.reports.set_handed_in(case_id, false))
+  await changes.save(case_id, "Taking the report back", () => {
+    await Server.reports.set_handed_in(case_id, false)
+  })
 }
 
 view ReportHeading(case_id: Text, own: OwnReport) {
@@ -93,11 +107,11 @@ view ReportHeading(case_id: Text, own: OwnReport) {
 }
 
 // This isn't in ChosenFinding, which has gone by the time that Undo is pressed.
-action drop_finding(case_id: Text, finding: FindingId) {
+action drop_finding(case_id: Text, finding: FindingId, number: Int) {
   overlap if running
 
   var dropped = Dropped {}
-  await changes.save(case_id, :drop_or_undo(finding), () => {
+  await changes.save(case_id, "Dropping finding {number}", change: :drop_or_undo(finding), () => {
     dropped = await Server.reports.set_chosen(case_id, finding, false)
     next_steps.discard_unsaved(case_id, finding)
   })
@@ -107,9 +121,12 @@ action drop_finding(case_id: Text, finding: FindingId) {
   what: Str = if dropped.stance is :follow_up { "follow-up" } else { "finding" }
   with_cards: Str = if dropped.cards.is_empty() { "" } else { " and its citations" }
   if await toasts.show_with_button("Dropped the {what}{with_cards}", "Undo") {
-    await changes.save(case_id, :drop_or_undo(finding), () => {
-      await Server.reports.undo_drop(case_id, finding, dropped)
-    })
+    await changes.save(
+      case_id,
+      "Bringing back finding {number}",
+      change: :drop_or_undo(finding),
+      () => { await Server.reports.undo_drop(case_id, finding, dropped) },
+    )
   }
 }
 
@@ -121,9 +138,7 @@ view ChosenFinding(case: ShownCase, own: OwnReport, finding: Finding) {
 
   fn take_off(card: Card) {
     link = Link { card: card.id, finding: finding.id }
-    await changes.save(case.id, :tick(:cite(link, false)), () => {
-      await Server.reports.set_cited(case.id, link, false)
-    })
+    await changes.save_tick(case.id, citing(case.file, card, finding.id, false), :cite(link, false))
   }
 
   <article class="side-finding">
@@ -132,7 +147,7 @@ view ChosenFinding(case: ShownCase, own: OwnReport, finding: Finding) {
         <button
           class="ghost small"
           aria-label="Drop finding {@number}"
-          on.click={drop_finding(case.id, finding.id)}
+          on.click={drop_finding(case.id, finding.id, @number)}
         >
           "Drop"
         </button>
@@ -165,7 +180,11 @@ view ChosenFinding(case: ShownCase, own: OwnReport, finding: Finding) {
         <StanceSwitch
           number={@number}
           stance={@stance}
-          on.switch={changes.tick(case.id, :switch(finding.id, value))}
+          on.switch={changes.tick(
+            case.id,
+            "Switching finding {@number} to {value.label}",
+            :switch(finding.id, value),
+          )}
         />
       }
     }
@@ -204,8 +223,8 @@ view StanceSwitch(number: Int, stance: Stance, on.switch: Stance) {
 view OtherFindings(case: ShownCase, report: Report) {
   live others = case.file.findings.filter(finding => not report.findings.has(finding.id))
 
-  fn add(finding: FindingId) {
-    await changes.save(case.id, :other, () => {
+  fn add(finding: FindingId, number: Int) {
+    await changes.save(case.id, "Adding finding {number}", () => {
       _ = await Server.reports.set_chosen(case.id, finding, true)
     })
   }
@@ -220,7 +239,7 @@ view OtherFindings(case: ShownCase, report: Report) {
             <button
               class="ghost small"
               aria-label="Add finding {number}"
-              on.click={await add(finding.id)}
+              on.click={await add(finding.id, number)}
             >
               <Icon name={icons.plus}/>
               "Add"

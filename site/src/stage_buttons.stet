@@ -9,6 +9,7 @@ import ../../src/cases { ShownCase }
 import ../../src/notes { Note }
 import ../../src/reports { Participant }
 import ../../src/stages
+import ./changes
 import ./class_picker { nobody_can_start }
 import ./layout { Field, FormButtons, FormDialog }
 
@@ -29,17 +30,27 @@ pub view Deadline(at: Moment) {
 pub view OpenButton(case: ShownCase, notes: List<Note>, class_size: Int) {
   var is_asking = false
 
+  action open(deadline: Moment?) {
+    skip if running
+
+    await changes.save_last(case.id, "The case wasn't opened.", () => {
+      await Server.stages.open(case.id, deadline)
+      @is_asking = false
+    })
+  }
+
+  // Opening may still be waiting for earlier changes.
+  fn cancel() {
+    open.stop()
+    @is_asking = false
+  }
+
   <button class="primary" on.click={@is_asking = true}>
     <Icon name={icons.send}/>"Open to trainees"
   </button>
   if @is_asking {
-    <FormDialog title="Open this case?" on.close={@is_asking = false}>
-      <form
-        on.submit={
-          await Server.stages.open(case.id, form)
-          @is_asking = false
-        }
-      >
+    <FormDialog title="Open this case?" on.close={cancel()}>
+      <form on.submit={open(form)}>
         <dl class="stats">
           <div>
             <dt>"Can earn credit"</dt><dd>"{notes.count(it => it.verdict is :corroborated)}"</dd>
@@ -60,7 +71,7 @@ pub view OpenButton(case: ShownCase, notes: List<Note>, class_size: Int) {
           <p>"The class has {class_size.with_noun("person", "people")}."</p>
         }
         <DeadlineField name="deadline"/>
-        <FormButtons save="Open it" on.cancel={@is_asking = false}/>
+        <FormButtons save="Open it" on.cancel={cancel()}/>
       </form>
     </FormDialog>
   }
