@@ -1,10 +1,11 @@
 // Changes on a bad connection. These start from the sample, which Lea leads.
-import test_tabs { BrowserTab, css, wait }
+import test_tabs { BrowserTab, css, role, wait }
 import server/scenarios { TestClient }
 import ../share/stage { Stage }
 import ./account { signed_in }
 import ./cases
 import ./follow_ups { stances }
+import ./heron
 import ./main { play }
 import ./silver_heron { Sample }
 
@@ -186,5 +187,50 @@ test "a citation that's refused holds up handing in, unless that came before the
     tab.click("Hand it in")
     expect tab.is_visible("Take it back") and case.saved_by(ann) == ["1 Report: A1 A2 B1 C1"]
     expect case.marks_at_closing(ann) == "1 of 5, 2 of 13"
+  })
+}
+
+// ## Undo
+
+// Ann follows up 4 with these cards and this saved next step.
+fn following_up(cards: [Str], next_step: Str) -> (Sample, TestClient, BrowserTab) {
+  case = silver_heron.opened()
+  ann = case.started_by("ann")
+  case.follow_up(ann, 4, cards)
+  _ = ann.send(heron.writing(ann, case.id, case.finding(4), next_step))
+  (case, ann, case.tab_for(ann))
+}
+
+fn offers_undo(tab: BrowserTab) -> Bool { tab.is_visible(role(:button, "Undo")) }
+
+test "an Undo that's refused can be pressed again, once there's room for its cards" {
+  play(() => {
+    (case, ann, tab) = following_up(["A1", "A2", "B1", "C1"], "Ask Rina.")
+    tab.click("Drop finding 4")
+    case.tick(tab, "D1: Cite for", 4)
+    tab.click("Undo")
+    expect tab.has_text(css("body"), "Take one off first.")
+    expect case.saved_by(ann) == ["4 Report: D1"]
+
+    wait(1m)
+    tab.click("Take D1 off finding 4")
+    tab.click("Undo")
+    expect case.saved_by(ann) == ["4 Follow up: A1 A2 B1 C1 “Ask Rina.”"]
+    expect tab.value(step_for_4) == "Ask Rina." and not offers_undo(tab)
+    expect case.marks_at_closing(ann) == "0 of 5, 1 of 13"
+  })
+}
+
+test "an Undo that's lost in an outage can be pressed again" {
+  play(() => {
+    (case, ann, tab) = following_up(["A1"], "Ask Rina.")
+    tab.click("Drop finding 4")
+    tab.set_network(:offline)
+    tab.click("Undo")
+    wait(2m)
+    tab.set_network(:ok)
+    wait(10s)
+    tab.click("Undo")
+    expect case.saved_by(ann) == ["4 Follow up: A1 “Ask Rina.”"] and not offers_undo(tab)
   })
 }
