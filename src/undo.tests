@@ -1,0 +1,98 @@
+// Pressing Undo never loses what was dropped, whatever stands in its way.
+import test_server { every_time }
+import test_tabs { BrowserTab, css, in_row, role, wait }
+import server/scenarios { TestClient, kill, start }
+import ./follow_ups { stances }
+import ./heron { Heron }
+import ./main { play }
+import ./notes { tick }
+import ./reports
+
+with scenarios, test_tabs
+
+const field: Str = "Next step for finding 2"
+
+data Scene { case: Heron, ann: TestClient, tab: BrowserTab }
+
+// Ann follows up finding 2 with as many cards as she may, and its next step is saved.
+fn following_up() -> Scene {
+  case = heron.opened()
+  ann = case.started_by("ann")
+  case.cite(ann, case.wages, [case.march, case.april, case.long_days])
+  case.switch(ann, case.wages, :follow_up)
+  case.write(ann, case.wages, "Ask Amina.")
+  Scene { case, ann, tab: ann.open_tab(case.address()) }
+}
+
+// Her report, as the screen shows it.
+fn Scene.shown(self) -> (List<Text>, List<Text>, Text) {
+  next_step: Text = if @tab.is_visible(role(:field, field)) { @tab.value(field) } else { "" }
+  (stances(@tab), @tab.texts(css(".card-chip b")), next_step)
+}
+
+fn Scene.offers_undo(self) -> Bool { @tab.is_visible(role(:button, "Undo")) }
+
+type Obstacle = no_room | handed_in | offline | lost_requests | lost_replies | server_down
+
+fn Scene.set_obstacle(self, obstacle: Obstacle, is_on: Bool) {
+  match obstacle {
+    :no_room => tick(@tab, "C1: Cite for", "2. Wages are too low")
+    :handed_in => @tab.click(if is_on { "Hand it in" } else { "Take it back" })
+    :server_down => if is_on { kill() } else { start([]) }
+    _ if not is_on => @tab.set_network(:ok)
+    :offline => @tab.set_network(:offline)
+    :lost_requests => @tab.set_network(:lost_request(every_time))
+    :lost_replies => @tab.set_network(:lost_reply(every_time))
+  }
+}
+
+test "after each press of Undo, all that was dropped is back or Undo is still on offer" {
+  set_time_limit(3m)
+  play(() => {
+    (scene, obstacle) = (following_up(), each(Obstacle.all))
+    (tab, before) = (scene.tab, scene.shown())
+    tab.click("Drop finding 2")
+    scene.set_obstacle(obstacle, true)
+    for _ in 0..2 {
+      if scene.offers_undo() { tab.click("Undo") }
+      wait(90s)
+      expect scene.shown() == before or scene.offers_undo()
+    }
+
+    scene.set_obstacle(obstacle, false)
+    wait(30s)
+    if scene.offers_undo() { tab.click("Undo") }
+    wait(5s)
+    expect scene.shown() == before and not scene.offers_undo()
+    tab.reload()
+    expect scene.shown() == before
+  })
+}
+
+type Ending = dismissing | leaving | closing | closing_as_it_is_sent
+
+test "an Undo that has failed stays on offer until it's dismissed, the page is left or the case closes" {
+  play(() => {
+    scene = following_up()
+    tab = scene.tab
+    tab.click("Drop finding 2")
+    scene.set_obstacle(:no_room, true)
+    tab.click("Undo")
+    wait(2m)
+    expect scene.offers_undo()
+
+    match each(Ending.all) {
+      :dismissing => tab.click(in_row("Finding 2 wasn't brought back", "Dismiss"))
+      :leaving => tab.click("Cases")
+      :closing => scene.case.close()
+      :closing_as_it_is_sent => {
+        tab.set_network(:late_request(1s))
+        tab.click("Undo")
+        scene.case.close()
+      }
+    }
+
+    wait(5s)
+    expect not scene.offers_undo()
+  })
+}
