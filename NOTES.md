@@ -70,6 +70,8 @@ A bad connection
 - Changes made on one screen take effect in the order that they were made, whatever the network does.
 - A report is never handed in, nor a case opened, without a change that was made on that screen and was
   still being saved when the button was pressed.
+- Pressing Undo never loses what was dropped. It all comes back, or Undo can be pressed again while the
+  case is open.
 
 Classes
 - Everyone who has a report on a case is in its class, and only its lead puts anyone there. In a case
@@ -132,6 +134,8 @@ Saved rows
 - A change that's made after typing a next step waits for it, however long an outage lasts. A next step
   can't be typed in while its finding is being dropped or brought back, or its report handed in.
 - Dropping a finding drops its cards, its follow-up and its next step. Undo restores them all or none.
+- Undo is offered for 10 seconds. Once it has failed, it stays on offer until it works, it's dismissed, its
+  case's page is left, or the case closes.
 - Trainees see the table of points before they start and while they work. The best possible score would
   hint at the notes, so it's only shown after closing.
 - The counts "On one source" and "Unsupported" are of reported findings alone.

@@ -1,12 +1,11 @@
 // Pressing Undo never loses what was dropped, whatever stands in its way.
 import test_server { every_time }
-import test_tabs { BrowserTab, css, in_row, role, wait }
+import test_tabs { BrowserTab, css, role, wait }
 import server/scenarios { TestClient, kill, start }
 import ./follow_ups { stances }
 import ./heron { Heron }
 import ./main { play }
 import ./notes { tick }
-import ./reports
 
 with scenarios, test_tabs
 
@@ -56,7 +55,10 @@ test "after each press of Undo, all that was dropped is back or Undo is still on
     for _ in 0..2 {
       if scene.offers_undo() { tab.click("Undo") }
       wait(90s)
-      expect scene.shown() == before or scene.offers_undo()
+
+      // It may have reached a server that has gone down, so the page waits to hear.
+      is_waiting = obstacle is :server_down and tab.has_text(css("body"), "Waiting for the server.")
+      expect scene.shown() == before or scene.offers_undo() or is_waiting
     }
 
     scene.set_obstacle(obstacle, false)
@@ -82,7 +84,7 @@ test "an Undo that has failed stays on offer until it's dismissed, the page is l
     expect scene.offers_undo()
 
     match each(Ending.all) {
-      :dismissing => tab.click(in_row("Finding 2 wasn't brought back", "Dismiss"))
+      :dismissing => tab.click(css("[data-kind=warning] [aria-label=Dismiss]"))
       :leaving => tab.click("Cases")
       :closing => scene.case.close()
       :closing_as_it_is_sent => {
@@ -94,5 +96,39 @@ test "an Undo that has failed stays on offer until it's dismissed, the page is l
 
     wait(5s)
     expect not scene.offers_undo()
+  })
+}
+
+test "an Undo that's pressed after leaving the case's page, and fails, is on offer until it closes" {
+  play(() => {
+    scene = following_up()
+    tab = scene.tab
+    tab.click("Drop finding 2")
+    scene.set_obstacle(:no_room, true)
+    tab.click("Cases")
+    tab.click("Undo")
+    wait(1m)
+    expect scene.offers_undo()
+    scene.case.close()
+    wait(5s)
+    expect not scene.offers_undo()
+  })
+}
+
+test "a report isn't handed in without an Undo that was still being saved" {
+  play(() => {
+    scene = following_up()
+    (tab, before) = (scene.tab, scene.shown())
+    tab.click("Drop finding 2")
+    tab.set_network(:offline)
+    tab.click("Undo")
+    wait(20s)
+    tab.click("Hand it in")
+    wait(15s)
+    tab.set_network(:ok)
+    wait(10s)
+    expect tab.has_text(css("body"), "wasn't handed in. Bringing back finding 2 wasn't saved.")
+    tab.click("Undo")
+    expect scene.shown() == before
   })
 }

@@ -6,6 +6,7 @@ import widgets/dialog
 import widgets/toasts
 import widgets/tooltips
 import ../../src/account
+import ./dropping { FailedUndos }
 import ./sign_in { SignInAgain }
 
 // Goes around every screen, including those for visitors.
@@ -61,6 +62,7 @@ pub view Shell(children: view()) in Layout {
       </div>
     </header>
     children()
+    <FailedUndos/>
   </div>
 }
 

@@ -1,12 +1,12 @@
 // A trainee's report, as they build it. It counts the sources that they've cited, but it can't know
 // which cards really support a finding.
 import icons { Icon }
-import widgets/toasts
 import ../../share/case_file { Card, CaseFile, Finding, FindingId }
-import ../../share/report { Dropped, Link, Report, Stance }
+import ../../share/report { Link, Report, Stance }
 import ../../src/cases { ShownCase }
 import ../../src/reports { OwnReport }
 import ./changes
+import ./dropping
 import ./evidence { EvidenceBoard }
 import ./labels
 import ./next_steps { NextStep, NextStepField, UnsavedSteps }
@@ -14,6 +14,11 @@ import ./scores { PointsTable }
 import ./workbench { CardChips, FindingHeading, FindingNumbers, LinkMenu, Workbench }
 
 pub view ReportBuilder(case: ShownCase, own: OwnReport) {
+  task end_undos_on_leaving {
+    on_exit(() => dropping.end_failed_undos(case.id))
+    await until false
+  }
+
   <Workbench side_title="My report">
     view evidence() {
       <EvidenceBoard file={case.file}>
@@ -106,30 +111,6 @@ view ReportHeading(case_id: Text, own: OwnReport) {
   }
 }
 
-// This isn't in ChosenFinding, which has gone by the time that Undo is pressed.
-action drop_finding(case_id: Text, finding: FindingId, number: Int) {
-  overlap if running
-
-  var dropped = Dropped {}
-  await changes.save(case_id, "Dropping finding {number}", change: :drop_or_undo(finding), () => {
-    dropped = await Server.reports.set_chosen(case_id, finding, false)
-    next_steps.discard_unsaved(case_id, finding)
-  })
-
-  if dropped == Dropped {} { return }
-
-  what: Str = if dropped.stance is :follow_up { "follow-up" } else { "finding" }
-  with_cards: Str = if dropped.cards.is_empty() { "" } else { " and its citations" }
-  if await toasts.show_with_button("Dropped the {what}{with_cards}", "Undo") {
-    await changes.save(
-      case_id,
-      "Bringing back finding {number}",
-      change: :drop_or_undo(finding),
-      () => { await Server.reports.undo_drop(case_id, finding, dropped) },
-    )
-  }
-}
-
 view ChosenFinding(case: ShownCase, own: OwnReport, finding: Finding) {
   live cards = own.report.cards_for(finding.id)
   live number = labels.finding_number(case.file, finding.id)
@@ -147,7 +128,7 @@ view ChosenFinding(case: ShownCase, own: OwnReport, finding: Finding) {
         <button
           class="ghost small"
           aria-label="Drop finding {@number}"
-          on.click={drop_finding(case.id, finding.id, @number)}
+          on.click={dropping.drop_finding(case.id, finding.id, @number)}
         >
           "Drop"
         </button>
