@@ -1,5 +1,5 @@
 // Changes on a bad connection. These start from the sample, which Lea leads.
-import test_tabs { BrowserTab, css, role, wait }
+import test_tabs { BrowserTab, css, role, TabStorageArea, wait }
 import server/scenarios { TestClient }
 import ../share/stage { Stage }
 import ./account { signed_in }
@@ -232,5 +232,37 @@ test "an Undo that's lost in an outage can be pressed again" {
     wait(10s)
     tab.click("Undo")
     expect case.saved_by(ann) == ["4 Follow up: A1 “Ask Rina.”"] and not offers_undo(tab)
+  })
+}
+
+test "Undo puts a next step that's too long back in its field, and adding afresh doesn't" {
+  play(() => {
+    (case, ann, tab) = following_up(["A1"], "")
+    too_long = "Ask Rina about it. ".repeat(17)
+    tab.type(step_for_4, too_long)
+    tab.click("Drop finding 4")
+    if each(false, true) {
+      for button in ["Add finding 4", "Follow up finding 4"] { tab.click(button) }
+      expect tab.value(step_for_4) == "" and not tab.has_text(css("body"), "Keep a next step")
+      tab.click("Hand it in")
+      expect tab.is_visible("Take it back") and case.saved_by(ann) == ["4 Follow up: "]
+      return
+    }
+
+    tab.click("Undo")
+    expect tab.value(step_for_4) == too_long and tab.is_visible("323 of 300 characters")
+    expect tab.has_text(css(".typing-problem"), "isn't saved")
+    expect case.saved_by(ann) == ["4 Follow up: A1"]
+    for area in TabStorageArea.all {
+      expect not tab.stored_keys(area).any(key => tab.stored(area, key)?.contains("Rina") == true)
+    }
+
+    tab.click("Hand it in")
+    expect not tab.is_visible("Take it back")
+    tab.type(step_for_4, "Ask Rina about it.")
+    wait(1s)
+    tab.click("Hand it in")
+    expect tab.is_visible("Take it back")
+    expect case.saved_by(ann) == ["4 Follow up: A1 “Ask Rina about it.”"]
   })
 }
