@@ -132,3 +132,56 @@ test "a report isn't handed in without an Undo that was still being saved" {
     expect scene.shown() == before
   })
 }
+
+// ## Next steps
+
+type Typing = saved | just_typed | too_long | too_long_alone | clashing
+
+fn Scene.type_next_step(self, typing: Typing) {
+  match typing {
+    :saved => {}
+    :just_typed => @tab.paste(field, " And the clerk.")
+    :too_long => @tab.paste(field, "?".repeat(300))
+
+    // The server has nothing of the finding that adding it wouldn't give.
+    :too_long_alone => {
+      for card in ["A1", "A2", "B1"] { @tab.click("Take {card} off finding 2") }
+      @tab.type(field, "")
+      wait(2s)
+      @tab.paste(field, "?".repeat(301))
+    }
+    :clashing => {
+      @tab.paste(field, " And the clerk.")
+      @case.write(@ann, @case.wages, "Ask the guard.")
+    }
+  }
+}
+
+test "Undo puts back whatever a next step's field held, saved or not, in place of a newer one" {
+  set_time_limit(3m)
+  play(() => {
+    (scene, typing, newer_length) = (following_up(), each(Typing.all), each(0, 5, 301))
+    tab = scene.tab
+    scene.type_next_step(typing)
+    before = scene.shown()
+    if typing is :too_long_alone { tab.click("Report finding 2") }
+    tab.click("Drop finding 2")
+    if newer_length > 0 {
+      for button in ["Add finding 2", "Follow up finding 2"] { tab.click(button) }
+      expect tab.value(field) == ""
+      tab.paste(field, "!".repeat(newer_length))
+    }
+
+    tab.click("Undo")
+    tab.click("Follow up finding 2")
+    wait(3s)
+    expect scene.shown() == before
+    expect tab.has_text(css("body"), "Keep a next step") == (typing is :too_long | :too_long_alone)
+    expect tab.has_text(css("body"), "somewhere else to: Ask the guard.") == (typing is :clashing)
+
+    if typing is :clashing { tab.click("Keep mine") }
+    tab.type(field, "Ask Rina.")
+    wait(3s)
+    expect scene.case.report_of(scene.ann).next_step_for(scene.case.wages).text == "Ask Rina."
+  })
+}
