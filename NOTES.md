@@ -134,6 +134,8 @@ Saved rows
 - A change that's made after typing a next step waits for it, however long an outage lasts. A next step
   can't be typed in while its finding is being dropped or brought back, or its report handed in.
 - Dropping a finding drops its cards, its follow-up and its next step. Undo restores them all or none.
+- Undo also puts back a next step that was too long or clashed with another screen's, still unsaved. If
+  what was dropped had a next step, an Undo that works replaces a newer one without asking.
 - Undo is offered for 10 seconds. Once it has failed, it stays on offer until it works, it's dismissed, its
   case's page is left, or the case closes.
 - Trainees see the table of points before they start and while they work. The best possible score would

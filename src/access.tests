@@ -155,5 +155,5 @@ fn report_on_the_open_case(trainee: TestClient, trainee_id: Text) {
   trainee.send(Server.reports.set_stance(case.id, link.finding, :follow_up))
   _ = trainee.send(heron.writing(trainee, case.id, link.finding, "Ask {trainee_id}."))
   dropped = trainee.send(Server.reports.set_chosen(case.id, link.finding, false))
-  trainee.send(Server.reports.undo_drop(case.id, link.finding, dropped))
+  _ = trainee.send(Server.reports.undo_drop(case.id, link.finding, dropped))
 }

@@ -251,7 +251,7 @@ test "Undo puts a next step that's too long back in its field, and adding afresh
 
     tab.click("Undo")
     expect tab.value(step_for_4) == too_long and tab.is_visible("323 of 300 characters")
-    expect tab.has_text(css(".typing-problem"), "isn't saved")
+    expect tab.has_text(css(".typing-problem"), "This wasn't saved.")
     expect case.saved_by(ann) == ["4 Follow up: A1"]
     for area in TabStorageArea.all {
       expect not tab.stored_keys(area).any(key => tab.stored(area, key)?.contains("Rina") == true)

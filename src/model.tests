@@ -196,7 +196,7 @@ fn Model.report(edit self, case: Heron, class: [TestClient], deadline: Moment, s
     :drop_and_undo(who, finding) => if @may_edit(who) and @chosen.has((who, finding)) {
       (client, id) = (class[Int(who)], finding_id(case, finding))
       dropped = client.send(Server.reports.set_chosen(case.id, id, false))
-      client.send(Server.reports.undo_drop(case.id, id, dropped))
+      _ = client.send(Server.reports.undo_drop(case.id, id, dropped))
     }
     :hand_in(who, is_in) => {
       if not is_sent(class[Int(who)], Server.reports.set_handed_in(case.id, is_in), not @is_late) {

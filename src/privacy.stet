@@ -227,7 +227,8 @@ fn send_report_call(edit db: State, edit tx: Tx, user: User, id: Text, call: Rep
     :start => reports.start(user, edit db, edit tx, id)
     :set_chosen(finding, is_on) =>
       _ = reports.set_chosen(user, edit db, edit tx, id, finding, is_on)
-    :undo_drop(finding, dropped) => reports.undo_drop(user, edit db, edit tx, id, finding, dropped)
+    :undo_drop(finding, dropped) =>
+      _ = reports.undo_drop(user, edit db, edit tx, id, finding, dropped)
     :set_cited(link, is_on) => reports.set_cited(user, edit db, edit tx, id, link, is_on)
     :set_stance(finding, stance) => reports.set_stance(user, edit db, edit tx, id, finding, stance)
     :write_next_step(finding, typed) =>

@@ -107,7 +107,7 @@ export mutation set_chosen(
 }
 
 // It's one change, so that handing in or closing can't catch a follow-up half restored, as a
-// Report.
+// Report. Returns the next step as it's now saved.
 export mutation undo_drop(
   user: User,
   edit db: State,
@@ -115,7 +115,7 @@ export mutation undo_drop(
   case_id: Text,
   finding: FindingId,
   dropped: Dropped,
-) {
+) -> SavedText {
   claim if succeeds {
     (old db).report_at((case_id, user.id)) is some(was)
       and db.report_at((case_id, user.id)) is some(saved)
@@ -126,6 +126,7 @@ export mutation undo_drop(
   (case, file) = (access.case(db, user, case_id), access.file(db, user, case_id))
   report_edits.restore(edit report, file, case.briefing, finding, dropped, tx.new_id())
   save(edit db, user, case_id, report)
+  report.next_step_for(finding)
 }
 
 export mutation set_cited(

@@ -1,7 +1,7 @@
 // Pressing Undo never loses what was dropped, whatever stands in its way.
 import test_server { every_time }
 import test_tabs { BrowserTab, css, role, wait }
-import server/scenarios { TestClient, kill, start }
+import server/scenarios { TestClient, becomes_true, kill, start }
 import ./follow_ups { stances }
 import ./heron { Heron }
 import ./main { play }
@@ -177,11 +177,29 @@ test "Undo puts back whatever a next step's field held, saved or not, in place o
     wait(3s)
     expect scene.shown() == before
     expect tab.has_text(css("body"), "Keep a next step") == (typing is :too_long | :too_long_alone)
-    expect tab.has_text(css("body"), "somewhere else to: Ask the guard.") == (typing is :clashing)
+    expect tab.count(css(".typing-problem"), showing: "Ask the guard.") == Int(typing is :clashing)
 
     if typing is :clashing { tab.click("Keep mine") }
     tab.type(field, "Ask Rina.")
     wait(3s)
     expect scene.case.report_of(scene.ann).next_step_for(scene.case.wages).text == "Ask Rina."
+  })
+}
+
+test "an unsaved next step outlasts an Undo that fails, and holds up handing in just after one" {
+  play(() => {
+    scene = following_up()
+    tab = scene.tab
+    scene.type_next_step(:too_long)
+    before = scene.shown()
+    tab.click("Drop finding 2")
+    tab.set_network(:offline)
+    tab.click("Undo")
+    wait(1m)
+    tab.click("Undo")
+    tab.click("Hand it in")
+    tab.set_network(:ok)
+    expect becomes_true(20s, () => tab.has_text(css("body"), "your report wasn't handed in"))
+    expect scene.shown() == before
   })
 }

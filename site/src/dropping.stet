@@ -7,8 +7,14 @@ import ../../src/reports
 import ./changes
 import ./next_steps
 
-// `number` is the finding's on the screen.
-data Undo { key id: Int, case_id: Text, finding: FindingId, number: Int, dropped: Dropped }
+data Undo {
+  key id: Int,
+  case_id: Text,
+  finding: FindingId,
+  number: Int,  // the finding's, on the screen
+  dropped: Dropped,
+  unsaved: Text?,  // what its next step's field held, if the server had refused that
+}
 
 var last_id = 0
 
@@ -18,35 +24,45 @@ var failed: List<Undo> = []
 pub action drop_finding(case_id: Text, finding: FindingId, number: Int) {
   overlap if running
 
-  var dropped = Dropped {}
+  var dropped = Dropped {}, unsaved: Text? = none
   await changes.save(case_id, "Dropping finding {number}", change: :drop_or_undo(finding), () => {
     dropped = await Server.reports.set_chosen(case_id, finding, false)
+    unsaved = next_steps.unsaved_text(case_id, finding, dropped.next_step)
     next_steps.discard_unsaved(case_id, finding)
   })
 
-  if dropped == Dropped {} { return }
+  if dropped == Dropped {} and unsaved is none { return }
 
   what: Str = if dropped.stance is :follow_up { "follow-up" } else { "finding" }
   with_cards: Str = if dropped.cards.is_empty() { "" } else { " and its citations" }
   if await toasts.show_with_button("Dropped the {what}{with_cards}", "Undo") {
     @last_id += 1
-    bring_back(Undo { id: @last_id, case_id, finding, number, dropped })
+    bring_back(Undo { id: @last_id, case_id, finding, number, dropped, unsaved })
   }
+}
+
+fn restore(undo: Undo) {
+  Undo { case_id, finding, dropped, unsaved, .. } = undo
+  saved = await Server.reports.undo_drop(case_id, finding, dropped)
+
+  // It replaces a newer next step, even one that isn't saved.
+  if dropped.next_step != "" or unsaved is not none { next_steps.discard_unsaved(case_id, finding) }
+  if unsaved is some(text) { next_steps.put_back(case_id, finding, saved, text) }
 }
 
 action bring_back(undo: Undo) {
   overlap if running
 
-  Undo { case_id, finding, number, dropped, .. } = undo
-  await changes.save(
-    case_id,
-    "Bringing back finding {number}",
-    change: :drop_or_undo(finding),
-    () => { await Server.reports.undo_drop(case_id, finding, dropped) },
-  ) catch e {
+  doing = "Bringing back finding {undo.number}"
+  await changes.save(undo.case_id, doing, change: :drop_or_undo(undo.finding), () => {
+    await restore(undo)
+  }) catch e {
     @failed.push(undo)
     fail e
   }
+
+  // So that the field says at once that it's still unsaved.
+  _ = await next_steps.finish_saving(undo.case_id)
 }
 
 // Draw this around every screen, since an Undo can be pressed just after leaving its case.

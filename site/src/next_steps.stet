@@ -37,9 +37,22 @@ action write(case_id: Text, finding: FindingId, saved: SavedText, text: Text) {
 // Sends all that has been typed for the case, and says whether it was saved.
 pub fn finish_saving(case_id: Text) -> Bool { await @texts.finish_saving(prefix: "{case_id}/") }
 
+// What the field holds, if that isn't `saved`.
+pub fn unsaved_text(case_id: Str, finding: FindingId, saved: Str) -> Text? {
+  text = @texts.get(field_for(case_id, finding), SavedText { text: saved })
+  if text == saved { none } else { text }
+}
+
 // Otherwise text that was refused would come back if its finding were added afresh.
 pub fn discard_unsaved(case_id: Str, finding: FindingId) {
   @texts.discard(field_for(case_id, finding))
+}
+
+// Puts an unsaved text back. One that's too long can be shortened, and will then replace `saved`.
+// Any other wasn't typed over `saved`, so its author is asked which to keep.
+pub fn put_back(case_id: Str, finding: FindingId, saved: SavedText, text: Str) {
+  base = if text.char_count() > max_next_step { saved } else { SavedText {} }
+  @texts.set(field_for(case_id, finding), base, text)
 }
 
 pub view NextStepField(
