@@ -60,6 +60,11 @@ main.flow:not(.narrow) { max-width: 88rem }
 .link-menu { width: min(26rem, 92vw) }
 .link-menu span { white-space: normal }
 
+/* Unless the window is wide, a notice at its foot would cover a toast that says what wasn't saved. */
+@media (width < 80rem) {
+  html:has(#notices [role]) .toasts { --toasts-inset: 0.25rem 1rem auto auto }
+}
+
 .form-dialog { width: 36rem }
 .form-dialog .stats { grid-template-columns: repeat(3, 1fr) }
 .form-dialog textarea { min-height: 6rem }

@@ -1,12 +1,14 @@
 // Changes on a bad connection. These start from the sample, which Lea leads.
 import test_tabs { BrowserTab, css, role, TabStorageArea, wait }
 import server/scenarios { TestClient }
+import ../share/report { Link }
 import ../share/stage { Stage }
 import ./account { signed_in }
 import ./cases
 import ./follow_ups { stances }
 import ./heron
 import ./main { play }
+import ./reports
 import ./silver_heron { Sample }
 
 with scenarios, test_tabs
@@ -264,5 +266,34 @@ test "Undo puts a next step that's too long back in its field, and adding afresh
     tab.click("Hand it in")
     expect tab.is_visible("Take it back")
     expect case.saved_by(ann) == ["4 Follow up: A1 “Ask Rina about it.”"]
+  })
+}
+
+// ## Small screens
+
+test "the notice of why an Undo failed doesn't cover the Undo, on a phone or a tablet" {
+  set_time_limit(2m)
+  play(() => {
+    (case, ann, tab) = following_up(["A1", "A2", "B1", "C1"], "")
+    tab.click("Drop finding 4")
+    case.tick(tab, "D1: Cite for", 4)
+    tab.click("Undo")
+    for width in [390, 1024] {
+      tab.resize(width, 800)
+      (toast, notice) = (tab.bounding_box(css(".toast")), tab.bounding_box(css("#notices")))
+      expect toast.y >= 0.0 and toast.y + toast.height < notice.y
+    }
+
+    // A press ends the notice, but doesn't move the button from under the pointer first.
+    ann.send(
+      Server.reports.set_cited(
+        case.id,
+        Link { card: case.card("D1"), finding: case.finding(4) },
+        false,
+      )
+    )
+    wait(1s)
+    tab.click("Undo")
+    expect case.saved_by(ann) == ["4 Follow up: A1 A2 B1 C1"]
   })
 }
