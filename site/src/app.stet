@@ -2,6 +2,12 @@
 // import that file here.
 import calls { CallError }
 import site
+import ../../src/authoring
+import ../../src/classes
+import ../../src/notes
+import ../../src/reports
+import ../../src/stages
+import ./changes
 import ./layout { Layout }
 import ./account_screen
 import ./case_screen
@@ -13,6 +19,28 @@ import ./welcome { Welcome }
 
 // The page's settings, which an ordinary app leaves as they are.
 const config = site.Config {}
+
+// No screen changes a draft or a report without taking its turn, where opening and handing in would
+// miss it. A next step has its own way there.
+claim before Server.reports.set_chosen() { changes.pass_turn called }
+claim before Server.reports.undo_drop() { changes.pass_turn called }
+claim before Server.reports.set_cited() { changes.pass_turn called }
+claim before Server.reports.set_stance() { changes.pass_turn called }
+claim before Server.reports.set_handed_in() { changes.pass_turn called }
+claim before Server.notes.set_support() { changes.pass_turn called }
+claim before Server.classes.set_members() { changes.pass_turn called }
+claim before Server.stages.open() { changes.pass_turn called }
+claim before Server.authoring.edit_briefing() { changes.pass_turn called }
+claim before Server.authoring.delete_draft() { changes.pass_turn called }
+claim before Server.authoring.add_source() { changes.pass_turn called }
+claim before Server.authoring.edit_source() { changes.pass_turn called }
+claim before Server.authoring.delete_source() { changes.pass_turn called }
+claim before Server.authoring.add_card() { changes.pass_turn called }
+claim before Server.authoring.edit_card() { changes.pass_turn called }
+claim before Server.authoring.delete_card() { changes.pass_turn called }
+claim before Server.authoring.add_finding() { changes.pass_turn called }
+claim before Server.authoring.edit_finding() { changes.pass_turn called }
+claim before Server.authoring.delete_finding() { changes.pass_turn called }
 
 // This takes a screen's place if there's no such address, or if a query that the screen awaits is
 // refused.

@@ -54,6 +54,12 @@ view SourceButtons(case_id: Text, file: CaseFile, source: Source) {
   var is_editing = false
   var is_adding_card = false
 
+  fn delete() {
+    await changes.save(case_id, "Deleting “{source.details.name}”", () => {
+      await Server.authoring.delete_source(case_id, @decision.seen)
+    })
+  }
+
   <button
     class="ghost small"
     aria-label="Add a card to {source.details.name}"
@@ -62,12 +68,7 @@ view SourceButtons(case_id: Text, file: CaseFile, source: Source) {
     <Icon name={icons.plus}/>
     "Add a card"
   </button>
-  <EditMenu
-    case_id={case_id}
-    name={source.details.name}
-    on.edit={@is_editing = true}
-    on.delete={await Server.authoring.delete_source(case_id, @decision.seen)}
-  />
+  <EditMenu name={source.details.name} on.edit={@is_editing = true} on.delete={await delete()}/>
   if @is_editing {
     <file_forms.EditSourceDialog case_id={case_id} source={source} on.close={@is_editing = false}/>
   }
@@ -98,14 +99,15 @@ view CardButtons(case_id: Text, file: CaseFile, card: Card, notes: List<Note>) {
     changes.tick(case_id, "{verb} finding {number} under {label}", :support(link, choice.is_linked))
   }
 
+  fn delete() {
+    await changes.save(case_id, "Deleting “{card.details.title}”", () => {
+      await Server.authoring.delete_card(case_id, @decision.seen)
+    })
+  }
+
   <FindingNumbers file={file} linked={@supported}/>
   <span class="row end">
-    <EditMenu
-      case_id={case_id}
-      name={card.details.title}
-      on.edit={@is_editing = true}
-      on.delete={await Server.authoring.delete_card(case_id, @decision.seen)}
-    />
+    <EditMenu name={card.details.title} on.edit={@is_editing = true} on.delete={await delete()}/>
     if not file.findings.is_empty() {
       <LinkMenu
         file={file}
@@ -160,13 +162,14 @@ view EditableFinding(case_id: Text, file: CaseFile, finding: Finding, note: Note
 
   var is_editing = false
 
+  fn delete() {
+    await changes.save(case_id, "Deleting “{finding.statement}”", () => {
+      await Server.authoring.delete_finding(case_id, @decision.seen)
+    })
+  }
+
   <NotedFinding file={file} finding={finding} note={note}>
-    <EditMenu
-      case_id={case_id}
-      name={finding.statement}
-      on.edit={@is_editing = true}
-      on.delete={await Server.authoring.delete_finding(case_id, @decision.seen)}
-    />
+    <EditMenu name={finding.statement} on.edit={@is_editing = true} on.delete={await delete()}/>
   </NotedFinding>
   if @is_editing {
     <file_forms.EditFindingDialog
@@ -178,14 +181,14 @@ view EditableFinding(case_id: Text, file: CaseFile, finding: Finding, note: Note
   }
 }
 
-view EditMenu(case_id: Text, name: Str, on.edit, on.delete) {
+view EditMenu(name: Str, on.edit, on.delete) {
   <menus.Menu class="ghost icon small" aria-label="Change {name}">
     view label() { <Icon name={icons.ellipsis}/> }
     <menus.MenuItem on.click={on.edit()}>"Edit"</menus.MenuItem>
     <menus.MenuItem
       on.click={
         if await dialog.confirm("Delete “{name}”?", accept: "Delete it", is_destructive: true) {
-          await changes.save(case_id, "Deleting “{name}”", () => await on.delete())
+          await on.delete()
         }
       }
     >
