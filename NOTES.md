@@ -1,11 +1,7 @@
 # Notes
 
 ## Open questions
-- Should the People screen's totals count cases that the reader had no part in? The ticket asks for every
-  closed case that a person took part in. But every lead and admin can open that screen, and "Secrets",
-  below, keeps a case's marks, and who took part, from those who had no part in it. Totals would give both
-  away, so those rules win, and each reader's totals count only the cases that they led or took part in.
-  So two leads can see different totals for one trainee, and an admin who had no part in any sees none.
+None.
 
 ## Rules that always hold
 Marking
@@ -31,7 +27,8 @@ Scoring judgment
 Totals
 - A person's totals are exactly the sums of their marks on the cases counted, and each case counts once.
 - The cases counted are the closed ones that the person started, and that the reader led or took part in.
-  Handing in isn't needed, and being in the class isn't enough.
+  Handing in isn't needed, and being in the class isn't enough. So two readers can see different totals
+  for one person, and an admin who had no part in any case sees none.
 - A draft or an open case adds nothing to anyone's totals.
 - A case that doesn't score judgment adds nothing to their score, nor to the best that it's out of.
 
@@ -83,9 +80,12 @@ Classes
 
 Saved rows
 - Every case has its file and notes, and everyone who has started has a report.
-- Two sources in a case can't have the same name, and two findings can't have the same words. Capitals,
-  spaces of any kind and invisible characters don't make them different. A pair that's already saved,
-  and differs only by an unusual space or an invisible character, stays until its lead renames one.
+- Two sources in a case can't have the same name, and two findings can't have the same words. Most
+  capitals, spaces and invisible characters don't make them different. These do: Turkish capitals of i
+  (Işık and IŞIK), letters from two alphabets that look alike, curly and straight apostrophes, and a few
+  characters that show nothing, such as U+FFFC, or U+2800 and U+3164 in place of a space.
+- A pair that's already saved, and differs only by an unusual space or an invisible character, stays until
+  its lead renames one. It doesn't stop a draft from opening.
 - The notes name only the file's own cards and findings.
 
 ## Other rules
@@ -115,8 +115,10 @@ Saved rows
   says that a reload loses it until it's saved.
 - A case holds up to 20 sources, 100 cards and 30 findings. Leads are trusted staff, so there's no limit
   on how many cases they keep.
-- Findings are listed by topic and then alphabetically, and not in the order that they were written. Their
-  ids, which trainees' browsers are sent, are random. An earlier version's counted up. Those are
+- Findings are listed by topic and then by their words, and not in the order that they were written. That's
+  alphabetical only for A to Z, capital or not. Accented letters, other alphabets and curly quotation marks
+  come after Z, and digits and straight quotation marks before A.
+- Findings' ids, which trainees' browsers are sent, are random. An earlier version's counted up. Those are
   replaced when a draft is opened, and stay in a case that's already open or closed.
 - A report is saved as it's made. Handing it in tells the lead and locks it, and its author can take it
   back while the case is open. At closing every report is marked, whether or not it was handed in.

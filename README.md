@@ -12,10 +12,10 @@ Open http://127.0.0.1:8081, sign in with those, and press **Load a sample case**
 
 Each case is kept to its own class, but **someone who has seen one run's answers knows those of its copies, and any lead can read the sample's.** The app doesn't try to detect either, so choose each class with that in mind.
 
-[NOTES.md](NOTES.md) has the rules.
+[NOTES.md](NOTES.md) has the rules, and [REVIEWS.md](REVIEWS.md) what each review found at the time.
 
 ## What's proved
-`stet prove` shows these for every input. They're about what the server saves and sends, and **nothing that the page does is proved.** They cover calls that return, and take Stet's store, its sign-in and its saving of typed text on trust.
+`stet prove` shows these for every input. They're about what the server saves and sends, and **of what the page does, only the rule under Taking turns is proved.** They cover calls that return, and take Stet's store, its sign-in and its saving of typed text on trust.
 
 **Marking** (src/marking.stet)
 - A chosen finding is corroborated exactly when cited cards from two different sources support it. It's unsupported if no cited card does, and otherwise rests on one source.
@@ -43,7 +43,7 @@ Each case is kept to its own class, but **someone who has seen one run's answers
 - While a case is open and has time left, anyone in its class can start an empty report, hand it in and take it back. They can always read it as it's saved.
 - Until they hand in, they can choose any finding and cite any card, up to the limit. If the case scores judgment, they can also switch a chosen finding between Report and Follow up, and give it a next step of up to 300 characters, unless that would overwrite another screen's.
 - Each of those changes that's accepted is saved as it was sent, and leaves the rest of the report alone. But citing a card also chooses its finding, and dropping a finding drops its cards, its follow-up and its next step.
-- Dropping a finding tells the page what was saved of it, and an Undo that's accepted puts back all that it's given. That replaces any next step that has been written since.
+- Dropping a finding tells the page what was saved of it, and an Undo that's accepted puts back all that it's given. If that includes a next step, it replaces any that has been written since.
 
 **Classes** (src/classes.stet, src/reports.stet)
 - A case's lead can add any other person whom the app knows, and remove anyone who hasn't started. That changes just the people she named.
@@ -79,10 +79,15 @@ For anyone else, a secret makes no difference to what they can read about that c
 - the first screen, apart from which cases it lists and where the reader stands with each
 - timing, and any copy of a secret that's saved elsewhere or sent on
 
+**Taking turns** (site/src/app.stet). The page only changes a draft or a report, opens a case or hands in by way of site/src/changes.stet. That leaves out next steps, and a new mutation has to be added to the list by hand. What that file then does is only tested.
+
 ## What's only tested
+- That changes on one screen take effect in order, and that handing in or opening either includes all that was being saved or says what was lost. src/connection_model.tests compares generated changes on a bad connection with a plain model, and src/opening.tests loses each kind of change to a draft. A change that's still being saved is lost if its tab is closed or reloaded.
+- That Undo brings everything back, even an unsaved next step, or else stays on offer. src/undo.tests tries it against refusals, outages and a server that's down. What was dropped is kept only in that tab.
 - That a lead can write, open and copy a case, and that her edits are saved as she made them. It's proved that an accepted tick of what a card supports is saved, but not that later edits, opening or copying keep it. src/model.tests compares generated edits, reports and marks with a plain model, src/class_model.tests does the same for classes, and src/deleting.tests tries each delete from a stale screen.
-- That names count as the same despite capitals, spaces and invisible characters. Some still count as different, such as Turkish capitals of i and letters from two alphabets that look alike, so check that no source is listed twice.
-- That the sample scores judgment, that a copy keeps the setting, that an Undo is accepted, and that handing in waits for a next step that has just been typed. It doesn't stop for a citation or a switch that couldn't be saved. [REVIEWS.md](REVIEWS.md) has that and the other known bugs.
+- That names count as the same despite most capitals, spaces and invisible characters. Some still count as different: Turkish capitals of i, letters from two alphabets that look alike, curly and straight apostrophes, and a few characters that show nothing. So check that no source is listed twice.
+- That a topic's findings are in alphabetical order. That holds only for A to Z, so one that begins with an accented letter or a curly quotation mark comes after Z.
+- That the sample scores judgment, and that a copy keeps the setting.
 - That only leads and admins can ask for totals, and that the first screen lists each open case that its reader may see.
 - That nothing else in a reply gives a secret away. src/secrets.tests plays a draft, an open case and a closed one twice with different secrets, classes or hidden next steps, and compares what outsiders are sent, admins included. It can't make up arguments for a few calls, which it names as it runs, so the scenes send those by hand.
 - That neither the findings' order nor their ids show which the lead wrote first, and that an old draft keeps its notes when its findings get new ids. NOTES.md says where that stops.
