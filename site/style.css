@@ -62,7 +62,7 @@ main.flow:not(.narrow) { max-width: 88rem }
 
 /* Unless the window is wide, a notice at its foot would cover a toast that says what wasn't saved. */
 @media (width < 80rem) {
-  html:has(#notices [role]) .toasts { --toasts-inset: 0.25rem 1rem auto auto }
+  .toasts.beside-notice { --toasts-inset: 0.25rem 1rem auto auto }
 }
 
 .form-dialog { width: 36rem }

@@ -1,6 +1,7 @@
 // What the screens share.
 import avatar { Avatar }
 import icons { Icon }
+import notices
 import router
 import widgets/dialog
 import widgets/toasts
@@ -18,7 +19,7 @@ pub view Layout(children: view()) {
   <div class.signed-out={Server.session_ended}>
     children()
     <dialog.ConfirmDialog/>
-    <toasts.ToastList/>
+    <toasts.ToastList class.beside-notice={not notices.all.is_empty()}/>
     <tooltips.Tooltips/>
   </div>
 
