@@ -20,8 +20,8 @@ import ./welcome { Welcome }
 // The page's settings, which an ordinary app leaves as they are.
 const config = site.Config {}
 
-// No screen changes a draft or a report without taking its turn, where opening and handing in would
-// miss it. A next step has its own way there.
+// A change that didn't take its turn could pass an earlier one, and opening or handing in would
+// miss it. A next step takes its turn as it's typed, and is sent later.
 claim before Server.reports.set_chosen() { changes.pass_turn called }
 claim before Server.reports.undo_drop() { changes.pass_turn called }
 claim before Server.reports.set_cited() { changes.pass_turn called }
