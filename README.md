@@ -12,7 +12,7 @@ Open http://127.0.0.1:8081, sign in with those, and press **Load a sample case**
 
 Each case is kept to its own class, but **someone who has seen one run's answers knows those of its copies, and any lead can read the sample's.** The app doesn't try to detect either, so choose each class with that in mind.
 
-[NOTES.md](NOTES.md) has the rules, and [REVIEWS.md](REVIEWS.md) what each review found at the time.
+[NOTES.md](NOTES.md) has the rules.
 
 ## What's proved
 `stet prove` shows these for every input. They're about what the server saves and sends, and **of what the page does, only the rule under Taking turns is proved.** They cover calls that return, and take Stet's store, its sign-in and its saving of typed text on trust.
