@@ -15,6 +15,7 @@ import ./authoring
 import ./cases
 import ./classes
 import ./debrief
+import ./requests
 import ./stages
 
 // This fails if a user can see or change what's another's, or use what's only for staff. It finds
@@ -153,7 +154,7 @@ fn report_on_the_open_case(trainee: TestClient, trainee_id: Text) {
   _ = trainee.send(Server.reports.set_chosen(case.id, link.finding, true))
   trainee.send(Server.reports.set_cited(case.id, link, true))
   trainee.send(Server.reports.set_stance(case.id, link.finding, :follow_up))
-  _ = trainee.send(heron.writing(trainee, case.id, link.finding, "Ask {trainee_id}."))
+  _ = trainee.send(requests.writing(trainee, case.id, link.finding, "Ask {trainee_id}."))
   dropped = trainee.send(Server.reports.set_chosen(case.id, link.finding, false))
   _ = trainee.send(Server.reports.undo_drop(case.id, link.finding, dropped))
 }

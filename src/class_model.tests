@@ -6,11 +6,11 @@ import ../share/stage { Stage }
 import ./account { joined, signed_in }
 import ./cases
 import ./classes { Sample, sample }
-import ./heron
 import ./main { play }
 import ./notes
 import ./people { id_of }
 import ./reports
+import ./requests
 import ./stages
 
 type Person = ann | bo | admin
@@ -75,7 +75,7 @@ fn Model.take_step(edit self, case: Sample, clients: [TestClient], step: Step) {
         @stage = :draft
       }
     }
-    :close => if is_accepted(case.lea, heron.closing(case.lea, case.id), @stage is :open) {
+    :close => if is_accepted(case.lea, requests.closing(case.lea, case.id), @stage is :open) {
       @stage = :closed
     }
     :set_lead(is_lead) => {

@@ -7,11 +7,11 @@ import ../share/report { Link }
 import ./account { joined, mailed_code, signed_in }
 import ./cases
 import ./debrief
-import ./heron
 import ./main { play }
 import ./notes
 import ./people { id_of, invited }
 import ./reports
+import ./requests
 import ./reset
 import ./stages
 
@@ -26,7 +26,7 @@ pub fn sample() -> Sample {
 
 pub fn Sample.address(self) -> Text { "/cases/{@id}" }
 pub fn Sample.open(self) { @lea.send(Server.stages.open(@id, none)) }
-pub fn Sample.close(self) { @lea.send(heron.closing(@lea, @id)) }
+pub fn Sample.close(self) { @lea.send(requests.closing(@lea, @id)) }
 
 pub fn Sample.duplicate(self) -> Sample {
   Sample { lea: @lea, id: @lea.send(Server.cases.duplicate(@id)) }

@@ -1,19 +1,17 @@
 // Changes on a bad connection. These start from the sample, which Lea leads.
-import test_tabs { BrowserTab, css, role, TabStorageArea, wait }
+import test_tabs { BrowserTab, css, role, wait }
 import server/scenarios { TestClient }
 import ../share/report { Link }
 import ../share/stage { Stage }
 import ./account { signed_in }
 import ./cases
-import ./follow_ups { stances }
-import ./heron
 import ./main { play }
 import ./reports
+import ./requests
+import ./screen { has_stored, offers_undo, stances, step_for_4 }
 import ./silver_heron { Sample }
 
 with scenarios, test_tabs
-
-const step_for_4: Str = "Next step for finding 4"
 
 // ## The order of changes
 
@@ -199,11 +197,9 @@ fn following_up(cards: [Str], next_step: Str) -> (Sample, TestClient, BrowserTab
   case = silver_heron.opened()
   ann = case.started_by("ann")
   case.follow_up(ann, 4, cards)
-  _ = ann.send(heron.writing(ann, case.id, case.finding(4), next_step))
+  _ = ann.send(requests.writing(ann, case.id, case.finding(4), next_step))
   (case, ann, case.tab_for(ann))
 }
-
-fn offers_undo(tab: BrowserTab) -> Bool { tab.is_visible(role(:button, "Undo")) }
 
 test "an Undo that's refused can be pressed again, once there's room for its cards" {
   play(() => {
@@ -255,9 +251,7 @@ test "Undo puts a next step that's too long back in its field, and adding afresh
     expect tab.value(step_for_4) == too_long and tab.is_visible("323 of 300 characters")
     expect tab.has_text(css(".typing-problem"), "This wasn't saved.")
     expect case.saved_by(ann) == ["4 Follow up: A1"]
-    for area in TabStorageArea.all {
-      expect not tab.stored_keys(area).any(key => tab.stored(area, key)?.contains("Rina") == true)
-    }
+    expect not has_stored(tab, "Rina")
 
     tab.click("Hand it in")
     expect not tab.is_visible("Take it back")

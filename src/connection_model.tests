@@ -3,10 +3,10 @@
 import test_tabs { BrowserTab, css, role, wait }
 import server/scenarios { TestClient }
 import ../share/report { Stance }
-import ./follow_ups { stances }
 import ./heron { Heron }
 import ./main { play }
 import ./reports
+import ./screen { stances }
 
 with scenarios, test_tabs
 

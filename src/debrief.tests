@@ -8,6 +8,7 @@ import ./main { play }
 import ./notes
 import ./people { invited }
 import ./reports
+import ./requests
 
 with scenarios
 
@@ -77,7 +78,7 @@ test "when the lead closes as trainees cite, just the citations that were accept
       for trainee in trainees { case.cite(trainee, case.hours, [case.march]) }
 
       second_source = Link { card: case.long_days, finding: case.hours }
-      closing = heron.closing(case.lead, case.id)
+      closing = requests.closing(case.lead, case.id)
       replies = tasks.map_index(4, i => {
         if i == 3 { return case.lead.post_call(closing) }
         trainees[i].post_call(Server.reports.set_cited(case.id, second_source, true))
@@ -95,7 +96,7 @@ test "when the lead closes as trainees cite, just the citations that were accept
 test "a crash or a failing disk during closing loses no report" {
   play(() => {
     (case, ann) = heron.reported_on()
-    closing = heron.closing(case.lead, case.id)
+    closing = requests.closing(case.lead, case.id)
     same_call = case.lead.with_header("idempotency-key", "closing")
     _ = simulate(() => same_call.post_call(closing))
     same_call.send(closing)

@@ -1,11 +1,12 @@
 // Following a finding up, in place of reporting it.
-import test_tabs { BrowserTab, css, TabStorageArea, wait }
+import test_tabs { BrowserTab, css, wait }
 import server/scenarios { TestClient }
 import ../share/report { Dropped, Report }
 import ./heron { Heron }
 import ./main { play }
-import ./notes { tick }
 import ./reports
+import ./requests
+import ./screen { has_stored, stances, step_for_2, tick }
 
 with scenarios, test_tabs
 
@@ -16,10 +17,6 @@ fn following_up() -> (Heron, TestClient) {
   case.cite(ann, case.wages, [case.march])
   case.switch(ann, case.wages, :follow_up)
   (case, ann)
-}
-
-pub fn stances(tab: BrowserTab) -> List<Text> {
-  tab.texts(css(".stance-switch [aria-pressed=true]"))
 }
 
 test "a finding begins as Report, one press switches it, and citing doesn't" {
@@ -46,7 +43,7 @@ test "a finding begins as Report, one press switches it, and citing doesn't" {
 test "trainees see the table of points before they start and while they work" {
   play(() => {
     (case, is_on) = (heron.drafted(), each(true, false))
-    heron.set_scoring(case.lead, case.id, is_on)
+    requests.set_scoring(case.lead, case.id, is_on)
     case.open()
     tab = case.classmate("ann").open_tab(case.address())
     expected: List<Text> = if is_on {
@@ -110,8 +107,6 @@ test "following up is refused and isn't offered unless the case scores judgment"
 
 // ## Next steps
 
-const field: Str = "Next step for finding 2"
-
 fn saved_step(case: Heron, ann: TestClient) -> Text {
   case.report_of(ann).next_step_for(case.wages).text
 }
@@ -120,20 +115,18 @@ test "a next step is saved as it's typed, and switching to Report only hides it"
   play(() => {
     (case, ann) = following_up()
     tab = ann.open_tab(case.address())
-    tab.type(field, "Ask Amina.")
+    tab.type(step_for_2, "Ask Amina.")
     wait(each(0s, 500ms, 3s))
-    for area in TabStorageArea.all {
-      expect not tab.stored_keys(area).any(key => tab.stored(area, key)?.contains("Ask") == true)
-    }
+    expect not has_stored(tab, "Ask")
 
     tab.click("Report finding 2")
     wait(3s)
-    expect not tab.is_visible(field) and saved_step(case, ann) == "Ask Amina."
+    expect not tab.is_visible(step_for_2) and saved_step(case, ann) == "Ask Amina."
 
     tab.reload()
     tab.click("Follow up finding 2")
-    expect tab.value(field) == "Ask Amina." and tab.is_visible("10 of 300 characters")
-    tab.type(field, "")
+    expect tab.value(step_for_2) == "Ask Amina." and tab.is_visible("10 of 300 characters")
+    tab.type(step_for_2, "")
     wait(3s)
     expect saved_step(case, ann) == ""
   })
@@ -154,7 +147,7 @@ test "handing in saves what has just been typed, whatever the network does" {
         :offline,
       )
     )
-    tab.type(field, "Ask Amina.")
+    tab.type(step_for_2, "Ask Amina.")
     tab.click("Hand it in")
     wait(50s)
     tab.set_network(:ok)
@@ -169,9 +162,9 @@ test "a next step that's too long stays in its field, and holds up handing in" {
     (case, ann) = following_up()
     tab = ann.open_tab(case.address())
     (longest, is_hidden) = ("🧵".repeat(300), each(false, true))
-    tab.type(field, longest)
+    tab.type(step_for_2, longest)
     wait(3s)
-    tab.type(field, "{longest}?")
+    tab.type(step_for_2, "{longest}?")
     if is_hidden { tab.click("Report finding 2") }
     tab.click("Hand it in")
     expect tab.is_visible("A next step hasn't been saved, so your report wasn't handed in.")
@@ -179,8 +172,8 @@ test "a next step that's too long stays in its field, and holds up handing in" {
     expect saved_step(case, ann) == longest and not tab.is_visible("Take it back")
 
     if is_hidden { tab.click("Follow up finding 2") }
-    expect tab.value(field) == "{longest}?"
-    tab.type(field, "Ask Amina.")
+    expect tab.value(step_for_2) == "{longest}?"
+    tab.type(step_for_2, "Ask Amina.")
     wait(1s)
     tab.double_click("Hand it in")
     expect tab.is_visible("Take it back") and saved_step(case, ann) == "Ask Amina."
@@ -191,14 +184,14 @@ test "of two devices that write the same next step at once, the later asks which
   play(() => {
     (case, ann) = following_up()
     (laptop, phone) = (ann.open_tab(case.address()), ann.open_tab(case.address(), browser: "phone"))
-    laptop.type(field, "Ask Amina.")
+    laptop.type(step_for_2, "Ask Amina.")
     wait(200ms)
-    phone.type(field, "Ask the clerk.")
+    phone.type(step_for_2, "Ask the clerk.")
     wait(5s)
     expect saved_step(case, ann) == "Ask Amina."
     phone.click("Keep mine")
     wait(5s)
-    expect laptop.value(field) == "Ask the clerk."
+    expect laptop.value(step_for_2) == "Ask the clerk."
   })
 }
 
@@ -206,7 +199,7 @@ test "typing that the case's closing cuts off is quoted, and not lost in silence
   play(() => {
     (case, ann) = following_up()
     tab = ann.open_tab(case.address())
-    tab.type(field, "Ask Amina.")
+    tab.type(step_for_2, "Ask Amina.")
     case.close()
     wait(5s)
     expect saved_step(case, ann) == ""
@@ -223,7 +216,7 @@ test "Undo restores a follow-up, with or without cards, and a next step that was
     (has_card, text, is_hidden) = (each(true, false), each("Ask Amina.", ""), each(false, true))
     tab = ann.open_tab(case.address())
     if not has_card { tab.click("Take A1 off finding 2") }
-    tab.type(field, text)
+    tab.type(step_for_2, text)
     if is_hidden { tab.click("Report finding 2") }
     tab.click("Drop finding 2")
     expect case.report_of(ann) == Report {}
@@ -240,8 +233,8 @@ test "Undo restores a follow-up, with or without cards, and a next step that was
     expect tab.count(css(".card-chip")) == Int(has_card) and saved_step(case, ann) == text
 
     tab.click("Follow up finding 2")
-    expect tab.value(field) == text
-    tab.type(field, "Ask the clerk.")
+    expect tab.value(step_for_2) == text
+    tab.type(step_for_2, "Ask the clerk.")
     wait(3s)
     expect saved_step(case, ann) == "Ask the clerk."
   })
@@ -252,7 +245,7 @@ test "a finding that's dropped and added afresh has no next step, and can be giv
     (case, ann) = following_up()
     (laptop, phone) = (ann.open_tab(case.address()), ann.open_tab(case.address(), browser: "phone"))
     for text in ["Ask", "Ask Amina."] {
-      laptop.type(field, text)
+      laptop.type(step_for_2, text)
       wait(3s)
     }
 
@@ -262,17 +255,17 @@ test "a finding that's dropped and added afresh has no next step, and can be giv
       wait(2s)
     }
 
-    expect laptop.value(field) == "" and phone.value(field) == ""
-    laptop.type(field, "Ask the clerk.")
+    expect laptop.value(step_for_2) == "" and phone.value(step_for_2) == ""
+    laptop.type(step_for_2, "Ask the clerk.")
     wait(3s)
-    expect saved_step(case, ann) == "Ask the clerk." and phone.value(field) == "Ask the clerk."
+    expect saved_step(case, ann) == "Ask the clerk." and phone.value(step_for_2) == "Ask the clerk."
   })
 }
 
 test "an Undo that breaks a rule restores nothing" {
   play(() => {
     (case, is_on) = (heron.drafted(), each(true, false))
-    heron.set_scoring(case.lead, case.id, is_on)
+    requests.set_scoring(case.lead, case.id, is_on)
     case.open()
     ann = case.started_by("ann")
     too_many = Dropped { cards: [case.march, case.april, case.long_days, case.first_aid] }

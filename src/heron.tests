@@ -8,7 +8,7 @@
 //     2 Wages are too low      A1 A2      one source
 //     3 An exit is locked      B2 C1      well supported
 //     4 Children are employed             nothing
-import calls { Edit, ExportCall, SavedText, Seen, TextEdit, TextEditId }
+import calls { Edit, Seen }
 import server/scenarios { Reply, TestClient }
 import ../share/briefing { Briefing }
 import ../share/case_file {
@@ -21,6 +21,7 @@ import ./file_edits
 import ./notes { Note }
 import ./people { id_of, invited }
 import ./reports
+import ./requests
 import ./stages
 import ./cases
 import ./classes
@@ -58,7 +59,7 @@ pub fn opened() -> Heron {
 //     Cy   A1 A2
 pub fn reported_on() -> (Heron, TestClient) {
   case = drafted()
-  set_scoring(case.lead, case.id, false)
+  requests.set_scoring(case.lead, case.id, false)
   case.open()
   (ann, bo, cy) = (case.started_by("ann"), case.started_by("bo"), case.started_by("cy"))
   case.cite(ann, case.hours, [case.march, case.long_days, case.first_aid])
@@ -120,18 +121,7 @@ pub fn Heron.note(self, finding: FindingId, cards: [CardId]) {
 pub fn Heron.address(self) -> Text { "/cases/{@id}" }
 pub fn Heron.open(self) { @lead.send(Server.stages.open(@id, none)) }
 
-pub fn Heron.close(self) { @lead.send(closing(@lead, @id)) }
-
-// The call that closes a case on everyone who is in its class now.
-pub fn closing(lead: TestClient, id: Str) -> ExportCall<()> {
-  Server.stages.close(id, lead.send(Server.reports.roster(id)).map(it => copy it.id))
-}
-
-pub fn set_scoring(lead: TestClient, id: Str, scores_judgment: Bool) {
-  was = lead.send(Server.cases.get(id)).briefing
-  change = Edit.of(was, Briefing { ..was, scores_judgment })
-  _ = lead.send(Server.authoring.edit_briefing(id, change))
-}
+pub fn Heron.close(self) { @lead.send(requests.closing(@lead, @id)) }
 
 pub fn Heron.add_to_class(self, name: Str) {
   @lead.send(Server.classes.set_members(@id, [id_of(signed_in("admin"), name)], true))
@@ -161,25 +151,8 @@ pub fn Heron.switch(self, trainee: TestClient, finding: FindingId, stance: Stanc
   trainee.send(Server.reports.set_stance(@id, finding, stance))
 }
 
-// The call that a tab which is up to date would make.
-pub fn writing(
-  trainee: TestClient,
-  id: Str,
-  finding: FindingId,
-  text: Str,
-) -> ExportCall<SavedText> {
-  report = trainee.send(Server.reports.mine(id))?.report else Report {}
-  saved = report.next_step_for(finding)
-  Server.reports.write_next_step(id, finding, TextEdit {
-    text,
-    id: TextEditId { run_id: "run {saved.revision}", number: 1 },
-    revision: saved.revision,
-    typed_over: if saved.last_edit is some(last) { [last] } else { [] },
-  })
-}
-
 pub fn Heron.write(self, trainee: TestClient, finding: FindingId, next_step: Str) {
-  _ = trainee.send(writing(trainee, @id, finding, next_step))
+  _ = trainee.send(requests.writing(trainee, @id, finding, next_step))
 }
 
 pub fn Heron.report_of(self, trainee: TestClient) -> Report {

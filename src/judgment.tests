@@ -3,12 +3,12 @@ import test_tabs { BrowserTab, css, wait }
 import server/scenarios { TestClient }
 import ./account { signed_in }
 import ./debrief
-import ./follow_ups { stances }
-import ./heron
 import ./main { play }
-import ./notes { tick }
+import ./notes
 import ./people { id_of }
 import ./reports
+import ./requests
+import ./screen { stances, step_for_4, tick }
 import ./silver_heron
 
 with scenarios, test_tabs
@@ -151,8 +151,6 @@ fn written(tab: BrowserTab) -> Text {
   "{stances(tab).join(" ")}, {tab.texts(css(".card-chip b")).join(" ")}, {next_step}"
 }
 
-const step_for_4: Str = "Next step for finding 4"
-
 test "a follow-up keeps its cards and words through a switch and an Undo, but not once it's dropped" {
   set_time_limit(3m)
   play(() => {
@@ -214,7 +212,7 @@ test "follow-ups and next steps are secret until closing, and a hidden next step
     expect tab.texts(css(".next-step")) == ["Next step: Ask line 4 about fines."]
 
     switching = Server.reports.set_stance(case.id, case.finding(7), :follow_up)
-    writing = heron.writing(ann, case.id, case.finding(7), "")
+    writing = requests.writing(ann, case.id, case.finding(7), "")
     expect ann.send(switching) fails e and e.message.contains("Take it back")
     expect ann.send(writing) fails e and e.message.contains("Take it back")
 
@@ -253,7 +251,7 @@ test "with the setting off, there's no following up, no score and no missed foll
     cy = case.started_by("cy")
     case.report_everything(cy)
     expect case.follow_up(cy, 4, []) fails e and e.message.contains("doesn't score judgment")
-    expect heron.set_scoring(case.lead, case.id, true) fails e and e.kind is :invalid
+    expect requests.set_scoring(case.lead, case.id, true) fails e and e.kind is :invalid
     _ = case.started_by("di")
     case.close()
 

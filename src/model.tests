@@ -11,6 +11,7 @@ import ./heron { Heron }
 import ./main { play }
 import ./notes
 import ./reports
+import ./requests
 import ./stages
 import ./totals { Totals }
 
@@ -137,7 +138,7 @@ fn Model.edit_draft(edit self, case: Heron, step: DraftStep) {
       @findings.retain(it => it != finding)
     }
     :turn_scoring_off => {
-      heron.set_scoring(lead, case.id, false)
+      requests.set_scoring(lead, case.id, false)
       @is_scored = false
     }
   }
@@ -179,7 +180,7 @@ fn Model.report(edit self, case: Heron, class: [TestClient], deadline: Moment, s
     }
     :write(who, finding, words) => {
       text = "é".repeat(words.length)
-      writing = heron.writing(class[Int(who)], case.id, finding_id(case, finding), text)
+      writing = requests.writing(class[Int(who)], case.id, finding_id(case, finding), text)
       if is_sent(
         class[Int(who)],
         writing,

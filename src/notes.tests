@@ -7,15 +7,9 @@ import ./cases
 import ./heron
 import ./main { play }
 import ./people { invited }
+import ./screen { tick }
 
 with scenarios, test_tabs
-
-// Ticks or unticks a finding in a card's menu.
-pub fn tick(tab: BrowserTab, menu: Str, finding: Str) {
-  tab.click(menu)
-  tab.click(finding)
-  tab.press("escape")
-}
 
 fn choose(tab: BrowserTab, name: Str, change: Str) {
   wait(1s)

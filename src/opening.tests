@@ -8,7 +8,7 @@ import ./authoring
 import ./cases
 import ./heron { Heron }
 import ./main { play }
-import ./notes { tick }
+import ./screen { tick }
 
 with scenarios, test_tabs
 

@@ -5,8 +5,8 @@ import ../share/report { Link }
 import ./account { signed_in }
 import ./heron
 import ./main { play }
-import ./notes { tick }
 import ./reports
+import ./screen { tick }
 
 with scenarios, test_tabs
 

@@ -4,6 +4,7 @@ import ./account { signed_in }
 import ./heron
 import ./main { play }
 import ./people { invited }
+import ./requests
 import ./stages
 
 with scenarios
@@ -55,7 +56,7 @@ test "when a drop races a switch and a next step, nothing of the finding is left
       case = heron.opened()
       devices = [case.started_by("ann"), signed_in("ann"), signed_in("ann")]
       case.cite(devices[0], case.wages, [case.march])
-      writing = heron.writing(devices[0], case.id, case.wages, "Ask Amina.")
+      writing = requests.writing(devices[0], case.id, case.wages, "Ask Amina.")
       replies = tasks.map_index(3, i => match i {
         0 => devices[i].post_call(Server.reports.set_stance(case.id, case.wages, :follow_up))
         1 => devices[i].post_call(writing)

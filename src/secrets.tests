@@ -16,6 +16,7 @@ import ./main { play }
 import ./notes
 import ./people { invited }
 import ./reports
+import ./requests
 import ./stages
 
 with scenarios
@@ -184,9 +185,9 @@ test "neither another lead nor an admin can tell who took part in a closed case,
       () => {
         ann.send(Server.reports.start(case.id))
         _ = fill_in_report(case, ann)
-        case.lead.post_call(heron.closing(case.lead, case.id))
+        case.lead.post_call(requests.closing(case.lead, case.id))
       },
-      () => case.lead.post_call(heron.closing(case.lead, case.id)),
+      () => case.lead.post_call(requests.closing(case.lead, case.id)),
     )
   })
 }
@@ -208,7 +209,7 @@ test "even after closing, nobody else can tell what a next step says if it isn't
     case = heron.opened()
     (ann, bo) = (case.started_by("ann"), case.started_by("bo"))
     case.cite(ann, case.wages, [case.march])
-    writing = heron.writing(ann, case.id, case.wages, "Ask Amina.")
+    writing = requests.writing(ann, case.id, case.wages, "Ask Amina.")
     _ = worlds.secretly(owner: ann, outsiders: [bo, case.lead], () => ann.post_call(writing))
     try_following_up(case, bo)
     bo.send(Server.reports.set_handed_in(case.id, true))

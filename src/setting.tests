@@ -5,6 +5,7 @@ import ./cases
 import ./heron
 import ./main { play }
 import ./people { invited }
+import ./requests
 
 with scenarios, test_tabs
 
@@ -38,15 +39,15 @@ test "a new case and the sample score judgment, until their lead turns that off"
 test "the setting only changes on a draft, and a copy keeps it" {
   play(() => {
     (case, was_on) = (heron.drafted(), each(true, false))
-    heron.set_scoring(case.lead, case.id, was_on)
+    requests.set_scoring(case.lead, case.id, was_on)
     case.open()
     if each(true, false) { case.close() }
-    expect heron.set_scoring(case.lead, case.id, not was_on) fails e
+    expect requests.set_scoring(case.lead, case.id, not was_on) fails e
       and e.message.starts_with("This case has been opened")
 
     copied = case.lead.send(Server.cases.duplicate(case.id))
     expect is_on(case.lead, copied) == was_on
-    heron.set_scoring(case.lead, copied, not was_on)
+    requests.set_scoring(case.lead, copied, not was_on)
     expect is_on(case.lead, copied) != was_on and is_on(case.lead, case.id) == was_on
   })
 }
@@ -54,7 +55,7 @@ test "the setting only changes on a draft, and a copy keeps it" {
 test "where a case scores judgment, the guide says that a credit takes reporting" {
   play(() => {
     (case, is_scored) = (heron.drafted(), each(true, false))
-    heron.set_scoring(case.lead, case.id, is_scored)
+    requests.set_scoring(case.lead, case.id, is_scored)
     case.open()
     promise = if is_scored { "It earns a credit if you report it." } else { "It earns a credit." }
     expect case.classmate("ann").open_tab(case.address()).texts(css(".rule-guide small"))[0]

@@ -6,10 +6,10 @@ import ../share/report { Link }
 import ./account { joined, signed_in }
 import ./cases
 import ./classes
-import ./heron
-import ./notes
 import ./people { id_of, invited }
 import ./reports
+import ./requests
+import ./screen
 import ./stages
 
 pub data Sample { lead: TestClient, id: Text, file: CaseFile }
@@ -17,7 +17,7 @@ pub data Sample { lead: TestClient, id: Text, file: CaseFile }
 pub fn opened(scores_judgment: Bool = true) -> Sample {
   lead = invited("lea", :lead).0
   id = lead.send(Server.cases.load_sample())
-  if not scores_judgment { heron.set_scoring(lead, id, false) }
+  if not scores_judgment { requests.set_scoring(lead, id, false) }
   for name in ["di", "cy", "bo", "ann"] {
     _ = joined(name)
     lead.send(Server.classes.set_members(id, [id_of(lead, name)], true))
@@ -44,7 +44,7 @@ pub fn Sample.run_again(
   deadline: Moment? = none,
 ) -> Sample {
   id = @lead.send(Server.cases.duplicate(@id))
-  heron.set_scoring(@lead, id, scores_judgment)
+  requests.set_scoring(@lead, id, scores_judgment)
   @lead.send(Server.classes.set_members(id, class.map(name => id_of(@lead, name)), true))
   @lead.send(Server.stages.open(id, deadline))
   Sample { lead: @lead, id, file: @lead.send(Server.cases.get(id)).file }
@@ -94,12 +94,12 @@ pub fn Sample.report_everything(self, trainee: TestClient) {
   @report(trainee, 9, ["C2"])
 }
 
-pub fn Sample.close(self) { @lead.send(heron.closing(@lead, @id)) }
+pub fn Sample.close(self) { @lead.send(requests.closing(@lead, @id)) }
 pub fn Sample.tab_for(self, reader: TestClient) -> BrowserTab { reader.open_tab("/cases/{@id}") }
 
 // Ticks or unticks a finding in a card's menu, such as "A1: Cite for".
 pub fn Sample.tick(self, tab: BrowserTab, menu: Str, number: Int) {
-  notes.tick(tab, menu, "{number}. {@file.findings[number - 1].statement}")
+  screen.tick(tab, menu, "{number}. {@file.findings[number - 1].statement}")
 }
 
 fn Sample.labels(self, cards: [CardId]) -> Text {

@@ -11,6 +11,7 @@ import ./heron
 import ./main { play }
 import ./people { id_of, invited }
 import ./reports { Status }
+import ./requests
 
 with scenarios
 
@@ -140,7 +141,7 @@ test "an admin can't get at the answers by taking part and then closing the case
     expect tab.is_visible("Close and mark")
     tab.click("Start my report")
     expect not tab.is_visible("Close and mark")
-    expect admin.send(heron.closing(case.lead, case.id)) fails e and e.kind is :forbidden
+    expect admin.send(requests.closing(case.lead, case.id)) fails e and e.kind is :forbidden
   })
 }
 

@@ -2,14 +2,11 @@
 import test_server { every_time }
 import test_tabs { BrowserTab, css, role, wait }
 import server/scenarios { TestClient, becomes_true, kill, start }
-import ./follow_ups { stances }
 import ./heron { Heron }
 import ./main { play }
-import ./notes { tick }
+import ./screen { offers_undo, stances, step_for_2, tick }
 
 with scenarios, test_tabs
-
-const field: Str = "Next step for finding 2"
 
 data Scene { case: Heron, ann: TestClient, tab: BrowserTab }
 
@@ -25,11 +22,14 @@ fn following_up() -> Scene {
 
 // Her report, as the screen shows it.
 fn Scene.shown(self) -> (List<Text>, List<Text>, Text) {
-  next_step: Text = if @tab.is_visible(role(:field, field)) { @tab.value(field) } else { "" }
+  next_step: Text = if @tab.is_visible(role(:field, step_for_2)) {
+    @tab.value(step_for_2)
+  } else {
+    ""
+  }
+
   (stances(@tab), @tab.texts(css(".card-chip b")), next_step)
 }
-
-fn Scene.offers_undo(self) -> Bool { @tab.is_visible(role(:button, "Undo")) }
 
 type Obstacle = no_room | handed_in | offline | lost_requests | lost_replies | server_down
 
@@ -53,19 +53,19 @@ test "after each press of Undo, all that was dropped is back or Undo is still on
     tab.click("Drop finding 2")
     scene.set_obstacle(obstacle, true)
     for _ in 0..2 {
-      if scene.offers_undo() { tab.click("Undo") }
+      if offers_undo(tab) { tab.click("Undo") }
       wait(90s)
 
       // It may have reached a server that has gone down, so the page waits to hear.
       is_waiting = obstacle is :server_down and tab.has_text(css("body"), "Waiting for the server.")
-      expect scene.shown() == before or scene.offers_undo() or is_waiting
+      expect scene.shown() == before or offers_undo(tab) or is_waiting
     }
 
     scene.set_obstacle(obstacle, false)
     wait(30s)
-    if scene.offers_undo() { tab.click("Undo") }
+    if offers_undo(tab) { tab.click("Undo") }
     wait(5s)
-    expect scene.shown() == before and not scene.offers_undo()
+    expect scene.shown() == before and not offers_undo(tab)
     tab.reload()
     expect scene.shown() == before
   })
@@ -81,7 +81,7 @@ test "an Undo that has failed stays on offer until it's dismissed, the page is l
     scene.set_obstacle(:no_room, true)
     tab.click("Undo")
     wait(2m)
-    expect scene.offers_undo()
+    expect offers_undo(tab)
 
     match each(Ending.all) {
       :dismissing => tab.click(css("[data-kind=warning] [aria-label=Dismiss]"))
@@ -95,7 +95,7 @@ test "an Undo that has failed stays on offer until it's dismissed, the page is l
     }
 
     wait(5s)
-    expect not scene.offers_undo()
+    expect not offers_undo(tab)
   })
 }
 
@@ -108,10 +108,10 @@ test "an Undo that's pressed after leaving the case's page, and fails, is on off
     tab.click("Cases")
     tab.click("Undo")
     wait(1m)
-    expect scene.offers_undo()
+    expect offers_undo(tab)
     scene.case.close()
     wait(5s)
-    expect not scene.offers_undo()
+    expect not offers_undo(tab)
   })
 }
 
@@ -140,18 +140,18 @@ type Typing = saved | just_typed | too_long | too_long_alone | clashing
 fn Scene.type_next_step(self, typing: Typing) {
   match typing {
     :saved => {}
-    :just_typed => @tab.paste(field, " And the clerk.")
-    :too_long => @tab.paste(field, "?".repeat(300))
+    :just_typed => @tab.paste(step_for_2, " And the clerk.")
+    :too_long => @tab.paste(step_for_2, "?".repeat(300))
 
     // The server has nothing of the finding that adding it wouldn't give.
     :too_long_alone => {
       for card in ["A1", "A2", "B1"] { @tab.click("Take {card} off finding 2") }
-      @tab.type(field, "")
+      @tab.type(step_for_2, "")
       wait(2s)
-      @tab.paste(field, "?".repeat(301))
+      @tab.paste(step_for_2, "?".repeat(301))
     }
     :clashing => {
-      @tab.paste(field, " And the clerk.")
+      @tab.paste(step_for_2, " And the clerk.")
       @case.write(@ann, @case.wages, "Ask the guard.")
     }
   }
@@ -168,8 +168,8 @@ test "Undo puts back whatever a next step's field held, saved or not, in place o
     tab.click("Drop finding 2")
     if newer_length > 0 {
       for button in ["Add finding 2", "Follow up finding 2"] { tab.click(button) }
-      expect tab.value(field) == ""
-      tab.paste(field, "!".repeat(newer_length))
+      expect tab.value(step_for_2) == ""
+      tab.paste(step_for_2, "!".repeat(newer_length))
     }
 
     tab.click("Undo")
@@ -180,7 +180,7 @@ test "Undo puts back whatever a next step's field held, saved or not, in place o
     expect tab.count(css(".typing-problem"), showing: "Ask the guard.") == Int(typing is :clashing)
 
     if typing is :clashing { tab.click("Keep mine") }
-    tab.type(field, "Ask Rina.")
+    tab.type(step_for_2, "Ask Rina.")
     wait(3s)
     expect scene.case.report_of(scene.ann).next_step_for(scene.case.wages).text == "Ask Rina."
   })
