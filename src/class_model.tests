@@ -5,12 +5,12 @@ import server/scenarios { TestClient, kill, start }
 import ../share/stage { Stage }
 import ./account { joined, signed_in }
 import ./cases
-import ./classes { Sample, sample }
 import ./main { play }
 import ./notes
 import ./people { id_of }
 import ./reports
 import ./requests
+import ./silver_heron { Sample }
 import ./stages
 
 type Person = ann | bo | admin
@@ -44,15 +44,15 @@ fn Model.take_step(edit self, case: Sample, clients: [TestClient], step: Step) {
   may_choose = @is_lead and @stage is not :closed
   match step {
     :add(one, other) => if is_accepted(
-      case.lea,
-      case.setting([one.name, other.name], true),
+      case.lead,
+      case.placing([one.name, other.name], true),
       may_choose,
     ) {
       @class.extend([one, other])
     }
     :remove(one, other) => {
       is_allowed = may_choose and not @started.has(one) and not @started.has(other)
-      if is_accepted(case.lea, case.setting([one.name, other.name], false), is_allowed) {
+      if is_accepted(case.lead, case.placing([one.name, other.name], false), is_allowed) {
         @class.retain(it => it != one and it != other)
       }
     }
@@ -63,7 +63,7 @@ fn Model.take_step(edit self, case: Sample, clients: [TestClient], step: Step) {
       }
     }
     :open => if is_accepted(
-      case.lea,
+      case.lead,
       Server.stages.open(case.id, none),
       @stage is :draft and @is_lead,
     ) {
@@ -71,11 +71,11 @@ fn Model.take_step(edit self, case: Sample, clients: [TestClient], step: Step) {
     }
     :return_to_draft => {
       is_allowed = @stage is :open and @started.is_empty()
-      if is_accepted(case.lea, Server.stages.return_to_draft(case.id), is_allowed) {
+      if is_accepted(case.lead, Server.stages.return_to_draft(case.id), is_allowed) {
         @stage = :draft
       }
     }
-    :close => if is_accepted(case.lea, requests.closing(case.lea, case.id), @stage is :open) {
+    :close => if is_accepted(case.lead, requests.closing(case.lead, case.id), @stage is :open) {
       @stage = :closed
     }
     :set_lead(is_lead) => {
@@ -112,7 +112,7 @@ test "the server keeps a case to just the class that a plain model does" (
 ) with scenarios {
   set_time_limit(5m)
   play(() => {
-    (case, clients) = (sample(), [joined("ann"), joined("bo"), signed_in("admin")])
+    (case, clients) = (silver_heron.drafted(), [joined("ann"), joined("bo"), signed_in("admin")])
     var model = Model {}
     opening: List<Step> = if begins_open { [:add(:ann, :bo), :open] } else { [] }
     for step in opening + steps {

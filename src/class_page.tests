@@ -2,18 +2,18 @@
 import test_tabs { css, open_tab, wait }
 import server/scenarios { becomes_true }
 import ./account { join_by_form, joined, sign_in_by_form }
-import ./classes { sample }
 import ./main { play }
 import ./people
 import ./reports
+import ./silver_heron
 
 with scenarios, test_tabs
 
 test "a lead ticks her class from everyone else, by name and address" {
   play(() => {
-    (case, _, _) = (sample(), joined("bo"), joined("ann"))
-    case.lea.send(Server.people.invite("ann", "other-ann@example.com", :trainee))
-    tab = case.lea.open_tab(case.address())
+    (case, _, _) = (silver_heron.drafted(), joined("bo"), joined("ann"))
+    case.lead.send(Server.people.invite("ann", "other-ann@example.com", :trainee))
+    tab = case.lead.open_tab(case.address())
     tab.click("Choose the class")
     expect tab.has_text(css("dialog"), "knows those of its copies")
     expect tab.texts(css(".tick small"))
@@ -41,14 +41,14 @@ test "a lead ticks her class from everyone else, by name and address" {
 test "a lead adds 40 of 300 at once, and removes those of them who haven't started" {
   set_time_limit(3m)
   play(() => {
-    (case, ann) = (sample(), joined("ann-mill"))
+    (case, ann) = (silver_heron.drafted(), joined("ann-mill"))
     for n in 1..300 {
       address = "t{n}@{if n % 7 == 0 and n < 280 { "mill" } else { "dock" }}.example.com"
-      case.lea.send(Server.people.invite("Trainee {n}", address, :trainee))
+      case.lead.send(Server.people.invite("Trainee {n}", address, :trainee))
     }
 
     case.open()
-    tab = case.lea.open_tab(case.address())
+    tab = case.lead.open_tab(case.address())
     tab.click("Choose the class")
     expect tab.texts(css("dialog footer button")) == ["Done"]
     tab.type("Name or address", "mill")
@@ -64,8 +64,8 @@ test "a lead adds 40 of 300 at once, and removes those of them who haven't start
 
 test "a tick in the class shows at once, and goes back if it can't be saved" {
   play(() => {
-    (case, _) = (sample(), joined("ann"))
-    tab = case.lea.open_tab(case.address())
+    (case, _) = (silver_heron.drafted(), joined("ann"))
+    tab = case.lead.open_tab(case.address())
     tab.click("Choose the class")
     tab.set_network(:offline)
     tab.click("ann, ann@example.com")
@@ -77,9 +77,9 @@ test "a tick in the class shows at once, and goes back if it can't be saved" {
 
 test "a copy opens with an empty class, and tells its lead that nobody can start yet" {
   play(() => {
-    (case, _) = (sample(), joined("ann"))
+    (case, _) = (silver_heron.drafted(), joined("ann"))
     case.add(["ann"])
-    tab = case.lea.open_tab(case.duplicate().address())
+    tab = case.lead.open_tab(case.duplicate().address())
     tab.click("Open to trainees")
     expect tab.has_text(css("dialog"), "nobody can start yet")
     tab.click("Open it")

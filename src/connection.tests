@@ -120,7 +120,7 @@ fn press_in_outage(tab: BrowserTab, buttons: [Str]) {
 
 test "a case isn't opened without a tick that was made or taken off in an outage" {
   play(() => {
-    case = silver_heron.drafted()
+    case = silver_heron.drafted(class: ["ann"])
     tab = case.tab_for(case.lead)
     (card, change, marks) =
       each(("C3", "Ticking", "1 of 6, 2 of 14"), ("A1", "Unticking", "0 of 5, -2 of 13"))

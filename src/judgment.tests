@@ -178,7 +178,7 @@ test "a follow-up keeps its cards and words through a switch and an Undo, but no
         == "?".repeat(300)
     }
 
-    other = ann.open_tab("/cases/{case.id}", browser: "phone")
+    other = ann.open_tab(case.address(), browser: "phone")
     other.set_network(:offline)
     tab.click("Drop finding 4")
     other.click("Report finding 4")
@@ -221,7 +221,7 @@ test "follow-ups and next steps are secret until closing, and a hidden next step
     _ = ann.send(writing)
 
     readers = [case.lead, case.started_by("bo"), signed_in("cy"), signed_in("admin")]
-    addresses = ["/", "/cases/{case.id}", "/cases/{case.id}/reports/{id_of(case.lead, "ann")}"]
+    addresses = ["/", case.address(), "/cases/{case.id}/reports/{id_of(case.lead, "ann")}"]
     expect are_sent(readers, addresses, "Ask line 4") == [false, false, false, false]
     expect are_sent(readers, addresses, "Count the buses") == [false, false, false, false]
     expect are_sent(readers, addresses, `"stance"`) == [false, false, false, false]

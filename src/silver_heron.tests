@@ -1,4 +1,5 @@
-// The sample case, open to Ann, Bo, Cy and Di. Findings and cards go by their labels on the screen.
+// The sample case, Silver Heron Garments. Findings and cards go by their labels on the screen.
+import calls { ExportCall }
 import test_tabs { BrowserTab }
 import server/scenarios { TestClient }
 import ../share/case_file { CardId, CaseFile, FindingId }
@@ -12,29 +13,38 @@ import ./requests
 import ./screen
 import ./stages
 
+// `file` is as the lead saw it when this was made.
 pub data Sample { lead: TestClient, id: Text, file: CaseFile }
 
-pub fn opened(scores_judgment: Bool = true) -> Sample {
+pub fn Sample.new(lead: TestClient, id: Str) -> Sample {
+  Sample { lead, id, file: lead.send(Server.cases.get(id)).file }
+}
+
+// Has a new lead, Lea, load it. It's left as a draft, whose class is these new trainees.
+pub fn drafted(class: [Str] = []) -> Sample {
   lead = invited("lea", :lead).0
-  id = lead.send(Server.cases.load_sample())
-  if not scores_judgment { requests.set_scoring(lead, id, false) }
-  for name in ["di", "cy", "bo", "ann"] {
+  case = Sample(lead, lead.send(Server.cases.load_sample()))
+  for name in class {
     _ = joined(name)
-    lead.send(Server.classes.set_members(id, [id_of(lead, name)], true))
+    case.add([name])
   }
 
-  lead.send(Server.stages.open(id, none))
-  Sample { lead, id, file: lead.send(Server.cases.get(id)).file }
+  case
 }
 
-// Leaves it a draft, whose class is Ann.
-pub fn drafted() -> Sample {
-  lead = invited("lea", :lead).0
-  id = lead.send(Server.cases.load_sample())
-  _ = joined("ann")
-  lead.send(Server.classes.set_members(id, [id_of(lead, "ann")], true))
-  Sample { lead, id, file: lead.send(Server.cases.get(id)).file }
+// The class joins in reverse, so that a list which should go by name can't do so by luck.
+pub fn opened(class: [Str] = ["di", "cy", "bo", "ann"], scores_judgment: Bool = true) -> Sample {
+  case = drafted(class)
+  if not scores_judgment { requests.set_scoring(case.lead, case.id, false) }
+  case.open()
+  case
 }
+
+// ## What its lead does
+
+pub fn Sample.open(self, deadline: Moment? = none) { @lead.send(Server.stages.open(@id, deadline)) }
+pub fn Sample.close(self) { @lead.send(requests.closing(@lead, @id)) }
+pub fn Sample.duplicate(self) -> Sample { Sample(@lead, @lead.send(Server.cases.duplicate(@id))) }
 
 // Opens a copy of it to these people.
 pub fn Sample.run_again(
@@ -43,12 +53,28 @@ pub fn Sample.run_again(
   scores_judgment: Bool = true,
   deadline: Moment? = none,
 ) -> Sample {
-  id = @lead.send(Server.cases.duplicate(@id))
-  requests.set_scoring(@lead, id, scores_judgment)
-  @lead.send(Server.classes.set_members(id, class.map(name => id_of(@lead, name)), true))
-  @lead.send(Server.stages.open(id, deadline))
-  Sample { lead: @lead, id, file: @lead.send(Server.cases.get(id)).file }
+  second = @duplicate()
+  requests.set_scoring(@lead, second.id, scores_judgment)
+  second.add(class)
+  second.open(deadline: deadline)
+  second
 }
+
+// The call that adds these people to the class, or removes them.
+pub fn Sample.placing(self, names: [Str], are_in: Bool) -> ExportCall<()> {
+  admin = signed_in("admin")
+  Server.classes.set_members(@id, names.map(name => id_of(admin, name)), are_in)
+}
+
+pub fn Sample.add(self, names: [Str]) { @lead.send(@placing(names, true)) }
+pub fn Sample.remove(self, names: [Str]) { @lead.send(@placing(names, false)) }
+
+// A line for each person in the class, as in "ann working".
+pub fn Sample.class(self) -> List<Text> {
+  @lead.send(Server.reports.roster(@id)).map(it => "{it.name} {it.status.name}").sorted()
+}
+
+// ## Reports
 
 pub fn Sample.finding(self, number: Int) -> FindingId { @file.findings[number - 1].id }
 
@@ -57,6 +83,7 @@ pub fn Sample.card(self, label: Str) -> CardId {
   @file.cards_from(source)[Int(label[1] - '1')].id
 }
 
+// Signs in someone who is already in the class, and has them start a report.
 pub fn Sample.started_by(self, name: Str) -> TestClient {
   trainee = signed_in(name)
   trainee.send(Server.reports.start(@id))
@@ -94,8 +121,8 @@ pub fn Sample.report_everything(self, trainee: TestClient) {
   @report(trainee, 9, ["C2"])
 }
 
-pub fn Sample.close(self) { @lead.send(requests.closing(@lead, @id)) }
-pub fn Sample.tab_for(self, reader: TestClient) -> BrowserTab { reader.open_tab("/cases/{@id}") }
+pub fn Sample.address(self) -> Text { "/cases/{@id}" }
+pub fn Sample.tab_for(self, reader: TestClient) -> BrowserTab { reader.open_tab(@address()) }
 
 // Ticks or unticks a finding in a card's menu, such as "A1: Cite for".
 pub fn Sample.tick(self, tab: BrowserTab, menu: Str, number: Int) {

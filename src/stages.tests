@@ -5,13 +5,13 @@ import server/scenarios { TestClient, becomes_true }
 import ./account { joined, signed_in }
 import ./authoring { FindingDetails }
 import ./cases
-import ./classes { sample }
 import ./debrief
 import ./heron
 import ./main { play }
 import ./people { id_of, invited }
 import ./reports { Status }
 import ./requests
+import ./silver_heron
 
 with scenarios
 
@@ -148,7 +148,8 @@ test "an admin can't get at the answers by taking part and then closing the case
 test "a lead who is made a trainee can finish a case, but can't open one or change a class"
     with test_tabs {
   play(() => {
-    (running, ann, _, admin) = (sample(), joined("ann"), joined("bo"), signed_in("admin"))
+    (running, ann, _, admin) =
+      (silver_heron.drafted(), joined("ann"), joined("bo"), signed_in("admin"))
     draft = running.duplicate()
     running.add(["ann"])
     running.open()
@@ -160,13 +161,14 @@ test "a lead who is made a trainee can finish a case, but can't open one or chan
     for case in [draft, running] {
       expect case.add(["bo"]) fails e
         and e.message == "You're no longer a lead auditor, so you can't change a class."
-      tab = case.lea.open_tab(case.address())
+      tab = case.lead.open_tab(case.address())
       expect not tab.is_visible("Open to trainees") and not tab.is_visible("Choose the class")
       expect tab.has_text(css("main"), "You're no longer a lead auditor")
     }
 
     running.close()
-    expect running.lea.send(Server.debrief.reports(running.id)).map(it => copy it.author) == ["ann"]
+    expect running.lead.send(Server.debrief.reports(running.id)).map(it => copy it.author)
+      == ["ann"]
 
     admin.send(Server.people.set_role(id_of(admin, "lea"), :lead))
     draft.open()
@@ -175,11 +177,12 @@ test "a lead who is made a trainee can finish a case, but can't open one or chan
 
 test "a case isn't closed on someone who starts as another hands in" with test_tabs {
   play(() => {
-    (case, ann, bo, bo_starts) = (sample(), joined("ann"), joined("bo"), each(true, false))
+    (case, ann, bo, bo_starts) =
+      (silver_heron.drafted(), joined("ann"), joined("bo"), each(true, false))
     case.add(["ann", "bo"])
     case.open()
     ann.send(Server.reports.start(case.id))
-    tab = case.lea.open_tab(case.address())
+    tab = case.lead.open_tab(case.address())
     tab.click("Close and mark")
 
     ann.send(Server.reports.set_handed_in(case.id, true))

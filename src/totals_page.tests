@@ -2,9 +2,7 @@
 import test_tabs { BrowserTab, css, wait }
 import server/scenarios { becomes_true }
 import ./account { signed_in }
-import ./classes
 import ./main { play }
-import ./people { id_of }
 import ./reports
 import ./silver_heron { Sample }
 
@@ -35,7 +33,7 @@ fn sorted_by(tab: BrowserTab, header: Str) -> List<Text> {
 test "totals add up the cases that someone started, and being in the class isn't enough" {
   play(() => {
     first = silver_heron.opened()
-    first.lead.send(Server.classes.set_members(first.id, [id_of(first.lead, "cy")], false))
+    first.remove(["cy"])
     second = first.run_again(["ann", "bo"])
     (ann, bo) = (first.started_by("ann"), first.started_by("bo"))
     first.report_the_five(ann)
