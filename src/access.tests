@@ -136,7 +136,7 @@ fn revise(case: Heron) {
 fn set_up_graduates(name: Str) -> Customer {
   case = heron.drafted_by(invited("lead-{name}", :lead).0, "Heron Knitwear")
   case.open()
-  user = case.started_by(name)
+  user = case.joined_and_started(name)
   case.cite(user, case.hours, [case.march])
   case.close()
   marked = user.send(Server.debrief.reports(case.id))

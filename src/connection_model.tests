@@ -41,7 +41,7 @@ data Scene { case: Heron, ann: TestClient, tab: BrowserTab }
 // Ann follows up the first two findings, with A1 and A2.
 fn following_up() -> (Scene, Model) {
   case = heron.opened()
-  ann = case.started_by("ann")
+  ann = case.joined_and_started("ann")
   for finding in [case.hours, case.wages] {
     case.cite(ann, finding, [case.march, case.april])
     case.switch(ann, finding, :follow_up)

@@ -28,7 +28,7 @@ test "a case closes by itself at its deadline, in the lead's own time zone" with
     tab.click("Open it")
     expect tab.has_text(css(".deadline"), "Mar 1, 2027, 3:05")
 
-    ann = case.started_by("ann")
+    ann = case.joined_and_started("ann")
     wait(4m)
     case.cite(ann, case.exit, [case.back_door, case.chained_exit])
     expect becomes_true(70s, () => tab.texts(css(".stage")) == ["Closed"])
@@ -41,7 +41,7 @@ test "a deadline that passes while the server is down still holds" {
     case = heron.drafted()
     deadline = Clock.now() + 1h
     case.lead.send(Server.stages.open(case.id, deadline))
-    ann = case.started_by("ann")
+    ann = case.joined_and_started("ann")
     kill()
     wait(2h)
     start([])

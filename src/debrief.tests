@@ -74,7 +74,7 @@ test "when the lead closes as trainees cite, just the citations that were accept
     simulate(only: [], () => {
       case = heron.opened()
       names = ["ann", "bo", "cy"]
-      trainees = names.map(name => case.started_by(name))
+      trainees = names.map(name => case.joined_and_started(name))
       for trainee in trainees { case.cite(trainee, case.hours, [case.march]) }
 
       second_source = Link { card: case.long_days, finding: case.hours }

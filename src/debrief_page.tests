@@ -48,7 +48,7 @@ test "two cards from one source earn nothing, and the debrief shows the second s
 test "an empty report overlooks everything, and a full one nothing" {
   play(() => {
     (case, _) = heron.reported_on()
-    di = case.started_by("di")
+    di = case.joined_and_started("di")
     case.close()
     (empty, full) = (di.open_tab(case.address()), signed_in("bo").open_tab(case.address()))
     expect empty.texts(css(".stats dd")) == ["0 of 2", "0", "0", "2"]
@@ -73,7 +73,7 @@ test "someone who had no part in a closed case is told why there's nothing to se
 test "the lead sees how the class did, finding by finding and report by report" {
   play(() => {
     (case, _) = heron.reported_on()
-    _ = (case.started_by("di"), case.started_by("ed"))
+    _ = (case.joined_and_started("di"), case.joined_and_started("ed"))
     case.close()
     tab = case.lead.open_tab(case.address())
     expect tab.texts(css(".stats dd")) == ["5", "0.6 of 2", "1"]

@@ -13,7 +13,7 @@ with scenarios, test_tabs
 // Ann has cited A1 for finding 2, and follows it up.
 fn following_up() -> (Heron, TestClient) {
   case = heron.opened()
-  ann = case.started_by("ann")
+  ann = case.joined_and_started("ann")
   case.cite(ann, case.wages, [case.march])
   case.switch(ann, case.wages, :follow_up)
   (case, ann)
@@ -22,7 +22,7 @@ fn following_up() -> (Heron, TestClient) {
 test "a finding begins as Report, one press switches it, and citing doesn't" {
   play(() => {
     case = heron.opened()
-    ann = case.started_by("ann")
+    ann = case.joined_and_started("ann")
     tab = ann.open_tab(case.address())
     tab.click("Add finding 1")
     tick(tab, "A1: Cite for", "2. Wages are too low")
@@ -267,7 +267,7 @@ test "an Undo that breaks a rule restores nothing" {
     (case, is_on) = (heron.drafted(), each(true, false))
     requests.set_scoring(case.lead, case.id, is_on)
     case.open()
-    ann = case.started_by("ann")
+    ann = case.joined_and_started("ann")
     too_many = Dropped { cards: [case.march, case.april, case.long_days, case.first_aid] }
     refused: List<Dropped> = if is_on {
       [too_many, Dropped { next_step: "?".repeat(301) }]

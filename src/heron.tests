@@ -61,7 +61,8 @@ pub fn reported_on() -> (Heron, TestClient) {
   case = drafted()
   requests.set_scoring(case.lead, case.id, false)
   case.open()
-  (ann, bo, cy) = (case.started_by("ann"), case.started_by("bo"), case.started_by("cy"))
+  (ann, bo, cy) =
+    (case.joined_and_started("ann"), case.joined_and_started("bo"), case.joined_and_started("cy"))
   case.cite(ann, case.hours, [case.march, case.long_days, case.first_aid])
   case.cite(ann, case.wages, [case.march, case.april, case.long_days])
   case.cite(ann, case.children, [case.first_aid])
@@ -135,7 +136,7 @@ pub fn Heron.classmate(self, name: Str) -> TestClient {
 }
 
 // The same, and has them start a report.
-pub fn Heron.started_by(self, name: Str) -> TestClient {
+pub fn Heron.joined_and_started(self, name: Str) -> TestClient {
   trainee = @classmate(name)
   trainee.send(Server.reports.start(@id))
   trainee

@@ -277,7 +277,7 @@ test "the server accepts and marks just what a plain model does" (
     deadline = Clock.now() + 50m
     opening = Server.stages.open(case.id, deadline)
     if not is_sent(case.lead, opening, not model.creditable().is_empty()) { return }
-    class = [case.started_by("ann"), case.started_by("bo")]
+    class = [case.joined_and_started("ann"), case.joined_and_started("bo")]
     for step in steps { model.report(case, class, deadline, step) }
 
     if not model.is_late {

@@ -42,7 +42,7 @@ test "a trainee starts a report, and sees how many sources they've cited" {
 test "a trainee is told when a finding has all the cards that it may" {
   play(() => {
     case = heron.opened()
-    ann = case.started_by("ann")
+    ann = case.joined_and_started("ann")
     case.cite(ann, case.hours, [case.march, case.april, case.long_days])
     tab = ann.open_tab(case.address())
     expect tab.is_visible("3 cards from 2 sources, which is the most cards allowed")
@@ -55,7 +55,7 @@ test "a trainee is told when a finding has all the cards that it may" {
 test "handing in hides the controls on every device, until it's taken back" {
   play(() => {
     case = heron.opened()
-    ann = case.started_by("ann")
+    ann = case.joined_and_started("ann")
     case.cite(ann, case.hours, [case.march])
     (laptop, phone) = (ann.open_tab(case.address()), ann.open_tab(case.address(), browser: "phone"))
     laptop.click("Hand it in")
@@ -71,7 +71,7 @@ test "handing in hides the controls on every device, until it's taken back" {
 test "a citation is saved, whatever the network does" {
   play(() => {
     case = heron.opened()
-    ann = case.started_by("ann")
+    ann = case.joined_and_started("ann")
     tab = ann.open_tab(case.address())
     tab.set_network(each(:lost_request(1), :lost_reply(1), :repeat(5s)))
     tick(tab, "A1: Cite for", "1. Hours are too long")
@@ -84,7 +84,7 @@ test "a citation is saved, whatever the network does" {
 test "a citation that arrives after closing is refused, and the trainee is told" {
   play(() => {
     case = heron.opened()
-    ann = case.started_by("ann")
+    ann = case.joined_and_started("ann")
     tab = ann.open_tab(case.address())
     tab.set_network(:late_request(1s))
     tick(tab, "A1: Cite for", "1. Hours are too long")
@@ -100,7 +100,7 @@ test "a citation that arrives after closing is refused, and the trainee is told"
 test "a tick shows at once, and goes back if it can't be saved" {
   play(() => {
     case = heron.opened()
-    tab = case.started_by("ann").open_tab(case.address())
+    tab = case.joined_and_started("ann").open_tab(case.address())
     tab.set_network(:offline)
     tick(tab, "B2: Cite for", "3. An exit is locked")
     expect tab.texts(css(".evidence-card .finding-number")) == ["Finding 3"]
@@ -124,7 +124,7 @@ test "a dropped finding can be brought back with its citations" {
 test "Undo brings back a citation that was still being saved when its finding was dropped" {
   play(() => {
     case = heron.opened()
-    ann = case.started_by("ann")
+    ann = case.joined_and_started("ann")
     case.cite(ann, case.hours, [case.march])
     tab = ann.open_tab(case.address())
     tab.set_network(:late_reply(1s))
@@ -144,7 +144,7 @@ test "Drop and then Undo leaves a report as it was, however far behind the scree
   set_time_limit(2m)
   play(() => {
     (case, has_march, toggles_march) = (heron.opened(), each(false, true), each(false, true))
-    ann = case.started_by("ann")
+    ann = case.joined_and_started("ann")
     _ = ann.send(Server.reports.set_chosen(case.id, case.hours, true))
     case.cite(ann, case.exit, [case.march])
     if has_march { case.cite(ann, case.hours, [case.march]) }

@@ -12,7 +12,7 @@ with scenarios
 test "citing a card chooses its finding, and dropping the finding drops its cards" {
   play(() => {
     case = heron.opened()
-    ann = case.started_by("ann")
+    ann = case.joined_and_started("ann")
     case.cite(ann, case.hours, [case.march, case.long_days])
     case.cite(ann, case.exit, [case.march])
     _ = ann.send(Server.reports.set_chosen(case.id, case.hours, false))
@@ -29,7 +29,7 @@ test "two devices that race to cite six cards get just the three that are allowe
   play(() => {
     simulate(only: [], () => {
       case = heron.opened()
-      devices = [case.started_by("ann"), signed_in("ann")]
+      devices = [case.joined_and_started("ann"), signed_in("ann")]
       cards = [
         case.march,
         case.april,
@@ -54,7 +54,7 @@ test "when a drop races a switch and a next step, nothing of the finding is left
   play(() => {
     simulate(only: [], () => {
       case = heron.opened()
-      devices = [case.started_by("ann"), signed_in("ann"), signed_in("ann")]
+      devices = [case.joined_and_started("ann"), signed_in("ann"), signed_in("ann")]
       case.cite(devices[0], case.wages, [case.march])
       writing = requests.writing(devices[0], case.id, case.wages, "Ask Amina.")
       replies = tasks.map_index(3, i => match i {
@@ -75,7 +75,7 @@ test "when a drop races a switch and a next step, nothing of the finding is left
 test "a report can't name a card or a finding that the case doesn't have" {
   play(() => {
     case = heron.opened()
-    ann = case.started_by("ann")
+    ann = case.joined_and_started("ann")
     expect case.cite(ann, case.hours, [case_file.CardId(99)]) fails e and e.kind is :not_found
     expect case.cite(ann, FindingId(99), [case.march]) fails e and e.kind is :not_found
     expect ann.send(Server.reports.set_chosen(case.id, FindingId(99), true)) fails e
@@ -86,7 +86,7 @@ test "a report can't name a card or a finding that the case doesn't have" {
 test "a report is locked while it's handed in, and for good once the case closes" {
   play(() => {
     case = heron.opened()
-    (ann, bo) = (case.started_by("ann"), case.classmate("bo"))
+    (ann, bo) = (case.joined_and_started("ann"), case.classmate("bo"))
     ann.send(Server.reports.set_handed_in(case.id, true))
     expect case.cite(ann, case.hours, [case.march]) fails e and e.message.contains("Take it back")
     ann.send(Server.reports.set_handed_in(case.id, false))
@@ -117,7 +117,7 @@ test "a lead can report on someone else's case, but not on her own" {
 test "once someone has started, the case can't go back to being a draft" {
   play(() => {
     case = heron.opened()
-    _ = case.started_by("ann")
+    _ = case.joined_and_started("ann")
     expect case.lead.send(Server.stages.return_to_draft(case.id)) fails e
       and e.message.starts_with("Someone has started")
   })
@@ -126,7 +126,7 @@ test "once someone has started, the case can't go back to being a draft" {
 test "the lead sees who has started and handed in, and a trainee doesn't" {
   play(() => {
     case = heron.opened()
-    (ann, bo) = (case.started_by("ann"), case.started_by("bo"))
+    (ann, bo) = (case.joined_and_started("ann"), case.joined_and_started("bo"))
     bo.send(Server.reports.set_handed_in(case.id, true))
     listed = case.lead.send(Server.reports.roster(case.id))
     expect listed.map(it => "{it.name} {it.status.name}").sorted()
@@ -138,7 +138,7 @@ test "the lead sees who has started and handed in, and a trainee doesn't" {
 test "a report outlasts a restart" {
   play(() => {
     case = heron.opened()
-    ann = case.started_by("ann")
+    ann = case.joined_and_started("ann")
     case.cite(ann, case.hours, [case.march, case.long_days])
     kill()
     scenarios.start([])

@@ -77,7 +77,8 @@ test "while a case is open, nobody but its author can tell what a report says" {
   set_time_limit(20m)
   two_worlds.run(play, worlds => {
     case = heron.opened()
-    (ann, bo, admin) = (case.started_by("ann"), case.started_by("bo"), signed_in("admin"))
+    (ann, bo, admin) =
+      (case.joined_and_started("ann"), case.joined_and_started("bo"), signed_in("admin"))
     _ = worlds.secretly(
       owner: ann,
       outsiders: [bo, case.lead, admin],
@@ -196,7 +197,7 @@ test "a trainee can't tell who else is in their class" {
   set_time_limit(20m)
   two_worlds.run(play, worlds => {
     case = heron.opened()
-    (ann, (_, bo_id)) = (case.started_by("ann"), invited("bo"))
+    (ann, (_, bo_id)) = (case.joined_and_started("ann"), invited("bo"))
     adding = Server.classes.set_members(case.id, [bo_id], true)
     _ = worlds.secretly(owner: case.lead, outsiders: [ann], () => case.lead.post_call(adding))
     _ = case.try_every_edit(ann)
@@ -207,7 +208,7 @@ test "even after closing, nobody else can tell what a next step says if it isn't
   set_time_limit(20m)
   two_worlds.run(play, worlds => {
     case = heron.opened()
-    (ann, bo) = (case.started_by("ann"), case.started_by("bo"))
+    (ann, bo) = (case.joined_and_started("ann"), case.joined_and_started("bo"))
     case.cite(ann, case.wages, [case.march])
     writing = requests.writing(ann, case.id, case.wages, "Ask Amina.")
     _ = worlds.secretly(owner: ann, outsiders: [bo, case.lead], () => ann.post_call(writing))

@@ -87,9 +87,9 @@ test "the lead watches her class start and hand in" with test_tabs {
     tab = case.lead.open_tab(case.address())
     expect tab.texts(css(".progress dd")) == ["0", "0", "0"]
 
-    _ = (case.started_by("cy"), case.started_by("ann"))
+    _ = (case.joined_and_started("cy"), case.joined_and_started("ann"))
     for name in ["di", "ed", "flo"] { _ = case.classmate(name) }
-    case.started_by("bo").send(Server.reports.set_handed_in(case.id, true))
+    case.joined_and_started("bo").send(Server.reports.set_handed_in(case.id, true))
     expect becomes_true(5s, () => tab.texts(css(".progress dd")) == ["3", "2", "1"])
     expect tab.texts(css(".person > :last-child")) == ["ann", "bo", "cy", "di", "ed", "flo"]
     expect tab.texts(css("td .status")) == [
@@ -105,12 +105,12 @@ test "the lead watches her class start and hand in" with test_tabs {
 test "a case isn't closed on someone who started after the lead was asked" with test_tabs {
   play(() => {
     case = heron.opened()
-    _ = (case.started_by("ann"), case.classmate("cy"), case.classmate("di"))
+    _ = (case.joined_and_started("ann"), case.classmate("cy"), case.classmate("di"))
     tab = case.lead.open_tab(case.address())
     tab.click("Close and mark")
     expect tab.has_text(css("dialog"), "1 trainee is still working. 2 trainees haven't started.")
 
-    _ = case.started_by("bo")
+    _ = case.joined_and_started("bo")
     test_tabs.wait(2s)
     tab.click("Close it")
     expect tab.has_text(css("body"), "Someone has just started a report")

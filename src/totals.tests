@@ -58,7 +58,7 @@ test "totals that are read as a case closes on a last citation have all of it or
   play(() => {
     simulate(only: [], () => {
       case = heron.opened()
-      ann = case.started_by("ann")
+      ann = case.joined_and_started("ann")
       case.cite(ann, case.exit, [case.back_door])
       link = Link { card: case.chained_exit, finding: case.exit }
       read = tasks.map_index(3, i => {

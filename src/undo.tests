@@ -13,7 +13,7 @@ data Scene { case: Heron, ann: TestClient, tab: BrowserTab }
 // Ann follows up finding 2 with as many cards as she may, and its next step is saved.
 fn following_up() -> Scene {
   case = heron.opened()
-  ann = case.started_by("ann")
+  ann = case.joined_and_started("ann")
   case.cite(ann, case.wages, [case.march, case.april, case.long_days])
   case.switch(ann, case.wages, :follow_up)
   case.write(ann, case.wages, "Ask Amina.")
