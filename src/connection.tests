@@ -7,7 +7,6 @@ import ./account { signed_in }
 import ./cases
 import ./main { play }
 import ./reports
-import ./requests
 import ./screen { has_stored, offers_undo, stances, step_for_4 }
 import ./silver_heron { Sample }
 
@@ -193,17 +192,17 @@ test "a citation that's refused holds up handing in, unless that came before the
 // ## Undo
 
 // Ann follows up 4 with these cards and this saved next step.
-fn following_up(cards: [Str], next_step: Str) -> (Sample, TestClient, BrowserTab) {
+fn on_the_sample(cards: [Str], next_step: Str) -> (Sample, TestClient, BrowserTab) {
   case = silver_heron.opened()
   ann = case.started_by("ann")
   case.follow_up(ann, 4, cards)
-  _ = ann.send(requests.writing(ann, case.id, case.finding(4), next_step))
+  case.write(ann, 4, next_step)
   (case, ann, case.tab_for(ann))
 }
 
 test "an Undo that's refused can be pressed again, once there's room for its cards" {
   play(() => {
-    (case, ann, tab) = following_up(["A1", "A2", "B1", "C1"], "Ask Rina.")
+    (case, ann, tab) = on_the_sample(["A1", "A2", "B1", "C1"], "Ask Rina.")
     tab.click("Drop finding 4")
     case.tick(tab, "D1: Cite for", 4)
     tab.click("Undo")
@@ -221,7 +220,7 @@ test "an Undo that's refused can be pressed again, once there's room for its car
 
 test "an Undo that's lost in an outage can be pressed again" {
   play(() => {
-    (case, ann, tab) = following_up(["A1"], "Ask Rina.")
+    (case, ann, tab) = on_the_sample(["A1"], "Ask Rina.")
     tab.click("Drop finding 4")
     tab.set_network(:offline)
     tab.click("Undo")
@@ -235,7 +234,7 @@ test "an Undo that's lost in an outage can be pressed again" {
 
 test "Undo puts a next step that's too long back in its field, and adding afresh doesn't" {
   play(() => {
-    (case, ann, tab) = following_up(["A1"], "")
+    (case, ann, tab) = on_the_sample(["A1"], "")
     too_long = "Ask Rina about it. ".repeat(17)
     tab.type(step_for_4, too_long)
     tab.click("Drop finding 4")
@@ -268,7 +267,7 @@ test "Undo puts a next step that's too long back in its field, and adding afresh
 test "the notice of why an Undo failed doesn't cover the Undo, on a phone or a tablet" {
   set_time_limit(2m)
   play(() => {
-    (case, ann, tab) = following_up(["A1", "A2", "B1", "C1"], "")
+    (case, ann, tab) = on_the_sample(["A1", "A2", "B1", "C1"], "")
     tab.click("Drop finding 4")
     case.tick(tab, "D1: Cite for", 4)
     tab.click("Undo")

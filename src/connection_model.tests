@@ -39,13 +39,10 @@ data Model { entries: Map<Finding, Entry>, has_refusal: Bool = false }
 data Scene { case: Heron, ann: TestClient, tab: BrowserTab }
 
 // Ann follows up the first two findings, with A1 and A2.
-fn following_up() -> (Scene, Model) {
+fn first_scene() -> (Scene, Model) {
   case = heron.opened()
   ann = case.joined_and_started("ann")
-  for finding in [case.hours, case.wages] {
-    case.cite(ann, finding, [case.march, case.april])
-    case.switch(ann, finding, :follow_up)
-  }
+  for finding in [case.hours, case.wages] { case.follow_up(ann, finding, [case.march, case.april]) }
 
   entry = Entry { cards: Set.of([Card.march, Card.april]), stance: :follow_up }
   model = Model {
@@ -159,7 +156,7 @@ type Steps = List<(Press, Fault)> where it.size <= 8
 // Next steps are what's saved last, so one is typed first.
 fn expect_order_is_kept(first_fault: Fault, steps: [(Press, Fault)], hands_in_before: Int) {
   play(() => {
-    (scene, first) = following_up()
+    (scene, first) = first_scene()
     var model = first, at_handing_in: Model? = none
     first_fault.begin(scene.tab)
     model.make(scene, :write(:wages))
@@ -208,7 +205,7 @@ test "any two changes to a finding that are made in an outage keep their order" 
 // A change fails 30 seconds after it's made, so all are still being saved at the press.
 fn expect_all_is_handed_in(presses: [Press], is_outage_long: Bool) {
   play(() => {
-    (scene, first) = following_up()
+    (scene, first) = first_scene()
     tab = scene.tab
     var model = first
     tab.set_network(:offline)

@@ -1,23 +1,14 @@
 // Following a finding up, in place of reporting it.
-import test_tabs { BrowserTab, css, wait }
-import server/scenarios { TestClient }
+import test_tabs { css, wait }
+import server/scenarios
 import ../share/report { Dropped, Report }
-import ./heron { Heron }
+import ./heron
 import ./main { play }
 import ./reports
 import ./requests
 import ./screen { has_stored, stances, step_for_2, tick }
 
 with scenarios, test_tabs
-
-// Ann has cited A1 for finding 2, and follows it up.
-fn following_up() -> (Heron, TestClient) {
-  case = heron.opened()
-  ann = case.joined_and_started("ann")
-  case.cite(ann, case.wages, [case.march])
-  case.switch(ann, case.wages, :follow_up)
-  (case, ann)
-}
 
 test "a finding begins as Report, one press switches it, and citing doesn't" {
   play(() => {
@@ -66,7 +57,7 @@ test "trainees see the table of points before they start and while they work" {
 
 test "a switch shows at once, and goes back if it can't be saved" {
   play(() => {
-    (case, ann) = following_up()
+    (case, ann) = heron.following_up()
     tab = ann.open_tab(case.address())
     tab.set_network(:offline)
     tab.click("Report finding 2")
@@ -78,7 +69,7 @@ test "a switch shows at once, and goes back if it can't be saved" {
 
 test "a follow-up has the same limit on cards, and is locked with its report" {
   play(() => {
-    (case, ann) = following_up()
+    (case, ann) = heron.following_up()
     expect case.cite(ann, case.wages, [case.april, case.long_days, case.back_door]) fails e
       and e.message.contains("at most 3 cards")
     expect case.switch(ann, case.hours, each(:report, :follow_up)) fails e
@@ -107,13 +98,9 @@ test "following up is refused and isn't offered unless the case scores judgment"
 
 // ## Next steps
 
-fn saved_step(case: Heron, ann: TestClient) -> Text {
-  case.report_of(ann).next_step_for(case.wages).text
-}
-
 test "a next step is saved as it's typed, and switching to Report only hides it" {
   play(() => {
-    (case, ann) = following_up()
+    (case, ann) = heron.following_up()
     tab = ann.open_tab(case.address())
     tab.type(step_for_2, "Ask Amina.")
     wait(each(0s, 500ms, 3s))
@@ -121,20 +108,20 @@ test "a next step is saved as it's typed, and switching to Report only hides it"
 
     tab.click("Report finding 2")
     wait(3s)
-    expect not tab.is_visible(step_for_2) and saved_step(case, ann) == "Ask Amina."
+    expect not tab.is_visible(step_for_2) and case.next_step_of(ann, case.wages) == "Ask Amina."
 
     tab.reload()
     tab.click("Follow up finding 2")
     expect tab.value(step_for_2) == "Ask Amina." and tab.is_visible("10 of 300 characters")
     tab.type(step_for_2, "")
     wait(3s)
-    expect saved_step(case, ann) == ""
+    expect case.next_step_of(ann, case.wages) == ""
   })
 }
 
 test "handing in saves what has just been typed, whatever the network does" {
   play(() => {
-    (case, ann) = following_up()
+    (case, ann) = heron.following_up()
     tab = ann.open_tab(case.address())
     tab.set_network(
       each(
@@ -152,14 +139,14 @@ test "handing in saves what has just been typed, whatever the network does" {
     wait(50s)
     tab.set_network(:ok)
     wait(50s)
-    expect tab.is_visible("Take it back") and saved_step(case, ann) == "Ask Amina."
+    expect tab.is_visible("Take it back") and case.next_step_of(ann, case.wages) == "Ask Amina."
     expect tab.texts(css(".next-step")) == ["Next step: Ask Amina."]
   })
 }
 
 test "a next step that's too long stays in its field, and holds up handing in" {
   play(() => {
-    (case, ann) = following_up()
+    (case, ann) = heron.following_up()
     tab = ann.open_tab(case.address())
     (longest, is_hidden) = ("🧵".repeat(300), each(false, true))
     tab.type(step_for_2, longest)
@@ -169,26 +156,26 @@ test "a next step that's too long stays in its field, and holds up handing in" {
     tab.click("Hand it in")
     expect tab.is_visible("A next step hasn't been saved, so your report wasn't handed in.")
     expect tab.has_text(css("body"), "Keep a next step to 300 characters.")
-    expect saved_step(case, ann) == longest and not tab.is_visible("Take it back")
+    expect case.next_step_of(ann, case.wages) == longest and not tab.is_visible("Take it back")
 
     if is_hidden { tab.click("Follow up finding 2") }
     expect tab.value(step_for_2) == "{longest}?"
     tab.type(step_for_2, "Ask Amina.")
     wait(1s)
     tab.double_click("Hand it in")
-    expect tab.is_visible("Take it back") and saved_step(case, ann) == "Ask Amina."
+    expect tab.is_visible("Take it back") and case.next_step_of(ann, case.wages) == "Ask Amina."
   })
 }
 
 test "of two devices that write the same next step at once, the later asks which to keep" {
   play(() => {
-    (case, ann) = following_up()
+    (case, ann) = heron.following_up()
     (laptop, phone) = (ann.open_tab(case.address()), ann.open_tab(case.address(), browser: "phone"))
     laptop.type(step_for_2, "Ask Amina.")
     wait(200ms)
     phone.type(step_for_2, "Ask the clerk.")
     wait(5s)
-    expect saved_step(case, ann) == "Ask Amina."
+    expect case.next_step_of(ann, case.wages) == "Ask Amina."
     phone.click("Keep mine")
     wait(5s)
     expect laptop.value(step_for_2) == "Ask the clerk."
@@ -197,12 +184,12 @@ test "of two devices that write the same next step at once, the later asks which
 
 test "typing that the case's closing cuts off is quoted, and not lost in silence" {
   play(() => {
-    (case, ann) = following_up()
+    (case, ann) = heron.following_up()
     tab = ann.open_tab(case.address())
     tab.type(step_for_2, "Ask Amina.")
     case.close()
     wait(5s)
-    expect saved_step(case, ann) == ""
+    expect case.next_step_of(ann, case.wages) == ""
     expect tab.has_text(css("body"), "This case has closed")
       and tab.has_text(css("body"), "Ask Amina.")
   })
@@ -212,7 +199,7 @@ test "typing that the case's closing cuts off is quoted, and not lost in silence
 
 test "Undo restores a follow-up, with or without cards, and a next step that was typed just before" {
   play(() => {
-    (case, ann) = following_up()
+    (case, ann) = heron.following_up()
     (has_card, text, is_hidden) = (each(true, false), each("Ask Amina.", ""), each(false, true))
     tab = ann.open_tab(case.address())
     if not has_card { tab.click("Take A1 off finding 2") }
@@ -230,19 +217,20 @@ test "Undo restores a follow-up, with or without cards, and a next step that was
     tab.click("Undo")
     wait(3s)
     expect stances(tab) == [if is_hidden { "Report" } else { "Follow up" }]
-    expect tab.count(css(".card-chip")) == Int(has_card) and saved_step(case, ann) == text
+    expect tab.count(css(".card-chip")) == Int(has_card)
+      and case.next_step_of(ann, case.wages) == text
 
     tab.click("Follow up finding 2")
     expect tab.value(step_for_2) == text
     tab.type(step_for_2, "Ask the clerk.")
     wait(3s)
-    expect saved_step(case, ann) == "Ask the clerk."
+    expect case.next_step_of(ann, case.wages) == "Ask the clerk."
   })
 }
 
 test "a finding that's dropped and added afresh has no next step, and can be given another" {
   play(() => {
-    (case, ann) = following_up()
+    (case, ann) = heron.following_up()
     (laptop, phone) = (ann.open_tab(case.address()), ann.open_tab(case.address(), browser: "phone"))
     for text in ["Ask", "Ask Amina."] {
       laptop.type(step_for_2, text)
@@ -258,7 +246,8 @@ test "a finding that's dropped and added afresh has no next step, and can be giv
     expect laptop.value(step_for_2) == "" and phone.value(step_for_2) == ""
     laptop.type(step_for_2, "Ask the clerk.")
     wait(3s)
-    expect saved_step(case, ann) == "Ask the clerk." and phone.value(step_for_2) == "Ask the clerk."
+    expect case.next_step_of(ann, case.wages) == "Ask the clerk."
+      and phone.value(step_for_2) == "Ask the clerk."
   })
 }
 

@@ -50,6 +50,14 @@ pub fn opened() -> Heron {
   case
 }
 
+// An open case, in which Ann follows up finding 2 with A1. The client that's returned is hers.
+pub fn following_up() -> (Heron, TestClient) {
+  case = opened()
+  ann = case.joined_and_started("ann")
+  case.follow_up(ann, case.wages, [case.march])
+  (case, ann)
+}
+
 // An open case with three reports, which doesn't score judgment. The client that's returned is
 // Ann's.
 //
@@ -152,12 +160,21 @@ pub fn Heron.switch(self, trainee: TestClient, finding: FindingId, stance: Stanc
   trainee.send(Server.reports.set_stance(@id, finding, stance))
 }
 
+pub fn Heron.follow_up(self, trainee: TestClient, finding: FindingId, cards: [CardId]) {
+  @cite(trainee, finding, cards)
+  @switch(trainee, finding, :follow_up)
+}
+
 pub fn Heron.write(self, trainee: TestClient, finding: FindingId, next_step: Str) {
   _ = trainee.send(requests.writing(trainee, @id, finding, next_step))
 }
 
 pub fn Heron.report_of(self, trainee: TestClient) -> Report {
   (trainee.send(Server.reports.mine(@id)) else panic("they haven't started")).report
+}
+
+pub fn Heron.next_step_of(self, trainee: TestClient, finding: FindingId) -> Text {
+  @report_of(trainee).next_step_for(finding).text
 }
 
 // What the lead's screen shows now, for deleting each of these.

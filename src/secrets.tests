@@ -40,8 +40,7 @@ fn change_notes(case: Heron) -> Reply {
 // third.
 fn fill_in_report(case: Heron, trainee: TestClient) -> Reply {
   case.cite(trainee, case.hours, [case.march, case.long_days])
-  case.cite(trainee, case.wages, [case.april])
-  case.switch(trainee, case.wages, :follow_up)
+  case.follow_up(trainee, case.wages, [case.april])
   case.write(trainee, case.wages, "Ask Amina.")
   trainee.post_call(Server.reports.set_chosen(case.id, case.children, true))
 }
@@ -63,8 +62,7 @@ test "while a case is open, nobody but its lead can tell what her notes say" {
 
     case.open()
     ann.send(Server.reports.start(case.id))
-    case.cite(ann, case.wages, [case.march, case.long_days])
-    case.switch(ann, case.wages, :follow_up)
+    case.follow_up(ann, case.wages, [case.march, case.long_days])
     case.write(ann, case.wages, "Ask Amina.")
     for outsider in [ann, admin] {
       _ = case.try_every_edit(outsider)

@@ -103,6 +103,10 @@ pub fn Sample.follow_up(self, trainee: TestClient, number: Int, labels: [Str]) {
   trainee.send(Server.reports.set_stance(@id, @finding(number), :follow_up))
 }
 
+pub fn Sample.write(self, trainee: TestClient, number: Int, next_step: Str) {
+  _ = trainee.send(requests.writing(trainee, @id, @finding(number), next_step))
+}
+
 pub fn Sample.report_the_five(self, trainee: TestClient) {
   @report(trainee, 1, ["B1", "C1"])
   @report(trainee, 3, ["A2", "D1"])
