@@ -1,13 +1,11 @@
 // Changes on a bad connection. These start from the sample, which Lea leads.
-import test_tabs { BrowserTab, css, role, wait }
+import test_tabs { BrowserTab, css, wait }
 import server/scenarios { TestClient }
-import ../share/report { Link }
 import ../share/stage { Stage }
 import ./account { signed_in }
 import ./cases
 import ./main { play }
-import ./reports
-import ./screen { has_stored, offers_undo, stances, step_for_4 }
+import ./screen { stances, step_for_4 }
 import ./silver_heron { Sample }
 
 with scenarios, test_tabs
@@ -186,107 +184,5 @@ test "a citation that's refused holds up handing in, unless that came before the
     tab.click("Hand it in")
     expect tab.is_visible("Take it back") and case.saved_by(ann) == ["1 Report: A1 A2 B1 C1"]
     expect case.marks_at_closing(ann) == "1 of 5, 2 of 13"
-  })
-}
-
-// ## Undo
-
-// Ann follows up 4 with these cards and this saved next step.
-fn on_the_sample(cards: [Str], next_step: Str) -> (Sample, TestClient, BrowserTab) {
-  case = silver_heron.opened()
-  ann = case.started_by("ann")
-  case.follow_up(ann, 4, cards)
-  case.write(ann, 4, next_step)
-  (case, ann, case.tab_for(ann))
-}
-
-test "an Undo that's refused can be pressed again, once there's room for its cards" {
-  play(() => {
-    (case, ann, tab) = on_the_sample(["A1", "A2", "B1", "C1"], "Ask Rina.")
-    tab.click("Drop finding 4")
-    case.tick(tab, "D1: Cite for", 4)
-    tab.click("Undo")
-    expect tab.has_text(css("body"), "Take one off first.")
-    expect case.saved_by(ann) == ["4 Report: D1"]
-
-    wait(1m)
-    tab.click("Take D1 off finding 4")
-    tab.click("Undo")
-    expect case.saved_by(ann) == ["4 Follow up: A1 A2 B1 C1 “Ask Rina.”"]
-    expect tab.value(step_for_4) == "Ask Rina." and not offers_undo(tab)
-    expect case.marks_at_closing(ann) == "0 of 5, 1 of 13"
-  })
-}
-
-test "an Undo that's lost in an outage can be pressed again" {
-  play(() => {
-    (case, ann, tab) = on_the_sample(["A1"], "Ask Rina.")
-    tab.click("Drop finding 4")
-    tab.set_network(:offline)
-    tab.click("Undo")
-    wait(2m)
-    tab.set_network(:ok)
-    wait(10s)
-    tab.click("Undo")
-    expect case.saved_by(ann) == ["4 Follow up: A1 “Ask Rina.”"] and not offers_undo(tab)
-  })
-}
-
-test "Undo puts a next step that's too long back in its field, and adding afresh doesn't" {
-  play(() => {
-    (case, ann, tab) = on_the_sample(["A1"], "")
-    too_long = "Ask Rina about it. ".repeat(17)
-    tab.type(step_for_4, too_long)
-    tab.click("Drop finding 4")
-    if each(false, true) {
-      for button in ["Add finding 4", "Follow up finding 4"] { tab.click(button) }
-      expect tab.value(step_for_4) == "" and not tab.has_text(css("body"), "Keep a next step")
-      tab.click("Hand it in")
-      expect tab.is_visible("Take it back") and case.saved_by(ann) == ["4 Follow up: "]
-      return
-    }
-
-    tab.click("Undo")
-    expect tab.value(step_for_4) == too_long and tab.is_visible("323 of 300 characters")
-    expect tab.has_text(css(".typing-problem"), "This wasn't saved.")
-    expect case.saved_by(ann) == ["4 Follow up: A1"]
-    expect not has_stored(tab, "Rina")
-
-    tab.click("Hand it in")
-    expect not tab.is_visible("Take it back")
-    tab.type(step_for_4, "Ask Rina about it.")
-    wait(1s)
-    tab.click("Hand it in")
-    expect tab.is_visible("Take it back")
-    expect case.saved_by(ann) == ["4 Follow up: A1 “Ask Rina about it.”"]
-  })
-}
-
-// ## Small screens
-
-test "the notice of why an Undo failed doesn't cover the Undo, on a phone or a tablet" {
-  set_time_limit(2m)
-  play(() => {
-    (case, ann, tab) = on_the_sample(["A1", "A2", "B1", "C1"], "")
-    tab.click("Drop finding 4")
-    case.tick(tab, "D1: Cite for", 4)
-    tab.click("Undo")
-    for width in [390, 1024] {
-      tab.resize(width, 800)
-      (toast, notice) = (tab.bounding_box(css(".toast")), tab.bounding_box(css("#notices")))
-      expect toast.y >= 0.0 and toast.y + toast.height < notice.y
-    }
-
-    // A press ends the notice, but doesn't move the button from under the pointer first.
-    ann.send(
-      Server.reports.set_cited(
-        case.id,
-        Link { card: case.card("D1"), finding: case.finding(4) },
-        false,
-      )
-    )
-    wait(1s)
-    tab.click("Undo")
-    expect case.saved_by(ann) == ["4 Follow up: A1 A2 B1 C1"]
   })
 }

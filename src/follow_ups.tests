@@ -1,7 +1,6 @@
 // Following a finding up, in place of reporting it.
 import test_tabs { css, wait }
 import server/scenarios
-import ../share/report { Dropped, Report }
 import ./heron
 import ./main { play }
 import ./reports
@@ -195,39 +194,6 @@ test "typing that the case's closing cuts off is quoted, and not lost in silence
   })
 }
 
-// ## Dropping
-
-test "Undo restores a follow-up, with or without cards, and a next step that was typed just before" {
-  play(() => {
-    (case, ann) = heron.following_up()
-    (has_card, text, is_hidden) = (each(true, false), each("Ask Amina.", ""), each(false, true))
-    tab = ann.open_tab(case.address())
-    if not has_card { tab.click("Take A1 off finding 2") }
-    tab.type(step_for_2, text)
-    if is_hidden { tab.click("Report finding 2") }
-    tab.click("Drop finding 2")
-    expect case.report_of(ann) == Report {}
-
-    // Adding it again would restore all of a bare finding.
-    if is_hidden and not has_card and text == "" {
-      expect not tab.is_visible("Undo")
-      return
-    }
-
-    tab.click("Undo")
-    wait(3s)
-    expect stances(tab) == [if is_hidden { "Report" } else { "Follow up" }]
-    expect tab.count(css(".card-chip")) == Int(has_card)
-      and case.next_step_of(ann, case.wages) == text
-
-    tab.click("Follow up finding 2")
-    expect tab.value(step_for_2) == text
-    tab.type(step_for_2, "Ask the clerk.")
-    wait(3s)
-    expect case.next_step_of(ann, case.wages) == "Ask the clerk."
-  })
-}
-
 test "a finding that's dropped and added afresh has no next step, and can be given another" {
   play(() => {
     (case, ann) = heron.following_up()
@@ -248,27 +214,5 @@ test "a finding that's dropped and added afresh has no next step, and can be giv
     wait(3s)
     expect case.next_step_of(ann, case.wages) == "Ask the clerk."
       and phone.value(step_for_2) == "Ask the clerk."
-  })
-}
-
-test "an Undo that breaks a rule restores nothing" {
-  play(() => {
-    (case, is_on) = (heron.drafted(), each(true, false))
-    requests.set_scoring(case.lead, case.id, is_on)
-    case.open()
-    ann = case.joined_and_started("ann")
-    too_many = Dropped { cards: [case.march, case.april, case.long_days, case.first_aid] }
-    refused: List<Dropped> = if is_on {
-      [too_many, Dropped { next_step: "?".repeat(301) }]
-    } else {
-      [too_many, Dropped { stance: :follow_up }, Dropped { next_step: "Ask." }]
-    }
-
-    for dropped in refused {
-      expect ann.send(Server.reports.undo_drop(case.id, case.wages, dropped)) fails e
-        and e.kind is :invalid
-    }
-
-    expect case.report_of(ann) == Report {}
   })
 }

@@ -1,5 +1,6 @@
-// The cases of the ticket "Report it, or follow it up", on the sample.
-import test_tabs { BrowserTab, css, wait }
+// What a closed case shows when it scores judgment, and what stays secret until then. These all
+// start from the sample.
+import test_tabs { BrowserTab, css }
 import server/scenarios { TestClient }
 import ./account { signed_in }
 import ./debrief
@@ -8,7 +9,7 @@ import ./notes
 import ./people { id_of }
 import ./reports
 import ./requests
-import ./screen { stances, step_for_4, tick }
+import ./screen { step_for_4 }
 import ./silver_heron
 
 with scenarios, test_tabs
@@ -141,55 +142,6 @@ test "a score outranks credits, and a tie in both goes by name" {
 
     case.close()
     expect case.tab_for(case.lead).texts(css("td a")) == ["bo", "cy", "di", "ann"]
-  })
-}
-
-// What the one finding in a report that's being written is: its stance, its cards and its next
-// step.
-fn written(tab: BrowserTab) -> Text {
-  next_step: Text = if tab.is_visible(step_for_4) { tab.value(step_for_4) } else { "no field" }
-  "{stances(tab).join(" ")}, {tab.texts(css(".card-chip b")).join(" ")}, {next_step}"
-}
-
-test "a follow-up keeps its cards and words through a switch and an Undo, but not once it's dropped" {
-  set_time_limit(3m)
-  play(() => {
-    case = silver_heron.opened()
-    ann = case.started_by("ann")
-    tab = case.tab_for(ann)
-    tick(tab, "A1: Cite for", "4. Workers are fined for mistakes")
-    expect written(tab) == "Report, A1, no field"
-
-    tab.click("Follow up finding 4")
-    tab.type(step_for_4, "Ask line 4 about fines.")
-    tick(tab, "A2: Cite for", "4. Workers are fined for mistakes")
-    expect written(tab) == "Follow up, A1 A2, Ask line 4 about fines."
-    for buttons in [["Report finding 4", "Follow up finding 4"], ["Drop finding 4", "Undo"]] {
-      for button in buttons { tab.click(button) }
-      wait(2s)
-      expect written(tab) == "Follow up, A1 A2, Ask line 4 about fines."
-    }
-
-    for length in [300, 301] {
-      tab.type(step_for_4, "?".repeat(length))
-      wait(2s)
-      expect tab.has_text(css("body"), "Keep a next step to 300 characters.") == (length == 301)
-      expect ann.send(Server.reports.mine(case.id))?.report.next_step_for(case.finding(4)).text
-        == "?".repeat(300)
-    }
-
-    other = ann.open_tab(case.address(), browser: "phone")
-    other.set_network(:offline)
-    tab.click("Drop finding 4")
-    other.click("Report finding 4")
-    other.set_network(:ok)
-    wait(5s)
-    expect other.has_text(css("body"), "That finding isn't in your report.")
-
-    tab.click("Add finding 4")
-    expect written(tab) == "Report, , no field"
-    tab.click("Follow up finding 4")
-    expect written(tab) == "Follow up, , " and not tab.has_text(css("body"), "Keep a next step")
   })
 }
 

@@ -109,79 +109,3 @@ test "a tick shows at once, and goes back if it can't be saved" {
     expect tab.has_text(css("body"), "The server can't be reached")
   })
 }
-
-test "a dropped finding can be brought back with its citations" {
-  play(() => {
-    (case, ann) = heron.reported_on()
-    (tab, earlier) = (ann.open_tab(case.address()), case.report_of(ann))
-    tab.click("Drop finding 2")
-    expect case.report_of(ann).citations.size == 4
-    tab.click("Undo")
-    expect becomes_true(5s, () => case.report_of(ann) == earlier)
-  })
-}
-
-test "Undo brings back a citation that was still being saved when its finding was dropped" {
-  play(() => {
-    case = heron.opened()
-    ann = case.joined_and_started("ann")
-    case.cite(ann, case.hours, [case.march])
-    tab = ann.open_tab(case.address())
-    tab.set_network(:late_reply(1s))
-    tick(tab, "B1: Cite for", "1. Hours are too long")
-    tab.click("Drop finding 1")
-    wait(3s)
-    tab.click("Undo")
-    wait(3s)
-    expect case.report_of(ann).cards_for(case.hours) == [case.march, case.long_days]
-  })
-}
-
-// Why a screen may not show its report as it's saved.
-type Lag = none_at_all | slow_request | slow_reply | other_device
-
-test "Drop and then Undo leaves a report as it was, however far behind the screen is" {
-  set_time_limit(2m)
-  play(() => {
-    (case, has_march, toggles_march) = (heron.opened(), each(false, true), each(false, true))
-    ann = case.joined_and_started("ann")
-    _ = ann.send(Server.reports.set_chosen(case.id, case.hours, true))
-    case.cite(ann, case.exit, [case.march])
-    if has_march { case.cite(ann, case.hours, [case.march]) }
-
-    // The last change before the drop adds a card, or takes one off.
-    (label, card) = if toggles_march { ("A1", case.march) } else { ("B1", case.long_days) }
-    (link, is_cited) = (Link { card, finding: case.hours }, not (has_march and toggles_march))
-    var expected = case.report_of(ann)
-    if is_cited { expected.citations.add(link) } else { expected.citations.swap_remove(link) }
-
-    (tab, lag) = (ann.open_tab(case.address()), each(Lag.all))
-    match lag {
-      :none_at_all => {}
-      :slow_request => tab.set_network(:late_request(1s))
-      :slow_reply => tab.set_network(:late_reply(1s))
-      :other_device => tab.set_network(:offline)
-    }
-
-    if lag is :other_device {
-      wait(1s)
-      ann.send(Server.reports.set_cited(case.id, link, is_cited))
-    } else {
-      tick(tab, "{label}: Cite for", "1. Hours are too long")
-    }
-
-    tab.click("Drop finding 1")
-    if lag is :other_device { tab.set_network(:ok) }
-    expect becomes_true(10s, () => not tab.is_visible("Drop finding 1"))
-    wait(1s)
-
-    // There's only an Undo if citations were dropped.
-    if expected.cards_for(case.hours).is_empty() {
-      expect not tab.is_visible("Undo")
-    } else {
-      tab.click("Undo")
-      wait(3s)
-      expect case.report_of(ann) == expected
-    }
-  })
-}

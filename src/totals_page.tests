@@ -1,4 +1,4 @@
-// The cases of the ticket "Show each person's totals", on the sample and a copy of it.
+// Each person's totals on the People screen, from the sample and a copy of it.
 import test_tabs { BrowserTab, css, wait }
 import server/scenarios { becomes_true }
 import ./account { signed_in }
@@ -121,7 +121,7 @@ test "Credits and Score sort by the share earned, with the dashes last" {
     first.report(bo, 2, [])
     first.report(bo, 7, [])
 
-    // Cy isn't in the ticket. He has fewer points than Ann, and a higher share.
+    // Cy has fewer points than Ann, and a higher share.
     has_cy = each(false, true)
     if has_cy { second.report_the_five(second.started_by("cy")) }
     first.close()
