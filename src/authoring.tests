@@ -1,11 +1,13 @@
 import server/scenarios
 import ../share/report { Link, Verdict }
 import ./account { joined, signed_in }
+import ./file_edits
 import ./heron { Heron }
 import ./main { play }
 import ./people { invited }
 import ./notes
 import ./cases
+import ./silver_heron { Sample }
 
 with scenarios
 
@@ -64,5 +66,57 @@ test "nobody else can read or change a draft" {
       expect other.send(Server.authoring.delete_draft(case.id, case.seen_draft())) fails e
         and e.kind is :not_found
     }
+  })
+}
+
+// ## The order of findings
+
+test "a finding that's reworded moves, and keeps its explanation and its cards, even retitled ones" {
+  play(() => {
+    draft = silver_heron.drafted(class: ["ann"])
+    (lea, fines, a1) =
+      (draft.lead, draft.file.findings[3], file_edits.card(draft.file, draft.card("A1")))
+    explanation = copy lea.send(Server.notes.list(draft.id))[3].explanation
+    was = FindingDetails { topic: :pay, statement: "Workers are fined for mistakes", explanation }
+    reworded = Edit.of(was, FindingDetails { ..was, statement: "Fines are taken" })
+    _ = lea.send(Server.authoring.edit_finding(draft.id, fines.id, reworded))
+    retitled = Edit.of(a1.details, CardDetails { ..a1.details, title: "July payroll" })
+    _ = lea.send(Server.authoring.edit_card(draft.id, a1.id, retitled))
+
+    case = Sample(lea, draft.id)
+    expect case.file.findings[2..4].map(it => copy it.statement)
+      == ["Fines are taken", "Overtime is paid at the ordinary rate"]
+    note = lea.send(Server.notes.list(case.id))[2]
+    expect note.explanation.starts_with("Two months of payroll") and note.explanation == explanation
+    expect note.cards == [case.card("A1"), case.card("A2")]
+
+    case.open()
+    ann = case.started_by("ann")
+    case.follow_up(ann, 3, ["A1"])
+    expect case.marks_at_closing(ann) == "0 of 5, 1 of 13"
+  })
+}
+
+test "a topic's findings go digits first, then A to Z in either case, and then other characters" {
+  play(() => {
+    case = silver_heron.drafted()
+    added: List<Text> = [
+      "Zero pay in March",
+      "Émigré workers are paid less",
+      "fines are taken",
+      "“Bonus” is withheld",
+      "12 workers are unpaid",
+    ]
+
+    for statement in added {
+      _ = case.lead.send(Server.authoring.add_finding(case.id, FindingDetails {
+        topic: :pay,
+        statement,
+      }))
+    }
+
+    findings = Sample(case.lead, case.id).file.findings
+    expect findings[1..9].map(it => Text(it.statement.cut(' ').0))
+      == ["12", "Basic", "fines", "Overtime", "Workers", "Zero", "Émigré", "“Bonus”"]
   })
 }

@@ -186,3 +186,55 @@ test "a citation that's refused holds up handing in, unless that came before the
     expect case.marks_at_closing(ann) == "1 of 5, 2 of 13"
   })
 }
+
+test "each change that an outage loses is named, and the next press hands in what's left" {
+  play(() => {
+    case = silver_heron.opened(class: ["ann", "bo"])
+    ann = case.started_by("ann")
+    case.report(ann, 1, ["B1", "C1"])
+    case.follow_up(ann, 4, ["A1"])
+    tab = case.tab_for(ann)
+    tab.set_network(:offline)
+    for button in ["Add finding 2", "Take C1 off finding 1", "Drop finding 4"] { tab.click(button) }
+    wait(20s)
+    tab.click("Hand it in")
+    wait(2m)
+    tab.set_network(:ok)
+    wait(10s)
+    expect not tab.is_visible("Take it back")
+    expect tab.is_visible(
+      "Your report wasn't handed in. Adding finding 2 wasn't saved. Taking C1 off finding 1 wasn't saved. Dropping finding 4 wasn't saved."
+    )
+
+    tab.click("Hand it in")
+    expect tab.is_visible("Take it back")
+    expect case.saved_by(ann) == ["1 Report: B1 C1", "4 Follow up: A1"]
+    expect case.marks_at_closing(ann) == "1 of 5, 3 of 13"
+  })
+}
+
+test "a next step that can't be saved holds up its own report, and not another case's" {
+  play(() => {
+    first = silver_heron.opened(class: ["ann", "bo"])
+    second = first.run_again(["ann"])
+    ann = first.started_by("ann")
+    second.follow_up(second.started_by("ann"), 4, ["A1"])
+    (tab, too_long) = (second.tab_for(ann), "?".repeat(301))
+    tab.paste(step_for_4, too_long)
+
+    go_by_cases(tab, first)
+    tab.click("Hand it in")
+    expect tab.is_visible("Take it back")
+
+    go_by_cases(tab, second)
+    expect tab.value(step_for_4) == too_long
+    tab.click("Hand it in")
+    expect tab.is_visible("A next step hasn't been saved, so your report wasn't handed in.")
+    expect not tab.is_visible("Take it back")
+  })
+}
+
+fn go_by_cases(tab: BrowserTab, case: Sample) {
+  tab.click("Cases")
+  tab.click(css(".case-tile a[href='{case.address()}']"))
+}

@@ -111,6 +111,26 @@ test "follow-ups are listed apart, and say when the file had enough to report" {
   })
 }
 
+test "a finding that nothing cited supports is told what the file had for it" {
+  play(() => {
+    case = silver_heron.opened(class: ["ann", "bo"])
+    ann = case.started_by("ann")
+    for number in [1, 4] { case.report(ann, number, ["F3"]) }
+    for number in [3, 9] { case.follow_up(ann, number, ["F3"]) }
+    expect case.marks_at_closing(ann) == "0 of 5, -6 of 13"
+
+    tab = case.tab_for(ann)
+    expect figures(tab)[..2] == ["Score: −6 of 13", "Credits: 0 of 5"]
+    expect listed(tab, "reported") == "1 4" and listed(tab, "followed-up") == "3 9"
+    expect tab.texts(css(".reason")) == [
+      "The file does back this up, but not with what was cited.",
+      "Nothing cited supports this, and the file has only one source that does.",
+      "The file had enough to report this, but nothing cited supports it.",
+      "This is worth following up, but nothing cited supports it.",
+    ]
+  })
+}
+
 test "reports are ranked by score and then credits, and the average can be negative" {
   play(() => {
     case = silver_heron.opened()

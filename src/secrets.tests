@@ -17,6 +17,7 @@ import ./notes
 import ./people { invited }
 import ./reports
 import ./requests
+import ./silver_heron
 import ./stages
 
 with scenarios
@@ -199,6 +200,26 @@ test "a trainee can't tell who else is in their class" {
     adding = Server.classes.set_members(case.id, [bo_id], true)
     _ = worlds.secretly(owner: case.lead, outsiders: [ann], () => case.lead.post_call(adding))
     _ = case.try_every_edit(ann)
+  })
+}
+
+test "a trainee can't tell whether a classmate has started or handed in" {
+  set_time_limit(20m)
+  hands_in = each(false, true)
+  two_worlds.run(play, worlds => {
+    case = silver_heron.opened(class: ["ann", "bo"])
+    (ann, bo) = (case.started_by("ann"), signed_in("bo"))
+    case.report(ann, 1, ["B1"])
+    _ = worlds.secretly(owner: bo, outsiders: [ann], () => {
+      started = bo.post_call(Server.reports.start(case.id))
+      if hands_in { bo.post_call(Server.reports.set_handed_in(case.id, true)) } else { started }
+    })
+
+    case.follow_up(ann, 4, ["A1"])
+    case.write(ann, 4, "Ask Rina.")
+    dropped = ann.send(Server.reports.set_chosen(case.id, case.finding(4), false))
+    _ = ann.send(Server.reports.undo_drop(case.id, case.finding(4), dropped))
+    expect requests.set_scoring(ann, case.id, false) fails e and e.kind is :forbidden
   })
 }
 

@@ -194,6 +194,22 @@ test "a follow-up keeps its cards and words through a switch and an Undo, but no
   })
 }
 
+test "Undo is offered for 10 seconds, and then what was dropped stays so" {
+  play(() => {
+    case = silver_heron.opened(class: ["ann", "bo"])
+    ann = case.started_by("ann")
+    case.follow_up(ann, 4, ["A1"])
+    tab = case.tab_for(ann)
+    tab.click("Drop finding 4")
+    expect tab.is_visible("Dropped the follow-up and its citations")
+    wait(8s)
+    expect offers_undo(tab)
+    wait(4s)
+    expect not offers_undo(tab)
+    expect case.marks_at_closing(ann) == "0 of 5, 0 of 13"
+  })
+}
+
 // ## When it fails
 
 test "an Undo that breaks a rule restores nothing" {
