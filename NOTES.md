@@ -1,7 +1,9 @@
 # Notes
 
 ## Open questions
-None.
+- Should tied reports go by name in the same way in every ranking? Today a ranking by score is alphabetical
+  (ann, Zed), and any other order puts capitals first (Zed, ann). The tidying was to change no behavior, so
+  both stay. To have the first everywhere, see `ranking` in site/src/class_results.stet.
 
 ## Rules that always hold
 Marks
@@ -121,4 +123,4 @@ Writing a report
 Results
 - The counts "On one source" and "Unsupported" are of reported findings alone. A finding's tally counts
   those who followed it up with no support apart from those who had some.
-- Reports are ranked by score if there is one, then by credits, and then by name.
+- Reports are ranked by score if there is one, then by credits, and then by name, as the open question says.

@@ -131,6 +131,41 @@ test "a finding that nothing cited supports is told what the file had for it" {
   })
 }
 
+test "each other way that a chosen finding can stand has its own reason, and says what its points are for" {
+  play(() => {
+    (case, is_followed_up) = (silver_heron.opened(), each(false, true))
+    ann = case.started_by("ann")
+    chosen: List<(Int, List<Str>)> = [(1, ["B1", "C1"]), (3, ["A2"]), (4, ["A1"]), (7, [])]
+    for (number, cards) in chosen {
+      if is_followed_up {
+        case.follow_up(ann, number, cards)
+      } else {
+        case.report(ann, number, cards)
+      }
+    }
+
+    case.close()
+    tab = case.tab_for(ann)
+    if is_followed_up {
+      expect tab.texts(css(".reason")) == [
+        "The file had enough to report this, and these cards would have earned a credit.",
+        "The file had enough to report this. It has a second source, which wasn't cited.",
+        "The whole file has only one source for this, so following it up is the right call.",
+        "Nothing in the file supports this.",
+      ]
+      expect tab.texts(css(".points"))
+        == List.filled(3, Text("+1 Followed up with support")) + ["−1 Followed up with no support"]
+    } else {
+      expect tab.texts(css(".reason")) == [
+        "Independent sources agree, so this earns a credit.",
+        "All of the support cited is from one source. The file has a second.",
+        "The whole file has only one source for this, so it's worth following up but can't be reported yet.",
+        "Nothing in the file supports this.",
+      ]
+    }
+  })
+}
+
 test "reports are ranked by score and then credits, and the average can be negative" {
   play(() => {
     case = silver_heron.opened()
@@ -162,6 +197,25 @@ test "a score outranks credits, and a tie in both goes by name" {
 
     case.close()
     expect case.tab_for(case.lead).texts(css("td a")) == ["bo", "cy", "di", "ann"]
+  })
+}
+
+test "tied names go alphabetically in a ranking by score, and capitals first in any other order" {
+  play(() => {
+    (case, scores_judgment) =
+      (silver_heron.drafted(class: ["t9", "Zed", "t10", "ann"]), each(true, false))
+    requests.set_scoring(case.lead, case.id, scores_judgment)
+    case.open()
+    for name in ["t9", "Zed", "t10", "ann"] { _ = case.started_by(name) }
+    case.close()
+
+    tab = case.tab_for(case.lead)
+    expect tab.texts(css("td a")).join(" ")
+      == if scores_judgment { "ann t9 t10 Zed" } else { "Zed ann t10 t9" }
+    expect tab.texts(css("th[aria-sort]")).join(", ")
+      == if scores_judgment { "Trainee 3, Score 1, Credits 2" } else { "Credits" }
+    tab.click(css("th button", text: "Overlooked"))
+    expect tab.texts(css("td a")).join(" ") == "Zed ann t10 t9"
   })
 }
 

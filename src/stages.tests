@@ -95,6 +95,11 @@ test "the lead watches her class start and hand in" with test_tabs {
     expect tab.texts(css("td .status")) == [
       "Still working", "Handed in", "Still working", "Not started", "Not started", "Not started",
     ]
+    expect tab.texts(css("td .warning")) == ["Still working", "Still working"]
+    expect tab.texts(css("td .success")) == ["Handed in"]
+    tab.click(css("th button", text: "Report"))
+    expect tab.texts(css(".person > :last-child"))[0] == "bo"
+    expect tab.texts(css("td .status"))[3..5] == ["Not started", "Still working"]
 
     tab.click("File and notes")
     expect tab.texts(css(".verdict"))
