@@ -79,7 +79,7 @@ For anyone else, a secret makes no difference to what they can read about that c
 - the first screen, apart from which cases it lists and where the reader stands with each
 - timing, and any copy of a secret that's saved elsewhere or sent on
 
-**Taking turns** (site/src/app.stet). Any press that edits a draft, a class or a report, opens a case or hands in has first taken a turn in site/src/changes.stet. That leaves out starting a report and typing a next step, and a new mutation has to be added to the list by hand. That a turn keeps changes in order is only tested.
+**Taking turns** (site/src/app.stet). Any press that edits a draft, a class or a report, opens a case or hands in has first taken a turn in site/src/turns.stet. That leaves out starting a report and typing a next step, and a new mutation has to be added to the list by hand. That a turn keeps changes in order is only tested.
 
 ## What's only tested
 - That changes on one screen take effect in order, and that handing in or opening either includes all that was being saved or says what was lost. src/connection_model.tests compares generated changes on a bad connection with a plain model, and src/opening.tests loses each kind of change to a draft. A change that's still being saved is lost if its tab is closed or reloaded.

@@ -5,7 +5,6 @@ import ../share/report { Link }
 import ./account { signed_in }
 import ./heron
 import ./main { play }
-import ./reports
 import ./screen { tick }
 
 with scenarios, test_tabs

@@ -7,7 +7,7 @@ import ../../src/classes
 import ../../src/notes
 import ../../src/reports
 import ../../src/stages
-import ./changes
+import ./turns
 import ./layout { Layout }
 import ./account_screen
 import ./case_screen
@@ -22,25 +22,25 @@ const config = site.Config {}
 
 // A change that didn't take its turn could pass an earlier one, and opening or handing in would
 // miss it. A next step takes its turn as it's typed, and is sent later.
-claim before Server.reports.set_chosen() { changes.pass_turn called }
-claim before Server.reports.undo_drop() { changes.pass_turn called }
-claim before Server.reports.set_cited() { changes.pass_turn called }
-claim before Server.reports.set_stance() { changes.pass_turn called }
-claim before Server.reports.set_handed_in() { changes.pass_turn called }
-claim before Server.notes.set_support() { changes.pass_turn called }
-claim before Server.classes.set_members() { changes.pass_turn called }
-claim before Server.stages.open() { changes.pass_turn called }
-claim before Server.authoring.edit_briefing() { changes.pass_turn called }
-claim before Server.authoring.delete_draft() { changes.pass_turn called }
-claim before Server.authoring.add_source() { changes.pass_turn called }
-claim before Server.authoring.edit_source() { changes.pass_turn called }
-claim before Server.authoring.delete_source() { changes.pass_turn called }
-claim before Server.authoring.add_card() { changes.pass_turn called }
-claim before Server.authoring.edit_card() { changes.pass_turn called }
-claim before Server.authoring.delete_card() { changes.pass_turn called }
-claim before Server.authoring.add_finding() { changes.pass_turn called }
-claim before Server.authoring.edit_finding() { changes.pass_turn called }
-claim before Server.authoring.delete_finding() { changes.pass_turn called }
+claim before Server.reports.set_chosen() { turns.pass called }
+claim before Server.reports.undo_drop() { turns.pass called }
+claim before Server.reports.set_cited() { turns.pass called }
+claim before Server.reports.set_stance() { turns.pass called }
+claim before Server.reports.set_handed_in() { turns.pass called }
+claim before Server.notes.set_support() { turns.pass called }
+claim before Server.classes.set_members() { turns.pass called }
+claim before Server.stages.open() { turns.pass called }
+claim before Server.authoring.edit_briefing() { turns.pass called }
+claim before Server.authoring.delete_draft() { turns.pass called }
+claim before Server.authoring.add_source() { turns.pass called }
+claim before Server.authoring.edit_source() { turns.pass called }
+claim before Server.authoring.delete_source() { turns.pass called }
+claim before Server.authoring.add_card() { turns.pass called }
+claim before Server.authoring.edit_card() { turns.pass called }
+claim before Server.authoring.delete_card() { turns.pass called }
+claim before Server.authoring.add_finding() { turns.pass called }
+claim before Server.authoring.edit_finding() { turns.pass called }
+claim before Server.authoring.delete_finding() { turns.pass called }
 
 // This takes a screen's place if there's no such address, or if a query that the screen awaits is
 // refused.

@@ -5,7 +5,7 @@ import extra/data_table
 import widgets/dialog
 import ../../src/people { Person }
 import ../../src/reports { Participant }
-import ./changes
+import ./optimistic
 import ./people_screen { account_status, role_title }
 
 pub const nobody_can_start: Str = "The class is empty, so nobody can start yet."
@@ -65,7 +65,7 @@ view ClassDialog(case_id: Text, roster: List<Participant>, on.close) {
 
   fn place_all(people: List<Text>, are_in: Bool) {
     doing = placing(people.size.with_noun("person", "people"), are_in)
-    await changes.save_tick(case_id, doing, :place(people, are_in))
+    await optimistic.save(case_id, doing, :place(people, are_in))
   }
 
   <dialog.Dialog class="class-dialog" aria-label="Choose the class" on.close={on.close()}>
@@ -93,7 +93,11 @@ view ClassDialog(case_id: Text, roster: List<Participant>, on.close) {
     >
       view cell(row, field) {
         if field == "person.name" {
-          <Tick case_id={case_id} person={row.person} status={@statuses.get(row.person.id)}/>
+          <ClassCheckbox
+            case_id={case_id}
+            person={row.person}
+            status={@statuses.get(row.person.id)}
+          />
         } else {
           {@table.cell_text(row, field)}
         }
@@ -114,8 +118,8 @@ view ClassDialog(case_id: Text, roster: List<Participant>, on.close) {
 }
 
 // `status` is none for someone who isn't in the class.
-view Tick(case_id: Text, person: Person, status: reports.Status?) {
-  live unsaved = changes.latest_place(case_id, person.id)
+view ClassCheckbox(case_id: Text, person: Person, status: reports.Status?) {
+  live unsaved = optimistic.latest(case_id, it => it.is_in_class(person.id))
   live has_started = status is some(:working | :handed_in)
 
   <label class="tick">
@@ -124,7 +128,11 @@ view Tick(case_id: Text, person: Person, status: reports.Status?) {
       aria-label="{person.name}, {person.email}"
       checked={@unsaved else (status is not none)}
       disabled={@has_started}
-      on.change={changes.tick(case_id, placing(person.name, checked), :place([person.id], checked))}
+      on.change={optimistic.save_in_background(
+        case_id,
+        placing(person.name, checked),
+        :place([person.id], checked),
+      )}
     />
     <span>{person.name}<small class="muted">{person.email}</small></span>
     if @has_started { <span class="badge">"Started"</span> }

@@ -1,4 +1,5 @@
 // Dropping a finding from a report, and Undo. The page has the only copy of what was dropped.
+import calls { CallError }
 import widgets/toasts
 import ../../share/case_file { FindingId }
 import ../../share/report { Dropped }
@@ -21,11 +22,25 @@ var last_id = 0
 // Those that have failed, and are on offer again.
 var failed: List<Undo> = []
 
+// The findings that are being dropped or brought back. One is listed once for each press.
+var busy: List<(Text, FindingId)> = []
+
+pub fn is_busy(case_id: Text, finding: FindingId) -> Bool { @busy.has((case_id, finding)) }
+
+fn save_while_busy(case_id: Text, finding: FindingId, doing: Text, send: fn() fails CallError) {
+  @busy.push((case_id, finding))
+  on_exit(() => {
+    _ = @busy.remove(@busy.find((case_id, finding)) else panic("it was listed above"))
+  })
+
+  await changes.save(case_id, doing, send)
+}
+
 pub action drop_finding(case_id: Text, finding: FindingId, number: Int) {
   overlap if running
 
   var dropped = Dropped {}, unsaved: Text? = none
-  await changes.save(case_id, "Dropping finding {number}", change: :drop_or_undo(finding), () => {
+  await save_while_busy(case_id, finding, "Dropping finding {number}", () => {
     dropped = await Server.reports.set_chosen(case_id, finding, false)
     unsaved = next_steps.unsaved_text(case_id, finding, dropped.next_step)
     next_steps.discard_unsaved(case_id, finding)
@@ -54,9 +69,7 @@ action bring_back(undo: Undo) {
   overlap if running
 
   doing = "Bringing back finding {undo.number}"
-  await changes.save(undo.case_id, doing, change: :drop_or_undo(undo.finding), () => {
-    await restore(undo)
-  }) catch e {
+  await save_while_busy(undo.case_id, undo.finding, doing, () => await restore(undo)) catch e {
     @failed.push(undo)
     fail e
   }

@@ -12,6 +12,7 @@ import ./evidence { EvidenceBoard }
 import ./file_forms
 import ./labels
 import ./notes_view { NotedFinding }
+import ./optimistic
 import ./workbench { Choice, FindingNumbers, LinkMenu, Workbench }
 
 pub view Editor(case_id: Text, file: CaseFile, notes: List<Note>) {
@@ -86,7 +87,7 @@ view CardButtons(case_id: Text, file: CaseFile, card: Card, notes: List<Note>) {
   live saved = notes_view.supported_by(notes, card.id)
   live supported = file.findings.map(finding => finding.id).filter(finding => {
     link = Link { card: card.id, finding }
-    changes.latest_link(case_id, link) else @saved.has(finding)
+    optimistic.latest(case_id, it => it.is_linked(link)) else @saved.has(finding)
   })
 
   live decision = calls.deciding_on(WholeCard { card, supports: @saved })
@@ -96,7 +97,11 @@ view CardButtons(case_id: Text, file: CaseFile, card: Card, notes: List<Note>) {
     (label, number) = (labels.card_label(file, card), labels.finding_number(file, choice.finding))
     verb: Str = if choice.is_linked { "Ticking" } else { "Unticking" }
     link = Link { card: card.id, finding: choice.finding }
-    changes.tick(case_id, "{verb} finding {number} under {label}", :support(link, choice.is_linked))
+    optimistic.save_in_background(
+      case_id,
+      "{verb} finding {number} under {label}",
+      :support(link, choice.is_linked),
+    )
   }
 
   fn delete() {

@@ -4,7 +4,7 @@ import typing
 import ../../share/case_file { FindingId }
 import ../../share/report { max_next_step }
 import ../../src/reports
-import ./changes
+import ./turns { Turn }
 
 // A report is secret, and a classroom's devices are often shared.
 live texts = typing.saver("next steps", keep_on_device: false)
@@ -12,22 +12,32 @@ live texts = typing.saver("next steps", keep_on_device: false)
 // Each field as this tab last saved it.
 var written = Map<Text, SavedText>()
 
+// What a field held after a keystroke that's still waiting for its turn.
+data Keystroke { turn: Turn, field: Text, text: Text }
+
+var keystrokes: List<Keystroke> = []
+
 fn field_for(case_id: Str, finding: FindingId) -> Text { "{case_id}/{Int(finding)}/" }
 
 task save_next_steps {
   await @texts.keep_saving((field, typed) => {
-    [case_id, number, _] = field.split('/').list() else panic("`field_for` names each field")
-    finding = FindingId(number.to_int() else panic("`field_for` names each field"))
+    [case_id, id, _] = field.split('/').list() else panic("`field_for` names each field")
+    finding = FindingId(id.to_int() else panic("`field_for` names each field"))
     @written[field] = await Server.reports.write_next_step(case_id, finding, typed)
   })
 }
 
+// Holds a keystroke until the changes before it have been sent.
 action write(case_id: Text, finding: FindingId, saved: SavedText, text: Text) {
   overlap if running
 
   field = field_for(case_id, finding)
   before = @written.get(field)
-  await changes.wait_to_write(case_id, finding, text)
+  await turns.hold(case_id, turn => {
+    @keystrokes.push(Keystroke { turn, field, text })
+    on_exit(() => @keystrokes.retain(it => it.turn != turn))
+    await until turns.is_due(turn)
+  })
 
   // If earlier typing was saved meanwhile, this follows on from it, and doesn't clash with it.
   base = if @written.get(field) is some(since) and since != before { since } else { saved }
@@ -58,12 +68,12 @@ pub fn put_back(case_id: Str, finding: FindingId, saved: SavedText, text: Str) {
 pub view NextStepField(
   case_id: Text,
   finding: FindingId,
-  number: Int,
+  number: Int,  // the finding's, on the screen
   saved: SavedText,
   is_locked: Bool,
 ) {
   live field = field_for(case_id, finding)
-  live text = changes.latest_text(case_id, finding) else @texts.get(@field, saved)
+  live text = @keystrokes.last_where(it => it.field == @field)?.text else @texts.get(@field, saved)
 
   <label>
     <span>"Next step"<span class="sr-only">" for finding {number}"</span></span>

@@ -10,6 +10,7 @@ import ./dropping
 import ./evidence { EvidenceBoard }
 import ./labels
 import ./next_steps { NextStep, NextStepField, UnsavedSteps }
+import ./optimistic
 import ./scores { PointsTable }
 import ./workbench { CardChips, FindingHeading, FindingNumbers, LinkMenu, Workbench }
 
@@ -51,7 +52,7 @@ fn citing(file: CaseFile, card: Card, finding: FindingId, is_cited: Bool) -> Tex
 view CiteMenu(case: ShownCase, own: OwnReport, card: Card) {
   live cited_for = case.file.findings.map(finding => finding.id).filter(finding => {
     link = Link { card: card.id, finding }
-    changes.latest_link(case.id, link) else own.report.citations.has(link)
+    optimistic.latest(case.id, it => it.is_linked(link)) else own.report.citations.has(link)
   })
 
   <FindingNumbers file={case.file} linked={@cited_for}/>
@@ -62,7 +63,7 @@ view CiteMenu(case: ShownCase, own: OwnReport, card: Card) {
         card={card}
         verb="Cite for"
         linked={@cited_for}
-        on.choose={changes.tick(
+        on.choose={optimistic.save_in_background(
           case.id,
           citing(case.file, card, value.finding, value.is_linked),
           :cite(Link { card: card.id, finding: value.finding }, value.is_linked),
@@ -70,14 +71,6 @@ view CiteMenu(case: ShownCase, own: OwnReport, card: Card) {
       />
     </span>
   }
-}
-
-action hand_in(case_id: Text) {
-  skip if running
-
-  await changes.save_last(case_id, "Your report wasn't handed in.", () => {
-    await Server.reports.set_handed_in(case_id, true)
-  })
 }
 
 fn take_back(case_id: Text) {
@@ -95,7 +88,11 @@ view ReportHeading(case_id: Text, own: OwnReport) {
     if own.is_handed_in {
       <button class="end" on.click={await take_back(case_id)}>"Take it back"</button>
     } else {
-      <button class="primary end" disabled={hand_in.running} on.click={hand_in(case_id)}>
+      <button
+        class="primary end"
+        disabled={changes.hand_in.running}
+        on.click={changes.hand_in(case_id)}
+      >
         "Hand it in"
       </button>
     }
@@ -114,12 +111,13 @@ view ReportHeading(case_id: Text, own: OwnReport) {
 view ChosenFinding(case: ShownCase, own: OwnReport, finding: Finding) {
   live cards = own.report.cards_for(finding.id)
   live number = labels.finding_number(case.file, finding.id)
-  live stance = changes.latest_stance(case.id, finding.id) else own.report.stance_on(finding.id)
+  live stance =
+    optimistic.latest(case.id, it => it.stance_on(finding.id)) else own.report.stance_on(finding.id)
   live sources_needed = if @stance is :report { 2 } else { 1 }
 
   fn take_off(card: Card) {
     link = Link { card: card.id, finding: finding.id }
-    await changes.save_tick(case.id, citing(case.file, card, finding.id, false), :cite(link, false))
+    await optimistic.save(case.id, citing(case.file, card, finding.id, false), :cite(link, false))
   }
 
   <article class="side-finding">
@@ -161,7 +159,7 @@ view ChosenFinding(case: ShownCase, own: OwnReport, finding: Finding) {
         <StanceSwitch
           number={@number}
           stance={@stance}
-          on.switch={changes.tick(
+          on.switch={optimistic.save_in_background(
             case.id,
             "Switching finding {@number} to {value.label}",
             :switch(finding.id, value),
@@ -179,7 +177,7 @@ view ChosenFinding(case: ShownCase, own: OwnReport, finding: Finding) {
           finding={finding.id}
           number={@number}
           saved={saved}
-          is_locked={hand_in.running or changes.has_unsaved(case.id, :drop_or_undo(finding.id))}
+          is_locked={changes.hand_in.running or dropping.is_busy(case.id, finding.id)}
         />
       }
     }

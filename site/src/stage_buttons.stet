@@ -33,10 +33,7 @@ pub view OpenButton(case: ShownCase, notes: List<Note>, class_size: Int) {
   action open(deadline: Moment?) {
     skip if running
 
-    await changes.save_last(case.id, "The case wasn't opened.", () => {
-      await Server.stages.open(case.id, deadline)
-      @is_asking = false
-    })
+    if await changes.open_case(case.id, deadline) { @is_asking = false }
   }
 
   // Opening may still be waiting for earlier changes.
