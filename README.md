@@ -17,13 +17,13 @@ Each case is kept to its own class, but **someone who has seen one run's answers
 ## What's proved
 `stet prove` shows these for every input. They're about what the server saves and sends, and **of what the page does, only the rule under Taking turns is proved.** They cover calls that return, and take Stet's store, its sign-in and its saving of typed text on trust.
 
-**Marking** (src/marking.stet)
+**Marking** (src/marking_rule.stet, src/marking_theorems.stet)
 - A chosen finding is corroborated exactly when cited cards from two different sources support it. It's unsupported if no cited card does, and otherwise rests on one source.
 - There's a credit for each finding that's reported and corroborated, and none for a follow-up. So cards from one source never earn a credit, and citing more never loses one.
 - A finding's marks list just the cards that were cited for it, and say rightly which of them support it. They show its next step only if it's a follow-up.
 - The overlooked findings are exactly the well-supported ones that weren't chosen.
 
-**Scores** (src/marking.stet)
+**Scores** (the same files)
 - Only a case that scores judgment has scores or missed follow-ups.
 - The score and the best possible are what the points in NOTES.md add up to.
 - The missed follow-ups are exactly the findings with one source that weren't chosen.

@@ -5,6 +5,7 @@ import ../share/report { Marks }
 import ./access
 import ./account
 import ./marking
+import ./marking_rule
 import ./state { State }
 
 pub data MarkedReport { key author_id: Text, author: Text, is_mine: Bool, marks: Marks }
@@ -15,7 +16,9 @@ pub spec fn are_marks_for(marks: Marks, db: State, case_id: Str, author_id: Str)
     and db.files.row(case_id) is some(file)
     and db.notes_on(case_id) is some(notes)
     and db.report_at((case_id, author_id)) is some(written)
-    and marking.are_right_marks(marks, file, notes.supports, written, case.briefing.scores_judgment)
+    and marking_rule.are_right_marks(
+      marks, file, notes.supports, written, case.briefing.scores_judgment,
+    )
 }
 
 spec fn is_right(sent: MarkedReport, db: State, user: User, case_id: Str) -> Bool {

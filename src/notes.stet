@@ -6,6 +6,7 @@ import ./access
 import ./authoring { Explanation }
 import ./file_edits
 import ./marking
+import ./marking_rule
 import ./state { Notes, State }
 
 // `verdict` is what the finding would get if all of its `cards` were cited.
@@ -18,7 +19,7 @@ pub data Note {
 
 spec fn is_right_note(note: Note, file: CaseFile, notes: Notes) -> Bool {
   note.explanation == (notes.explanations.get(note.finding) else "")
-    and note.verdict == marking.deserved(file, note.finding, notes.supports, notes.supports)
+    and note.verdict == marking_rule.deserved(file, note.finding, notes.supports, notes.supports)
     and every card: CardId {
       note.cards.has(card)
         == (file.card(card) is not none

@@ -2,7 +2,8 @@
 import server/backend { Staff, User }
 import ../share/report { Marks, Score }
 import ./access
-import ./marking { Figures }
+import ./figures { Figures }
+import ./marking
 import ./state { State }
 
 // There's only a score if one of the cases scores judgment.
@@ -63,11 +64,11 @@ spec fn is_within_reach(totals: Totals) -> Bool {
 
 // ## Adding up
 
-fn Totals.add(edit self, marks: Figures) {
+fn Totals.add(edit self, added: Figures) {
   @cases += 1
-  @credits += marks.credits
-  @possible += marks.possible
-  if marks.score is some(score) {
+  @credits += added.credits
+  @possible += added.possible
+  if added.score is some(score) {
     so_far = @score else Score { earned: 0, best: 0 }
     @score = Score { earned: so_far.earned + score.earned, best: so_far.best + score.best }
   }
@@ -124,7 +125,7 @@ fn add_case(edit totals: Map<Text, Totals>, db: State, user: User, case_id: Str)
     invariant every _, sums in totals { is_within_reach(sums) }
 
     written = access.report_by(db, user, case_id, author_id) else panic("starting saves a report")
-    figures = marking.figures_for(file, notes.supports, written, is_scored)
-    totals.get_or_insert(author_id, Totals {}).add(figures)
+    added = figures.for_report(file, notes.supports, written, is_scored)
+    totals.get_or_insert(author_id, Totals {}).add(added)
   }
 }
