@@ -40,7 +40,8 @@ pub fn mark_finding(
   Mark { finding, verdict: verdict_from(held), held: ids_of(held), stray: ids_of(stray) }
 }
 
-// The same verdict alone, which is much quicker, since it lists no cards.
+// The same verdict alone. It lists no cards, which makes it much quicker, so use it wherever they
+// aren't wanted.
 pub fn quick_verdict(
   file: CaseFile,
   finding: FindingId,
@@ -78,24 +79,20 @@ pub fn best_mark(file: CaseFile, finding: FindingId, supports: Set<Link>) -> Mar
   mark_finding(file, finding, supports, supports)
 }
 
-// The findings that the whole file corroborates, which are those that can earn credit.
-pub fn well_supported(file: CaseFile, supports: Set<Link>) -> List<FindingId> {
+// The findings that get this verdict from someone who cites every card that supports them.
+fn at_best(verdict: Verdict, file: CaseFile, supports: Set<Link>) -> List<FindingId> {
   claim result == file.findings
     .map(it => it.id)
-    .filter(id => deserved(file, id, supports, supports) is :corroborated)
+    .filter(id => deserved(file, id, supports, supports) == verdict)
 
   file.findings
     .map(it => it.id)
-    .filter(id => quick_verdict(file, id, supports, supports) is :corroborated)
+    .filter(id => quick_verdict(file, id, supports, supports) == verdict)
 }
 
-// The findings that the whole file has just one source for, which are those to follow up.
-fn single_sourced(file: CaseFile, supports: Set<Link>) -> List<FindingId> {
-  claim result == file.findings
-    .map(it => it.id)
-    .filter(id => deserved(file, id, supports, supports) is :one_source)
-
-  file.findings.map(it => it.id).filter(id => best_mark(file, id, supports).verdict is :one_source)
+// The findings that can earn credit.
+pub fn well_supported(file: CaseFile, supports: Set<Link>) -> List<FindingId> {
+  at_best(:corroborated, file, supports)
 }
 
 fn mark_chosen(file: CaseFile, finding: FindingId, supports: Set<Link>, report: Report) -> Mark {
@@ -139,33 +136,7 @@ pub fn mark_report(
   report: Report,
   scores_judgment: Bool,
 ) -> Marks {
-  spec findings = file.findings.map(it => it.id)
   claim are_right_marks(result, file, supports, report, scores_judgment)
-
-  claim if scores_judgment {
-    result.score is some(score)
-      and score.earned == deserved_score(file, supports, report)
-      and score.best == best_score(file, supports)
-  }
-
-  // Each chosen finding is marked once, and gets the verdict that it deserves.
-  claim result.chosen.map(mark => mark.finding) == findings.filter(id => report.findings.has(id))
-  claim every mark in result.chosen {
-    mark.verdict == deserved(file, mark.finding, supports, report.citations)
-  }
-
-  claim every mark in result.chosen { has_right_stance(mark, report) }
-
-  // The overlooked findings are just the well-supported ones that weren't chosen.
-  claim every id: FindingId {
-    result.overlooked.has(id)
-      == (findings.has(id)
-        and not report.findings.has(id)
-        and deserved(file, id, supports, supports) is :corroborated)
-  }
-
-  claim result.possible
-    == findings.count(id => deserved(file, id, supports, supports) is :corroborated)
 
   // Nobody earns credit for something that the file can't back up, or is told that they overlooked
   // what they reported.
@@ -179,7 +150,12 @@ pub fn mark_report(
 
   chosen = file.findings.map(it => it.id).filter(id => report.findings.has(id))
   creditable = well_supported(file, supports)
-  to_follow_up: List<FindingId> = if scores_judgment { single_sourced(file, supports) } else { [] }
+  to_follow_up: List<FindingId> = if scores_judgment {
+    at_best(:one_source, file, supports)
+  } else {
+    []
+  }
+
   Marks {
     chosen: chosen.map(id => mark_chosen(file, id, supports, report)),
     overlooked: creditable.filter(id => not report.findings.has(id)),
