@@ -2,10 +2,10 @@
 import avatar { Avatar }
 import fields
 import extra/data_table
-import ../../share/case_file { CaseFile, FindingId }
-import ../../share/report { Marks, Stance, Verdict }
+import ../../share/case_file { CaseFile }
 import ../../src/debrief { MarkedReport }
 import ../../src/notes { Note }
+import ./outcomes { Outcome }
 import ./scores
 import ./verdicts { VerdictBadge }
 import ./workbench { FindingHeading }
@@ -24,15 +24,13 @@ pub view ClassResults(
   possible = reports[0].marks.possible
   best = reports[0].marks.score?.best
   is_scored = best is not none
-  average = F64(reports.sum(it => it.marks.credits())) / F64(reports.size)
 
   <dl class="stats">
     <div><dt>"Reports"</dt><dd>"{reports.size}"</dd></div>
     if best is some(most) {
-      total = reports.filter_map(it => it.marks.score?.earned).sum()
-      <div><dt>"Average score"</dt><dd>"{scores.average(total, reports.size)} of {most}"</dd></div>
+      <Average label="Average score" values={reports.filter_map(it => it.marks.score?.earned)} most={most}/>
     }
-    <div><dt>"Average credits"</dt><dd>"{average.to_fixed(1)} of {possible}"</dd></div>
+    <Average label="Average credits" values={reports.map(it => it.marks.credits())} most={possible}/>
     <div>
       <dt>"Earned every credit"</dt><dd>"{reports.count(it => it.marks.credits() == possible)}"</dd>
     </div>
@@ -49,47 +47,14 @@ pub view ClassResults(
   <ReportTable case_id={case_id} reports={reports} is_scored={is_scored}/>
 }
 
-// What one report made of one finding.
-table Outcome  | words: Str {
-  corroborated | "corroborated"
-  followed_up  | "followed it up"
-  one_source   | "on one source"
-  groundless   | "followed it up with no support"
-  unsupported  | "unsupported"
-  overlooked   | "overlooked it"
-  missed       | "missed the follow-up"
-  left_out     | "rightly left it out"
-}
-
-// Where a finding could have been followed up, the words say that it was reported.
-table scored_words(outcome: Outcome) -> Str {
-  :corroborated => "reported it, corroborated"
-  :one_source   => "reported it on one source"
-  :unsupported  => "reported it with no support"
-  else          => outcome.words
-}
-
-table outcome_when_chosen(verdict: Verdict, stance: Stance) -> Outcome {
-  :corroborated | :report    => :corroborated
-  :one_source   | :report    => :one_source
-  :unsupported  | :report    => :unsupported
-  :unsupported  | :follow_up => :groundless
-  _             | :follow_up => :followed_up
-}
-
-fn outcome_of(marks: Marks, finding: FindingId) -> Outcome {
-  if marks.chosen.first_where(it => it.finding == finding) is some(mark) {
-    return outcome_when_chosen(mark.verdict, mark.stance)
-  }
-
-  if marks.overlooked.has(finding) { return :overlooked }
-  if marks.missed.has(finding) { :missed } else { :left_out }
+view Average(label: Str, values: List<Int>, most: Int) {
+  <div><dt>{label}</dt><dd>"{scores.average(values.sum(), values.size)} of {most}"</dd></div>
 }
 
 view Tally(file: CaseFile, note: Note, reports: List<MarkedReport>, is_scored: Bool) {
-  live outcomes = reports.map(report => outcome_of(report.marks, note.finding))
+  live made = reports.map(report => outcomes.of_finding(report.marks, note.finding))
   live counts = Outcome.all
-    .map(outcome => (outcome, @outcomes.count(it => it == outcome)))
+    .map(outcome => (outcome, @made.count(it => it == outcome)))
     .filter(it => it.1 > 0)
 
   finding = file.finding(note.finding) else return
@@ -99,13 +64,13 @@ view Tally(file: CaseFile, note: Note, reports: List<MarkedReport>, is_scored: B
     <div><VerdictBadge verdict={note.verdict} label={verdicts.strength(note.verdict)}/></div>
     <div>
       <div class="bar" aria-hidden="true">
-        for i, outcome in @outcomes.sorted_by(it => Int(it)) key i {
+        for i, outcome in @made.sorted_by(it => Int(it)) key i {
           <span class="outcome-{outcome.name}"></span>
         }
       </div>
       <p class="legend">
         for (outcome, count) in @counts key outcome {
-          words = if is_scored { scored_words(outcome) } else { outcome.words }
+          words = outcomes.tally_words(outcome, is_scored)
           <span class="outcome-{outcome.name}">"{count} {words} "</span>
         }
       </p>
@@ -142,6 +107,14 @@ fn ReportRow.new(report: MarkedReport) -> ReportRow {
   }
 }
 
+// The table's order until a header is pressed. Rows that tie in any order stay as the table is given
+// them, which is by name with capitals first. Adding `name` here is not the same: it's alphabetical,
+// and puts an arrow on that header. NOTES.md asks which is wanted.
+table ranking(scores_judgment: Bool) -> Str {
+  true  => "-score,-credits,name"
+  false => "-credits"
+}
+
 view ReportTable(case_id: Text, reports: List<MarkedReport>, is_scored: Bool) {
   live columns = [
     data_table.column("name", "Trainee"),
@@ -154,8 +127,7 @@ view ReportTable(case_id: Text, reports: List<MarkedReport>, is_scored: Bool) {
     data_table.column("stray", "Stray citations"),
   ]
   live rows = reports.map(report => ReportRow(report)).sorted_by(row => Text(row.name))
-  live ranking: Str = if is_scored { "-score,-credits,name" } else { "-credits" }
-  live table = data_table.table(@rows, row => row.id, @columns, default_sort: @ranking)
+  live table = data_table.table(@rows, row => row.id, @columns, default_sort: ranking(is_scored))
 
   <data_table.Table table={@table} label="Reports">
     view cell(row, field) {

@@ -3,6 +3,7 @@ import ../../share/case_file { CardId, CaseFile }
 import ../../share/report { Mark, Marks, points, Stance, Verdict }
 import ../../src/notes { Note }
 import ./next_steps { NextStep }
+import ./outcomes
 import ./pillars { Pillars }
 import ./scores
 import ./workbench { CardChips, FindingHeading }
@@ -71,31 +72,18 @@ view ChosenFindings(file: CaseFile, notes: List<Note>, marks: Marks, stance: Sta
 }
 
 // `earned` is the report's verdict, and `possible` is the best that the file allows.
-table reason(earned: Verdict, possible: Verdict) -> Str {
-  :corroborated | _             => "Independent sources agree, so this earns a credit."
-  :one_source   | :corroborated => "All of the support cited is from one source. The file has a second."
-  :one_source   | _             => "The whole file has only one source for this, so it's worth following up but can't be reported yet."
-  :unsupported  | :corroborated => "The file does back this up, but not with what was cited."
-  :unsupported  | :one_source   => "Nothing cited supports this, and the file has only one source that does."
-  :unsupported  | :unsupported  => "Nothing in the file supports this."
-}
-
-// The same for a finding that was followed up.
-table follow_up_reason(earned: Verdict, possible: Verdict) -> Str {
-  :corroborated | _             => "The file had enough to report this, and these cards would have earned a credit."
-  :one_source   | :corroborated => "The file had enough to report this. It has a second source, which wasn't cited."
-  :one_source   | _             => "The whole file has only one source for this, so following it up is the right call."
-  :unsupported  | :corroborated => "The file had enough to report this, but nothing cited supports it."
-  :unsupported  | :one_source   => "This is worth following up, but nothing cited supports it."
-  :unsupported  | :unsupported  => "Nothing in the file supports this."
-}
-
-table points_reason(verdict: Verdict, stance: Stance) -> Str {
-  :corroborated | :report    => "Reported, and corroborated"
-  :one_source   | :report    => "Reported on one source"
-  :unsupported  | :report    => "Reported with no support"
-  :unsupported  | :follow_up => "Followed up with no support"
-  _             | :follow_up => "Followed up with support"
+table reason(stance: Stance, earned: Verdict, possible: Verdict) -> Str {
+  :report    | :corroborated | _             => "Independent sources agree, so this earns a credit."
+  :follow_up | :corroborated | _             => "The file had enough to report this, and these cards would have earned a credit."
+  :report    | :one_source   | :corroborated => "All of the support cited is from one source. The file has a second."
+  :follow_up | :one_source   | :corroborated => "The file had enough to report this. It has a second source, which wasn't cited."
+  :report    | :one_source   | _             => "The whole file has only one source for this, so it's worth following up but can't be reported yet."
+  :follow_up | :one_source   | _             => "The whole file has only one source for this, so following it up is the right call."
+  :report    | :unsupported  | :corroborated => "The file does back this up, but not with what was cited."
+  :follow_up | :unsupported  | :corroborated => "The file had enough to report this, but nothing cited supports it."
+  :report    | :unsupported  | :one_source   => "Nothing cited supports this, and the file has only one source that does."
+  :follow_up | :unsupported  | :one_source   => "This is worth following up, but nothing cited supports it."
+  _          | :unsupported  | :unsupported  => "Nothing in the file supports this."
 }
 
 view Chosen(file: CaseFile, mark: Mark, note: Note, is_scored: Bool) {
@@ -110,16 +98,10 @@ view Chosen(file: CaseFile, mark: Mark, note: Note, is_scored: Bool) {
           <span class="badge" class.success={@earned > 0} class.danger={@earned < 0}>
             {scores.signed(@earned)}
           </span>
-          " {points_reason(mark.verdict, mark.stance)}"
+          " {outcomes.points_words(outcomes.when_chosen(mark.verdict, mark.stance))}"
         </p>
       }
-      <p class="reason">
-        if @is_reported {
-          {reason(mark.verdict, note.verdict)}
-        } else {
-          {follow_up_reason(mark.verdict, note.verdict)}
-        }
-      </p>
+      <p class="reason">{reason(mark.stance, mark.verdict, note.verdict)}</p>
       <NextStep text={mark.next_step}/>
       <dl>
         <CardGroup class="held" title="Cited, and supports it" file={file} cards={mark.held}/>
