@@ -95,6 +95,6 @@ pub fn marks_of(db: State, user: User, case_id: Str, author_id: Str) -> Marks? {
 
   notes = try access.notes(db, user, case_id)
   written = try access.report_by(db, user, case_id, author_id)
-  is_scored = access.case(db, user, case_id).briefing.scores_judgment
-  marking.mark_report(access.file(db, user, case_id), notes.supports, written, is_scored)
+  scores_judgment = access.case(db, user, case_id).briefing.scores_judgment
+  marking.mark_report(access.file(db, user, case_id), notes.supports, written, scores_judgment)
 }

@@ -32,11 +32,11 @@ test "a finding begins as Report, one press switches it, and citing doesn't" {
 
 test "trainees see the table of points before they start and while they work" {
   play(() => {
-    (case, is_on) = (heron.drafted(), each(true, false))
-    requests.set_scoring(case.lead, case.id, is_on)
+    (case, scores_judgment) = (heron.drafted(), each(true, false))
+    requests.set_scoring(case.lead, case.id, scores_judgment)
     case.open()
     tab = case.classmate("ann").open_tab(case.address())
-    expected: List<Text> = if is_on {
+    expected: List<Text> = if scores_judgment {
       [
         "Label Report Follow up",
         "Corroborated +2 +1",

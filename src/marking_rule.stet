@@ -1,5 +1,5 @@
-// The rule for marking, in the brief's words. Only claims use these, so a slip in marking.stet can't
-// change them too. `supports` is always the links in the lead's notes.
+// The rule for marking, in the brief's words. Only claims use these, so a slip in marking.stet
+// can't change them too. `supports` is always the links in the lead's notes.
 import ../share/case_file { Card, CardId, CaseFile, FindingId }
 import ../share/report { Link, Mark, Marks, Report, Verdict }
 
@@ -103,7 +103,7 @@ pub spec fn are_right_marks(
   findings = file.findings.map(it => it.id)
   creditable = findings.filter(id => deserved(file, id, supports, supports) is :corroborated)
   single_sourced = findings.filter(id => deserved(file, id, supports, supports) is :one_source)
-  is_scored_rightly = if scores_judgment {
+  has_right_score = if scores_judgment {
     marks.score is some(score)
       and score.earned == deserved_score(file, supports, report)
       and score.best == best_score(file, supports)
@@ -117,5 +117,5 @@ pub spec fn are_right_marks(
     and (every mark in marks.chosen { has_right_stance(mark, report) })
     and marks.overlooked == creditable.filter(id => not report.findings.has(id))
     and marks.possible == creditable.size
-    and is_scored_rightly
+    and has_right_score
 }

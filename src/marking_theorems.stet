@@ -1,4 +1,5 @@
-// What follows from the way that reports are marked. It's all for `stet prove`, and none of it runs.
+// What follows from the way that reports are marked. It's all for `stet prove`, and none of it
+// runs.
 import ../share/case_file { CaseFile, FindingId, SourceId }
 import ../share/report { Link, Report }
 import ./marking { mark_finding, mark_report }

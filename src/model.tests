@@ -64,7 +64,7 @@ data Model {
   followed_up: List<(Trainee, Finding)> = [],
   next_steps: Map<(Trainee, Finding), Text> = Map(),
   handed_in: List<Trainee> = [],
-  is_scored: Bool = true,
+  scores_judgment: Bool = true,
   is_late: Bool = false,
 }
 
@@ -75,7 +75,7 @@ fn Model.has(self, card: Card, finding: Finding) -> Bool {
 fn Model.may_edit(self, who: Trainee) -> Bool { not @is_late and not @handed_in.has(who) }
 
 fn Model.may_follow_up(self, who: Trainee, finding: Finding) -> Bool {
-  @is_scored and @may_edit(who) and @chosen.has((who, finding))
+  @scores_judgment and @may_edit(who) and @chosen.has((who, finding))
 }
 
 fn Model.cards_for(self, who: Trainee, finding: Finding) -> List<Card> {
@@ -139,7 +139,7 @@ fn Model.edit_draft(edit self, case: Heron, step: DraftStep) {
     }
     :turn_scoring_off => {
       requests.set_scoring(lead, case.id, false)
-      @is_scored = false
+      @scores_judgment = false
     }
   }
 }
@@ -249,9 +249,9 @@ fn Model.expect_marks(self, case: Heron, who: Trainee, client: TestClient) {
   expect marks.possible == @creditable().size and marks.credits() == credits
 
   thin = @findings.filter(finding => @verdict(finding, Card.all) is :one_source)
-  missed = thin.filter(it => @is_scored and not chosen.has(it))
+  missed = thin.filter(it => @scores_judgment and not chosen.has(it))
   expect marks.missed == missed.map(it => finding_id(case, it))
-  scored: Score? = if @is_scored {
+  scored: Score? = if @scores_judgment {
     Score { earned: score, best: 2 * @creditable().size + thin.size }
   } else {
     none

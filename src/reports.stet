@@ -191,8 +191,8 @@ export mutation set_stance(
   }
 
   var report = access.report_to_edit(db, user, case_id, tx.now)
-  is_scored = access.case(db, user, case_id).briefing.scores_judgment
-  report_edits.set_stance(edit report, is_scored, finding, stance)
+  scores_judgment = access.case(db, user, case_id).briefing.scores_judgment
+  report_edits.set_stance(edit report, scores_judgment, finding, stance)
   save(edit db, user, case_id, report)
 }
 
@@ -220,8 +220,8 @@ export mutation write_next_step(
   }
 
   var report = access.report_to_edit(db, user, case_id, tx.now)
-  is_scored = access.case(db, user, case_id).briefing.scores_judgment
-  report_edits.write_next_step(edit report, is_scored, finding, typed)
+  scores_judgment = access.case(db, user, case_id).briefing.scores_judgment
+  report_edits.write_next_step(edit report, scores_judgment, finding, typed)
   save(edit db, user, case_id, report)
   report.next_step_for(finding)
 }

@@ -54,10 +54,15 @@ test "the setting only changes on a draft, and a copy keeps it" {
 
 test "where a case scores judgment, the guide says that a credit takes reporting" {
   play(() => {
-    (case, is_scored) = (heron.drafted(), each(true, false))
-    requests.set_scoring(case.lead, case.id, is_scored)
+    (case, scores_judgment) = (heron.drafted(), each(true, false))
+    requests.set_scoring(case.lead, case.id, scores_judgment)
     case.open()
-    promise = if is_scored { "It earns a credit if you report it." } else { "It earns a credit." }
+    promise = if scores_judgment {
+      "It earns a credit if you report it."
+    } else {
+      "It earns a credit."
+    }
+
     expect case.classmate("ann").open_tab(case.address()).texts(css(".rule-guide small"))[0]
       == "Supporting cards from two or more sources. {promise}"
   })

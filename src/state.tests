@@ -103,8 +103,8 @@ fn set_stage(edit db: State, stage: Stage) {
   _ = db.cases.update("1", case => { case.stage = stage })
 }
 
-fn set_scoring(edit db: State, is_on: Bool) {
-  _ = db.cases.update("1", case => { case.briefing.scores_judgment = is_on })
+fn set_scoring(edit db: State, scores_judgment: Bool) {
+  _ = db.cases.update("1", case => { case.briefing.scores_judgment = scores_judgment })
 }
 
 test "only a lead can set someone else's name" {
@@ -330,16 +330,16 @@ test "a report cites its case's cards, within the limit" {
 }
 
 test "follow-ups are of chosen findings, in a case that scores judgment" {
-  (is_on, finding, length) = (each(true, false), FindingId(each(-5, -6)), each(300, 301))
+  (scores_judgment, finding, length) = (each(true, false), FindingId(each(-5, -6)), each(300, 301))
   var before = saved(:open, Attempt {})
-  set_scoring(edit before, is_on)
+  set_scoring(edit before, scores_judgment)
   chosen = Report { findings: Set.of([FindingId(-5)]) }
   followed_up = Private("ann", Report { ..chosen, follow_ups: Set.of([finding]) })
   next_steps = Map.of([finding], id => (id, SavedText { text: "é".repeat(length) }))
   with_step = Private("ann", Report { ..chosen, next_steps })
 
   rule = "follow-ups are of chosen findings, in a case that scores judgment"
-  is_allowed = is_on and chosen.findings.has(finding)
+  is_allowed = scores_judgment and chosen.findings.has(finding)
   expect broken_rule(before, "ann", db => db.reports.put(("1", "ann"), followed_up))
     == unless(is_allowed, rule)
   expect broken_rule(before, "ann", db => db.reports.put(("1", "ann"), with_step))

@@ -109,7 +109,7 @@ fn add_case(edit totals: Map<Text, Totals>, db: State, user: User, case_id: Str)
     adds((old totals).get(person_id), marks_on(db, case_id, person_id), totals.get(person_id))
   }
 
-  is_scored = access.case(db, user, case_id).briefing.scores_judgment
+  scores_judgment = access.case(db, user, case_id).briefing.scores_judgment
   file = access.file(db, user, case_id)
   notes = access.notes(db, user, case_id) else panic("those who get marks get the notes")
   authors = access.debriefed_authors(db, user, case_id)
@@ -125,7 +125,7 @@ fn add_case(edit totals: Map<Text, Totals>, db: State, user: User, case_id: Str)
     invariant every _, sums in totals { is_within_reach(sums) }
 
     written = access.report_by(db, user, case_id, author_id) else panic("starting saves a report")
-    added = figures.for_report(file, notes.supports, written, is_scored)
+    added = figures.for_report(file, notes.supports, written, scores_judgment)
     totals.get_or_insert(author_id, Totals {}).add(added)
   }
 }

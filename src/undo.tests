@@ -214,12 +214,12 @@ test "Undo is offered for 10 seconds, and then what was dropped stays so" {
 
 test "an Undo that breaks a rule restores nothing" {
   play(() => {
-    (case, is_on) = (heron.drafted(), each(true, false))
-    requests.set_scoring(case.lead, case.id, is_on)
+    (case, scores_judgment) = (heron.drafted(), each(true, false))
+    requests.set_scoring(case.lead, case.id, scores_judgment)
     case.open()
     ann = case.joined_and_started("ann")
     too_many = Dropped { cards: [case.march, case.april, case.long_days, case.first_aid] }
-    refused: List<Dropped> = if is_on {
+    refused: List<Dropped> = if scores_judgment {
       [too_many, Dropped { next_step: "?".repeat(301) }]
     } else {
       [too_many, Dropped { stance: :follow_up }, Dropped { next_step: "Ask." }]

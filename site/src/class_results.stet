@@ -23,14 +23,22 @@ pub view ClassResults(
 
   possible = reports[0].marks.possible
   best = reports[0].marks.score?.best
-  is_scored = best is not none
+  scores_judgment = best is not none
 
   <dl class="stats">
     <div><dt>"Reports"</dt><dd>"{reports.size}"</dd></div>
     if best is some(most) {
-      <Average label="Average score" values={reports.filter_map(it => it.marks.score?.earned)} most={most}/>
+      <Average
+        label="Average score"
+        values={reports.filter_map(it => it.marks.score?.earned)}
+        most={most}
+      />
     }
-    <Average label="Average credits" values={reports.map(it => it.marks.credits())} most={possible}/>
+    <Average
+      label="Average credits"
+      values={reports.map(it => it.marks.credits())}
+      most={possible}
+    />
     <div>
       <dt>"Earned every credit"</dt><dd>"{reports.count(it => it.marks.credits() == possible)}"</dd>
     </div>
@@ -39,23 +47,22 @@ pub view ClassResults(
   <h2>"Finding by finding"</h2>
   <ul class="tallies">
     for note in notes {
-      <Tally file={file} note={note} reports={reports} is_scored={is_scored}/>
+      <Tally file={file} note={note} reports={reports} scores_judgment={scores_judgment}/>
     }
   </ul>
 
   <h2>"Report by report"</h2>
-  <ReportTable case_id={case_id} reports={reports} is_scored={is_scored}/>
+  <ReportTable case_id={case_id} reports={reports} scores_judgment={scores_judgment}/>
 }
 
 view Average(label: Str, values: List<Int>, most: Int) {
   <div><dt>{label}</dt><dd>"{scores.average(values.sum(), values.size)} of {most}"</dd></div>
 }
 
-view Tally(file: CaseFile, note: Note, reports: List<MarkedReport>, is_scored: Bool) {
+view Tally(file: CaseFile, note: Note, reports: List<MarkedReport>, scores_judgment: Bool) {
   live made = reports.map(report => outcomes.of_finding(report.marks, note.finding))
-  live counts = Outcome.all
-    .map(outcome => (outcome, @made.count(it => it == outcome)))
-    .filter(it => it.1 > 0)
+  live counts =
+    Outcome.all.map(outcome => (outcome, @made.count(it => it == outcome))).filter(it => it.1 > 0)
 
   finding = file.finding(note.finding) else return
 
@@ -70,7 +77,7 @@ view Tally(file: CaseFile, note: Note, reports: List<MarkedReport>, is_scored: B
       </div>
       <p class="legend">
         for (outcome, count) in @counts key outcome {
-          words = outcomes.tally_words(outcome, is_scored)
+          words = outcomes.tally_words(outcome, scores_judgment)
           <span class="outcome-{outcome.name}">"{count} {words} "</span>
         }
       </p>
@@ -107,27 +114,28 @@ fn ReportRow.new(report: MarkedReport) -> ReportRow {
   }
 }
 
-// The table's order until a header is pressed. Rows that tie in any order stay as the table is given
-// them, which is by name with capitals first. Adding `name` here is not the same: it's alphabetical,
-// and puts an arrow on that header. NOTES.md asks which is wanted.
+// The table's order until a header is pressed. Rows that tie in any order stay as the table is
+// given them, which is by name with capitals first. Adding `name` here is not the same: it's
+// alphabetical, and puts an arrow on that header. NOTES.md asks which is wanted.
 table ranking(scores_judgment: Bool) -> Str {
   true  => "-score,-credits,name"
   false => "-credits"
 }
 
-view ReportTable(case_id: Text, reports: List<MarkedReport>, is_scored: Bool) {
+view ReportTable(case_id: Text, reports: List<MarkedReport>, scores_judgment: Bool) {
   live columns = [
     data_table.column("name", "Trainee"),
-    data_table.column("score", "Score", hidden: not is_scored),
+    data_table.column("score", "Score", hidden: not scores_judgment),
     data_table.column("credits", "Credits"),
     data_table.column("one_source", "On one source"),
     data_table.column("unsupported", "Unsupported"),
     data_table.column("overlooked", "Overlooked"),
-    data_table.column("missed", "Missed follow-ups", hidden: not is_scored),
+    data_table.column("missed", "Missed follow-ups", hidden: not scores_judgment),
     data_table.column("stray", "Stray citations"),
   ]
   live rows = reports.map(report => ReportRow(report)).sorted_by(row => Text(row.name))
-  live table = data_table.table(@rows, row => row.id, @columns, default_sort: ranking(is_scored))
+  live table =
+    data_table.table(@rows, row => row.id, @columns, default_sort: ranking(scores_judgment))
 
   <data_table.Table table={@table} label="Reports">
     view cell(row, field) {

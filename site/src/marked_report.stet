@@ -9,7 +9,7 @@ import ./scores
 import ./workbench { CardChips, FindingHeading }
 
 pub view MarkedFindings(file: CaseFile, notes: List<Note>, marks: Marks) {
-  live is_scored = marks.score is not none
+  live scores_judgment = marks.score is not none
 
   <div class="debrief">
     <dl class="stats">
@@ -23,7 +23,7 @@ pub view MarkedFindings(file: CaseFile, notes: List<Note>, marks: Marks) {
       <div><dt>"On one source"</dt><dd>"{marks.count(:one_source)}"</dd></div>
       <div><dt>"Unsupported"</dt><dd>"{marks.count(:unsupported)}"</dd></div>
       <div><dt>"Overlooked"</dt><dd>"{marks.overlooked.size}"</dd></div>
-      if @is_scored {
+      if @scores_judgment {
         <div><dt>"Missed follow-ups"</dt><dd>"{marks.missed.size}"</dd></div>
       }
     </dl>
@@ -36,7 +36,7 @@ pub view MarkedFindings(file: CaseFile, notes: List<Note>, marks: Marks) {
     }
     <ChosenFindings file={file} notes={notes} marks={marks} stance={:report}/>
 
-    if @is_scored {
+    if @scores_judgment {
       <h2>"Follow-ups"</h2>
       if marks.chosen.all(it => it.stance is :report) {
         <p class="empty">"Nothing was followed up."</p>
@@ -52,7 +52,7 @@ pub view MarkedFindings(file: CaseFile, notes: List<Note>, marks: Marks) {
       <LeftOut class="overlooked" label="Overlooked" file={file} note={note}/>
     }
 
-    if @is_scored {
+    if @scores_judgment {
       <h2>"Missed follow-ups"</h2>
       if marks.missed.is_empty() {
         <p class="empty">"None. No finding that has just one source was left out."</p>
@@ -67,7 +67,7 @@ pub view MarkedFindings(file: CaseFile, notes: List<Note>, marks: Marks) {
 view ChosenFindings(file: CaseFile, notes: List<Note>, marks: Marks, stance: Stance) {
   for mark in marks.chosen.sorted_by(it => Int(it.verdict)) if mark.stance == stance {
     note = notes.first_where(it => it.finding == mark.finding) else continue
-    <Chosen file={file} mark={mark} note={note} is_scored={marks.score is not none}/>
+    <Chosen file={file} mark={mark} note={note} scores_judgment={marks.score is not none}/>
   }
 }
 
@@ -86,14 +86,14 @@ table reason(stance: Stance, earned: Verdict, possible: Verdict) -> Str {
   _          | :unsupported  | :unsupported  => "Nothing in the file supports this."
 }
 
-view Chosen(file: CaseFile, mark: Mark, note: Note, is_scored: Bool) {
+view Chosen(file: CaseFile, mark: Mark, note: Note, scores_judgment: Bool) {
   live earned = points(mark.verdict, mark.stance)
   live is_reported = mark.stance is :report
 
   <article class="marked card" class.reported={@is_reported} class.followed-up={not @is_reported}>
     <Pillars file={file} cards={mark.held} verdict={mark.verdict} label={mark.verdict.label}/>
     <Discussion file={file} note={note}>
-      if is_scored {
+      if scores_judgment {
         <p class="points">
           <span class="badge" class.success={@earned > 0} class.danger={@earned < 0}>
             {scores.signed(@earned)}

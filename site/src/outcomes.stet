@@ -47,10 +47,10 @@ pub table tally_words(outcome: Outcome, scores_judgment: Bool) -> Str {
 
 // These follow a finding's points.
 pub table points_words(outcome: Outcome) -> Str {
-  :corroborated => "Reported, and corroborated"
-  :one_source   => "Reported on one source"
-  :unsupported  => "Reported with no support"
-  :followed_up  => "Followed up with support"
-  :groundless   => "Followed up with no support"
+  :corroborated                       => "Reported, and corroborated"
+  :one_source                         => "Reported on one source"
+  :unsupported                        => "Reported with no support"
+  :followed_up                        => "Followed up with support"
+  :groundless                         => "Followed up with no support"
   :overlooked or :missed or :left_out => "Left out"
 }
