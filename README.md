@@ -45,7 +45,7 @@ Each case is kept to its own class, but **someone who has seen one run's answers
 - Each of those changes that's accepted is saved as it was sent, and leaves the rest of the report alone. But citing a card also chooses its finding, and dropping a finding drops its cards, its follow-up and its next step.
 - Dropping a finding tells the page what was saved of it, and an Undo that's accepted puts back all that it's given. If that includes a next step, it replaces any that has been written since.
 
-**Classes** (src/classes.stet, src/reports.stet)
+**Classes** (src/classes.stet)
 - A case's lead can add any other person whom the app knows, and remove anyone who hasn't started. That changes just the people she named.
 - She can do so only while she's still a lead, on a draft or on an open case with time left. Nobody else can.
 - Only someone in the class can start. Whoever has started counts as in it, which is how older cases get their classes.

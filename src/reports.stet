@@ -1,14 +1,13 @@
 // A trainee's own report, while its case is open. Nothing here reads the lead's notes, so no answer
-// or refusal can hint at them.
+// or refusal can hint at them. The last call only forwards to classes.stet.
 import calls { SavedText, TextEdit }
 import server/backend { Tx, User }
 import server/private_rows { Private }
 import ../share/case_file { CardId, FindingId }
 import ../share/report { Dropped, Link, Report, Stance }
 import ./access
-import ./account
+import ./classes
 import ./report_edits
-import ./roles { Role }
 import ./state { Attempt, State }
 
 pub data OwnReport { report: Report, is_handed_in: Bool }
@@ -253,46 +252,11 @@ fn save(edit db: State, user: User, case_id: Str, report: Report) {
 
 // ## The class
 
-pub type Status = not_started | working | handed_in
-pub data Participant { key id: Text, name: Text, status: Status }
+// This is about the class, but a call's address comes from its file, and this one has to stay.
+export query roster(user: User, db: State, case_id: Text) -> List<classes.Member> {
+  // So the claims there hold of what's sent.
+  claim if succeeds { result == classes.roster(user, db, case_id) }
+  claim if db.cases.row(case_id)?.lead_id == user.id { succeeds }
 
-// The class. It's empty for anyone but the lead and an admin who could close the case.
-export query roster(user: User, db: State, case_id: Text) -> List<Participant> {
-  claim if succeeds and not result.is_empty() {
-    db.cases.row(case_id) is some(case)
-      and (case.lead_id == user.id
-        or (user.role >= Role.admin.rank() and db.attempts.row((case_id, user.id)) is none))
-  }
-
-  claim if succeeds {
-    every person in result { has_status(db, case_id, person) }
-  }
-
-  claim if db.cases.row(case_id)?.lead_id == user.id {
-    succeeds and every id: Text {
-      result.any(person => person.id == id)
-        == (db.attempts.row((case_id, id)) is not none
-          or (db.is_in_class(case_id, id) and db.names.row(id) is not none))
-    }
-  }
-
-  access.roster(db, user, case_id).map(id => Participant {
-    id,
-    name: account.name_of(db, id),
-    status: status_of(db.attempts.get((case_id, id))),
-  })
-}
-
-spec fn has_status(db: State, case_id: Str, person: Participant) -> Bool {
-  is_handed_in = db.attempts.row((case_id, person.id))?.is_handed_in
-  match person.status {
-    :not_started => is_handed_in is none
-    :working => is_handed_in == false
-    :handed_in => is_handed_in == true
-  }
-}
-
-fn status_of(attempt: Attempt?) -> Status {
-  started = attempt else return :not_started
-  if started.is_handed_in { :handed_in } else { :working }
+  classes.roster(user, db, case_id)
 }

@@ -5,8 +5,8 @@ import server/jobs
 import server/saved_state
 import ./access
 import ./authoring
+import ./classes
 import ./marking
-import ./reports
 import ./state { Case, database, State }
 
 export mutation open(user: User, edit db: State, edit tx: Tx, case_id: Text, deadline: Moment?) {
@@ -72,7 +72,7 @@ export mutation close(user: User, edit db: State, edit tx: Tx, case_id: Text, co
   }
 
   case = access.case_to_close(db, user, case_id, tx.now)
-  if reports.roster(user, db, case_id).any(it => it.status is :working and not counted.has(it.id)) {
+  if classes.roster(user, db, case_id).any(it => it.status is :working and not counted.has(it.id)) {
     fail calls.invalid(
       "Someone has just started a report or taken one back, so the case is still open."
     )

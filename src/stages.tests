@@ -5,11 +5,12 @@ import server/scenarios { TestClient, becomes_true }
 import ./account { joined, signed_in }
 import ./authoring { FindingDetails }
 import ./cases
+import ./classes { Status }
 import ./debrief
 import ./heron
 import ./main { play }
 import ./people { id_of, invited }
-import ./reports { Status }
+import ./reports
 import ./requests
 import ./silver_heron
 

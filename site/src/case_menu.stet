@@ -7,14 +7,14 @@ import widgets/menus
 import widgets/toasts
 import ../../src/authoring { WholeDraft }
 import ../../src/cases { ShownCase }
+import ../../src/classes { Member }
 import ../../src/notes { Note }
-import ../../src/reports { Participant }
 import ../../src/stages
 import ./briefing_forms { EditBriefingDialog }
 import ./changes
 import ./stage_buttons { DeadlineDialog }
 
-pub view CaseMenu(case: ShownCase, notes: List<Note>, roster: List<Participant>) {
+pub view CaseMenu(case: ShownCase, notes: List<Note>, roster: List<Member>) {
   live decision = calls.deciding_on(WholeDraft {
     briefing: case.briefing,
     file: case.file,

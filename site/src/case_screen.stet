@@ -3,9 +3,10 @@
 import widgets/tabs
 import ../../share/stage { Stage }
 import ../../src/cases { ShownCase }
+import ../../src/classes { Member }
 import ../../src/debrief
 import ../../src/notes { Note }
-import ../../src/reports { Participant }
+import ../../src/reports
 import ./briefing_views { FoldedBriefing, StartPanel }
 import ./case_menu { CaseMenu }
 import ./class_picker { ClassButton, nobody_can_start }
@@ -107,7 +108,7 @@ view Parts(parts: [Part], edit chosen: Part?, panel: view(Part)) {
   <tabs.Panel id="parts" class="stack">panel(@shown)</tabs.Panel>
 }
 
-view CaseHeader(case: ShownCase, notes: List<Note>, roster: List<Participant>) {
+view CaseHeader(case: ShownCase, notes: List<Note>, roster: List<Member>) {
   <header>
     <hgroup>
       <h1>{case.briefing.factory}</h1>

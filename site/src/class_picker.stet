@@ -3,14 +3,14 @@ import fields
 import icons { Icon }
 import extra/data_table
 import widgets/dialog
+import ../../src/classes { Member, Status }
 import ../../src/people { Person }
-import ../../src/reports { Participant }
 import ./optimistic
 import ./people_screen { account_status, role_title }
 
 pub const nobody_can_start: Str = "The class is empty, so nobody can start yet."
 
-pub view ClassButton(case_id: Text, roster: List<Participant>) {
+pub view ClassButton(case_id: Text, roster: List<Member>) {
   var is_choosing = false
 
   <button on.click={@is_choosing = true}><Icon name={icons.users}/>"Choose the class"</button>
@@ -27,7 +27,7 @@ fn placing(who: Str, are_in: Bool) -> Text {
   if are_in { "Adding {who} to the class" } else { "Removing {who} from the class" }
 }
 
-view ClassDialog(case_id: Text, roster: List<Participant>, on.close) {
+view ClassDialog(case_id: Text, roster: List<Member>, on.close) {
   live everyone = Server.people.list()
   live statuses = Map.of(roster, it => (it.id, it.status))
   live rows = @everyone.map(
@@ -118,7 +118,7 @@ view ClassDialog(case_id: Text, roster: List<Participant>, on.close) {
 }
 
 // `status` is none for someone who isn't in the class.
-view ClassCheckbox(case_id: Text, person: Person, status: reports.Status?) {
+view ClassCheckbox(case_id: Text, person: Person, status: Status?) {
   live unsaved = optimistic.latest(case_id, it => it.is_in_class(person.id))
   live has_started = status is some(:working | :handed_in)
 

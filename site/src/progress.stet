@@ -2,7 +2,7 @@
 import avatar { Avatar }
 import fields
 import extra/data_table
-import ../../src/reports { Participant, Status }
+import ../../src/classes { Member, Status }
 
 data ProgressRow { id: Text, name: Text, status: Text }
 
@@ -14,7 +14,7 @@ table status_label(status: Status) -> Str {
   :handed_in   => "Handed in"
 }
 
-pub view Progress(roster: List<Participant>) {
+pub view Progress(roster: List<Member>) {
   live rows =
     roster.map(it => ProgressRow { id: it.id, name: it.name, status: status_label(it.status) })
 

@@ -6,8 +6,8 @@ import widgets/dialog
 import widgets/relative_time { RelativeTime }
 import ../../share/stage { Stage }
 import ../../src/cases { ShownCase }
+import ../../src/classes { Member }
 import ../../src/notes { Note }
-import ../../src/reports { Participant }
 import ../../src/stages
 import ./changes
 import ./class_picker { nobody_can_start }
@@ -99,7 +99,7 @@ view DeadlineField(...input) {
   </small>
 }
 
-pub view CloseButton(case_id: Text, roster: List<Participant>) {
+pub view CloseButton(case_id: Text, roster: List<Member>) {
   fn close() {
     working = roster.filter(it => it.status is :working).map(it => copy it.id)
     absent = roster.count(it => it.status is :not_started)
