@@ -1,6 +1,6 @@
 // A user's own account.
 import ../../src/account
-import ./people_screen { role_title }
+import ./people_words { role_title }
 import ./layout { Field, Shell }
 
 view AccountScreen() at "/account" in Shell {

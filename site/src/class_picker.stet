@@ -6,7 +6,7 @@ import widgets/dialog
 import ../../src/classes { Member, Status }
 import ../../src/people { Person }
 import ./optimistic
-import ./people_screen { account_status, role_title }
+import ./people_words { account_status, role_title }
 
 pub const nobody_can_start: Str = "The class is empty, so nobody can start yet."
 

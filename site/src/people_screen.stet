@@ -8,19 +8,8 @@ import ../../src/people { Person }
 import ../../src/roles { Role }
 import ../../src/totals { Totals }
 import ./layout { Field, FormButtons, FormDialog, Shell }
+import ./people_words { account_status, role_title, role_with_article }
 import ./scores
-
-pub table role_title(role: Role) -> Str {
-  :trainee => "Trainee"
-  :lead    => "Lead auditor"
-  :admin   => "Admin"
-}
-
-table role_with_article(role: Role) -> Str {
-  :trainee => "a trainee"
-  :lead    => "a lead auditor"
-  :admin   => "an admin"
-}
 
 data PersonRow {
   person: Person,
@@ -56,10 +45,6 @@ fn credits_text(totals: Totals) -> Text {
 
 fn score_text(totals: Totals) -> Text {
   if totals.score is some(score) { scores.out_of_best(score) } else { "—" }
-}
-
-pub fn account_status(person: Person) -> Text {
-  if person.is_disabled { "Disabled" } else if person.is_invited { "Invited" } else { "Active" }
 }
 
 view PeopleScreen() at "/people" in Shell {

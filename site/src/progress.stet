@@ -4,7 +4,8 @@ import fields
 import extra/data_table
 import ../../src/classes { Member, Status }
 
-data ProgressRow { id: Text, name: Text, status: Text }
+// The table shows `label`, and sorts by it.
+data ProgressRow { id: Text, name: Text, status: Status, label: Text }
 
 ProgressRow is fields.Fields
 
@@ -15,10 +16,14 @@ table status_label(status: Status) -> Str {
 }
 
 pub view Progress(roster: List<Member>) {
-  live rows =
-    roster.map(it => ProgressRow { id: it.id, name: it.name, status: status_label(it.status) })
+  live rows = roster.map(it => ProgressRow {
+    id: it.id,
+    name: it.name,
+    status: it.status,
+    label: status_label(it.status),
+  })
 
-  live columns = [data_table.column("name", "Trainee"), data_table.column("status", "Report")]
+  live columns = [data_table.column("name", "Trainee"), data_table.column("label", "Report")]
   live table = data_table.table(@rows, row => row.id, @columns, default_sort: "name")
 
   <div class="stack progress">
@@ -41,10 +46,10 @@ pub view Progress(roster: List<Member>) {
         } else {
           <span
             class="status"
-            class.warning={row.status == "Still working"}
-            class.success={row.status == "Handed in"}
+            class.warning={row.status is :working}
+            class.success={row.status is :handed_in}
           >
-            {row.status}
+            {row.label}
           </span>
         }
       }
