@@ -85,7 +85,8 @@ Writing a case
 - A source can't be deleted while it has cards. Deleting a card or a finding takes it out of the notes.
   Deleting one of those, or a draft, is refused once if what would go with it has changed on another screen.
 - Escape asks before it closes a form that has been typed in.
-- An explanation or a next step that's being typed isn't stored on the device, since it's secret.
+- An explanation or a next step that's being typed isn't stored on the device, since it's secret. So a
+  reload loses it until it's saved, as a line by the explanation's field says.
 - A copy of a case has its file, notes and "Score judgment" setting, and no reports.
 - A case that an earlier version saved may differ in three ways. "Score judgment" is off. Its findings' ids
   count up, until it's next opened. Two names that differ only by an unusual space or an invisible

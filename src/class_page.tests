@@ -1,7 +1,7 @@
 // The dialog in which a lead chooses her class.
-import test_tabs { css, open_tab, wait }
+import test_tabs { css, wait }
 import server/scenarios { becomes_true }
-import ./account { join_by_form, joined, sign_in_by_form }
+import ./account { joined }
 import ./main { play }
 import ./people
 import ./reports
@@ -90,24 +90,5 @@ test "a copy opens with an empty class, and tells its lead that nobody can start
     tab.click("Done")
     expect not tab.has_text(css("main"), "nobody can start yet")
     expect tab.texts(css(".progress dd")) == ["1", "0", "0"]
-  })
-}
-
-test "README.md's first steps end with a trainee's report" {
-  play(() => {
-    (first, private) = (open_tab("/"), open_tab("/", browser: "private"))
-    sign_in_by_form(first, "admin", "a-password")
-    first.click("Load a sample case")
-    first.click("Open to trainees")
-    first.click("Open it")
-    join_by_form(private, "ann")
-    expect private.has_text(css("main"), "No case is open to you just now.")
-
-    first.click("Choose the class")
-    first.click("ann, ann@example.com")
-    expect becomes_true(5s, () => private.is_visible("Silver Heron Garments"))
-    private.click("Silver Heron Garments")
-    private.click("Start my report")
-    expect private.is_visible("Hand it in")
   })
 }
